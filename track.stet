@@ -1,0 +1,84 @@
+// One track, and the cars on it in order. Cars come and go only at its ends.
+
+// These are just names for a track's two ends, and needn't match the compass.
+pub type End = west | east
+
+pub fn End.opposite(self) -> End {
+  if self is :west { :east } else { :west }
+}
+
+// The ends where cars can come and go. Any other end has a bumper.
+pub type OpenEnds = west | east | both
+
+// The caller chooses the id. The length is in the same unit as the tracks' lengths.
+pub data Car { id: Int, length: Int, is_under_repair: Bool = false }
+
+// The cars are listed from west to east, and `room` is the length that they leave free.
+pub type Track {
+  pub readonly length: Int,
+  pub readonly open_ends: OpenEnds,
+  pub readonly cars: List<Car>,
+  pub readonly room: Int,
+}
+  claim every car in @cars { car.length > 0 }
+  claim @room == @length - @cars.sum(car => car.length)
+  // **No track is overfilled.**
+  claim @cars.sum(car => car.length) <= @length
+
+pub fn Track.new(length: Int, open_ends: OpenEnds) -> Track {
+  require length > 0
+
+  Track { length, open_ends, cars: [], room: length }
+}
+
+pub fn Track.is_open(self, end: End) -> Bool {
+  match @open_ends {
+    :west => end is :west
+    :east => end is :east
+    :both => true
+  }
+}
+
+// The cars as someone who walks in from `end` meets them.
+pub spec fn Track.seen_from(self, end: End) -> [Car] {
+  if end is :west { @cars } else { @cars.reversed() }
+}
+
+// Returns the `count` cars nearest to `end`, listed from west to east.
+pub fn Track.nearest(self, end: End, count: Int) -> [Car] {
+  require 0 <= count <= @cars.size
+
+  if end is :west { @cars[..count] } else { @cars[@cars.size - count..] }
+}
+
+// Takes off the `count` cars nearest to `end`, and returns them in the order that they leave.
+pub fn Track.pull(edit self, end: End, count: Int) -> List<Car> {
+  require 0 <= count <= @cars.size
+  claim result.size == count
+  claim result + @seen_from(end) == (old self).seen_from(end)
+  claim @length == old @length and @open_ends == old @open_ends
+
+  var cut = copy @nearest(end, count)
+  @room += length_of(cut)
+  if end is :west {
+    @cars.remove_range(0, count)
+  } else {
+    @cars.truncate(@cars.size - count)
+    cut.reverse()
+  }
+
+  cut
+}
+
+// Shoves a cut of cars in at `end`. Its first car leads, and so goes in deepest.
+pub fn Track.shove(edit self, end: End, cut: [Car]) {
+  proved require every car in cut { car.length > 0 }
+  proved require cut.sum(car => car.length) <= @room
+  claim @seen_from(end) == cut.reversed() + (old self).seen_from(end)
+  claim @length == old @length and @open_ends == old @open_ends
+
+  @room -= length_of(cut)
+  if end is :west { @cars.replace_range(0, 0, cut.reversed()) } else { @cars.extend(cut) }
+}
+
+pub fn length_of(cars: [Car]) -> Int { cars.sum(car => car.length) }
