@@ -81,4 +81,11 @@ pub fn Track.shove(edit self, end: End, cut: [Car]) {
   if end is :west { @cars.replace_range(0, 0, cut.reversed()) } else { @cars.extend(cut) }
 }
 
+pub fn Track.set_under_repair(edit self, index: Int, is_under_repair: Bool) {
+  require 0 <= index < @cars.size
+  claim @cars == (old @cars).with_item_at(index, Car { ..(old @cars)[index], is_under_repair })
+
+  @cars[index].is_under_repair = is_under_repair
+}
+
 pub fn length_of(cars: [Car]) -> Int { cars.sum(car => car.length) }

@@ -1,0 +1,28 @@
+// Short ways for the tests to build a yard and to look at it.
+
+import ./track { Car, OpenEnds }
+import ./yard { TrackEnd, Yard }
+
+pub fn west(track: Int) -> TrackEnd { TrackEnd { track, end: :west } }
+pub fn east(track: Int) -> TrackEnd { TrackEnd { track, end: :east } }
+
+// Adds a track whose cars are each 10 long, and are listed from west to east.
+pub fn lay(edit yard: Yard, length: Int, open_ends: OpenEnds, ids: [Int] = []) {
+  track = yard.add_track(length, open_ends)
+  if open_ends is :west {
+    for id in reverse ids { yard.add_car(west(track), Car { id, length: 10 }) }
+  } else {
+    for id in ids { yard.add_car(east(track), Car { id, length: 10 }) }
+  }
+}
+
+// Shows each track's cars from west to east, as in "1 2 | | 3".
+pub fn picture(yard: Yard) -> Text {
+  var words = List<Text>()
+  for number, track in yard.tracks {
+    if number > 0 { words.push("|") }
+    for car in track.cars { words.push("{car.id}") }
+  }
+
+  words.join(" ")
+}
