@@ -1,10 +1,11 @@
 // Short ways for the tests to build a yard and to look at it.
 
 import ./track { Car, OpenEnds }
-import ./yard { TrackEnd, Yard }
+import ./yard { Move, TrackEnd, Yard }
 
 pub fn west(track: Int) -> TrackEnd { TrackEnd { track, end: :west } }
 pub fn east(track: Int) -> TrackEnd { TrackEnd { track, end: :east } }
+pub fn move(count: Int, from: TrackEnd, to: TrackEnd) -> Move { Move { from, to, count } }
 
 // Adds a track whose cars are each 10 long, and are listed from west to east.
 pub fn lay(edit yard: Yard, length: Int, open_ends: OpenEnds, ids: [Int] = []) {
@@ -14,6 +15,19 @@ pub fn lay(edit yard: Yard, length: Int, open_ends: OpenEnds, ids: [Int] = []) {
   } else {
     for id in ids { yard.add_car(east(track), Car { id, length: 10 }) }
   }
+}
+
+// Track 0 is an empty lead. Each of the others is given by its length and its cars, and its east
+// end is connected to the lead's west end.
+pub fn ladder(lead_length: Int, tracks: [(Int, List<Int>)]) -> Yard {
+  var yard = Yard.new()
+  lay(edit yard, lead_length, :west)
+  for index, (length, ids) in tracks {
+    lay(edit yard, length, :east, ids)
+    yard.connect(east(index + 1), west(0))
+  }
+
+  yard
 }
 
 // Shows each track's cars from west to east, as in "1 2 | | 3".

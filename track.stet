@@ -47,7 +47,9 @@ pub spec fn Track.seen_from(self, end: End) -> [Car] {
 // Returns the `count` cars nearest to `end`, listed from west to east.
 pub fn Track.nearest(self, end: End, count: Int) -> [Car] {
   require 0 <= count <= @cars.size
+  claim result.sum(car => car.length) == @seen_from(end)[..count].sum(car => car.length)
 
+  prove @cars.reversed()[..count] == @cars[@cars.size - count..].reversed()
   if end is :west { @cars[..count] } else { @cars[@cars.size - count..] }
 }
 
@@ -56,6 +58,10 @@ pub fn Track.pull(edit self, end: End, count: Int) -> List<Car> {
   require 0 <= count <= @cars.size
   claim result.size == count
   claim result + @seen_from(end) == (old self).seen_from(end)
+  claim every id: Int {
+    copies(@cars, id) + copies(result, id) == copies(old @cars, id)
+  }
+
   claim @length == old @length and @open_ends == old @open_ends
 
   var cut = copy @nearest(end, count)
@@ -75,6 +81,7 @@ pub fn Track.shove(edit self, end: End, cut: [Car]) {
   proved require every car in cut { car.length > 0 }
   proved require cut.sum(car => car.length) <= @room
   claim @seen_from(end) == cut.reversed() + (old self).seen_from(end)
+  claim every id: Int { copies(@cars, id) == copies(old @cars, id) + copies(cut, id) }
   claim @length == old @length and @open_ends == old @open_ends
 
   @room -= length_of(cut)
@@ -89,3 +96,5 @@ pub fn Track.set_under_repair(edit self, index: Int, is_under_repair: Bool) {
 }
 
 pub fn length_of(cars: [Car]) -> Int { cars.sum(car => car.length) }
+
+pub spec fn copies(cars: [Car], id: Int) -> Int { cars.count(car => car.id == id) }

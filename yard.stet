@@ -1,17 +1,25 @@
 // A yard's tracks and cars, and the only operations that change them.
 
-import ./track { Car, End, OpenEnds, Track }
+import ./track { Car, End, OpenEnds, Track, copies, length_of }
 
 // One end of a track. Tracks are numbered from 0, in the order that they were added.
 pub data TrackEnd { track: Int, end: End }
 
+// Takes the `count` cars nearest to `from`, as one coupled string, and shoves them in at `to`. The
+// first car out goes in deepest, so the string's order from west to east is reversed if both ends
+// are west or both are east.
+pub data Move { from: TrackEnd, to: TrackEnd, count: Int }
+
 // Why a request was refused. A case's number is a track's, unless its name speaks of a car.
 pub type Refusal =
   | bad_length
+  | bad_count
   | no_such_track(Int)
   | no_such_car(Int)
   | duplicate_car(Int)
   | closed_end(TrackEnd)
+  | same_track(Int)
+  | not_connected
   | too_few_cars(Int)
   | car_under_repair(Int)
   | overfills(Int)
@@ -19,19 +27,24 @@ pub type Refusal =
 // Where a car stands. The westernmost car of a track has the index 0.
 pub data Position { track: Int, index: Int }
 
-// `car_ids` has the cars that were added and haven't been removed.
-pub type Yard { pub readonly tracks: List<Track>, car_ids: Set<Int> }
+// A yard's tracks, the connections between them, and the order of the cars on each.
+pub type Yard {
+  pub readonly tracks: List<Track>,
+  // Each connection is here twice, once for each direction.
+  pub readonly connections: Set<(TrackEnd, TrackEnd)>,
+  // The cars that were added and haven't been removed.
+  car_ids: Set<Int>,
+}
   // **Every car is on exactly one track,** and only once there.
   claim every id: Int { places_of(@tracks, id) == Int(@car_ids.has(id)) }
+  claim every method except [connect] { identical(@connections, old @connections) }
 
-spec fn places_of(tracks: [Track], id: Int) -> Int {
-  tracks.sum(track => track.cars.count(car => car.id == id))
-}
+spec fn places_of(tracks: [Track], id: Int) -> Int { tracks.sum(track => copies(track.cars, id)) }
 
 export fn Yard.new() -> Yard {
-  claim result.tracks.is_empty()
+  claim result.tracks.is_empty() and result.connections.is_empty()
 
-  Yard { tracks: [], car_ids: Set() }
+  Yard { tracks: [], connections: Set(), car_ids: Set() }
 }
 
 // Adds an empty track, and returns its number. Use any unit of length, but the same for the cars.
@@ -45,6 +58,23 @@ export fn Yard.add_track(edit self, length: Int, open_ends: OpenEnds) -> Int fai
   if length <= 0 { fail :bad_length }
   @tracks.push(Track.new(length, open_ends))
   @tracks.size - 1
+}
+
+// Joins open ends of two tracks, in both directions. An end may have many connections, as a lead
+// does. No car can stand on a connection, so give a lead or a turning loop a track of its own.
+export fn Yard.connect(edit self, a: TrackEnd, b: TrackEnd) fails Refusal {
+  claim succeeds == (@is_open(a) and @is_open(b) and a.track != b.track)
+  claim if fails { identical(self, old self) }
+  claim @tracks == old @tracks
+  claim if succeeds {
+    every pair: (TrackEnd, TrackEnd) {
+      @connections.has(pair) == ((old @connections).has(pair) or pair == (a, b) or pair == (b, a))
+    }
+  }
+
+  @check_ends(a, b)
+  @connections.add((a, b))
+  @connections.add((b, a))
 }
 
 // Brings a car into the yard at an open end, where it then stands first.
@@ -79,6 +109,47 @@ export fn Yard.remove_car(edit self, at: TrackEnd) -> Car fails Refusal {
   car = @tracks[at.track].pull(at.end, 1)[0]
   _ = @car_ids.swap_remove(car.id)
   car
+}
+
+// Makes one move, or refuses it and changes nothing.
+export fn Yard.make_move(edit self, move: Move) fails Refusal {
+  spec before = old self
+  spec from = move.from
+  spec to = move.to
+
+  claim succeeds == before.allows(move)
+  claim if fails { identical(self, before) }
+  claim if succeeds { @follows(before, move) }
+
+  // **No car is lost.**
+  claim identical(@car_ids, before.car_ids)
+
+  // **Cars never pass through each other.** Take the two tracks as one line, from the far end of
+  // the first to the far end of the second. Its cars are in the same order as they were.
+  claim if succeeds {
+    @seen_from(from).reversed() + @seen_from(to)
+      == before.seen_from(from).reversed() + before.seen_from(to)
+  }
+
+  // **A car under repair stays.**
+  claim @keeps_repairs_of(before)
+
+  @check_move(move)
+  cut = @tracks[move.from.track].pull(move.from.end, move.count)
+  @tracks[move.to.track].shove(move.to.end, cut)
+}
+
+// Refuses a move if `make_move` would, without making it.
+export fn Yard.check_move(self, move: Move) fails Refusal {
+  claim succeeds == @allows(move)
+
+  @check_ends(move.from, move.to)
+  if not @connections.has((move.from, move.to)) { fail :not_connected }
+  if move.count <= 0 { fail :bad_count }
+  @check_pull(move.from, move.count)
+
+  cut = @tracks[move.from.track].nearest(move.from.end, move.count)
+  if length_of(cut) > @tracks[move.to.track].room { fail :overfills(move.to.track) }
 }
 
 export fn Yard.track_count(self) -> Int { @tracks.size }
@@ -140,6 +211,16 @@ pub fn Yard.check_open(self, at: TrackEnd) fails Refusal {
   if not track.is_open(at.end) { fail :closed_end(at) }
 }
 
+fn Yard.check_ends(self, a: TrackEnd, b: TrackEnd) fails Refusal {
+  claim succeeds == (@is_open(a) and @is_open(b) and a.track != b.track)
+
+  @check_open(a)
+  @check_open(b)
+
+  // With no length for such a loop, nothing would stop a long string from meeting its own tail.
+  if a.track == b.track { fail :same_track(a.track) }
+}
+
 fn Yard.check_pull(self, from: TrackEnd, count: Int) fails Refusal {
   require count > 0
   claim succeeds == @can_pull(from, count)
@@ -165,6 +246,30 @@ spec fn Yard.seen_from(self, at: TrackEnd) -> [Car] {
 spec fn Yard.can_pull(self, from: TrackEnd, count: Int) -> Bool {
   cars = @seen_from(from)
   @is_open(from) and 1 <= count <= cars.size and every i in 0..count { not cars[i].is_under_repair }
+}
+
+spec fn Yard.allows(self, move: Move) -> Bool {
+  @can_pull(move.from, move.count)
+    and @is_open(move.to)
+    and move.from.track != move.to.track
+    and @connections.has((move.from, move.to))
+    and @seen_from(move.from)[..move.count].sum(car => car.length) <= @tracks[move.to.track].room
+}
+
+// Says that this is the yard that `move` makes of `before`.
+spec fn Yard.follows(self, before: Yard, move: Move) -> Bool {
+  cars = before.seen_from(move.from)
+  0 <= move.count <= cars.size
+    and @seen_from(move.from) == cars[move.count..]
+    and @seen_from(move.to) == cars[..move.count].reversed() + before.seen_from(move.to)
+    and @differs_only_on(before, move.from, move.to)
+}
+
+// Says that each car that was under repair is still on the same track.
+spec fn Yard.keeps_repairs_of(self, before: Yard) -> Bool {
+  @tracks.size == before.tracks.size and every number, track in before.tracks {
+    every car in track.cars { not car.is_under_repair or @tracks[number].cars.has(car) }
+  }
 }
 
 // Says that the tracks are as they were, apart from the cars on those of `a` and `b`.

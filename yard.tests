@@ -1,4 +1,4 @@
-import ./helpers { east, lay, picture, west }
+import ./helpers { east, ladder, lay, move, picture, west }
 
 test "cars arrive and leave at either open end" {
   var yard = Yard.new()
@@ -50,4 +50,59 @@ test "a car under repair stays until its mark is cleared" {
   yard.set_under_repair(2, false)
   expect yard.remove_car(east(0)).id == 2
   expect yard.set_under_repair(2, true) fails :no_such_car(2)
+}
+
+test "a pull to the lead and a shove back keep a string's order" {
+  var yard = ladder(30, [(50, [1, 2, 3]), (50, [4])])
+  yard.make_move(move(2, east(1), west(0)))
+  expect picture(yard) == "2 3 | 1 | 4"
+  yard.make_move(move(2, west(0), east(2)))
+  expect picture(yard) == "| 1 | 4 2 3"
+}
+
+test "a string is reversed where two like ends meet" {
+  (from, to, expected) = each(
+    (east(0), west(1), "1 | 2 3 4 5"),
+    (east(0), east(1), "1 | 4 5 3 2"),
+    (west(0), east(1), "3 | 4 5 1 2"),
+    (west(0), west(1), "3 | 2 1 4 5"),
+  )
+  var yard = Yard.new()
+  lay(edit yard, 50, :both, [1, 2, 3])
+  lay(edit yard, 50, :both, [4, 5])
+  yard.connect(to, from)
+  yard.make_move(move(2, from, to))
+  expect picture(yard) == expected
+}
+
+test "a trip around a turning loop brings a string back reversed" {
+  var yard = Yard.new()
+  lay(edit yard, 30, :east, [1, 2, 3])
+  lay(edit yard, 30, :both)
+  for end in [west(1), east(1)] { yard.connect(east(0), end) }
+  yard.make_move(move(3, east(0), west(1)))
+  yard.make_move(move(3, east(1), east(0)))
+  expect picture(yard) == "3 2 1 |"
+}
+
+test "a connection joins open ends of two tracks" {
+  var yard = ladder(30, [(50, [])])
+  lay(edit yard, 30, :both)
+  expect yard.connect(west(0), east(3)) fails :no_such_track(3)
+  expect yard.connect(west(1), east(2)) fails :closed_end(west(1))
+  expect yard.connect(west(2), east(2)) fails :same_track(2)
+}
+
+test "a move that can't be made says why" {
+  var yard = ladder(20, [(50, [1, 2, 3]), (50, [4, 5])])
+  yard.set_under_repair(4, true)
+  expect yard.make_move(move(1, east(3), west(0))) fails :no_such_track(3)
+  expect yard.make_move(move(1, west(1), west(0))) fails :closed_end(west(1))
+  expect yard.make_move(move(1, east(1), east(1))) fails :same_track(1)
+  expect yard.make_move(move(1, east(1), east(2))) fails :not_connected
+  expect yard.make_move(move(each(0, Int.min_value()), east(1), west(0))) fails :bad_count
+  expect yard.make_move(move(each(4, Int.max_value()), east(1), west(0))) fails :too_few_cars(1)
+  expect yard.make_move(move(2, east(2), west(0))) fails :car_under_repair(4)
+  expect yard.make_move(move(3, east(1), west(0))) fails :overfills(0)
+  expect picture(yard) == "| 1 2 3 | 4 5"
 }
