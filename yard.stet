@@ -24,6 +24,9 @@ pub type Refusal =
   | car_under_repair(Int)
   | overfills(Int)
 
+// The first move of a list that couldn't be made, counting from 0.
+pub data BadMove { index: Int, reason: Refusal }
+
 // Where a car stands. The westernmost car of a track has the index 0.
 pub data Position { track: Int, index: Int }
 
@@ -152,6 +155,35 @@ export fn Yard.check_move(self, move: Move) fails Refusal {
   if length_of(cut) > @tracks[move.to.track].room { fail :overfills(move.to.track) }
 }
 
+// Tries a draft list of moves on a copy of the yard, and returns that copy.
+export fn Yard.try_moves(self, moves: [Move]) -> Yard fails BadMove {
+  claim succeeds == (replayed(self, moves) is not none)
+  claim if succeeds { identical(replayed(self, moves), some(result)) }
+  claim if succeeds {
+    identical(result.car_ids, @car_ids) and result.keeps_repairs_of(self)
+  }
+
+  var draft = copy self
+  for index, move in moves {
+    invariant identical(replayed(self, moves[..index]), some(draft))
+    invariant identical(draft.car_ids, @car_ids) and draft.keeps_repairs_of(self)
+
+    draft.make_move(move) catch reason { fail BadMove { index, reason } }
+  }
+
+  draft
+}
+
+// Makes all of the moves in order, or none of them.
+export fn Yard.make_moves(edit self, moves: [Move]) fails BadMove {
+  claim succeeds == (replayed(old self, moves) is not none)
+  claim if succeeds { identical(replayed(old self, moves), some(self)) }
+  claim if fails { identical(self, old self) }
+  claim identical(@car_ids, old @car_ids) and @keeps_repairs_of(old self)
+
+  self = @try_moves(moves)
+}
+
 export fn Yard.track_count(self) -> Int { @tracks.size }
 
 // Returns a track's cars from west to east. They're borrowed, until the yard next changes.
@@ -263,6 +295,18 @@ spec fn Yard.follows(self, before: Yard, move: Move) -> Bool {
     and @seen_from(move.from) == cars[move.count..]
     and @seen_from(move.to) == cars[..move.count].reversed() + before.seen_from(move.to)
     and @differs_only_on(before, move.from, move.to)
+}
+
+// The yard after `make_move` has made each move in turn, or none if it refuses one.
+pub spec fn replayed(yard: Yard, moves: [Move]) -> Yard? {
+  last = moves.last() else return yard
+  moved(try replayed(yard, moves[..moves.size - 1]), last)
+}
+
+fn moved(yard: Yard, move: Move) -> Yard? {
+  var after = copy yard
+  after.make_move(move) catch _ { return none }
+  after
 }
 
 // Says that each car that was under repair is still on the same track.

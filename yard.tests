@@ -106,3 +106,20 @@ test "a move that can't be made says why" {
   expect yard.make_move(move(3, east(1), west(0))) fails :overfills(0)
   expect picture(yard) == "| 1 2 3 | 4 5"
 }
+
+test "a draft shows its outcome and leaves the yard alone" {
+  var yard = ladder(20, [(50, [1, 2, 3]), (50, [])])
+  moves = [move(2, east(1), west(0)), move(1, west(0), east(2))]
+  expect picture(yard.try_moves(moves)) == "3 | 1 | 2"
+  expect picture(yard.try_moves([])) == "| 1 2 3 |"
+  yard.make_moves(moves)
+  expect picture(yard) == "3 | 1 | 2"
+}
+
+test "a list with a bad move names it, and none of its moves is made" {
+  var yard = ladder(20, [(50, [1, 2, 3]), (50, [])])
+  moves = [move(2, east(1), west(0)), move(1, east(1), west(0)), move(1, west(0), east(2))]
+  expect yard.try_moves(moves) fails BadMove { index: 1, reason: :overfills(0) }
+  expect yard.make_moves(moves) fails BadMove { index: 1, reason: :overfills(0) }
+  expect picture(yard) == "| 1 2 3 |"
+}
