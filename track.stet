@@ -1,5 +1,7 @@
 // One track, and the cars on it in order. Cars come and go only at its ends.
 
+must not panic
+
 // These are just names for a track's two ends, and needn't match the compass.
 pub type End = west | east
 
@@ -95,6 +97,19 @@ pub fn Track.set_under_repair(edit self, index: Int, is_under_repair: Bool) {
   @cars[index].is_under_repair = is_under_repair
 }
 
-pub fn length_of(cars: [Car]) -> Int { cars.sum(car => car.length) }
+pub fn length_of(cars: [Car]) -> Int {
+  proved require every car in cars { car.length > 0 }
+  proved require cars.sum(car => car.length) <= Int.max_value()
+  claim result == cars.sum(car => car.length)
+
+  var total = 0
+  for index, car in cars {
+    invariant total == cars[..index].sum(each => each.length)
+
+    total += car.length
+  }
+
+  total
+}
 
 pub spec fn copies(cars: [Car], id: Int) -> Int { cars.count(car => car.id == id) }

@@ -1,5 +1,7 @@
 // A yard's tracks and cars, and the only operations that change them.
 
+must not panic
+
 import ./track { Car, End, OpenEnds, Track, copies, length_of }
 
 // One end of a track. Tracks are numbered from 0, in the order that they were added.
@@ -304,6 +306,9 @@ pub spec fn replayed(yard: Yard, moves: [Move]) -> Yard? {
 }
 
 fn moved(yard: Yard, move: Move) -> Yard? {
+  claim never panics
+  claim terminates
+
   var after = copy yard
   after.make_move(move) catch _ { return none }
   after
