@@ -1,0 +1,102 @@
+// A slow, plain yard that's written from the spec's words, and calls none of the library's rules.
+
+import random
+import ./track { Car, End, OpenEnds }
+import ./yard { Move, TrackEnd, Yard }
+
+pub data Model {
+  lengths: List<Int> = [],
+  cars: List<List<Car>> = [],
+  open_ends: List<TrackEnd> = [],
+  connections: List<(TrackEnd, TrackEnd)> = [],
+}
+
+// Rolls the cars over one at a time. Returns none if that breaks a rule.
+pub fn Model.after(self, move: Move) -> Model? {
+  if move.count < 1 or not @connections.has((move.from, move.to)) { return none }
+
+  var next = copy self
+  for _ in 0..move.count {
+    edit source = next.cars[move.from.track]
+    if source.is_empty() { return none }
+    car = source.remove(if move.from.end is :west { 0 } else { source.size - 1 })
+    if car.is_under_repair { return none }
+
+    edit target = next.cars[move.to.track]
+    target.insert(if move.to.end is :west { 0 } else { target.size }, car)
+    if target.sum(each => each.length) > @lengths[move.to.track] { return none }
+  }
+
+  next
+}
+
+// Makes a small, crowded yard with odd connections, and the same yard as a model. The cars' ids
+// count from 0.
+pub fn random_yard(edit rng: random.Rng, max_cars: Int) -> (Yard, Model) {
+  var yard = Yard.new(), model = Model {}
+  for track in 0..2 + rng.below(4) {
+    length = 2 + rng.below(7)
+    open_ends = OpenEnds.all[rng.below(3)]
+    _ = yard.add_track(length, open_ends)
+    model.lengths.push(length)
+    model.cars.push([])
+    if open_ends is not :east { model.open_ends.push(TrackEnd { track, end: :west }) }
+    if open_ends is not :west { model.open_ends.push(TrackEnd { track, end: :east }) }
+  }
+
+  for _ in 0..model.lengths.size + rng.below(5) {
+    (a, b) = (random_open_end(edit rng, model), random_open_end(edit rng, model))
+    if a.track == b.track { continue }
+    yard.connect(a, b)
+    model.connections.extend([(a, b), (b, a)])
+  }
+
+  var id = 0
+  for _ in 0..max_cars {
+    at = random_open_end(edit rng, model)
+    car = Car { id, length: 1 + rng.below(3), is_under_repair: rng.below(12) == 0 }
+    edit cars = model.cars[at.track]
+    if cars.sum(each => each.length) + car.length > model.lengths[at.track] { continue }
+    cars.insert(if at.end is :west { 0 } else { cars.size }, car)
+    yard.add_car(at, car)
+    id += 1
+  }
+
+  (yard, model)
+}
+
+pub fn random_open_end(edit rng: random.Rng, model: Model) -> TrackEnd {
+  model.open_ends[rng.below(model.open_ends.size)]
+}
+
+// Most of these moves follow a connection. The rest may name a closed end or a missing track.
+fn random_move(edit rng: random.Rng, model: Model) -> Move {
+  count = rng.below(4)
+  if rng.below(5) > 0 and rng.choice(model.connections) is some((from, to)) {
+    return Move { from, to, count }
+  }
+
+  from = TrackEnd { track: rng.below(7) - 1, end: End.all[rng.below(2)] }
+  to = TrackEnd { track: rng.below(7) - 1, end: End.all[rng.below(2)] }
+  Move { from, to, count }
+}
+
+test "moves agree with the model, singly and as a list" (seed: u32) {
+  var rng = random.new(seed)
+  (start, first_model) = random_yard(edit rng, 12)
+  var yard = copy start, model = copy first_model, made = List<Move>()
+  for _ in 0..60 {
+    move = random_move(edit rng, model)
+    if model.after(move) is some(next) {
+      yard.make_move(move)
+      made.push(move)
+      model = next
+    } else {
+      expect yard.make_move(move) fails _
+    }
+
+    expect yard.tracks.map(track => track.cars) == model.cars
+  }
+
+  expect start.try_moves(made).tracks.map(track => track.cars) == model.cars
+}
