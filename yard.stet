@@ -223,6 +223,32 @@ export fn Yard.locate(self, car: Int) -> Position fails Refusal {
   fail :no_such_car(car)
 }
 
+// Returns the cars that stand between a car and one end of its track, outermost first. Refuses if
+// that end is closed, or if one of them is under repair.
+export fn Yard.cars_to_pull(self, car: Int, end: End) -> List<Car> fails Refusal {
+  claim if not @car_ids.has(car) { fails }
+  claim if @locate(car) returns at {
+    way_in = TrackEnd { track: at.track, end }
+    cars = @tracks[at.track].cars
+    ahead = if end is :west { cars[..at.index] } else { cars[at.index + 1..] }
+    succeeds == (@is_open(way_in) and every each in ahead { not each.is_under_repair })
+  }
+
+  // With these cars gone, the chosen car would stand first.
+  claim if succeeds and @locate(car) returns at {
+    cars = @seen_from(TrackEnd { track: at.track, end })
+    result.size < cars.size and result == cars[..result.size] and cars[result.size].id == car
+  }
+
+  at = @locate(car)
+  track = @tracks[at.track]
+  count = if end is :west { at.index } else { track.cars.size - 1 - at.index }
+  @check_pull(TrackEnd { track: at.track, end }, count)
+
+  cars = track.nearest(end, count)
+  if end is :west { copy cars } else { cars.reversed() }
+}
+
 // Marks a car as under repair, or clears the mark.
 export fn Yard.set_under_repair(edit self, car: Int, is_under_repair: Bool) fails Refusal {
   claim succeeds == (old @car_ids).has(car)
@@ -256,7 +282,7 @@ fn Yard.check_ends(self, a: TrackEnd, b: TrackEnd) fails Refusal {
 }
 
 fn Yard.check_pull(self, from: TrackEnd, count: Int) fails Refusal {
-  require count > 0
+  require count >= 0
   claim succeeds == @can_pull(from, count)
 
   @check_open(from)
@@ -279,11 +305,12 @@ spec fn Yard.seen_from(self, at: TrackEnd) -> [Car] {
 
 spec fn Yard.can_pull(self, from: TrackEnd, count: Int) -> Bool {
   cars = @seen_from(from)
-  @is_open(from) and 1 <= count <= cars.size and every i in 0..count { not cars[i].is_under_repair }
+  @is_open(from) and 0 <= count <= cars.size and every i in 0..count { not cars[i].is_under_repair }
 }
 
 spec fn Yard.allows(self, move: Move) -> Bool {
-  @can_pull(move.from, move.count)
+  move.count > 0
+    and @can_pull(move.from, move.count)
     and @is_open(move.to)
     and move.from.track != move.to.track
     and @connections.has((move.from, move.to))

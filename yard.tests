@@ -123,3 +123,20 @@ test "a list with a bad move names it, and none of its moves is made" {
   expect yard.make_moves(moves) fails BadMove { index: 1, reason: :overfills(0) }
   expect picture(yard) == "| 1 2 3 |"
 }
+
+test "the cars to pull are those between the car and an open end" {
+  var yard = Yard.new()
+  lay(edit yard, 50, :both, [1, 2, 3, 4, 5])
+  expect yard.cars_to_pull(3, :west).map(car => car.id) == [1, 2]
+  expect yard.cars_to_pull(2, :east).map(car => car.id) == [5, 4, 3]
+  expect yard.cars_to_pull(5, :east).is_empty()
+  expect yard.cars_to_pull(6, :east) fails :no_such_car(6)
+}
+
+test "a car can't be reached past a bumper or a car under repair" {
+  var yard = ladder(20, [(50, [1, 2, 3])])
+  yard.set_under_repair(2, true)
+  expect yard.cars_to_pull(1, :west) fails :closed_end(west(1))
+  expect yard.cars_to_pull(1, :east) fails :car_under_repair(2)
+  expect yard.cars_to_pull(2, :east).map(car => car.id) == [3]
+}
