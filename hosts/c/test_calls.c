@@ -1,0 +1,71 @@
+// Calls each export from C, and checks what comes back.
+#include "check.h"
+
+enum { LEAD, FULL, EMPTY };
+
+// A lead for two cars, a track with the cars 1, 2 and 3, and an empty track.
+static void build(railyard_Yard *yard) {
+  railyard_Yard_new(yard);
+  CHECK(add_track(yard, 100, railyard_OpenEnds_west) == LEAD);
+  for (int track = FULL; track <= EMPTY; track++) {
+    CHECK(add_track(yard, 150, railyard_OpenEnds_east) == track);
+    connect_ends(yard, east(track), west(LEAD));
+  }
+  for (int id = 1; id <= 3; id++) add_car(yard, east(FULL), id, 50);
+}
+
+static void test_cars(railyard_Yard *yard) {
+  CHECK(railyard_Yard_track_count(yard) == 3);
+
+  railyard_CarListOrRefusal pulls = railyard_Yard_cars_to_pull(yard, 1, railyard_End_east);
+  CHECK(pulls.kind == railyard_CarListOrRefusal_ok && pulls.ok.size == 2 && pulls.ok.data[0].id == 3);
+  railyard_drop_CarList(&pulls.ok);
+
+  railyard_TrackEnd way_out = east(FULL);
+  railyard_CarOrRefusal gone = railyard_Yard_remove_car(yard, &way_out);
+  CHECK(gone.kind == railyard_CarOrRefusal_ok && gone.ok.id == 3);
+  CHECK(railyard_Yard_room_on(yard, FULL).ok == 50);
+
+  CHECK(railyard_Yard_set_under_repair(yard, 2, true).kind == railyard_NothingOrRefusal_ok);
+  railyard_CarSlice cars = railyard_Yard_cars_on(yard, FULL).ok;
+  CHECK(cars.size == 2 && !cars.data[0].is_under_repair && cars.data[1].is_under_repair);
+}
+
+static void test_moves(railyard_Yard *yard) {
+  railyard_Move pull = {.from = east(FULL), .to = west(LEAD), .count = 3};
+  railyard_NothingOrRefusal made = railyard_Yard_make_move(yard, &pull);
+  CHECK(made.kind == railyard_NothingOrRefusal_failed);
+  CHECK(made.failed.kind == railyard_Refusal_overfills && made.failed.overfills == LEAD);
+
+  pull.count = 2;
+  CHECK(railyard_Yard_check_move(yard, &pull).kind == railyard_NothingOrRefusal_ok);
+  CHECK(railyard_Yard_make_move(yard, &pull).kind == railyard_NothingOrRefusal_ok);
+  CHECK(stands_at(yard, 2, LEAD, 0) && stands_at(yard, 3, LEAD, 1));
+}
+
+static void test_drafts(railyard_Yard *yard) {
+  railyard_Move moves[] = {{east(FULL), west(LEAD), 2}, {west(LEAD), east(EMPTY), 1}, {east(EMPTY), east(FULL), 1}};
+
+  railyard_YardOrBadMove draft = railyard_Yard_try_moves(yard, (railyard_MoveSlice){moves, 2});
+  CHECK(draft.kind == railyard_YardOrBadMove_ok && stands_at(&draft.ok, 2, EMPTY, 0));
+  railyard_drop_Yard(&draft.ok);
+
+  railyard_NothingOrBadMove made = railyard_Yard_make_moves(yard, (railyard_MoveSlice){moves, 3});
+  CHECK(made.kind == railyard_NothingOrBadMove_failed);
+  CHECK(made.failed.index == 2 && made.failed.reason.kind == railyard_Refusal_not_connected);
+  CHECK(stands_at(yard, 2, FULL, 1));
+}
+
+static void test_bad_enum(railyard_Yard *yard) {
+  CHECK(railyard_TRY(NULL, railyard_Yard_add_track(yard, 100, 7)) != railyard_RETURNED);
+}
+
+int main(void) {
+  void (*tests[])(railyard_Yard *) = {test_cars, test_moves, test_drafts, test_bad_enum};
+  for (size_t i = 0; i < sizeof tests / sizeof *tests; i++) {
+    railyard_Yard yard;
+    build(&yard);
+    tests[i](&yard);
+    railyard_drop_Yard(&yard);
+  }
+}

@@ -1,0 +1,14 @@
+#!/bin/sh
+# Builds the library for C, and runs the programs in hosts/c. It runs in the package's folder.
+set -eu
+
+stet build --lib c railyard.stet -o dist/c
+cc -O2 -c dist/c/railyard_rt.c -o dist/railyard_rt.o
+
+compile() {
+  cc -O2 -Wall -Wextra -Werror -iquote dist/c "hosts/c/$1.c" dist/railyard_rt.o dist/c/librailyard.a \
+    -pthread -o "dist/$1"
+}
+
+compile test_calls
+dist/test_calls
