@@ -57,6 +57,8 @@ pub fn Layout.explore(
   cost_to_cross: fn(Int) -> Int?,
 ) -> Paths {
   var search = graph.Search.new(@links.size), ends = List<TrackEnd>()
+
+  // allow(slow-guard): the list has one item.
   search.start([step(start, 0)])
   while search.next() is some((index, _)) {
     at = end_in(index)
