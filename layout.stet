@@ -9,19 +9,23 @@ pub type Layout {
   links: List<List<TrackEnd>>,
   // The room that each track would have if every car that can leave it had left.
   pub readonly max_room: List<Int>,
+  // Whether each track is open at both ends, and could be emptied.
+  pub readonly can_be_crossed: List<Bool>,
 }
 
 pub fn Layout.new(yard: Yard) -> Layout {
   var links = List.filled(2 * yard.tracks.size, List<TrackEnd>())
   for (from, to) in yard.connections { links[slot(from)].push(to) }
 
-  var max_room = List<Int>()
+  var max_room = List<Int>(), can_be_crossed = List<Bool>()
   for number, track in yard.tracks {
     exits = End.all.filter(end => not links[slot(TrackEnd { track: number, end })].is_empty())
-    max_room.push(track.length - stuck_length(track, exits))
+    stuck = stuck_length(track, exits)
+    max_room.push(track.length - stuck)
+    can_be_crossed.push(track.open_ends is :both and stuck == 0)
   }
 
-  Layout { links, max_room }
+  Layout { links, max_room, can_be_crossed }
 }
 
 // Adds up the cars that can't get to any of `exits` without moving a car under repair.
