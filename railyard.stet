@@ -1,5 +1,51 @@
-// The order of the cars on a rail yard's tracks, for a program in C.
+// The order of the cars on a rail yard's tracks, for a program in C. yard.stet has the calls that
+// build a yard and move its cars, and this file has the one that proposes moves.
 
-import ./yard
+import ./direct { direct_plan }
+import ./draft { Draft }
+import ./layout { Layout }
+import ./route { Goal, routes }
+import ./yard { Move, Refusal, TrackEnd, Yard, replayed }
 
-pub type Yard = yard.Yard
+pub data Plan {
+  // The pulls and shoves that dig the car out. There are none if it's already where it's wanted.
+  moves: List<Move>,
+}
+
+pub type NoPlan =
+  // The car or the end doesn't exist, the end is closed, or the car is under repair and has to
+  // move.
+  | refused(Refusal)
+  // The connections, the tracks' lengths or cars under repair keep the car from that end.
+  | no_route
+  // No plan was found, though there may be one.
+  | gave_up
+
+// Proposes moves after which `car` stands first at the open end `to`. That may be an end of its own
+// track, if it only has to be uncovered. The yard isn't changed.
+export fn plan_dig(yard: Yard, car: Int, to: TrackEnd) -> Plan fails NoPlan {
+  // **A proposed list can be carried out as written,** and it digs out the car.
+  claim if succeeds {
+    replayed(yard, result.moves) is some(after) and after.is_first(car, to)
+  }
+
+  goal = goal_in(yard, car, to) catch reason { fail :refused(reason) }
+  layout = Layout(yard)
+  if routes(yard, layout, goal).is_empty() { fail :no_route }
+
+  var draft = Draft(yard)
+  moves = direct_plan(edit draft, layout, goal) else fail :gave_up
+
+  // The planner isn't proved, so its answer is tried just as the caller's draft would be.
+  after = yard.try_moves(moves) catch _ { panic("the planner proposed a move that's refused") }
+  if not after.is_first(car, to) { panic("the planner left the car buried") }
+  Plan { moves }
+}
+
+fn goal_in(yard: Yard, id: Int, to: TrackEnd) -> Goal fails Refusal {
+  at = yard.locate(id)
+  yard.check_open(to)
+  car = yard.tracks[at.track].cars[at.index]
+  if car.is_under_repair and at.track != to.track { fail :car_under_repair(id) }
+  Goal { car, to }
+}

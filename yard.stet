@@ -264,6 +264,15 @@ export fn Yard.set_under_repair(edit self, car: Int, is_under_repair: Bool) fail
   @tracks[at.track].set_under_repair(at.index, is_under_repair)
 }
 
+// Says whether a car stands first at an open end.
+pub fn Yard.is_first(self, car: Int, at: TrackEnd) -> Bool {
+  claim result == (@is_open(at) and @seen_from(at).size > 0 and @seen_from(at)[0].id == car)
+
+  @check_open(at) catch _ { return false }
+  cars = @tracks[at.track].cars
+  (if at.end is :west { cars.first() } else { cars.last() })?.id == car
+}
+
 pub fn Yard.check_open(self, at: TrackEnd) fails Refusal {
   claim succeeds == @is_open(at)
 
