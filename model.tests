@@ -30,6 +30,37 @@ pub fn Model.after(self, move: Move) -> Model? {
   next
 }
 
+pub fn Model.after_all(self, moves: [Move]) -> Model? {
+  var model = copy self
+  for move in moves { model = try model.after(move) }
+  model
+}
+
+pub fn Model.first_at(self, at: TrackEnd) -> Int? {
+  cars = @cars[at.track]
+  (if at.end is :west { cars.first() } else { cars.last() })?.id
+}
+
+// Visits every position that moves can lead to, and returns each car and end where it's ever first.
+// Moving one car at a time is enough, since `after` does no more with a string.
+pub fn Model.reachable_goals(self) -> Set<(Int, TrackEnd)> {
+  var goals = Set<(Int, TrackEnd)>(), seen = Set.of([@cars]), waiting: List<Model> = [self]
+  while waiting.pop() is some(model) {
+    for at in @open_ends {
+      if model.first_at(at) is some(car) { goals.add((car, at)) }
+    }
+
+    for (from, to) in @connections {
+      next = model.after(Move { from, to, count: 1 }) else continue
+      if seen.has(next.cars) { continue }
+      seen.add(next.cars)
+      waiting.push(next)
+    }
+  }
+
+  goals
+}
+
 // Makes a small, crowded yard with odd connections, and the same yard as a model. The cars' ids
 // count from 0.
 pub fn random_yard(edit rng: random.Rng, max_cars: Int) -> (Yard, Model) {

@@ -1,11 +1,13 @@
 // The order of the cars on a rail yard's tracks, for a program in C. yard.stet has the calls that
 // build a yard and move its cars, and this file has the one that proposes moves.
 
-import ./direct { direct_plan }
-import ./draft { Draft }
 import ./layout { Layout }
 import ./route { Goal, routes }
+import ./search { search }
 import ./yard { Move, Refusal, TrackEnd, Yard, replayed }
+
+// A value for `plan_dig`'s `max_positions` that suits someone who is waiting for the answer.
+export const usual_max_positions = 10_000
 
 pub data Plan {
   // The pulls and shoves that dig the car out. There are none if it's already where it's wanted.
@@ -18,12 +20,17 @@ pub type NoPlan =
   | refused(Refusal)
   // The connections, the tracks' lengths or cars under repair keep the car from that end.
   | no_route
-  // No plan was found, though there may be one.
+  // Every position that the cars can get into was tried, and none has the car at that end.
+  | no_room
+  // The search reached `max_positions`. There may still be a plan.
   | gave_up
 
 // Proposes moves after which `car` stands first at the open end `to`. That may be an end of its own
 // track, if it only has to be uncovered. The yard isn't changed.
-export fn plan_dig(yard: Yard, car: Int, to: TrackEnd) -> Plan fails NoPlan {
+//
+// A yard with room to spare needs no search. In a tight one, this searches up to `max_positions`
+// other arrangements of the cars, which bounds its time and memory.
+export fn plan_dig(yard: Yard, car: Int, to: TrackEnd, max_positions: Int) -> Plan fails NoPlan {
   // **A proposed list can be carried out as written,** and it digs out the car.
   claim if succeeds {
     replayed(yard, result.moves) is some(after) and after.is_first(car, to)
@@ -33,8 +40,11 @@ export fn plan_dig(yard: Yard, car: Int, to: TrackEnd) -> Plan fails NoPlan {
   layout = Layout(yard)
   if routes(yard, layout, goal).is_empty() { fail :no_route }
 
-  var draft = Draft(yard)
-  moves = direct_plan(edit draft, layout, goal) else fail :gave_up
+  moves = match search(yard, layout, goal, max_positions) {
+    :found(found) => found
+    :tried_everything => fail :no_room
+    :reached_limit => fail :gave_up
+  }
 
   // The planner isn't proved, so its answer is tried just as the caller's draft would be.
   after = yard.try_moves(moves) catch _ { panic("the planner proposed a move that's refused") }

@@ -1,7 +1,10 @@
+import random
 import ./helpers { east, ladder, lay, move, picture, west }
+import ./model { Model, random_open_end, random_yard }
 import ./track { Car }
 
-fn moves_for(yard: Yard, car: Int, to: TrackEnd) -> List<Move> { plan_dig(yard, car, to).moves }
+// These allow no search, so they show what the direct way can do.
+fn moves_for(yard: Yard, car: Int, to: TrackEnd) -> List<Move> { plan_dig(yard, car, to, 0).moves }
 
 fn outcome(yard: Yard, car: Int, to: TrackEnd) -> Text {
   picture(yard.try_moves(moves_for(yard, car, to)))
@@ -61,9 +64,53 @@ test "room is made on a full destination, and a track on the way is emptied" {
 test "a request that makes no sense is refused" {
   var yard = ladder(10, [(30, [1, 2]), (30, [])])
   yard.set_under_repair(2, true)
-  expect plan_dig(yard, 9, east(2)) fails :refused(:no_such_car(9))
-  expect plan_dig(yard, 1, east(3)) fails :refused(:no_such_track(3))
-  expect plan_dig(yard, 1, west(2)) fails :refused(:closed_end(west(2)))
-  expect plan_dig(yard, 2, east(2)) fails :refused(:car_under_repair(2))
-  expect plan_dig(yard, 1, east(2)) fails :no_route
+  expect plan_dig(yard, 9, east(2), 0) fails :refused(:no_such_car(9))
+  expect plan_dig(yard, 1, east(3), 0) fails :refused(:no_such_track(3))
+  expect plan_dig(yard, 1, west(2), 0) fails :refused(:closed_end(west(2)))
+  expect plan_dig(yard, 2, east(2), 0) fails :refused(:car_under_repair(2))
+  expect plan_dig(yard, 1, east(2), 0) fails :no_route
+}
+
+// Car 1 is behind a long car, which only fits where a short one now stands.
+fn tight_yard() -> Yard {
+  var yard = ladder(20, [(30, [1]), (20, [3]), (10, [])])
+  yard.add_car(east(1), Car { id: 2, length: 20 })
+  yard
+}
+
+test "a tight yard takes a search, which stops at its limit" {
+  yard = tight_yard()
+  expect plan_dig(yard, 1, west(0), each(-1, 0)) fails :gave_up
+  moves = plan_dig(yard, 1, west(0), usual_max_positions).moves
+  expect picture(yard.try_moves(moves)) == "1 | | 2 | 3"
+}
+
+test "a yard with too little room has no plan" {
+  var yard = ladder(10, [(30, [1, 2, 3]), (10, [4])])
+  expect plan_dig(yard, 1, east(1), usual_max_positions) fails :no_room
+}
+
+test "a car can leave by one end, so that those on its other side can follow" {
+  var yard = ladder(10, [(10, []), (10, [])])
+  lay(edit yard, 20, :both, [1, 2])
+  yard.connect(west(0), east(3))
+  moves = plan_dig(yard, 2, west(3), usual_max_positions).moves
+  expect yard.try_moves(moves).is_first(2, west(3))
+}
+
+test "there's a plan exactly when the model has one, and the model accepts it" (seed: u32) {
+  set_time_limit(120s)
+  var rng = random.new(seed)
+  (yard, model) = random_yard(edit rng, 6)
+  reachable = model.reachable_goals()
+  for car in model.cars.flat_map(cars => cars.map(each => each.id)) {
+    for to in model.open_ends {
+      plan = plan_dig(yard, car, to, Int.max_value()) catch problem {
+        expect problem is not :gave_up and not reachable.has((car, to))
+        continue
+      }
+
+      expect model.after_all(plan.moves)?.first_at(to) == car
+    }
+  }
 }
