@@ -41,6 +41,10 @@ pub fn Model.first_at(self, at: TrackEnd) -> Int? {
   (if at.end is :west { cars.first() } else { cars.last() })?.id
 }
 
+pub fn Model.ids_without(self, id: Int) -> List<List<Int>> {
+  @cars.map(cars => cars.map(car => car.id).filter(each => each != id))
+}
+
 // Visits every position that moves can lead to, and returns each car and end where it's ever first.
 // Moving one car at a time is enough, since `after` does no more with a string.
 pub fn Model.reachable_goals(self) -> Set<(Int, TrackEnd)> {

@@ -1,6 +1,7 @@
 // The order of the cars on a rail yard's tracks, for a program in C. yard.stet has the calls that
 // build a yard and move its cars, and this file has the one that proposes moves.
 
+import ./aftermath { Parked, parked_cars, put_back, puts_back }
 import ./layout { Layout }
 import ./route { Goal, routes }
 import ./search { search }
@@ -12,6 +13,11 @@ export const usual_max_positions = 10_000
 pub data Plan {
   // The pulls and shoves that dig the car out. There are none if it's already where it's wanted.
   moves: List<Move>,
+  // Where those moves leave the cars that were in the way.
+  parked: List<Parked>,
+  // Further moves that return all the other cars to their places, and leave this one where it was
+  // wanted. This is none if it would be in their way, as it is when it was only uncovered.
+  put_back: List<Move>?,
 }
 
 pub type NoPlan =
@@ -49,7 +55,11 @@ export fn plan_dig(yard: Yard, car: Int, to: TrackEnd, max_positions: Int) -> Pl
   // The planner isn't proved, so its answer is tried just as the caller's draft would be.
   after = yard.try_moves(moves) catch _ { panic("the planner proposed a move that's refused") }
   if not after.is_first(car, to) { panic("the planner left the car buried") }
-  Plan { moves }
+  Plan {
+    moves,
+    parked: parked_cars(yard, after, car),
+    put_back: put_back(yard, moves, after, car, to),
+  }
 }
 
 fn goal_in(yard: Yard, id: Int, to: TrackEnd) -> Goal fails Refusal {

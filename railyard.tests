@@ -71,6 +71,27 @@ test "a request that makes no sense is refused" {
   expect plan_dig(yard, 1, east(2), 0) fails :no_route
 }
 
+test "a plan says where cars are parked, and how to put them back" {
+  var yard = ladder(20, [(50, [1, 2, 3, 4, 5]), (50, [6]), (50, [7])])
+  plan = plan_dig(yard, 2, east(2), 0)
+  expect plan.parked == [
+    Parked { car: 3, home: 1, track: 0 },
+    Parked { car: 4, home: 1, track: 3 },
+    Parked { car: 5, home: 1, track: 3 },
+  ]
+
+  yard.make_moves(plan.moves)
+  yard.make_moves(plan.put_back else panic("the car is out of the way"))
+  expect picture(yard) == "| 1 3 4 5 | 6 2 | 7"
+}
+
+test "nothing is put back if that would bury the car again" {
+  expect plan_dig(ladder(20, [(30, [1, 2])]), 1, east(1), 0).put_back is none
+
+  // Car 2 has to be parked on the destination, under car 1.
+  expect plan_dig(ladder(10, [(20, [1, 2]), (20, [])]), 1, east(2), 0).put_back is none
+}
+
 // Car 1 is behind a long car, which only fits where a short one now stands.
 fn tight_yard() -> Yard {
   var yard = ladder(20, [(30, [1]), (20, [3]), (10, [])])
@@ -110,7 +131,26 @@ test "there's a plan exactly when the model has one, and the model accepts it" (
         continue
       }
 
-      expect model.after_all(plan.moves)?.first_at(to) == car
+      check_plan(model, car, to, plan)
     }
+  }
+}
+
+fn check_plan(before: Model, car: Int, to: TrackEnd, plan: Plan) {
+  after = before.after_all(plan.moves) else panic("the model refuses the plan")
+  expect after.first_at(to) == car
+
+  var parked = List<Parked>()
+  for track, ids in after.ids_without(car) {
+    for id in ids {
+      home = before.ids_without(car).find_where(others => others.has(id)) else panic("a new car")
+      if home != track { parked.push(Parked { car: id, home, track }) }
+    }
+  }
+
+  expect plan.parked == parked
+  if plan.put_back is some(back) {
+    last = after.after_all(back) else panic("the model refuses to put the cars back")
+    expect last.first_at(to) == car and last.ids_without(car) == before.ids_without(car)
   }
 }
