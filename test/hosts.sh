@@ -12,3 +12,12 @@ compile() {
 
 compile test_calls
 dist/test_calls
+
+compile demo
+dist/demo > dist/demo.txt
+diff hosts/c/demo.txt dist/demo.txt
+
+status=0
+dist/demo 301 > dist/blocked.txt || status=$?
+test "$status" = 1
+grep -qx "Car 301 can't be dug out: it has no way to get there." dist/blocked.txt

@@ -56,12 +56,28 @@ static void test_drafts(railyard_Yard *yard) {
   CHECK(stands_at(yard, 2, FULL, 1));
 }
 
+static void test_plans(railyard_Yard *yard) {
+  railyard_TrackEnd to = west(LEAD);
+  railyard_PlanOrNoPlan plan = railyard_plan_dig(yard, 1, &to, railyard_usual_max_positions);
+  CHECK(plan.kind == railyard_PlanOrNoPlan_ok && plan.ok.parked.size == 2);
+  CHECK(plan.ok.parked.data[0].home == FULL && plan.ok.parked.data[0].track == EMPTY);
+
+  railyard_MoveSlice moves = {plan.ok.moves.data, plan.ok.moves.size};
+  CHECK(railyard_Yard_make_moves(yard, moves).kind == railyard_NothingOrBadMove_ok);
+  CHECK(stands_at(yard, 1, LEAD, 0));
+  railyard_drop_Plan(&plan.ok);
+
+  plan = railyard_plan_dig(yard, 9, &to, railyard_usual_max_positions);
+  CHECK(plan.kind == railyard_PlanOrNoPlan_failed && plan.failed.kind == railyard_NoPlan_refused);
+  CHECK(plan.failed.refused.kind == railyard_Refusal_no_such_car && plan.failed.refused.no_such_car == 9);
+}
+
 static void test_bad_enum(railyard_Yard *yard) {
   CHECK(railyard_TRY(NULL, railyard_Yard_add_track(yard, 100, 7)) != railyard_RETURNED);
 }
 
 int main(void) {
-  void (*tests[])(railyard_Yard *) = {test_cars, test_moves, test_drafts, test_bad_enum};
+  void (*tests[])(railyard_Yard *) = {test_cars, test_moves, test_drafts, test_plans, test_bad_enum};
   for (size_t i = 0; i < sizeof tests / sizeof *tests; i++) {
     railyard_Yard yard;
     build(&yard);
