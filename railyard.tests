@@ -92,6 +92,15 @@ test "nothing is put back if that would bury the car again" {
   expect plan_dig(ladder(10, [(20, [1, 2]), (20, [])]), 1, east(2), 0).put_back is none
 }
 
+test "the longest possible cars and tracks don't overflow a plan" {
+  longest = Int.max_value()
+  var yard = ladder(longest, [(longest, [1]), (longest, []), (longest, []), (longest, [])])
+  yard.add_car(east(1), Car { id: 2, length: longest - 10 })
+  yard.add_car(east(2), Car { id: 3, length: longest })
+  yard.add_car(west(0), Car { id: 4, length: 10 })
+  expect plan_dig(yard, 1, east(2), usual_max_positions).moves.size > 0
+}
+
 // Car 1 is behind a long car, which only fits where a short one now stands.
 fn tight_yard() -> Yard {
   var yard = ladder(20, [(30, [1]), (20, [3]), (10, [])])

@@ -13,6 +13,9 @@ compile() {
 compile test_calls
 dist/test_calls
 
+compile test_size
+dist/test_size
+
 compile demo
 dist/demo > dist/demo.txt
 diff hosts/c/demo.txt dist/demo.txt

@@ -1,0 +1,60 @@
+// Plans in yards that are larger than any real one, and prints how long that took.
+#include <time.h>
+#include "check.h"
+
+enum { LEAD, CAR_LENGTH = 50, LEAD_CARS = 10 };
+
+// Builds a ladder of tracks that each hold `cars` cars, and have room for `spare` more. The cars of
+// track 1 are numbered from 0, starting with the deepest.
+static void build(railyard_Yard *yard, int tracks, int cars, int spare) {
+  railyard_Yard_new(yard);
+  add_track(yard, LEAD_CARS * CAR_LENGTH, railyard_OpenEnds_west);
+  for (int64_t id = 0, track = 1; track <= tracks; track++) {
+    add_track(yard, (cars + spare) * CAR_LENGTH, railyard_OpenEnds_east);
+    connect_ends(yard, east(track), west(LEAD));
+    // No two neighbors are the same length, so a search has many positions to tell apart.
+    for (int i = 0; i < cars; i++, id++) add_car(yard, east(track), id, CAR_LENGTH + (i % 2 ? 1 : -1));
+  }
+}
+
+static double seconds_since(clock_t start) { return (double)(clock() - start) / CLOCKS_PER_SEC; }
+
+static void dig_out_deepest(int tracks, int cars, int spare) {
+  clock_t start = clock();
+  railyard_Yard yard;
+  build(&yard, tracks, cars, spare);
+
+  railyard_TrackEnd to = east(2);
+  railyard_PlanOrNoPlan plan = railyard_plan_dig(&yard, 0, &to, 0);
+  CHECK(plan.kind == railyard_PlanOrNoPlan_ok && plan.ok.put_back.is_some);
+  railyard_MoveList lists[] = {plan.ok.moves, plan.ok.put_back.value};
+  for (int i = 0; i < 2; i++) {
+    railyard_MoveSlice moves = {lists[i].data, lists[i].size};
+    CHECK(railyard_Yard_make_moves(&yard, moves).kind == railyard_NothingOrBadMove_ok);
+  }
+
+  CHECK(stands_at(&yard, 0, 2, cars) && stands_at(&yard, cars - 1, 1, cars - 2));
+  printf("%d tracks of %d cars: %zu moves in %.2f s\n", tracks, cars, lists[0].size, seconds_since(start));
+  railyard_drop_Plan(&plan.ok);
+  railyard_drop_Yard(&yard);
+}
+
+// Only the lead has room, and not enough, so the search runs to its limit.
+static void give_up(int tracks, int cars) {
+  clock_t start = clock();
+  railyard_Yard yard;
+  build(&yard, tracks, cars, 0);
+
+  railyard_TrackEnd to = east(2);
+  railyard_PlanOrNoPlan plan = railyard_plan_dig(&yard, 0, &to, railyard_usual_max_positions);
+  CHECK(plan.kind == railyard_PlanOrNoPlan_failed && plan.failed.kind == railyard_NoPlan_gave_up);
+  printf("%d full tracks of %d cars: gave up in %.2f s\n", tracks, cars, seconds_since(start));
+  railyard_drop_Yard(&yard);
+}
+
+int main(void) {
+  dig_out_deepest(100, 60, 4);
+  dig_out_deepest(2000, 500, 2);
+  dig_out_deepest(3, 20000, 20000);
+  give_up(100, 60);
+}
