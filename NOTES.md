@@ -18,3 +18,18 @@
 5. A request that's refused changes nothing, even if it's the last move of a list.
 6. Every proposed move list can be carried out as written, and does dig out the car.
 7. The library never says that a car can't be dug out when it can.
+
+## Other rules
+- A length is a positive whole number, and cars may fill a track exactly. A move takes at least one
+  car.
+- A car's id is any number that no car in the yard has. It can be used again once that car has left.
+- Cars arrive and leave at any open end, connected or not. A car may arrive already under repair.
+- A track can't be connected to itself. Connecting two ends again changes nothing. Tracks and
+  connections can't be removed.
+- A car under repair can be uncovered where it stands, but nothing behind it can be reached from
+  that side.
+- A plan parks cars on the destination track only if it finds no better place, and may leave them on
+  a lead. It never takes a car out of the yard.
+- A plan is for the yard as it stood. Its moves give counts and not ids, so ask again after any
+  other change.
+- A `max_positions` of 0 or less allows no search, only the direct way.
