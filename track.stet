@@ -103,11 +103,7 @@ pub fn length_of(cars: [Car]) -> Int {
   claim result == cars.sum(car => car.length)
 
   var total = 0
-  for index, car in cars {
-    invariant total == cars[..index].sum(each => each.length)
-
-    total += car.length
-  }
+  for car in cars { total += car.length }
 
   total
 }
