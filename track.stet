@@ -29,6 +29,7 @@ pub type Track {
 
 pub fn Track.new(length: Int, open_ends: OpenEnds) -> Track {
   require length > 0
+  claim result.length == length and result.open_ends == open_ends and result.cars.is_empty()
 
   Track { length, open_ends, cars: [], room: length }
 }
