@@ -32,7 +32,8 @@ pub data BadMove { index: Int, reason: Refusal }
 // Where a car stands. The westernmost car of a track has the index 0.
 pub data Position { track: Int, index: Int }
 
-// A yard's tracks, the connections between them, and the order of the cars on each.
+// A yard's tracks, the connections between them, and the order of the cars on each. Only `connect`
+// changes the connections.
 pub type Yard {
   pub readonly tracks: List<Track>,
   // Each connection is here twice, once for each direction.
@@ -42,7 +43,6 @@ pub type Yard {
 }
   // **Every car is on exactly one track,** and only once there.
   claim every id: Int { places_of(@tracks, id) == Int(@car_ids.has(id)) }
-  claim every method except [connect] { identical(@connections, old @connections) }
 
 spec fn places_of(tracks: [Track], id: Int) -> Int { tracks.sum(track => copies(track.cars, id)) }
 
@@ -56,6 +56,7 @@ export fn Yard.new() -> Yard {
 export fn Yard.add_track(edit self, length: Int, open_ends: OpenEnds) -> Int fails Refusal {
   claim fails == (length <= 0)
   claim if fails { identical(self, old self) }
+  claim identical(@connections, old @connections)
   claim if succeeds {
     result == (old @tracks).size and @tracks == old @tracks + [Track.new(length, open_ends)]
   }
@@ -87,6 +88,7 @@ export fn Yard.add_car(edit self, at: TrackEnd, car: Car) fails Refusal {
   claim succeeds
     == old (@is_open(at) and not @car_ids.has(car.id) and 0 < car.length <= @tracks[at.track].room)
   claim if fails { identical(self, old self) }
+  claim identical(@connections, old @connections)
   claim if succeeds {
     @seen_from(at) == [car] + (old self).seen_from(at) and @differs_only_on(old self, at, at)
   }
@@ -104,6 +106,7 @@ export fn Yard.add_car(edit self, at: TrackEnd, car: Car) fails Refusal {
 export fn Yard.remove_car(edit self, at: TrackEnd) -> Car fails Refusal {
   claim succeeds == (old self).can_pull(at, 1)
   claim if fails { identical(self, old self) }
+  claim identical(@connections, old @connections)
   claim if succeeds {
     [result] + @seen_from(at) == (old self).seen_from(at) and @differs_only_on(old self, at, at)
   }
@@ -125,6 +128,7 @@ export fn Yard.make_move(edit self, move: Move) fails Refusal {
   claim succeeds == before.allows(move)
   claim if fails { identical(self, before) }
   claim if succeeds { @follows(before, move) }
+  claim identical(@connections, old @connections)
 
   // **No car is lost.**
   claim identical(@car_ids, before.car_ids)
@@ -161,6 +165,7 @@ export fn Yard.check_move(self, move: Move) fails Refusal {
 export fn Yard.try_moves(self, moves: [Move]) -> Yard fails BadMove {
   claim succeeds == (replayed(self, moves) is not none)
   claim if succeeds { identical(replayed(self, moves), some(result)) }
+  claim if succeeds { identical(result.connections, @connections) }
   claim if succeeds {
     identical(result.car_ids, @car_ids) and result.keeps_repairs_of(self)
   }
@@ -181,6 +186,7 @@ export fn Yard.make_moves(edit self, moves: [Move]) fails BadMove {
   claim succeeds == (replayed(old self, moves) is not none)
   claim if succeeds { identical(replayed(old self, moves), some(self)) }
   claim if fails { identical(self, old self) }
+  claim identical(@connections, old @connections)
   claim identical(@car_ids, old @car_ids) and @keeps_repairs_of(old self)
 
   self = @try_moves(moves)
@@ -253,6 +259,7 @@ export fn Yard.cars_to_pull(self, car: Int, end: End) -> List<Car> fails Refusal
 export fn Yard.set_under_repair(edit self, car: Int, is_under_repair: Bool) fails Refusal {
   claim succeeds == (old @car_ids).has(car)
   claim if fails { identical(self, old self) }
+  claim identical(@connections, old @connections)
   claim @tracks.size == (old @tracks).size
   claim every number, track in @tracks {
     track.cars == (old @tracks)[number].cars.map(each => {
