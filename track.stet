@@ -94,6 +94,7 @@ pub fn Track.shove(edit self, end: End, cut: [Car]) {
 pub fn Track.set_under_repair(edit self, index: Int, is_under_repair: Bool) {
   require 0 <= index < @cars.size
   claim @cars == (old @cars).with_item_at(index, Car { ..(old @cars)[index], is_under_repair })
+  claim @length == old @length and @open_ends == old @open_ends
 
   @cars[index].is_under_repair = is_under_repair
 }

@@ -165,15 +165,17 @@ export fn Yard.check_move(self, move: Move) fails Refusal {
 export fn Yard.try_moves(self, moves: [Move]) -> Yard fails BadMove {
   claim succeeds == (replayed(self, moves) is not none)
   claim if succeeds { identical(replayed(self, moves), some(result)) }
-  claim if succeeds { identical(result.connections, @connections) }
   claim if succeeds {
     identical(result.car_ids, @car_ids) and result.keeps_repairs_of(self)
   }
+
+  claim if succeeds { result.has_layout_of(self) }
 
   var draft = copy self
   for index, move in moves {
     invariant identical(replayed(self, moves[..index]), some(draft))
     invariant identical(draft.car_ids, @car_ids) and draft.keeps_repairs_of(self)
+    invariant draft.has_layout_of(self)
 
     draft.make_move(move) catch reason { fail BadMove { index, reason } }
   }
@@ -188,6 +190,7 @@ export fn Yard.make_moves(edit self, moves: [Move]) fails BadMove {
   claim if fails { identical(self, old self) }
   claim identical(@connections, old @connections)
   claim identical(@car_ids, old @car_ids) and @keeps_repairs_of(old self)
+  claim @has_layout_of(old self)
 
   self = @try_moves(moves)
 }
@@ -266,6 +269,8 @@ export fn Yard.set_under_repair(edit self, car: Int, is_under_repair: Bool) fail
       if each.id == car { Car { ..each, is_under_repair } } else { each }
     })
   }
+
+  claim @has_layout_of(old self)
 
   at = @locate(car)
   @tracks[at.track].set_under_repair(at.index, is_under_repair)
@@ -366,9 +371,17 @@ spec fn Yard.keeps_repairs_of(self, before: Yard) -> Bool {
 
 // Says that the tracks are as they were, apart from the cars on those of `a` and `b`.
 spec fn Yard.differs_only_on(self, before: Yard, a: TrackEnd, b: TrackEnd) -> Bool {
-  @tracks.size == before.tracks.size and every number, track in @tracks {
-    track.length == before.tracks[number].length
-      and track.open_ends == before.tracks[number].open_ends
-      and (number == a.track or number == b.track or track == before.tracks[number])
+  @has_layout_of(before) and every number, track in @tracks {
+    number == a.track or number == b.track or track == before.tracks[number]
   }
+}
+
+// Says that the two yards have the same connections, and tracks of the same lengths and open ends.
+pub spec fn Yard.has_layout_of(self, other: Yard) -> Bool {
+  identical(@connections, other.connections)
+    and @tracks.size == other.tracks.size
+    and every number, track in @tracks {
+      track.length == other.tracks[number].length
+        and track.open_ends == other.tracks[number].open_ends
+    }
 }
