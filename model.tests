@@ -2,7 +2,7 @@
 
 import random
 import ./track { Car, End, OpenEnds }
-import ./yard { Move, TrackEnd, Yard }
+import ./yard { Move, Refusal, TrackEnd, Yard }
 
 pub data Model {
   lengths: List<Int> = [],
@@ -28,6 +28,42 @@ pub fn Model.after(self, move: Move) -> Model? {
   }
 
   next
+}
+
+// Lists all that's wrong with a move.
+fn Model.faults(self, move: Move) -> List<Refusal> {
+  var faults = List<Refusal>()
+  for at in [move.from, move.to] {
+    if @cars.get(at.track) is none {
+      faults.push(:no_such_track(at.track))
+    } else if not @open_ends.has(at) {
+      faults.push(:closed_end(at))
+    }
+  }
+
+  if move.from.track == move.to.track { faults.push(:same_track(move.from.track)) }
+  if not @connections.has((move.from, move.to)) { faults.push(:not_connected) }
+  if move.count < 1 { return faults + [:bad_count] }
+
+  source = @cars.get(move.from.track) else return faults
+  if move.count > source.size { faults.push(:too_few_cars(move.from.track)) }
+
+  string = if move.from.end is :west {
+    source.first_items(move.count)
+  } else {
+    source.last_items(move.count)
+  }
+
+  for car in string {
+    if car.is_under_repair { faults.push(:car_under_repair(car.id)) }
+  }
+
+  target = @cars.get(move.to.track) else return faults
+  if (target + string).sum(car => car.length) > @lengths[move.to.track] {
+    faults.push(:overfills(move.to.track))
+  }
+
+  faults
 }
 
 pub fn Model.after_all(self, moves: [Move]) -> Model? {
@@ -123,11 +159,17 @@ test "moves agree with the model, singly and as a list" (seed: u32) {
   for _ in 0..60 {
     move = random_move(edit rng, model)
     if model.after(move) is some(next) {
+      expect model.faults(move).is_empty()
       yard.make_move(move)
       made.push(move)
       model = next
     } else {
-      expect yard.make_move(move) fails _
+      faults = model.faults(move)
+      expect yard.check_move(move) fails reason and faults.has(reason)
+      expect yard.make_move(move) fails reason and faults.has(reason)
+      expect start.try_moves(made + [move, move]) fails bad
+        and bad.index == made.size
+        and faults.has(bad.reason)
     }
 
     expect yard.tracks.map(track => track.cars) == model.cars

@@ -2,6 +2,8 @@
 
 must not panic
 
+part refusals
+
 import ./track { Car, End, OpenEnds, Track, copies, length_of }
 
 // One end of a track. Tracks are numbered from 0, in the order that they were added.
@@ -55,6 +57,7 @@ export fn Yard.new() -> Yard {
 // Adds an empty track, and returns its number. Use any unit of length, but the same for the cars.
 export fn Yard.add_track(edit self, length: Int, open_ends: OpenEnds) -> Int fails Refusal {
   claim fails == (length <= 0)
+  claim if fails reason { reason == :bad_length }
   claim if fails { identical(self, old self) }
   claim identical(@connections, old @connections)
   claim if succeeds {
@@ -70,6 +73,7 @@ export fn Yard.add_track(edit self, length: Int, open_ends: OpenEnds) -> Int fai
 // does. No car can stand on a connection, so give a lead or a turning loop a track of its own.
 export fn Yard.connect(edit self, a: TrackEnd, b: TrackEnd) fails Refusal {
   claim succeeds == (@is_open(a) and @is_open(b) and a.track != b.track)
+  claim if fails reason { (old self).is_fault_of_ends(reason, a, b) }
   claim if fails { identical(self, old self) }
   claim @tracks == old @tracks
   claim if succeeds {
@@ -87,6 +91,7 @@ export fn Yard.connect(edit self, a: TrackEnd, b: TrackEnd) fails Refusal {
 export fn Yard.add_car(edit self, at: TrackEnd, car: Car) fails Refusal {
   claim succeeds
     == old (@is_open(at) and not @car_ids.has(car.id) and 0 < car.length <= @tracks[at.track].room)
+  claim if fails reason { (old self).is_fault_of_arrival(reason, at, car) }
   claim if fails { identical(self, old self) }
   claim identical(@connections, old @connections)
   claim if succeeds {
@@ -105,6 +110,7 @@ export fn Yard.add_car(edit self, at: TrackEnd, car: Car) fails Refusal {
 // Takes the car that stands first at an open end out of the yard, and returns it.
 export fn Yard.remove_car(edit self, at: TrackEnd) -> Car fails Refusal {
   claim succeeds == (old self).can_pull(at, 1)
+  claim if fails reason { (old self).is_fault_of_pull(reason, at, 1) }
   claim if fails { identical(self, old self) }
   claim identical(@connections, old @connections)
   claim if succeeds {
@@ -126,6 +132,7 @@ export fn Yard.make_move(edit self, move: Move) fails Refusal {
   spec to = move.to
 
   claim succeeds == before.allows(move)
+  claim if fails reason { before.is_fault_of_move(reason, move) }
   claim if fails { identical(self, before) }
   claim if succeeds { @follows(before, move) }
   claim identical(@connections, old @connections)
@@ -151,6 +158,7 @@ export fn Yard.make_move(edit self, move: Move) fails Refusal {
 // Refuses a move if `make_move` would, without making it.
 export fn Yard.check_move(self, move: Move) fails Refusal {
   claim succeeds == @allows(move)
+  claim if fails reason { @is_fault_of_move(reason, move) }
 
   @check_ends(move.from, move.to)
   if not @connections.has((move.from, move.to)) { fail :not_connected }
@@ -164,6 +172,7 @@ export fn Yard.check_move(self, move: Move) fails Refusal {
 // Tries a draft list of moves on a copy of the yard, and returns that copy.
 export fn Yard.try_moves(self, moves: [Move]) -> Yard fails BadMove {
   claim succeeds == (replayed(self, moves) is not none)
+  claim if fails bad { @is_fault_of_list(bad, moves) }
   claim if succeeds { identical(replayed(self, moves), some(result)) }
   claim if succeeds {
     identical(result.car_ids, @car_ids) and result.keeps_repairs_of(self)
@@ -186,6 +195,7 @@ export fn Yard.try_moves(self, moves: [Move]) -> Yard fails BadMove {
 // Makes all of the moves in order, or none of them.
 export fn Yard.make_moves(edit self, moves: [Move]) fails BadMove {
   claim succeeds == (replayed(old self, moves) is not none)
+  claim if fails bad { (old self).is_fault_of_list(bad, moves) }
   claim if succeeds { identical(replayed(old self, moves), some(self)) }
   claim if fails { identical(self, old self) }
   claim identical(@connections, old @connections)
@@ -200,6 +210,7 @@ export fn Yard.track_count(self) -> Int { @tracks.size }
 // Returns a track's cars from west to east. They're borrowed, until the yard next changes.
 export fn Yard.cars_on(self, track: Int) -> [Car] fails Refusal {
   claim succeeds == (0 <= track < @tracks.size)
+  claim if fails reason { reason == :no_such_track(track) }
   claim if succeeds { result == @tracks[track].cars }
 
   (@tracks.get(track) else fail :no_such_track(track)).cars
@@ -208,6 +219,7 @@ export fn Yard.cars_on(self, track: Int) -> [Car] fails Refusal {
 // Returns how much of a track's length is free.
 export fn Yard.room_on(self, track: Int) -> Int fails Refusal {
   claim succeeds == (0 <= track < @tracks.size)
+  claim if fails reason { reason == :no_such_track(track) }
   claim if succeeds {
     result == @tracks[track].length - @tracks[track].cars.sum(car => car.length)
   }
@@ -217,6 +229,7 @@ export fn Yard.room_on(self, track: Int) -> Int fails Refusal {
 
 export fn Yard.locate(self, car: Int) -> Position fails Refusal {
   claim succeeds == @car_ids.has(car)
+  claim if fails reason { reason == :no_such_car(car) }
   claim if succeeds {
     0 <= result.track < @tracks.size
       and 0 <= result.index < @tracks[result.track].cars.size
@@ -235,12 +248,17 @@ export fn Yard.locate(self, car: Int) -> Position fails Refusal {
 // Returns the cars that stand between a car and one end of its track, outermost first. Refuses if
 // that end is closed, or if one of them is under repair.
 export fn Yard.cars_to_pull(self, car: Int, end: End) -> List<Car> fails Refusal {
-  claim if not @car_ids.has(car) { fails }
+  claim if not @car_ids.has(car) { fails :no_such_car(id) and id == car }
   claim if @locate(car) returns at {
     way_in = TrackEnd { track: at.track, end }
     cars = @tracks[at.track].cars
     ahead = if end is :west { cars[..at.index] } else { cars[at.index + 1..] }
     succeeds == (@is_open(way_in) and every each in ahead { not each.is_under_repair })
+  }
+
+  claim if fails reason and @locate(car) returns at {
+    count = if end is :west { at.index } else { @tracks[at.track].cars.size - 1 - at.index }
+    @is_fault_of_pull(reason, TrackEnd { track: at.track, end }, count)
   }
 
   // With these cars gone, the chosen car would stand first.
@@ -261,6 +279,7 @@ export fn Yard.cars_to_pull(self, car: Int, end: End) -> List<Car> fails Refusal
 // Marks a car as under repair, or clears the mark.
 export fn Yard.set_under_repair(edit self, car: Int, is_under_repair: Bool) fails Refusal {
   claim succeeds == (old @car_ids).has(car)
+  claim if fails reason { reason == :no_such_car(car) }
   claim if fails { identical(self, old self) }
   claim identical(@connections, old @connections)
   claim @tracks.size == (old @tracks).size
@@ -287,6 +306,7 @@ pub fn Yard.is_first(self, car: Int, at: TrackEnd) -> Bool {
 
 pub fn Yard.check_open(self, at: TrackEnd) fails Refusal {
   claim succeeds == @is_open(at)
+  claim if fails reason { @is_fault_of_end(reason, at) }
 
   track = @tracks.get(at.track) else fail :no_such_track(at.track)
   if not track.is_open(at.end) { fail :closed_end(at) }
@@ -294,6 +314,7 @@ pub fn Yard.check_open(self, at: TrackEnd) fails Refusal {
 
 fn Yard.check_ends(self, a: TrackEnd, b: TrackEnd) fails Refusal {
   claim succeeds == (@is_open(a) and @is_open(b) and a.track != b.track)
+  claim if fails reason { @is_fault_of_ends(reason, a, b) }
 
   @check_open(a)
   @check_open(b)
@@ -305,6 +326,7 @@ fn Yard.check_ends(self, a: TrackEnd, b: TrackEnd) fails Refusal {
 fn Yard.check_pull(self, from: TrackEnd, count: Int) fails Refusal {
   require count >= 0
   claim succeeds == @can_pull(from, count)
+  claim if fails reason { @is_fault_of_pull(reason, from, count) }
 
   @check_open(from)
   track = @tracks[from.track]
@@ -314,14 +336,18 @@ fn Yard.check_pull(self, from: TrackEnd, count: Int) fails Refusal {
   }
 }
 
+pub spec fn Yard.has_track(self, track: Int) -> Bool { 0 <= track < @tracks.size }
+
+pub spec fn Yard.has_car(self, id: Int) -> Bool { @car_ids.has(id) }
+
 spec fn Yard.is_open(self, at: TrackEnd) -> Bool {
-  if not 0 <= at.track < @tracks.size { return false }
+  if not @has_track(at.track) { return false }
   open_ends = @tracks[at.track].open_ends
   open_ends == :both or (open_ends == :west) == (at.end == :west)
 }
 
 spec fn Yard.seen_from(self, at: TrackEnd) -> [Car] {
-  if 0 <= at.track < @tracks.size { @tracks[at.track].seen_from(at.end) } else { [] }
+  if @has_track(at.track) { @tracks[at.track].seen_from(at.end) } else { [] }
 }
 
 spec fn Yard.can_pull(self, from: TrackEnd, count: Int) -> Bool {
