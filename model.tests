@@ -1,6 +1,8 @@
 // A slow, plain yard that's written from the spec's words, and calls none of the library's rules.
 
 import random
+import ./aftermath { Parked }
+import ./railyard { Plan }
 import ./track { Car, End, OpenEnds }
 import ./yard { Move, Refusal, TrackEnd, Yard }
 
@@ -9,6 +11,41 @@ pub data Model {
   cars: List<List<Car>> = [],
   open_ends: List<TrackEnd> = [],
   connections: List<(TrackEnd, TrackEnd)> = [],
+}
+
+pub fn Model.add_track(edit self, length: Int, open_ends: OpenEnds) {
+  track = @lengths.size
+  @lengths.push(length)
+  @cars.push([])
+  if open_ends is not :east { @open_ends.push(TrackEnd { track, end: :west }) }
+  if open_ends is not :west { @open_ends.push(TrackEnd { track, end: :east }) }
+}
+
+pub fn Model.connect(edit self, a: TrackEnd, b: TrackEnd) { @connections.extend([(a, b), (b, a)]) }
+
+pub fn Model.room_on(self, track: Int) -> Int {
+  @lengths[track] - @cars[track].sum(car => car.length)
+}
+
+// Builds the library's yard with the same tracks, connections and cars.
+pub fn Model.to_yard(self) -> Yard {
+  var yard = Yard.new()
+  for track, cars in @cars {
+    match @open_ends.filter(at => at.track == track) {
+      [at] if at.end is :west => {
+        _ = yard.add_track(@lengths[track], :west)
+        for car in reverse cars { yard.add_car(at, car) }
+      }
+      ends => {
+        _ = yard.add_track(@lengths[track], if ends.size == 2 { :both } else { :east })
+        for car in cars { yard.add_car(TrackEnd { track, end: :east }, car) }
+      }
+    }
+  }
+
+  for (a, b) in @connections { yard.connect(a, b) }
+
+  yard
 }
 
 // Rolls the cars over one at a time. Returns none if that breaks a rule.
@@ -81,45 +118,81 @@ pub fn Model.ids_without(self, id: Int) -> List<List<Int>> {
   @cars.map(cars => cars.map(car => car.id).filter(each => each != id))
 }
 
-// Visits every position that moves can lead to, and returns each car and end where it's ever first.
-// Moving one car at a time is enough, since `after` does no more with a string.
-pub fn Model.reachable_goals(self) -> Set<(Int, TrackEnd)> {
-  var goals = Set<(Int, TrackEnd)>(), seen = Set.of([@cars]), waiting: List<Model> = [self]
-  while waiting.pop() is some(model) {
+// Visits every position that moves can lead to. Returns each car and end where it's ever first,
+// with the fewest moves of single cars that get it there. `after` does no more with a string than
+// that.
+pub fn Model.reachable_goals(self) -> Map<(Int, TrackEnd), Int> {
+  var goals = Map<(Int, TrackEnd), Int>(), seen = Set.of([@cars]), waiting = Deque.of([(self, 0)])
+  while waiting.pop_front() is some((model, moves)) {
     for at in @open_ends {
-      if model.first_at(at) is some(car) { goals.add((car, at)) }
+      if model.first_at(at) is some(car) { _ = goals.get_or_insert((car, at), moves) }
     }
 
     for (from, to) in @connections {
       next = model.after(Move { from, to, count: 1 }) else continue
       if seen.has(next.cars) { continue }
       seen.add(next.cars)
-      waiting.push(next)
+      waiting.push_back((next, moves + 1))
     }
   }
 
   goals
 }
 
+// Carries out a plan in the model, and checks all that it says.
+pub fn check_plan(before: Model, car: Int, to: TrackEnd, plan: Plan) {
+  after = before.after_all(plan.moves) else panic("the model refuses the plan")
+  expect after.first_at(to) == car
+  expect plan.moves.is_empty() == (before.first_at(to) == car)
+  expect every i in 1..plan.moves.size {
+    plan.moves[i - 1].from != plan.moves[i].from or plan.moves[i - 1].to != plan.moves[i].to
+  }
+
+  homes = before.ids_without(car)
+  var parked = List<Parked>()
+  for track, ids in after.ids_without(car) {
+    for id in ids {
+      home = homes.find_where(others => others.has(id)) else panic("a new car")
+      if home != track { parked.push(Parked { car: id, home, track }) }
+    }
+  }
+
+  expect plan.parked == parked
+  if plan.put_back is some(back) {
+    last = after.after_all(back) else panic("the model refuses to put the cars back")
+    expect last.first_at(to) == car and last.ids_without(car) == homes
+  } else {
+    // The car can only be in the way of others that came or went on its track.
+    expect before.moves_others_on(to.track, plan.moves, car)
+  }
+}
+
+fn Model.moves_others_on(self, track: Int, moves: [Move], car: Int) -> Bool {
+  var model = copy self
+  for move in moves {
+    model = model.after(move) else panic("the model refuses the plan")
+    if model.ids_without(car)[track] != @ids_without(car)[track] { return true }
+  }
+
+  false
+}
+
 // Makes a small, crowded yard with odd connections, and the same yard as a model. The cars' ids
 // count from 0.
 pub fn random_yard(edit rng: random.Rng, max_cars: Int) -> (Yard, Model) {
   var yard = Yard.new(), model = Model {}
-  for track in 0..2 + rng.below(4) {
+  for _ in 0..2 + rng.below(4) {
     length = 2 + rng.below(7)
     open_ends = OpenEnds.all[rng.below(3)]
     _ = yard.add_track(length, open_ends)
-    model.lengths.push(length)
-    model.cars.push([])
-    if open_ends is not :east { model.open_ends.push(TrackEnd { track, end: :west }) }
-    if open_ends is not :west { model.open_ends.push(TrackEnd { track, end: :east }) }
+    model.add_track(length, open_ends)
   }
 
   for _ in 0..model.lengths.size + rng.below(5) {
     (a, b) = (random_open_end(edit rng, model), random_open_end(edit rng, model))
     if a.track == b.track { continue }
     yard.connect(a, b)
-    model.connections.extend([(a, b), (b, a)])
+    model.connect(a, b)
   }
 
   var id = 0

@@ -1,6 +1,6 @@
 import random
 import ./helpers { east, ladder, lay, move, picture, west }
-import ./model { Model, random_open_end, random_yard }
+import ./model { check_plan, random_yard }
 import ./track { Car }
 
 // These allow no search, so they show what the direct way can do.
@@ -145,21 +145,34 @@ test "there's a plan exactly when the model has one, and the model accepts it" (
   }
 }
 
-fn check_plan(before: Model, car: Int, to: TrackEnd, plan: Plan) {
-  after = before.after_all(plan.moves) else panic("the model refuses the plan")
-  expect after.first_at(to) == car
-
-  var parked = List<Parked>()
-  for track, ids in after.ids_without(car) {
-    for id in ids {
-      home = before.ids_without(car).find_where(others => others.has(id)) else panic("a new car")
-      if home != track { parked.push(Parked { car: id, home, track }) }
+// A single plan in a crowded yard can be several moves too long, so this looks at the total.
+test "plans take fewer moves in all than the best that can be done a car at a time" {
+  var planned = 0, fewest = 0
+  for seed in 0..60 {
+    var rng = random.new(seed)
+    (yard, model) = random_yard(edit rng, 5)
+    for (car, to), moves in model.reachable_goals() {
+      planned += plan_dig(yard, car, to, Int.max_value()).moves.size
+      fewest += moves
     }
   }
 
-  expect plan.parked == parked
-  if plan.put_back is some(back) {
-    last = after.after_all(back) else panic("the model refuses to put the cars back")
-    expect last.first_at(to) == car and last.ids_without(car) == before.ids_without(car)
+  expect planned < fewest
+}
+
+test "cars are parked on the destination only when the other tracks are full" {
+  lead = each(1, 2, 3)
+  ahead = each(1..=5)
+  spare = each(0..=5)
+  ids = List.filled_by(1 + ahead, index => index)
+  var yard = ladder(10 * lead, [(60, ids), (60, [])])
+  for track in 3..3 + spare {
+    lay(edit yard, 10, :east)
+    yard.connect(east(track), west(0))
   }
+
+  plan = plan_dig(yard, 0, east(2), 0)
+  on_destination = plan.parked.count(parked => parked.track == 2)
+  expect on_destination <= max(0, ahead - spare)
+  expect (plan.put_back is not none) == (on_destination == 0)
 }

@@ -1,0 +1,158 @@
+// Plans in yards like real ones: a ladder at each end, a dozen tracks, and hundreds of cars of
+// mixed lengths. They're far too large for a full search, so each test knows in some other way that
+// there is a plan.
+
+import random
+import ./helpers { east, west }
+import ./model { Model, check_plan, random_open_end }
+import ./railyard { Plan, plan_dig }
+import ./track { Car, End, OpenEnds }
+import ./yard { Move, TrackEnd, Yard }
+
+const west_lead = 0
+const east_lead = 1
+const first_body_track = 2
+
+// Lengths are in feet.
+const car_lengths: List<Int> = [34, 42, 50, 50, 55, 60, 60, 68, 89]
+const longest_car = 89
+
+// Draws a yard whose body tracks are each filled to between `low` and `high` percent. A few of them
+// are stubs that only one lead serves, a few cars wait on the leads, and a few are under repair.
+fn ladder_yard(edit rng: random.Rng, low: Int, high: Int) -> Model {
+  var model = Model {}
+  model.add_track(300 + rng.below(600), random_lead_ends(edit rng, :east))
+  model.add_track(300 + rng.below(600), random_lead_ends(edit rng, :west))
+  for track in first_body_track..first_body_track + 10 + rng.below(5) {
+    is_stub = track >= first_body_track + 8 and rng.below(2) == 0
+    open_ends = if is_stub { [OpenEnds.west, :east][rng.below(2)] } else { :both }
+    model.add_track(1_200 + rng.below(1_400), open_ends)
+    if open_ends is not :east { model.connect(east(west_lead), west(track)) }
+    if open_ends is not :west { model.connect(east(track), west(east_lead)) }
+  }
+
+  var id = 0
+  for track, length in copy model.lengths {
+    is_lead = track < first_body_track
+    var left =
+      length * (if is_lead { rng.below(40) } else { low + rng.below(high - low + 1) }) / 100
+    loop {
+      car_length = car_lengths[rng.below(car_lengths.size)]
+      if car_length > left { break }
+      is_under_repair = not is_lead and rng.below(80) == 0
+      model.cars[track].push(Car { id, length: car_length, is_under_repair })
+      left -= car_length
+      id += 1
+    }
+  }
+
+  model
+}
+
+// A lead is open toward the ladder, and may go on to the main line.
+fn random_lead_ends(edit rng: random.Rng, ladder_end: OpenEnds) -> OpenEnds {
+  if rng.below(2) == 0 { ladder_end } else { :both }
+}
+
+// A car on a body track, the end by which it can leave, and the cars that are ahead of it there.
+data Buried { car: Car, exit: TrackEnd, ahead: List<Car> }
+
+// Returns none if it draws a car that a bumper or a repair shuts in.
+fn random_buried(edit rng: random.Rng, model: Model) -> Buried? {
+  exit = random_open_end(edit rng, model)
+  if exit.track < first_body_track { return none }
+
+  cars = if exit.end is :west {
+    copy model.cars[exit.track]
+  } else {
+    model.cars[exit.track].reversed()
+  }
+
+  if cars.is_empty() { return none }
+  depth = rng.below(cars.size)
+  if cars[..=depth].any(car => car.is_under_repair) { return none }
+  Buried { car: cars[depth], exit, ahead: cars[..depth] }
+}
+
+test "with room to spare, a plan is found at once, is short and spares the destination" (
+  seed: u32,
+) {
+  var rng = random.new(seed)
+  model = ladder_yard(edit rng, 20, 70)
+  yard = model.to_yard()
+  for _ in 0..12 {
+    Buried { car, exit, ahead } = random_buried(edit rng, model) else continue
+
+    // The car goes to another body track on the same ladder, which has room for it.
+    to = TrackEnd { track: first_body_track + rng.below(8), end: exit.end }
+    if to.track == exit.track { continue }
+
+    plan = plan_dig(yard, car.id, to, 0)
+    check_plan(model, car.id, to, plan)
+    expect plan.parked.all(parked => parked.track != to.track)
+    expect plan.moves.size <= crew_moves(model, exit, ahead, to)
+  }
+}
+
+// Counts the moves of a crew that takes each string over the lead to the body track with most room,
+// and then fetches the car. A string is as long as the lead and that track allow.
+fn crew_moves(model: Model, exit: TrackEnd, ahead: [Car], to: TrackEnd) -> Int {
+  lead = if exit.end is :west { west_lead } else { east_lead }
+  var rooms = model.open_ends
+    .filter(at => at.end == exit.end and at.track >= first_body_track)
+    .filter(at => at.track != exit.track and at.track != to.track)
+    .map(at => model.room_on(at.track))
+  var moves = 2, next = 0
+  while next < ahead.size {
+    edit room = rooms.max_by(each => each) else panic("there are other tracks")
+    var length = 0
+    while next < ahead.size and length + ahead[next].length <= min(room, model.room_on(lead)) {
+      length += ahead[next].length
+      next += 1
+    }
+
+    expect length > 0
+    room -= length
+    moves += 2
+  }
+
+  moves
+}
+
+test "with room to spare, a car gets to any end that no repair shuts off" (seed: u32) {
+  var rng = random.new(seed)
+  model = ladder_yard(edit rng, 20, 60)
+  yard = model.to_yard()
+  has_way_through = model.cars[first_body_track..first_body_track + 8].any(cars => {
+    not cars.any(car => car.is_under_repair)
+  })
+
+  for _ in 0..8 {
+    buried = random_buried(edit rng, model) else continue
+    to = random_open_end(edit rng, model)
+    if has_way_through {
+      check_plan(model, buried.car.id, to, plan_dig(yard, buried.car.id, to, 0))
+    }
+  }
+}
+
+test "a packed yard is never said to have no plan for what random moves achieve" (seed: u32) {
+  var rng = random.new(seed)
+  start = ladder_yard(edit rng, 97, 100)
+  yard = start.to_yard()
+  var model = copy start
+  for _ in 0..600 {
+    (from, to) = model.connections[rng.below(model.connections.size)]
+    model = model.after(Move { from, to, count: 1 + rng.below(4) }) else continue
+  }
+
+  for to in model.open_ends {
+    car = model.first_at(to) else continue
+    plan = plan_dig(yard, car, to, 10) catch problem {
+      expect problem is :gave_up
+      continue
+    }
+
+    check_plan(start, car, to, plan)
+  }
+}
