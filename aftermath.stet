@@ -1,8 +1,8 @@
 // What a plan leaves behind: the cars that it parked, and the way to put them back.
 
 import ./direct { merged }
-import ./draft { Draft, opposite }
-import ./yard { Move, TrackEnd, Yard, replayed }
+import ./draft { Draft }
+import ./yard { Move, TrackEnd, Yard, opposite, replayed }
 
 // A car that a plan leaves on another track than the one where it found it.
 pub data Parked { car: Int, home: Int, track: Int }

@@ -1,30 +1,70 @@
 // A copy of a yard for the planner to try moves on, and take them back.
 
-import ./yard { Move, Yard }
+must only panic explicitly
 
-pub type Draft { pub readonly yard: Yard, pub readonly moves: List<Move> }
+import ./yard {
+  Move, Yard, leads_to, move_can_be_undone, moved, opposite, part_way, replay_goes_on,
+}
 
-pub fn Draft.new(yard: Yard) -> Draft { Draft { yard, moves: [] } }
+pub type Draft {
+  pub readonly start: ProofOnly<Yard>,
+  pub readonly yard: Yard,
+  pub readonly moves: List<Move>,
+}
+  // Its moves can be carried out as written, and its yard is what they make.
+  claim leads_to(@start, @moves, @yard)
+  claim @yard.has_layout_of(@start)
+
+pub fn Draft.new(yard: Yard) -> Draft {
+  claim identical(result.start, yard) and identical(result.yard, yard) and result.moves.is_empty()
+
+  Draft { start: proof_only(yard), yard, moves: [] }
+}
 
 // Makes a move if the yard allows it, and says whether it did.
 pub fn Draft.try_move(edit self, move: Move) -> Bool {
+  claim result == (old @yard).allows(move)
+  claim if result {
+    @moves == old @moves + [move] and identical(@yard, moved(old @yard, move))
+  } else {
+    identical(self, old self)
+  }
+
+  claim identical(@start, old @start)
+
   @yard.make_move(move) catch _ { return false }
+  proof replay_goes_on(@start, @moves, old @yard, move)
   @moves.push(move)
   true
 }
 
 // Makes moves that the planner has already found room for.
 pub fn Draft.make(edit self, moves: [Move]) {
-  for move in moves {
+  claim @moves == old @moves + moves and leads_to(old @yard, moves, @yard)
+  claim identical(@start, old @start)
+
+  for index, move in moves {
+    invariant @moves == old @moves + moves[..index] and leads_to(old @yard, moves[..index], @yard)
+    invariant identical(@start, old @start)
+
+    prove moves[..index + 1][..index] == moves[..index]
     if not @try_move(move) { panic("the planner only makes moves that the yard allows") }
   }
 }
 
 // Takes back all but the first `count` moves.
 pub fn Draft.rewind(edit self, count: Int) {
-  for move in reverse @moves.split_off(count) {
+  require 0 <= count <= @moves.size
+  claim @moves == (old @moves)[..count]
+  claim identical(@start, old @start)
+
+  while @moves.size > count {
+    invariant count <= @moves.size <= (old @moves).size and @moves == (old @moves)[..@moves.size]
+    invariant leads_to(@start, @moves, @yard) and @yard.has_layout_of(@start)
+
+    spec earlier = part_way(@start, @moves, @moves.size - 1)
+    move = @moves.remove(@moves.size - 1)
+    proof move_can_be_undone(earlier, move)
     @yard.make_move(opposite(move)) catch _ { panic("the last move can always be taken back") }
   }
 }
-
-pub fn opposite(move: Move) -> Move { Move { from: move.to, to: move.from, count: move.count } }

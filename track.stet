@@ -47,6 +47,23 @@ pub spec fn Track.seen_from(self, end: End) -> [Car] {
   if end is :west { @cars } else { @cars.reversed() }
 }
 
+// The same track with other cars on it, which are listed as they're met from `end`.
+pub spec fn Track.holding(self, end: End, cars: [Car]) -> Track {
+  require cars.size <= max_list_size, every car in cars { car.length > 0 }
+  require cars.sum(car => car.length) <= @length
+  claim result.seen_from(end) == cars
+  claim result.length == @length and result.open_ends == @open_ends
+  claim every id: Int { copies(result.cars, id) == copies(cars, id) }
+
+  Track {
+    ..self,
+    cars: if end is :west { cars } else { cars.reversed() },
+    room: @length - cars.sum(car => car.length),
+  }
+}
+
+const max_list_size = 1 << 48
+
 // Returns the `count` cars nearest to `end`, listed from west to east.
 pub fn Track.nearest(self, end: End, count: Int) -> [Car] {
   require 0 <= count <= @cars.size

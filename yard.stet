@@ -2,7 +2,7 @@
 
 must not panic
 
-part refusals
+part refusals, proofs/replay
 
 import ./track { Car, End, OpenEnds, Track, copies, length_of }
 
@@ -13,6 +13,8 @@ pub data TrackEnd { track: Int, end: End }
 // first car out goes in deepest, so the string's order from west to east is reversed if both ends
 // are west or both are east.
 pub data Move { from: TrackEnd, to: TrackEnd, count: Int }
+
+pub fn opposite(move: Move) -> Move { Move { from: move.to, to: move.from, count: move.count } }
 
 // Why a request was refused. A case's number is a track's, unless its name speaks of a car.
 pub type Refusal =
@@ -45,6 +47,12 @@ pub type Yard {
 }
   // **Every car is on exactly one track,** and only once there.
   claim every id: Int { places_of(@tracks, id) == Int(@car_ids.has(id)) }
+  // A connection joins open ends of two tracks, and can be used in both directions.
+  claim every pair in @connections {
+    is_open_end(@tracks, pair.0)
+      and pair.0.track != pair.1.track
+      and @connections.has((pair.1, pair.0))
+  }
 
 spec fn places_of(tracks: [Track], id: Int) -> Int { tracks.sum(track => copies(track.cars, id)) }
 
@@ -134,7 +142,10 @@ export fn Yard.make_move(edit self, move: Move) fails Refusal {
   claim succeeds == before.allows(move)
   claim if fails reason { before.is_fault_of_move(reason, move) }
   claim if fails { identical(self, before) }
-  claim if succeeds { @follows(before, move) }
+  claim if succeeds {
+    @follows(before, move) and identical(self, moved(before, move))
+  }
+
   claim identical(@connections, old @connections)
 
   // **No car is lost.**
@@ -153,6 +164,7 @@ export fn Yard.make_move(edit self, move: Move) fails Refusal {
   @check_move(move)
   cut = @tracks[move.from.track].pull(move.from.end, move.count)
   @tracks[move.to.track].shove(move.to.end, cut)
+  proof move_has_one_outcome(before, move, self)
 }
 
 // Refuses a move if `make_move` would, without making it.
@@ -340,22 +352,24 @@ pub spec fn Yard.has_track(self, track: Int) -> Bool { 0 <= track < @tracks.size
 
 pub spec fn Yard.has_car(self, id: Int) -> Bool { @car_ids.has(id) }
 
-spec fn Yard.is_open(self, at: TrackEnd) -> Bool {
-  if not @has_track(at.track) { return false }
-  open_ends = @tracks[at.track].open_ends
+pub spec fn Yard.is_open(self, at: TrackEnd) -> Bool { is_open_end(@tracks, at) }
+
+spec fn is_open_end(tracks: [Track], at: TrackEnd) -> Bool {
+  if not 0 <= at.track < tracks.size { return false }
+  open_ends = tracks[at.track].open_ends
   open_ends == :both or (open_ends == :west) == (at.end == :west)
 }
 
-spec fn Yard.seen_from(self, at: TrackEnd) -> [Car] {
+pub spec fn Yard.seen_from(self, at: TrackEnd) -> [Car] {
   if @has_track(at.track) { @tracks[at.track].seen_from(at.end) } else { [] }
 }
 
-spec fn Yard.can_pull(self, from: TrackEnd, count: Int) -> Bool {
+pub spec fn Yard.can_pull(self, from: TrackEnd, count: Int) -> Bool {
   cars = @seen_from(from)
   @is_open(from) and 0 <= count <= cars.size and every i in 0..count { not cars[i].is_under_repair }
 }
 
-spec fn Yard.allows(self, move: Move) -> Bool {
+pub spec fn Yard.allows(self, move: Move) -> Bool {
   move.count > 0
     and @can_pull(move.from, move.count)
     and @is_open(move.to)
@@ -365,7 +379,7 @@ spec fn Yard.allows(self, move: Move) -> Bool {
 }
 
 // Says that this is the yard that `move` makes of `before`.
-spec fn Yard.follows(self, before: Yard, move: Move) -> Bool {
+pub spec fn Yard.follows(self, before: Yard, move: Move) -> Bool {
   cars = before.seen_from(move.from)
   0 <= move.count <= cars.size
     and @seen_from(move.from) == cars[move.count..]
@@ -373,19 +387,36 @@ spec fn Yard.follows(self, before: Yard, move: Move) -> Bool {
     and @differs_only_on(before, move.from, move.to)
 }
 
-// The yard after `make_move` has made each move in turn, or none if it refuses one.
+// The yard after each move in turn, or none if one of them isn't allowed.
 pub spec fn replayed(yard: Yard, moves: [Move]) -> Yard? {
   last = moves.last() else return yard
-  moved(try replayed(yard, moves[..moves.size - 1]), last)
+  before = try replayed(yard, moves[..moves.size - 1])
+  if before.allows(last) { moved(before, last) } else { none }
 }
 
-fn moved(yard: Yard, move: Move) -> Yard? {
-  claim never panics
-  claim terminates
+// Says that `moves` can be carried out in `before`, and make `after` of it.
+pub spec fn leads_to(before: Yard, moves: [Move], after: Yard) -> Bool {
+  identical(replayed(before, moves), some(after))
+}
 
-  var after = copy yard
-  after.make_move(move) catch _ { return none }
-  after
+// The yard that an allowed move makes.
+pub spec fn moved(yard: Yard, move: Move) -> Yard {
+  opaque
+
+  require yard.allows(move)
+  claim result.follows(yard, move) and identical(result.car_ids, yard.car_ids)
+
+  Move { from, to, count } = move
+  cars = yard.seen_from(from)
+  proof track_size_is_bounded(yard, from.track)
+  proof track_size_is_bounded(yard, to.track)
+  source = yard.tracks[from.track].holding(from.end, cars[count..])
+  target = yard.tracks[to.track].holding(to.end, cars[..count].reversed() + yard.seen_from(to))
+  prove cars == cars[..count] + cars[count..]
+  Yard {
+    ..yard,
+    tracks: yard.tracks.with_item_at(from.track, source).with_item_at(to.track, target),
+  }
 }
 
 // Says that each car that was under repair is still on the same track.

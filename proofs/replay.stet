@@ -1,0 +1,97 @@
+// Facts about moves and lists of them, which the planner's proofs are built on.
+
+part of yard
+
+// A track's cars have different ids, and those all fit in one Set.
+proof fn track_size_is_bounded(yard: Yard, track: Int) {
+  require yard.has_track(track)
+  claim yard.tracks[track].cars.size <= 1 << 32
+
+  cars = yard.tracks[track].cars
+  prove every id: Int { copies(cars, id) <= Int(yard.car_ids.has(id)) }
+  prove every j in 0..cars.size {
+    every i in 0..j { cars[i].id != cars[j].id }
+  } by {
+    prove cars == cars[..j] + cars[j..]
+    prove copies(cars[..j], cars[i].id) > 0 and copies(cars[j..], cars[j].id) > 0
+  }
+
+  prove every car in cars { copies(cars, car.id) > 0 }
+  prove every car in cars { yard.car_ids.keys().has(car.id) }
+  pigeonhole(cars, car => car.id, yard.car_ids.keys())
+}
+
+proof fn same_cars_make_same_yard(a: Yard, b: Yard) {
+  require a.has_layout_of(b), identical(a.car_ids, b.car_ids)
+  require every number, track in a.tracks { track.cars == b.tracks[number].cars }
+  claim identical(a, b)
+
+  prove every number, track in a.tracks { identical(track, b.tracks[number]) }
+  prove identical(a.tracks, b.tracks)
+}
+
+proof fn move_has_one_outcome(before: Yard, move: Move, after: Yard) {
+  require before.allows(move), after.follows(before, move), identical(after.car_ids, before.car_ids)
+  claim identical(after, moved(before, move))
+
+  same_cars_make_same_yard(after, moved(before, move))
+}
+
+pub proof fn move_can_be_undone(before: Yard, move: Move) {
+  require before.allows(move)
+  claim moved(before, move).allows(opposite(move))
+  claim identical(moved(moved(before, move), opposite(move)), before)
+
+  move_has_one_outcome(moved(before, move), opposite(move), before)
+}
+
+pub proof fn replay_goes_on(start: Yard, moves: [Move], before: Yard, move: Move) {
+  require leads_to(start, moves, before), before.allows(move)
+  claim leads_to(start, moves + [move], moved(before, move))
+
+  prove (moves + [move])[..moves.size] == moves
+}
+
+// The yard as it is after the first `count` moves of a list that can be carried out.
+pub spec fn part_way(start: Yard, moves: [Move], count: Int) -> Yard {
+  require 0 <= count <= moves.size, replayed(start, moves) is not none
+  claim leads_to(start, moves[..count], result)
+  claim if count < moves.size {
+    result.allows(moves[count]) and leads_to(start, moves[..count + 1], moved(result, moves[count]))
+  }
+
+  proof replay_can_stop_early(start, moves, count)
+  proof if count < moves.size {
+    replay_can_stop_early(start, moves, count + 1)
+    prove moves[..count + 1][..count] == moves[..count]
+  }
+
+  replayed(start, moves[..count]) else start
+}
+
+proof fn replay_can_stop_early(start: Yard, moves: [Move], count: Int) {
+  require 0 <= count <= moves.size, replayed(start, moves) is not none
+  claim replayed(start, moves[..count]) is not none
+}
+
+pub proof fn replay_joins(start: Yard, first: [Move], middle: Yard, second: [Move]) {
+  require leads_to(start, first, middle)
+  claim identical(replayed(start, first + second), replayed(middle, second))
+
+  if second.size > 0 {
+    replay_joins(start, first, middle, second[..second.size - 1])
+    prove (first + second)[..first.size + second.size - 1] == first + second[..second.size - 1]
+  }
+}
+
+pub proof fn replay_keeps_layout(start: Yard, moves: [Move], after: Yard) {
+  require leads_to(start, moves, after)
+  claim after.has_layout_of(start) and identical(after.car_ids, start.car_ids)
+  claim every move in moves {
+    start.has_track(move.from.track) and start.has_track(move.to.track)
+  }
+
+  if moves.size > 0 {
+    replay_keeps_layout(start, moves[..moves.size - 1], part_way(start, moves, moves.size - 1))
+  }
+}
