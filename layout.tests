@@ -1,4 +1,6 @@
+import random
 import ./helpers { east, ladder, lay, move, west }
+import ./model { random_open_end, random_yard }
 
 test "cars that are shut in by repairs or unconnected ends never give up their room" {
   (ends, repairs, expected) = each<(List<TrackEnd>, List<Int>, Int)>(
@@ -23,12 +25,48 @@ test "a string backs out of a lead, and crosses a track only if it's allowed to"
   yard.connect(west(0), east(2))
   yard.connect(west(2), east(3))
 
-  blocked = Layout(yard).explore(east(1), _ => 1, _ => none)
+  var costs = List.filled(4, Costs { to_enter: 1, to_cross: none })
+  blocked = Layout(yard).explore(east(1), costs)
   expect blocked.ends == [east(1), west(0), east(2)]
   expect blocked.moves_to(east(3), 2) is none
-  expect blocked.previous(east(2)) == west(0) and blocked.previous(east(1)) is none
+  expect blocked.previous(2) == west(0) and blocked.previous(0) is none
 
-  clear = Layout(yard).explore(east(1), _ => 1, track => if track == 2 { 0 } else { none })
+  costs[2].to_cross = 0
+  clear = Layout(yard).explore(east(1), costs)
   expect clear.moves_to(east(3), 2)
     == [move(2, east(1), west(0)), move(2, west(0), east(2)), move(2, west(2), east(3))]
+}
+
+test "each path is as cheap as any that a plain search finds" (seed: u32) {
+  var rng = random.new(seed)
+  (yard, model) = random_yard(edit rng, 0)
+  costs = model.lengths.map(_ => Costs { to_enter: rng.below(5), to_cross: rng.below(5) })
+  start = random_open_end(edit rng, model)
+  steps =
+    model.connections + model.open_ends.map(at => (at, TrackEnd { ..at, end: at.end.opposite() }))
+
+  var cheapest = Map.of_pairs([(start, 0)])
+  for _ in 0..2 * costs.size {
+    for (from, to) in steps {
+      total = (cheapest.get(from) else continue) + cost_of(costs, from, to)
+      cheapest[to] = min(total, cheapest.get(to) else total)
+    }
+  }
+
+  paths = Layout(yard).explore(start, costs)
+  var totals = Map<TrackEnd, Int>()
+  for index, at in paths.ends {
+    totals[at] = if paths.previous(index) is some(from) {
+      totals[from] + cost_of(costs, from, at)
+    } else {
+      0
+    }
+  }
+
+  expect totals == cheapest and totals.values().is_sorted()
+}
+
+fn cost_of(costs: [Costs], from: TrackEnd, to: TrackEnd) -> Int {
+  step = costs[to.track]
+  (if from.track == to.track { step.to_cross } else { step.to_enter }) else panic("all have costs")
 }

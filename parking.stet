@@ -1,7 +1,7 @@
 // Chooses where to park cars that are in the way, and takes them there.
 
 import ./draft { Draft }
-import ./layout { Layout, Paths, slot }
+import ./layout { Costs, Layout, Paths }
 import ./yard { Move, TrackEnd, Yard }
 
 // What parked cars have to leave free for the car that's being dug out.
@@ -91,11 +91,12 @@ fn Job.cut_lengths(self) -> List<Int> {
 }
 
 fn Job.paths(self, length: Int) -> Paths {
-  @layout.explore(
-    @from,
-    track => if @room_beside(track, length) >= 0 { 1 } else { none },
-    track => if @yard.tracks[track].cars.is_empty() { 0 } else { none },
-  )
+  costs = List.filled_by(@yard.tracks.size, track => Costs {
+    to_enter: if @room_beside(track, length) >= 0 { 1 } else { none },
+    to_cross: if @yard.tracks[track].cars.is_empty() { 0 } else { none },
+  })
+
+  @layout.explore(@from, costs)
 }
 
 // Returns the room that a track would have left with the string on it.
@@ -130,8 +131,8 @@ fn Job.can_park(self, at: TrackEnd, length: Int) -> Bool {
 fn Job.passages(self, length: Int) -> Set<Int> {
   paths = @paths(length)
   var ends_on_the_way = Set<TrackEnd>()
-  for at in reverse paths.ends {
-    previous = paths.previous(at) else continue
+  for index, at in reverse paths.ends {
+    previous = paths.previous(index) else continue
     is_place = previous.track != at.track and @can_park(at, length)
     if is_place or ends_on_the_way.has(at) { ends_on_the_way.add(previous) }
   }

@@ -1,6 +1,6 @@
 // The way that the buried car itself will go, once other cars have been cleared from it.
 
-import ./layout { Layout }
+import ./layout { Costs, Layout }
 import ./track { Car, End }
 import ./yard { Move, TrackEnd, Yard }
 
@@ -32,20 +32,8 @@ fn route_from(yard: Yard, layout: Layout, goal: Goal, end: End) -> Route? {
   // This is refused only if the end is closed, or a car under repair is in the way.
   ahead = yard.cars_to_pull(car.id, end) catch _ { return none }
 
-  // A cost is a rough number of moves. Parking a string takes two, a pull and a shove.
-  paths = layout.explore(
-    exit,
-    track => {
-      if car.is_under_repair or car.length > layout.max_room[track] { return none }
-      if track == home or car.length <= yard.tracks[track].room { 1 } else { 3 }
-    },
-    track => {
-      // To cross its own track is to leave by the other end, which has a route of its own.
-      if track == home or not layout.can_be_crossed[track] { return none }
-      2 * yard.tracks[track].cars.size
-    },
-  )
-  moves = try paths.moves_to(goal.to, 1)
+  costs = List.filled_by(yard.tracks.size, track => costs_of(yard, layout, car, home, track))
+  moves = try layout.explore(exit, costs).moves_to(goal.to, 1)
 
   var room = Map<Int, Int>()
   for index, move in moves {
@@ -55,4 +43,17 @@ fn route_from(yard: Yard, layout: Layout, goal: Goal, end: End) -> Route? {
   }
 
   Route { exit, length_ahead: ahead.sum(each => each.length), moves, room }
+}
+
+// A cost is a rough number of moves. Parking a string takes two, a pull and a shove.
+fn costs_of(yard: Yard, layout: Layout, car: Car, home: Int, track: Int) -> Costs {
+  can_enter = not car.is_under_repair and car.length <= layout.max_room[track]
+  has_room = track == home or car.length <= yard.tracks[track].room
+
+  // To cross its own track is to leave by the other end, which has a route of its own.
+  can_cross = track != home and layout.can_be_crossed[track]
+  Costs {
+    to_enter: if not can_enter { none } else if has_room { 1 } else { 3 },
+    to_cross: if can_cross { 2 * yard.tracks[track].cars.size } else { none },
+  }
 }
