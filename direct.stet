@@ -4,13 +4,17 @@
 import ./draft { Draft }
 import ./layout { Layout }
 import ./parking { Reserved, park }
-import ./route { Goal, Route, routes }
+import ./route { Goal, Route, goal_stays_in, routes }
 import ./track { End }
 import ./yard { Move, TrackEnd }
 
 // Tries each end of the car's track, and returns the shortest list that works. The draft's own
 // moves come first in that list, and the draft is left as it was.
 pub fn direct_plan(edit draft: Draft, layout: Layout, goal: Goal) -> List<Move>? {
+  proved require identical(layout.yard, draft.start) and goal.is_in(draft.start)
+  claim identical(draft.start, old draft.start)
+
+  proof goal_stays_in(goal, draft.start, draft.moves, draft.yard)
   start = draft.moves.size
   var plans = List<List<Move>>()
   for route in routes(draft.yard, layout, goal) {

@@ -2,11 +2,11 @@
 
 must not panic
 
-part paths
+part paths, proofs/stuck
 
-import ./track { Car, End, Track, length_of }
+import ./track { Car, End, Track, has_no_repairs, length_of }
 import ./way { Way }
-import ./yard { Move, TrackEnd, Yard }
+import ./yard { Move, TrackEnd, Yard, leads_to, moved, part_way }
 
 pub type Layout {
   pub readonly yard: ProofOnly<Yard>,
@@ -19,7 +19,38 @@ pub type Layout {
 }
   claim lists_connections(@links, @yard)
   claim @max_room.size == @yard.tracks.size and @can_be_crossed.size == @yard.tracks.size
-  claim every number, track in @yard.tracks { 0 <= @max_room[number] <= track.length }
+  claim every number, track in @yard.tracks {
+    @max_room[number] == track.length - stuck_on(@yard, number)
+      and @can_be_crossed[number] == (track.open_ends == :both and stuck_on(@yard, number) == 0)
+  }
+
+pub spec fn is_exit(yard: Yard, at: TrackEnd) -> Bool {
+  any to: TrackEnd { yard.connections.has((at, to)) }
+}
+
+// The length of the cars that can never leave a track.
+pub spec fn stuck_on(yard: Yard, track: Int) -> Int {
+  require yard.has_track(track)
+  claim 0 <= result <= yard.tracks[track].length - yard.tracks[track].room
+
+  stuck_among(
+    yard.tracks[track].cars,
+    is_exit(yard, TrackEnd { track, end: :west }),
+    is_exit(yard, TrackEnd { track, end: :east }),
+  ).sum(car => car.length)
+}
+
+// From each exit, the cars can leave up to the first one that's under repair.
+spec fn stuck_among(cars: [Car], has_west_exit: Bool, has_east_exit: Bool) -> [Car] {
+  first = if has_west_exit { cars.find_where(car => car.is_under_repair) else cars.size } else { 0 }
+  last = if has_east_exit {
+    cars.find_last_where(car => car.is_under_repair) else -1
+  } else {
+    cars.size - 1
+  }
+
+  if first <= last { cars[first..=last] } else { [] }
+}
 
 spec fn lists_connections(links: [List<TrackEnd>], yard: Yard) -> Bool {
   links.size == 2 * yard.tracks.size and every from: TrackEnd {
@@ -50,8 +81,21 @@ pub fn Layout.new(yard: Yard) -> Layout {
 
   var max_room = List<Int>(), can_be_crossed = List<Bool>()
   for number, track in yard.tracks {
-    exits = End.all.filter(end => not links[slot(TrackEnd { track: number, end })].is_empty())
-    stuck = stuck_length(track, exits)
+    invariant max_room.size == number and can_be_crossed.size == number
+    invariant every done in 0..number {
+      max_room[done] == yard.tracks[done].length - stuck_on(yard, done)
+        and can_be_crossed[done]
+          == (yard.tracks[done].open_ends == :both and stuck_on(yard, done) == 0)
+    }
+
+    (west, east) = (TrackEnd { track: number, end: :west }, TrackEnd { track: number, end: :east })
+    (west_links, east_links) = (links[slot(west)], links[slot(east)])
+    prove if west_links.size > 0 { west_links.has(west_links[0]) }
+    prove if east_links.size > 0 { east_links.has(east_links[0]) }
+    prove is_exit(yard, west) == (west_links.size > 0)
+      and is_exit(yard, east) == (east_links.size > 0)
+    stuck = stuck_length(track, west_links.size > 0, east_links.size > 0)
+    prove stuck == stuck_on(yard, number)
     max_room.push(track.length - stuck)
     can_be_crossed.push(track.open_ends is :both and stuck == 0)
   }
@@ -59,16 +103,16 @@ pub fn Layout.new(yard: Yard) -> Layout {
   Layout { yard: proof_only(yard), links, max_room, can_be_crossed }
 }
 
-// Adds up the cars that can't get to any of `exits` without moving a car under repair.
-fn stuck_length(track: Track, exits: [End]) -> Int {
-  claim 0 <= result <= track.length
+// Adds up the cars that can't get to an exit without moving a car under repair.
+fn stuck_length(track: Track, has_west_exit: Bool, has_east_exit: Bool) -> Int {
+  claim result == stuck_among(track.cars, has_west_exit, has_east_exit).sum(car => car.length)
 
   var first = 0, end = track.cars.size
-  if exits.has(:west) {
+  if has_west_exit {
     first = track.cars.find_where(car => car.is_under_repair) else return 0
   }
 
-  if exits.has(:east) {
+  if has_east_exit {
     end = 1 + (track.cars.find_last_where(car => car.is_under_repair) else return 0)
   }
 

@@ -5,7 +5,7 @@ import ./aftermath { Parked, parked_cars, put_back, puts_back }
 import ./layout { Layout }
 import ./route { Goal, routes }
 import ./search { search }
-import ./yard { Move, Refusal, TrackEnd, Yard, replayed }
+import ./yard { Move, Refusal, TrackEnd, Yard, digs_out, id_names_one_car, replayed }
 
 // A value for `plan_dig`'s `max_positions` that suits someone who is waiting for the answer.
 export const usual_max_positions = 10_000
@@ -42,6 +42,11 @@ export fn plan_dig(yard: Yard, car: Int, to: TrackEnd, max_positions: Int) -> Pl
     replayed(yard, result.moves) is some(after) and after.is_first(car, to)
   }
 
+  // **No list of moves digs out a car that has no route.**
+  claim if fails :no_route {
+    every moves: List<Move> { not digs_out(yard, moves, car, to) }
+  }
+
   goal = goal_in(yard, car, to) catch reason { fail :refused(reason) }
   layout = Layout(yard)
   if routes(yard, layout, goal).is_empty() { fail :no_route }
@@ -63,9 +68,14 @@ export fn plan_dig(yard: Yard, car: Int, to: TrackEnd, max_positions: Int) -> Pl
 }
 
 fn goal_in(yard: Yard, id: Int, to: TrackEnd) -> Goal fails Refusal {
+  claim if succeeds {
+    result.is_in(yard) and result.car.id == id and result.to == to
+  }
+
   at = yard.locate(id)
   yard.check_open(to)
   car = yard.tracks[at.track].cars[at.index]
+  proof id_names_one_car(yard, at.track, car)
   if car.is_under_repair and at.track != to.track { fail :car_under_repair(id) }
   Goal { car, to }
 }

@@ -13,6 +13,8 @@ pub type Outcome = found(List<Move>) | tried_everything | reached_limit
 // then two, and so on. The direct way can't fail once the goal is met, so if the positions run out,
 // there's no plan. `max_positions` doesn't count the first.
 pub fn search(yard: Yard, layout: Layout, goal: Goal, max_positions: Int) -> Outcome {
+  proved require identical(layout.yard, yard) and goal.is_in(yard)
+
   var draft = Draft(yard)
   if direct_plan(edit draft, layout, goal) is some(moves) { return :found(moves) }
 

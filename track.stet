@@ -64,6 +64,14 @@ pub spec fn Track.holding(self, end: End, cars: [Car]) -> Track {
 
 const max_list_size = 1 << 48
 
+// Returns the car that has `depth` others between it and `end`.
+pub fn Track.car_at(self, end: End, depth: Int) -> Car {
+  require 0 <= depth < @cars.size
+  claim result == @seen_from(end)[depth]
+
+  @cars[if end is :west { depth } else { @cars.size - 1 - depth }]
+}
+
 // Returns the `count` cars nearest to `end`, listed from west to east.
 pub fn Track.nearest(self, end: End, count: Int) -> [Car] {
   require 0 <= count <= @cars.size
@@ -128,3 +136,7 @@ pub fn length_of(cars: [Car]) -> Int {
 }
 
 pub spec fn copies(cars: [Car], id: Int) -> Int { cars.count(car => car.id == id) }
+
+pub spec fn has_no_repairs(cars: [Car]) -> Bool {
+  every car in cars { not car.is_under_repair }
+}

@@ -309,7 +309,7 @@ export fn Yard.set_under_repair(edit self, car: Int, is_under_repair: Bool) fail
 
 // Says whether a car stands first at an open end.
 pub fn Yard.is_first(self, car: Int, at: TrackEnd) -> Bool {
-  claim result == (@is_open(at) and @seen_from(at).size > 0 and @seen_from(at)[0].id == car)
+  claim result == @has_first(car, at)
 
   @check_open(at) catch _ { return false }
   cars = @tracks[at.track].cars
@@ -364,6 +364,10 @@ pub spec fn Yard.seen_from(self, at: TrackEnd) -> [Car] {
   if @has_track(at.track) { @tracks[at.track].seen_from(at.end) } else { [] }
 }
 
+pub spec fn Yard.has_first(self, car: Int, at: TrackEnd) -> Bool {
+  @is_open(at) and @seen_from(at).size > 0 and @seen_from(at)[0].id == car
+}
+
 pub spec fn Yard.can_pull(self, from: TrackEnd, count: Int) -> Bool {
   cars = @seen_from(from)
   @is_open(from) and 0 <= count <= cars.size and every i in 0..count { not cars[i].is_under_repair }
@@ -399,6 +403,11 @@ pub spec fn leads_to(before: Yard, moves: [Move], after: Yard) -> Bool {
   identical(replayed(before, moves), some(after))
 }
 
+// Says that `moves` can be carried out, and then leave `car` first at the open end `to`.
+pub spec fn digs_out(yard: Yard, moves: [Move], car: Int, to: TrackEnd) -> Bool {
+  replayed(yard, moves) is some(after) and after.has_first(car, to)
+}
+
 // The yard that an allowed move makes.
 pub spec fn moved(yard: Yard, move: Move) -> Yard {
   opaque
@@ -420,7 +429,7 @@ pub spec fn moved(yard: Yard, move: Move) -> Yard {
 }
 
 // Says that each car that was under repair is still on the same track.
-spec fn Yard.keeps_repairs_of(self, before: Yard) -> Bool {
+pub spec fn Yard.keeps_repairs_of(self, before: Yard) -> Bool {
   @tracks.size == before.tracks.size and every number, track in before.tracks {
     every car in track.cars { not car.is_under_repair or @tracks[number].cars.has(car) }
   }

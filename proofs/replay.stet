@@ -95,3 +95,78 @@ pub proof fn replay_keeps_layout(start: Yard, moves: [Move], after: Yard) {
     replay_keeps_layout(start, moves[..moves.size - 1], part_way(start, moves, moves.size - 1))
   }
 }
+
+pub proof fn replay_keeps_cars(start: Yard, moves: [Move], after: Yard) {
+  require leads_to(start, moves, after)
+  claim after.keeps_repairs_of(start)
+  claim every car: Car {
+    if start.is_only(car) { after.is_only(car) }
+  }
+
+  last = moves.last() else return
+  before = part_way(start, moves, moves.size - 1)
+  replay_keeps_cars(start, moves[..moves.size - 1], before)
+  move_keeps_cars(before, last)
+}
+
+proof fn move_keeps_cars(before: Yard, move: Move) {
+  require before.allows(move)
+  claim moved(before, move).keeps_repairs_of(before)
+  claim every car: Car {
+    if before.is_only(car) { moved(before, move).is_only(car) }
+  }
+
+  after = moved(before, move)
+  (from, to) = (move.from.track, move.to.track)
+  cut = before.seen_from(move.from)[..move.count]
+  prove before.seen_from(move.from) == cut + after.seen_from(move.from)
+  prove every car: Car {
+    before.tracks[from].cars.has(car) == (cut.has(car) or after.tracks[from].cars.has(car))
+  }
+
+  prove every car: Car {
+    after.tracks[to].cars.has(car) == (cut.has(car) or before.tracks[to].cars.has(car))
+  }
+}
+
+// Says that any car in the yard which has this one's id is just like it.
+pub spec fn Yard.is_only(self, car: Car) -> Bool {
+  every track in @tracks {
+    every each in track.cars { each.id != car.id or each == car }
+  }
+}
+
+pub proof fn has_one_place(yard: Yard, a: Position, b: Position) {
+  require yard.has_track(a.track), 0 <= a.index < yard.tracks[a.track].cars.size
+  require yard.has_track(b.track), 0 <= b.index < yard.tracks[b.track].cars.size
+  require yard.tracks[a.track].cars[a.index].id == yard.tracks[b.track].cars[b.index].id
+  claim a == b
+
+  cars = yard.tracks[a.track].cars
+  id = cars[a.index].id
+  prove copies(cars, id) > 0 and copies(yard.tracks[b.track].cars, id) > 0
+  prove places_of(yard.tracks, id) <= 1
+  prove a.track == b.track
+  (low, high) = (min(a.index, b.index), max(a.index, b.index))
+  prove cars == cars[..high] + cars[high..]
+  prove if low < high {
+    copies(cars[..high], id) > 0 and copies(cars[high..], id) > 0
+  }
+}
+
+pub proof fn id_names_one_car(yard: Yard, home: Int, car: Car) {
+  require yard.has_track(home), yard.tracks[home].cars.has(car)
+  claim yard.is_only(car)
+  claim every number, track in yard.tracks {
+    if track.cars.has(car) { number == home }
+  }
+
+  place = Position { track: home, index: yard.tracks[home].cars.find(car) else 0 }
+  prove every number, track in yard.tracks {
+    every index, each in track.cars {
+      if each.id == car.id { number == home and each == car }
+    }
+  } by {
+    has_one_place(yard, place, Position { track: number, index })
+  }
+}
