@@ -58,12 +58,17 @@ memory or a bug in the planner aborts the process, unless the call is inside `ra
 - No move, list or departure takes a car that's under repair.
 - A move is accepted exactly when it joins connected open ends, and takes one or more cars that are
   there, aren't under repair and fit. A list does just what its moves would do one by one.
-- A refused call changes nothing, and none of these calls panics.
+- Only `Yard_connect` changes the connections, and no call changes a track's length or open ends.
+- A refused call changes nothing, and the reason, track, car or move that it names is really at
+  fault. If several things are wrong, it may name any of them.
+- None of these calls panics.
+
+**Proved** of `plan_dig`: if it says `no_route`, no list of moves digs out the car.
 
 **Checked on every call** of `plan_dig`, by trying the answer on a copy of the yard: a plan's moves
 can be carried out as written and leave the car first at the chosen end, and its put-back moves
 return every other car to its place. It's proved that no plan is returned without that check.
 
-**Only tested:** that a plan is found whenever there is one (against a full search of small random
-yards), how short it is, its list of parked cars, when put-back moves are offered, which reason and
-which move a refusal names, and the C side.
+**Only tested:** that `no_room` is only said when there's no plan (against a full search of small
+random yards, and random moves in full-sized ones), how short a plan is, where it parks cars and its
+list of them, when put-back moves are offered, and the C side.
