@@ -1,64 +1,183 @@
 // Plans as a crew would: clear the route, park the cars ahead, and then fetch the car. That's
 // quick in a yard of any size, but can get stuck in a tight one.
 
+must not panic
+
 import ./draft { Draft }
 import ./layout { Layout }
 import ./parking { Reserved, park }
 import ./route { Goal, Route, goal_stays_in, routes }
 import ./track { End }
-import ./yard { Move, TrackEnd }
+import ./way { stays_behind }
+import ./yard { Move, TrackEnd, Yard, digs_out }
 
 // Tries each end of the car's track, and returns the shortest list that works. The draft's own
 // moves come first in that list, and the draft is left as it was.
 pub fn direct_plan(edit draft: Draft, layout: Layout, goal: Goal) -> List<Move>? {
   proved require identical(layout.yard, draft.start) and goal.is_in(draft.start)
-  claim identical(draft.start, old draft.start)
+  claim identical(draft, old draft)
+  claim if result is some(moves) { digs_out(draft.start, moves, goal.car.id, goal.to) }
 
   proof goal_stays_in(goal, draft.start, draft.moves, draft.yard)
-  start = draft.moves.size
   var plans = List<List<Move>>()
   for route in routes(draft.yard, layout, goal) {
-    reserved = Reserved { exit: route.exit, room: route.room, destination: goal.to.track }
-    if follow(edit draft, layout, route, reserved) { plans.push(merged(draft.moves)) }
-    draft.rewind(start)
+    invariant identical(draft, old draft)
+    invariant every plan in plans { digs_out(draft.start, plan, goal.car.id, goal.to) }
+
+    if plan_by(edit draft, layout, goal, route, none) is some(plan) { plans.push(plan) }
 
     // Cars left on the lead force short pulls, so it may pay to put them away first.
-    lead = layout.links_of(route.exit).map(at => at.track).max_by(track => layout.max_room[track])
-      else continue
+    lead = lead_at(layout, route.exit) else continue
     if route.length_ahead == 0 or draft.yard.tracks[lead].cars.is_empty() { continue }
-    _ = make_room(edit draft, layout, reserved, lead, layout.max_room[lead])
-    if follow(edit draft, layout, route, reserved) { plans.push(merged(draft.moves)) }
-    draft.rewind(start)
+    if plan_by(edit draft, layout, goal, route, lead) is some(plan) { plans.push(plan) }
   }
 
   plans.min_by(plan => plan.size)
 }
 
-// Makes the moves that get the car along a route, and says whether it got there.
-fn follow(edit draft: Draft, layout: Layout, route: Route, reserved: Reserved) -> Bool {
-  // Clearing one track may open the way to clear another, so this goes on while any car moves.
-  loop {
-    moves_before = draft.moves.size
-    var is_clear = true
-    for track, room in route.room {
-      if not make_room(edit draft, layout, reserved, track, room) { is_clear = false }
-    }
+// Returns the track that's connected to `exit` and could have the most room.
+fn lead_at(layout: Layout, exit: TrackEnd) -> Int? {
+  require 0 <= exit.track < layout.max_room.size
+  claim if result is some(lead) { layout.yard.has_track(lead) and lead != exit.track }
 
-    if is_clear { break }
-    if draft.moves.size == moves_before { return false }
+  var lead: Int? = none
+  links = layout.links_of(exit)
+  for at in links {
+    invariant if lead is some(track) { layout.yard.has_track(track) and track != exit.track }
+
+    prove links.has(at)
+    if lead is some(track) and layout.max_room[track] >= layout.max_room[at.track] { continue }
+    lead = at.track
   }
 
-  if not park(edit draft, layout, reserved, route.exit, route.length_ahead, is_last: true) {
-    return false
+  lead
+}
+
+// Tries one route, after putting away what it can of the cars on `lead`.
+fn plan_by(edit draft: Draft, layout: Layout, goal: Goal, route: Route, lead: Int?) -> List<Move>? {
+  proved require identical(layout.yard, draft.start) and goal.is_in(draft.start)
+  proved require route.suits(layout.yard, goal) and route.starts_in(draft.yard, goal)
+  proved require if lead is some(track) {
+    layout.yard.has_track(track) and track != route.exit.track
+  }
+
+  claim identical(draft, old draft)
+  claim if result is some(moves) { digs_out(draft.start, moves, goal.car.id, goal.to) }
+
+  start = draft.moves.size
+  reserved = Reserved { exit: route.exit, room: route.room, destination: goal.to.track }
+  if lead is some(track) {
+    _ = make_room(edit draft, layout, reserved, track, layout.max_room[track])
+  }
+
+  var plan: List<Move>? = none
+  if clear_route(edit draft, layout, reserved) {
+    spec cleared = draft.yard
+    proof stays_behind(
+      (old draft.yard).seen_from(route.exit),
+      goal.car,
+      route.length_ahead,
+      cleared.seen_from(route.exit),
+    )
+    if park(edit draft, layout, reserved, route.exit, route.length_ahead, is_last: true) {
+      prove draft.yard.seen_from(route.exit).first() == goal.car
+      fetch(edit draft, goal, route)
+      plan = draft.merged_moves()
+    }
+  }
+
+  prove draft.moves[..start] == old draft.moves
+  draft.rewind(start)
+  plan
+}
+
+// Makes the car's own moves, once it's uncovered and its route is clear.
+fn fetch(edit draft: Draft, goal: Goal, route: Route) {
+  proved require route.suits(draft.start, goal) and draft.start.is_open(goal.to)
+  proved require draft.yard.seen_from(route.exit).first() == goal.car
+  proved require has_room(draft.yard, route.room)
+  claim identical(draft.start, old draft.start) and (old draft.moves).is_prefix_of(draft.moves)
+  claim draft.yard.has_first(goal.car.id, goal.to)
+
+  spec way = route.way(goal)
+  spec before = draft.yard
+  proof if route.moves.is_empty() {
+    prove way.arrival(0) == route.exit and not way.crosses(0)
+  } else {
+    prove before.seen_from(route.exit)[..1] == [goal.car]
+    prove every stop in 0..=route.moves.size {
+      not way.crosses(stop) or before.seen_from(way.arrival(stop)).is_empty()
+    } by {
+      has_no_cars(before, way.arrival(stop))
+    }
+
+    prove way.is_clear(before, 1)
+    prove way.outcome(before, 1).has_first(goal.car.id, goal.to)
   }
 
   draft.make(route.moves)
-  true
+}
+
+proof fn has_no_cars(yard: Yard, at: TrackEnd) {
+  claim if yard.has_track(at.track) and yard.tracks[at.track].room >= yard.tracks[at.track].length {
+    yard.seen_from(at).is_empty()
+  }
+}
+
+spec fn has_room(yard: Yard, room: Map<Int, Int>) -> Bool {
+  every track, length in room { yard.has_track(track) and yard.tracks[track].room >= length }
+}
+
+// Parks cars until each track has the room that's reserved on it, and says whether it has.
+fn clear_route(edit draft: Draft, layout: Layout, reserved: Reserved) -> Bool {
+  proved require identical(layout.yard, draft.start)
+  proved require every track, room in reserved.room {
+    layout.yard.has_track(track) and track != reserved.exit.track and room >= 0
+  }
+
+  claim identical(draft.start, old draft.start) and (old draft.moves).is_prefix_of(draft.moves)
+  claim reserved.keeps_exit(old draft.yard, draft.yard)
+  claim if result { has_room(draft.yard, reserved.room) }
+
+  // Clearing one track may open the way to clear another, so this goes on while any car moves.
+  loop {
+    invariant identical(draft.start, old draft.start)
+      and (old draft.moves).is_prefix_of(draft.moves)
+    invariant reserved.keeps_exit(old draft.yard, draft.yard)
+
+    moves_before = draft.moves.size
+    var is_clear = true
+    for track, room in reserved.room {
+      invariant identical(draft.start, old draft.start)
+        and (old draft.moves).is_prefix_of(draft.moves)
+      invariant reserved.keeps_exit(old draft.yard, draft.yard)
+      invariant every done, length in reserved.room {
+        not is_clear or _rest.has(done) or draft.yard.tracks[done].room >= length
+      }
+
+      if not make_room(edit draft, layout, reserved, track, room) { is_clear = false }
+    }
+
+    if is_clear { return true }
+    if draft.moves.size == moves_before { return false }
+  }
 }
 
 // Parks cars from either end of a track until it has `room`, and says whether it has.
 fn make_room(edit draft: Draft, layout: Layout, reserved: Reserved, track: Int, room: Int) -> Bool {
+  proved require identical(layout.yard, draft.start)
+  proved require layout.yard.has_track(track) and track != reserved.exit.track and room >= 0
+  claim identical(draft.start, old draft.start) and (old draft.moves).is_prefix_of(draft.moves)
+  claim reserved.keeps_room(old draft.yard, draft.yard)
+  claim reserved.keeps_exit(old draft.yard, draft.yard)
+  claim if result { draft.yard.tracks[track].room >= room }
+
   for end in End.all {
+    invariant identical(draft.start, old draft.start)
+      and (old draft.moves).is_prefix_of(draft.moves)
+    invariant reserved.keeps_room(old draft.yard, draft.yard)
+    invariant reserved.keeps_exit(old draft.yard, draft.yard)
+
     shortfall = room - draft.yard.tracks[track].room
     if park(edit draft, layout, reserved, TrackEnd { track, end }, shortfall, is_last: false) {
       return true
@@ -66,18 +185,4 @@ fn make_room(edit draft: Draft, layout: Layout, reserved: Reserved, track: Int, 
   }
 
   false
-}
-
-// Makes one move of each run that goes between the same two ends, which has the same outcome.
-pub fn merged(moves: [Move]) -> List<Move> {
-  var joined = List<Move>()
-  for move in moves {
-    if edit joined.last() is some(last) and last.from == move.from and last.to == move.to {
-      last.count += move.count
-    } else {
-      joined.push(move)
-    }
-  }
-
-  joined
 }

@@ -1,9 +1,10 @@
 // A copy of a yard for the planner to try moves on, and take them back.
 
-must only panic explicitly
+must not panic
 
 import ./yard {
-  Move, Yard, leads_to, move_can_be_undone, moved, opposite, part_way, replay_goes_on,
+  Move, Yard, leads_to, move_can_be_undone, moved, moves_can_merge, opposite, part_way,
+  replay_goes_on, replayed,
 }
 
 pub type Draft {
@@ -40,6 +41,7 @@ pub fn Draft.try_move(edit self, move: Move) -> Bool {
 
 // Makes moves that the planner has already found room for.
 pub fn Draft.make(edit self, moves: [Move]) {
+  proved require replayed(@yard, moves) is not none
   claim @moves == old @moves + moves and leads_to(old @yard, moves, @yard)
   claim identical(@start, old @start)
 
@@ -47,7 +49,7 @@ pub fn Draft.make(edit self, moves: [Move]) {
     invariant @moves == old @moves + moves[..index] and leads_to(old @yard, moves[..index], @yard)
     invariant identical(@start, old @start)
 
-    prove moves[..index + 1][..index] == moves[..index]
+    prove identical(part_way(old @yard, moves, index), @yard)
     if not @try_move(move) { panic("the planner only makes moves that the yard allows") }
   }
 }
@@ -67,4 +69,33 @@ pub fn Draft.rewind(edit self, count: Int) {
     proof move_can_be_undone(earlier, move)
     @yard.make_move(opposite(move)) catch _ { panic("the last move can always be taken back") }
   }
+}
+
+// Returns the draft's moves, but makes one move of each run that goes between the same two ends.
+pub fn Draft.merged_moves(self) -> List<Move> {
+  claim leads_to(@start, result, @yard)
+
+  var joined = List<Move>()
+  for index, move in @moves {
+    invariant leads_to(@start, joined, part_way(@start, @moves, index))
+
+    spec now = part_way(@start, @moves, index)
+    spec next = part_way(@start, @moves, index + 1)
+    prove identical(next, moved(now, move))
+    if joined.last() is some(last) and last.from == move.from and last.to == move.to {
+      spec earlier = part_way(@start, joined, joined.size - 1)
+      prove joined[..joined.size] == joined
+      proof moves_can_merge(earlier, last, move)
+      both = Move { ..move, count: last.count + move.count }
+      joined.truncate(joined.size - 1)
+      proof replay_goes_on(@start, joined, earlier, both)
+      joined.push(both)
+    } else {
+      proof replay_goes_on(@start, joined, now, move)
+      joined.push(move)
+    }
+  }
+
+  prove @moves[..@moves.size] == @moves
+  joined
 }

@@ -1,7 +1,11 @@
 // Chooses where to park cars that are in the way, and takes them there.
 
+must not panic
+
 import ./draft { Draft }
-import ./layout { Costs, Layout, Paths }
+import ./layout { Costs, Layout, Paths, can_cross, can_enter }
+import ./track { Car }
+import ./way { Way, comes_forward, left_behind, stands_behind, stays_behind }
 import ./yard { Move, TrackEnd, Yard }
 
 // What parked cars have to leave free for the car that's being dug out.
@@ -12,6 +16,20 @@ pub data Reserved {
   room: Map<Int, Int>,
   // The track that it's going to, which takes other cars only if need be.
   destination: Int,
+}
+
+// Says that no track has given up room that's reserved on it.
+pub spec fn Reserved.keeps_room(self, before: Yard, after: Yard) -> Bool {
+  after.has_layout_of(before) and every track, room in @room {
+    if before.has_track(track) {
+      after.tracks[track].room >= min(room, before.tracks[track].room)
+    }
+  }
+}
+
+// Says that no car has come or gone at the exit.
+pub spec fn Reserved.keeps_exit(self, before: Yard, after: Yard) -> Bool {
+  before.seen_from(@exit).is_prefix_of(after.seen_from(@exit))
 }
 
 // How choosy to be about a parking place, from most to least.
@@ -27,11 +45,55 @@ pub fn park(
   length: Int,
   is_last: Bool,
 ) -> Bool {
+  spec before = old draft.yard
+
+  proved require identical(layout.yard, draft.start) and draft.yard.has_track(from.track)
+  claim identical(draft.start, old draft.start) and (old draft.moves).is_prefix_of(draft.moves)
+  claim reserved.keeps_room(before, draft.yard)
+  claim if length <= 0 { result and identical(draft, old draft) }
+
+  // Clearing another track makes room on it.
+  claim if from.track != reserved.exit.track {
+    gain = draft.yard.tracks[from.track].room - before.tracks[from.track].room
+    reserved.keeps_exit(before, draft.yard)
+      and (not result or gain >= length)
+      and (gain > 0 or identical(draft, old draft))
+  }
+
+  // Clearing the exit uncovers the car that was behind `length` of others.
+  claim every car: Car {
+    if result and from == reserved.exit and stands_behind(before.seen_from(from), car, length) {
+      draft.yard.seen_from(from).first() == car
+    }
+  }
+
   var left = length
   while left > 0 {
+    invariant identical(draft.start, old draft.start)
+      and (old draft.moves).is_prefix_of(draft.moves)
+    invariant reserved.keeps_room(before, draft.yard)
+    invariant left <= length
+      and (left < length or identical(draft, old draft))
+      and (length > 0 or left == length)
+    invariant if from.track != reserved.exit.track {
+      reserved.keeps_exit(before, draft.yard)
+        and draft.yard.tracks[from.track].room == before.tracks[from.track].room + length - left
+    }
+
+    invariant every car: Car {
+      if from == reserved.exit and stands_behind(before.seen_from(from), car, length) {
+        stands_behind(draft.yard.seen_from(from), car, left)
+      }
+    }
+
+    decreases left
+
     job = Job { yard: draft.yard, layout, reserved, from, left, is_last }
     cut = job.next_cut() else return false
+    spec now = draft.yard
+    proof cut_does_its_job(now, reserved, from, left, cut)
     draft.make(cut.moves)
+    prove identical(draft.yard, cut.way(from).outcome(now, cut.count))
     left -= cut.length
   }
 
@@ -44,44 +106,127 @@ type Job {
   layout: read Layout,
   reserved: read Reserved,
   from: TrackEnd,
-  left: Int,
+  left: Length,
   is_last: Bool,
 }
+  claim @yard.has_layout_of(@layout.yard) and @yard.has_track(@from.track)
+
+type Length = Int where it > 0
 
 // A string of cars, and the moves that take it to its parking place.
-type Cut { length: Int, moves: List<Move> }
+type Cut { count: Int, length: Length, place: TrackEnd, moves: List<Move> }
+
+spec fn Cut.way(self, from: TrackEnd) -> Way { Way { start: from, moves: @moves, goal: @place } }
+
+// Says that the cut can be made, has no more cars than `left` needs, and leaves what's reserved.
+spec fn Cut.is_sound(self, yard: Yard, reserved: Reserved, from: TrackEnd, left: Int) -> Bool {
+  cars = yard.seen_from(from)
+  @way(from).is_clear(yard, @count)
+    and @length == cars[..@count].sum(car => car.length)
+    and cars[..@count - 1].sum(car => car.length) < left
+    and yard.has_track(@place.track)
+    and @place != reserved.exit
+    and if @place.track == from.track {
+      from == reserved.exit
+    } else {
+      yard.tracks[@place.track].room - @length >= (reserved.room.get(@place.track) else 0)
+    }
+}
+
+proof fn cut_does_its_job(yard: Yard, reserved: Reserved, from: TrackEnd, left: Int, cut: Cut) {
+  require cut.is_sound(yard, reserved, from, left)
+
+  spec after = cut.way(from).outcome(yard, cut.count)
+  claim reserved.keeps_room(yard, after)
+  claim if from.track != reserved.exit.track {
+    reserved.keeps_exit(yard, after)
+      and after.tracks[from.track].room == yard.tracks[from.track].room + cut.length
+  }
+
+  claim every car: Car {
+    if from == reserved.exit and stands_behind(yard.seen_from(from), car, left) {
+      stands_behind(after.seen_from(from), car, left - cut.length)
+    }
+  } by {
+    comes_forward(yard.seen_from(from), car, left, cut.count)
+    stays_behind(yard.seen_from(from)[cut.count..], car, left - cut.length, after.seen_from(from))
+  }
+
+  prove left_behind(yard, from, cut.count, reserved.exit)
+    .is_prefix_of(after.seen_from(reserved.exit))
+}
 
 // Takes as many cars as will fit in one place, to the nearest such place.
 fn Job.next_cut(self) -> Cut? {
+  claim if result is some(cut) { cut.is_sound(@yard, @reserved, @from, @left) }
+
   lengths = @cut_lengths()
   passages = @passages(try lengths.first())
   for care in Care.all {
-    // Wherever a string can be parked, so can a shorter one.
-    count = lengths.partition_point(length => {
-      @nearest_place(@paths(length), length, care, passages) is not none
-    })
+    // Wherever a string can be parked, so can a shorter one, so this is a binary search.
+    var longest: Cut? = none, low = 0, high = lengths.size
+    while low < high {
+      invariant 0 <= low <= high <= lengths.size
+      invariant if longest is some(cut) { cut.is_sound(@yard, @reserved, @from, @left) }
+      decreases high - low
 
-    if count == 0 { continue }
+      middle = (low + high) / 2
+      if @cut_of(middle + 1, lengths[middle], care, passages) is some(cut) {
+        longest = cut
+        low = middle + 1
+      } else {
+        high = middle
+      }
+    }
 
-    length = lengths[count - 1]
-    paths = @paths(length)
-    place = @nearest_place(paths, length, care, passages) else panic("the search just found one")
-    moves = paths.moves_to(place, count) else panic("a place is on the paths")
-    return Cut { length, moves }
+    if longest is not none { return longest }
   }
 
   none
 }
 
+// Takes the first `count` cars, which add up to `length`, to the nearest place that has room.
+fn Job.cut_of(self, count: Int, length: Length, care: Care, passages: Set<Int>) -> Cut? {
+  spec cars = @yard.seen_from(@from)
+
+  proved require count > 0 and @yard.can_pull(@from, count)
+  proved require length == cars[..count].sum(car => car.length)
+  proved require cars[..count - 1].sum(car => car.length) < @left
+  claim if result is some(cut) { cut.is_sound(@yard, @reserved, @from, @left) }
+
+  paths = @paths(length)
+  place = try @nearest_place(paths, length, care, passages)
+  moves = paths.moves_to(place, count) else panic("a place is on the paths")
+  prove Way { start: @from, moves, goal: place }.is_clear(@yard, count)
+  Cut { count, length, place, moves }
+}
+
 // Returns the length of the first car, of the first two, and so on, for each string that could
 // leave and has no more cars than are needed.
-fn Job.cut_lengths(self) -> List<Int> {
-  cars = @yard.tracks[@from.track].cars
-  longest = @layout.links_of(@from).map(next => @yard.tracks[next.track].room).max() else return []
+fn Job.cut_lengths(self) -> List<Length> {
+  spec cars = @yard.seen_from(@from)
 
-  var lengths = List<Int>(), total = 0
-  for depth in 0..cars.size {
-    car = cars[if @from.end is :west { depth } else { cars.size - 1 - depth }]
+  claim result.is_empty() or @yard.can_pull(@from, result.size)
+  claim every index, length in result {
+    length == cars[..index + 1].sum(car => car.length)
+      and cars[..index].sum(car => car.length) < @left
+  }
+
+  track = @yard.tracks[@from.track]
+  links = @layout.links_of(@from)
+  longest = links.map(next => @yard.tracks[next.track].room).max() else return []
+  prove links.has(links[0]) and @yard.is_open(@from)
+
+  var lengths = List<Length>(), total = 0
+  for depth in 0..track.cars.size {
+    invariant lengths.size == depth and @yard.can_pull(@from, depth)
+    invariant total == cars[..depth].sum(car => car.length) and total >= 0
+    invariant every index, length in lengths {
+      length == cars[..index + 1].sum(car => car.length)
+        and cars[..index].sum(car => car.length) < @left
+    }
+
+    car = track.car_at(@from.end, depth)
     if total >= @left or car.is_under_repair or car.length > longest - total { break }
     total += car.length
     lengths.push(total)
@@ -90,7 +235,13 @@ fn Job.cut_lengths(self) -> List<Int> {
   lengths
 }
 
-fn Job.paths(self, length: Int) -> Paths {
+fn Job.paths(self, length: Length) -> Paths {
+  claim identical(result.yard, @layout.yard) and result.ends[0] == @from
+  claim every number, track in @yard.tracks {
+    can_enter(result.costs, number) == (number == @from.track or length <= track.room)
+      and can_cross(result.costs, number) == track.cars.is_empty()
+  }
+
   costs = List.filled_by(@yard.tracks.size, track => Costs {
     to_enter: if @room_beside(track, length) >= 0 { 1 } else { none },
     to_cross: if @yard.tracks[track].cars.is_empty() { 0 } else { none },
@@ -100,12 +251,25 @@ fn Job.paths(self, length: Int) -> Paths {
 }
 
 // Returns the room that a track would have left with the string on it.
-fn Job.room_beside(self, track: Int, length: Int) -> Int {
+fn Job.room_beside(self, track: Int, length: Length) -> Int {
+  require 0 <= track < @yard.tracks.size
+
   room = @yard.tracks[track].room
   if track == @from.track { room } else { room - length }
 }
 
-fn Job.nearest_place(self, paths: Paths, length: Int, care: Care, passages: Set<Int>) -> TrackEnd? {
+fn Job.nearest_place(
+  self,
+  paths: Paths,
+  length: Length,
+  care: Care,
+  passages: Set<Int>,
+) -> TrackEnd? {
+  proved require identical(paths.yard, @layout.yard)
+  claim if result is some(at) {
+    paths.ends.has(at) and @yard.has_track(at.track) and @can_park(at, length)
+  }
+
   for at in paths.ends {
     if not @can_park(at, length) { continue }
     if care is :off_destination and at.track == @reserved.destination { continue }
@@ -118,7 +282,9 @@ fn Job.nearest_place(self, paths: Paths, length: Int, care: Care, passages: Set<
   none
 }
 
-fn Job.can_park(self, at: TrackEnd, length: Int) -> Bool {
+fn Job.can_park(self, at: TrackEnd, length: Length) -> Bool {
+  require 0 <= at.track < @yard.tracks.size
+
   if at == @reserved.exit { return false }
 
   // Cars that go around to the back of their own track clear its exit, but make no room on it.
@@ -128,7 +294,7 @@ fn Job.can_park(self, at: TrackEnd, length: Int) -> Bool {
 
 // Returns the tracks, such as a lead, that a string runs over on its way to a parking place.
 // Filling one of those would cut off the room behind it.
-fn Job.passages(self, length: Int) -> Set<Int> {
+fn Job.passages(self, length: Length) -> Set<Int> {
   paths = @paths(length)
   var ends_on_the_way = Set<TrackEnd>()
   for index, at in reverse paths.ends {

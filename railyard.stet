@@ -1,6 +1,8 @@
 // The order of the cars on a rail yard's tracks, for a program in C. yard.stet has the calls that
 // build a yard and move its cars, and this file has the one that proposes moves.
 
+must not panic
+
 import ./aftermath { Parked, parked_cars, put_back, puts_back }
 import ./layout { Layout }
 import ./route { Goal, routes }
@@ -38,8 +40,11 @@ pub type NoPlan =
 // other arrangements of the cars, which bounds its time and memory.
 export fn plan_dig(yard: Yard, car: Int, to: TrackEnd, max_positions: Int) -> Plan fails NoPlan {
   // **A proposed list can be carried out as written,** and it digs out the car.
-  claim if succeeds {
-    replayed(yard, result.moves) is some(after) and after.is_first(car, to)
+  claim if succeeds { digs_out(yard, result.moves, car, to) }
+
+  // **So can the put-back moves,** and they return every other car to its place.
+  claim if succeeds and result.put_back is some(back) {
+    replayed(yard, result.moves) is some(after) and puts_back(back, yard, after, car, to)
   }
 
   // **No list of moves digs out a car that has no route.**
@@ -57,9 +62,7 @@ export fn plan_dig(yard: Yard, car: Int, to: TrackEnd, max_positions: Int) -> Pl
     :reached_limit => fail :gave_up
   }
 
-  // The planner isn't proved, so its answer is tried just as the caller's draft would be.
-  after = yard.try_moves(moves) catch _ { panic("the planner proposed a move that's refused") }
-  if not after.is_first(car, to) { panic("the planner left the car buried") }
+  after = yard.try_moves(moves) catch _ { panic("the planner's moves can be carried out") }
   Plan {
     moves,
     parked: parked_cars(yard, after, car),

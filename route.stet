@@ -6,10 +6,10 @@ part proofs/no_route
 
 import ./layout { Costs, Layout, can_step, is_exit, replay_keeps_stuck, stuck_on }
 import ./track { Car, End, has_no_repairs, length_of }
-import ./way { Way }
+import ./way { Way, stands_behind }
 import ./yard {
-  Move, TrackEnd, Yard, digs_out, id_names_one_car, has_one_place, Position, leads_to, moved,
-  part_way, replay_keeps_cars, replay_keeps_layout, replayed,
+  Move, TrackEnd, Yard, digs_out, id_names_one_car, leads_to, moved, part_way, replay_keeps_cars,
+  replay_keeps_layout, replayed,
 }
 
 // To get `car` to stand first at the open end `to`.
@@ -38,10 +38,42 @@ pub data Route {
   room: Map<Int, Int>,
 }
 
+pub spec fn Route.way(self, goal: Goal) -> Way {
+  Way { start: @exit, moves: @moves, goal: goal.to }
+}
+
+// Says that the car could go this way, if it stood first at the exit and each track had its `room`.
+pub spec fn Route.suits(self, yard: Yard, goal: Goal) -> Bool {
+  way = @way(goal)
+  yard.is_open(@exit)
+    and way.is_unbroken(yard, 1)
+    and (@moves.is_empty() or not goal.car.is_under_repair)
+    and (every track, room in @room {
+      yard.has_track(track) and track != @exit.track and room >= 0
+    })
+    and (every move in @moves {
+      move.to.track == @exit.track
+        or (@room.get(move.to.track) is some(room) and room >= goal.car.length)
+    })
+    and every stop in 0..=@moves.size {
+      track = way.arrival(stop).track
+      not way.crosses(stop)
+        or (@room.get(track) is some(room) and room >= yard.tracks[track].length)
+    }
+}
+
+pub spec fn Route.starts_in(self, yard: Yard, goal: Goal) -> Bool {
+  stands_behind(yard.seen_from(@exit), goal.car, @length_ahead)
+}
+
 // Returns a route from each end of the car's track that has one. This supposes that any car which
 // can be moved at all can be got out of the way, so if there's no route, there's no plan.
 pub fn routes(yard: Yard, layout: Layout, goal: Goal) -> List<Route> {
   proved require yard.has_layout_of(layout.yard) and goal.is_in(yard)
+  claim every route in result {
+    route.suits(layout.yard, goal) and route.starts_in(yard, goal)
+  }
+
   claim if result.is_empty() and identical(layout.yard, yard) {
     every moves: List<Move> { not digs_out(yard, moves, goal.car.id, goal.to) }
   }
@@ -76,6 +108,10 @@ pub fn routes(yard: Yard, layout: Layout, goal: Goal) -> List<Route> {
 fn route_from(yard: Yard, layout: Layout, goal: Goal, exit: TrackEnd) -> Route? {
   proved require yard.has_layout_of(layout.yard) and goal.is_in(yard)
   proved require yard.has_track(exit.track) and yard.tracks[exit.track].cars.has(goal.car)
+  claim if result is some(route) {
+    route.suits(layout.yard, goal) and route.starts_in(yard, goal)
+  }
+
   claim if result is none and identical(layout.yard, yard) and can_leave_by(yard, goal.car, exit) {
     is_cut_off(yard, goal, exit.track, exit)
   }
@@ -99,18 +135,52 @@ fn route_from(yard: Yard, layout: Layout, goal: Goal, exit: TrackEnd) -> Route? 
     return none
   }
 
-  var room = Map<Int, Int>()
-  for index, move in moves {
-    if move.to.track == home { continue }
-    next = moves.get(index + 1)?.from else goal.to
-    room[move.to.track] = if next == move.to {
-      car.length
-    } else {
-      yard.tracks[move.to.track].length
-    }
+  spec way = Way { start: exit, moves, goal: goal.to }
+  prove every stop in 0..=moves.size {
+    not way.crosses(stop) or (stop > 0 and way.arrival(stop).track != home)
+  }
+
+  prove if moves.size > 0 { moves.has(moves[0]) and not car.is_under_repair }
+  room = room_along(yard, car, exit, moves, goal.to)
+  prove every stop in 1..=moves.size {
+    way.crosses(stop) == (moves[stop - 1].to != way.departure(stop))
   }
 
   Route { exit, length_ahead: ahead, moves, room }
+}
+
+// A car needs its own length where it backs out, and all of a track that it crosses.
+fn room_along(yard: Yard, car: Car, exit: TrackEnd, moves: [Move], to: TrackEnd) -> Map<Int, Int> {
+  proved require every move in moves { yard.has_track(move.to.track) }
+  claim has_room_for(result, yard, car, Way { start: exit, moves, goal: to }, moves.size)
+
+  var room = Map<Int, Int>()
+  for index, move in moves {
+    invariant has_room_for(room, yard, car, Way { start: exit, moves, goal: to }, index)
+
+    track = move.to.track
+    if track == exit.track { continue }
+    next = moves.get(index + 1)?.from else to
+    needed = if next == move.to { car.length } else { max(car.length, yard.tracks[track].length) }
+    room[track] = max(needed, room.get(track) else 0)
+  }
+
+  room
+}
+
+// Says that `room` is enough for the first `count` moves of a way.
+spec fn has_room_for(room: Map<Int, Int>, yard: Yard, car: Car, way: Way, count: Int) -> Bool {
+  (every track, length in room {
+    yard.has_track(track) and track != way.start.track and length >= 0
+  })
+    and every index, move in way.moves {
+      track = move.to.track
+      index >= count
+        or track == way.start.track
+        or (room.get(track) is some(length)
+          and length >= car.length
+          and (not way.crosses(index + 1) or length >= yard.tracks[track].length))
+    }
 }
 
 // Adds up the cars between `car` and `exit`. Returns none if that end is closed, or one of them is
@@ -118,11 +188,7 @@ fn route_from(yard: Yard, layout: Layout, goal: Goal, exit: TrackEnd) -> Route? 
 fn length_ahead(yard: Yard, car: Car, exit: TrackEnd) -> Int? {
   proved require yard.has_track(exit.track) and yard.tracks[exit.track].cars.has(car)
   claim (result is not none) == can_leave_by(yard, car, exit)
-  claim if result is some(length) {
-    any depth, each in yard.seen_from(exit) {
-      each == car and length == yard.seen_from(exit)[..depth].sum(ahead => ahead.length)
-    }
-  }
+  claim if result is some(length) { stands_behind(yard.seen_from(exit), car, length) }
 
   track = yard.tracks[exit.track]
   if not track.is_open(exit.end) { return none }

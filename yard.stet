@@ -352,6 +352,8 @@ pub spec fn Yard.has_track(self, track: Int) -> Bool { 0 <= track < @tracks.size
 
 pub spec fn Yard.has_car(self, id: Int) -> Bool { @car_ids.has(id) }
 
+pub spec fn Yard.has_cars_of(self, other: Yard) -> Bool { identical(@car_ids, other.car_ids) }
+
 pub spec fn Yard.is_open(self, at: TrackEnd) -> Bool { is_open_end(@tracks, at) }
 
 spec fn is_open_end(tracks: [Track], at: TrackEnd) -> Bool {

@@ -170,3 +170,59 @@ pub proof fn id_names_one_car(yard: Yard, home: Int, car: Car) {
     has_one_place(yard, place, Position { track: number, index })
   }
 }
+
+// Two moves in a row between the same ends do what one move of all their cars does.
+pub proof fn moves_can_merge(yard: Yard, first: Move, second: Move) {
+  require yard.allows(first), moved(yard, first).allows(second)
+  require first.from == second.from, first.to == second.to
+  claim first.count + second.count <= yard.seen_from(first.from).size
+  claim every both: Move {
+    if both.from == first.from
+        and both.to == first.to
+        and both.count == first.count + second.count {
+      yard.allows(both) and identical(moved(yard, both), moved(moved(yard, first), second))
+    }
+  }
+
+  middle = moved(yard, first)
+  cars = yard.seen_from(first.from)
+  count = first.count + second.count
+  prove count <= cars.size
+  both = Move { ..first, count }
+  (near, far) = (cars[..first.count], cars[first.count..][..second.count])
+  prove cars[..count] == near + far
+  reversed_join(near, far)
+  prove middle.seen_from(first.to).sum(car => car.length)
+    == middle.tracks[first.to.track].cars.sum(car => car.length)
+  prove yard.seen_from(first.to).sum(car => car.length)
+    == yard.tracks[first.to.track].cars.sum(car => car.length)
+  prove middle.tracks[first.to.track].room
+    == yard.tracks[first.to.track].room - near.sum(car => car.length)
+  prove yard.can_pull(first.from, count)
+  prove yard.allows(both)
+  prove moved(middle, second).follows(yard, both)
+  move_has_one_outcome(yard, both, moved(middle, second))
+}
+
+// A car that's on a track whose cars have changed was on such a track before.
+pub proof fn was_on_changed_track(before: Yard, after: Yard, track: Int, index: Int) {
+  require after.has_layout_of(before), after.has_cars_of(before), after.has_track(track)
+  require 0 <= index < after.tracks[track].cars.size,
+    before.tracks[track].cars != after.tracks[track].cars
+
+  spec id = after.tracks[track].cars[index].id
+  claim any home, each in before.tracks {
+    each.cars != after.tracks[home].cars and any car in each.cars { car.id == id }
+  }
+
+  prove copies(after.tracks[track].cars, id) > 0
+  prove places_of(after.tracks, id) > 0 and places_of(before.tracks, id) > 0
+  prove any each in before.tracks { copies(each.cars, id) > 0 }
+  home = before.tracks.find_where(each => copies(each.cars, id) > 0) else 0
+  prove copies(before.tracks[home].cars, id) > 0
+  spot = before.tracks[home].cars.find_where(car => car.id == id) else 0
+  prove before.tracks[home].cars[spot].id == id
+  if before.tracks[home].cars == after.tracks[home].cars {
+    has_one_place(after, Position { track, index }, Position { track: home, index: spot })
+  }
+}
