@@ -17,10 +17,13 @@ pub fn direct_plan(edit draft: Draft, layout: Layout, goal: Goal) -> List<Move>?
   proved require identical(layout.yard, draft.start) and goal.is_in(draft.start)
   claim identical(draft, old draft)
   claim if result is some(moves) { digs_out(draft.start, moves, goal.car.id, goal.to) }
+  claim if draft.yard.has_first(goal.car.id, goal.to) { result is not none }
 
   proof goal_stays_in(goal, draft.start, draft.moves, draft.yard)
   var plans = List<List<Move>>()
-  for route in routes(draft.yard, layout, goal) {
+  choices = routes(draft.yard, layout, goal)
+  for index, route in choices {
+    invariant plans.size > 0 or every tried in choices[..index] { not tried.needs_nothing() }
     invariant identical(draft, old draft)
     invariant every plan in plans { digs_out(draft.start, plan, goal.car.id, goal.to) }
 
@@ -63,6 +66,7 @@ fn plan_by(edit draft: Draft, layout: Layout, goal: Goal, route: Route, lead: In
 
   claim identical(draft, old draft)
   claim if result is some(moves) { digs_out(draft.start, moves, goal.car.id, goal.to) }
+  claim if route.needs_nothing() { result is not none }
 
   start = draft.moves.size
   reserved = Reserved { exit: route.exit, room: route.room, destination: goal.to.track }
@@ -137,7 +141,7 @@ fn clear_route(edit draft: Draft, layout: Layout, reserved: Reserved) -> Bool {
 
   claim identical(draft.start, old draft.start) and (old draft.moves).is_prefix_of(draft.moves)
   claim reserved.keeps_exit(old draft.yard, draft.yard)
-  claim if result { has_room(draft.yard, reserved.room) }
+  claim if result { has_room(draft.yard, reserved.room) } else { not reserved.room.is_empty() }
 
   // Clearing one track may open the way to clear another, so this goes on while any car moves.
   loop {

@@ -7,7 +7,10 @@ import ./aftermath { Parked, parked_cars, put_back, puts_back }
 import ./layout { Layout }
 import ./route { Goal, routes }
 import ./search { search }
-import ./yard { Move, Refusal, TrackEnd, Yard, digs_out, id_names_one_car, replayed }
+import ./yard {
+  Move, Refusal, TrackEnd, Yard, digs_out, id_names_one_car, replay_keeps_cars, replay_keeps_layout,
+  replayed,
+}
 
 // A value for `plan_dig`'s `max_positions` that suits someone who is waiting for the answer.
 export const usual_max_positions = 10_000
@@ -47,10 +50,12 @@ export fn plan_dig(yard: Yard, car: Int, to: TrackEnd, max_positions: Int) -> Pl
     replayed(yard, result.moves) is some(after) and puts_back(back, yard, after, car, to)
   }
 
-  // **No list of moves digs out a car that has no route.**
-  claim if fails :no_route {
+  // **It never says that a car can't be dug out when some list of moves would do it.**
+  claim if fails problem and problem is not :gave_up {
     every moves: List<Move> { not digs_out(yard, moves, car, to) }
   }
+
+  claim if fails :refused(reason) { is_fault_of_request(reason, yard, car, to) }
 
   goal = goal_in(yard, car, to) catch reason { fail :refused(reason) }
   layout = Layout(yard)
@@ -75,10 +80,46 @@ fn goal_in(yard: Yard, id: Int, to: TrackEnd) -> Goal fails Refusal {
     result.is_in(yard) and result.car.id == id and result.to == to
   }
 
+  claim if fails reason { is_fault_of_request(reason, yard, id, to) }
+  claim if fails {
+    every moves: List<Move> { not digs_out(yard, moves, id, to) }
+  } by {
+    refusal_is_final(yard, id, to, moves)
+  }
+
   at = yard.locate(id)
   yard.check_open(to)
   car = yard.tracks[at.track].cars[at.index]
   proof id_names_one_car(yard, at.track, car)
   if car.is_under_repair and at.track != to.track { fail :car_under_repair(id) }
   Goal { car, to }
+}
+
+spec fn is_fault_of_request(reason: Refusal, yard: Yard, id: Int, to: TrackEnd) -> Bool {
+  match reason {
+    :no_such_car(named) => named == id and not yard.has_car(id)
+    :car_under_repair(named) => named == id and is_held_elsewhere(yard, id, to.track)
+    else => yard.is_fault_of_end(reason, to)
+  }
+}
+
+// Says that a car is under repair on another track than this one.
+spec fn is_held_elsewhere(yard: Yard, id: Int, track: Int) -> Bool {
+  any number, other in yard.tracks {
+    number != track and any car in other.cars { car.id == id and car.is_under_repair }
+  }
+}
+
+proof fn refusal_is_final(yard: Yard, id: Int, to: TrackEnd, moves: [Move]) {
+  claim if digs_out(yard, moves, id, to) {
+    yard.has_car(id) and yard.is_open(to) and not is_held_elsewhere(yard, id, to.track)
+  }
+
+  after = replayed(yard, moves) else return
+  if not after.has_first(id, to) { return }
+  replay_keeps_layout(yard, moves, after)
+  replay_keeps_cars(yard, moves, after)
+  first = after.seen_from(to)[0]
+  prove after.tracks[to.track].cars.has(first)
+  id_names_one_car(after, to.track, first)
 }

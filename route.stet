@@ -66,12 +66,18 @@ pub spec fn Route.starts_in(self, yard: Yard, goal: Goal) -> Bool {
   stands_behind(yard.seen_from(@exit), goal.car, @length_ahead)
 }
 
+pub spec fn Route.needs_nothing(self) -> Bool { @length_ahead == 0 and @room.is_empty() }
+
 // Returns a route from each end of the car's track that has one. This supposes that any car which
 // can be moved at all can be got out of the way, so if there's no route, there's no plan.
 pub fn routes(yard: Yard, layout: Layout, goal: Goal) -> List<Route> {
   proved require yard.has_layout_of(layout.yard) and goal.is_in(yard)
   claim every route in result {
     route.suits(layout.yard, goal) and route.starts_in(yard, goal)
+  }
+
+  claim if yard.has_first(goal.car.id, goal.to) {
+    any route in result { route.needs_nothing() }
   }
 
   claim if result.is_empty() and identical(layout.yard, yard) {
@@ -81,6 +87,11 @@ pub fn routes(yard: Yard, layout: Layout, goal: Goal) -> List<Route> {
   home = (yard.locate(goal.car.id) catch _ { panic("a goal's car is in the yard") }).track
   prove yard.tracks[home].cars.has(goal.car)
   proof id_names_one_car(yard, home, goal.car)
+
+  proof if yard.has_first(goal.car.id, goal.to) {
+    prove yard.tracks[goal.to.track].cars.has(yard.seen_from(goal.to)[0])
+    prove yard.seen_from(goal.to)[0] == goal.car and goal.to.track == home
+  }
 
   var found = List<Route>()
   if route_from(yard, layout, goal, TrackEnd { track: home, end: :west }) is some(route) {
@@ -110,6 +121,10 @@ fn route_from(yard: Yard, layout: Layout, goal: Goal, exit: TrackEnd) -> Route? 
   proved require yard.has_track(exit.track) and yard.tracks[exit.track].cars.has(goal.car)
   claim if result is some(route) {
     route.suits(layout.yard, goal) and route.starts_in(yard, goal)
+  }
+
+  claim if exit == goal.to and yard.seen_from(exit).first() == goal.car {
+    result is some(route) and route.needs_nothing()
   }
 
   claim if result is none and identical(layout.yard, yard) and can_leave_by(yard, goal.car, exit) {
@@ -152,6 +167,7 @@ fn route_from(yard: Yard, layout: Layout, goal: Goal, exit: TrackEnd) -> Route? 
 // A car needs its own length where it backs out, and all of a track that it crosses.
 fn room_along(yard: Yard, car: Car, exit: TrackEnd, moves: [Move], to: TrackEnd) -> Map<Int, Int> {
   proved require every move in moves { yard.has_track(move.to.track) }
+  claim if moves.is_empty() { result.is_empty() }
   claim has_room_for(result, yard, car, Way { start: exit, moves, goal: to }, moves.size)
 
   var room = Map<Int, Int>()
@@ -188,6 +204,7 @@ spec fn has_room_for(room: Map<Int, Int>, yard: Yard, car: Car, way: Way, count:
 fn length_ahead(yard: Yard, car: Car, exit: TrackEnd) -> Int? {
   proved require yard.has_track(exit.track) and yard.tracks[exit.track].cars.has(car)
   claim (result is not none) == can_leave_by(yard, car, exit)
+  claim if yard.is_open(exit) and yard.seen_from(exit).first() == car { result == 0 }
   claim if result is some(length) { stands_behind(yard.seen_from(exit), car, length) }
 
   track = yard.tracks[exit.track]

@@ -5,9 +5,12 @@ must not panic
 import ./direct { direct_plan }
 import ./draft { Draft }
 import ./layout { Layout }
+import ./positions {
+  Difference, buried_in_every_position, described_alike, describes, differences, is_among,
+  leads_only_to, start_has_no_differences,
+}
 import ./route { Goal }
-import ./track { Car }
-import ./yard { Move, Yard, digs_out, replay_keeps_layout, replayed }
+import ./yard { Move, TrackEnd, Yard, digs_out, leads_to, shorter_string_is_allowed, moved }
 
 pub type Outcome = found(List<Move>) | tried_everything | reached_limit
 
@@ -15,108 +18,213 @@ pub type Outcome = found(List<Move>) | tried_everything | reached_limit
 // then two, and so on. The direct way can't fail once the goal is met, so if the positions run out,
 // there's no plan. `max_positions` doesn't count the first.
 pub fn search(yard: Yard, layout: Layout, goal: Goal, max_positions: Int) -> Outcome {
+  spec wanted = goal.car.id
+
   proved require identical(layout.yard, yard) and goal.is_in(yard)
-  claim if result is :found(moves) { digs_out(yard, moves, goal.car.id, goal.to) }
+  claim if result is :found(moves) { digs_out(yard, moves, wanted, goal.to) }
+  claim if result is :tried_everything {
+    every moves: List<Move> { not digs_out(yard, moves, wanted, goal.to) }
+  }
 
   var draft = Draft(yard)
   if direct_plan(edit draft, layout, goal) is some(moves) { return :found(moves) }
 
-  var seen = Set<List<Difference>>(), queue = Deque<List<Move>>()
-  seen.add([])
-  queue.push_back([])
-  while queue.pop_front() is some(moves_so_far) {
-    invariant identical(draft.start, yard) and draft.moves.is_empty()
-    invariant every moves in queue { replayed(yard, moves) is not none }
-
-    draft.make(moves_so_far)
-    for (from, to) in yard.connections {
-      invariant identical(draft.start, yard) and draft.moves == moves_so_far
-      invariant every moves in queue { replayed(yard, moves) is not none }
-
-      // If a string can't make a move, nor can a longer one.
-      var count = 1
-      while draft.try_move(Move { from, to, count }) {
-        invariant identical(draft.start, yard) and draft.moves == moves_so_far
-        invariant every moves in queue { replayed(yard, moves) is not none }
-
-        position = differences(draft, yard, goal.car)
-        if not seen.has(position) {
-          if seen.size > max_positions { return :reached_limit }
-          if direct_plan(edit draft, layout, goal) is some(moves) { return :found(moves) }
-          seen.add(position)
-          queue.push_back(draft.moves)
-        }
-
-        draft.rewind(moves_so_far.size)
-        count += 1
-      }
+  var visits = Visits.new(yard, goal)
+  while visits.next() is some(moves_so_far) {
+    invariant identical(draft.start, yard) and draft.moves.is_empty() and visits.is_for(yard, goal)
+    invariant is_among(visits.yards, yard, wanted)
+    invariant every index in 0..visits.taken() {
+      leads_only_to(visits.yards[index], visits.yards, wanted)
     }
 
+    spec earlier = visits.yards
+    spec current = visits.taken() - 1
+    draft.make(moves_so_far)
+    spec now = draft.yard
+    prove identical(now, earlier[current])
+    for (from, to) in yard.connections {
+      invariant identical(draft.start, yard)
+        and draft.moves == moves_so_far
+        and visits.is_for(yard, goal)
+      invariant visits.taken() == current + 1 and grows(earlier, visits.yards)
+      invariant every move: Move {
+        if now.allows(move) and not _rest.has((move.from, move.to)) {
+          is_among(visits.yards, moved(now, move), wanted)
+        }
+      }
+
+      spec before = visits.yards
+      if try_strings(edit draft, edit visits, yard, layout, goal, max_positions, from, to)
+          is some(outcome) {
+        return outcome
+      }
+
+      proof stays_among(before, visits.yards, wanted)
+    }
+
+    proof stays_among(earlier, visits.yards, wanted)
+    prove leads_only_to(now, visits.yards, wanted)
     draft.rewind(0)
+  }
+
+  prove every moves: List<Move> { not digs_out(yard, moves, wanted, goal.to) } by {
+    buried_in_every_position(visits.yards, yard, wanted, goal.to, moves)
   }
 
   :tried_everything
 }
 
-// All that a plan depends on about a car. Swapping two of one kind doesn't make a new position.
-type Kind = wanted | under_repair | ordinary(Int)
+// Visits each position that's one move from `from` to `to` away. Returns none if the search goes
+// on.
+fn try_strings(
+  edit draft: Draft,
+  edit visits: Visits,
+  yard: Yard,
+  layout: Layout,
+  goal: Goal,
+  max_positions: Int,
+  from: TrackEnd,
+  to: TrackEnd,
+) -> Outcome? {
+  spec now = old draft.yard
 
-// How a track differs from the start: it has `middle` between cars that are as they were.
-type Difference { track: Int, same_at_west: Int, middle: List<Kind>, same_at_east: Int }
-
-// Identifies a position by what has changed, which stays small however large the yard is.
-fn differences(draft: Draft, start: Yard, wanted: Car) -> List<Difference> {
-  proved require identical(draft.start, start)
-
-  proof replay_keeps_layout(start, draft.moves, draft.yard)
-  var found = List<Difference>()
-  for track in tracks_used(draft.moves) {
-    before = kinds(start.tracks[track].cars, wanted)
-    now = kinds(draft.yard.tracks[track].cars, wanted)
-    if now != before { found.push(difference(track, before, now)) }
+  proved require identical(layout.yard, yard) and identical(draft.start, yard)
+  proved require goal.is_in(yard) and visits.is_for(yard, goal)
+  claim result is not some(:tried_everything)
+  claim if result is some(:found(moves)) { digs_out(yard, moves, goal.car.id, goal.to) }
+  claim if result is none {
+    identical(draft, old draft)
+      and visits.is_for(yard, goal)
+      and visits.taken() == (old visits).taken()
+      and grows(old visits.yards, visits.yards)
+      and every move: Move {
+        if now.allows(move) and move.from == from and move.to == to {
+          is_among(visits.yards, moved(now, move), goal.car.id)
+        }
+      }
   }
 
-  found
-}
+  start = draft.moves.size
+  var count = 1
+  while draft.try_move(Move { from, to, count }) {
+    invariant identical(draft, old draft) and visits.is_for(yard, goal)
+    invariant visits.taken() == (old visits).taken() and grows(old visits.yards, visits.yards)
+    invariant 1 <= count <= now.seen_from(from).size + 1
+    invariant every move: Move {
+      if now.allows(move) and move.from == from and move.to == to and move.count < count {
+        is_among(visits.yards, moved(now, move), goal.car.id)
+      }
+    }
 
-// Returns each track that a move leaves or enters, once and in order.
-fn tracks_used(moves: [Move]) -> List<Int> {
-  claim every track: Int {
-    result.has(track) == any move in moves { move.from.track == track or move.to.track == track }
+    decreases now.seen_from(from).size + 1 - count
+
+    spec before = visits.yards
+    position = differences(draft, yard, goal.car.id)
+    if not visits.has(position, draft) {
+      if visits.seen.size > max_positions { return :reached_limit }
+      if direct_plan(edit draft, layout, goal) is some(moves) { return :found(moves) }
+      visits.add(position, draft)
+    }
+
+    proof stays_among(before, visits.yards, goal.car.id)
+    prove is_among(visits.yards, moved(now, Move { from, to, count }), goal.car.id)
+    prove draft.moves[..start] == old draft.moves
+    draft.rewind(start)
+    count += 1
   }
 
-  var tracks = moves.map(move => move.from.track) + moves.map(move => move.to.track)
-  prove every index, move in moves {
-    tracks[index] == move.from.track and tracks[moves.size + index] == move.to.track
+  // If a string can't make a move, nor can a longer one.
+  prove every move: Move {
+    if now.allows(move) and move.from == from and move.to == to { move.count < count }
+  } by {
+    shorter_string_is_allowed(now, move, count)
   }
 
-  tracks.sort()
-  tracks.dedup()
-  tracks
+  none
 }
 
-fn difference(track: Int, before: [Kind], now: [Kind]) -> Difference {
-  same_at_west = common_prefix(before, now)
-  same_at_east = common_prefix(before[same_at_west..].reversed(), now[same_at_west..].reversed())
-  Difference {
-    track,
-    same_at_west,
-    middle: now[same_at_west..now.size - same_at_east],
-    same_at_east,
+// The positions that a search has seen, and the moves to those that it has yet to go on from.
+type Visits {
+  seen: Set<List<Difference>>,
+  queue: Deque<List<Move>>,
+  start: ProofOnly<Yard>,
+  goal: ProofOnly<Goal>,
+  // A yard for each position, in the order that they were seen.
+  yards: ProofOnly<List<Yard>>,
+}
+  claim every yard in @yards { not yard.has_first(@goal.car.id, @goal.to) }
+  claim every position in @seen {
+    any yard in @yards { describes(position, @start, yard, @goal.car.id) }
   }
+  claim @queue.size <= @yards.size
+  claim every index, moves in @queue.items() {
+    leads_to(@start, moves, @yards[@yards.size - @queue.size + index])
+  }
+
+spec fn Visits.is_for(self, yard: Yard, goal: Goal) -> Bool {
+  identical(@start, yard) and @goal == goal
 }
 
-fn kinds(cars: [Car], wanted: Car) -> List<Kind> {
-  cars.map(car => {
-    if car.id == wanted.id { return Kind.wanted }
-    if car.is_under_repair { :under_repair } else { :ordinary(car.length) }
-  })
+// How many of `yards` have left the queue.
+spec fn Visits.taken(self) -> Int { @yards.size - @queue.size }
+
+fn Visits.new(yard: Yard, goal: Goal) -> Visits {
+  proved require not yard.has_first(goal.car.id, goal.to)
+  claim result.is_for(yard, goal)
+    and result.taken() == 0
+    and is_among(result.yards, yard, goal.car.id)
+
+  proof start_has_no_differences(yard, goal.car.id)
+  proof described_alike([], yard, yard, yard, goal.car.id)
+  var seen = Set<List<Difference>>(), queue = Deque<List<Move>>()
+  seen.add([])
+  queue.push_back([])
+  Visits { seen, queue, start: proof_only(yard), goal: proof_only(goal), yards: proof_only([yard]) }
 }
 
-fn common_prefix(a: [Kind], b: [Kind]) -> Int {
-  claim 0 <= result <= min(a.size, b.size) and a[..result] == b[..result]
+fn Visits.next(edit self) -> List<Move>? {
+  claim @is_for(old @start, old @goal) and identical(@yards, old @yards)
+  claim if result is some(moves) {
+    @taken() == (old self).taken() + 1 and leads_to(@start, moves, @yards[@taken() - 1])
+  } else {
+    @taken() == (old self).taken() and @taken() == @yards.size
+  }
 
-  var size = 0
-  while size < a.size and size < b.size and a[size] == b[size] { size += 1 }
-  size
+  @queue.pop_front()
+}
+
+fn Visits.has(self, position: List<Difference>, draft: Draft) -> Bool {
+  proved require describes(position, @start, draft.yard, @goal.car.id)
+  claim if result { is_among(@yards, draft.yard, @goal.car.id) } by {
+    if @yards.first_where(yard => describes(position, @start, yard, @goal.car.id)) is some(yard) {
+      described_alike(position, @start, yard, draft.yard, @goal.car.id)
+    }
+  }
+
+  @seen.has(position)
+}
+
+fn Visits.add(edit self, take position: List<Difference>, draft: Draft) {
+  proved require identical(draft.start, @start)
+    and describes(position, @start, draft.yard, @goal.car.id)
+  proved require not draft.yard.has_first(@goal.car.id, @goal.to)
+  claim @is_for(old @start, old @goal) and @taken() == (old self).taken()
+  claim grows(old @yards, @yards) and is_among(@yards, draft.yard, @goal.car.id)
+
+  proof described_alike(position, @start, draft.yard, draft.yard, @goal.car.id)
+  @seen.add(position)
+  @queue.push_back(draft.moves)
+  @yards = proof_only(@yards + [draft.yard])
+  prove identical(@yards[@yards.size - 1], draft.yard)
+}
+
+spec fn grows(before: [Yard], after: [Yard]) -> Bool {
+  before.size <= after.size and every index, yard in before { identical(after[index], yard) }
+}
+
+proof fn stays_among(before: [Yard], after: [Yard], wanted: Int) {
+  require grows(before, after)
+  claim every yard: Yard {
+    if is_among(before, yard, wanted) { is_among(after, yard, wanted) }
+  }
 }

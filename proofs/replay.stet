@@ -156,10 +156,12 @@ pub proof fn has_one_place(yard: Yard, a: Position, b: Position) {
 
 pub proof fn id_names_one_car(yard: Yard, home: Int, car: Car) {
   require yard.has_track(home), yard.tracks[home].cars.has(car)
-  claim yard.is_only(car)
+  claim yard.has_car(car.id) and yard.is_only(car)
   claim every number, track in yard.tracks {
     if track.cars.has(car) { number == home }
   }
+
+  prove copies(yard.tracks[home].cars, car.id) > 0 and places_of(yard.tracks, car.id) > 0
 
   place = Position { track: home, index: yard.tracks[home].cars.find(car) else 0 }
   prove every number, track in yard.tracks {
@@ -224,5 +226,15 @@ pub proof fn was_on_changed_track(before: Yard, after: Yard, track: Int, index: 
   prove before.tracks[home].cars[spot].id == id
   if before.tracks[home].cars == after.tracks[home].cars {
     has_one_place(after, Position { track, index }, Position { track: home, index: spot })
+  }
+}
+
+pub proof fn shorter_string_is_allowed(yard: Yard, move: Move, count: Int) {
+  require yard.allows(move)
+  claim if 0 < count <= move.count { yard.allows(Move { ..move, count }) }
+
+  cars = yard.seen_from(move.from)
+  if 0 < count <= move.count {
+    prove cars[..move.count] == cars[..count] + cars[count..move.count]
   }
 }
