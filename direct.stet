@@ -5,7 +5,7 @@ must not panic
 
 import ./draft { Draft }
 import ./layout { Layout }
-import ./parking { Reserved, park }
+import ./parking { Reserved, gains_room, park, shortfall_shrinks }
 import ./route { Goal, Route, goal_stays_in, routes }
 import ./track { End }
 import ./way { stays_behind }
@@ -149,6 +149,9 @@ fn clear_route(edit draft: Draft, layout: Layout, reserved: Reserved) -> Bool {
       and (old draft.moves).is_prefix_of(draft.moves)
     invariant reserved.keeps_exit(old draft.yard, draft.yard)
 
+    decreases reserved.shortfall_in(draft.yard)
+
+    spec short_before = reserved.shortfall_in(draft.yard)
     moves_before = draft.moves.size
     var is_clear = true
     for track, room in reserved.room {
@@ -159,7 +162,12 @@ fn clear_route(edit draft: Draft, layout: Layout, reserved: Reserved) -> Bool {
         not is_clear or _rest.has(done) or draft.yard.tracks[done].room >= length
       }
 
+      invariant reserved.shortfall_in(draft.yard) <= short_before
+      invariant draft.moves.size == moves_before or reserved.shortfall_in(draft.yard) < short_before
+
+      spec before = draft.yard
       if not make_room(edit draft, layout, reserved, track, room) { is_clear = false }
+      proof shortfall_shrinks(reserved, before, draft.yard, track)
     }
 
     if is_clear { return true }
@@ -175,12 +183,15 @@ fn make_room(edit draft: Draft, layout: Layout, reserved: Reserved, track: Int, 
   claim reserved.keeps_room(old draft.yard, draft.yard)
   claim reserved.keeps_exit(old draft.yard, draft.yard)
   claim if result { draft.yard.tracks[track].room >= room }
+  claim identical(draft, old draft) or gains_room(old draft.yard, draft.yard, track, room)
 
   for end in End.all {
     invariant identical(draft.start, old draft.start)
       and (old draft.moves).is_prefix_of(draft.moves)
     invariant reserved.keeps_room(old draft.yard, draft.yard)
     invariant reserved.keeps_exit(old draft.yard, draft.yard)
+
+    invariant identical(draft, old draft) or gains_room(old draft.yard, draft.yard, track, room)
 
     shortfall = room - draft.yard.tracks[track].room
     if park(edit draft, layout, reserved, TrackEnd { track, end }, shortfall, is_last: false) {

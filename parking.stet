@@ -32,6 +32,37 @@ pub spec fn Reserved.keeps_exit(self, before: Yard, after: Yard) -> Bool {
   before.seen_from(@exit).is_prefix_of(after.seen_from(@exit))
 }
 
+// The room that has yet to be made, on all tracks together.
+pub spec fn Reserved.shortfall_in(self, yard: Yard) -> Int {
+  claim result >= 0
+
+  @room.entry_list().sum(entry => shortfall_on(yard, entry.key, entry.value))
+}
+
+spec fn shortfall_on(yard: Yard, track: Int, room: Int) -> Int {
+  if yard.has_track(track) { max(0, room - yard.tracks[track].room) } else { 0 }
+}
+
+// Says that a track which had less than `room` now has more than it had.
+pub spec fn gains_room(before: Yard, after: Yard, track: Int, room: Int) -> Bool {
+  shortfall_on(after, track, room) < shortfall_on(before, track, room)
+}
+
+pub proof fn shortfall_shrinks(reserved: Reserved, before: Yard, after: Yard, track: Int) {
+  require reserved.keeps_room(before, after), reserved.room.has(track)
+  claim reserved.shortfall_in(after) <= reserved.shortfall_in(before)
+  claim if gains_room(before, after, track, reserved.room[track]) {
+    reserved.shortfall_in(after) < reserved.shortfall_in(before)
+  }
+
+  entries = reserved.room.entry_list()
+  prove every entry in entries {
+    shortfall_on(after, entry.key, entry.value) <= shortfall_on(before, entry.key, entry.value)
+  }
+
+  prove any entry in entries { entry.key == track and entry.value == reserved.room[track] }
+}
+
 // How choosy to be about a parking place, from most to least.
 type Care = off_destination | off_passages | anywhere
 

@@ -78,6 +78,8 @@ pub fn Layout.explore(self, start: TrackEnd, costs: [Costs]) -> Paths {
       }
     }
 
+    decreases (is_reached.count(each => not each), waiting.size)
+
     at = approach.to
     if is_reached[slot(at)] { continue }
     is_reached[slot(at)] = true
@@ -126,6 +128,7 @@ fn offer(edit waiting: Heap<Approach>, approach: Approach) {
 fn take_cheapest(edit waiting: Heap<Approach>) -> Approach? {
   spec before = (old waiting).items()
 
+  claim result is none or waiting.size < before.size
   claim every each in waiting.items() { before.has(each) }
   claim if result is some(approach) {
     before.has(approach) and every to: TrackEnd {

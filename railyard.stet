@@ -57,6 +57,8 @@ export fn plan_dig(yard: Yard, car: Int, to: TrackEnd, max_positions: Int) -> Pl
 
   claim if fails :refused(reason) { is_fault_of_request(reason, yard, car, to) }
 
+  claim terminates
+
   goal = goal_in(yard, car, to) catch reason { fail :refused(reason) }
   layout = Layout(yard)
   if routes(yard, layout, goal).is_empty() { fail :no_route }

@@ -37,6 +37,9 @@ pub fn search(yard: Yard, layout: Layout, goal: Goal, max_positions: Int) -> Out
       leads_only_to(visits.yards[index], visits.yards, wanted)
     }
 
+    invariant visits.is_within(max_positions)
+    decreases max(max_positions, 0) + 1 - visits.taken()
+
     spec earlier = visits.yards
     spec current = visits.taken() - 1
     draft.make(moves_so_far)
@@ -46,6 +49,7 @@ pub fn search(yard: Yard, layout: Layout, goal: Goal, max_positions: Int) -> Out
       invariant identical(draft.start, yard)
         and draft.moves == moves_so_far
         and visits.is_for(yard, goal)
+      invariant visits.is_within(max_positions)
       invariant visits.taken() == current + 1 and grows(earlier, visits.yards)
       invariant every move: Move {
         if now.allows(move) and not _rest.has((move.from, move.to)) {
@@ -89,7 +93,8 @@ fn try_strings(
   spec now = old draft.yard
 
   proved require identical(layout.yard, yard) and identical(draft.start, yard)
-  proved require goal.is_in(yard) and visits.is_for(yard, goal)
+  proved require goal.is_in(yard) and visits.is_for(yard, goal) and visits.is_within(max_positions)
+  claim visits.is_within(max_positions)
   claim result is not some(:tried_everything)
   claim if result is some(:found(moves)) { digs_out(yard, moves, goal.car.id, goal.to) }
   claim if result is none {
@@ -109,6 +114,7 @@ fn try_strings(
   while draft.try_move(Move { from, to, count }) {
     invariant identical(draft, old draft) and visits.is_for(yard, goal)
     invariant visits.taken() == (old visits).taken() and grows(old visits.yards, visits.yards)
+    invariant visits.is_within(max_positions)
     invariant 1 <= count <= now.seen_from(from).size + 1
     invariant every move: Move {
       if now.allows(move) and move.from == from and move.to == to and move.count < count {
@@ -156,7 +162,7 @@ type Visits {
   claim every position in @seen {
     any yard in @yards { describes(position, @start, yard, @goal.car.id) }
   }
-  claim @queue.size <= @yards.size
+  claim @queue.size <= @yards.size and @seen.size == @yards.size
   claim every index, moves in @queue.items() {
     leads_to(@start, moves, @yards[@yards.size - @queue.size + index])
   }
@@ -165,11 +171,16 @@ spec fn Visits.is_for(self, yard: Yard, goal: Goal) -> Bool {
   identical(@start, yard) and @goal == goal
 }
 
+spec fn Visits.is_within(self, max_positions: Int) -> Bool {
+  @yards.size <= max(max_positions, 0) + 1
+}
+
 // How many of `yards` have left the queue.
 spec fn Visits.taken(self) -> Int { @yards.size - @queue.size }
 
 fn Visits.new(yard: Yard, goal: Goal) -> Visits {
   proved require not yard.has_first(goal.car.id, goal.to)
+  claim result.yards.size == 1
   claim result.is_for(yard, goal)
     and result.taken() == 0
     and is_among(result.yards, yard, goal.car.id)
@@ -195,6 +206,7 @@ fn Visits.next(edit self) -> List<Move>? {
 
 fn Visits.has(self, position: List<Difference>, draft: Draft) -> Bool {
   proved require describes(position, @start, draft.yard, @goal.car.id)
+  claim result == @seen.has(position)
   claim if result { is_among(@yards, draft.yard, @goal.car.id) } by {
     if @yards.first_where(yard => describes(position, @start, yard, @goal.car.id)) is some(yard) {
       described_alike(position, @start, yard, draft.yard, @goal.car.id)
@@ -207,7 +219,8 @@ fn Visits.has(self, position: List<Difference>, draft: Draft) -> Bool {
 fn Visits.add(edit self, take position: List<Difference>, draft: Draft) {
   proved require identical(draft.start, @start)
     and describes(position, @start, draft.yard, @goal.car.id)
-  proved require not draft.yard.has_first(@goal.car.id, @goal.to)
+  proved require not @seen.has(position) and not draft.yard.has_first(@goal.car.id, @goal.to)
+  claim @yards.size == (old @yards).size + 1
   claim @is_for(old @start, old @goal) and @taken() == (old self).taken()
   claim grows(old @yards, @yards) and is_among(@yards, draft.yard, @goal.car.id)
 
