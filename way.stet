@@ -1,5 +1,7 @@
 // What it takes for a string of cars to get from one end to another. This is all for proofs.
 
+part proofs/carry
+
 import ./track { Car }
 import ./yard { Move, TrackEnd, Yard, leads_to, moved, replay_goes_on, replayed }
 
@@ -54,124 +56,6 @@ pub spec fn left_behind(yard: Yard, start: TrackEnd, count: Int, at: TrackEnd) -
   }
 }
 
-// Says that `now` is `yard` with the `count` cars nearest to `start` set down at `at`, either way
-// round.
-spec fn carries(yard: Yard, start: TrackEnd, count: Int, at: TrackEnd, now: Yard) -> Bool {
-  if count <= 0 or not yard.can_pull(start, count) { return false }
-  string = yard.seen_from(start)[..count]
-  rest = left_behind(yard, start, count, at)
-  now.has_layout_of(yard)
-    and yard.has_track(at.track)
-    and (now.seen_from(at) == string + rest or now.seen_from(at) == string.reversed() + rest)
-    and every other: TrackEnd {
-      other.track == at.track or now.seen_from(other) == left_behind(yard, start, count, other)
-    }
-}
-
-proof fn string_can_cross(
-  yard: Yard,
-  start: TrackEnd,
-  count: Int,
-  from: TrackEnd,
-  to: TrackEnd,
-  now: Yard,
-) {
-  require carries(yard, start, count, from, now)
-  require from == to or (from.track == to.track and yard.seen_from(from).is_empty())
-  claim carries(yard, start, count, to, now)
-
-  if from == to { return }
-  prove from.track != start.track
-  prove now.seen_from(to) == now.seen_from(from).reversed()
-  reversed_twice(yard.seen_from(start)[..count])
-}
-
-proof fn string_leaves_room(
-  yard: Yard,
-  start: TrackEnd,
-  count: Int,
-  at: TrackEnd,
-  now: Yard,
-  other: TrackEnd,
-) {
-  require carries(yard, start, count, at, now), yard.has_track(other.track)
-
-  spec length = yard.seen_from(start)[..count].sum(car => car.length)
-  claim now.tracks[other.track].room
-    == yard.tracks[other.track].room
-      + (if other.track == start.track { length } else { 0 })
-      - (if other.track == at.track { length } else { 0 })
-
-  cars = yard.seen_from(start)
-  end = if other.track == at.track { at } else { other }
-  prove cars == cars[..count] + cars[count..]
-  if end.track == start.track and end != start {
-    prove left_behind(yard, start, count, end) == cars[count..].reversed()
-  }
-
-  prove left_behind(yard, start, count, end).sum(car => car.length)
-    == yard.tracks[end.track].cars.sum(car => car.length)
-      - (if end.track == start.track { length } else { 0 })
-  prove now.seen_from(end).sum(car => car.length)
-    == now.tracks[end.track].cars.sum(car => car.length)
-}
-
-proof fn string_can_move(yard: Yard, start: TrackEnd, move: Move, now: Yard) {
-  require carries(yard, start, move.count, move.from, now),
-    yard.connections.has((move.from, move.to))
-  require move.to.track == start.track
-    or yard.seen_from(start)[..move.count].sum(car => car.length) <= yard.tracks[move.to.track].room
-  claim now.allows(move) and carries(yard, start, move.count, move.to, moved(now, move))
-
-  string = yard.seen_from(start)[..move.count]
-  cut = now.seen_from(move.from)[..move.count]
-  prove cut == string or cut == string.reversed()
-  reversed_twice(string)
-  string_leaves_room(yard, start, move.count, move.from, now, move.to)
-  prove now.can_pull(move.from, move.count)
-  prove now.allows(move)
-
-  after = moved(now, move)
-  far_end = TrackEnd { ..move.from, end: move.from.end.opposite() }
-  prove after.seen_from(move.from) == left_behind(yard, start, move.count, move.from)
-  prove after.seen_from(far_end) == after.seen_from(move.from).reversed()
-  prove left_behind(yard, start, move.count, far_end)
-    == left_behind(yard, start, move.count, move.from).reversed()
-  prove every other: TrackEnd {
-    other.track == move.to.track
-      or after.seen_from(other) == left_behind(yard, start, move.count, other)
-  } by {
-    cases other.track == move.from.track
-  }
-}
-
-proof fn string_reaches_stop(yard: Yard, way: Way, count: Int, stop: Int) {
-  require way.is_clear(yard, count), 0 <= stop <= way.moves.size
-  claim replayed(yard, way.moves[..stop]) is some(now)
-    and carries(yard, way.start, count, way.departure(stop), now)
-
-  if stop == 0 {
-    prove carries(yard, way.start, count, way.start, yard)
-    string_can_cross(yard, way.start, count, way.start, way.departure(0), yard)
-    return
-  }
-
-  string_reaches_stop(yard, way, count, stop - 1)
-  before = replayed(yard, way.moves[..stop - 1]) else return
-  move = way.moves[stop - 1]
-  string_can_move(yard, way.start, move, before)
-  replay_goes_on(yard, way.moves[..stop - 1], before, move)
-  prove way.moves[..stop - 1] + [move] == way.moves[..stop]
-  string_can_cross(
-    yard,
-    way.start,
-    count,
-    way.arrival(stop),
-    way.departure(stop),
-    moved(before, move),
-  )
-}
-
 // The yard after a string has gone a way that's clear. Only the string has moved.
 pub spec fn Way.outcome(self, yard: Yard, count: Int) -> Yard {
   opaque
@@ -218,31 +102,5 @@ pub spec fn Way.outcome(self, yard: Yard, count: Int) -> Yard {
 pub spec fn stands_behind(cars: [Car], car: Car, length: Int) -> Bool {
   any depth, each in cars {
     each == car and cars[..depth].sum(ahead => ahead.length) == length
-  }
-}
-
-pub proof fn stays_behind(cars: [Car], car: Car, length: Int, more: [Car]) {
-  require stands_behind(cars, car, length), cars.is_prefix_of(more)
-  claim stands_behind(more, car, length)
-
-  prove every depth, each in cars { more[depth] == each and more[..depth] == cars[..depth] }
-}
-
-// Taking no more cars than are needed to clear `length` never takes the car behind them.
-pub proof fn comes_forward(cars: [Car], car: Car, length: Int, count: Int) {
-  require stands_behind(cars, car, length), every each in cars { each.length > 0 }
-  require 0 < count <= cars.size, cars[..count - 1].sum(each => each.length) < length
-
-  spec taken = cars[..count].sum(each => each.length)
-  claim stands_behind(cars[count..], car, length - taken)
-
-  prove every depth, each in cars {
-    if each == car and cars[..depth].sum(ahead => ahead.length) == length {
-      stands_behind(cars[count..], car, length - taken)
-    }
-  } by {
-    prove count <= depth
-    prove cars[..depth] == cars[..count] + cars[count..][..depth - count]
-    prove cars[count..][depth - count] == car
   }
 }

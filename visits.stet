@@ -1,0 +1,96 @@
+// What a search remembers.
+
+part of search
+
+// The positions that a search has seen, and the moves to those that it has yet to go on from.
+type Visits {
+  seen: Set<List<Difference>>,
+  queue: Deque<List<Move>>,
+  start: ProofOnly<Yard>,
+  goal: ProofOnly<Goal>,
+  // A yard for each position, in the order that they were seen.
+  yards: ProofOnly<List<Yard>>,
+}
+  claim every yard in @yards { not yard.has_first(@goal.car.id, @goal.to) }
+  claim every position in @seen {
+    any yard in @yards { describes(position, @start, yard, @goal.car.id) }
+  }
+  claim @queue.size <= @yards.size and @seen.size == @yards.size
+  claim every index, moves in @queue.items() {
+    leads_to(@start, moves, @yards[@yards.size - @queue.size + index])
+  }
+
+spec fn Visits.is_for(self, yard: Yard, goal: Goal) -> Bool {
+  identical(@start, yard) and @goal == goal
+}
+
+spec fn Visits.is_within(self, max_positions: Int) -> Bool {
+  @yards.size <= max(max_positions, 0) + 1
+}
+
+// How many of `yards` have left the queue.
+spec fn Visits.taken(self) -> Int { @yards.size - @queue.size }
+
+fn Visits.new(yard: Yard, goal: Goal) -> Visits {
+  proved require not yard.has_first(goal.car.id, goal.to)
+  claim result.yards.size == 1
+  claim result.is_for(yard, goal)
+    and result.taken() == 0
+    and is_among(result.yards, yard, goal.car.id)
+
+  proof start_has_no_differences(yard, goal.car.id)
+  proof described_alike([], yard, yard, yard, goal.car.id)
+  var seen = Set<List<Difference>>(), queue = Deque<List<Move>>()
+  seen.add([])
+  queue.push_back([])
+  Visits { seen, queue, start: proof_only(yard), goal: proof_only(goal), yards: proof_only([yard]) }
+}
+
+fn Visits.next(edit self) -> List<Move>? {
+  claim @is_for(old @start, old @goal) and identical(@yards, old @yards)
+  claim if result is some(moves) {
+    @taken() == (old self).taken() + 1 and leads_to(@start, moves, @yards[@taken() - 1])
+  } else {
+    @taken() == (old self).taken() and @taken() == @yards.size
+  }
+
+  @queue.pop_front()
+}
+
+fn Visits.has(self, position: List<Difference>, draft: Draft) -> Bool {
+  proved require describes(position, @start, draft.yard, @goal.car.id)
+  claim result == @seen.has(position)
+  claim if result { is_among(@yards, draft.yard, @goal.car.id) } by {
+    if @yards.first_where(yard => describes(position, @start, yard, @goal.car.id)) is some(yard) {
+      described_alike(position, @start, yard, draft.yard, @goal.car.id)
+    }
+  }
+
+  @seen.has(position)
+}
+
+fn Visits.add(edit self, take position: List<Difference>, draft: Draft) {
+  proved require identical(draft.start, @start)
+    and describes(position, @start, draft.yard, @goal.car.id)
+  proved require not @seen.has(position) and not draft.yard.has_first(@goal.car.id, @goal.to)
+  claim @yards.size == (old @yards).size + 1
+  claim @is_for(old @start, old @goal) and @taken() == (old self).taken()
+  claim grows(old @yards, @yards) and is_among(@yards, draft.yard, @goal.car.id)
+
+  proof described_alike(position, @start, draft.yard, draft.yard, @goal.car.id)
+  @seen.add(position)
+  @queue.push_back(draft.moves)
+  @yards = proof_only(@yards + [draft.yard])
+  prove identical(@yards[@yards.size - 1], draft.yard)
+}
+
+spec fn grows(before: [Yard], after: [Yard]) -> Bool {
+  before.size <= after.size and every index, yard in before { identical(after[index], yard) }
+}
+
+proof fn stays_among(before: [Yard], after: [Yard], wanted: Int) {
+  require grows(before, after)
+  claim every yard: Yard {
+    if is_among(before, yard, wanted) { is_among(after, yard, wanted) }
+  }
+}
