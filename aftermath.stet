@@ -88,6 +88,7 @@ pub spec fn puts_back(back: [Move], before: Yard, after: Yard, dug_out: Int, to:
 // Returns the opposite of each move, without the car that was dug out.
 fn undoing(before: Yard, moves: [Move], dug_out: Int) -> List<Move> {
   proved require replayed(before, moves) is not none
+  claim every move in result { move.count > 0 }
 
   var draft = Draft(before), undone = List<Move>()
   for index, move in moves {

@@ -84,13 +84,11 @@ fn plan_by(edit draft: Draft, layout: Layout, goal: Goal, route: Route, lead: In
       cleared.seen_from(route.exit),
     )
     if park(edit draft, layout, reserved, route.exit, route.length_ahead, is_last: true) {
-      prove draft.yard.seen_from(route.exit).first() == goal.car
       fetch(edit draft, goal, route)
       plan = draft.merged_moves()
     }
   }
 
-  prove draft.moves[..start] == old draft.moves
   draft.rewind(start)
   plan
 }
@@ -108,11 +106,8 @@ fn fetch(edit draft: Draft, goal: Goal, route: Route) {
   proof if route.moves.is_empty() {
     prove way.arrival(0) == route.exit and not way.crosses(0)
   } else {
-    prove before.seen_from(route.exit)[..1] == [goal.car]
     prove every stop in 0..=route.moves.size {
       not way.crosses(stop) or before.seen_from(way.arrival(stop)).is_empty()
-    } by {
-      has_no_cars(before, way.arrival(stop))
     }
 
     prove way.is_clear(before, 1)
@@ -120,12 +115,6 @@ fn fetch(edit draft: Draft, goal: Goal, route: Route) {
   }
 
   draft.make(route.moves)
-}
-
-proof fn has_no_cars(yard: Yard, at: TrackEnd) {
-  claim if yard.has_track(at.track) and yard.tracks[at.track].room >= yard.tracks[at.track].length {
-    yard.seen_from(at).is_empty()
-  }
 }
 
 spec fn has_room(yard: Yard, room: Map<Int, Int>) -> Bool {
@@ -186,13 +175,6 @@ fn make_room(edit draft: Draft, layout: Layout, reserved: Reserved, track: Int, 
   claim identical(draft, old draft) or gains_room(old draft.yard, draft.yard, track, room)
 
   for end in End.all {
-    invariant identical(draft.start, old draft.start)
-      and (old draft.moves).is_prefix_of(draft.moves)
-    invariant reserved.keeps_room(old draft.yard, draft.yard)
-    invariant reserved.keeps_exit(old draft.yard, draft.yard)
-
-    invariant identical(draft, old draft) or gains_room(old draft.yard, draft.yard, track, room)
-
     shortfall = room - draft.yard.tracks[track].room
     if park(edit draft, layout, reserved, TrackEnd { track, end }, shortfall, is_last: false) {
       return true

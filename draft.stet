@@ -34,7 +34,6 @@ pub fn Draft.try_move(edit self, move: Move) -> Bool {
   claim identical(@start, old @start)
 
   @yard.make_move(move) catch _ { return false }
-  proof replay_goes_on(@start, @moves, old @yard, move)
   @moves.push(move)
   true
 }
@@ -61,9 +60,6 @@ pub fn Draft.rewind(edit self, count: Int) {
   claim identical(@start, old @start)
 
   while @moves.size > count {
-    invariant count <= @moves.size <= (old @moves).size and @moves == (old @moves)[..@moves.size]
-    invariant leads_to(@start, @moves, @yard) and @yard.has_layout_of(@start)
-
     spec earlier = part_way(@start, @moves, @moves.size - 1)
     move = @moves.remove(@moves.size - 1)
     proof move_can_be_undone(earlier, move)
@@ -79,23 +75,16 @@ pub fn Draft.merged_moves(self) -> List<Move> {
   for index, move in @moves {
     invariant leads_to(@start, joined, part_way(@start, @moves, index))
 
-    spec now = part_way(@start, @moves, index)
-    spec next = part_way(@start, @moves, index + 1)
-    prove identical(next, moved(now, move))
     if joined.last() is some(last) and last.from == move.from and last.to == move.to {
       spec earlier = part_way(@start, joined, joined.size - 1)
-      prove joined[..joined.size] == joined
       proof moves_can_merge(earlier, last, move)
       both = Move { ..move, count: last.count + move.count }
       joined.truncate(joined.size - 1)
-      proof replay_goes_on(@start, joined, earlier, both)
       joined.push(both)
     } else {
-      proof replay_goes_on(@start, joined, now, move)
       joined.push(move)
     }
   }
 
-  prove @moves[..@moves.size] == @moves
   joined
 }

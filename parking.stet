@@ -89,7 +89,6 @@ pub fn park(
   while left > 0 {
     invariant identical(draft.start, old draft.start)
       and (old draft.moves).is_prefix_of(draft.moves)
-    invariant reserved.keeps_room(before, draft.yard)
     invariant left <= length
       and (left < length or identical(draft, old draft))
       and (length > 0 or left == length)
@@ -111,7 +110,6 @@ pub fn park(
     spec now = draft.yard
     proof cut_does_its_job(now, reserved, from, left, cut)
     draft.make(cut.moves)
-    prove identical(draft.yard, cut.way(from).outcome(now, cut.count))
     left -= cut.length
   }
 
@@ -161,8 +159,6 @@ fn Job.next_cut(self) -> Cut? {
     // Wherever a string can be parked, so can a shorter one, so this is a binary search.
     var longest: Cut? = none, low = 0, high = lengths.size
     while low < high {
-      invariant 0 <= low <= high <= lengths.size
-      invariant if longest is some(cut) { cut.is_sound(@yard, @reserved, @from, @left) }
       decreases high - low
 
       middle = (low + high) / 2
@@ -216,10 +212,6 @@ fn Job.cut_lengths(self) -> List<Length> {
   for depth in 0..track.cars.size {
     invariant lengths.size == depth and @yard.can_pull(@from, depth)
     invariant total == cars[..depth].sum(car => car.length) and total >= 0
-    invariant every index, length in lengths {
-      length == cars[..index + 1].sum(car => car.length)
-        and cars[..index].sum(car => car.length) < @left
-    }
 
     car = track.car_at(@from.end, depth)
     if total >= @left or car.is_under_repair or car.length > longest - total { break }

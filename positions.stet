@@ -66,9 +66,6 @@ fn difference(track: Int, before: [Kind], now: [Kind]) -> Difference {
 
   same_at_west = common_prefix(before, now)
   same_at_east = common_prefix(before[same_at_west..].reversed(), now[same_at_west..].reversed())
-  prove before[before.size - same_at_east..]
-    == before[same_at_west..].reversed()[..same_at_east].reversed()
-  prove now[now.size - same_at_east..] == now[same_at_west..].reversed()[..same_at_east].reversed()
   Difference {
     track,
     same_at_west,

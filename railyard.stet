@@ -92,7 +92,6 @@ fn goal_in(yard: Yard, id: Int, to: TrackEnd) -> Goal fails Refusal {
   at = yard.locate(id)
   yard.check_open(to)
   car = yard.tracks[at.track].cars[at.index]
-  proof id_names_one_car(yard, at.track, car)
   if car.is_under_repair and at.track != to.track { fail :car_under_repair(id) }
   Goal { car, to }
 }
@@ -122,6 +121,5 @@ proof fn refusal_is_final(yard: Yard, id: Int, to: TrackEnd, moves: [Move]) {
   replay_keeps_layout(yard, moves, after)
   replay_keeps_cars(yard, moves, after)
   first = after.seen_from(to)[0]
-  prove after.tracks[to.track].cars.has(first)
   id_names_one_car(after, to.track, first)
 }

@@ -85,12 +85,10 @@ pub fn routes(yard: Yard, layout: Layout, goal: Goal) -> List<Route> {
   }
 
   home = (yard.locate(goal.car.id) catch _ { panic("a goal's car is in the yard") }).track
-  prove yard.tracks[home].cars.has(goal.car)
   proof id_names_one_car(yard, home, goal.car)
 
   proof if yard.has_first(goal.car.id, goal.to) {
     prove yard.tracks[goal.to.track].cars.has(yard.seen_from(goal.to)[0])
-    prove yard.seen_from(goal.to)[0] == goal.car and goal.to.track == home
   }
 
   var found = List<Route>()
@@ -103,10 +101,7 @@ pub fn routes(yard: Yard, layout: Layout, goal: Goal) -> List<Route> {
   }
 
   proof if found.is_empty() and identical(layout.yard, yard) {
-    prove every at: TrackEnd {
-      if can_leave_by(yard, goal.car, at) { yard.tracks[at.track].cars.has(goal.car) }
-    }
-
+    // The car can only leave by the ends of its own track, and both are cut off.
     prove is_trapped(yard, goal, home, yard)
     prove every moves: List<Move> { not digs_out(yard, moves, goal.car.id, goal.to) } by {
       trapped_car_stays_buried(yard, goal, home, moves)
@@ -137,15 +132,7 @@ fn route_from(yard: Yard, layout: Layout, goal: Goal, exit: TrackEnd) -> Route? 
   costs = List.filled_by(yard.tracks.size, track => costs_of(yard, layout, car, home, track))
   paths = layout.explore(exit, costs)
   moves = paths.moves_to(goal.to, 1) else {
-    proof if identical(layout.yard, yard) {
-      prove every from: TrackEnd {
-        every to: TrackEnd {
-          if can_pass(yard, car, home, from, to) { can_step(yard, costs, from, to) }
-        }
-      }
-
-      cut_off_by(yard, goal, home, exit, paths.ends)
-    }
+    proof if identical(layout.yard, yard) { cut_off_by(yard, goal, home, exit, paths.ends) }
 
     return none
   }
@@ -157,9 +144,6 @@ fn route_from(yard: Yard, layout: Layout, goal: Goal, exit: TrackEnd) -> Route? 
 
   prove if moves.size > 0 { moves.has(moves[0]) and not car.is_under_repair }
   room = room_along(yard, car, exit, moves, goal.to)
-  prove every stop in 1..=moves.size {
-    way.crosses(stop) == (moves[stop - 1].to != way.departure(stop))
-  }
 
   Route { exit, length_ahead: ahead, moves, room }
 }

@@ -9,7 +9,7 @@ import ./draft { Draft }
 import ./layout { Layout }
 import ./positions {
   Difference, buried_in_every_position, described_alike, describes, differences, is_among,
-  leads_only_to, start_has_no_differences,
+  leads_only_to,
 }
 import ./route { Goal }
 import ./yard { Move, TrackEnd, Yard, digs_out, leads_to, shorter_string_is_allowed, moved }
@@ -34,7 +34,6 @@ pub fn search(yard: Yard, layout: Layout, goal: Goal, max_positions: Int) -> Out
   var visits = Visits.new(yard, goal)
   while visits.next() is some(moves_so_far) {
     invariant identical(draft.start, yard) and draft.moves.is_empty() and visits.is_for(yard, goal)
-    invariant is_among(visits.yards, yard, wanted)
     invariant every index in 0..visits.taken() {
       leads_only_to(visits.yards[index], visits.yards, wanted)
     }
@@ -51,7 +50,6 @@ pub fn search(yard: Yard, layout: Layout, goal: Goal, max_positions: Int) -> Out
       invariant identical(draft.start, yard)
         and draft.moves == moves_so_far
         and visits.is_for(yard, goal)
-      invariant visits.is_within(max_positions)
       invariant visits.taken() == current + 1 and grows(earlier, visits.yards)
       invariant every move: Move {
         if now.allows(move) and not _rest.has((move.from, move.to)) {
@@ -69,6 +67,8 @@ pub fn search(yard: Yard, layout: Layout, goal: Goal, max_positions: Int) -> Out
     }
 
     proof stays_among(earlier, visits.yards, wanted)
+
+    // Every move from this position has now been tried.
     prove leads_only_to(now, visits.yards, wanted)
     draft.rewind(0)
   }
@@ -115,9 +115,6 @@ fn try_strings(
   var count = 1
   while draft.try_move(Move { from, to, count }) {
     invariant identical(draft, old draft) and visits.is_for(yard, goal)
-    invariant visits.taken() == (old visits).taken() and grows(old visits.yards, visits.yards)
-    invariant visits.is_within(max_positions)
-    invariant 1 <= count <= now.seen_from(from).size + 1
     invariant every move: Move {
       if now.allows(move) and move.from == from and move.to == to and move.count < count {
         is_among(visits.yards, moved(now, move), goal.car.id)
@@ -126,7 +123,6 @@ fn try_strings(
 
     decreases now.seen_from(from).size + 1 - count
 
-    spec before = visits.yards
     position = differences(draft, yard, goal.car.id)
     if not visits.has(position, draft) {
       if visits.seen.size > max_positions { return :reached_limit }
@@ -134,8 +130,6 @@ fn try_strings(
       visits.add(position, draft)
     }
 
-    proof stays_among(before, visits.yards, goal.car.id)
-    prove is_among(visits.yards, moved(now, Move { from, to, count }), goal.car.id)
     prove draft.moves[..start] == old draft.moves
     draft.rewind(start)
     count += 1

@@ -38,8 +38,6 @@ fn Visits.new(yard: Yard, goal: Goal) -> Visits {
     and result.taken() == 0
     and is_among(result.yards, yard, goal.car.id)
 
-  proof start_has_no_differences(yard, goal.car.id)
-  proof described_alike([], yard, yard, yard, goal.car.id)
   var seen = Set<List<Difference>>(), queue = Deque<List<Move>>()
   seen.add([])
   queue.push_back([])
@@ -77,11 +75,9 @@ fn Visits.add(edit self, take position: List<Difference>, draft: Draft) {
   claim @is_for(old @start, old @goal) and @taken() == (old self).taken()
   claim grows(old @yards, @yards) and is_among(@yards, draft.yard, @goal.car.id)
 
-  proof described_alike(position, @start, draft.yard, draft.yard, @goal.car.id)
   @seen.add(position)
   @queue.push_back(draft.moves)
   @yards = proof_only(@yards + [draft.yard])
-  prove identical(@yards[@yards.size - 1], draft.yard)
 }
 
 spec fn grows(before: [Yard], after: [Yard]) -> Bool {

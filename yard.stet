@@ -195,8 +195,6 @@ export fn Yard.try_moves(self, moves: [Move]) -> Yard fails BadMove {
   var draft = copy self
   for index, move in moves {
     invariant identical(replayed(self, moves[..index]), some(draft))
-    invariant identical(draft.car_ids, @car_ids) and draft.keeps_repairs_of(self)
-    invariant draft.has_layout_of(self)
 
     draft.make_move(move) catch reason { fail BadMove { index, reason } }
   }
@@ -304,6 +302,14 @@ export fn Yard.set_under_repair(edit self, car: Int, is_under_repair: Bool) fail
   claim @has_layout_of(old self)
 
   at = @locate(car)
+
+  // No other car has this id.
+  prove every number, track in @tracks {
+    every index, each in track.cars { each.id != car or (number == at.track and index == at.index) }
+  } by {
+    has_one_place(self, at, Position { track: number, index })
+  }
+
   @tracks[at.track].set_under_repair(at.index, is_under_repair)
 }
 

@@ -72,19 +72,9 @@ proof fn other_tracks_stay(start: Yard, moves: [Move], after: Yard) {
   }
 }
 
-pub proof fn start_has_no_differences(start: Yard, wanted: Int) {
-  claim describes([], start, start, wanted)
-
-  unfold describes([], start, start, wanted)
-}
-
 pub proof fn described_alike(position: [Difference], start: Yard, a: Yard, b: Yard, wanted: Int) {
   require describes(position, start, a, wanted), describes(position, start, b, wanted)
   claim are_alike(a, b, wanted)
-
-  unfold describes(position, start, a, wanted)
-  unfold describes(position, start, b, wanted)
-  unfold are_alike(a, b, wanted)
 }
 
 proof fn alike_from_end(a: Yard, b: Yard, wanted: Int, at: TrackEnd) {
@@ -93,8 +83,6 @@ proof fn alike_from_end(a: Yard, b: Yard, wanted: Int, at: TrackEnd) {
     and kinds_of(a.seen_from(at), wanted) == kinds_of(b.seen_from(at), wanted)
   claim a.tracks[at.track].room == b.tracks[at.track].room
 
-  unfold are_alike(a, b, wanted)
-  prove kinds_on(a, at.track, wanted) == kinds_on(b, at.track, wanted)
   kinds_match(a.tracks[at.track].cars, b.tracks[at.track].cars, wanted)
 }
 
@@ -111,15 +99,12 @@ proof fn kinds_match(a: [Car], b: [Car], wanted: Int) {
   }
 
   claim a.sum(car => car.length) == b.sum(car => car.length)
-
-  prove every index in 0..a.size { kinds_of(a, wanted)[index] == kinds_of(b, wanted)[index] }
 }
 
 proof fn alike_from_ends(a: Yard, b: Yard, wanted: Int, at: TrackEnd) {
   require kinds_of(a.seen_from(at), wanted) == kinds_of(b.seen_from(at), wanted), a.has_layout_of(b)
   claim kinds_on(a, at.track, wanted) == kinds_on(b, at.track, wanted)
 
-  kinds_match(a.seen_from(at), b.seen_from(at), wanted)
   if a.has_track(at.track) and at.end is :east {
     prove kinds_on(a, at.track, wanted) == kinds_of(a.seen_from(at), wanted).reversed()
     prove kinds_on(b, at.track, wanted) == kinds_of(b.seen_from(at), wanted).reversed()
@@ -136,7 +121,6 @@ proof fn alike_yards_move_alike(a: Yard, b: Yard, wanted: Int, move: Move) {
   kinds_match(a.seen_from(move.from), b.seen_from(move.from), wanted)
   kinds_match(a.seen_from(move.to), b.seen_from(move.to), wanted)
   prove a.can_pull(move.from, move.count)
-  prove a.allows(move)
 
   (next_a, next_b) = (moved(a, move), moved(b, move))
   prove kinds_of(next_a.seen_from(move.from), wanted)
@@ -144,22 +128,11 @@ proof fn alike_yards_move_alike(a: Yard, b: Yard, wanted: Int, move: Move) {
   prove kinds_of(next_a.seen_from(move.to), wanted) == kinds_of(next_b.seen_from(move.to), wanted)
   alike_from_ends(next_a, next_b, wanted, move.from)
   alike_from_ends(next_a, next_b, wanted, move.to)
-  prove every track in 0..a.tracks.size {
-    kinds_on(next_a, track, wanted) == kinds_on(next_b, track, wanted)
-  } by {
-    prove kinds_on(a, track, wanted) == kinds_on(b, track, wanted)
-  }
-
-  unfold are_alike(next_a, next_b, wanted)
 }
 
 proof fn alike_in_turn(a: Yard, b: Yard, c: Yard, wanted: Int) {
   require are_alike(a, b, wanted), are_alike(b, c, wanted)
   claim are_alike(a, c, wanted)
-
-  unfold are_alike(a, b, wanted)
-  unfold are_alike(b, c, wanted)
-  unfold are_alike(a, c, wanted)
 }
 
 proof fn replay_stays_among(yards: [Yard], start: Yard, moves: [Move], after: Yard, wanted: Int) {
@@ -170,7 +143,6 @@ proof fn replay_stays_among(yards: [Yard], start: Yard, moves: [Move], after: Ya
   last = moves.last() else return
   before = part_way(start, moves, moves.size - 1)
   replay_stays_among(yards, start, moves[..moves.size - 1], before, wanted)
-  prove moves[..moves.size] == moves
   like_before = yards.first_where(yard => are_alike(yard, before, wanted)) else return
   alike_yards_move_alike(like_before, before, wanted, last)
   next = moved(like_before, last)
@@ -197,9 +169,5 @@ pub proof fn buried_in_every_position(
   after = replayed(start, moves) else return
   replay_stays_among(yards, start, moves, after, wanted)
   like_after = yards.first_where(yard => are_alike(yard, after, wanted)) else return
-  unfold are_alike(like_after, after, wanted)
-  if after.has_track(to.track) {
-    alike_from_end(like_after, after, wanted, to)
-    kinds_match(like_after.seen_from(to), after.seen_from(to), wanted)
-  }
+  if after.has_track(to.track) { alike_from_end(like_after, after, wanted, to) }
 }

@@ -27,11 +27,6 @@ proof fn string_can_cross(
   require carries(yard, start, count, from, now)
   require from == to or (from.track == to.track and yard.seen_from(from).is_empty())
   claim carries(yard, start, count, to, now)
-
-  if from == to { return }
-  prove from.track != start.track
-  prove now.seen_from(to) == now.seen_from(from).reversed()
-  reversed_twice(yard.seen_from(start)[..count])
 }
 
 proof fn string_leaves_room(
@@ -98,18 +93,12 @@ proof fn string_reaches_stop(yard: Yard, way: Way, count: Int, stop: Int) {
   claim replayed(yard, way.moves[..stop]) is some(now)
     and carries(yard, way.start, count, way.departure(stop), now)
 
-  if stop == 0 {
-    prove carries(yard, way.start, count, way.start, yard)
-    string_can_cross(yard, way.start, count, way.start, way.departure(0), yard)
-    return
-  }
+  if stop == 0 { return }
 
   string_reaches_stop(yard, way, count, stop - 1)
   before = replayed(yard, way.moves[..stop - 1]) else return
   move = way.moves[stop - 1]
   string_can_move(yard, way.start, move, before)
-  replay_goes_on(yard, way.moves[..stop - 1], before, move)
-  prove way.moves[..stop - 1] + [move] == way.moves[..stop]
   string_can_cross(
     yard,
     way.start,
@@ -123,8 +112,6 @@ proof fn string_reaches_stop(yard: Yard, way: Way, count: Int, stop: Int) {
 pub proof fn stays_behind(cars: [Car], car: Car, length: Int, more: [Car]) {
   require stands_behind(cars, car, length), cars.is_prefix_of(more)
   claim stands_behind(more, car, length)
-
-  prove every depth, each in cars { more[depth] == each and more[..depth] == cars[..depth] }
 }
 
 // Taking no more cars than are needed to clear `length` never takes the car behind them.
@@ -134,14 +121,4 @@ pub proof fn comes_forward(cars: [Car], car: Car, length: Int, count: Int) {
 
   spec taken = cars[..count].sum(each => each.length)
   claim stands_behind(cars[count..], car, length - taken)
-
-  prove every depth, each in cars {
-    if each == car and cars[..depth].sum(ahead => ahead.length) == length {
-      stands_behind(cars[count..], car, length - taken)
-    }
-  } by {
-    prove count <= depth
-    prove cars[..depth] == cars[..count] + cars[count..][..depth - count]
-    prove cars[count..][depth - count] == car
-  }
 }

@@ -20,9 +20,6 @@ proof fn cut_does_its_job(yard: Yard, reserved: Reserved, from: TrackEnd, left: 
     comes_forward(yard.seen_from(from), car, left, cut.count)
     stays_behind(yard.seen_from(from)[cut.count..], car, left - cut.length, after.seen_from(from))
   }
-
-  prove left_behind(yard, from, cut.count, reserved.exit)
-    .is_prefix_of(after.seen_from(reserved.exit))
 }
 
 pub proof fn shortfall_shrinks(reserved: Reserved, before: Yard, after: Yard, track: Int) {
@@ -31,11 +28,4 @@ pub proof fn shortfall_shrinks(reserved: Reserved, before: Yard, after: Yard, tr
   claim if gains_room(before, after, track, reserved.room[track]) {
     reserved.shortfall_in(after) < reserved.shortfall_in(before)
   }
-
-  entries = reserved.room.entry_list()
-  prove every entry in entries {
-    shortfall_on(after, entry.key, entry.value) <= shortfall_on(before, entry.key, entry.value)
-  }
-
-  prove any entry in entries { entry.key == track and entry.value == reserved.room[track] }
 }

@@ -51,31 +51,17 @@ spec fn is_trapped(start: Yard, goal: Goal, home: Int, now: Yard) -> Bool {
 proof fn cut_off_by(yard: Yard, goal: Goal, home: Int, at: TrackEnd, ends: List<TrackEnd>) {
   require ends.size <= 1 << 48, ends.has(at), is_closed_off(yard, goal, home, ends)
   claim is_cut_off(yard, goal, home, at)
-
-  unfold is_cut_off(yard, goal, home, at)
 }
 
 proof fn stays_cut_off(yard: Yard, goal: Goal, home: Int, from: TrackEnd, to: TrackEnd) {
   require is_cut_off(yard, goal, home, from)
   claim from != goal.to
   claim if can_pass(yard, goal.car, home, from, to) { is_cut_off(yard, goal, home, to) }
-
-  unfold is_cut_off(yard, goal, home, from)
-  unfold is_cut_off(yard, goal, home, to)
 }
 
 proof fn exposed_in_join(near: [Car], far: [Car], car: Car) {
   claim is_exposed(near + far, car)
     == (is_exposed(near, car) or (has_no_repairs(near) and is_exposed(far, car)))
-
-  prove every depth, each in near {
-    (near + far)[depth] == each and (near + far)[..depth] == near[..depth]
-  }
-
-  prove every depth, each in far {
-    (near + far)[near.size + depth] == each
-      and (near + far)[..near.size + depth] == near + far[..depth]
-  }
 }
 
 proof fn move_keeps_trapped(
@@ -165,9 +151,6 @@ proof fn trapped_car_stays_buried(start: Yard, goal: Goal, home: Int, moves: [Mo
   replay_keeps_trapped(start, goal, home, moves, after)
   replay_keeps_cars(start, moves, after)
   first = after.seen_from(goal.to)[0]
-  prove after.tracks[goal.to.track].cars.has(first)
   prove start.is_only(goal.car) by { id_names_one_car(start, home, goal.car) }
   prove first == goal.car
-  prove can_leave_by(after, goal.car, goal.to)
-  stays_cut_off(start, goal, home, goal.to, goal.to)
 }

@@ -9,15 +9,8 @@ proof fn track_size_is_bounded(yard: Yard, track: Int) {
 
   cars = yard.tracks[track].cars
   prove every id: Int { copies(cars, id) <= Int(yard.car_ids.has(id)) }
-  prove every j in 0..cars.size {
-    every i in 0..j { cars[i].id != cars[j].id }
-  } by {
-    prove cars == cars[..j] + cars[j..]
-    prove copies(cars[..j], cars[i].id) > 0 and copies(cars[j..], cars[j].id) > 0
-  }
 
   prove every car in cars { copies(cars, car.id) > 0 }
-  prove every car in cars { yard.car_ids.keys().has(car.id) }
   pigeonhole(cars, car => car.id, yard.car_ids.keys())
 }
 
@@ -25,9 +18,6 @@ proof fn same_cars_make_same_yard(a: Yard, b: Yard) {
   require a.has_layout_of(b), identical(a.car_ids, b.car_ids)
   require every number, track in a.tracks { track.cars == b.tracks[number].cars }
   claim identical(a, b)
-
-  prove every number, track in a.tracks { identical(track, b.tracks[number]) }
-  prove identical(a.tracks, b.tracks)
 }
 
 proof fn move_has_one_outcome(before: Yard, move: Move, after: Yard) {
@@ -48,8 +38,6 @@ pub proof fn move_can_be_undone(before: Yard, move: Move) {
 pub proof fn replay_goes_on(start: Yard, moves: [Move], before: Yard, move: Move) {
   require leads_to(start, moves, before), before.allows(move)
   claim leads_to(start, moves + [move], moved(before, move))
-
-  prove (moves + [move])[..moves.size] == moves
 }
 
 // The yard as it is after the first `count` moves of a list that can be carried out.
@@ -72,16 +60,6 @@ pub spec fn part_way(start: Yard, moves: [Move], count: Int) -> Yard {
 proof fn replay_can_stop_early(start: Yard, moves: [Move], count: Int) {
   require 0 <= count <= moves.size, replayed(start, moves) is not none
   claim replayed(start, moves[..count]) is not none
-}
-
-pub proof fn replay_joins(start: Yard, first: [Move], middle: Yard, second: [Move]) {
-  require leads_to(start, first, middle)
-  claim identical(replayed(start, first + second), replayed(middle, second))
-
-  if second.size > 0 {
-    replay_joins(start, first, middle, second[..second.size - 1])
-    prove (first + second)[..first.size + second.size - 1] == first + second[..second.size - 1]
-  }
 }
 
 pub proof fn replay_keeps_layout(start: Yard, moves: [Move], after: Yard) {
@@ -144,14 +122,7 @@ pub proof fn has_one_place(yard: Yard, a: Position, b: Position) {
 
   cars = yard.tracks[a.track].cars
   id = cars[a.index].id
-  prove copies(cars, id) > 0 and copies(yard.tracks[b.track].cars, id) > 0
   prove places_of(yard.tracks, id) <= 1
-  prove a.track == b.track
-  (low, high) = (min(a.index, b.index), max(a.index, b.index))
-  prove cars == cars[..high] + cars[high..]
-  prove if low < high {
-    copies(cars[..high], id) > 0 and copies(cars[high..], id) > 0
-  }
 }
 
 pub proof fn id_names_one_car(yard: Yard, home: Int, car: Car) {
@@ -162,15 +133,6 @@ pub proof fn id_names_one_car(yard: Yard, home: Int, car: Car) {
   }
 
   prove copies(yard.tracks[home].cars, car.id) > 0 and places_of(yard.tracks, car.id) > 0
-
-  place = Position { track: home, index: yard.tracks[home].cars.find(car) else 0 }
-  prove every number, track in yard.tracks {
-    every index, each in track.cars {
-      if each.id == car.id { number == home and each == car }
-    }
-  } by {
-    has_one_place(yard, place, Position { track: number, index })
-  }
 }
 
 // Two moves in a row between the same ends do what one move of all their cars does.
@@ -189,13 +151,10 @@ pub proof fn moves_can_merge(yard: Yard, first: Move, second: Move) {
   middle = moved(yard, first)
   cars = yard.seen_from(first.from)
   count = first.count + second.count
-  prove count <= cars.size
   both = Move { ..first, count }
   (near, far) = (cars[..first.count], cars[first.count..][..second.count])
   prove cars[..count] == near + far
   reversed_join(near, far)
-  prove middle.seen_from(first.to).sum(car => car.length)
-    == middle.tracks[first.to.track].cars.sum(car => car.length)
   prove yard.seen_from(first.to).sum(car => car.length)
     == yard.tracks[first.to.track].cars.sum(car => car.length)
   prove middle.tracks[first.to.track].room
@@ -219,22 +178,9 @@ pub proof fn was_on_changed_track(before: Yard, after: Yard, track: Int, index: 
 
   prove copies(after.tracks[track].cars, id) > 0
   prove places_of(after.tracks, id) > 0 and places_of(before.tracks, id) > 0
-  prove any each in before.tracks { copies(each.cars, id) > 0 }
-  home = before.tracks.find_where(each => copies(each.cars, id) > 0) else 0
-  prove copies(before.tracks[home].cars, id) > 0
-  spot = before.tracks[home].cars.find_where(car => car.id == id) else 0
-  prove before.tracks[home].cars[spot].id == id
-  if before.tracks[home].cars == after.tracks[home].cars {
-    has_one_place(after, Position { track, index }, Position { track: home, index: spot })
-  }
 }
 
 pub proof fn shorter_string_is_allowed(yard: Yard, move: Move, count: Int) {
   require yard.allows(move)
   claim if 0 < count <= move.count { yard.allows(Move { ..move, count }) }
-
-  cars = yard.seen_from(move.from)
-  if 0 < count <= move.count {
-    prove cars[..move.count] == cars[..count] + cars[count..move.count]
-  }
 }

@@ -22,7 +22,6 @@ proof fn move_keeps_stuck(before: Yard, move: Move, track: Int) {
   has_west = is_exit(before, TrackEnd { track, end: :west })
   has_east = is_exit(before, TrackEnd { track, end: :east })
   (was, now) = (before.tracks[track].cars, after.tracks[track].cars)
-  prove has_no_repairs(cut) and has_no_repairs(cut.reversed())
   prove is_exit(before, move.from) and is_exit(before, move.to)
   if track == move.from.track {
     prove was == if move.from.end is :west { cut + now } else { now + cut.reversed() }
