@@ -18,6 +18,7 @@
 5. A request that's refused changes nothing, even if it's the last move of a list.
 6. Every proposed move list can be carried out as written, and does dig out the car.
 7. The library never says that a car can't be dug out when it can.
+8. The reason for a refusal is true, and the track, car or move that it names is at fault.
 
 ## Other rules
 - A length is a positive whole number, and cars may fill a track exactly. A move takes at least one
@@ -30,6 +31,9 @@
   that side.
 - A plan parks cars on the destination track only if it finds no better place, and may leave them on
   a lead. It never takes a car out of the yard.
+- A plan has put-back moves whenever no other car comes or goes on the destination track. The
+  planner prefers a shorter plan to one that can be put back.
+- If several things are wrong with a request, its refusal may name any of them.
 - A plan is for the yard as it stood. Its moves give counts and not ids, so ask again after any
   other change.
 - A `max_positions` of 0 or less allows no search, only the direct way.

@@ -41,13 +41,13 @@ A plan has the moves, where they leave the other cars, and usually moves that pu
 It's short in a yard with room to spare, but not always the shortest. `no_route` and `no_room` mean
 that there's no plan. `gave_up` only means that the search reached the `max_positions` you passed,
 which happens in a large yard that's all but full. With `usual_max_positions`, 100 full tracks of 60
-cars take about a quarter of a second to give up.
+cars take under half a second to give up.
 
 Test each result's `kind`. Free yards, plans and lists with `drop_Yard`, `drop_Plan` and
-`drop_CarList`. Nothing else may use a yard while a call changes it. An invalid enum value, a lack of
-memory or a bug in the planner aborts the process, unless the call is inside `railyard_TRY`.
+`drop_CarList`. Nothing else may use a yard while a call changes it. An invalid enum value or a lack of
+memory aborts the process, unless the call is inside `railyard_TRY`.
 
-## What's proved, checked and tested
+## What's proved and what's tested
 
 **Proved,** for every yard and every `Yard_` call:
 
@@ -59,16 +59,35 @@ memory or a bug in the planner aborts the process, unless the call is inside `ra
 - A move is accepted exactly when it joins connected open ends, and takes one or more cars that are
   there, aren't under repair and fit. A list does just what its moves would do one by one.
 - Only `Yard_connect` changes the connections, and no call changes a track's length or open ends.
-- A refused call changes nothing, and the reason, track, car or move that it names is really at
+- A refused call changes nothing. Its reason is true, and the track, car or move that it names is at
   fault. If several things are wrong, it may name any of them.
 - None of these calls panics.
 
-**Proved** of `plan_dig`: if it says `no_route`, no list of moves digs out the car.
+**Proved** of `plan_dig`, for every yard and every request:
 
-**Checked on every call** of `plan_dig`, by trying the answer on a copy of the yard: a plan's moves
-can be carried out as written and leave the car first at the chosen end, and its put-back moves
-return every other car to its place. It's proved that no plan is returned without that check.
+- A plan's moves can be carried out as written, and leave the car first at the chosen end.
+- If it has put-back moves, those can be carried out next. They return every other car to its track
+  and its order there, and the car is still first at that end.
+- After `no_route`, `no_room` or `refused`, no list of moves would dig out the car. A refusal's
+  reason is true.
+- It never panics, and always comes to an end.
 
-**Only tested:** that `no_room` is only said when there's no plan (against a full search of small
-random yards, and random moves in full-sized ones), how short a plan is, where it parks cars and its
-list of them, when put-back moves are offered, and the C side.
+**Where the proofs stop:** they're about the Stet source. They suppose that memory doesn't run out,
+and that C keeps to the rules at the top of railyard.h. They don't say how long a call takes, or when
+`plan_dig` may say `gave_up`.
+
+**Checked on every call:** C's enum values, and the put-back moves. Those are tried on a copy of the
+yard and left out if they don't work, which is why their proof holds.
+
+**Only tested,** against a plain model, on small random yards with odd connections and on full-sized
+ones with a ladder at each end:
+
+- A yard with room to spare gets a plan with no search, and a small one with no limit never gets
+  `gave_up`.
+- With room to spare, a plan from one track to another on the same ladder is no longer than a
+  crew's, and parks nothing on the destination. In small crowded yards, only the total length of many
+  plans is tested.
+- A plan's list of parked cars is right.
+- Put-back moves are offered whenever no other car comes or goes on the destination track.
+
+The C side is tested by the scripts in test/, in yards of up to a million cars.
