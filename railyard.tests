@@ -128,6 +128,23 @@ test "a car can leave by one end, so that those on its other side can follow" {
   expect yard.try_moves(moves).is_first(2, west(3))
 }
 
+test "a plan doesn't make a move only to take it straight back" {
+  var yard = Yard.new()
+  lay(edit yard, 60, :west, [1])
+  lay(edit yard, 80, :west)
+  lay(edit yard, 60, :both, [2])
+  yard.add_car(west(1), Car { id: 3, length: 30, is_under_repair: true })
+  yard.add_car(west(1), Car { id: 4, length: 20 })
+  yard.add_car(west(1), Car { id: 5, length: 30 })
+  for end in [east(2), west(0)] { yard.connect(west(1), end) }
+  expect plan_dig(yard, 4, west(2), usual_max_positions).moves == [
+    move(1, west(1), west(0)),
+    move(1, east(2), west(1)),
+    move(1, west(1), west(0)),
+    move(1, west(1), east(2)),
+  ]
+}
+
 test "there's a plan exactly when the model has one, and the model accepts it" (seed: u32) {
   set_time_limit(120s)
   var rng = random.new(seed)
