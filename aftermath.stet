@@ -2,7 +2,7 @@
 
 must not panic
 
-import ./draft { Draft }
+import ./draft { Draft, is_merged }
 import ./yard {
   Move, TrackEnd, Yard, leads_to, opposite, part_way, replay_keeps_layout, replayed,
   was_on_changed_track,
@@ -53,7 +53,9 @@ pub fn put_back(
   to: TrackEnd,
 ) -> List<Move>? {
   proved require leads_to(before, moves, after)
-  claim if result is some(back) { puts_back(back, before, after, dug_out, to) }
+  claim if result is some(back) {
+    puts_back(back, before, after, dug_out, to) and is_merged(back)
+  }
 
   proof replay_keeps_layout(before, moves, after)
   var draft = Draft(after)

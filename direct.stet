@@ -3,7 +3,7 @@
 
 must not panic
 
-import ./draft { Draft }
+import ./draft { Draft, is_merged }
 import ./layout { Layout }
 import ./parking { Reserved, gains_room, park, shortfall_shrinks }
 import ./route { Goal, Route, goal_stays_in, routes }
@@ -16,7 +16,10 @@ import ./yard { Move, TrackEnd, Yard, digs_out }
 pub fn direct_plan(edit draft: Draft, layout: Layout, goal: Goal) -> List<Move>? {
   proved require identical(layout.yard, draft.start) and goal.is_in(draft.start)
   claim identical(draft, old draft)
-  claim if result is some(moves) { digs_out(draft.start, moves, goal.car.id, goal.to) }
+  claim if result is some(moves) {
+    digs_out(draft.start, moves, goal.car.id, goal.to) and is_merged(moves)
+  }
+
   claim if draft.yard.has_first(goal.car.id, goal.to) { result is not none }
 
   proof goal_stays_in(goal, draft.start, draft.moves, draft.yard)
@@ -25,7 +28,9 @@ pub fn direct_plan(edit draft: Draft, layout: Layout, goal: Goal) -> List<Move>?
   for index, route in choices {
     invariant plans.size > 0 or every tried in choices[..index] { not tried.needs_nothing() }
     invariant identical(draft, old draft)
-    invariant every plan in plans { digs_out(draft.start, plan, goal.car.id, goal.to) }
+    invariant every plan in plans {
+      digs_out(draft.start, plan, goal.car.id, goal.to) and is_merged(plan)
+    }
 
     if plan_by(edit draft, layout, goal, route, none) is some(plan) { plans.push(plan) }
 
@@ -65,7 +70,10 @@ fn plan_by(edit draft: Draft, layout: Layout, goal: Goal, route: Route, lead: In
   }
 
   claim identical(draft, old draft)
-  claim if result is some(moves) { digs_out(draft.start, moves, goal.car.id, goal.to) }
+  claim if result is some(moves) {
+    digs_out(draft.start, moves, goal.car.id, goal.to) and is_merged(moves)
+  }
+
   claim if route.needs_nothing() { result is not none }
 
   start = draft.moves.size

@@ -70,6 +70,7 @@ pub fn Draft.rewind(edit self, count: Int) {
 // Returns the draft's moves, but makes one move of each run that goes between the same two ends.
 pub fn Draft.merged_moves(self) -> List<Move> {
   claim leads_to(@start, result, @yard)
+  claim is_merged(result)
 
   var joined = List<Move>()
   for index, move in @moves {
@@ -87,4 +88,12 @@ pub fn Draft.merged_moves(self) -> List<Move> {
   }
 
   joined
+}
+
+// Says that no two moves in a row go over the same connection, in either direction.
+pub spec fn is_merged(moves: [Move]) -> Bool {
+  every index in 1..moves.size {
+    (last, next) = (moves[index - 1], moves[index])
+    (next.from, next.to) != (last.from, last.to) and (next.to, next.from) != (last.from, last.to)
+  }
 }

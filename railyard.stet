@@ -4,6 +4,7 @@
 must not panic
 
 import ./aftermath { Parked, parked_cars, put_back, puts_back }
+import ./draft { is_merged }
 import ./layout { Layout }
 import ./route { Goal, routes }
 import ./search { search }
@@ -48,6 +49,11 @@ export fn plan_dig(yard: Yard, car: Int, to: TrackEnd, max_positions: Int) -> Pl
   // **So can the put-back moves,** and they return every other car to its place.
   claim if succeeds and result.put_back is some(back) {
     replayed(yard, result.moves) is some(after) and puts_back(back, yard, after, car, to)
+  }
+
+  // Neither list takes a move straight back, or splits one move into two in a row.
+  claim if succeeds {
+    is_merged(result.moves) and is_merged(result.put_back else [])
   }
 
   // **It never says that a car can't be dug out when some list of moves would do it.**

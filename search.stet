@@ -5,7 +5,7 @@ must not panic
 part visits
 
 import ./direct { direct_plan }
-import ./draft { Draft }
+import ./draft { Draft, is_merged }
 import ./layout { Layout }
 import ./positions {
   Difference, buried_in_every_position, described_alike, describes, differences, is_among,
@@ -23,7 +23,7 @@ pub fn search(yard: Yard, layout: Layout, goal: Goal, max_positions: Int) -> Out
   spec wanted = goal.car.id
 
   proved require identical(layout.yard, yard) and goal.is_in(yard)
-  claim if result is :found(moves) { digs_out(yard, moves, wanted, goal.to) }
+  claim if result is :found(moves) { digs_out(yard, moves, wanted, goal.to) and is_merged(moves) }
   claim if result is :tried_everything {
     every moves: List<Move> { not digs_out(yard, moves, wanted, goal.to) }
   }
@@ -98,7 +98,10 @@ fn try_strings(
   proved require goal.is_in(yard) and visits.is_for(yard, goal) and visits.is_within(max_positions)
   claim visits.is_within(max_positions)
   claim result is not some(:tried_everything)
-  claim if result is some(:found(moves)) { digs_out(yard, moves, goal.car.id, goal.to) }
+  claim if result is some(:found(moves)) {
+    digs_out(yard, moves, goal.car.id, goal.to) and is_merged(moves)
+  }
+
   claim if result is none {
     identical(draft, old draft)
       and visits.is_for(yard, goal)
