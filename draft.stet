@@ -3,8 +3,8 @@
 must not panic
 
 import ./yard {
-  Move, Yard, leads_to, move_can_be_undone, moved, moves_can_merge, opposite, part_way,
-  replay_goes_on, replayed,
+  Move, Yard, leads_to, move_can_be_undone, moved, moves_can_cancel, moves_can_merge, opposite,
+  part_way, replay_goes_on, replayed,
 }
 
 pub type Draft {
@@ -67,7 +67,8 @@ pub fn Draft.rewind(edit self, count: Int) {
   }
 }
 
-// Returns the draft's moves, but makes one move of each run that goes between the same two ends.
+// Returns the draft's moves, but makes one move of each run that goes over the same connection, or
+// none if as many cars come back as went.
 pub fn Draft.merged_moves(self) -> List<Move> {
   claim leads_to(@start, result, @yard)
   claim is_merged(result)
@@ -75,6 +76,7 @@ pub fn Draft.merged_moves(self) -> List<Move> {
   var joined = List<Move>()
   for index, move in @moves {
     invariant leads_to(@start, joined, part_way(@start, @moves, index))
+    invariant is_merged(joined)
 
     if joined.last() is some(last) and last.from == move.from and last.to == move.to {
       spec earlier = part_way(@start, joined, joined.size - 1)
@@ -82,6 +84,12 @@ pub fn Draft.merged_moves(self) -> List<Move> {
       both = Move { ..move, count: last.count + move.count }
       joined.truncate(joined.size - 1)
       joined.push(both)
+    } else if joined.last() is some(last) and last.from == move.to and last.to == move.from {
+      spec earlier = part_way(@start, joined, joined.size - 1)
+      proof moves_can_cancel(earlier, last, move)
+      joined.truncate(joined.size - 1)
+      if last.count > move.count { joined.push(Move { ..last, count: last.count - move.count }) }
+      if move.count > last.count { joined.push(Move { ..move, count: move.count - last.count }) }
     } else {
       joined.push(move)
     }

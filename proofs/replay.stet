@@ -165,6 +165,56 @@ pub proof fn moves_can_merge(yard: Yard, first: Move, second: Move) {
   move_has_one_outcome(yard, both, moved(middle, second))
 }
 
+// A string can go in two parts.
+proof fn move_can_split(yard: Yard, move: Move, count: Int) {
+  require yard.allows(move), 0 < count < move.count
+
+  spec first = Move { ..move, count }
+  spec rest = Move { ..move, count: move.count - count }
+  claim yard.allows(first) and moved(yard, first).allows(rest)
+  claim identical(moved(moved(yard, first), rest), moved(yard, move))
+
+  shorter_string_is_allowed(yard, move, count)
+  middle = moved(yard, first)
+  cars = yard.seen_from(move.from)
+  (near, far) = (cars[..count], cars[count..][..rest.count])
+  prove cars[..move.count] == near + far
+  prove yard.seen_from(move.to).sum(car => car.length)
+    == yard.tracks[move.to.track].cars.sum(car => car.length)
+  prove middle.tracks[move.to.track].room
+    == yard.tracks[move.to.track].room - near.sum(car => car.length)
+  prove middle.can_pull(move.from, rest.count)
+  prove middle.allows(rest)
+  moves_can_merge(yard, first, rest)
+}
+
+// A move and one straight back do what one move of the cars that are left over does.
+pub proof fn moves_can_cancel(yard: Yard, first: Move, second: Move) {
+  require yard.allows(first), moved(yard, first).allows(second)
+  require first.from == second.to, first.to == second.from
+
+  spec after = moved(moved(yard, first), second)
+  claim if first.count == second.count { identical(after, yard) }
+  claim if first.count > second.count {
+    net = Move { ..first, count: first.count - second.count }
+    yard.allows(net) and identical(after, moved(yard, net))
+  }
+
+  claim if second.count > first.count {
+    net = Move { ..second, count: second.count - first.count }
+    yard.allows(net) and identical(after, moved(yard, net))
+  }
+
+  move_can_be_undone(yard, first)
+  if first.count > second.count {
+    net = Move { ..first, count: first.count - second.count }
+    move_can_split(yard, first, net.count)
+    move_can_be_undone(moved(yard, net), opposite(second))
+  } else if second.count > first.count {
+    move_can_split(moved(yard, first), second, first.count)
+  }
+}
+
 // A car that's on a track whose cars have changed was on such a track before.
 pub proof fn was_on_changed_track(before: Yard, after: Yard, track: Int, index: Int) {
   require after.has_layout_of(before), after.has_cars_of(before), after.has_track(track)
