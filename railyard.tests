@@ -128,6 +128,15 @@ test "a car can leave by one end, so that those on its other side can follow" {
   expect yard.try_moves(moves).is_first(2, west(3))
 }
 
+test "a car gets to its own track's end to the main line, with no search" {
+  var yard = ladder(50, List.filled(8, (300, List<Int>())))
+  lay(edit yard, 300, :both, List.filled_by(20, index => index))
+  yard.connect(west(0), east(9))
+  for max_positions in [usual_max_positions, 0] {
+    expect yard.try_moves(plan_dig(yard, 2, west(9), max_positions).moves).is_first(2, west(9))
+  }
+}
+
 test "a plan doesn't make a move only to take it straight back" {
   var yard = Yard.new()
   lay(edit yard, 60, :west, [1])
