@@ -136,6 +136,44 @@ test "with room to spare, a car gets to any end that no repair shuts off" (seed:
   }
 }
 
+// Draws a yard that's at most half full. Some of its through tracks go on to the main line at one
+// end, which is open but has no connection.
+fn yard_with_departures(edit rng: random.Rng) -> Model {
+  var model = ladder_yard(edit rng, 20, 50)
+  for track in first_body_track..first_body_track + 4 {
+    way_out = TrackEnd { track, end: End.all[rng.below(2)] }
+    model.connections.retain(((from, to)) => from != way_out and to != way_out)
+  }
+
+  model
+}
+
+// Draws a car from each track that has any, and asks for it at each open end of that track and at
+// one more.
+fn random_requests(edit rng: random.Rng, model: Model) -> List<(Int, TrackEnd)> {
+  var requests = List<(Int, TrackEnd)>()
+  for track, cars in model.cars {
+    car = rng.choice(cars) else continue
+    for to in model.open_ends.filter(at => at.track == track) { requests.push((car.id, to)) }
+    requests.push((car.id, random_open_end(edit rng, model)))
+  }
+
+  requests
+}
+
+test "with room to spare and no repairs, any car gets to any open end at once" (seed: u32) {
+  var rng = random.new(seed)
+  var model = yard_with_departures(edit rng)
+  for edit cars in model.cars {
+    for edit car in cars { car.is_under_repair = false }
+  }
+
+  yard = model.to_yard()
+  for (car, to) in random_requests(edit rng, model) {
+    check_plan(model, car, to, plan_dig(yard, car, to, 0))
+  }
+}
+
 test "a packed yard is never said to have no plan for what random moves achieve" (seed: u32) {
   var rng = random.new(seed)
   start = ladder_yard(edit rng, 97, 100)
