@@ -3,6 +3,8 @@
 
 must not panic
 
+part detour
+
 import ./draft { Draft, is_merged }
 import ./layout { Layout }
 import ./parking { Reserved, gains_room, park, shortfall_shrinks }

@@ -137,6 +137,24 @@ test "a car gets to its own track's end to the main line, with no search" {
   }
 }
 
+test "a detour uses a long lead, clears a full one and isn't shut in on a running track" {
+  var yard = ladder(40, [(80, [])])
+  lay(edit yard, 40, :both, [1, 2, 3])
+  yard.connect(west(0), east(2))
+  expect moves_for(yard, 2, west(2)).size == 3
+
+  for id in 11..=14 { yard.add_car(west(0), Car { id, length: 10 }) }
+  expect moves_for(yard, 2, west(2)).size == 4
+
+  // Here the cars have to cross track 3 to get anywhere.
+  yard = ladder(40, [(80, []), (80, [])])
+  lay(edit yard, 40, :both)
+  lay(edit yard, 40, :both, [1, 2, 3])
+  yard.connect(west(0), east(3))
+  yard.connect(west(3), east(4))
+  expect yard.try_moves(moves_for(yard, 2, west(4))).is_first(2, west(4))
+}
+
 test "a plan doesn't make a move only to take it straight back" {
   var yard = Yard.new()
   lay(edit yard, 60, :west, [1])
@@ -147,9 +165,9 @@ test "a plan doesn't make a move only to take it straight back" {
   yard.add_car(west(1), Car { id: 5, length: 30 })
   for end in [east(2), west(0)] { yard.connect(west(1), end) }
   expect plan_dig(yard, 4, west(2), usual_max_positions).moves == [
-    move(1, west(1), west(0)),
+    move(2, west(1), west(0)),
     move(1, east(2), west(1)),
-    move(1, west(1), west(0)),
+    move(1, west(0), west(1)),
     move(1, west(1), east(2)),
   ]
 }
