@@ -155,6 +155,19 @@ test "a detour uses a long lead, clears a full one and isn't shut in on a runnin
   expect yard.try_moves(moves_for(yard, 2, west(4))).is_first(2, west(4))
 }
 
+test "there's no route to an unconnected end if the cars there can never leave" {
+  var yard = ladder(50, List.filled(8, (300, List<Int>())))
+  for id in 11..=30 { yard.add_car(east(1 + id % 8), Car { id, length: id }) }
+  lay(edit yard, 300, :both, [1, 2, 3])
+  if each(true, false) {
+    yard.connect(west(0), east(9))
+    yard.set_under_repair(each(2, 3), true)
+  }
+
+  expect plan_dig(yard, 2, west(9), usual_max_positions) fails :no_route
+  expect moves_for(yard, 1, west(9)).is_empty()
+}
+
 test "a plan doesn't make a move only to take it straight back" {
   var yard = Yard.new()
   lay(edit yard, 60, :west, [1])
