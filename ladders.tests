@@ -174,6 +174,23 @@ test "with room to spare and no repairs, any car gets to any open end at once" (
   }
 }
 
+// It's proved that there's no plan after either of these answers, so they need no model.
+test "with room to spare, a request gets a final answer at once, whatever is under repair" (
+  seed: u32,
+) {
+  var rng = random.new(seed)
+  model = yard_with_departures(edit rng)
+  yard = model.to_yard()
+  for (car, to) in random_requests(edit rng, model) {
+    plan = plan_dig(yard, car, to, 0) catch problem {
+      expect problem is :no_route or problem == :refused(:car_under_repair(car))
+      continue
+    }
+
+    check_plan(model, car, to, plan)
+  }
+}
+
 test "a packed yard is never said to have no plan for what random moves achieve" (seed: u32) {
   var rng = random.new(seed)
   start = ladder_yard(edit rng, 97, 100)
