@@ -6,7 +6,7 @@ part paths, proofs/stuck
 
 import ./track { Car, End, Track, has_no_repairs, length_of }
 import ./way { Way }
-import ./yard { Move, TrackEnd, Yard, leads_to, moved, part_way }
+import ./yard { Move, TrackEnd, Yard, leads_to, moved, part_way, replay_keeps_layout }
 
 pub type Layout {
   pub readonly yard: ProofOnly<Yard>,
@@ -124,6 +124,17 @@ pub fn Layout.links_of(self, at: TrackEnd) -> [TrackEnd] {
   claim every to: TrackEnd { result.has(to) == @yard.connections.has((at, to)) }
 
   @links[slot(at)]
+}
+
+// Says whether the car that's first at an end will always be, because the end has no connection
+// and the track can never be emptied by the other.
+pub fn Layout.is_blocked_for_good(self, at: TrackEnd, yard: Yard) -> Bool {
+  proved require identical(@yard, yard) and yard.has_track(at.track)
+  claim result == (not is_exit(yard, at) and stuck_on(yard, at.track) > 0)
+
+  links = @links_of(at)
+  prove if links.size > 0 { links.has(links[0]) }
+  links.is_empty() and @max_room[at.track] < yard.tracks[at.track].length
 }
 
 // A slot is a number for a track's end, from 0 up to twice the number of tracks.

@@ -6,7 +6,7 @@ must not panic
 import ./aftermath { Parked, parked_cars, put_back, puts_back }
 import ./draft { is_merged }
 import ./layout { Layout }
-import ./route { Goal, routes }
+import ./route { Goal, has_route }
 import ./search { search }
 import ./yard {
   Move, Refusal, TrackEnd, Yard, digs_out, id_names_one_car, replay_keeps_cars, replay_keeps_layout,
@@ -67,7 +67,7 @@ export fn plan_dig(yard: Yard, car: Int, to: TrackEnd, max_positions: Int) -> Pl
 
   goal = goal_in(yard, car, to) catch reason { fail :refused(reason) }
   layout = Layout(yard)
-  if routes(yard, layout, goal).is_empty() { fail :no_route }
+  if not has_route(yard, layout, goal) { fail :no_route }
 
   moves = match search(yard, layout, goal, max_positions) {
     :found(found) => found

@@ -4,7 +4,9 @@ must not panic
 
 part proofs/no_route
 
-import ./layout { Costs, Layout, can_step, is_exit, replay_keeps_stuck, stuck_on }
+import ./layout {
+  Costs, Layout, can_step, is_exit, replay_keeps_first, replay_keeps_stuck, stuck_on,
+}
 import ./track { Car, End, has_no_repairs, length_of }
 import ./way { Way, stands_behind }
 import ./yard {
@@ -67,6 +69,24 @@ pub spec fn Route.starts_in(self, yard: Yard, goal: Goal) -> Bool {
 }
 
 pub spec fn Route.needs_nothing(self) -> Bool { @length_ahead == 0 and @room.is_empty() }
+
+// Says whether the car could get to its goal, if there were room for the cars in its way.
+pub fn has_route(yard: Yard, layout: Layout, goal: Goal) -> Bool {
+  proved require identical(layout.yard, yard) and goal.is_in(yard)
+  claim if not result {
+    every moves: List<Move> { not digs_out(yard, moves, goal.car.id, goal.to) }
+  }
+
+  if layout.is_blocked_for_good(goal.to, yard) and not yard.is_first(goal.car.id, goal.to) {
+    prove every moves: List<Move> { not digs_out(yard, moves, goal.car.id, goal.to) } by {
+      if replayed(yard, moves) is some(after) { replay_keeps_first(yard, moves, after, goal.to) }
+    }
+
+    return false
+  }
+
+  not routes(yard, layout, goal).is_empty()
+}
 
 // Returns a route from each end of the car's track that has one. This supposes that any car which
 // can be moved at all can be got out of the way, so if there's no route, there's no plan.
