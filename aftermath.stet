@@ -3,6 +3,7 @@
 must not panic
 
 import ./draft { Draft, is_merged }
+import ./track { Car }
 import ./yard {
   Move, TrackEnd, Yard, leads_to, opposite, part_way, replay_keeps_layout, replayed,
   was_on_changed_track,
@@ -14,6 +15,8 @@ pub data Parked { car: Int, home: Int, track: Int }
 // Lists the parked cars by track, from west to east. The car that was dug out isn't one.
 pub fn parked_cars(before: Yard, after: Yard, dug_out: Int) -> List<Parked> {
   proved require after.has_layout_of(before) and after.has_cars_of(before)
+  claim every each in result { each.is_true_of(before, after, dug_out) }
+  claim leaves_none_out(result, before, after, dug_out)
 
   var changed = List<Int>(), homes = Map<Int, Int>()
   for number, track in before.tracks {
@@ -26,14 +29,36 @@ pub fn parked_cars(before: Yard, after: Yard, dug_out: Int) -> List<Parked> {
         or every car in before.tracks[done].cars { homes.has(car.id) }
     }
 
+    invariant every id, home in homes { stands_on(before, id, home) }
+    invariant every done in 0..number {
+      before.tracks[done].cars == after.tracks[done].cars or changed.has(done)
+    }
+
     if track.cars == after.tracks[number].cars { continue }
     changed.push(number)
-    for car in track.cars { homes[car.id] = number }
+    spec earlier = homes
+    for index, car in track.cars {
+      invariant every id, home in homes { stands_on(before, id, home) }
+      invariant every id: Int { homes.has(id) or not earlier.has(id) }
+      invariant every done in track.cars[..index] { homes.has(done.id) }
+
+      homes[car.id] = number
+    }
   }
 
   var parked = List<Parked>()
-  for track in changed {
+  for count, track in changed {
+    invariant every done in changed[..count] {
+      covers(parked, after.tracks[done].cars, before, done, dug_out)
+    }
+
     for index, car in after.tracks[track].cars {
+      invariant every done in changed[..count] {
+        covers(parked, after.tracks[done].cars, before, done, dug_out)
+      }
+
+      invariant covers(parked, after.tracks[track].cars[..index], before, track, dug_out)
+
       proof was_on_changed_track(before, after, track, index)
       home = homes[car.id]
       if home != track and car.id != dug_out { parked.push(Parked { car: car.id, home, track }) }
@@ -41,6 +66,31 @@ pub fn parked_cars(before: Yard, after: Yard, dug_out: Int) -> List<Parked> {
   }
 
   parked
+}
+
+// Says that the car was on its `home` before, and is on another `track` after.
+pub spec fn Parked.is_true_of(self, before: Yard, after: Yard, dug_out: Int) -> Bool {
+  @car != dug_out
+    and @home != @track
+    and stands_on(before, @car, @home)
+    and stands_on(after, @car, @track)
+}
+
+// Says that each other car that has changed tracks is listed.
+pub spec fn leaves_none_out(parked: [Parked], before: Yard, after: Yard, dug_out: Int) -> Bool {
+  every number, track in after.tracks { covers(parked, track.cars, before, number, dug_out) }
+}
+
+spec fn covers(parked: [Parked], cars: [Car], before: Yard, track: Int, dug_out: Int) -> Bool {
+  every car in cars {
+    car.id == dug_out
+      or stands_on(before, car.id, track)
+      or any each in parked { each.car == car.id }
+  }
+}
+
+spec fn stands_on(yard: Yard, id: Int, track: Int) -> Bool {
+  yard.has_track(track) and any car in yard.tracks[track].cars { car.id == id }
 }
 
 // Returns moves that take every other car from `after` to where it was `before`, by undoing `moves`

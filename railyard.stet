@@ -3,7 +3,7 @@
 
 must not panic
 
-import ./aftermath { Parked, parked_cars, put_back, puts_back }
+import ./aftermath { Parked, leaves_none_out, parked_cars, put_back, puts_back }
 import ./draft { is_merged }
 import ./layout { Layout }
 import ./route { Goal, has_route }
@@ -54,6 +54,16 @@ export fn plan_dig(yard: Yard, car: Int, to: TrackEnd, max_positions: Int) -> Pl
   // Neither list takes a move straight back, or splits one move into two in a row.
   claim if succeeds {
     is_merged(result.moves) and is_merged(result.put_back else [])
+  }
+
+  // Each car that's listed as parked came from its `home`, and is left where the list says.
+  claim if succeeds and replayed(yard, result.moves) is some(after) {
+    every each in result.parked { each.is_true_of(yard, after, car) }
+  }
+
+  // No car is left out of that list, apart from the one that was dug out.
+  claim if succeeds and replayed(yard, result.moves) is some(after) {
+    leaves_none_out(result.parked, yard, after, car)
   }
 
   // **It never says that a car can't be dug out when some list of moves would do it.**
