@@ -76,7 +76,6 @@ pub fn Draft.merged_moves(self) -> List<Move> {
   var joined = List<Move>()
   for index, move in @moves {
     invariant leads_to(@start, joined, part_way(@start, @moves, index))
-    invariant is_merged(joined)
 
     if joined.last() is some(last) and last.from == move.from and last.to == move.to {
       spec earlier = part_way(@start, joined, joined.size - 1)

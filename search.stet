@@ -134,7 +134,6 @@ fn try_strings(
       visits.add(position, draft)
     }
 
-    prove draft.moves[..start] == old draft.moves
     draft.rewind(start)
     count += 1
   }

@@ -107,7 +107,6 @@ proof fn alike_from_ends(a: Yard, b: Yard, wanted: Int, at: TrackEnd) {
 
   if a.has_track(at.track) and at.end is :east {
     prove kinds_on(a, at.track, wanted) == kinds_of(a.seen_from(at), wanted).reversed()
-    prove kinds_on(b, at.track, wanted) == kinds_of(b.seen_from(at), wanted).reversed()
   }
 }
 

@@ -131,8 +131,6 @@ pub proof fn id_names_one_car(yard: Yard, home: Int, car: Car) {
   claim every number, track in yard.tracks {
     if track.cars.has(car) { number == home }
   }
-
-  prove copies(yard.tracks[home].cars, car.id) > 0 and places_of(yard.tracks, car.id) > 0
 }
 
 // Two moves in a row between the same ends do what one move of all their cars does.
@@ -155,8 +153,6 @@ pub proof fn moves_can_merge(yard: Yard, first: Move, second: Move) {
   (near, far) = (cars[..first.count], cars[first.count..][..second.count])
   prove cars[..count] == near + far
   reversed_join(near, far)
-  prove yard.seen_from(first.to).sum(car => car.length)
-    == yard.tracks[first.to.track].cars.sum(car => car.length)
   prove middle.tracks[first.to.track].room
     == yard.tracks[first.to.track].room - near.sum(car => car.length)
   prove yard.can_pull(first.from, count)
@@ -174,17 +170,11 @@ proof fn move_can_split(yard: Yard, move: Move, count: Int) {
   claim yard.allows(first) and moved(yard, first).allows(rest)
   claim identical(moved(moved(yard, first), rest), moved(yard, move))
 
-  shorter_string_is_allowed(yard, move, count)
-  middle = moved(yard, first)
   cars = yard.seen_from(move.from)
   (near, far) = (cars[..count], cars[count..][..rest.count])
   prove cars[..move.count] == near + far
   prove yard.seen_from(move.to).sum(car => car.length)
     == yard.tracks[move.to.track].cars.sum(car => car.length)
-  prove middle.tracks[move.to.track].room
-    == yard.tracks[move.to.track].room - near.sum(car => car.length)
-  prove middle.can_pull(move.from, rest.count)
-  prove middle.allows(rest)
   moves_can_merge(yard, first, rest)
 }
 
