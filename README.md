@@ -38,10 +38,13 @@ Each name begins with `railyard_`, and dist/c/railyard.h has the details.
 | Get moves that bring a car to an open end | `plan_dig` |
 
 A plan has the moves, where they leave the other cars, and usually moves that put those cars back.
-It's short in a yard with room to spare, but not always the shortest. `no_route` and `no_room` mean
-that there's no plan. `gave_up` only means that the search reached the `max_positions` you passed,
-which happens in a large yard that's all but full. With `usual_max_positions`, 100 full tracks of 60
-cars take under half a second to give up.
+It's short in a yard with room to spare, but not always the shortest, and in a crowded one it can be
+far longer than it need be. `no_route` and `no_room` mean that there's no plan. `gave_up` only means
+that the search reached the `max_positions` you passed. That happens in a large yard that's all but
+full, and sometimes where the free room lies beyond a track that has cars on it.
+
+`max_positions` isn't a time limit. With `usual_max_positions`, 100 tracks of 60 cars took a quarter
+of a second to give up when they were full, and 4 seconds when there was nearly enough room.
 
 Test each result's `kind`. Free yards, plans and lists with `drop_Yard`, `drop_Plan` and
 `drop_CarList`. Nothing else may use a yard while a call changes it. An invalid enum value or a lack of
@@ -68,13 +71,16 @@ memory aborts the process, unless the call is inside `railyard_TRY`.
 - A plan's moves can be carried out as written, and leave the car first at the chosen end.
 - If it has put-back moves, those can be carried out next. They return every other car to its track
   and its order there, and the car is still first at that end.
+- Neither list has two moves in a row over the same connection, in either direction.
+- Its list of parked cars has just the other cars that end up on another track, and says truly where
+  each came from and where it's left.
 - After `no_route`, `no_room` or `refused`, no list of moves would dig out the car. A refusal's
   reason is true.
 - It never panics, and always comes to an end.
 
 **Where the proofs stop:** they're about the Stet source. They suppose that memory doesn't run out,
-and that C keeps to the rules at the top of railyard.h. They don't say how long a call takes, or when
-`plan_dig` may say `gave_up`.
+and that C keeps to the rules at the top of railyard.h. They don't say how long a call takes, how
+long a plan is, or when `plan_dig` may say `gave_up`. A planner that always gave up would meet them.
 
 **Checked on every call:** C's enum values, and the put-back moves. Those are tried on a copy of the
 yard and left out if they don't work, which is why their proof holds.
@@ -82,12 +88,12 @@ yard and left out if they don't work, which is why their proof holds.
 **Only tested,** against a plain model, on small random yards with odd connections and on full-sized
 ones with a ladder at each end:
 
-- A yard with room to spare gets a plan with no search, and a small one with no limit never gets
-  `gave_up`.
+- In a ladder yard that's at most half full, any request gets a plan or a final answer with no
+  search. A small yard with no limit never gets `gave_up`.
 - With room to spare, a plan from one track to another on the same ladder is no longer than a
   crew's, and parks nothing on the destination. In small crowded yards, only the total length of many
   plans is tested.
-- A plan's list of parked cars is right.
+- The parked cars are listed once each, by track and from west to east.
 - Put-back moves are offered whenever no other car comes or goes on the destination track.
 
 The C side is tested by the scripts in test/, in yards of up to a million cars.

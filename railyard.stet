@@ -19,7 +19,7 @@ export const usual_max_positions = 10_000
 pub data Plan {
   // The pulls and shoves that dig the car out. There are none if it's already where it's wanted.
   moves: List<Move>,
-  // Where those moves leave the cars that were in the way.
+  // The other cars that those moves leave on another track.
   parked: List<Parked>,
   // Further moves that return all the other cars to their places, and leave this one where it was
   // wanted. This is none if it would be in their way, as it is when it was only uncovered.
@@ -40,8 +40,8 @@ pub type NoPlan =
 // Proposes moves after which `car` stands first at the open end `to`. That may be an end of its own
 // track, if it only has to be uncovered. The yard isn't changed.
 //
-// A yard with room to spare needs no search. In a tight one, this searches up to `max_positions`
-// other arrangements of the cars, which bounds its time and memory.
+// A yard with room to spare seldom needs a search. In a tight one, this searches up to
+// `max_positions` other arrangements of the cars. Each takes longer in a larger yard.
 export fn plan_dig(yard: Yard, car: Int, to: TrackEnd, max_positions: Int) -> Plan fails NoPlan {
   // **A proposed list can be carried out as written,** and it digs out the car.
   claim if succeeds { digs_out(yard, result.moves, car, to) }

@@ -3,7 +3,7 @@ import ./helpers { east, ladder, lay, move, picture, west }
 import ./model { check_plan, random_yard }
 import ./track { Car }
 
-// These allow no search, so they show what the direct way can do.
+// These allow no search, so they show what the direct way and a detour can do.
 fn moves_for(yard: Yard, car: Int, to: TrackEnd) -> List<Move> { plan_dig(yard, car, to, 0).moves }
 
 fn outcome(yard: Yard, car: Int, to: TrackEnd) -> Text {
