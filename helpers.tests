@@ -7,23 +7,29 @@ pub fn west(track: Int) -> TrackEnd { TrackEnd { track, end: :west } }
 pub fn east(track: Int) -> TrackEnd { TrackEnd { track, end: :east } }
 pub fn move(count: Int, from: TrackEnd, to: TrackEnd) -> Move { Move { from, to, count } }
 
-// Adds a track whose cars are each 10 long, and are listed from west to east.
-pub fn lay(edit yard: Yard, length: Int, open_ends: OpenEnds, ids: [Int] = []) {
+// Adds a track whose cars are all the same length, and are listed from west to east.
+pub fn lay(
+  edit yard: Yard,
+  length: Int,
+  open_ends: OpenEnds,
+  ids: [Int] = [],
+  car_length: Int = 10,
+) {
   track = yard.add_track(length, open_ends)
   if open_ends is :west {
-    for id in reverse ids { yard.add_car(west(track), Car { id, length: 10 }) }
+    for id in reverse ids { yard.add_car(west(track), Car { id, length: car_length }) }
   } else {
-    for id in ids { yard.add_car(east(track), Car { id, length: 10 }) }
+    for id in ids { yard.add_car(east(track), Car { id, length: car_length }) }
   }
 }
 
 // Track 0 is an empty lead. Each of the others is given by its length and its cars, and its east
 // end is connected to the lead's west end.
-pub fn ladder(lead_length: Int, tracks: [(Int, List<Int>)]) -> Yard {
+pub fn ladder(lead_length: Int, tracks: [(Int, List<Int>)], car_length: Int = 10) -> Yard {
   var yard = Yard.new()
   lay(edit yard, lead_length, :west)
   for index, (length, ids) in tracks {
-    lay(edit yard, length, :east, ids)
+    lay(edit yard, length, :east, ids, car_length)
     yard.connect(east(index + 1), west(0))
   }
 
