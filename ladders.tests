@@ -18,35 +18,46 @@ const car_lengths: List<Int> = [34, 42, 50, 50, 55, 60, 60, 68, 89]
 const longest_car = 89
 
 // Draws a yard whose body tracks are each filled to between `low` and `high` percent. A few of them
-// are stubs that only one lead serves, a few cars wait on the leads, and a few are under repair.
+// are stubs that only one lead serves, and a few cars wait on the leads. A track that holds a car
+// under repair has no room to spare, so it comes on top of the 10 to 14 others.
 fn ladder_yard(edit rng: random.Rng, low: Int, high: Int) -> Model {
   var model = Model {}
-  model.add_track(300 + rng.below(600), random_lead_ends(edit rng, :east))
-  model.add_track(300 + rng.below(600), random_lead_ends(edit rng, :west))
-  for track in first_body_track..first_body_track + 10 + rng.below(5) {
-    is_stub = track >= first_body_track + 8 and rng.below(2) == 0
+  for ladder_end in [OpenEnds.east, :west] {
+    model.add_track(300 + rng.below(600), random_lead_ends(edit rng, ladder_end))
+    percent = rng.below(40)
+    fill_last_track(edit rng, edit model, percent)
+  }
+
+  count = 10 + rng.below(5)
+  var sound_tracks = 0
+  while sound_tracks < count {
+    track = model.lengths.size
+    is_stub = sound_tracks >= 8 and rng.below(2) == 0
     open_ends = if is_stub { [OpenEnds.west, :east][rng.below(2)] } else { :both }
     model.add_track(1_200 + rng.below(1_400), open_ends)
     if open_ends is not :east { model.connect(east(west_lead), west(track)) }
     if open_ends is not :west { model.connect(east(track), west(east_lead)) }
-  }
 
-  var id = 0
-  for track, length in copy model.lengths {
-    is_lead = track < first_body_track
-    var left =
-      length * (if is_lead { rng.below(40) } else { low + rng.below(high - low + 1) }) / 100
-    loop {
-      car_length = car_lengths[rng.below(car_lengths.size)]
-      if car_length > left { break }
-      is_under_repair = not is_lead and rng.below(80) == 0
-      model.cars[track].push(Car { id, length: car_length, is_under_repair })
-      left -= car_length
-      id += 1
-    }
+    percent = low + rng.below(high - low + 1)
+    fill_last_track(edit rng, edit model, percent)
+    for edit car in model.cars[track] { car.is_under_repair = rng.below(80) == 0 }
+    if not model.has_repair_on(track) { sound_tracks += 1 }
   }
 
   model
+}
+
+// Adds cars to the newest track, until the next would make it more than `percent` full.
+fn fill_last_track(edit rng: random.Rng, edit model: Model, percent: Int) {
+  track = model.lengths.size - 1
+  var left = model.lengths[track] * percent / 100
+  loop {
+    length = car_lengths[rng.below(car_lengths.size)]
+    if length > left { break }
+    id = model.cars.sum(cars => cars.size)
+    model.cars[track].push(Car { id, length })
+    left -= length
+  }
 }
 
 // A lead is open toward the ladder, and may go on to the main line.
@@ -86,6 +97,10 @@ test "with room to spare, a plan is found at once, is short and spares the desti
     // The car goes to another body track on the same ladder, which has room for it.
     to = TrackEnd { track: first_body_track + rng.below(8), end: exit.end }
     if to.track == exit.track { continue }
+    if model.has_repair_on(to.track) {
+      expect plan_dig(yard, car.id, to, 0) fails :no_route
+      continue
+    }
 
     plan = plan_dig(yard, car.id, to, 0)
     check_plan(model, car.id, to, plan)
@@ -101,6 +116,7 @@ fn crew_moves(model: Model, exit: TrackEnd, ahead: [Car], to: TrackEnd) -> Int {
   var rooms = model.open_ends
     .filter(at => at.end == exit.end and at.track >= first_body_track)
     .filter(at => at.track != exit.track and at.track != to.track)
+    .filter(at => not model.has_repair_on(at.track))
     .map(at => model.room_on(at.track))
   var moves = 2, next = 0
   while next < ahead.size {
@@ -123,14 +139,12 @@ test "with room to spare, a car gets to any end that no repair shuts off" (seed:
   var rng = random.new(seed)
   model = ladder_yard(edit rng, 20, 60)
   yard = model.to_yard()
-  has_way_through = model.cars[first_body_track..first_body_track + 8].any(cars => {
-    not cars.any(car => car.is_under_repair)
-  })
-
   for _ in 0..8 {
     buried = random_buried(edit rng, model) else continue
     to = random_open_end(edit rng, model)
-    if has_way_through {
+    if model.has_repair_on(to.track) and to != buried.exit {
+      expect plan_dig(yard, buried.car.id, to, 0) fails :no_route
+    } else {
       check_plan(model, buried.car.id, to, plan_dig(yard, buried.car.id, to, 0))
     }
   }
@@ -179,7 +193,11 @@ test "with room to spare, a request gets a final answer at once, whatever is und
   seed: u32,
 ) {
   var rng = random.new(seed)
-  model = yard_with_departures(edit rng)
+  var model = yard_with_departures(edit rng)
+  for edit cars in model.cars[..first_body_track] {
+    for edit car in cars { car.is_under_repair = rng.below(8) == 0 }
+  }
+
   yard = model.to_yard()
   for (car, to) in random_requests(edit rng, model) {
     plan = plan_dig(yard, car, to, 0) catch problem {

@@ -27,6 +27,10 @@ pub fn Model.room_on(self, track: Int) -> Int {
   @lengths[track] - @cars[track].sum(car => car.length)
 }
 
+pub fn Model.has_repair_on(self, track: Int) -> Bool {
+  @cars[track].any(car => car.is_under_repair)
+}
+
 // Builds the library's yard with the same tracks, connections and cars.
 pub fn Model.to_yard(self) -> Yard {
   var yard = Yard.new()
@@ -51,6 +55,7 @@ pub fn Model.to_yard(self) -> Yard {
 // Rolls the cars over one at a time. Returns none if that breaks a rule.
 pub fn Model.after(self, move: Move) -> Model? {
   if move.count < 1 or not @connections.has((move.from, move.to)) { return none }
+  if @has_repair_on(move.to.track) { return none }
 
   var next = copy self
   for _ in 0..move.count {
@@ -96,6 +101,10 @@ fn Model.faults(self, move: Move) -> List<Refusal> {
   }
 
   target = @cars.get(move.to.track) else return faults
+  for car in target {
+    if car.is_under_repair { faults.push(:car_under_repair(car.id)) }
+  }
+
   if (target + string).sum(car => car.length) > @lengths[move.to.track] {
     faults.push(:overfills(move.to.track))
   }
@@ -158,7 +167,9 @@ pub fn check_plan(before: Model, car: Int, to: TrackEnd, plan: Plan) {
   }
 
   expect plan.parked == parked
-  if plan.put_back is some(back) {
+  if parked.any(each => before.has_repair_on(each.home)) {
+    expect plan.put_back is none
+  } else if plan.put_back is some(back) {
     last = after.after_all(back) else panic("the model refuses to put the cars back")
     expect last.first_at(to) == car and last.ids_without(car) == homes
   } else {

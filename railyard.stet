@@ -9,8 +9,8 @@ import ./layout { Layout }
 import ./route { Goal, has_route }
 import ./search { search }
 import ./yard {
-  Move, Refusal, TrackEnd, Yard, digs_out, id_names_one_car, replay_keeps_cars, replay_keeps_layout,
-  replayed,
+  Move, Refusal, TrackEnd, Yard, digs_out, id_names_one_car, keeps_off_repairs, replay_keeps_cars,
+  replay_keeps_layout, replayed,
 }
 
 // A value for `plan_dig`'s `max_positions` that suits someone who is waiting for the answer.
@@ -49,6 +49,11 @@ export fn plan_dig(yard: Yard, car: Int, to: TrackEnd, max_positions: Int) -> Pl
   // **So can the put-back moves,** and they return every other car to its place.
   claim if succeeds and result.put_back is some(back) {
     replayed(yard, result.moves) is some(after) and puts_back(back, yard, after, car, to)
+  }
+
+  // **Neither list sets cars on a track that holds a car under repair.**
+  claim if succeeds {
+    keeps_off_repairs(result.moves, yard) and keeps_off_repairs(result.put_back else [], yard)
   }
 
   // Neither list takes a move straight back, or splits one move into two in a row.

@@ -4,7 +4,7 @@ must not panic
 
 part refusals, proofs/replay
 
-import ./track { Car, End, OpenEnds, Track, copies, length_of }
+import ./track { Car, End, OpenEnds, Track, copies, has_no_repairs, length_of }
 
 // One end of a track. Tracks are numbered from 0, in the order that they were added.
 pub data TrackEnd { track: Int, end: End }
@@ -161,6 +161,9 @@ export fn Yard.make_move(edit self, move: Move) fails Refusal {
   // **A car under repair stays.**
   claim @keeps_repairs_of(before)
 
+  // **No car is shoved against it.**
+  claim @spares_repairs_of(before)
+
   @check_move(move)
   cut = @tracks[move.from.track].pull(move.from.end, move.count)
   @tracks[move.to.track].shove(move.to.end, cut)
@@ -190,6 +193,10 @@ export fn Yard.try_moves(self, moves: [Move]) -> Yard fails BadMove {
     identical(result.car_ids, @car_ids) and result.keeps_repairs_of(self)
   }
 
+  claim if succeeds {
+    result.spares_repairs_of(self) and keeps_off_repairs(moves, self)
+  }
+
   claim if succeeds { result.has_layout_of(self) }
 
   var draft = copy self
@@ -210,6 +217,8 @@ export fn Yard.make_moves(edit self, moves: [Move]) fails BadMove {
   claim if fails { identical(self, old self) }
   claim identical(@connections, old @connections)
   claim identical(@car_ids, old @car_ids) and @keeps_repairs_of(old self)
+  claim @spares_repairs_of(old self)
+  claim if succeeds { keeps_off_repairs(moves, old self) }
   claim @has_layout_of(old self)
 
   self = @try_moves(moves)
@@ -440,6 +449,20 @@ pub spec fn moved(yard: Yard, move: Move) -> Yard {
 pub spec fn Yard.keeps_repairs_of(self, before: Yard) -> Bool {
   @tracks.size == before.tracks.size and every number, track in before.tracks {
     every car in track.cars { not car.is_under_repair or @tracks[number].cars.has(car) }
+  }
+}
+
+// Says that no car has come onto a track that held a car under repair.
+pub spec fn Yard.spares_repairs_of(self, before: Yard) -> Bool {
+  @tracks.size == before.tracks.size and every number, track in before.tracks {
+    has_no_repairs(track.cars) or every car in @tracks[number].cars { track.cars.has(car) }
+  }
+}
+
+// Says that none of the moves goes to a track that holds a car under repair, even in passing.
+pub spec fn keeps_off_repairs(moves: [Move], yard: Yard) -> Bool {
+  every move in moves {
+    yard.has_track(move.to.track) and has_no_repairs(yard.tracks[move.to.track].cars)
   }
 }
 
