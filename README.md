@@ -22,6 +22,12 @@ and draft move lists, and proposes pulls and parking places to dig out a buried 
 - A **move** takes the `count` cars nearest to one end over a connection, and shoves them in at the
   other. The first car out goes in deepest, so a string is reversed where east meets east or west
   meets west. Going from one track to another by way of a lead is two moves, a pull and a shove.
+- A **car under repair** can't be taken, and while a track holds one, no move sets cars on that
+  track, at either end. That includes leads and running tracks. The move is refused with
+  `car_under_repair`, naming such a car. Cars may still be pulled off, as far as the car under
+  repair, and clearing the track's last mark lets moves in again.
+- **Arrivals aren't held to that rule,** since `Yard_add_car` is how the office enters the yard as it
+  stands.
 
 ## The calls
 
@@ -43,6 +49,10 @@ far longer than it need be. `no_route` and `no_room` mean that there's no plan. 
 that the search reached the `max_positions` you passed. That happens in a large yard that's all but
 full, and sometimes where the free room lies beyond a track that has cars on it.
 
+Plans keep off a track under repair too. A sound car that's wanted there, and stands on another
+track, gets `no_route`. One that stands there can be uncovered or fetched, but if other cars have to
+come off, they can't return, and so the plan has no put-back moves.
+
 `max_positions` isn't a time limit. With `usual_max_positions`, 100 tracks of 60 cars took a quarter
 of a second to give up when they were full, and 4 seconds when there was nearly enough room.
 
@@ -59,8 +69,10 @@ memory aborts the process, unless the call is inside `railyard_TRY`.
 - A move keeps the cars of its two tracks in the same order along the rails, and leaves the other
   tracks alone.
 - No move, list or departure takes a car that's under repair.
-- A move is accepted exactly when it joins connected open ends, and takes one or more cars that are
-  there, aren't under repair and fit. A list does just what its moves would do one by one.
+- No move or list sets cars on a track that holds a car under repair, even in passing.
+- A move is accepted exactly when it joins connected open ends, goes to a track with no car under
+  repair, and takes one or more cars that are there, aren't under repair and fit. A list does just
+  what its moves would do one by one.
 - Only `Yard_connect` changes the connections, and no call changes a track's length or open ends.
 - A refused call changes nothing. Its reason is true, and the track, car or move that it names is at
   fault. If several things are wrong, it may name any of them.
@@ -71,6 +83,7 @@ memory aborts the process, unless the call is inside `railyard_TRY`.
 - A plan's moves can be carried out as written, and leave the car first at the chosen end.
 - If it has put-back moves, those can be carried out next. They return every other car to its track
   and its order there, and the car is still first at that end.
+- Neither list sets cars on a track that holds a car under repair.
 - Neither list has two moves in a row over the same connection, in either direction.
 - Its list of parked cars has just the other cars that end up on another track, and says truly where
   each came from and where it's left.
@@ -88,12 +101,14 @@ yard and left out if they don't work, which is why their proof holds.
 **Only tested,** against a plain model, on small random yards with odd connections and on full-sized
 ones with a ladder at each end:
 
-- In a ladder yard that's at most half full, any request gets a plan or a final answer with no
-  search. A small yard with no limit never gets `gave_up`.
+- In a ladder yard of ten or more tracks that are at most half full, any request gets a plan or a
+  final answer with no search. Tracks under repair don't count among those, since their room isn't
+  room to spare. A small yard with no limit never gets `gave_up`.
 - With room to spare, a plan from one track to another on the same ladder is no longer than a
   crew's, and parks nothing on the destination. In small crowded yards, only the total length of many
   plans is tested.
 - The parked cars are listed once each, by track and from west to east.
-- Put-back moves are offered whenever no other car comes or goes on the destination track.
+- Put-back moves are offered whenever no other car comes or goes on the destination track, or comes
+  off a track under repair.
 
 The C side is tested by the scripts in test/, in yards of up to a million cars.

@@ -94,7 +94,8 @@ spec fn stands_on(yard: Yard, id: Int, track: Int) -> Bool {
 }
 
 // Returns moves that take every other car from `after` to where it was `before`, by undoing `moves`
-// without the car that was dug out. Returns none if that car is in their way.
+// without the car that was dug out. Returns none if that car is in their way, or a car under repair
+// keeps them off their track.
 pub fn put_back(
   before: Yard,
   moves: [Move],

@@ -14,7 +14,7 @@ pub fn detour_plan(edit draft: Draft, layout: Layout, goal: Goal) -> List<Move>?
   }
 
   proof goal_stays_in(goal, draft.start, draft.moves, draft.yard)
-  home = (draft.yard.locate(goal.car.id) catch _ { panic("a goal's car is in the yard") }).track
+  home = goal.home_in(draft.yard)
   var plans = List<List<Move>>()
   for detour in detours {
     invariant identical(draft, old draft)

@@ -3,8 +3,8 @@
 must not panic
 
 import ./yard {
-  Move, Yard, leads_to, move_can_be_undone, moved, moves_can_cancel, moves_can_merge, opposite,
-  part_way, replay_goes_on, replayed,
+  Move, Yard, leads_to, moved, moves_can_cancel, moves_can_merge, part_way, replay_goes_on,
+  replayed,
 }
 
 pub type Draft {
@@ -62,8 +62,7 @@ pub fn Draft.rewind(edit self, count: Int) {
   while @moves.size > count {
     spec earlier = part_way(@start, @moves, @moves.size - 1)
     move = @moves.remove(@moves.size - 1)
-    proof move_can_be_undone(earlier, move)
-    @yard.make_move(opposite(move)) catch _ { panic("the last move can always be taken back") }
+    @yard.take_back(move, proof_only(earlier))
   }
 }
 

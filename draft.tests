@@ -1,5 +1,6 @@
 import ./helpers { east, ladder, move, west }
 import ./track { Car }
+import ./yard { opposite }
 
 // A positive count is a pull to the lead, and a negative one is a shove back.
 fn merged(counts: [Int]) -> List<Int> {

@@ -10,22 +10,22 @@ import ./yard { Move, TrackEnd, Yard, leads_to, moved, part_way, replay_keeps_la
 
 pub type Layout {
   pub readonly yard: ProofOnly<Yard>,
-  // The ends that each end is connected to, by its slot.
+  // The ends that cars can move to from each end, by its slot. None is on a track under repair.
   links: List<List<TrackEnd>>,
   // The room that each track would have if every car that can leave it had left.
   pub readonly max_room: List<Int>,
-  // Whether each track is open at both ends, and could be emptied.
+  // Whether each track is open at both ends, and has no car under repair.
   pub readonly can_be_crossed: List<Bool>,
 }
   claim lists_connections(@links, @yard)
   claim @max_room.size == @yard.tracks.size and @can_be_crossed.size == @yard.tracks.size
   claim every number, track in @yard.tracks {
     @max_room[number] == track.length - stuck_on(@yard, number)
-      and @can_be_crossed[number] == (track.open_ends == :both and stuck_on(@yard, number) == 0)
+      and @can_be_crossed[number] == (track.open_ends == :both and track.repairs == 0)
   }
 
 pub spec fn is_exit(yard: Yard, at: TrackEnd) -> Bool {
-  any to: TrackEnd { yard.connections.has((at, to)) }
+  any to: TrackEnd { yard.has_link(at, to) }
 }
 
 // The length of the cars that can never leave a track.
@@ -55,9 +55,7 @@ spec fn stuck_among(cars: [Car], has_west_exit: Bool, has_east_exit: Bool) -> [C
 spec fn lists_connections(links: [List<TrackEnd>], yard: Yard) -> Bool {
   links.size == 2 * yard.tracks.size and every from: TrackEnd {
     every to: TrackEnd {
-      if yard.has_track(from.track) {
-        links[slot(from)].has(to) == yard.connections.has((from, to))
-      }
+      if yard.has_track(from.track) { links[slot(from)].has(to) == yard.has_link(from, to) }
     }
   }
 }
@@ -71,12 +69,12 @@ pub fn Layout.new(yard: Yard) -> Layout {
     invariant every a: TrackEnd {
       every b: TrackEnd {
         if yard.has_track(a.track) {
-          links[slot(a)].has(b) == (yard.connections.has((a, b)) and not _rest.has((a, b)))
+          links[slot(a)].has(b) == (yard.has_link(a, b) and not _rest.has((a, b)))
         }
       }
     }
 
-    links[slot(from)].push(to)
+    if yard.tracks[to.track].repairs == 0 { links[slot(from)].push(to) }
   }
 
   var max_room = List<Int>(), can_be_crossed = List<Bool>()
@@ -85,7 +83,7 @@ pub fn Layout.new(yard: Yard) -> Layout {
     invariant every done in 0..number {
       max_room[done] == yard.tracks[done].length - stuck_on(yard, done)
         and can_be_crossed[done]
-          == (yard.tracks[done].open_ends == :both and stuck_on(yard, done) == 0)
+          == (yard.tracks[done].open_ends == :both and yard.tracks[done].repairs == 0)
     }
 
     (west, east) = (TrackEnd { track: number, end: :west }, TrackEnd { track: number, end: :east })
@@ -97,7 +95,7 @@ pub fn Layout.new(yard: Yard) -> Layout {
     stuck = stuck_length(track, west_links.size > 0, east_links.size > 0)
     prove stuck == stuck_on(yard, number)
     max_room.push(track.length - stuck)
-    can_be_crossed.push(track.open_ends is :both and stuck == 0)
+    can_be_crossed.push(track.open_ends is :both and track.repairs == 0)
   }
 
   Layout { yard: proof_only(yard), links, max_room, can_be_crossed }
@@ -121,13 +119,13 @@ fn stuck_length(track: Track, has_west_exit: Bool, has_east_exit: Bool) -> Int {
 
 pub fn Layout.links_of(self, at: TrackEnd) -> [TrackEnd] {
   require 0 <= at.track < @max_room.size
-  claim every to: TrackEnd { result.has(to) == @yard.connections.has((at, to)) }
+  claim every to: TrackEnd { result.has(to) == @yard.has_link(at, to) }
 
   @links[slot(at)]
 }
 
-// Says whether the car that's first at an end will always be, because the end has no connection
-// and the track can never be emptied by the other.
+// Says whether the car that's first at an end can never leave, because no move can start at that
+// end and the track can never be emptied by the other.
 pub fn Layout.is_blocked_for_good(self, at: TrackEnd, yard: Yard) -> Bool {
   proved require identical(@yard, yard) and yard.has_track(at.track)
   claim result == (not is_exit(yard, at) and stuck_on(yard, at.track) > 0)

@@ -15,7 +15,7 @@ pub spec fn can_cross(costs: [Costs], track: Int) -> Bool {
 
 pub spec fn can_step(yard: Yard, costs: [Costs], from: TrackEnd, to: TrackEnd) -> Bool {
   if from.track == to.track { return from != to and can_cross(costs, to.track) }
-  yard.connections.has((from, to)) and can_enter(costs, to.track)
+  yard.has_link(from, to) and can_enter(costs, to.track)
 }
 
 // The ends that a string can get to, and the cheapest way to each.

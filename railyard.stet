@@ -22,7 +22,8 @@ pub data Plan {
   // The other cars that those moves leave on another track.
   parked: List<Parked>,
   // Further moves that return all the other cars to their places, and leave this one where it was
-  // wanted. This is none if it would be in their way, as it is when it was only uncovered.
+  // wanted. This is none if it would be in their way, as it is when it was only uncovered, or if
+  // any of them came off a track that holds a car under repair.
   put_back: List<Move>?,
 }
 

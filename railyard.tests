@@ -171,9 +171,8 @@ test "there's no route to an unconnected end if the cars there can never leave" 
 test "a plan doesn't make a move only to take it straight back" {
   var yard = Yard.new()
   lay(edit yard, 60, :west, [1])
-  lay(edit yard, 80, :west)
+  lay(edit yard, 50, :west)
   lay(edit yard, 60, :both, [2])
-  yard.add_car(west(1), Car { id: 3, length: 30, is_under_repair: true })
   yard.add_car(west(1), Car { id: 4, length: 20 })
   yard.add_car(west(1), Car { id: 5, length: 30 })
   for end in [east(2), west(0)] { yard.connect(west(1), end) }
@@ -183,6 +182,17 @@ test "a plan doesn't make a move only to take it straight back" {
     move(1, west(0), west(1)),
     move(1, west(1), east(2)),
   ]
+
+  // Here a detour takes all three cars to track 1, and the direct way at once brings car 1 back.
+  yard = Yard.new()
+  lay(edit yard, 30, :both, [1, 2, 3])
+  for track in [1, 2] {
+    lay(edit yard, 30, :west)
+    yard.connect(east(0), west(track))
+  }
+
+  expect moves_for(yard, 2, west(0))
+    == [move(2, east(0), west(1)), move(1, east(0), west(2)), move(1, west(1), east(0))]
 }
 
 test "there's a plan exactly when the model has one, and the model accepts it" (seed: u32) {

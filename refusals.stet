@@ -51,6 +51,10 @@ spec fn Yard.is_fault_of_move(self, reason: Refusal, move: Move) -> Bool {
         and 0 <= move.count <= cars.size
         and cars[..move.count].sum(car => car.length) > @tracks[track].room
     }
+    :car_under_repair(id) => {
+      @is_fault_of_pull(reason, move.from, move.count)
+        or any car in @seen_from(move.to) { car.id == id and car.is_under_repair }
+    }
     else => {
       @is_fault_of_ends(reason, move.from, move.to)
         or @is_fault_of_pull(reason, move.from, move.count)

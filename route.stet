@@ -21,6 +21,14 @@ pub spec fn Goal.is_in(self, yard: Yard) -> Bool {
   yard.has_car(@car.id) and yard.is_only(@car) and yard.is_open(@to)
 }
 
+// Returns the track that the car stands on.
+pub fn Goal.home_in(self, yard: Yard) -> Int {
+  proved require @is_in(yard)
+  claim yard.has_track(result) and yard.tracks[result].cars.has(@car)
+
+  (yard.locate(@car.id) catch _ { panic("a goal's car is in the yard") }).track
+}
+
 pub proof fn goal_stays_in(goal: Goal, start: Yard, moves: [Move], after: Yard) {
   require goal.is_in(start), leads_to(start, moves, after)
   claim goal.is_in(after)
@@ -77,7 +85,12 @@ pub fn has_route(yard: Yard, layout: Layout, goal: Goal) -> Bool {
     every moves: List<Move> { not digs_out(yard, moves, goal.car.id, goal.to) }
   }
 
-  if layout.is_blocked_for_good(goal.to, yard) and not yard.is_first(goal.car.id, goal.to) {
+  // From a track under repair, the car can still be set in front of cars that can never leave.
+  home = goal.home_in(yard)
+  is_next_door = End.all.any(end => yard.connections.has((TrackEnd { track: home, end }, goal.to)))
+  if layout.is_blocked_for_good(goal.to, yard)
+      and not is_next_door
+      and not yard.is_first(goal.car.id, goal.to) {
     prove every moves: List<Move> { not digs_out(yard, moves, goal.car.id, goal.to) } by {
       if replayed(yard, moves) is some(after) { replay_keeps_first(yard, moves, after, goal.to) }
     }
@@ -104,7 +117,7 @@ pub fn routes(yard: Yard, layout: Layout, goal: Goal) -> List<Route> {
     every moves: List<Move> { not digs_out(yard, moves, goal.car.id, goal.to) }
   }
 
-  home = (yard.locate(goal.car.id) catch _ { panic("a goal's car is in the yard") }).track
+  home = goal.home_in(yard)
   proof id_names_one_car(yard, home, goal.car)
 
   proof if yard.has_first(goal.car.id, goal.to) {

@@ -15,15 +15,18 @@ pub type OpenEnds = west | east | both
 // The caller chooses the id. The length is in the same unit as the tracks' lengths.
 pub data Car { id: Int, length: Int, is_under_repair: Bool = false }
 
-// The cars are listed from west to east, and `room` is the length that they leave free.
+// The cars are listed from west to east, and `room` is the length that they leave free. `repairs`
+// counts those that are under repair, so that a move needn't look at them all.
 pub type Track {
   pub readonly length: Int,
   pub readonly open_ends: OpenEnds,
   pub readonly cars: List<Car>,
   pub readonly room: Int,
+  pub readonly repairs: Int,
 }
   claim every car in @cars { car.length > 0 }
   claim @room == @length - @cars.sum(car => car.length)
+  claim @repairs == repairs_among(@cars)
   // **No track is overfilled.**
   claim @cars.sum(car => car.length) <= @length
 
@@ -31,7 +34,7 @@ pub fn Track.new(length: Int, open_ends: OpenEnds) -> Track {
   require length > 0
   claim result.length == length and result.open_ends == open_ends and result.cars.is_empty()
 
-  Track { length, open_ends, cars: [], room: length }
+  Track { length, open_ends, cars: [], room: length, repairs: 0 }
 }
 
 pub fn Track.is_open(self, end: End) -> Bool {
@@ -59,6 +62,7 @@ pub spec fn Track.holding(self, end: End, cars: [Car]) -> Track {
     ..self,
     cars: if end is :west { cars } else { cars.reversed() },
     room: @length - cars.sum(car => car.length),
+    repairs: repairs_among(cars),
   }
 }
 
@@ -94,6 +98,7 @@ pub fn Track.pull(edit self, end: End, count: Int) -> List<Car> {
 
   var cut = copy @nearest(end, count)
   @room += length_of(cut)
+  @repairs -= cut.count(car => car.is_under_repair)
   if end is :west {
     @cars.remove_range(0, count)
   } else {
@@ -113,6 +118,7 @@ pub fn Track.shove(edit self, end: End, cut: [Car]) {
   claim @length == old @length and @open_ends == old @open_ends
 
   @room -= length_of(cut)
+  @repairs += cut.count(car => car.is_under_repair)
   if end is :west { @cars.replace_range(0, 0, cut.reversed()) } else { @cars.extend(cut) }
 }
 
@@ -121,6 +127,7 @@ pub fn Track.set_under_repair(edit self, index: Int, is_under_repair: Bool) {
   claim @cars == (old @cars).with_item_at(index, Car { ..(old @cars)[index], is_under_repair })
   claim @length == old @length and @open_ends == old @open_ends
 
+  @repairs += Int(is_under_repair) - Int(@cars[index].is_under_repair)
   @cars[index].is_under_repair = is_under_repair
 }
 
@@ -136,6 +143,8 @@ pub fn length_of(cars: [Car]) -> Int {
 }
 
 pub spec fn copies(cars: [Car], id: Int) -> Int { cars.count(car => car.id == id) }
+
+spec fn repairs_among(cars: [Car]) -> Int { cars.count(car => car.is_under_repair) }
 
 pub spec fn has_no_repairs(cars: [Car]) -> Bool {
   every car in cars { not car.is_under_repair }

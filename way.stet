@@ -22,9 +22,8 @@ pub spec fn Way.crosses(self, stop: Int) -> Bool { @arrival(stop) != @departure(
 
 // Says that each move takes `count` cars over a connection, from the track where they then are.
 pub spec fn Way.is_unbroken(self, yard: Yard, count: Int) -> Bool {
-  (every move in @moves {
-    move.count == count and yard.connections.has((move.from, move.to))
-  }) and every stop in 0..=@moves.size { @arrival(stop).track == @departure(stop).track }
+  (every move in @moves { move.count == count and yard.has_link(move.from, move.to) })
+    and every stop in 0..=@moves.size { @arrival(stop).track == @departure(stop).track }
 }
 
 // Says that `count` cars can leave the start, that each track on the way has room for them, and

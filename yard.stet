@@ -95,7 +95,8 @@ export fn Yard.connect(edit self, a: TrackEnd, b: TrackEnd) fails Refusal {
   @connections.add((b, a))
 }
 
-// Brings a car into the yard at an open end, where it then stands first.
+// Brings a car into the yard at an open end, where it then stands first. Unlike a move, this may
+// put it on a track that holds a car under repair.
 export fn Yard.add_car(edit self, at: TrackEnd, car: Car) fails Refusal {
   claim succeeds
     == old (@is_open(at) and not @car_ids.has(car.id) and 0 < car.length <= @tracks[at.track].room)
@@ -133,7 +134,8 @@ export fn Yard.remove_car(edit self, at: TrackEnd) -> Car fails Refusal {
   car
 }
 
-// Makes one move, or refuses it and changes nothing.
+// Makes one move, or refuses it and changes nothing. No move takes a car under repair, or sets cars
+// on a track that holds one.
 export fn Yard.make_move(edit self, move: Move) fails Refusal {
   spec before = old self
   spec from = move.from
@@ -165,9 +167,26 @@ export fn Yard.make_move(edit self, move: Move) fails Refusal {
   claim @spares_repairs_of(before)
 
   @check_move(move)
+  @shift(move)
+  proof move_has_one_outcome(before, move, self)
+}
+
+// Makes the yard what it was before its last move. That's for a draft, and isn't itself a move,
+// since no move could return cars to a track under repair.
+pub fn Yard.take_back(edit self, move: Move, before: ProofOnly<Yard>) {
+  proved require before.allows(move) and identical(self, moved(before, move))
+  claim identical(self, before)
+
+  @shift(opposite(move))
+  proof same_cars_make_same_yard(self, before)
+}
+
+fn Yard.shift(edit self, move: Move) {
+  proved require @has_room_for(move)
+  claim @follows(old self, move) and identical(@car_ids, old @car_ids)
+
   cut = @tracks[move.from.track].pull(move.from.end, move.count)
   @tracks[move.to.track].shove(move.to.end, cut)
-  proof move_has_one_outcome(before, move, self)
 }
 
 // Refuses a move if `make_move` would, without making it.
@@ -180,8 +199,13 @@ export fn Yard.check_move(self, move: Move) fails Refusal {
   if move.count <= 0 { fail :bad_count }
   @check_pull(move.from, move.count)
 
+  target = @tracks[move.to.track]
+  if target.repairs > 0 and target.cars.first_where(car => car.is_under_repair) is some(car) {
+    fail :car_under_repair(car.id)
+  }
+
   cut = @tracks[move.from.track].nearest(move.from.end, move.count)
-  if length_of(cut) > @tracks[move.to.track].room { fail :overfills(move.to.track) }
+  if length_of(cut) > target.room { fail :overfills(move.to.track) }
 }
 
 // Tries a draft list of moves on a copy of the yard, and returns that copy.
@@ -390,12 +414,21 @@ pub spec fn Yard.can_pull(self, from: TrackEnd, count: Int) -> Bool {
   @is_open(from) and 0 <= count <= cars.size and every i in 0..count { not cars[i].is_under_repair }
 }
 
+// Says that there's a connection, and that no car under repair keeps moves off the track at `to`.
+pub spec fn Yard.has_link(self, from: TrackEnd, to: TrackEnd) -> Bool {
+  @connections.has((from, to)) and @has_track(to.track) and @tracks[to.track].repairs == 0
+}
+
 pub spec fn Yard.allows(self, move: Move) -> Bool {
+  @has_link(move.from, move.to) and @has_room_for(move)
+}
+
+// Says that the move's cars can leave their track, and fit on another.
+spec fn Yard.has_room_for(self, move: Move) -> Bool {
   move.count > 0
     and @can_pull(move.from, move.count)
     and @is_open(move.to)
     and move.from.track != move.to.track
-    and @connections.has((move.from, move.to))
     and @seen_from(move.from)[..move.count].sum(car => car.length) <= @tracks[move.to.track].room
 }
 
@@ -481,4 +514,10 @@ pub spec fn Yard.has_layout_of(self, other: Yard) -> Bool {
       track.length == other.tracks[number].length
         and track.open_ends == other.tracks[number].open_ends
     }
+}
+
+// Says that the two yards also have repairs on the same tracks, which no move can change.
+pub spec fn Yard.has_links_of(self, other: Yard) -> Bool {
+  @has_layout_of(other)
+    and every number, track in @tracks { track.repairs == other.tracks[number].repairs }
 }
