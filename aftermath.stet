@@ -5,8 +5,8 @@ must not panic
 import ./draft { Draft, is_merged }
 import ./track { Car }
 import ./yard {
-  Move, TrackEnd, Yard, leads_to, opposite, part_way, replay_keeps_layout, replayed,
-  was_on_changed_track,
+  Move, TrackEnd, Yard, keeps_off_repairs, leads_to, opposite, part_way, replay_keeps_layout,
+  replayed, was_on_changed_track,
 }
 
 // A car that a plan leaves on another track than the one where it found it.
@@ -105,7 +105,9 @@ pub fn put_back(
 ) -> List<Move>? {
   proved require leads_to(before, moves, after)
   claim if result is some(back) {
-    puts_back(back, before, after, dug_out, to) and is_merged(back)
+    puts_back(back, before, after, dug_out, to)
+      and is_merged(back)
+      and keeps_off_repairs(back, before)
   }
 
   proof replay_keeps_layout(before, moves, after)
@@ -123,7 +125,9 @@ pub fn put_back(
     if others != before.tracks[number].cars.filter(car => car.id != dug_out) { return none }
   }
 
-  draft.merged_moves()
+  back = draft.merged_moves()
+  proof replay_keeps_layout(after, back, last)
+  back
 }
 
 // Says that `back` can be carried out from `after`, and then the car that was dug out is first at

@@ -14,7 +14,7 @@ pub type Draft {
 }
   // Its moves can be carried out as written, and its yard is what they make.
   claim leads_to(@start, @moves, @yard)
-  claim @yard.has_layout_of(@start)
+  claim @yard.has_links_of(@start)
 
 pub fn Draft.new(yard: Yard) -> Draft {
   claim identical(result.start, yard) and identical(result.yard, yard) and result.moves.is_empty()

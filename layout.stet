@@ -6,7 +6,9 @@ part paths, proofs/stuck
 
 import ./track { Car, End, Track, has_no_repairs, length_of }
 import ./way { Way }
-import ./yard { Move, TrackEnd, Yard, leads_to, moved, part_way, replay_keeps_layout }
+import ./yard {
+  Move, TrackEnd, Yard, leads_to, moved, part_way, replay_keeps_cars, replay_keeps_layout,
+}
 
 pub type Layout {
   pub readonly yard: ProofOnly<Yard>,

@@ -125,7 +125,7 @@ type Job {
   left: Length,
   is_last: Bool,
 }
-  claim @yard.has_layout_of(@layout.yard) and @yard.has_track(@from.track)
+  claim @yard.has_links_of(@layout.yard) and @yard.has_track(@from.track)
 
 type Length = Int where it > 0
 

@@ -5,7 +5,7 @@ must not panic
 part proofs/no_route
 
 import ./layout {
-  Costs, Layout, can_step, is_exit, replay_keeps_first, replay_keeps_stuck, stuck_on,
+  Costs, Layout, can_step, is_exit, is_next_to, replay_keeps_first, replay_keeps_stuck, stuck_on,
 }
 import ./track { Car, End, has_no_repairs, length_of }
 import ./way { Way, stands_behind }
@@ -92,7 +92,7 @@ pub fn has_route(yard: Yard, layout: Layout, goal: Goal) -> Bool {
       and not is_next_door
       and not yard.is_first(goal.car.id, goal.to) {
     prove every moves: List<Move> { not digs_out(yard, moves, goal.car.id, goal.to) } by {
-      if replayed(yard, moves) is some(after) { replay_keeps_first(yard, moves, after, goal.to) }
+      blocked_end_is_final(yard, goal, home, moves)
     }
 
     return false

@@ -56,6 +56,7 @@ pub spec fn Track.holding(self, end: End, cars: [Car]) -> Track {
   require cars.sum(car => car.length) <= @length
   claim result.seen_from(end) == cars
   claim result.length == @length and result.open_ends == @open_ends
+  claim result.repairs == repairs_among(cars)
   claim every id: Int { copies(result.cars, id) == copies(cars, id) }
 
   Track {

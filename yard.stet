@@ -230,6 +230,7 @@ export fn Yard.try_moves(self, moves: [Move]) -> Yard fails BadMove {
     draft.make_move(move) catch reason { fail BadMove { index, reason } }
   }
 
+  proof replay_keeps_layout(self, moves, draft)
   draft
 }
 
@@ -464,6 +465,7 @@ pub spec fn moved(yard: Yard, move: Move) -> Yard {
 
   require yard.allows(move)
   claim result.follows(yard, move) and identical(result.car_ids, yard.car_ids)
+  claim result.has_links_of(yard)
 
   Move { from, to, count } = move
   cars = yard.seen_from(from)
@@ -472,10 +474,17 @@ pub spec fn moved(yard: Yard, move: Move) -> Yard {
   source = yard.tracks[from.track].holding(from.end, cars[count..])
   target = yard.tracks[to.track].holding(to.end, cars[..count].reversed() + yard.seen_from(to))
   prove cars == cars[..count] + cars[count..]
-  Yard {
-    ..yard,
-    tracks: yard.tracks.with_item_at(from.track, source).with_item_at(to.track, target),
+  prove has_no_repairs(cars[..count]) and has_no_repairs(cars[..count].reversed())
+  prove source.repairs == yard.tracks[from.track].repairs and target.repairs == 0
+  tracks = yard.tracks.with_item_at(from.track, source).with_item_at(to.track, target)
+  prove every id: Int { places_of(tracks, id) == places_of(yard.tracks, id) } by {
+    prove copies(yard.tracks[from.track].cars, id) == copies(cars, id)
+    prove copies(cars, id) == copies(cars[..count], id) + copies(source.cars, id)
+    prove copies(yard.tracks[to.track].cars, id) == copies(yard.seen_from(to), id)
+    prove copies(target.cars, id) == copies(cars[..count], id) + copies(yard.seen_from(to), id)
   }
+
+  Yard { ..yard, tracks }
 }
 
 // Says that each car that was under repair is still on the same track.

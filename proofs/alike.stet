@@ -82,6 +82,7 @@ proof fn alike_from_end(a: Yard, b: Yard, wanted: Int, at: TrackEnd) {
   claim a.has_layout_of(b)
     and kinds_of(a.seen_from(at), wanted) == kinds_of(b.seen_from(at), wanted)
   claim a.tracks[at.track].room == b.tracks[at.track].room
+  claim a.tracks[at.track].repairs == b.tracks[at.track].repairs
 
   kinds_match(a.tracks[at.track].cars, b.tracks[at.track].cars, wanted)
 }
@@ -99,6 +100,7 @@ proof fn kinds_match(a: [Car], b: [Car], wanted: Int) {
   }
 
   claim a.sum(car => car.length) == b.sum(car => car.length)
+  claim a.count(car => car.is_under_repair) == b.count(car => car.is_under_repair)
 }
 
 proof fn alike_from_ends(a: Yard, b: Yard, wanted: Int, at: TrackEnd) {

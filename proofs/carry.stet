@@ -8,7 +8,7 @@ spec fn carries(yard: Yard, start: TrackEnd, count: Int, at: TrackEnd, now: Yard
   if count <= 0 or not yard.can_pull(start, count) { return false }
   string = yard.seen_from(start)[..count]
   rest = left_behind(yard, start, count, at)
-  now.has_layout_of(yard)
+  now.has_links_of(yard)
     and yard.has_track(at.track)
     and (now.seen_from(at) == string + rest or now.seen_from(at) == string.reversed() + rest)
     and every other: TrackEnd {
@@ -60,8 +60,7 @@ proof fn string_leaves_room(
 }
 
 proof fn string_can_move(yard: Yard, start: TrackEnd, move: Move, now: Yard) {
-  require carries(yard, start, move.count, move.from, now),
-    yard.connections.has((move.from, move.to))
+  require carries(yard, start, move.count, move.from, now), yard.has_link(move.from, move.to)
   require move.to.track == start.track
     or yard.seen_from(start)[..move.count].sum(car => car.length) <= yard.tracks[move.to.track].room
   claim now.allows(move) and carries(yard, start, move.count, move.to, moved(now, move))

@@ -20,12 +20,10 @@ spec fn can_pass(yard: Yard, car: Car, home: Int, from: TrackEnd, to: TrackEnd) 
   track = yard.tracks[to.track]
   stuck = stuck_on(yard, to.track)
   if from.track == to.track {
-    return from != to and to.track != home and track.open_ends == :both and stuck == 0
+    return from != to and to.track != home and track.open_ends == :both and track.repairs == 0
   }
 
-  yard.connections.has((from, to))
-    and not car.is_under_repair
-    and car.length <= track.length - stuck
+  yard.has_link(from, to) and not car.is_under_repair and car.length <= track.length - stuck
 }
 
 spec fn is_closed_off(yard: Yard, goal: Goal, home: Int, ends: [TrackEnd]) -> Bool {
@@ -73,8 +71,8 @@ proof fn move_keeps_trapped(
   at: TrackEnd,
 ) {
   require start.has_track(home), start.tracks[home].cars.has(goal.car)
-  require before.has_layout_of(start), before.keeps_repairs_of(start), before.allows(move)
-  require stuck_on(before, move.to.track) == stuck_on(start, move.to.track)
+  require before.has_links_of(start), before.keeps_repairs_of(start), before.allows(move)
+  require stuck_on(before, move.to.track) >= stuck_on(start, move.to.track)
   require is_trapped(start, goal, home, start), is_trapped(start, goal, home, before)
   require can_leave_by(moved(before, move), goal.car, at)
   claim is_cut_off(start, goal, home, at)
@@ -116,8 +114,6 @@ proof fn move_keeps_trapped(
     prove start.seen_from(at).has(car) and has_no_repairs(start.seen_from(at))
     prove can_leave_by(start, car, at)
   } else {
-    prove is_exit(start, move.to)
-    prove stuck_on(start, at.track) == 0
     stays_cut_off(start, goal, home, move.to, at)
   }
 }
@@ -153,4 +149,24 @@ proof fn trapped_car_stays_buried(start: Yard, goal: Goal, home: Int, moves: [Mo
   first = after.seen_from(goal.to)[0]
   prove start.is_only(goal.car) by { id_names_one_car(start, home, goal.car) }
   prove first == goal.car
+}
+
+proof fn blocked_end_is_final(start: Yard, goal: Goal, home: Int, moves: [Move]) {
+  require goal.is_in(start), start.has_track(home), start.tracks[home].cars.has(goal.car)
+  require not is_exit(start, goal.to), stuck_on(start, goal.to.track) > 0
+  require not start.has_first(goal.car.id, goal.to)
+  require every end: End {
+    not start.connections.has((TrackEnd { track: home, end }, goal.to))
+  }
+
+  claim not digs_out(start, moves, goal.car.id, goal.to)
+
+  after = replayed(start, moves) else return
+  if not after.has_first(goal.car.id, goal.to) { return }
+  replay_keeps_layout(start, moves, after)
+  replay_keeps_cars(start, moves, after)
+  replay_keeps_first(start, moves, after, goal.to)
+  id_names_one_car(start, home, goal.car)
+  prove after.seen_from(goal.to)[0] == goal.car
+  prove not is_next_to(start, goal.car, goal.to)
 }

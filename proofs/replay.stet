@@ -27,8 +27,8 @@ proof fn move_has_one_outcome(before: Yard, move: Move, after: Yard) {
   same_cars_make_same_yard(after, moved(before, move))
 }
 
-pub proof fn move_can_be_undone(before: Yard, move: Move) {
-  require before.allows(move)
+proof fn move_can_be_undone(before: Yard, move: Move) {
+  require before.allows(move), before.has_link(move.to, move.from)
   claim moved(before, move).allows(opposite(move))
   claim identical(moved(moved(before, move), opposite(move)), before)
 
@@ -64,10 +64,9 @@ proof fn replay_can_stop_early(start: Yard, moves: [Move], count: Int) {
 
 pub proof fn replay_keeps_layout(start: Yard, moves: [Move], after: Yard) {
   require leads_to(start, moves, after)
-  claim after.has_layout_of(start) and identical(after.car_ids, start.car_ids)
-  claim every move in moves {
-    start.has_track(move.from.track) and start.has_track(move.to.track)
-  }
+  claim after.has_links_of(start) and identical(after.car_ids, start.car_ids)
+  claim every move in moves { start.has_track(move.from.track) }
+  claim keeps_off_repairs(moves, start)
 
   if moves.size > 0 {
     replay_keeps_layout(start, moves[..moves.size - 1], part_way(start, moves, moves.size - 1))
@@ -76,7 +75,7 @@ pub proof fn replay_keeps_layout(start: Yard, moves: [Move], after: Yard) {
 
 pub proof fn replay_keeps_cars(start: Yard, moves: [Move], after: Yard) {
   require leads_to(start, moves, after)
-  claim after.keeps_repairs_of(start)
+  claim after.keeps_repairs_of(start) and after.spares_repairs_of(start)
   claim every car: Car {
     if start.is_only(car) { after.is_only(car) }
   }
@@ -90,6 +89,7 @@ pub proof fn replay_keeps_cars(start: Yard, moves: [Move], after: Yard) {
 proof fn move_keeps_cars(before: Yard, move: Move) {
   require before.allows(move)
   claim moved(before, move).keeps_repairs_of(before)
+  claim moved(before, move).spares_repairs_of(before)
   claim every car: Car {
     if before.is_only(car) { moved(before, move).is_only(car) }
   }

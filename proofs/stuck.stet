@@ -1,4 +1,5 @@
-// No move changes which cars are stuck on a track, or which is first at an end that they block.
+// No move frees the cars that are stuck on a track, and few can change which car is first at an end
+// that they block.
 
 part of layout
 
@@ -15,28 +16,29 @@ proof fn stuck_ignores_free_cars(cars: [Car], free: [Car], has_west: Bool, has_e
 
 proof fn move_keeps_stuck(before: Yard, move: Move, track: Int) {
   require before.allows(move), before.has_track(track)
-  claim stuck_on(moved(before, move), track) == stuck_on(before, track)
+  claim stuck_on(moved(before, move), track) >= stuck_on(before, track)
 
   after = moved(before, move)
   cut = before.seen_from(move.from)[..move.count]
   has_west = is_exit(before, TrackEnd { track, end: :west })
   has_east = is_exit(before, TrackEnd { track, end: :east })
   (was, now) = (before.tracks[track].cars, after.tracks[track].cars)
-  prove is_exit(before, move.from) and is_exit(before, move.to)
+  prove is_exit(after, TrackEnd { track, end: :west }) == has_west
+  prove is_exit(after, TrackEnd { track, end: :east }) == has_east
+  prove is_exit(before, move.from)
   if track == move.from.track {
     prove was == if move.from.end is :west { cut + now } else { now + cut.reversed() }
     stuck_ignores_free_cars(now, cut, has_west, has_east)
     stuck_ignores_free_cars(now, cut.reversed(), has_west, has_east)
   } else if track == move.to.track {
     prove now == if move.to.end is :west { cut.reversed() + was } else { was + cut }
-    stuck_ignores_free_cars(was, cut, has_west, has_east)
-    stuck_ignores_free_cars(was, cut.reversed(), has_west, has_east)
+    prove has_no_repairs(was) and has_no_repairs(now)
   }
 }
 
 pub proof fn replay_keeps_stuck(start: Yard, moves: [Move], after: Yard, track: Int) {
   require leads_to(start, moves, after), start.has_track(track), after.has_track(track)
-  claim stuck_on(after, track) == stuck_on(start, track)
+  claim stuck_on(after, track) >= stuck_on(start, track)
 
   last = moves.last() else return
   before = part_way(start, moves, moves.size - 1)
@@ -45,14 +47,14 @@ pub proof fn replay_keeps_stuck(start: Yard, moves: [Move], after: Yard, track: 
 }
 
 proof fn move_keeps_first(before: Yard, move: Move, at: TrackEnd) {
-  require before.allows(move), before.has_track(at.track)
+  require before.allows(move), before.has_track(at.track), move.to != at
   require not is_exit(before, at), stuck_on(before, at.track) > 0
   claim moved(before, move).seen_from(at).first() == before.seen_from(at).first()
 
   after = moved(before, move)
   cut = before.seen_from(move.from)[..move.count]
   move_keeps_stuck(before, move, at.track)
-  prove is_exit(before, move.from) and is_exit(before, move.to)
+  prove is_exit(before, move.from)
   prove before.seen_from(at).size > 0 and after.seen_from(at).size > 0
   if at.track == move.from.track {
     prove before.seen_from(move.from) == cut + after.seen_from(move.from)
@@ -62,10 +64,22 @@ proof fn move_keeps_first(before: Yard, move: Move, at: TrackEnd) {
   }
 }
 
+// Says that the car stands on a track that's connected to `at`.
+pub spec fn is_next_to(yard: Yard, car: Car, at: TrackEnd) -> Bool {
+  any from: TrackEnd {
+    yard.connections.has((from, at))
+      and yard.has_track(from.track)
+      and yard.tracks[from.track].cars.has(car)
+  }
+}
+
+// Only tracks under repair are connected to such an end, and no car can get to one of those.
 pub proof fn replay_keeps_first(start: Yard, moves: [Move], after: Yard, at: TrackEnd) {
   require leads_to(start, moves, after), start.has_track(at.track)
   require not is_exit(start, at), stuck_on(start, at.track) > 0
-  claim after.seen_from(at).first() == start.seen_from(at).first()
+  claim if after.seen_from(at).first() is some(car) {
+    start.seen_from(at).first() == car or is_next_to(start, car, at)
+  }
 
   last = moves.last() else return
   earlier = moves[..moves.size - 1]
@@ -73,5 +87,16 @@ pub proof fn replay_keeps_first(start: Yard, moves: [Move], after: Yard, at: Tra
   replay_keeps_layout(start, earlier, before)
   replay_keeps_stuck(start, earlier, before, at.track)
   replay_keeps_first(start, earlier, before, at)
-  move_keeps_first(before, last, at)
+  if last.to != at {
+    move_keeps_first(before, last, at)
+    return
+  }
+
+  replay_keeps_cars(start, earlier, before)
+  car = before.seen_from(last.from)[last.count - 1]
+  prove after.seen_from(at).first() == car
+  prove not start.has_link(at, last.from)
+  prove not has_no_repairs(start.tracks[last.from.track].cars)
+  prove before.tracks[last.from.track].cars.has(car)
+  prove start.tracks[last.from.track].cars.has(car)
 }
