@@ -1,7 +1,10 @@
 // Plans in yards that branch, where the free room lies beyond running tracks with cars on them.
 
+import random
 import ./helpers { east, ladder, lay, west }
+import ./model { Model, check_plan, fill_last_track, longest_car, random_open_end }
 import ./railyard { plan_dig, usual_max_positions }
+import ./track { Car, End, OpenEnds }
 import ./yard { TrackEnd, Yard }
 
 fn ids(first: Int, count: Int) -> List<Int> { List.filled_by(count, index => first + index) }
@@ -22,4 +25,89 @@ test "a car is dug out when the room lies beyond one full running track, or two"
   }
 
   expect_plan(yard, 1, each(east(1), west(0)), each(usual_max_positions, 0))
+}
+
+// Draws a yard whose tracks branch off each other at any end, often several in a row and sometimes
+// in a loop. Most are full or nearly so, and each is long enough for any car.
+fn crowded_branches(edit rng: random.Rng) -> Model {
+  var model = Model {}
+  model.add_track(longest_car + rng.below(600), :both)
+  fill_last_track(edit rng, edit model, 100)
+  for _ in 0..2 + rng.below(10) {
+    joint = if rng.below(2) == 0 {
+      model.open_ends[model.open_ends.size - 1]
+    } else {
+      random_open_end(edit rng, model)
+    }
+
+    length = longest_car + rng.below(600)
+    add_branch(edit rng, edit model, joint, length, is_through: rng.below(4) > 0)
+    percent = [0, rng.below(100), 100, 100][rng.below(4)]
+    fill_last_track(edit rng, edit model, percent)
+  }
+
+  for _ in 0..rng.below(3) {
+    (a, b) = (random_open_end(edit rng, model), random_open_end(edit rng, model))
+    if a.track != b.track { model.connect(a, b) }
+  }
+
+  model
+}
+
+// Adds an empty track, and connects either of its ends to `joint`.
+fn add_branch(
+  edit rng: random.Rng,
+  edit model: Model,
+  joint: TrackEnd,
+  length: Int,
+  is_through: Bool,
+) {
+  at = TrackEnd { track: model.lengths.size, end: End.all[rng.below(2)] }
+  one_end = if at.end is :west { OpenEnds.west } else { :east }
+  model.add_track(length, if is_through { :both } else { one_end })
+  model.connect(joint, at)
+}
+
+// Adds fans of three empty tracks, at up to three ends. Together they'd hold all the cars twice.
+fn add_ample_room(edit rng: random.Rng, edit model: Model) {
+  joints = List.filled_by(1 + rng.below(3), _ => random_open_end(edit rng, model))
+  all_cars = model.cars.sum(cars => cars.sum(car => car.length))
+  for joint in joints {
+    for _ in 0..3 {
+      length = longest_car + 2 * all_cars / (3 * joints.size)
+      add_branch(edit rng, edit model, joint, length, is_through: false)
+    }
+  }
+}
+
+// Adds a track between two of the `ends` that's no way to room, since it's too short for some cars
+// or holds one under repair.
+fn add_false_way(edit rng: random.Rng, edit model: Model, ends: [TrackEnd]) {
+  track = model.lengths.size
+  if rng.below(2) == 0 {
+    model.add_track(1 + rng.below(longest_car - 1), :both)
+  } else {
+    model.add_track(2_000, :both)
+    model.cars[track].push(Car { id: -track, length: 50, is_under_repair: true })
+  }
+
+  for at in [west(track), east(track)] { model.connect(at, ends[rng.below(ends.size)]) }
+}
+
+test "with ample room anywhere beyond movable cars, any car gets to any open end at once" (
+  seed: u32,
+) {
+  var rng = random.new(seed)
+  var model = crowded_branches(edit rng)
+  add_ample_room(edit rng, edit model)
+  sound = copy model
+  for _ in 0..rng.below(3) { add_false_way(edit rng, edit model, sound.open_ends) }
+
+  yard = model.to_yard()
+  for track, cars in sound.cars {
+    car = rng.choice(cars) else continue
+    for to in sound.open_ends.filter(at => at.track == track) + [random_open_end(edit rng, sound)] {
+      check_plan(model, car.id, to, plan_dig(yard, car.id, to, 0))
+    }
+  }
 }

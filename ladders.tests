@@ -4,7 +4,7 @@
 
 import random
 import ./helpers { east, west }
-import ./model { Model, check_plan, random_open_end }
+import ./model { Model, check_plan, fill_last_track, random_open_end }
 import ./railyard { Plan, plan_dig }
 import ./track { Car, End, OpenEnds }
 import ./yard { Move, TrackEnd, Yard }
@@ -12,10 +12,6 @@ import ./yard { Move, TrackEnd, Yard }
 const west_lead = 0
 const east_lead = 1
 const first_body_track = 2
-
-// Lengths are in feet.
-const car_lengths: List<Int> = [34, 42, 50, 50, 55, 60, 60, 68, 89]
-const longest_car = 89
 
 // Draws a yard whose body tracks are each filled to between `low` and `high` percent. A few of them
 // are stubs that only one lead serves, and a few cars wait on the leads. A track that holds a car
@@ -45,19 +41,6 @@ fn ladder_yard(edit rng: random.Rng, low: Int, high: Int) -> Model {
   }
 
   model
-}
-
-// Adds cars to the newest track, until the next would make it more than `percent` full.
-fn fill_last_track(edit rng: random.Rng, edit model: Model, percent: Int) {
-  track = model.lengths.size - 1
-  var left = model.lengths[track] * percent / 100
-  loop {
-    length = car_lengths[rng.below(car_lengths.size)]
-    if length > left { break }
-    id = model.cars.sum(cars => cars.size)
-    model.cars[track].push(Car { id, length })
-    left -= length
-  }
 }
 
 // A lead is open toward the ladder, and may go on to the main line.

@@ -220,6 +220,23 @@ pub fn random_yard(edit rng: random.Rng, max_cars: Int) -> (Yard, Model) {
   (yard, model)
 }
 
+// Lengths are in feet.
+const car_lengths: List<Int> = [34, 42, 50, 50, 55, 60, 60, 68, 89]
+pub const longest_car = 89
+
+// Adds cars to the newest track, until the next would make it more than `percent` full.
+pub fn fill_last_track(edit rng: random.Rng, edit model: Model, percent: Int) {
+  track = model.lengths.size - 1
+  var left = model.lengths[track] * percent / 100
+  loop {
+    length = car_lengths[rng.below(car_lengths.size)]
+    if length > left { break }
+    id = model.cars.sum(cars => cars.size)
+    model.cars[track].push(Car { id, length })
+    left -= length
+  }
+}
+
 pub fn random_open_end(edit rng: random.Rng, model: Model) -> TrackEnd {
   model.open_ends[rng.below(model.open_ends.size)]
 }
