@@ -40,5 +40,7 @@ None.
 - If several things are wrong with a request, its refusal may name any of them.
 - A plan is for the yard as it stood. Its moves give counts and not ids, so ask again after any
   other change.
-- A `max_positions` of 0 or less allows no search, only the direct way and a detour, which first
-  parks all the cars of the chosen car's track.
+- A plan may move the cars of running tracks and leads that aren't on the chosen car's route, to reach
+  the room beyond them. It does that only if it's stuck with the room that's already in reach.
+- A `max_positions` of 0 or less allows no search. That leaves the direct way, a detour, which first
+  parks all the cars of the chosen car's track, and clearing the way to more room.

@@ -47,7 +47,17 @@ A plan has the moves, where they leave the other cars, and usually moves that pu
 It's short in a yard with room to spare, but not always the shortest, and in a crowded one it can be
 far longer than it need be. `no_route` and `no_room` mean that there's no plan. `gave_up` only means
 that the search reached the `max_positions` you passed. That happens in a large yard that's all but
-full, and sometimes where the free room lies beyond a track that has cars on it.
+full.
+
+If the free room lies beyond running tracks or leads that have cars on them, the plan moves those
+cars on first, however many such tracks there are in a row. That takes no search. A roomy yard can
+still need a search, and so get `gave_up`, where its room is hard to use:
+
+- The room is on the car's own route, or all in one line of tracks, with no good place to set the car
+  aside while others pass it.
+- Every way to the room is too short for some of the cars, and the places that those cars do fit are
+  few.
+- Every way to the room is over a track under repair, which can't be cleared.
 
 Plans keep off a track under repair too. A sound car that's wanted there, and stands on another
 track, gets `no_route`. One that stands there can be uncovered or fetched, but if other cars have to
@@ -98,12 +108,15 @@ long a plan is, or when `plan_dig` may say `gave_up`. A planner that always gave
 **Checked on every call:** C's enum values, and the put-back moves. Those are tried on a copy of the
 yard and left out if they don't work, which is why their proof holds.
 
-**Only tested,** against a plain model, on small random yards with odd connections and on full-sized
-ones with a ladder at each end:
+**Only tested,** against a plain model, on small random yards with odd connections, on full-sized
+ones with a ladder at each end, and on ones that branch:
 
 - In a ladder yard of ten or more tracks that are at most half full, any request gets a plan or a
   final answer with no search. Tracks under repair don't count among those, since their room isn't
   room to spare. A small yard with no limit never gets `gave_up`.
+- In a branching yard, any car gets to any open end with no search, however full the tracks between
+  are. Those yards have empty tracks, in fans of three, that would hold all the cars twice, and a way
+  to each that's long enough for any car and has none under repair.
 - With room to spare, a plan from one track to another on the same ladder is no longer than a
   crew's, and parks nothing on the destination. In small crowded yards, only the total length of many
   plans is tested.

@@ -27,6 +27,66 @@ test "a car is dug out when the room lies beyond one full running track, or two"
   expect_plan(yard, 1, each(east(1), west(0)), each(usual_max_positions, 0))
 }
 
+// Track 1 has the cars 1 to 10. Each running track leads on from the one before, and the first from
+// the lead. Two empty tracks lie beyond the last.
+fn yard_with_running_tracks(running: [(Int, List<Int>)]) -> Yard {
+  var yard = ladder(30, [(100, ids(1, 10))])
+  var joint = west(0)
+  for (length, cars) in running {
+    lay(edit yard, length, :both, cars)
+    yard.connect(joint, east(yard.track_count() - 1))
+    joint = west(yard.track_count() - 1)
+  }
+
+  for _ in 0..2 {
+    lay(edit yard, 1_000, :east)
+    yard.connect(joint, east(yard.track_count() - 1))
+  }
+
+  yard
+}
+
+test "a long row of running tracks is cleared, be they full or not" {
+  cars = each(1, 3, 4)
+  yard = yard_with_running_tracks(List.filled_by(20, row => (40, ids(100 + 10 * row, cars))))
+  expect_plan(yard, each(1, 150), each(east(1), west(0), east(2), west(12)))
+}
+
+test "a running track's car that's too long to go on is parked on the near side" {
+  var yard = yard_with_running_tracks([(40, [11, 12]), (15, [])])
+  yard.add_car(east(2), Car { id: 13, length: 20 })
+
+  // While only the lead can hold it, that takes a search.
+  expect_plan(yard, 1, east(1), usual_max_positions)
+
+  lay(edit yard, 20, :east)
+  yard.connect(east(6), west(0))
+  expect_plan(yard, 1, east(1))
+}
+
+test "a long car is parked nearby, and the short ones behind it go over a short running track" {
+  var yard = yard_with_running_tracks([(15, [11])])
+  for _ in 0..2 { _ = yard.remove_car(east(1)) }
+  yard.add_car(east(1), Car { id: 12, length: 20 })
+  lay(edit yard, 20, :east)
+  yard.connect(east(5), west(0))
+  expect_plan(yard, 1, east(1))
+}
+
+test "a running track that can't be cleared is passed over for one that can" {
+  var yard = yard_with_running_tracks([(40, []), (15, [])])
+  yard.add_car(
+    east(2),
+    each(Car { id: 11, length: 40 }, Car { id: 11, length: 10, is_under_repair: true }),
+  )
+  expect plan_dig(yard, 1, east(1), 0) fails :gave_up
+
+  lay(edit yard, 40, :both, ids(21, 4))
+  yard.connect(west(0), east(6))
+  yard.connect(west(6), east(3))
+  expect_plan(yard, 1, east(1))
+}
+
 // Draws a yard whose tracks branch off each other at any end, often several in a row and sometimes
 // in a loop. Most are full or nearly so, and each is long enough for any car.
 fn crowded_branches(edit rng: random.Rng) -> Model {

@@ -3,10 +3,10 @@
 
 must not panic
 
-part detour
+part clearing, detour
 
 import ./draft { Draft, is_merged }
-import ./layout { Layout }
+import ./layout { Costs, Layout }
 import ./parking { Reserved, gains_room, park, shortfall_shrinks }
 import ./route { Goal, Route, goal_stays_in, routes }
 import ./track { End }
@@ -79,7 +79,7 @@ fn plan_by(edit draft: Draft, layout: Layout, goal: Goal, route: Route, lead: In
   claim if route.needs_nothing() { result is not none }
 
   start = draft.moves.size
-  reserved = Reserved { exit: route.exit, room: route.room, destination: goal.to.track }
+  reserved = reserved_for(route, goal)
   if lead is some(track) {
     _ = make_room(edit draft, layout, reserved, track, layout.max_room[track])
   }
@@ -101,6 +101,10 @@ fn plan_by(edit draft: Draft, layout: Layout, goal: Goal, route: Route, lead: In
 
   draft.rewind(start)
   plan
+}
+
+fn reserved_for(route: Route, goal: Goal) -> Reserved {
+  Reserved { exit: route.exit, room: route.room, destination: goal.to.track }
 }
 
 // Makes the car's own moves, once it's uncovered and its route is clear.

@@ -14,7 +14,8 @@ import ./yard { Move, TrackEnd, Yard }
 pub data Reserved {
   // The end by which it will leave its track.
   exit: TrackEnd,
-  // The room that it needs on each track of its route. To cross a track, it needs all of it.
+  // The room that it needs on each track of its route. To cross a track, it needs all of it. If its
+  // own track is listed, no cars go around to the back of that.
   room: Map<Int, Int>,
   // The track that it's going to, which takes other cars only if need be.
   destination: Int,
@@ -275,7 +276,10 @@ fn Job.can_park(self, at: TrackEnd, length: Length) -> Bool {
   if at == @reserved.exit { return false }
 
   // Cars that go around to the back of their own track clear its exit, but make no room on it.
-  if at.track == @from.track { return @from == @reserved.exit }
+  if at.track == @from.track {
+    return @from == @reserved.exit and not @reserved.room.has(at.track)
+  }
+
   @room_beside(at.track, length) >= (@reserved.room.get(at.track) else 0)
 }
 

@@ -37,11 +37,15 @@ test "parking stops at a car under repair, or when the room runs out" {
   expect after_parking(yard, 30, 2) == "stuck at | 1 2 3 | | 4"
 }
 
-test "cars can be run around to the back of their own track" {
+test "cars can be run around to the back of their own track, unless it's reserved" {
   var yard = Yard.new()
   lay(edit yard, 10, :both)
   lay(edit yard, 30, :both, [1, 2, 3])
   yard.connect(east(1), east(0))
   yard.connect(west(1), west(0))
   expect after_parking(yard, 20, 0) == "| 2 3 1"
+
+  var draft = Draft(yard)
+  reserved = Reserved { exit: east(1), room: Map.of_pairs([(0, 10), (1, 30)]), destination: 0 }
+  expect not park(edit draft, Layout(yard), reserved, east(1), 20, is_last: true)
 }

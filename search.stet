@@ -4,7 +4,7 @@ must not panic
 
 part visits
 
-import ./direct { detour_plan, direct_plan }
+import ./direct { clearing_plan, detour_plan, direct_plan }
 import ./draft { Draft, is_merged }
 import ./layout { Layout }
 import ./positions {
@@ -16,9 +16,9 @@ import ./yard { Move, TrackEnd, Yard, digs_out, leads_to, shorter_string_is_allo
 
 pub type Outcome = found(List<Move>) | tried_everything | reached_limit
 
-// Tries the direct way and a detour from the yard as it stands, then the direct way from each
-// position that's one move away, then two, and so on. The direct way can't fail once the goal is
-// met, so if the positions run out, there's no plan. `max_positions` doesn't count the first.
+// Tries the direct way, a detour and clearing from the yard as it stands, then the direct way from
+// each position that's one move away, then two, and so on. The direct way can't fail once the goal
+// is met, so if the positions run out, there's no plan. `max_positions` doesn't count the first.
 pub fn search(yard: Yard, layout: Layout, goal: Goal, max_positions: Int) -> Outcome {
   spec wanted = goal.car.id
 
@@ -31,6 +31,7 @@ pub fn search(yard: Yard, layout: Layout, goal: Goal, max_positions: Int) -> Out
   var draft = Draft(yard)
   if direct_plan(edit draft, layout, goal) is some(moves) { return :found(moves) }
   if detour_plan(edit draft, layout, goal) is some(moves) { return :found(moves) }
+  if clearing_plan(edit draft, layout, goal) is some(moves) { return :found(moves) }
 
   var visits = Visits.new(yard, goal)
   while visits.next() is some(moves_so_far) {

@@ -77,6 +77,12 @@ pub fn Track.car_at(self, end: End, depth: Int) -> Car {
   @cars[if end is :west { depth } else { @cars.size - 1 - depth }]
 }
 
+pub fn Track.first_at(self, end: End) -> Car? {
+  claim result == @seen_from(end).first()
+
+  if end is :west { @cars.first() } else { @cars.last() }
+}
+
 // Returns the `count` cars nearest to `end`, listed from west to east.
 pub fn Track.nearest(self, end: End, count: Int) -> [Car] {
   require 0 <= count <= @cars.size

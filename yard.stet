@@ -352,8 +352,7 @@ pub fn Yard.is_first(self, car: Int, at: TrackEnd) -> Bool {
   claim result == @has_first(car, at)
 
   @check_open(at) catch _ { return false }
-  cars = @tracks[at.track].cars
-  (if at.end is :west { cars.first() } else { cars.last() })?.id == car
+  @tracks[at.track].first_at(at.end)?.id == car
 }
 
 pub fn Yard.check_open(self, at: TrackEnd) fails Refusal {
