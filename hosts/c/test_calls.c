@@ -43,6 +43,19 @@ static void test_moves(railyard_Yard *yard) {
   CHECK(stands_at(yard, 2, LEAD, 0) && stands_at(yard, 3, LEAD, 1));
 }
 
+static void test_repairs(railyard_Yard *yard) {
+  CHECK(railyard_Yard_set_under_repair(yard, 1, true).kind == railyard_NothingOrRefusal_ok);
+  railyard_Move pull = {east(FULL), west(LEAD), 1}, shove = {west(LEAD), east(FULL), 1};
+  CHECK(railyard_Yard_make_move(yard, &pull).kind == railyard_NothingOrRefusal_ok);
+
+  railyard_NothingOrRefusal made = railyard_Yard_make_move(yard, &shove);
+  CHECK(made.kind == railyard_NothingOrRefusal_failed);
+  CHECK(made.failed.kind == railyard_Refusal_car_under_repair && made.failed.car_under_repair == 1);
+
+  railyard_PlanOrNoPlan plan = railyard_plan_dig(yard, 3, &shove.to, railyard_usual_max_positions);
+  CHECK(plan.kind == railyard_PlanOrNoPlan_failed && plan.failed.kind == railyard_NoPlan_no_route);
+}
+
 static void test_drafts(railyard_Yard *yard) {
   railyard_Move moves[] = {{east(FULL), west(LEAD), 2}, {west(LEAD), east(EMPTY), 1}, {east(EMPTY), east(FULL), 1}};
 
@@ -77,7 +90,7 @@ static void test_bad_enum(railyard_Yard *yard) {
 }
 
 int main(void) {
-  void (*tests[])(railyard_Yard *) = {test_cars, test_moves, test_drafts, test_plans, test_bad_enum};
+  void (*tests[])(railyard_Yard *) = {test_cars, test_moves, test_repairs, test_drafts, test_plans, test_bad_enum};
   for (size_t i = 0; i < sizeof tests / sizeof *tests; i++) {
     railyard_Yard yard;
     build(&yard);

@@ -39,6 +39,34 @@ static void dig_out_deepest(int tracks, int cars, int spare) {
   railyard_drop_Yard(&yard);
 }
 
+// The only room lies beyond a row of full running tracks.
+static void clear_row(int running_tracks, int cars) {
+  clock_t start = clock();
+  railyard_Yard yard;
+  build(&yard, 1, cars, 0);
+
+  int64_t joint = LEAD, id = cars;
+  for (int i = 0; i < running_tracks; i++) {
+    int64_t track = add_track(&yard, cars * CAR_LENGTH, railyard_OpenEnds_both);
+    connect_ends(&yard, east(track), west(joint));
+    for (int j = 0; j < cars; j++) add_car(&yard, east(track), id++, CAR_LENGTH);
+    joint = track;
+  }
+  connect_ends(&yard, east(add_track(&yard, 2 * id * CAR_LENGTH, railyard_OpenEnds_east)), west(joint));
+
+  railyard_TrackEnd to = east(1);
+  railyard_PlanOrNoPlan plan = railyard_plan_dig(&yard, 0, &to, 0);
+  CHECK(plan.kind == railyard_PlanOrNoPlan_ok);
+  railyard_MoveSlice moves = {plan.ok.moves.data, plan.ok.moves.size};
+  CHECK(railyard_Yard_make_moves(&yard, moves).kind == railyard_NothingOrBadMove_ok);
+
+  CHECK(railyard_Yard_cars_on(&yard, 1).ok.size == 1 && stands_at(&yard, 0, 1, 0));
+  printf("%d running tracks of %d cars: %zu moves in %.2f s\n", running_tracks, cars, moves.size,
+         seconds_since(start));
+  railyard_drop_Plan(&plan.ok);
+  railyard_drop_Yard(&yard);
+}
+
 // Only the lead has room, and not enough, so the search runs to its limit.
 static void give_up(int tracks, int cars) {
   clock_t start = clock();
@@ -56,5 +84,7 @@ int main(void) {
   dig_out_deepest(100, 60, 4);
   dig_out_deepest(2000, 500, 2);
   dig_out_deepest(3, 20000, 20000);
+  clear_row(1000, 20);
+  clear_row(50, 20000);
   give_up(100, 60);
 }
