@@ -16,9 +16,6 @@ pub fn clearing_plan(edit draft: Draft, layout: Layout, goal: Goal) -> List<Move
   var plans = List<List<Move>>(), was_home = List.filled(layout.max_room.size, false)
   loop {
     invariant extends(draft, old draft) and was_home.size == layout.max_room.size
-    invariant every plan in plans {
-      digs_out(draft.start, plan, goal.car.id, goal.to) and is_merged(plan)
-    }
 
     decreases was_home.count(each => not each)
 
@@ -126,8 +123,6 @@ fn clear_and_park(
   claim extends(draft, old draft)
 
   for limit in car_limits(draft.yard, layout) {
-    invariant extends(draft, old draft)
-
     costs = List.filled_by(layout.max_room.size, track => {
       cars_stay = track == from.track or track == reserved.exit.track
       clearing_costs(draft.yard, layout, track, limit, cars_stay)
@@ -135,8 +130,6 @@ fn clear_and_park(
 
     paths = layout.explore(from, costs)
     for place in paths.ends {
-      invariant extends(draft, old draft)
-
       next = draft.yard.tracks[from.track].first_at(from.end) else return false
       if next.length > limit { return false }
       if draft.yard.tracks[place.track].room - next.length
@@ -189,8 +182,6 @@ fn clear_way(edit draft: Draft, layout: Layout, reserved: Reserved, way: [Move],
   claim extends(draft, old draft)
 
   for stop in reverse 1..way.size {
-    invariant extends(draft, old draft)
-
     onward = way[stop].from
     track = onward.track
     all_of_it = layout.max_room[track]

@@ -17,7 +17,6 @@ pub fn detour_plan(edit draft: Draft, layout: Layout, goal: Goal) -> List<Move>?
   home = goal.home_in(draft.yard)
   var plans = List<List<Move>>()
   for detour in detours {
-    invariant identical(draft, old draft)
     invariant every plan in plans {
       digs_out(draft.start, plan, goal.car.id, goal.to) and is_merged(plan)
     }

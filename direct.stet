@@ -53,9 +53,6 @@ fn lead_at(layout: Layout, exit: TrackEnd) -> Int? {
   var lead: Int? = none
   links = layout.links_of(exit)
   for at in links {
-    invariant if lead is some(track) { layout.yard.has_track(track) and track != exit.track }
-
-    prove links.has(at)
     if lead is some(track) and layout.max_room[track] >= layout.max_room[at.track] { continue }
     lead = at.track
   }

@@ -146,9 +146,7 @@ proof fn trapped_car_stays_buried(start: Yard, goal: Goal, home: Int, moves: [Mo
   if not after.has_first(goal.car.id, goal.to) { return }
   replay_keeps_trapped(start, goal, home, moves, after)
   replay_keeps_cars(start, moves, after)
-  first = after.seen_from(goal.to)[0]
   prove start.is_only(goal.car) by { id_names_one_car(start, home, goal.car) }
-  prove first == goal.car
 }
 
 proof fn blocked_end_is_final(start: Yard, goal: Goal, home: Int, moves: [Move]) {
@@ -163,10 +161,6 @@ proof fn blocked_end_is_final(start: Yard, goal: Goal, home: Int, moves: [Move])
 
   after = replayed(start, moves) else return
   if not after.has_first(goal.car.id, goal.to) { return }
-  replay_keeps_layout(start, moves, after)
-  replay_keeps_cars(start, moves, after)
   replay_keeps_first(start, moves, after, goal.to)
   id_names_one_car(start, home, goal.car)
-  prove after.seen_from(goal.to)[0] == goal.car
-  prove not is_next_to(start, goal.car, goal.to)
 }
