@@ -29,8 +29,8 @@ None.
 - A car is dug out when it stands first at the open end that the caller names.
 - A plan needn't be the shortest, and a shorter plan may win over one that can be put back.
 - `max_positions` is the only limit on a search, so that an answer never depends on the machine.
-- A request gets `no_route` if the cars at the wanted end can never leave, as when its only lead
-  holds a car under repair.
+- A lead under repair shuts in the cars that have no other way out, so a request to uncover or fetch
+  one gets `no_route`. The lead's own cars can still be set in front of them.
 - A plan parks cars on the destination track only if it finds no better place, and may leave them on
   a lead. It never takes a car out of the yard.
 - A plan that takes other cars off a track under repair has no put-back moves. Any other has them

@@ -46,8 +46,8 @@ Each name begins with `railyard_`, and dist/c/railyard.h has the details.
 A plan has the moves, where they leave the other cars, and usually moves that put those cars back.
 It's short in a yard with room to spare, but not always the shortest, and in a crowded one it can be
 far longer than it need be. `no_route` and `no_room` mean that there's no plan. `gave_up` only means
-that the search reached the `max_positions` you passed. That happens in a large yard that's all but
-full.
+that the search reached the `max_positions` you passed. That happens mostly in a large yard that's all
+but full.
 
 If the free room lies beyond running tracks or leads that have cars on them, the plan moves those
 cars on first, however many such tracks there are in a row. That takes no search. A roomy yard can
@@ -120,6 +120,7 @@ ones with a ladder at each end, and on ones that branch:
 - With room to spare, a plan from one track to another on the same ladder is no longer than a
   crew's, and parks nothing on the destination. In small crowded yards, only the total length of many
   plans is tested.
+- A sound car that's wanted on a track under repair, and stands on another, gets `no_route`.
 - The parked cars are listed once each, by track and from west to east.
 - Put-back moves are offered whenever no other car comes or goes on the destination track, or comes
   off a track under repair.
