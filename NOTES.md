@@ -1,7 +1,12 @@
 # Notes
 
 ## Open questions
-None.
+1. Which final answer should a train get if its cars stand on the destination already, but it can't be
+   made up there? For now it's `no_route` if a car under repair stands in front of one of them, or if
+   digging out would say `no_route` for each of them. Otherwise it's `no_room`, as for two cars in the
+   wrong order on a track that's left alone.
+2. Which is "the lead" that a string has to fit, if the yard has two of different lengths? For now
+   it's the shortest on the string's way to the end where the train is brought in.
 
 ## Rules that must always hold
 1. Every car is on exactly one track. No move loses a car or makes a second one.
@@ -11,9 +16,10 @@ None.
 4. A car under repair is never taken off its track, and no move sets cars on a track that holds one.
 5. A request that's refused changes nothing, even if it's the last move of a list.
 6. Every proposed move list, put-back moves included, can be carried out as written, and a plan does
-   dig out the car.
-7. The library never says that a car can't be dug out when it can.
+   dig out the car. A train's moves leave it made up, and its put-back moves leave it as it stands.
+7. The library never says that a car can't be dug out, or a train made up, when it can.
 8. The reason for a refusal is true, and the track, car or move that it names is at fault.
+9. No move of a train's plan or of its put-back moves is from or to a track that's left alone.
 
 ## Other rules
 - A length is a positive whole number, and cars may fill a track exactly. A move takes at least one
@@ -44,3 +50,14 @@ None.
   the room beyond them. It does that only if it's stuck with the room that's already in reach.
 - A `max_positions` of 0 or less allows no search. That leaves the direct way, a detour, which first
   parks all the cars of the chosen car's track, and clearing the way to more room.
+- A train is made up when its cars are the first ones at the open end that the caller names, with no
+  other car among them, and a lower block always nearer that end. Other cars may stand behind it.
+- A train's request is refused for no cars, an unknown car or track, a car that's listed twice or is
+  under repair, a closed end, or a train longer than the destination. That's so even if it stands made
+  up already. Otherwise one that does needs no moves, even on a track that's left alone.
+- A train gets `no_route` if connections, track lengths, repairs or tracks left alone keep one of its
+  cars from the destination, and `no_room` if there's no plan for any other reason.
+- A train's plan has put-back moves whenever no car outside the train comes or goes on the destination,
+  or comes off a track under repair.
+- A train may be brought in by the destination's other end, and its cars may be parked on the way, or
+  pass over the destination before they come to stay.
