@@ -1,4 +1,5 @@
-// What a plan leaves behind: the cars that it parked, and the way to put them back.
+// What a plan leaves behind: the cars that it parked, and the way to put them back. `fetched` lists
+// the cars that the plan was for, as they then stand from the end where they were wanted.
 
 must not panic
 
@@ -12,11 +13,11 @@ import ./yard {
 // A car that a plan leaves on another track than the one where it found it.
 pub data Parked { car: Int, home: Int, track: Int }
 
-// Lists the parked cars by track, from west to east. The car that was dug out isn't one.
-pub fn parked_cars(before: Yard, after: Yard, dug_out: Int) -> List<Parked> {
+// Lists the parked cars by track, from west to east. The fetched cars aren't among them.
+pub fn parked_cars(before: Yard, after: Yard, fetched: [Int]) -> List<Parked> {
   proved require after.has_layout_of(before) and after.has_cars_of(before)
-  claim every each in result { each.is_true_of(before, after, dug_out) }
-  claim leaves_none_out(result, before, after, dug_out)
+  claim every each in result { each.is_true_of(before, after, fetched) }
+  claim leaves_none_out(result, before, after, fetched)
 
   var changed = List<Int>(), homes = Map<Int, Int>()
   for number, track in before.tracks {
@@ -46,22 +47,25 @@ pub fn parked_cars(before: Yard, after: Yard, dug_out: Int) -> List<Parked> {
     }
   }
 
+  is_fetched = Set.of(fetched)
   var parked = List<Parked>()
   for count, track in changed {
     invariant every done in changed[..count] {
-      covers(parked, after.tracks[done].cars, before, done, dug_out)
+      covers(parked, after.tracks[done].cars, before, done, fetched)
     }
 
     for index, car in after.tracks[track].cars {
       invariant every done in changed[..count] {
-        covers(parked, after.tracks[done].cars, before, done, dug_out)
+        covers(parked, after.tracks[done].cars, before, done, fetched)
       }
 
-      invariant covers(parked, after.tracks[track].cars[..index], before, track, dug_out)
+      invariant covers(parked, after.tracks[track].cars[..index], before, track, fetched)
 
       proof was_on_changed_track(before, after, track, index)
       home = homes[car.id]
-      if home != track and car.id != dug_out { parked.push(Parked { car: car.id, home, track }) }
+      if home != track and not is_fetched.has(car.id) {
+        parked.push(Parked { car: car.id, home, track })
+      }
     }
   }
 
@@ -69,21 +73,21 @@ pub fn parked_cars(before: Yard, after: Yard, dug_out: Int) -> List<Parked> {
 }
 
 // Says that the car was on its `home` before, and is on another `track` after.
-pub spec fn Parked.is_true_of(self, before: Yard, after: Yard, dug_out: Int) -> Bool {
-  @car != dug_out
+pub spec fn Parked.is_true_of(self, before: Yard, after: Yard, fetched: [Int]) -> Bool {
+  not fetched.has(@car)
     and @home != @track
     and stands_on(before, @car, @home)
     and stands_on(after, @car, @track)
 }
 
 // Says that each other car that has changed tracks is listed.
-pub spec fn leaves_none_out(parked: [Parked], before: Yard, after: Yard, dug_out: Int) -> Bool {
-  every number, track in after.tracks { covers(parked, track.cars, before, number, dug_out) }
+pub spec fn leaves_none_out(parked: [Parked], before: Yard, after: Yard, fetched: [Int]) -> Bool {
+  every number, track in after.tracks { covers(parked, track.cars, before, number, fetched) }
 }
 
-spec fn covers(parked: [Parked], cars: [Car], before: Yard, track: Int, dug_out: Int) -> Bool {
+spec fn covers(parked: [Parked], cars: [Car], before: Yard, track: Int, fetched: [Int]) -> Bool {
   every car in cars {
-    car.id == dug_out
+    fetched.has(car.id)
       or stands_on(before, car.id, track)
       or any each in parked { each.car == car.id }
   }
@@ -94,35 +98,38 @@ spec fn stands_on(yard: Yard, id: Int, track: Int) -> Bool {
 }
 
 // Returns moves that take every other car from `after` to where it was `before`, by undoing `moves`
-// without the car that was dug out. Returns none if that car is in their way, or a car under repair
-// keeps them off their track.
+// without the fetched cars. Returns none if those are in their way, or a car under repair keeps
+// them off their track.
 pub fn put_back(
   before: Yard,
   moves: [Move],
   after: Yard,
-  dug_out: Int,
+  fetched: [Int],
   to: TrackEnd,
 ) -> List<Move>? {
   proved require leads_to(before, moves, after)
   claim if result is some(back) {
-    puts_back(back, before, after, dug_out, to)
+    puts_back(back, before, after, fetched, to)
       and is_merged(back)
       and keeps_off_repairs(back, before)
   }
 
   proof replay_keeps_layout(before, moves, after)
+  is_fetched = Set.of(fetched)
   var draft = Draft(after)
-  for move in reverse undoing(before, moves, dug_out) {
+  for move in reverse undoing(before, moves, is_fetched) {
     invariant identical(draft.start, after)
 
     if not draft.try_move(move) { return none }
   }
 
   last = draft.yard
-  if not last.is_first(dug_out, to) { return none }
+  if last.first_ids(to, fetched.size) != fetched { return none }
   for number, track in last.tracks {
-    others = track.cars.filter(car => car.id != dug_out)
-    if others != before.tracks[number].cars.filter(car => car.id != dug_out) { return none }
+    was = before.tracks[number].cars
+    if track.cars != was and without(track.cars, is_fetched) != without(was, is_fetched) {
+      return none
+    }
   }
 
   back = draft.merged_moves()
@@ -130,20 +137,28 @@ pub fn put_back(
   back
 }
 
-// Says that `back` can be carried out from `after`, and then the car that was dug out is first at
-// `to`, and the others are on the same tracks and in the same order as `before`.
-pub spec fn puts_back(back: [Move], before: Yard, after: Yard, dug_out: Int, to: TrackEnd) -> Bool {
+fn without(cars: [Car], ids: Set<Int>) -> List<Car> { cars.filter(car => not ids.has(car.id)) }
+
+// Says that `back` can be carried out from `after`, and then the fetched cars are first at `to`,
+// and the others are on the same tracks and in the same order as `before`.
+pub spec fn puts_back(
+  back: [Move],
+  before: Yard,
+  after: Yard,
+  fetched: [Int],
+  to: TrackEnd,
+) -> Bool {
   last = replayed(after, back) else return false
-  last.is_first(dug_out, to)
+  last.has_in_front(fetched, to)
     and last.tracks.size == before.tracks.size
     and every number, track in last.tracks {
-      track.cars.filter(car => car.id != dug_out)
-        == before.tracks[number].cars.filter(car => car.id != dug_out)
+      track.cars.filter(car => not fetched.has(car.id))
+        == before.tracks[number].cars.filter(car => not fetched.has(car.id))
     }
 }
 
-// Returns the opposite of each move, without the car that was dug out.
-fn undoing(before: Yard, moves: [Move], dug_out: Int) -> List<Move> {
+// Returns the opposite of each move, without the fetched cars.
+fn undoing(before: Yard, moves: [Move], is_fetched: Set<Int>) -> List<Move> {
   proved require replayed(before, moves) is not none
   claim every move in result { move.count > 0 }
 
@@ -153,7 +168,7 @@ fn undoing(before: Yard, moves: [Move], dug_out: Int) -> List<Move> {
 
     prove identical(part_way(before, moves, index), draft.yard) and draft.yard.allows(move)
     cut = draft.yard.tracks[move.from.track].nearest(move.from.end, move.count)
-    count = cut.count(car => car.id != dug_out)
+    count = cut.count(car => not is_fetched.has(car.id))
     if count > 0 { undone.push(opposite(Move { ..move, count })) }
     if not draft.try_move(move) { panic("the plan can be carried out") }
   }

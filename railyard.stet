@@ -49,7 +49,7 @@ export fn plan_dig(yard: Yard, car: Int, to: TrackEnd, max_positions: Int) -> Pl
 
   // **So can the put-back moves,** and they return every other car to its place.
   claim if succeeds and result.put_back is some(back) {
-    replayed(yard, result.moves) is some(after) and puts_back(back, yard, after, car, to)
+    replayed(yard, result.moves) is some(after) and puts_back(back, yard, after, [car], to)
   }
 
   // **Neither list sets cars on a track that holds a car under repair.**
@@ -64,12 +64,12 @@ export fn plan_dig(yard: Yard, car: Int, to: TrackEnd, max_positions: Int) -> Pl
 
   // Each car that's listed as parked came from its `home`, and is left where the list says.
   claim if succeeds and replayed(yard, result.moves) is some(after) {
-    every each in result.parked { each.is_true_of(yard, after, car) }
+    every each in result.parked { each.is_true_of(yard, after, [car]) }
   }
 
   // No car is left out of that list, apart from the one that was dug out.
   claim if succeeds and replayed(yard, result.moves) is some(after) {
-    leaves_none_out(result.parked, yard, after, car)
+    leaves_none_out(result.parked, yard, after, [car])
   }
 
   // **It never says that a car can't be dug out when some list of moves would do it.**
@@ -94,8 +94,8 @@ export fn plan_dig(yard: Yard, car: Int, to: TrackEnd, max_positions: Int) -> Pl
   after = yard.try_moves(moves) catch _ { panic("the planner's moves can be carried out") }
   Plan {
     moves,
-    parked: parked_cars(yard, after, car),
-    put_back: put_back(yard, moves, after, car, to),
+    parked: parked_cars(yard, after, [car]),
+    put_back: put_back(yard, moves, after, [car], to),
   }
 }
 

@@ -355,6 +355,18 @@ pub fn Yard.is_first(self, car: Int, at: TrackEnd) -> Bool {
   @tracks[at.track].first_at(at.end)?.id == car
 }
 
+// Returns the ids of the `count` cars nearest to an open end, outermost first. Returns none if it
+// has too few.
+pub fn Yard.first_ids(self, at: TrackEnd, count: Size) -> List<Int>? {
+  claim (result is not none) == (@is_open(at) and count <= @seen_from(at).size)
+  claim if result is some(ids) { ids.size == count and @has_in_front(ids, at) }
+
+  @check_open(at) catch _ { return none }
+  track = @tracks[at.track]
+  if count > track.cars.size { return none }
+  List.filled_by(count, depth => track.car_at(at.end, depth).id)
+}
+
 pub fn Yard.check_open(self, at: TrackEnd) fails Refusal {
   claim succeeds == @is_open(at)
   claim if fails reason { @is_fault_of_end(reason, at) }
@@ -407,6 +419,12 @@ pub spec fn Yard.seen_from(self, at: TrackEnd) -> [Car] {
 
 pub spec fn Yard.has_first(self, car: Int, at: TrackEnd) -> Bool {
   @is_open(at) and @seen_from(at).size > 0 and @seen_from(at)[0].id == car
+}
+
+// Says that these cars are the first at an open end, in this order.
+pub spec fn Yard.has_in_front(self, ids: [Int], at: TrackEnd) -> Bool {
+  cars = @seen_from(at)
+  @is_open(at) and ids.size <= cars.size and every depth, id in ids { cars[depth].id == id }
 }
 
 pub spec fn Yard.can_pull(self, from: TrackEnd, count: Int) -> Bool {
