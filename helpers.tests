@@ -1,6 +1,7 @@
 // Short ways for the tests to build a yard and to look at it.
 
 import ./track { Car, OpenEnds }
+import ./train { TrainCar }
 import ./yard { Move, TrackEnd, Yard }
 
 pub fn west(track: Int) -> TrackEnd { TrackEnd { track, end: :west } }
@@ -45,4 +46,13 @@ pub fn picture(yard: Yard) -> Text {
   }
 
   words.join(" ")
+}
+
+pub fn block(number: Int, ids: [Int]) -> List<TrainCar> {
+  ids.map(id => TrainCar { id, block: number })
+}
+
+// One car to a block, numbered from 1.
+pub fn in_order(ids: [Int]) -> List<TrainCar> {
+  List.filled_by(ids.size, index => TrainCar { id: ids[index], block: index + 1 })
 }

@@ -1,0 +1,122 @@
+// A request to make up a train: which ones are refused, and when the train is made up.
+
+must not panic
+
+import ./track { Car }
+import ./yard { Refusal, TrackEnd, Yard }
+
+// A car that's wanted in a train. A lower block stands nearer the end where the train is wanted.
+pub data TrainCar { id: Int, block: Int }
+
+// To get `cars` to stand first at the open end `to`, in block order.
+pub type Train {
+  pub readonly cars: List<TrainCar>,
+  // Each car's block, by its id.
+  pub readonly blocks: Map<Int, Int>,
+  pub readonly to: TrackEnd,
+}
+  claim @cars.size > 0 and lists_blocks(@blocks, @cars)
+
+spec fn lists_blocks(blocks: Map<Int, Int>, cars: [TrainCar]) -> Bool {
+  cars.all_distinct(car => car.id)
+    and (every car in cars { blocks.get(car.id) == car.block })
+    and every id, _ in blocks { names(cars, id) }
+}
+
+spec fn names(cars: [TrainCar], id: Int) -> Bool {
+  any car in cars { car.id == id }
+}
+
+pub fn Train.new(cars: [TrainCar], to: TrackEnd) -> Train fails Refusal {
+  claim if succeeds { result.cars == cars and result.to == to }
+  claim if fails reason { is_fault_of_list(reason, cars) }
+
+  if cars.is_empty() { fail :bad_count }
+  var blocks = Map<Int, Int>()
+  for index, car in cars {
+    invariant lists_blocks(blocks, cars[..index])
+
+    if blocks.has(car.id) { fail :duplicate_car(car.id) }
+    blocks[car.id] = car.block
+  }
+
+  Train { cars, blocks, to }
+}
+
+// Returns the train's cars as the yard has them, unless they're at fault or its destination is.
+pub fn Train.cars_in(self, yard: Yard) -> List<Car> fails Refusal {
+  claim if fails reason { is_fault_of_train(reason, yard, @cars, @to) }
+  claim if succeeds { yard.is_open(@to) and result.size > 0 }
+
+  yard.check_open(@to)
+  found = yard.tracks.flat_map(track => track.cars.filter(car => @blocks.has(car.id)))
+  ids = Set.of(found.map(car => car.id))
+  if @cars.first_where(car => not ids.has(car.id)) is some(car) { fail :no_such_car(car.id) }
+
+  var room = yard.tracks[@to.track].length
+  for car in found {
+    if car.is_under_repair { fail :car_under_repair(car.id) }
+    if car.length > room { fail :overfills(@to.track) }
+    room -= car.length
+  }
+
+  found
+}
+
+// Returns the train's cars as they stand from its end, or none if it isn't made up.
+pub fn Train.line_up(self, yard: Yard) -> List<Int>? {
+  claim (result is not none) == is_made_up(yard, @cars, @to)
+  claim if result is some(ids) { ids.size == @cars.size and yard.has_in_front(ids, @to) }
+
+  ids = try yard.first_ids(@to, @cars.size)
+  blocks = ids.filter_map(id => @blocks.get(id))
+  if blocks.size == ids.size and blocks.is_sorted() { ids } else { none }
+}
+
+// Says that `cars` are the first ones at the open end `to`, with no other car among them, and that
+// a lower block always stands nearer that end than a higher one.
+pub spec fn is_made_up(yard: Yard, cars: [TrainCar], to: TrackEnd) -> Bool {
+  line = yard.seen_from(to)
+  yard.is_open(to)
+    and cars.size <= line.size
+    and (every depth in 0..cars.size { names(cars, line[depth].id) })
+    and (every car in cars {
+      any depth in 0..cars.size { line[depth].id == car.id }
+    })
+    and every far in 0..cars.size {
+      every near in 0..far { may_precede(cars, line[near].id, line[far].id) }
+    }
+}
+
+spec fn may_precede(cars: [TrainCar], near: Int, far: Int) -> Bool {
+  every a in cars {
+    every b in cars { a.id != near or b.id != far or a.block <= b.block }
+  }
+}
+
+pub spec fn is_fault_of_train(reason: Refusal, yard: Yard, cars: [TrainCar], to: TrackEnd) -> Bool {
+  match reason {
+    :bad_count | :duplicate_car(_) => is_fault_of_list(reason, cars)
+    :no_such_car(id) => names(cars, id) and not yard.has_car(id)
+    :car_under_repair(id) => any car in among(yard, cars) { car.id == id and car.is_under_repair }
+    :overfills(track) => {
+      track == to.track
+        and yard.has_track(track)
+        and among(yard, cars).sum(car => car.length) > yard.tracks[track].length
+    }
+    else => yard.is_fault_of_end(reason, to)
+  }
+}
+
+spec fn is_fault_of_list(reason: Refusal, cars: [TrainCar]) -> Bool {
+  match reason {
+    :bad_count => cars.is_empty()
+    :duplicate_car(id) => any index, car in cars { car.id == id and names(cars[..index], id) }
+    else => false
+  }
+}
+
+// The yard's cars that are in the train.
+spec fn among(yard: Yard, cars: [TrainCar]) -> [Car] {
+  yard.tracks.flat_map(track => track.cars.filter(car => names(cars, car.id)))
+}
