@@ -5,7 +5,7 @@ part of direct
 
 // Parks the cars that the direct way would, but clears a way to more room whenever they run out of
 // places. Returns the shortest list that works, and leaves the draft as it was.
-pub fn clearing_plan(edit draft: Draft, layout: Layout, goal: Goal) -> List<Move>? {
+fn clearing_plan(edit draft: Draft, layout: Layout, goal: Goal) -> List<Move>? {
   proved require identical(layout.yard, draft.start) and goal.is_in(draft.start)
   claim identical(draft, old draft)
   claim if result is some(moves) {

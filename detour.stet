@@ -6,7 +6,7 @@ part of direct
 
 // Parks all the cars of the car's track, itself included, and then goes the direct way from there.
 // Returns the shortest list that works, and leaves the draft as it was.
-pub fn detour_plan(edit draft: Draft, layout: Layout, goal: Goal) -> List<Move>? {
+fn detour_plan(edit draft: Draft, layout: Layout, goal: Goal) -> List<Move>? {
   proved require identical(layout.yard, draft.start) and goal.is_in(draft.start)
   claim identical(draft, old draft)
   claim if result is some(moves) {

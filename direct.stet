@@ -13,9 +13,24 @@ import ./track { End }
 import ./way { stays_behind }
 import ./yard { Move, TrackEnd, Yard, digs_out }
 
+// Goes the direct way. If that's stuck and it tries hard, it goes on to a detour and then clearing.
+pub fn dig_plan(edit draft: Draft, layout: Layout, goal: Goal, tries_hard: Bool) -> List<Move>? {
+  proved require identical(layout.yard, draft.start) and goal.is_in(draft.start)
+  claim identical(draft, old draft)
+  claim if result is some(moves) {
+    digs_out(draft.start, moves, goal.car.id, goal.to) and is_merged(moves)
+  }
+
+  claim if draft.yard.has_first(goal.car.id, goal.to) { result is not none }
+
+  if direct_plan(edit draft, layout, goal) is some(moves) { return moves }
+  if not tries_hard { return none }
+  detour_plan(edit draft, layout, goal) else clearing_plan(edit draft, layout, goal)
+}
+
 // Tries each end of the car's track, and returns the shortest list that works. The draft's own
 // moves come first in that list, and the draft is left as it was.
-pub fn direct_plan(edit draft: Draft, layout: Layout, goal: Goal) -> List<Move>? {
+fn direct_plan(edit draft: Draft, layout: Layout, goal: Goal) -> List<Move>? {
   proved require identical(layout.yard, draft.start) and goal.is_in(draft.start)
   claim identical(draft, old draft)
   claim if result is some(moves) {

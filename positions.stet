@@ -6,38 +6,37 @@ must not panic
 part proofs/alike
 
 import ./draft { Draft }
+import ./request { Request }
 import ./track { Car }
-import ./yard {
-  Move, TrackEnd, Yard, digs_out, leads_to, moved, part_way, replay_keeps_layout, replayed,
-}
+import ./yard { Move, TrackEnd, Yard, leads_to, moved, part_way, replay_keeps_layout, replayed }
 
 // All that a plan depends on about a car.
-data Kind { length: Int, is_under_repair: Bool, is_wanted: Bool }
+data Kind { length: Int, is_under_repair: Bool, block: Int? }
 
 // How a track differs from the start: it has `middle` between cars that are as they were.
 pub type Difference { track: Int, same_at_west: Int, middle: List<Kind>, same_at_east: Int }
 
 // Identifies a position by what has changed, which stays small however large the yard is.
-pub fn differences(draft: Draft, start: Yard, wanted: Int) -> List<Difference> {
+pub fn differences(draft: Draft, start: Yard, request: Request) -> List<Difference> {
   proved require identical(draft.start, start)
-  claim describes(result, start, draft.yard, wanted)
+  claim describes(result, start, draft.yard, request)
 
   proof replay_keeps_layout(start, draft.moves, draft.yard)
   proof other_tracks_stay(start, draft.moves, draft.yard)
   var found = List<Difference>()
   used = tracks_used(draft.moves)
   for index, track in used {
-    invariant every each in found { each.is_between(start, draft.yard, wanted) }
-    invariant every done in used[..index] { is_covered(found, start, draft.yard, wanted, done) }
+    invariant every each in found { each.is_between(start, draft.yard, request) }
+    invariant every done in used[..index] { is_covered(found, start, draft.yard, request, done) }
 
     prove used.has(track) and start.has_track(track)
-    before = kinds(start.tracks[track].cars, wanted)
-    now = kinds(draft.yard.tracks[track].cars, wanted)
+    before = kinds(start.tracks[track].cars, request)
+    now = kinds(draft.yard.tracks[track].cars, request)
     if now != before { found.push(difference(track, before, now)) }
   }
 
   prove every track in 0..start.tracks.size {
-    is_covered(found, start, draft.yard, wanted, track)
+    is_covered(found, start, draft.yard, request, track)
   } by {
     cases used.has(track)
   }
@@ -74,13 +73,13 @@ fn difference(track: Int, before: [Kind], now: [Kind]) -> Difference {
   }
 }
 
-fn kinds(cars: [Car], wanted: Int) -> List<Kind> {
-  claim result == kinds_of(cars, wanted)
+fn kinds(cars: [Car], request: Request) -> List<Kind> {
+  claim result == kinds_of(cars, request)
 
   cars.map(car => Kind {
     length: car.length,
     is_under_repair: car.is_under_repair,
-    is_wanted: car.id == wanted,
+    block: request.block_of(car.id),
   })
 }
 

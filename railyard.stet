@@ -85,7 +85,7 @@ export fn plan_dig(yard: Yard, car: Int, to: TrackEnd, max_positions: Int) -> Pl
   layout = Layout(yard)
   if not has_route(yard, layout, goal) { fail :no_route }
 
-  moves = match search(yard, layout, goal, max_positions) {
+  moves = match search(yard, layout, :dig(goal), max_positions) {
     :found(found) => found
     :tried_everything => fail :no_room
     :reached_limit => fail :gave_up

@@ -4,40 +4,40 @@ must not panic
 
 part visits
 
-import ./direct { clearing_plan, detour_plan, direct_plan }
+import ./direct { dig_plan }
 import ./draft { Draft, is_merged }
 import ./layout { Layout }
 import ./positions {
-  Difference, buried_in_every_position, described_alike, describes, differences, is_among,
+  Difference, unmet_in_every_position, described_alike, describes, differences, is_among,
   leads_only_to,
 }
-import ./route { Goal }
-import ./yard { Move, TrackEnd, Yard, digs_out, leads_to, shorter_string_is_allowed, moved }
+import ./request { Request }
+import ./yard { Move, TrackEnd, Yard, leads_to, shorter_string_is_allowed, moved }
 
 pub type Outcome = found(List<Move>) | tried_everything | reached_limit
 
-// Tries the direct way, a detour and clearing from the yard as it stands, then the direct way from
-// each position that's one move away, then two, and so on. The direct way can't fail once the goal
-// is met, so if the positions run out, there's no plan. `max_positions` doesn't count the first.
-pub fn search(yard: Yard, layout: Layout, goal: Goal, max_positions: Int) -> Outcome {
-  spec wanted = goal.car.id
-
-  proved require identical(layout.yard, yard) and goal.is_in(yard)
-  claim if result is :found(moves) { digs_out(yard, moves, wanted, goal.to) and is_merged(moves) }
+// Tries for a quick plan from the yard as it stands, then from each position that's one move away,
+// then two, and so on. That can't fail once the request is met, so if the positions run out,
+// there's no plan. `max_positions` doesn't count the first.
+pub fn search(yard: Yard, layout: Layout, request: Request, max_positions: Int) -> Outcome {
+  proved require identical(layout.yard, yard) and request.is_in(yard)
+  claim if result is :found(moves) { request.is_met_by(yard, moves) and is_merged(moves) }
   claim if result is :tried_everything {
-    every moves: List<Move> { not digs_out(yard, moves, wanted, goal.to) }
+    every moves: List<Move> { not request.is_met_by(yard, moves) }
   }
 
   var draft = Draft(yard)
-  if direct_plan(edit draft, layout, goal) is some(moves) { return :found(moves) }
-  if detour_plan(edit draft, layout, goal) is some(moves) { return :found(moves) }
-  if clearing_plan(edit draft, layout, goal) is some(moves) { return :found(moves) }
+  if quick_plan(edit draft, layout, request, tries_hard: true) is some(moves) {
+    return :found(moves)
+  }
 
-  var visits = Visits.new(yard, goal)
+  var visits = Visits.new(yard, request)
   while visits.next() is some(moves_so_far) {
-    invariant identical(draft.start, yard) and draft.moves.is_empty() and visits.is_for(yard, goal)
+    invariant identical(draft.start, yard)
+      and draft.moves.is_empty()
+      and visits.is_for(yard, request)
     invariant every index in 0..visits.taken() {
-      leads_only_to(visits.yards[index], visits.yards, wanted)
+      leads_only_to(visits.yards[index], visits.yards, request)
     }
 
     invariant visits.is_within(max_positions)
@@ -51,35 +51,54 @@ pub fn search(yard: Yard, layout: Layout, goal: Goal, max_positions: Int) -> Out
     for (from, to) in yard.connections {
       invariant identical(draft.start, yard)
         and draft.moves == moves_so_far
-        and visits.is_for(yard, goal)
+        and visits.is_for(yard, request)
       invariant visits.taken() == current + 1 and grows(earlier, visits.yards)
       invariant every move: Move {
         if now.allows(move) and not _rest.has((move.from, move.to)) {
-          is_among(visits.yards, moved(now, move), wanted)
+          is_among(visits.yards, moved(now, move), request)
         }
       }
 
       spec before = visits.yards
-      if try_strings(edit draft, edit visits, yard, layout, goal, max_positions, from, to)
+      if try_strings(edit draft, edit visits, yard, layout, request, max_positions, from, to)
           is some(outcome) {
         return outcome
       }
 
-      proof stays_among(before, visits.yards, wanted)
+      proof stays_among(before, visits.yards, request)
     }
 
-    proof stays_among(earlier, visits.yards, wanted)
+    proof stays_among(earlier, visits.yards, request)
 
     // Every move from this position has now been tried.
-    prove leads_only_to(now, visits.yards, wanted)
+    prove leads_only_to(now, visits.yards, request)
     draft.rewind(0)
   }
 
-  prove every moves: List<Move> { not digs_out(yard, moves, wanted, goal.to) } by {
-    buried_in_every_position(visits.yards, yard, wanted, goal.to, moves)
+  prove every moves: List<Move> { not request.is_met_by(yard, moves) } by {
+    unmet_in_every_position(visits.yards, yard, request, moves)
   }
 
   :tried_everything
+}
+
+// Plans with no search, and leaves the draft as it was. Unless it tries hard, it only goes the
+// direct way.
+fn quick_plan(
+  edit draft: Draft,
+  layout: Layout,
+  request: Request,
+  tries_hard: Bool,
+) -> List<Move>? {
+  proved require identical(layout.yard, draft.start) and request.is_in(draft.start)
+  claim identical(draft, old draft)
+  claim if result is some(moves) { request.is_met_by(draft.start, moves) and is_merged(moves) }
+  claim if request.is_met_in(draft.yard) { result is not none }
+
+  match request {
+    :dig(goal) => dig_plan(edit draft, layout, goal, tries_hard)
+    :make_up(train) => if train.line_up(draft.yard) is none { none } else { draft.merged_moves() }
+  }
 }
 
 // Visits each position that's one move from `from` to `to` away. Returns none if the search goes
@@ -89,7 +108,7 @@ fn try_strings(
   edit visits: Visits,
   yard: Yard,
   layout: Layout,
-  goal: Goal,
+  request: Request,
   max_positions: Int,
   from: TrackEnd,
   to: TrackEnd,
@@ -97,21 +116,21 @@ fn try_strings(
   spec now = old draft.yard
 
   proved require identical(layout.yard, yard) and identical(draft.start, yard)
-  proved require goal.is_in(yard) and visits.is_for(yard, goal) and visits.is_within(max_positions)
+  proved require request.is_in(yard)
+    and visits.is_for(yard, request)
+    and visits.is_within(max_positions)
   claim visits.is_within(max_positions)
   claim result is not some(:tried_everything)
-  claim if result is some(:found(moves)) {
-    digs_out(yard, moves, goal.car.id, goal.to) and is_merged(moves)
-  }
+  claim if result is some(:found(moves)) { request.is_met_by(yard, moves) and is_merged(moves) }
 
   claim if result is none {
     identical(draft, old draft)
-      and visits.is_for(yard, goal)
+      and visits.is_for(yard, request)
       and visits.taken() == (old visits).taken()
       and grows(old visits.yards, visits.yards)
       and every move: Move {
         if now.allows(move) and move.from == from and move.to == to {
-          is_among(visits.yards, moved(now, move), goal.car.id)
+          is_among(visits.yards, moved(now, move), request)
         }
       }
   }
@@ -119,19 +138,22 @@ fn try_strings(
   start = draft.moves.size
   var count = 1
   while draft.try_move(Move { from, to, count }) {
-    invariant identical(draft, old draft) and visits.is_for(yard, goal)
+    invariant identical(draft, old draft) and visits.is_for(yard, request)
     invariant every move: Move {
       if now.allows(move) and move.from == from and move.to == to and move.count < count {
-        is_among(visits.yards, moved(now, move), goal.car.id)
+        is_among(visits.yards, moved(now, move), request)
       }
     }
 
     decreases now.seen_from(from).size + 1 - count
 
-    position = differences(draft, yard, goal.car.id)
+    position = differences(draft, yard, request)
     if not visits.has(position, draft) {
       if visits.seen.size > max_positions { return :reached_limit }
-      if direct_plan(edit draft, layout, goal) is some(moves) { return :found(moves) }
+      if quick_plan(edit draft, layout, request, tries_hard: false) is some(moves) {
+        return :found(moves)
+      }
+
       visits.add(position, draft)
     }
 
