@@ -2,8 +2,9 @@
 
 import random
 import ./aftermath { Parked }
-import ./railyard { Plan }
+import ./railyard { Plan, TrainPlan }
 import ./track { Car, End, OpenEnds }
+import ./train { TrainCar }
 import ./yard { Move, Refusal, TrackEnd, Yard }
 
 pub data Model {
@@ -186,6 +187,92 @@ fn Model.moves_others_on(self, track: Int, moves: [Move], car: Int) -> Bool {
   }
 
   false
+}
+
+// The same yard, with no way on or off these tracks.
+pub fn Model.leaving_alone(self, tracks: [Int]) -> Model {
+  connections = @connections.filter(((a, b)) => not tracks.has(a.track) and not tracks.has(b.track))
+  Model { ..self, connections }
+}
+
+pub fn Model.ids_from(self, at: TrackEnd) -> List<Int> {
+  ids = @cars[at.track].map(car => car.id)
+  if at.end is :west { ids } else { ids.reversed() }
+}
+
+pub fn Model.has_made_up(self, train: [TrainCar], to: TrackEnd) -> Bool {
+  first = @ids_from(to).first_items(train.size)
+  train.all(car => first.has(car.id)) and train.all(a => {
+    train.all(b => a.block >= b.block or (first.find(a.id) else 0) < (first.find(b.id) else 0))
+  })
+}
+
+// Lists every position that moves can lead to.
+pub fn Model.positions(self) -> List<Model> {
+  var found: List<Model> = [self], seen = Set.of([@cars]), done = 0
+  while done < found.size {
+    for (from, to) in @connections {
+      next = found[done].after(Move { from, to, count: 1 }) else continue
+      if seen.has(next.cars) { continue }
+      seen.add(next.cars)
+      found.push(next)
+    }
+
+    done += 1
+  }
+
+  found
+}
+
+// Returns the cars that each move takes.
+pub fn Model.cuts(self, moves: [Move]) -> List<List<Int>> {
+  var model = copy self, cuts = List<List<Int>>()
+  for move in moves {
+    cuts.push(model.ids_from(move.from)[..move.count])
+    model = model.after(move) else panic("the model refuses the plan")
+  }
+
+  cuts
+}
+
+// Says whether a car outside the train comes or goes on a track.
+pub fn Model.moves_outsider_on(self, track: Int, moves: [Move], train: [Int]) -> Bool {
+  for index, cut in @cuts(moves) {
+    is_there = moves[index].from.track == track or moves[index].to.track == track
+    if is_there and cut.any(id => not train.has(id)) { return true }
+  }
+
+  false
+}
+
+fn Model.outsiders(self, train: [Int]) -> List<List<Int>> {
+  @cars.map(cars => cars.map(car => car.id).filter(id => not train.has(id)))
+}
+
+// Carries out a train's plan in the model, and checks all that it says.
+pub fn check_train_plan(before: Model, train: [TrainCar], to: TrackEnd, plan: TrainPlan) {
+  after = before.after_all(plan.moves) else panic("the model refuses the plan")
+  expect after.has_made_up(train, to) and plan.cars == after.ids_from(to)[..train.size]
+  expect plan.moves.is_empty() == before.has_made_up(train, to)
+
+  homes = before.outsiders(plan.cars)
+  var parked = List<Parked>()
+  for track, ids in after.outsiders(plan.cars) {
+    for id in ids.filter(each => not homes[track].has(each)) {
+      home = homes.find_where(others => others.has(id)) else panic("a new car")
+      parked.push(Parked { car: id, home, track })
+    }
+  }
+
+  expect plan.parked == parked
+  if parked.any(each => before.has_repair_on(each.home)) {
+    expect plan.put_back is none
+  } else if plan.put_back is some(back) {
+    last = after.after_all(back) else panic("the model refuses to put the cars back")
+    expect last.ids_from(to)[..train.size] == plan.cars and last.outsiders(plan.cars) == homes
+  } else {
+    expect before.moves_outsider_on(to.track, plan.moves, plan.cars)
+  }
 }
 
 // Makes a small, crowded yard with odd connections, and the same yard as a model. The cars' ids

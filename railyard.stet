@@ -1,19 +1,21 @@
 // The order of the cars on a rail yard's tracks, for a program in C. yard.stet has the calls that
-// build a yard and move its cars, and this file has the one that proposes moves.
+// build a yard and move its cars, and this file has the two that propose moves.
 
 must not panic
 
 import ./aftermath { Parked, leaves_none_out, parked_cars, put_back, puts_back }
 import ./draft { is_merged }
 import ./layout { Layout }
-import ./route { Goal, has_route }
+import ./route { Goal, has_route, routes }
 import ./search { search }
+import ./track { Car }
+import ./train { Train, TrainCar, is_fault_of_train, is_made_up, makes_up }
 import ./yard {
-  Move, Refusal, TrackEnd, Yard, digs_out, id_names_one_car, keeps_off_repairs, replay_keeps_cars,
-  replay_keeps_layout, replayed,
+  Move, Refusal, TrackEnd, Yard, digs_out, id_names_one_car, keeps_off, keeps_off_repairs,
+  replay_keeps_cars, replay_keeps_layout, replayed,
 }
 
-// A value for `plan_dig`'s `max_positions` that suits someone who is waiting for the answer.
+// A value for `max_positions` that suits someone who is waiting for the answer.
 export const usual_max_positions = 10_000
 
 pub data Plan {
@@ -27,13 +29,28 @@ pub data Plan {
   put_back: List<Move>?,
 }
 
+pub data TrainPlan {
+  // The pulls and shoves that make the train up. There are none if it's made up already.
+  moves: List<Move>,
+  // The ids of the train's cars, as they then stand from the end where it was wanted.
+  cars: List<Int>,
+  // The cars outside the train that those moves leave on another track.
+  parked: List<Parked>,
+  // Further moves that return all the cars outside the train to their places, and leave the train
+  // as it stands. This may be none if one of those came or went on the destination, and is if one
+  // came off a track that holds a car under repair.
+  put_back: List<Move>?,
+}
+
 pub type NoPlan =
-  // The car or the end doesn't exist, the end is closed, or the car is under repair and has to
-  // move.
+  // A car or a track doesn't exist, the end is closed, or a car is under repair and has to move. A
+  // train is also refused for no cars, a car that's listed twice or is under repair anywhere, or a
+  // length that overfills the destination.
   | refused(Refusal)
-  // The connections, the tracks' lengths or cars under repair keep the car from that end.
+  // The connections, the tracks' lengths, cars under repair or tracks that are left alone keep a
+  // car from that end.
   | no_route
-  // Every position that the cars can get into was tried, and none has the car at that end.
+  // No position that the cars can get into has the car, or the train, at that end.
   | no_room
   // The search reached `max_positions`. There may still be a plan.
   | gave_up
@@ -96,6 +113,97 @@ export fn plan_dig(yard: Yard, car: Int, to: TrackEnd, max_positions: Int) -> Pl
     moves,
     parked: parked_cars(yard, after, [car]),
     put_back: put_back(yard, moves, after, [car], to),
+  }
+}
+
+// Proposes moves after which `cars` are the first ones at the open end `to`, with the lower blocks
+// nearer to it. They may be listed in any order. No move is from or to a track that's `left_alone`.
+// The yard isn't changed, and `max_positions` limits the search as it does for `plan_dig`.
+export fn plan_train(
+  yard: Yard,
+  cars: [TrainCar],
+  to: TrackEnd,
+  left_alone: [Int],
+  max_positions: Int,
+) -> TrainPlan fails NoPlan {
+  // **The moves can be carried out as written,** and leave the train made up as its `cars` say.
+  claim if succeeds {
+    result.cars.size == cars.size
+      and replayed(yard, result.moves) is some(after)
+      and is_made_up(after, cars, to)
+      and after.has_in_front(result.cars, to)
+  }
+
+  // **So can the put-back moves.** They return every other car to its place, and leave the train.
+  claim if succeeds and result.put_back is some(back) {
+    replayed(yard, result.moves) is some(after)
+      and puts_back(back, yard, after, result.cars, to)
+      and makes_up(after, back, cars, to)
+  }
+
+  // **Neither list touches a track that's left alone,** or sets cars on one under repair.
+  claim if succeeds {
+    keeps_off(result.moves, left_alone) and keeps_off(result.put_back else [], left_alone)
+  }
+
+  claim if succeeds {
+    keeps_off_repairs(result.moves, yard) and keeps_off_repairs(result.put_back else [], yard)
+  }
+
+  // Neither list takes a move straight back, or splits one move into two in a row.
+  claim if succeeds {
+    is_merged(result.moves) and is_merged(result.put_back else [])
+  }
+
+  // The parked cars are just those outside the train that end on another track.
+  claim if succeeds and replayed(yard, result.moves) is some(after) {
+    leaves_none_out(result.parked, yard, after, result.cars)
+      and every each in result.parked { each.is_true_of(yard, after, result.cars) }
+  }
+
+  // **It never says that a train can't be made up when some list of moves would do it.**
+  claim if fails problem and problem is :no_route | :no_room {
+    every moves: List<Move> {
+      not (keeps_off(moves, left_alone) and makes_up(yard, moves, cars, to))
+    }
+  }
+
+  claim if fails :refused(reason) {
+    is_fault_of_train(reason, yard, cars, to)
+      or (reason is :no_such_track(track) and left_alone.has(track) and not yard.has_track(track))
+  }
+
+  claim terminates
+
+  train = Train(cars, to) catch reason { fail :refused(reason) }
+  wanted = train.cars_in(yard) catch reason { fail :refused(reason) }
+  usable = yard.leaving_alone(left_alone) catch reason { fail :refused(reason) }
+
+  moves = train_moves(usable, train, wanted, max_positions)
+  after = usable.try_moves(moves) catch _ { panic("the planner's moves can be carried out") }
+  ids = train.line_up(after) else panic("the planner's moves make the train up")
+  TrainPlan {
+    moves,
+    cars: ids,
+    parked: parked_cars(usable, after, ids),
+    put_back: put_back(usable, moves, after, ids, to),
+  }
+}
+
+fn train_moves(yard: Yard, train: Train, cars: [Car], max_positions: Int) -> List<Move>
+    fails NoPlan {
+  if train.line_up(yard) is not none { return [] }
+
+  // Each car has to get to that end, and one of them has to be first there.
+  layout = Layout(yard)
+  goals = cars.map(car => Goal { car, to: train.to })
+  if goals.any(goal => routes(yard, layout, goal).is_empty()) { fail :no_route }
+  if not goals.any(goal => has_route(yard, layout, goal)) { fail :no_route }
+
+  match search(yard, layout, :make_up(train), max_positions) {
+    :found(moves) => moves
+    :tried_everything => fail :no_room
+    :reached_limit => fail :gave_up
   }
 }
 

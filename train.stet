@@ -3,7 +3,7 @@
 must not panic
 
 import ./track { Car }
-import ./yard { Refusal, TrackEnd, Yard }
+import ./yard { Move, Refusal, TrackEnd, Yard, replayed }
 
 // A car that's wanted in a train. A lower block stands nearer the end where the train is wanted.
 pub data TrainCar { id: Int, block: Int }
@@ -86,6 +86,11 @@ pub spec fn is_made_up(yard: Yard, cars: [TrainCar], to: TrackEnd) -> Bool {
     and every far in 0..cars.size {
       every near in 0..far { may_precede(cars, line[near].id, line[far].id) }
     }
+}
+
+// Says that `moves` can be carried out, and then leave the train made up.
+pub spec fn makes_up(yard: Yard, moves: [Move], cars: [TrainCar], to: TrackEnd) -> Bool {
+  replayed(yard, moves) is some(after) and is_made_up(after, cars, to)
 }
 
 spec fn may_precede(cars: [TrainCar], near: Int, far: Int) -> Bool {

@@ -347,6 +347,25 @@ export fn Yard.set_under_repair(edit self, car: Int, is_under_repair: Bool) fail
   @tracks[at.track].set_under_repair(at.index, is_under_repair)
 }
 
+// Returns a copy for a planner, in which no move can be from or to any of these tracks.
+pub fn Yard.leaving_alone(self, tracks: [Int]) -> Yard fails Refusal {
+  claim succeeds == every track in tracks { @has_track(track) }
+  claim if fails reason {
+    reason is :no_such_track(track) and tracks.has(track) and not @has_track(track)
+  }
+
+  claim if succeeds { result.leaves_alone(self, tracks) }
+
+  if tracks.first_where(track => @tracks.get(track) is none) is some(track) {
+    fail :no_such_track(track)
+  }
+
+  is_alone = Set.of(tracks)
+  var connections = copy @connections
+  connections.retain(((from, to)) => not is_alone.has(from.track) and not is_alone.has(to.track))
+  Yard { ..self, connections }
+}
+
 // Says whether a car stands first at an open end.
 pub fn Yard.is_first(self, car: Int, at: TrackEnd) -> Bool {
   claim result == @has_first(car, at)
@@ -522,6 +541,23 @@ pub spec fn Yard.spares_repairs_of(self, before: Yard) -> Bool {
 pub spec fn keeps_off_repairs(moves: [Move], yard: Yard) -> Bool {
   every move in moves {
     yard.has_track(move.to.track) and has_no_repairs(yard.tracks[move.to.track].cars)
+  }
+}
+
+// Says that none of the moves is from or to one of these tracks.
+pub spec fn keeps_off(moves: [Move], tracks: [Int]) -> Bool {
+  every move in moves {
+    not tracks.has(move.from.track) and not tracks.has(move.to.track)
+  }
+}
+
+// Says that this is the `whole` yard, but with no connections to these tracks.
+pub spec fn Yard.leaves_alone(self, whole: Yard, tracks: [Int]) -> Bool {
+  @tracks == whole.tracks and @has_cars_of(whole) and every pair: (TrackEnd, TrackEnd) {
+    @connections.has(pair)
+      == (whole.connections.has(pair)
+        and not tracks.has(pair.0.track)
+        and not tracks.has(pair.1.track))
   }
 }
 

@@ -1,0 +1,96 @@
+// Trains in small yards: the office's cases, and a comparison with every position of the model.
+
+import random
+import ./helpers { block, east, in_order, ladder, picture, west }
+import ./model { check_train_plan, random_open_end, random_yard }
+import ./railyard { TrainPlan, plan_train, usual_max_positions }
+import ./train { TrainCar }
+import ./yard { TrackEnd, Yard }
+
+fn office_yard() -> Yard {
+  cars: List<List<Int>> = [[1, 2, 3, 4, 5, 6, 7, 8], [11, 12, 13, 14], [21, 22], [], []]
+  ladder(300, cars.map(ids => (600, ids)), car_length: 50)
+}
+
+fn plan_for(
+  cars: [TrainCar],
+  to: TrackEnd = east(5),
+  left_alone: [Int] = [],
+  yard: Yard = office_yard(),
+) -> TrainPlan {
+  plan_train(yard, cars, to, left_alone, usual_max_positions)
+}
+
+test "a train that's made up needs no moves, even on a track that's left alone" {
+  expect plan_for(in_order([8, 7]), east(1), each<List<Int>>([], [1]))
+    == TrainPlan { moves: [], cars: [8, 7], parked: [], put_back: some([]) }
+}
+
+test "a track that's left alone keeps a car from the destination" {
+  (car, track) = each((21, 3), (8, 0), (8, 5))
+  expect plan_for(in_order([car]), left_alone: [track]) fails :no_route
+  expect plan_for(in_order([7]), east(1), [1]) fails :no_route
+}
+
+test "a train that makes no sense is refused" {
+  expect plan_for([]) fails :refused(:bad_count)
+  expect plan_for(in_order([99])) fails :refused(:no_such_car(99))
+  expect plan_for(each(block(1, [8, 8]), in_order([8, 8]))) fails :refused(:duplicate_car(8))
+  expect plan_for(in_order([8]), west(5)) fails :refused(:closed_end(west(5)))
+  expect plan_for(in_order([8]), left_alone: [6]) fails :refused(:no_such_track(6))
+  expect plan_for(in_order([8]), left_alone: [-1]) fails :refused(:no_such_track(-1))
+  expect plan_for(block(1, [1, 2, 3, 4, 5, 6, 7, 8, 11, 12, 13, 14, 21])) fails :refused(
+    :overfills(5)
+  )
+}
+
+test "a train's cars can come off a track under repair, but no car can go onto it" {
+  var yard = office_yard()
+  yard.set_under_repair(12, true)
+
+  both = plan_for(in_order([14, 13]), yard: yard)
+  expect both.moves.size == 2 and both.parked.is_empty() and both.put_back == some([])
+
+  one = plan_for(in_order([13]), yard: yard)
+  expect one.parked.map(parked => parked.car) == [14] and one.put_back is none
+
+  expect plan_for(in_order([14, 11]), yard: yard) fails :no_route
+  expect plan_for(in_order([8]), east(2), yard: yard) fails :no_route
+  expect plan_for(in_order([14, 13, 12]), east(2), yard: yard) fails :refused(:car_under_repair(12))
+}
+
+test "there's no room for a train whose cars can never change places" {
+  yard = ladder(50, [(100, [1, 2]), (100, [])], car_length: 50)
+  moves = plan_for(in_order([1, 2]), east(2), yard: yard).moves
+  expect picture(yard.try_moves(moves)) == "| | 2 1"
+  expect plan_for(in_order([2, 1]), east(2), yard: yard) fails :no_room
+  expect plan_for(block(1, [2, 1]), east(2), yard: yard).cars == [1, 2]
+}
+
+test "a train has a plan exactly when the model can make it up" (seed: u32) {
+  set_time_limit(120s)
+  var rng = random.new(seed)
+  (yard, whole) = random_yard(edit rng, 6)
+  left_alone = List.filled_by(rng.below(4) / 2, _ => rng.below(whole.lengths.size))
+  model = whole.leaving_alone(left_alone)
+  positions = model.positions()
+  var cars = model.cars.flat_map(each => each).filter(car => not car.is_under_repair)
+  for _ in 0..min(12, 3 * cars.size) {
+    rng.shuffle(edit cars)
+    wanted = cars.first_items(1 + rng.below(4))
+    train = wanted.map(car => TrainCar { id: car.id, block: rng.below(3) - 1 })
+    to = random_open_end(edit rng, model)
+    plan = plan_train(yard, train, to, left_alone, Int.max_value()) catch problem {
+      expect not positions.any(position => position.has_made_up(train, to))
+      if wanted.sum(car => car.length) > model.lengths[to.track] {
+        expect problem == :refused(:overfills(to.track))
+      } else {
+        expect problem is :no_route | :no_room
+      }
+
+      continue
+    }
+
+    check_train_plan(model, train, to, plan)
+  }
+}
