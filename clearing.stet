@@ -74,6 +74,25 @@ fn plan_beyond(edit draft: Draft, layout: Layout, goal: Goal, route: Route) -> L
   plan
 }
 
+// Returns moves that park cars from `exit` until its track has `room`, and leaves the draft as it
+// was. Unless it tries hard, it clears no way for them.
+pub fn room_plan(edit draft: Draft, exit: TrackEnd, room: Int, tries_hard: Bool) -> List<Move>? {
+  proved require draft.moves.is_empty() and draft.yard.has_track(exit.track) and room >= 0
+  claim identical(draft, old draft)
+
+  layout = Layout(draft.yard)
+  reserved = Reserved { exit, room: Map.of_pairs([(exit.track, room)]), destination: exit.track }
+  if tries_hard {
+    park_beyond(edit draft, layout, reserved, exit, room)
+  } else {
+    _ = park_until(edit draft, layout, reserved, exit, room)
+  }
+
+  plan = if draft.yard.tracks[exit.track].room >= room { some(draft.merged_moves()) } else { none }
+  draft.rewind(0)
+  plan
+}
+
 // Keeps parked cars off these tracks too.
 fn reserve(reserved: Reserved, layout: Layout, tracks: [Int]) -> Reserved {
   proved require every track in tracks { layout.yard.has_track(track) }

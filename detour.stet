@@ -47,7 +47,7 @@ fn empty_track(edit draft: Draft, layout: Layout, goal: Goal, track: Int, detour
   claim identical(draft.start, old draft.start) and (old draft.moves).is_prefix_of(draft.moves)
 
   exit = TrackEnd { track, end: detour.exit }
-  reserved = Reserved { exit, room: Map(), destination: goal.to.track }
+  reserved = Reserved { exit, room: Map(), destination: goal.to.track, rules: goal.rules }
   if detour.clears_lead and lead_at(layout, exit) is some(lead) {
     _ = make_room(edit draft, layout, reserved, lead, layout.max_room[lead])
   }

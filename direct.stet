@@ -116,7 +116,7 @@ fn plan_by(edit draft: Draft, layout: Layout, goal: Goal, route: Route, lead: In
 }
 
 fn reserved_for(route: Route, goal: Goal) -> Reserved {
-  Reserved { exit: route.exit, room: route.room, destination: goal.to.track }
+  Reserved { exit: route.exit, room: route.room, destination: goal.to.track, rules: goal.rules }
 }
 
 // Makes the car's own moves, once it's uncovered and its route is clear.

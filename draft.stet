@@ -53,6 +53,14 @@ pub fn Draft.make(edit self, moves: [Move]) {
   }
 }
 
+// Forgets the moves so far, and makes the yard as it now stands the start.
+pub fn Draft.start_here(edit self) {
+  claim identical(@yard, old @yard) and identical(@start, @yard) and @moves.is_empty()
+
+  @start = proof_only(@yard)
+  @moves.clear()
+}
+
 // Takes back all but the first `count` moves.
 pub fn Draft.rewind(edit self, count: Int) {
   require 0 <= count <= @moves.size

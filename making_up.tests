@@ -5,7 +5,7 @@ import ./helpers { block, east, in_order, ladder, picture, west }
 import ./model { check_train_plan, random_open_end, random_yard }
 import ./railyard { TrainPlan, plan_train, usual_max_positions }
 import ./train { TrainCar }
-import ./yard { TrackEnd, Yard }
+import ./yard { Move, TrackEnd, Yard }
 
 fn office_yard() -> Yard {
   cars: List<List<Int>> = [[1, 2, 3, 4, 5, 6, 7, 8], [11, 12, 13, 14], [21, 22], [], []]
@@ -18,7 +18,51 @@ fn plan_for(
   left_alone: [Int] = [],
   yard: Yard = office_yard(),
 ) -> TrainPlan {
-  plan_train(yard, cars, to, left_alone, usual_max_positions)
+  // None of these needs a search to find its plan.
+  plan_train(yard, cars, to, left_alone, 0) catch :gave_up {
+    _ = plan_train(yard, cars, to, left_alone, usual_max_positions)
+    panic("that took a search")
+  }
+}
+
+fn after(plan: TrainPlan) -> Yard { office_yard().try_moves(plan.moves) }
+
+fn put_back_of(plan: TrainPlan) -> List<Move> {
+  plan.put_back else panic("the train is out of the way")
+}
+
+test "a train is made up in exact order, and the other cars are put back" {
+  plan = plan_for(in_order([13, 2, 21, 7]))
+  expect plan.cars == [13, 2, 21, 7]
+  expect after(plan).cars_on(5).map(car => car.id) == [7, 21, 2, 13]
+  expect picture(after(plan).try_moves(put_back_of(plan)))
+    == "| 1 3 4 5 6 8 | 11 12 14 | 22 | | 7 21 2 13"
+}
+
+test "cars that are on the destination are put in order, or stay if they're in it" {
+  expect after(plan_for(in_order([7, 8]), east(1))).cars_on(1).last_items(2).map(car => car.id)
+    == [8, 7]
+
+  longer = plan_for(in_order([22, 8, 7]), east(1))
+  expect longer.moves.size == 2 and put_back_of(longer).is_empty()
+}
+
+test "a train may fill the destination, and cars that don't fit behind it are parked" {
+  cars = block(1, [1, 2, 3, 4, 5, 6, 7, 8, 11, 12, 13, 14])
+  expect after(plan_for(cars)).room_on(5) == 0
+  expect plan_for(cars[..11], east(3)).parked.map(parked => parked.car) == [14, 22]
+}
+
+test "a train can be made up on the lead" {
+  expect after(plan_for(in_order([13, 2, 21, 7]), west(0))).cars_on(0).map(car => car.id)
+    == [13, 2, 21, 7]
+}
+
+test "no move of either list touches a track that's left alone" {
+  plan = plan_for(in_order([1]), left_alone: [2, 3, 2])
+  expect (plan.moves + put_back_of(plan)).all(move => {
+    move.from.track is not 2 | 3 and move.to.track is not 2 | 3
+  })
 }
 
 test "a train that's made up needs no moves, even on a track that's left alone" {

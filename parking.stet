@@ -19,6 +19,13 @@ pub data Reserved {
   room: Map<Int, Int>,
   // The track that it's going to, which takes other cars only if need be.
   destination: Int,
+  rules: Rules = Rules {},
+}
+
+// What the rest of a train asks of parking, while one of its cuts is dug out.
+pub data Rules {
+  // No cars are parked on these tracks. If the destination is one, none are taken off it either.
+  closed: Set<Int> = Set(),
 }
 
 // Says that no track has given up room that's reserved on it.
@@ -154,6 +161,10 @@ spec fn Cut.is_sound(self, yard: Yard, reserved: Reserved, from: TrackEnd, left:
 fn Job.next_cut(self) -> Cut? {
   claim if result is some(cut) { cut.is_sound(@yard, @reserved, @from, @left) }
 
+  if @from.track == @reserved.destination and @reserved.rules.closed.has(@from.track) {
+    return none
+  }
+
   lengths = @cut_lengths()
   passages = @passages(try lengths.first())
   for care in Care.all {
@@ -273,7 +284,7 @@ fn Job.nearest_place(
 fn Job.can_park(self, at: TrackEnd, length: Length) -> Bool {
   require 0 <= at.track < @yard.tracks.size
 
-  if at == @reserved.exit { return false }
+  if at == @reserved.exit or @reserved.rules.closed.has(at.track) { return false }
 
   // Cars that go around to the back of their own track clear its exit, but make no room on it.
   if at.track == @from.track {

@@ -8,7 +8,6 @@ import ./draft { is_merged }
 import ./layout { Layout }
 import ./route { Goal, has_route, routes }
 import ./search { search }
-import ./track { Car }
 import ./train { Train, TrainCar, is_fault_of_train, is_made_up, makes_up }
 import ./yard {
   Move, Refusal, TrackEnd, Yard, digs_out, id_names_one_car, keeps_off, keeps_off_repairs,
@@ -175,11 +174,10 @@ export fn plan_train(
 
   claim terminates
 
-  train = Train(cars, to) catch reason { fail :refused(reason) }
-  wanted = train.cars_in(yard) catch reason { fail :refused(reason) }
+  train = Train(yard, cars, to) catch reason { fail :refused(reason) }
   usable = yard.leaving_alone(left_alone) catch reason { fail :refused(reason) }
 
-  moves = train_moves(usable, train, wanted, max_positions)
+  moves = train_moves(usable, train, max_positions)
   after = usable.try_moves(moves) catch _ { panic("the planner's moves can be carried out") }
   ids = train.line_up(after) else panic("the planner's moves make the train up")
   TrainPlan {
@@ -190,13 +188,12 @@ export fn plan_train(
   }
 }
 
-fn train_moves(yard: Yard, train: Train, cars: [Car], max_positions: Int) -> List<Move>
-    fails NoPlan {
+fn train_moves(yard: Yard, train: Train, max_positions: Int) -> List<Move> fails NoPlan {
   if train.line_up(yard) is not none { return [] }
 
   // Each car has to get to that end, and one of them has to be first there.
   layout = Layout(yard)
-  goals = cars.map(car => Goal { car, to: train.to })
+  goals = train.members.map(car => Goal { car, to: train.to })
   if goals.any(goal => routes(yard, layout, goal).is_empty()) { fail :no_route }
   if not goals.any(goal => has_route(yard, layout, goal)) { fail :no_route }
 

@@ -7,6 +7,7 @@ part proofs/no_route
 import ./layout {
   Costs, Layout, can_step, is_exit, is_next_to, replay_keeps_first, replay_keeps_stuck, stuck_on,
 }
+import ./parking { Rules }
 import ./track { Car, End, has_no_repairs, length_of }
 import ./way { Way, stands_behind }
 import ./yard {
@@ -15,7 +16,7 @@ import ./yard {
 }
 
 // To get `car` to stand first at the open end `to`.
-pub data Goal { car: Car, to: TrackEnd }
+pub data Goal { car: Car, to: TrackEnd, rules: Rules = Rules {} }
 
 pub spec fn Goal.is_in(self, yard: Yard) -> Bool {
   yard.has_car(@car.id) and yard.is_only(@car) and yard.is_open(@to)

@@ -4,6 +4,7 @@ must not panic
 
 part visits
 
+import ./assembly { assembly_plan }
 import ./direct { dig_plan }
 import ./draft { Draft, is_merged }
 import ./layout { Layout }
@@ -97,7 +98,7 @@ fn quick_plan(
 
   match request {
     :dig(goal) => dig_plan(edit draft, layout, goal, tries_hard)
-    :make_up(train) => if train.line_up(draft.yard) is none { none } else { draft.merged_moves() }
+    :make_up(train) => assembly_plan(edit draft, train, tries_hard)
   }
 }
 

@@ -2,7 +2,7 @@ import ./helpers { block, east, in_order, ladder, picture }
 import ./train { Train, TrainCar }
 
 fn search_for(yard: Yard, cars: [TrainCar]) -> Outcome {
-  search(yard, Layout(yard), :make_up(Train(cars, east(1))), Int.max_value())
+  search(yard, Layout(yard), :make_up(Train(yard, cars, east(1))), Int.max_value())
 }
 
 test "a search tells like cars apart by their blocks" {

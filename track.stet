@@ -92,6 +92,20 @@ pub fn Track.nearest(self, end: End, count: Int) -> [Car] {
   if end is :west { @cars[..count] } else { @cars[@cars.size - count..] }
 }
 
+// Counts the cars that have to leave by `end` for the track to have `room`, or all if that's too
+// few.
+pub fn Track.cars_for_room(self, end: End, room: Int) -> Int {
+  var free = @room
+  for depth in 0..@cars.size {
+    invariant free == @room + @seen_from(end)[..depth].sum(car => car.length)
+
+    if free >= room { return depth }
+    free += @car_at(end, depth).length
+  }
+
+  @cars.size
+}
+
 // Takes off the `count` cars nearest to `end`, and returns them in the order that they leave.
 pub fn Track.pull(edit self, end: End, count: Int) -> List<Car> {
   require 0 <= count <= @cars.size

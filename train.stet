@@ -14,6 +14,9 @@ pub type Train {
   // Each car's block, by its id.
   pub readonly blocks: Map<Int, Int>,
   pub readonly to: TrackEnd,
+  // The same cars as the yard has them, and how much longer the destination is than they are.
+  pub readonly members: List<Car>,
+  pub readonly spare_length: Int,
 }
   claim @cars.size > 0 and lists_blocks(@blocks, @cars)
 
@@ -27,8 +30,28 @@ spec fn names(cars: [TrainCar], id: Int) -> Bool {
   any car in cars { car.id == id }
 }
 
-pub fn Train.new(cars: [TrainCar], to: TrackEnd) -> Train fails Refusal {
-  claim if succeeds { result.cars == cars and result.to == to }
+pub fn Train.new(yard: Yard, cars: [TrainCar], to: TrackEnd) -> Train fails Refusal {
+  claim if succeeds { result.cars == cars and result.to == to and yard.is_open(to) }
+  claim if fails reason { is_fault_of_train(reason, yard, cars, to) }
+
+  blocks = blocks_of(cars)
+  yard.check_open(to)
+  members = yard.tracks.flat_map(track => track.cars.filter(car => blocks.has(car.id)))
+  ids = Set.of(members.map(car => car.id))
+  if cars.first_where(car => not ids.has(car.id)) is some(car) { fail :no_such_car(car.id) }
+
+  var spare_length = yard.tracks[to.track].length
+  for car in members {
+    if car.is_under_repair { fail :car_under_repair(car.id) }
+    if car.length > spare_length { fail :overfills(to.track) }
+    spare_length -= car.length
+  }
+
+  Train { cars, blocks, to, members, spare_length }
+}
+
+fn blocks_of(cars: [TrainCar]) -> Map<Int, Int> fails Refusal {
+  claim if succeeds { cars.size > 0 and lists_blocks(result, cars) }
   claim if fails reason { is_fault_of_list(reason, cars) }
 
   if cars.is_empty() { fail :bad_count }
@@ -40,27 +63,7 @@ pub fn Train.new(cars: [TrainCar], to: TrackEnd) -> Train fails Refusal {
     blocks[car.id] = car.block
   }
 
-  Train { cars, blocks, to }
-}
-
-// Returns the train's cars as the yard has them, unless they're at fault or its destination is.
-pub fn Train.cars_in(self, yard: Yard) -> List<Car> fails Refusal {
-  claim if fails reason { is_fault_of_train(reason, yard, @cars, @to) }
-  claim if succeeds { yard.is_open(@to) and result.size > 0 }
-
-  yard.check_open(@to)
-  found = yard.tracks.flat_map(track => track.cars.filter(car => @blocks.has(car.id)))
-  ids = Set.of(found.map(car => car.id))
-  if @cars.first_where(car => not ids.has(car.id)) is some(car) { fail :no_such_car(car.id) }
-
-  var room = yard.tracks[@to.track].length
-  for car in found {
-    if car.is_under_repair { fail :car_under_repair(car.id) }
-    if car.length > room { fail :overfills(@to.track) }
-    room -= car.length
-  }
-
-  found
+  blocks
 }
 
 // Returns the train's cars as they stand from its end, or none if it isn't made up.

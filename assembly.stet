@@ -1,0 +1,127 @@
+// Makes up a train as a crew would: dig out its cuts one after another, and set each in front of
+// the last. That's quick in a yard of any size, but can get stuck in a tight one. It only proposes
+// moves, and those are kept if the yard allows them and they leave the train made up.
+
+must not panic
+
+import ./coupling { Coupled }
+import ./direct { dig_plan, room_plan }
+import ./draft { Draft, is_merged }
+import ./layout { Layout }
+import ./parking { Rules }
+import ./route { Goal }
+import ./track { Car, Track }
+import ./train { Train, TrainCar, is_made_up, makes_up }
+import ./yard { Move, TrackEnd, Yard, id_names_one_car }
+
+// Tries each end of the destination as the way in, and returns the shortest list that works. The
+// draft's own moves come first in that list, and the draft is left as it was.
+pub fn assembly_plan(edit draft: Draft, train: Train, tries_hard: Bool) -> List<Move>? {
+  proved require draft.start.is_open(train.to)
+  claim identical(draft, old draft)
+  claim if result is some(moves) {
+    makes_up(draft.start, moves, train.cars, train.to) and is_merged(moves)
+  }
+
+  claim if is_made_up(draft.yard, train.cars, train.to) { result is not none }
+
+  if train.line_up(draft.yard) is not none { return draft.merged_moves() }
+
+  start = draft.moves.size
+  var plans = List<List<Move>>()
+  for end in [train.to.end, train.to.end.opposite()] {
+    invariant identical(draft, old draft)
+    invariant every plan in plans {
+      makes_up(draft.start, plan, train.cars, train.to) and is_merged(plan)
+    }
+
+    if not draft.yard.tracks[train.to.track].is_open(end) { continue }
+    bring_in(edit draft, train, TrackEnd { ..train.to, end }, tries_hard)
+    if train.line_up(draft.yard) is not none { plans.push(draft.merged_moves()) }
+    draft.rewind(start)
+  }
+
+  plans.min_by(plan => plan.size)
+}
+
+// Brings in as much of the train as it can by `entry`, after taking off the cars that can't stay.
+fn bring_in(edit draft: Draft, train: Train, entry: TrackEnd, tries_hard: Bool) {
+  proved require draft.start.has_track(entry.track)
+  claim identical(draft.start, old draft.start) and (old draft.moves).is_prefix_of(draft.moves)
+
+  // The first car in goes deepest.
+  var order = train.cars.sorted_by(car => car.block)
+  if entry == train.to { order.reverse() }
+
+  destination = draft.yard.tracks[entry.track]
+  (staying, room) = cars_that_stay(destination, train, order, entry)
+  order.retain(car => not staying.has(car.id))
+
+  var cuts = Coupled(draft.yard, order.chunks_by(car => car.block), entry) catch _ { return }
+  clearing = room_plan(edit cuts.draft, entry, room, tries_hard) else return
+  if not cuts.make(clearing, edit draft) { return }
+
+  for _ in order {
+    invariant identical(draft.start, old draft.start)
+      and (old draft.moves).is_prefix_of(draft.moves)
+
+    goal = next_goal(cuts, entry) else return
+    layout = Layout(cuts.draft.yard)
+    moves = dig_plan(edit cuts.draft, layout, goal, tries_hard) else return
+    if not cuts.make(moves, edit draft) { return }
+  }
+}
+
+// Returns the destination's cars that needn't move, and the room that they leave. Those are any
+// that fit behind the train, and then the train's own for as long as they're in `order`.
+fn cars_that_stay(
+  destination: Track,
+  train: Train,
+  order: [TrainCar],
+  entry: TrackEnd,
+) -> (Set<Int>, Int) {
+  claim result.1 >= 0
+
+  var staying = Set<Int>(), room = destination.length, spare = train.spare_length, placed = 0
+  for depth in 0..destination.cars.size {
+    invariant room
+      == destination.length
+        - destination.seen_from(entry.end.opposite())[..depth].sum(car => car.length)
+
+    car = destination.car_at(entry.end.opposite(), depth)
+    if train.blocks.get(car.id) is some(block) {
+      if order.get(placed)?.block != block { break }
+      placed += 1
+    } else {
+      if entry != train.to or placed > 0 or car.length > spare { break }
+      spare -= car.length
+    }
+
+    staying.add(car.id)
+    room -= car.length
+  }
+
+  (staying, room)
+}
+
+// Chooses the least buried of the cuts whose turn it is. Returns none if they've all come in.
+fn next_goal(cuts: Coupled, entry: TrackEnd) -> Goal? {
+  spec yard = cuts.draft.yard
+
+  proved require yard.is_open(entry)
+  claim if result is some(goal) { goal.is_in(yard) }
+
+  var best: (Size, Int, Car)? = none
+  for number, track in cuts.draft.yard.tracks {
+    if number == entry.track { continue }
+    for index, cut in track.cars {
+      turn = cuts.turn_of(cut) else continue
+      depth = if entry.end is :west { index } else { track.cars.size - 1 - index }
+      if best is some((first, least, _)) and (first, least) <= (turn, depth) { continue }
+      best = (turn, depth, cut)
+    }
+  }
+
+  (_, _, car) = try best
+  Goal { car, to: entry, rules: Rules { closed: Set.of([entry.track]) } }
+}
