@@ -4,6 +4,7 @@
 
 must not panic
 
+import ./approaches { Approaches }
 import ./coupling { Coupled }
 import ./direct { dig_plan, room_plan }
 import ./draft { Draft, is_merged }
@@ -14,10 +15,15 @@ import ./track { Car, Track }
 import ./train { Train, TrainCar, is_made_up, makes_up }
 import ./yard { Move, TrackEnd, Yard, id_names_one_car }
 
-// Tries each end of the destination as the way in, and returns the shortest list that works. The
-// draft's own moves come first in that list, and the draft is left as it was.
-pub fn assembly_plan(edit draft: Draft, train: Train, tries_hard: Bool) -> List<Move>? {
-  proved require draft.start.is_open(train.to)
+// Returns a list that has the draft's own moves first, and leaves the draft as it was. If it tries
+// hard, it keeps strings together where it can, and digs as hard as for a single car.
+pub fn assembly_plan(
+  edit draft: Draft,
+  layout: Layout,
+  train: Train,
+  tries_hard: Bool,
+) -> List<Move>? {
+  proved require identical(layout.yard, draft.start) and draft.start.is_open(train.to)
   claim identical(draft, old draft)
   claim if result is some(moves) {
     makes_up(draft.start, moves, train.cars, train.to) and is_merged(moves)
@@ -26,6 +32,25 @@ pub fn assembly_plan(edit draft: Draft, train: Train, tries_hard: Bool) -> List<
   claim if is_made_up(draft.yard, train.cars, train.to) { result is not none }
 
   if train.line_up(draft.yard) is not none { return draft.merged_moves() }
+  if tries_hard
+      and plan_in(edit draft, layout, train, Style { keeps_strings: true, tries_hard })
+        is some(moves) {
+    return moves
+  }
+
+  plan_in(edit draft, layout, train, Style { keeps_strings: false, tries_hard })
+}
+
+data Style { keeps_strings: Bool, tries_hard: Bool }
+
+// Tries each end of the destination as the way in. The plan that brings in the fewest cuts wins,
+// and then the shortest.
+fn plan_in(edit draft: Draft, layout: Layout, train: Train, style: Style) -> List<Move>? {
+  proved require identical(layout.yard, draft.start) and draft.start.is_open(train.to)
+  claim identical(draft, old draft)
+  claim if result is some(moves) {
+    makes_up(draft.start, moves, train.cars, train.to) and is_merged(moves)
+  }
 
   start = draft.moves.size
   var plans = List<List<Move>>()
@@ -36,38 +61,42 @@ pub fn assembly_plan(edit draft: Draft, train: Train, tries_hard: Bool) -> List<
     }
 
     if not draft.yard.tracks[train.to.track].is_open(end) { continue }
-    bring_in(edit draft, train, TrackEnd { ..train.to, end }, tries_hard)
+    approaches = Approaches(draft.yard, layout, TrackEnd { ..train.to, end })
+    bring_in(edit draft, train, approaches, style)
     if train.line_up(draft.yard) is not none { plans.push(draft.merged_moves()) }
     draft.rewind(start)
   }
 
-  plans.min_by(plan => plan.size)
+  plans.min_by(plan => (plan.count(move => move.to.track == train.to.track), plan.size))
 }
 
-// Brings in as much of the train as it can by `entry`, after taking off the cars that can't stay.
-fn bring_in(edit draft: Draft, train: Train, entry: TrackEnd, tries_hard: Bool) {
-  proved require draft.start.has_track(entry.track)
+// Brings in as much of the train as it can, after taking off the cars that can't stay.
+fn bring_in(edit draft: Draft, train: Train, approaches: Approaches, style: Style) {
+  proved require draft.start.has_track(approaches.entry.track)
   claim identical(draft.start, old draft.start) and (old draft.moves).is_prefix_of(draft.moves)
 
   // The first car in goes deepest.
+  entry = approaches.entry
   var order = train.cars.sorted_by(car => car.block)
   if entry == train.to { order.reverse() }
 
-  destination = draft.yard.tracks[entry.track]
-  (staying, room) = cars_that_stay(destination, train, order, entry)
+  (staying, room) = cars_that_stay(draft.yard.tracks[entry.track], train, order, entry)
   order.retain(car => not staying.has(car.id))
 
-  var cuts = Coupled(draft.yard, order.chunks_by(car => car.block), entry) catch _ { return }
-  clearing = room_plan(edit cuts.draft, entry, room, tries_hard) else return
+  // If the stand-in or one of its moves were ever refused, the train just wouldn't get made up.
+  blocks = order.chunks_by(car => car.block)
+  var cuts = Coupled(draft.yard, blocks, approaches, style.keeps_strings) catch _ { return }
+  clearing = room_plan(edit cuts.draft, entry, room, style.tries_hard) else return
   if not cuts.make(clearing, edit draft) { return }
 
+  // There are no more cuts than cars.
   for _ in order {
     invariant identical(draft.start, old draft.start)
       and (old draft.moves).is_prefix_of(draft.moves)
 
-    goal = next_goal(cuts, entry) else return
+    goal = next_goal(cuts, approaches) else return
     layout = Layout(cuts.draft.yard)
-    moves = dig_plan(edit cuts.draft, layout, goal, tries_hard) else return
+    moves = dig_plan(edit cuts.draft, layout, goal, style.tries_hard) else return
     if not cuts.make(moves, edit draft) { return }
   }
 }
@@ -105,18 +134,20 @@ fn cars_that_stay(
 }
 
 // Chooses the least buried of the cuts whose turn it is. Returns none if they've all come in.
-fn next_goal(cuts: Coupled, entry: TrackEnd) -> Goal? {
+fn next_goal(cuts: Coupled, approaches: Approaches) -> Goal? {
   spec yard = cuts.draft.yard
 
-  proved require yard.is_open(entry)
+  proved require yard.is_open(approaches.entry)
   claim if result is some(goal) { goal.is_in(yard) }
 
+  entry = approaches.entry
   var best: (Size, Int, Car)? = none
   for number, track in cuts.draft.yard.tracks {
     if number == entry.track { continue }
     for index, cut in track.cars {
       turn = cuts.turn_of(cut) else continue
-      depth = if entry.end is :west { index } else { track.cars.size - 1 - index }
+      exit = approaches.of(number, track, index)?.exit else entry.end
+      depth = if exit is :west { index } else { track.cars.size - 1 - index }
       if best is some((first, least, _)) and (first, least) <= (turn, depth) { continue }
       best = (turn, depth, cut)
     }

@@ -1,7 +1,8 @@
 // Trains in small yards: the office's cases, and a comparison with every position of the model.
 
 import random
-import ./helpers { block, east, in_order, ladder, picture, west }
+import ./aftermath { Parked }
+import ./helpers { block, east, in_order, ladder, lay, move, picture, west }
 import ./model { check_train_plan, random_open_end, random_yard }
 import ./railyard { TrainPlan, plan_train, usual_max_positions }
 import ./train { TrainCar }
@@ -39,6 +40,38 @@ test "a train is made up in exact order, and the other cars are put back" {
     == "| 1 3 4 5 6 8 | 11 12 14 | 22 | | 7 21 2 13"
 }
 
+test "a string of one block, or of whole blocks in the right order, goes as one cut" {
+  plan = plan_for(each(block(1, [5, 3, 6, 4]), in_order([6, 5, 4, 3])))
+  expect plan.moves == [move(6, east(1), west(0)), move(4, west(0), east(5))]
+  expect plan.cars == [6, 5, 4, 3]
+  expect plan.parked == [Parked { car: 7, home: 1, track: 0 }, Parked { car: 8, home: 1, track: 0 }]
+
+  two = plan_for(block(40, [21, 22]) + block(-5, [11, 12, 13, 14]))
+  expect two.moves.size <= 4
+  expect after(two).cars_on(5).map(car => car.id) == [21, 22, 11, 12, 13, 14]
+}
+
+fn arrivals(plan: TrainPlan) -> List<Int> {
+  plan.moves.filter(each => each.to.track == 5).map(each => each.count)
+}
+
+test "a string stays whole while it's parked, and when the lead has to be cleared for it" {
+  expect arrivals(plan_for(block(1, [3, 4, 5, 6, 7]) + block(2, [1]))) == [1, 5]
+  expect arrivals(plan_for(block(1, [3, 4, 5, 6, 7, 8]) + block(2, [11]))) == [1, 6]
+}
+
+test "a string that's too long for the lead is divided between its blocks" {
+  expect arrivals(plan_for(block(1, [5, 6, 7, 8]) + block(2, [1, 2, 3, 4]))) == [4, 4]
+}
+
+test "whole blocks go as one cut if their way reverses them into the right order" {
+  var yard = office_yard()
+  lay(edit yard, 600, :west, [31, 32, 33], car_length: 50)
+  yard.connect(west(6), west(0))
+  expect plan_for(in_order([31, 32, 33]), yard: yard).moves.size == 2
+  expect plan_for(in_order([33, 32, 31]), yard: yard).moves.size > 2
+}
+
 test "cars that are on the destination are put in order, or stay if they're in it" {
   expect after(plan_for(in_order([7, 8]), east(1))).cars_on(1).last_items(2).map(car => car.id)
     == [8, 7]
@@ -60,8 +93,8 @@ test "a train can be made up on the lead" {
 
 test "no move of either list touches a track that's left alone" {
   plan = plan_for(in_order([1]), left_alone: [2, 3, 2])
-  expect (plan.moves + put_back_of(plan)).all(move => {
-    move.from.track is not 2 | 3 and move.to.track is not 2 | 3
+  expect (plan.moves + put_back_of(plan)).all(each => {
+    each.from.track is not 2 | 3 and each.to.track is not 2 | 3
   })
 }
 

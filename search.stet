@@ -98,7 +98,7 @@ fn quick_plan(
 
   match request {
     :dig(goal) => dig_plan(edit draft, layout, goal, tries_hard)
-    :make_up(train) => assembly_plan(edit draft, train, tries_hard)
+    :make_up(train) => assembly_plan(edit draft, layout, train, tries_hard)
   }
 }
 

@@ -1,0 +1,82 @@
+// How a string of cars would get from each track to the end where a train is brought in.
+
+must not panic
+
+import ./layout { Costs, Layout }
+import ./track { End, Track }
+import ./yard { TrackEnd, Yard }
+
+pub data Approach {
+  // The end by which the string leaves its track.
+  exit: End,
+  // The longest string that could go this way, once it had been cleared.
+  max_length: Int,
+  // Whether the string arrives with its order from west to east reversed.
+  is_reversed: Bool,
+  // This is lower for a way that takes fewer moves.
+  distance: Size,
+}
+
+// The way of a string that first goes from `from` to `to`, and then goes this way from there.
+fn Approach.preceded_by(self, from: TrackEnd, to: TrackEnd) -> Approach {
+  Approach { ..self, exit: from.end, is_reversed: @is_reversed != (from.end == to.end) }
+}
+
+fn Approach.beats(self, other: Approach) -> Bool {
+  (@max_length, other.distance) > (other.max_length, @distance)
+}
+
+// The best approach from each end that has one. None crosses the destination.
+pub type Approaches { pub readonly entry: TrackEnd, by_exit: Map<TrackEnd, Approach> }
+
+pub fn Approaches.new(yard: Yard, layout: Layout, entry: TrackEnd) -> Approaches {
+  proved require layout.yard.has_track(entry.track)
+  claim result.entry == entry
+
+  costs = List.filled_by(layout.max_room.size, track => Costs {
+    to_enter: 1,
+    to_cross: if track != entry.track and layout.can_be_crossed[track] { 0 } else { none },
+  })
+
+  // A move between sound tracks can be taken back, so the ways out of the entry are also ways in.
+  paths = layout.explore(entry, costs)
+  var onward = Map<TrackEnd, Approach>()
+  for distance, at in paths.ends {
+    max_length = layout.max_room[at.track]
+    onward[at] = if paths.previous(distance) is some(next) and onward.get(next) is some(rest) {
+      Approach {
+        ..rest.preceded_by(at, next),
+        max_length: min(max_length, rest.max_length),
+        distance,
+      }
+    } else {
+      Approach { exit: at.end, max_length, is_reversed: false, distance }
+    }
+  }
+
+  // The first move may be off a track under repair, so it's found among the connections.
+  var by_exit = Map<TrackEnd, Approach>()
+  for (from, to) in yard.connections {
+    approach = (onward.get(to) else continue).preceded_by(from, to)
+    if by_exit.get(from) is some(other) and not approach.beats(other) { continue }
+    by_exit[from] = approach
+  }
+
+  Approaches { entry, by_exit }
+}
+
+// Returns the best approach for the car at `index` on a track, by an end that no repair shuts off.
+pub fn Approaches.of(self, number: Int, track: Track, index: Int) -> Approach? {
+  require 0 <= index < track.cars.size
+
+  var best: Approach? = none
+  for end in End.all {
+    approach = @by_exit.get(TrackEnd { track: number, end }) else continue
+    ahead = if end is :west { track.cars[..index] } else { track.cars[index + 1..] }
+    if track.repairs > 0 and ahead.any(car => car.is_under_repair) { continue }
+    if best is some(other) and not approach.beats(other) { continue }
+    best = approach
+  }
+
+  best
+}
