@@ -9,14 +9,14 @@ import ./railyard { Plan, plan_dig }
 import ./track { Car, End, OpenEnds }
 import ./yard { Move, TrackEnd, Yard }
 
-const west_lead = 0
-const east_lead = 1
-const first_body_track = 2
+pub const west_lead = 0
+pub const east_lead = 1
+pub const first_body_track = 2
 
 // Draws a yard whose body tracks are each filled to between `low` and `high` percent. A few of them
 // are stubs that only one lead serves, and a few cars wait on the leads. A track that holds a car
 // under repair has no room to spare, so it comes on top of the 10 to 14 others.
-fn ladder_yard(edit rng: random.Rng, low: Int, high: Int) -> Model {
+pub fn ladder_yard(edit rng: random.Rng, low: Int, high: Int) -> Model {
   var model = Model {}
   for ladder_end in [OpenEnds.east, :west] {
     model.add_track(300 + rng.below(600), random_lead_ends(edit rng, ladder_end))
@@ -135,7 +135,7 @@ test "with room to spare, a car gets to any end that no repair shuts off" (seed:
 
 // Draws a yard that's at most half full. Some of its through tracks go on to the main line at one
 // end, which is open but has no connection.
-fn yard_with_departures(edit rng: random.Rng) -> Model {
+pub fn yard_with_departures(edit rng: random.Rng) -> Model {
   var model = ladder_yard(edit rng, 20, 50)
   for track in first_body_track..first_body_track + 4 {
     way_out = TrackEnd { track, end: End.all[rng.below(2)] }

@@ -1,0 +1,135 @@
+// Trains in half-empty ladder yards, with an empty destination and no search.
+
+import random
+import ./helpers { east, lay, west }
+import ./ladders { east_lead, first_body_track, ladder_yard, west_lead, yard_with_departures }
+import ./model { Model, check_train_plan }
+import ./railyard { TrainPlan, plan_dig, plan_train }
+import ./track { Car, End, OpenEnds }
+import ./train { TrainCar }
+import ./yard { TrackEnd, Yard }
+
+// Adds an empty track on one ladder or on both, and returns one of its open ends.
+fn add_destination(edit rng: random.Rng, edit model: Model) -> TrackEnd {
+  track = model.lengths.size
+  ladders = OpenEnds.all[rng.below(3)]
+  model.add_track(1_200 + rng.below(1_400), if rng.below(2) == 0 { ladders } else { :both })
+  if ladders is not :east { model.connect(east(west_lead), west(track)) }
+  if ladders is not :west { model.connect(east(track), west(east_lead)) }
+
+  ends = model.open_ends.filter(at => at.track == track)
+  ends[rng.below(ends.size)]
+}
+
+// Draws strings of sound cars from these tracks, as far as they fit in `length`. Some are of one
+// block, some of blocks that rise or fall, and some of any blocks.
+fn random_train(edit rng: random.Rng, model: Model, tracks: [Int], length: Int) -> List<TrainCar> {
+  var train = List<TrainCar>(), left = length
+  (blocks, longest) = ([1, 4, 1_000][rng.below(3)], [1, 4, 12][rng.below(3)])
+  for _ in 0..1 + rng.below(20) {
+    cars = model.cars[tracks[rng.below(tracks.size)]]
+    if cars.is_empty() { continue }
+    (first, step) = (rng.below(blocks), rng.below(4) - 1)
+    for index, car in cars[rng.below(cars.size)..].first_items(1 + rng.below(longest)) {
+      if car.is_under_repair or car.length > left or train.any(each => each.id == car.id) { break }
+      train.push(TrainCar {
+        id: car.id,
+        block: if step == 2 { rng.below(blocks) } else { first + step * index },
+      })
+
+      left -= car.length
+    }
+  }
+
+  rng.shuffle(edit train)
+  train
+}
+
+fn all_tracks(model: Model) -> List<Int> { List.filled_by(model.lengths.size, track => track) }
+
+// Returns the train's longest strings of one block, and of whole blocks that follow each other in
+// the order that they're wanted from `end`. No way through these yards reverses a string.
+fn strings_of(model: Model, train: [TrainCar], end: End) -> List<List<Car>> {
+  block_of = Map.of(train, car => (car.id, car.block))
+  var blocks = train.map(car => car.block).sorted()
+  blocks.dedup()
+
+  var strings = List<List<Car>>()
+  for cars in model.cars {
+    var whole = List<Car>(), next: Int? = none
+    for run in (if end is :west { copy cars } else { cars.reversed() }).chunks_by(
+      car => block_of.get(car.id)
+    ) {
+      block = block_of.get(run[0].id)
+      if block is not none { strings.push(run) }
+      is_whole = run.size == train.count(car => car.block == block)
+      if not is_whole or block != next { strings.push(replace(edit whole, [])) }
+      if is_whole { whole.extend(run) }
+      next = blocks.first_where(each => block is some(number) and each > number)
+    }
+
+    strings.push(whole)
+  }
+
+  strings.filter(string => string.size > 1)
+}
+
+fn check_good_plan(model: Model, train: [TrainCar], to: TrackEnd, plan: TrainPlan) {
+  check_train_plan(model, train, to, plan)
+  expect not model.moves_outsider_on(to.track, plan.moves, plan.cars)
+
+  var arrivals = List<List<Int>>()
+  for index, cut in model.cuts(plan.moves) {
+    if plan.moves[index].to.track == to.track { arrivals.push(cut) }
+  }
+
+  lead = min(model.lengths[west_lead], model.lengths[east_lead])
+  for string in strings_of(model, train, to.end) {
+    if string.sum(car => car.length) > lead { continue }
+    for cut in arrivals {
+      expect string.count(car => cut.has(car.id)) % string.size == 0
+    }
+  }
+}
+
+test "with no repairs, any train is made up, its strings stay whole and no other car joins it" (
+  seed: u32,
+) {
+  set_time_limit(120s)
+  var rng = random.new(seed)
+  var model = yard_with_departures(edit rng)
+  for edit cars in model.cars {
+    for edit car in cars { car.is_under_repair = false }
+  }
+
+  to = add_destination(edit rng, edit model)
+  train = random_train(edit rng, model, all_tracks(model), model.lengths[to.track])
+  if train.is_empty() { return }
+  check_good_plan(model, train, to, plan_train(model.to_yard(), train, to, [], 0))
+}
+
+test "a train of 80 cars is made up from 40 tracks, at either end" {
+  var model = Model {}, train = List<TrainCar>()
+  model.add_track(900, :west)
+  for track in 1..=41 {
+    model.add_track(if track == 41 { 4_000 } else { 3_000 }, :both)
+  }
+
+  model.add_track(900, :east)
+  for track in 1..=41 {
+    model.connect(east(track), west(0))
+    model.connect(west(track), east(42))
+  }
+
+  for track in 1..=40 {
+    model.cars[track] = List.filled_by(25, index => Car { id: 100 * track + index + 1, length: 50 })
+    for number in [5, 20] {
+      train.push(TrainCar { id: 100 * track + number, block: track % 4 })
+    }
+  }
+
+  to = each(east(41), west(41))
+  plan = plan_train(model.to_yard(), train, to, [], 0)
+  check_train_plan(model, train, to, plan)
+  expect plan.put_back is not none and not model.moves_outsider_on(41, plan.moves, plan.cars)
+}
