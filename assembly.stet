@@ -54,31 +54,65 @@ fn plan_in(edit draft: Draft, layout: Layout, train: Train, style: Style) -> Lis
 
   start = draft.moves.size
   var plans = List<List<Move>>()
-  for end in [train.to.end, train.to.end.opposite()] {
+  far_end = TrackEnd { ..train.to, end: train.to.end.opposite() }
+  for (entry, other) in [(train.to, far_end), (far_end, train.to)] {
     invariant identical(draft, old draft)
     invariant every plan in plans {
       makes_up(draft.start, plan, train.cars, train.to) and is_merged(plan)
     }
 
-    if not draft.yard.tracks[train.to.track].is_open(end) { continue }
-    approaches = Approaches(draft.yard, layout, TrackEnd { ..train.to, end })
-    bring_in(edit draft, train, approaches, style)
-    if train.line_up(draft.yard) is not none { plans.push(draft.merged_moves()) }
-    draft.rewind(start)
+    if not is_connected(draft.yard, entry) { continue }
+    approaches = Approaches(draft.yard, layout, entry)
+    for opening in openings(draft.yard, other, style) {
+      invariant identical(draft, old draft)
+      invariant every plan in plans {
+        makes_up(draft.start, plan, train.cars, train.to) and is_merged(plan)
+      }
+
+      if opening is some(share) {
+        bring_in(edit draft, train, Approaches(draft.yard, layout, other), style, share)
+      }
+
+      bring_in(edit draft, train, approaches, style, :all)
+      if train.line_up(draft.yard) is not none { plans.push(draft.merged_moves()) }
+      draft.rewind(start)
+    }
   }
 
   plans.min_by(plan => (plan.count(move => move.to.track == train.to.track), plan.size))
 }
 
-// Brings in as much of the train as it can, after taking off the cars that can't stay.
-fn bring_in(edit draft: Draft, train: Train, approaches: Approaches, style: Style) {
+fn is_connected(yard: Yard, at: TrackEnd) -> Bool {
+  yard.connections.any(((from, _)) => from == at)
+}
+
+// Which of the train's cuts to bring in by one end.
+type Share =
+  | all
+  // Just the one that has to come first by the other end.
+  | first_cut
+
+// Lists the choices of what to bring in by the `other` end, before the rest of the train.
+fn openings(yard: Yard, other: TrackEnd, style: Style) -> List<Share?> {
+  proved require yard.has_track(other.track)
+
+  is_empty = yard.tracks[other.track].cars.is_empty()
+  if style.tries_hard and is_empty and is_connected(yard, other) {
+    [none, :first_cut]
+  } else {
+    [none]
+  }
+}
+
+// Brings in as much of its share as it can, after taking off the cars that can't stay.
+fn bring_in(edit draft: Draft, train: Train, approaches: Approaches, style: Style, share: Share) {
   proved require draft.start.has_track(approaches.entry.track)
   claim identical(draft.start, old draft.start) and (old draft.moves).is_prefix_of(draft.moves)
 
   // The first car in goes deepest.
   entry = approaches.entry
   var order = train.cars.sorted_by(car => car.block)
-  if entry == train.to { order.reverse() }
+  if (entry == train.to) != (share is :first_cut) { order.reverse() }
 
   (staying, room) = cars_that_stay(draft.yard.tracks[entry.track], train, order, entry)
   order.retain(car => not staying.has(car.id))
@@ -97,7 +131,7 @@ fn bring_in(edit draft: Draft, train: Train, approaches: Approaches, style: Styl
     goal = next_goal(cuts, approaches) else return
     layout = Layout(cuts.draft.yard)
     moves = dig_plan(edit cuts.draft, layout, goal, style.tries_hard) else return
-    if not cuts.make(moves, edit draft) { return }
+    if not cuts.make(moves, edit draft) or share is :first_cut { return }
   }
 }
 
@@ -133,7 +167,11 @@ fn cars_that_stay(
   (staying, room)
 }
 
-// Chooses the least buried of the cuts whose turn it is. Returns none if they've all come in.
+// No turn is as late as this, since no list is as long.
+const last_turn = 1 << 48
+
+// Chooses the least buried of the cuts whose turn it is, and has the cars in its way parked where
+// they won't bury the next ones. Returns none if they've all come in.
 fn next_goal(cuts: Coupled, approaches: Approaches) -> Goal? {
   spec yard = cuts.draft.yard
 
@@ -141,11 +179,14 @@ fn next_goal(cuts: Coupled, approaches: Approaches) -> Goal? {
   claim if result is some(goal) { goal.is_in(yard) }
 
   entry = approaches.entry
-  var best: (Size, Int, Car)? = none
+  var best: (Size, Int, Car)? = none, rules = Rules { closed: Set.of([entry.track]) }
+  rules.urgency[entry.track] = last_turn + 1
   for number, track in cuts.draft.yard.tracks {
     if number == entry.track { continue }
     for index, cut in track.cars {
       turn = cuts.turn_of(cut) else continue
+      rules.urgency[number] = max(last_turn - turn, rules.urgency.get(number) else 0)
+
       exit = approaches.of(number, track, index)?.exit else entry.end
       depth = if exit is :west { index } else { track.cars.size - 1 - index }
       if best is some((first, least, _)) and (first, least) <= (turn, depth) { continue }
@@ -154,5 +195,5 @@ fn next_goal(cuts: Coupled, approaches: Approaches) -> Goal? {
   }
 
   (_, _, car) = try best
-  Goal { car, to: entry, rules: Rules { closed: Set.of([entry.track]) } }
+  Goal { car, to: entry, rules }
 }

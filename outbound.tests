@@ -1,7 +1,7 @@
 // Trains in half-empty ladder yards, with an empty destination and no search.
 
 import random
-import ./helpers { east, lay, west }
+import ./helpers { east, in_order, lay, west }
 import ./ladders { east_lead, first_body_track, ladder_yard, west_lead, yard_with_departures }
 import ./model { Model, check_train_plan }
 import ./railyard { TrainPlan, plan_dig, plan_train }
@@ -43,6 +43,13 @@ fn random_train(edit rng: random.Rng, model: Model, tracks: [Int], length: Int) 
 
   rng.shuffle(edit train)
   train
+}
+
+fn without_repairs(model: Model) -> Model {
+  Model {
+    ..model,
+    cars: model.cars.map(cars => cars.map(car => Car { ..car, is_under_repair: false })),
+  }
 }
 
 fn all_tracks(model: Model) -> List<Int> { List.filled_by(model.lengths.size, track => track) }
@@ -97,11 +104,7 @@ test "with no repairs, any train is made up, its strings stay whole and no other
 ) {
   set_time_limit(120s)
   var rng = random.new(seed)
-  var model = yard_with_departures(edit rng)
-  for edit cars in model.cars {
-    for edit car in cars { car.is_under_repair = false }
-  }
-
+  var model = without_repairs(yard_with_departures(edit rng))
   to = add_destination(edit rng, edit model)
   train = random_train(edit rng, model, all_tracks(model), model.lengths[to.track])
   if train.is_empty() { return }
@@ -132,4 +135,42 @@ test "a train of 80 cars is made up from 40 tracks, at either end" {
   plan = plan_train(model.to_yard(), train, to, [], 0)
   check_train_plan(model, train, to, plan)
   expect plan.put_back is not none and not model.moves_outsider_on(41, plan.moves, plan.cars)
+}
+
+// Counts the moves that dig out a train's cars one at a time, from its rear, with none put back.
+fn moves_one_at_a_time(start: Yard, train: [TrainCar], to: TrackEnd) -> Int {
+  var yard = copy start, total = 0
+  for car in reverse train.sorted_by(each => each.block) {
+    moves = plan_dig(yard, car.id, to, 0).moves
+    yard.make_moves(moves)
+    total += moves.size
+  }
+
+  total
+}
+
+// These trains are in exact order and drawn car by car, so strings are of little help.
+test "plans take fewer moves in all than digging out the cars one at a time" {
+  set_time_limit(120s)
+  (size, has_two_ladders) = (each(2, 3, 5, 15, 30), each(false, true))
+  var planned = 0, dug = 0
+  for seed in 0..100 {
+    var rng = random.new(seed)
+    var model = without_repairs(ladder_yard(edit rng, 20, 50))
+    to = east(model.lengths.size)
+    model.add_track(2_600, :both)
+    model.connect(to, west(east_lead))
+    model.connect(west(to.track), east(west_lead))
+    if not has_two_ladders { model = model.leaving_alone([west_lead]) }
+
+    served = model.connections.filter(((from, _)) => from == west(east_lead))
+    var cars = served.flat_map(((_, at)) => model.cars[at.track].map(car => car.id))
+    rng.shuffle(edit cars)
+    train = in_order(cars[..size])
+    yard = model.to_yard()
+    planned += plan_train(yard, train, to, [], 0).moves.size
+    dug += moves_one_at_a_time(yard, train, to)
+  }
+
+  expect planned < dug
 }

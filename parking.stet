@@ -26,7 +26,15 @@ pub data Reserved {
 pub data Rules {
   // No cars are parked on these tracks. If the destination is one, none are taken off it either.
   closed: Set<Int> = Set(),
+  // How soon a track's cars will be wanted. Of places that are equally near, the least urgent is
+  // used.
+  urgency: Map<Int, Urgency> = Map(),
 }
+
+// One more move outweighs any track's urgency.
+const move_cost = 1 << 50
+
+pub type Urgency = Int where 0 <= it < move_cost
 
 // Says that no track has given up room that's reserved on it.
 pub spec fn Reserved.keeps_room(self, before: Yard, after: Yard) -> Bool {
@@ -242,7 +250,11 @@ fn Job.paths(self, length: Length) -> Paths {
   }
 
   costs = List.filled_by(@yard.tracks.size, track => Costs {
-    to_enter: if @room_beside(track, length) >= 0 { 1 } else { none },
+    to_enter: if @room_beside(track, length) >= 0 {
+      move_cost + (@reserved.rules.urgency.get(track) else 0)
+    } else {
+      none
+    },
     to_cross: if @yard.tracks[track].cars.is_empty() { 0 } else { none },
   })
 
