@@ -27,7 +27,13 @@ fn Approach.beats(self, other: Approach) -> Bool {
 }
 
 // The best approach from each end that has one. None crosses the destination.
-pub type Approaches { pub readonly entry: TrackEnd, by_exit: Map<TrackEnd, Approach> }
+pub type Approaches {
+  pub readonly entry: TrackEnd,
+  by_exit: Map<TrackEnd, Approach>,
+  // The tracks where a car that came off one under repair would be cut off from the entry. None is
+  // listed if that's so of them all, since the cars in the way have to go somewhere.
+  pub readonly dead_ends: Set<Int>,
+}
 
 pub fn Approaches.new(yard: Yard, layout: Layout, entry: TrackEnd) -> Approaches {
   proved require layout.yard.has_track(entry.track)
@@ -62,7 +68,9 @@ pub fn Approaches.new(yard: Yard, layout: Layout, entry: TrackEnd) -> Approaches
     by_exit[from] = approach
   }
 
-  Approaches { entry, by_exit }
+  reached = Set.of(paths.ends.map(at => at.track))
+  dead_ends = Set.of(yard.connections.map(((_, to)) => to.track)).difference(reached)
+  Approaches { entry, by_exit, dead_ends: if reached.size > 1 { dead_ends } else { Set() } }
 }
 
 // Returns the best approach for the car at `index` on a track, by an end that no repair shuts off.

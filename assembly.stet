@@ -63,7 +63,7 @@ fn plan_in(edit draft: Draft, layout: Layout, train: Train, style: Style) -> Lis
 
     if not is_connected(draft.yard, entry) { continue }
     approaches = Approaches(draft.yard, layout, entry)
-    for opening in openings(draft.yard, other, style) {
+    for opening in openings(draft.yard, train, approaches, other, style) {
       invariant identical(draft, old draft)
       invariant every plan in plans {
         makes_up(draft.start, plan, train.cars, train.to) and is_merged(plan)
@@ -91,13 +91,30 @@ type Share =
   | all
   // Just the one that has to come first by the other end.
   | first_cut
+  // Those that can't get to the other end, except over the destination. They're taken off again by
+  // that end, unless they already stand right.
+  | stranded(Approaches)
 
-// Lists the choices of what to bring in by the `other` end, before the rest of the train.
-fn openings(yard: Yard, other: TrackEnd, style: Style) -> List<Share?> {
+// Lists the choices of what to bring in by the `other` end, before the rest comes by `approaches`.
+fn openings(
+  yard: Yard,
+  train: Train,
+  approaches: Approaches,
+  other: TrackEnd,
+  style: Style,
+) -> List<Share?> {
   proved require yard.has_track(other.track)
 
-  is_empty = yard.tracks[other.track].cars.is_empty()
-  if style.tries_hard and is_empty and is_connected(yard, other) {
+  if not is_connected(yard, other) { return [none] }
+  for number, track in yard.tracks {
+    for index, car in track.cars {
+      if train.blocks.has(car.id) and approaches.of(number, track, index) is none {
+        return [:stranded(approaches)]
+      }
+    }
+  }
+
+  if style.tries_hard and yard.tracks[other.track].cars.is_empty() {
     [none, :first_cut]
   } else {
     [none]
@@ -128,7 +145,7 @@ fn bring_in(edit draft: Draft, train: Train, approaches: Approaches, style: Styl
     invariant identical(draft.start, old draft.start)
       and (old draft.moves).is_prefix_of(draft.moves)
 
-    goal = next_goal(cuts, approaches) else return
+    goal = next_goal(cuts, approaches, share) else return
     layout = Layout(cuts.draft.yard)
     moves = dig_plan(edit cuts.draft, layout, goal, style.tries_hard) else return
     if not cuts.make(moves, edit draft) or share is :first_cut { return }
@@ -172,7 +189,7 @@ const last_turn = 1 << 48
 
 // Chooses the least buried of the cuts whose turn it is, and has the cars in its way parked where
 // they won't bury the next ones. Returns none if they've all come in.
-fn next_goal(cuts: Coupled, approaches: Approaches) -> Goal? {
+fn next_goal(cuts: Coupled, approaches: Approaches, share: Share) -> Goal? {
   spec yard = cuts.draft.yard
 
   proved require yard.is_open(approaches.entry)
@@ -181,12 +198,14 @@ fn next_goal(cuts: Coupled, approaches: Approaches) -> Goal? {
   entry = approaches.entry
   var best: (Size, Int, Car)? = none, rules = Rules { closed: Set.of([entry.track]) }
   rules.urgency[entry.track] = last_turn + 1
+  rules.closed.add_all(approaches.dead_ends)
   for number, track in cuts.draft.yard.tracks {
     if number == entry.track { continue }
     for index, cut in track.cars {
       turn = cuts.turn_of(cut) else continue
       rules.urgency[number] = max(last_turn - turn, rules.urgency.get(number) else 0)
 
+      if share is :stranded(others) and others.of(number, track, index) is not none { continue }
       exit = approaches.of(number, track, index)?.exit else entry.end
       depth = if exit is :west { index } else { track.cars.size - 1 - index }
       if best is some((first, least, _)) and (first, least) <= (turn, depth) { continue }

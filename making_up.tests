@@ -5,6 +5,7 @@ import ./aftermath { Parked }
 import ./helpers { block, east, in_order, ladder, lay, move, picture, west }
 import ./model { check_train_plan, random_open_end, random_yard }
 import ./railyard { TrainPlan, plan_train, usual_max_positions }
+import ./track { Car }
 import ./train { TrainCar }
 import ./yard { Move, TrackEnd, Yard }
 
@@ -134,6 +135,21 @@ test "a train's cars can come off a track under repair, but no car can go onto i
   expect plan_for(in_order([14, 11]), yard: yard) fails :no_route
   expect plan_for(in_order([8]), east(2), yard: yard) fails :no_route
   expect plan_for(in_order([14, 13, 12]), east(2), yard: yard) fails :refused(:car_under_repair(12))
+}
+
+test "a car that comes off a lead under repair isn't parked where it would be shut in" {
+  var yard = ladder(300, [(600, [])])
+  lay(edit yard, 600, :both)
+  lay(edit yard, 600, :both)
+  lay(edit yard, 300, :east)
+  lay(edit yard, 600, :west)
+  for track in [2, 3] { yard.connect(east(track), west(0)) }
+  for track in [2, 3, 5] { yard.connect(west(track), east(4)) }
+  for id in 1..=3 {
+    yard.add_car(west(0), Car { id, length: 50, is_under_repair: id == 1 })
+  }
+
+  expect plan_for(in_order([3, 2]), west(5), yard: yard).cars == [3, 2]
 }
 
 test "there's no room for a train whose cars can never change places" {

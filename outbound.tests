@@ -3,7 +3,7 @@
 import random
 import ./helpers { east, in_order, lay, west }
 import ./ladders { east_lead, first_body_track, ladder_yard, west_lead, yard_with_departures }
-import ./model { Model, check_train_plan }
+import ./model { Model, check_train_plan, fill_last_track }
 import ./railyard { TrainPlan, plan_dig, plan_train }
 import ./track { Car, End, OpenEnds }
 import ./train { TrainCar }
@@ -107,6 +107,31 @@ test "with no repairs, any train is made up, its strings stay whole and no other
   var model = without_repairs(yard_with_departures(edit rng))
   to = add_destination(edit rng, edit model)
   train = random_train(edit rng, model, all_tracks(model), model.lengths[to.track])
+  if train.is_empty() { return }
+  check_good_plan(model, train, to, plan_train(model.to_yard(), train, to, [], 0))
+}
+
+test "cars pass over the destination if it's the only track between the ladders" (seed: u32) {
+  var rng = random.new(seed), model = Model {}
+  model.add_track(300 + rng.below(600), :east)
+  model.add_track(300 + rng.below(600), :west)
+  for track in first_body_track..first_body_track + 12 {
+    is_west = track % 2 == 0
+    model.add_track(1_200 + rng.below(1_400), if is_west { :west } else { :east })
+    if is_west {
+      model.connect(east(west_lead), west(track))
+    } else {
+      model.connect(east(track), west(east_lead))
+    }
+
+    fill_last_track(edit rng, edit model, 40)
+  }
+
+  to = TrackEnd { track: model.lengths.size, end: End.all[rng.below(2)] }
+  model.add_track(1_200, :both)
+  model.connect(east(west_lead), west(to.track))
+  model.connect(east(to.track), west(east_lead))
+  train = random_train(edit rng, model, all_tracks(model), 1_200)
   if train.is_empty() { return }
   check_good_plan(model, train, to, plan_train(model.to_yard(), train, to, [], 0))
 }
