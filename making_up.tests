@@ -160,6 +160,22 @@ test "there's no room for a train whose cars can never change places" {
   expect plan_for(block(1, [2, 1]), east(2), yard: yard).cars == [1, 2]
 }
 
+test "cars that can't change places get a final answer with no search" {
+  var yard = office_yard()
+  expect plan_train(yard, in_order(each([7, 8], [8, 6])), east(1), [1], 0) fails :no_room
+
+  yard.set_under_repair(1, true)
+  expect plan_train(yard, in_order([6, 7]), east(1), [], 0) fails :no_room
+  expect plan_for(in_order([7, 6]), east(1), yard: yard).cars == [7, 6]
+
+  for id in 31..=35 {
+    yard.add_car(west(0), Car { id, length: 50, is_under_repair: id == 31 })
+  }
+
+  expect plan_train(yard, in_order([34, 32]), east(5), [], 0) fails :no_room
+  expect plan_for(in_order([32, 34]), yard: yard).cars == [32, 34]
+}
+
 test "a train has a plan exactly when the model can make it up" (seed: u32) {
   set_time_limit(120s)
   var rng = random.new(seed)

@@ -111,6 +111,65 @@ test "with no repairs, any train is made up, its strings stay whole and no other
   check_good_plan(model, train, to, plan_train(model.to_yard(), train, to, [], 0))
 }
 
+// May put a lead under repair, and add tracks that are to be left alone. Returns those, and perhaps
+// a lead too.
+fn add_troubles(edit rng: random.Rng, edit model: Model) -> List<Int> {
+  var left_alone = List<Int>()
+  for _ in 0..rng.below(3) {
+    track = model.lengths.size
+    model.add_track(1_200, :both)
+    model.connect(east(west_lead), west(track))
+    model.connect(east(track), west(east_lead))
+    fill_last_track(edit rng, edit model, 50)
+    left_alone.push(track)
+  }
+
+  if rng.below(6) == 0 { left_alone.push(rng.below(first_body_track)) }
+  for lead in [west_lead, east_lead] {
+    cars = model.cars[lead].size
+    if cars > 0 and rng.below(4) == 0 { model.cars[lead][rng.below(cars)].is_under_repair = true }
+  }
+
+  left_alone
+}
+
+// It's proved that there's no plan after a final answer, so those need no model.
+test "with repairs and tracks left alone, a train gets a good plan or a final answer" (seed: u32) {
+  set_time_limit(120s)
+  var rng = random.new(seed)
+  var whole = ladder_yard(edit rng, 20, 50)
+  left_alone = add_troubles(edit rng, edit whole)
+  to = add_destination(edit rng, edit whole)
+  (yard, model) = (whole.to_yard(), whole.leaving_alone(left_alone))
+
+  // Most trains would have no route if their cars could be anywhere.
+  var in_reach = copy model
+  for edit cars in in_reach.cars { cars.retain(car => has_route(yard, car.id, to, left_alone)) }
+
+  for (source, tracks) in [
+    (model, all_tracks(model)),
+    (in_reach, all_tracks(model)),
+    (in_reach, all_tracks(model).filter(track => track < first_body_track)),
+  ] {
+    train = random_train(edit rng, source, tracks, model.lengths[to.track])
+    if train.is_empty() { continue }
+    plan = plan_train(yard, train, to, left_alone, 0) catch problem {
+      expect problem is :no_route | :no_room
+      continue
+    }
+
+    check_good_plan(model, train, to, plan)
+  }
+}
+
+fn has_route(yard: Yard, car: Int, to: TrackEnd, left_alone: [Int]) -> Bool {
+  _ = plan_train(yard, in_order([car]), to, left_alone, 0) catch problem {
+    return problem is :gave_up
+  }
+
+  true
+}
+
 test "cars pass over the destination if it's the only track between the ladders" (seed: u32) {
   var rng = random.new(seed), model = Model {}
   model.add_track(300 + rng.below(600), :east)

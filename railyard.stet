@@ -5,6 +5,7 @@ must not panic
 
 import ./aftermath { Parked, leaves_none_out, parked_cars, put_back, puts_back }
 import ./draft { is_merged }
+import ./fixed_order { is_out_of_order_for_good }
 import ./layout { Layout }
 import ./route { Goal, has_route, routes }
 import ./search { search }
@@ -196,6 +197,7 @@ fn train_moves(yard: Yard, train: Train, max_positions: Int) -> List<Move> fails
   goals = train.members.map(car => Goal { car, to: train.to })
   if goals.any(goal => routes(yard, layout, goal).is_empty()) { fail :no_route }
   if not goals.any(goal => has_route(yard, layout, goal)) { fail :no_route }
+  if is_out_of_order_for_good(yard, train) { fail :no_room }
 
   match search(yard, layout, :make_up(train), max_positions) {
     :found(moves) => moves
