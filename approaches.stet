@@ -35,7 +35,7 @@ pub type Approaches {
   pub readonly dead_ends: Set<Int>,
 }
 
-pub fn Approaches.new(yard: Yard, layout: Layout, entry: TrackEnd) -> Approaches {
+fn Approaches.new(yard: Yard, layout: Layout, entry: TrackEnd) -> Approaches {
   proved require layout.yard.has_track(entry.track)
   claim result.entry == entry
 
@@ -87,4 +87,32 @@ pub fn Approaches.of(self, number: Int, track: Track, index: Int) -> Approach? {
   }
 
   best
+}
+
+// The approaches to the end where a train is brought in, and to the destination's other end.
+pub type Ways { pub readonly main: Approaches, pub readonly other: Approaches }
+  claim @other.entry.track == @main.entry.track
+
+pub fn Ways.new(yard: Yard, layout: Layout, entry: TrackEnd) -> Ways {
+  proved require layout.yard.has_track(entry.track)
+  claim result.main.entry == entry
+
+  Ways { main: Approaches(yard, layout, entry), other: Approaches(yard, layout, entry.far_end()) }
+}
+
+// A car is stranded if it can only get to the main entry over the destination.
+pub fn Ways.is_stranded(self, number: Int, track: Track, index: Int) -> Bool {
+  require 0 <= index < track.cars.size
+
+  @main.of(number, track, index) is none and @other.of(number, track, index) is not none
+}
+
+// Returns a car's approach. A stranded one may also have to leave by the main entry, and come back.
+pub fn Ways.of(self, number: Int, track: Track, index: Int) -> Approach? {
+  require 0 <= index < track.cars.size
+
+  if @main.of(number, track, index) is some(approach) { return approach }
+  way_in = try @other.of(number, track, index)
+  way_out = @main.by_exit.get(@main.entry) else return way_in
+  Approach { ..way_in, max_length: min(way_in.max_length, way_out.max_length) }
 }

@@ -4,16 +4,16 @@
 
 must not panic
 
-import ./approaches { Approaches }
+import ./approaches { Approaches, Ways }
 import ./coupling { Coupled }
 import ./direct { dig_plan, room_plan }
-import ./draft { Draft, is_merged }
+import ./draft { Draft, extends, is_merged }
 import ./layout { Layout }
 import ./parking { Rules }
 import ./route { Goal }
-import ./track { Car, Track }
-import ./train { Train, TrainCar, is_made_up, makes_up }
-import ./yard { Move, TrackEnd, Yard, id_names_one_car }
+import ./track { Car }
+import ./train { Train, is_made_up, makes_up }
+import ./yard { Move, Refusal, TrackEnd, Yard, id_names_one_car }
 
 // Returns a list that has the draft's own moves first, and leaves the draft as it was. If it tries
 // hard, it keeps strings together where it can, and digs as hard as for a single car.
@@ -54,26 +54,22 @@ fn plan_in(edit draft: Draft, layout: Layout, train: Train, style: Style) -> Lis
 
   start = draft.moves.size
   var plans = List<List<Move>>()
-  far_end = TrackEnd { ..train.to, end: train.to.end.opposite() }
-  for (entry, other) in [(train.to, far_end), (far_end, train.to)] {
+  for entry in [train.to, train.to.far_end()] {
     invariant identical(draft, old draft)
     invariant every plan in plans {
       makes_up(draft.start, plan, train.cars, train.to) and is_merged(plan)
     }
 
     if not is_connected(draft.yard, entry) { continue }
-    approaches = Approaches(draft.yard, layout, entry)
-    for opening in openings(draft.yard, train, approaches, other, style) {
+    ways = Ways(draft.yard, layout, entry)
+    for opening in openings(draft.yard, train, ways, style) {
       invariant identical(draft, old draft)
       invariant every plan in plans {
         makes_up(draft.start, plan, train.cars, train.to) and is_merged(plan)
       }
 
-      if opening is some(share) {
-        bring_in(edit draft, train, Approaches(draft.yard, layout, other), style, share)
-      }
-
-      bring_in(edit draft, train, approaches, style, :all)
+      // If the stand-in were ever refused, the train just wouldn't get made up.
+      assemble(edit draft, train, ways, opening, style) catch _ {}
       if train.line_up(draft.yard) is not none { plans.push(draft.merged_moves()) }
       draft.rewind(start)
     }
@@ -86,31 +82,23 @@ fn is_connected(yard: Yard, at: TrackEnd) -> Bool {
   yard.connections.any(((from, _)) => from == at)
 }
 
-// Which of the train's cuts to bring in by one end.
+// Which of the train's cuts to bring in. The last two come by the other end, before the rest.
 type Share =
   | all
-  // Just the one that has to come first by the other end.
+  // The first cut is alone on the destination, so either end will do for it.
   | first_cut
-  // Those that can't get to the other end, except over the destination. They're taken off again by
-  // that end, unless they already stand right.
-  | stranded(Approaches)
+  // The stranded cuts are taken off again by the main entry, unless they already stand right.
+  | stranded
 
-// Lists the choices of what to bring in by the `other` end, before the rest comes by `approaches`.
-fn openings(
-  yard: Yard,
-  train: Train,
-  approaches: Approaches,
-  other: TrackEnd,
-  style: Style,
-) -> List<Share?> {
-  proved require yard.has_track(other.track)
+// Lists the choices of what to bring in by the other end.
+fn openings(yard: Yard, train: Train, ways: Ways, style: Style) -> List<Share?> {
+  proved require yard.has_track(ways.other.entry.track)
 
+  other = ways.other.entry
   if not is_connected(yard, other) { return [none] }
   for number, track in yard.tracks {
     for index, car in track.cars {
-      if train.blocks.has(car.id) and approaches.of(number, track, index) is none {
-        return [:stranded(approaches)]
-      }
+      if train.blocks.has(car.id) and ways.is_stranded(number, track, index) { return [:stranded] }
     }
   }
 
@@ -121,95 +109,120 @@ fn openings(
   }
 }
 
-// Brings in as much of its share as it can, after taking off the cars that can't stay.
-fn bring_in(edit draft: Draft, train: Train, approaches: Approaches, style: Style, share: Share) {
-  proved require draft.start.has_track(approaches.entry.track)
-  claim identical(draft.start, old draft.start) and (old draft.moves).is_prefix_of(draft.moves)
+// Makes up as much of the train as it can.
+fn assemble(edit draft: Draft, train: Train, ways: Ways, opening: Share?, style: Style)
+    fails Refusal {
+  claim extends(draft, old draft)
 
-  // The first car in goes deepest.
-  entry = approaches.entry
-  var order = train.cars.sorted_by(car => car.block)
-  if (entry == train.to) != (share is :first_cut) { order.reverse() }
-
-  (staying, room) = cars_that_stay(draft.yard.tracks[entry.track], train, order, entry)
-  order.retain(car => not staying.has(car.id))
-
-  // If the stand-in or one of its moves were ever refused, the train just wouldn't get made up.
-  blocks = order.chunks_by(car => car.block)
-  var cuts = Coupled(draft.yard, blocks, approaches, style.keeps_strings) catch _ { return }
-  clearing = room_plan(edit cuts.draft, entry, room, style.tries_hard) else return
-  if not cuts.make(clearing, edit draft) { return }
-
-  // There are no more cuts than cars.
-  for _ in order {
-    invariant identical(draft.start, old draft.start)
-      and (old draft.moves).is_prefix_of(draft.moves)
-
-    goal = next_goal(cuts, approaches, share) else return
-    layout = Layout(cuts.draft.yard)
-    moves = dig_plan(edit cuts.draft, layout, goal, style.tries_hard) else return
-    if not cuts.make(moves, edit draft) or share is :first_cut { return }
+  var cuts = Coupled(draft.yard, train, ways, style.keeps_strings)
+  if opening is some(share) {
+    cuts.switch_to(ways.other.entry, draft.yard)
+    if not bring_in(edit draft, edit cuts, train, ways, share, style) { return }
+    cuts.switch_to(ways.main.entry, draft.yard)
   }
+
+  _ = bring_in(edit draft, edit cuts, train, ways, :all, style)
 }
 
-// Returns the destination's cars that needn't move, and the room that they leave. Those are any
-// that fit behind the train, and then the train's own for as long as they're in `order`.
-fn cars_that_stay(
-  destination: Track,
+fn approaches_for(ways: Ways, share: Share) -> read Approaches {
+  if share is :all { ways.main } else { ways.other }
+}
+
+// Takes off the destination's cars that can't stay, and brings in a share of the train. Says
+// whether it got to the end.
+fn bring_in(
+  edit draft: Draft,
+  edit cuts: Coupled,
   train: Train,
-  order: [TrainCar],
-  entry: TrackEnd,
-) -> (Set<Int>, Int) {
-  claim result.1 >= 0
+  ways: Ways,
+  share: Share,
+  style: Style,
+) -> Bool {
+  proved require cuts.is_ready_for(approaches_for(ways, share).entry)
+  claim extends(draft, old draft)
 
-  var staying = Set<Int>(), room = destination.length, spare = train.spare_length, placed = 0
-  for depth in 0..destination.cars.size {
-    invariant room
-      == destination.length
-        - destination.seen_from(entry.end.opposite())[..depth].sum(car => car.length)
-
-    car = destination.car_at(entry.end.opposite(), depth)
-    if train.blocks.get(car.id) is some(block) {
-      if order.get(placed)?.block != block { break }
-      placed += 1
-    } else {
-      if entry != train.to or placed > 0 or car.length > spare { break }
-      spare -= car.length
-    }
-
-    staying.add(car.id)
-    room -= car.length
+  entry = approaches_for(ways, share).entry
+  room = if share is :all {
+    room_to_make(cuts, train, entry)
+  } else {
+    cuts.draft.yard.tracks[entry.track].length
   }
 
-  (staying, room)
+  clearing = room_plan(edit cuts.draft, entry, room, style.tries_hard) else return false
+  if not cuts.make(clearing, edit draft) { return false }
+
+  // There are no more cuts than cars.
+  for _ in train.cars {
+    invariant extends(draft, old draft) and cuts.is_ready_for(entry)
+
+    goal = next_goal(cuts, ways, share) else break
+    layout = Layout(cuts.draft.yard)
+    moves = dig_plan(edit cuts.draft, layout, goal, style.tries_hard) else return false
+    if not cuts.make(moves, edit draft) { return false }
+    if share is :first_cut { break }
+  }
+
+  true
+}
+
+// Returns the room that the destination has with only the cuts that needn't move. Those are any
+// cars that fit behind the train, and then the train's own cuts for as long as they're in turn.
+fn room_to_make(cuts: Coupled, train: Train, entry: TrackEnd) -> Int {
+  proved require cuts.draft.yard.has_track(entry.track)
+  claim result >= 0
+
+  destination = cuts.draft.yard.tracks[entry.track]
+  deep_end = entry.end.opposite()
+  order = cuts.order()
+  var room = destination.length, spare = train.spare_length, placed = 0
+  for depth in 0..destination.cars.size {
+    invariant room
+      == destination.length - destination.seen_from(deep_end)[..depth].sum(cut => cut.length)
+
+    cut = destination.car_at(deep_end, depth)
+    if cuts.turn_of(cut) is some(turn) {
+      if order.get(placed) != turn { break }
+      placed += 1
+    } else {
+      if entry != train.to or placed > 0 or cut.length > spare { break }
+      spare -= cut.length
+    }
+
+    room -= cut.length
+  }
+
+  room
 }
 
 // No turn is as late as this, since no list is as long.
 const last_turn = 1 << 48
 
 // Chooses the least buried of the cuts whose turn it is, and has the cars in its way parked where
-// they won't bury the next ones. Returns none if they've all come in.
-fn next_goal(cuts: Coupled, approaches: Approaches, share: Share) -> Goal? {
+// they won't bury the next ones. Returns none if the whole share has come in.
+fn next_goal(cuts: Coupled, ways: Ways, share: Share) -> Goal? {
   spec yard = cuts.draft.yard
 
-  proved require yard.is_open(approaches.entry)
+  proved require yard.is_open(approaches_for(ways, share).entry)
   claim if result is some(goal) { goal.is_in(yard) }
 
+  approaches = approaches_for(ways, share)
   entry = approaches.entry
-  var best: (Size, Int, Car)? = none, rules = Rules { closed: Set.of([entry.track]) }
+  var best: (Int, Int, Car)? = none, rules = Rules { closed: approaches.dead_ends }
+  rules.closed.add(entry.track)
   rules.urgency[entry.track] = last_turn + 1
-  rules.closed.add_all(approaches.dead_ends)
   for number, track in cuts.draft.yard.tracks {
     if number == entry.track { continue }
     for index, cut in track.cars {
       turn = cuts.turn_of(cut) else continue
       rules.urgency[number] = max(last_turn - turn, rules.urgency.get(number) else 0)
+      if share is :stranded and not ways.is_stranded(number, track, index) { continue }
 
-      if share is :stranded(others) and others.of(number, track, index) is not none { continue }
+      // To stand right, cuts that come by the other end have to come in the opposite order.
+      rank = if share is :stranded { -turn } else { turn }
       exit = approaches.of(number, track, index)?.exit else entry.end
       depth = if exit is :west { index } else { track.cars.size - 1 - index }
-      if best is some((first, least, _)) and (first, least) <= (turn, depth) { continue }
-      best = (turn, depth, cut)
+      if best is some((first, least, _)) and (first, least) <= (rank, depth) { continue }
+      best = (rank, depth, cut)
     }
   }
 

@@ -233,8 +233,3 @@ fn park_until(
   shortfall = room - draft.yard.tracks[from.track].room
   park(edit draft, layout, reserved, from, shortfall, is_last: false)
 }
-
-// Says that a draft has only had moves added to it.
-spec fn extends(draft: Draft, before: Draft) -> Bool {
-  identical(draft.start, before.start) and before.moves.is_prefix_of(draft.moves)
-}

@@ -2,67 +2,87 @@
 
 must not panic
 
-import ./approaches { Approach, Approaches }
-import ./draft { Draft }
+import ./approaches { Approach, Ways }
+import ./draft { Draft, extends }
 import ./track { Car, End }
-import ./train { TrainCar }
+import ./train { Train, TrainCar }
 import ./yard { Move, Refusal, TrackEnd, Yard }
 
 // Each of this yard's cars stands for a cut of the real one's, so that no plan can split a cut. The
 // destination's other end has no connections here, so no route disturbs what's been brought in.
 pub type Coupled {
   pub draft: Draft,
-  // By a cut's id, its turn to be brought in, or none if it isn't to be. Several may share a turn.
+  // By a cut's id, its turn to be brought in, or none if it's outside the train. Several may share
+  // a turn.
   turns: List<Size?>,
 }
 
-// `blocks` are the cars that have to come in, in the order that they have to. Unless it keeps
-// strings, each car is a cut of its own.
-pub fn Coupled.new(
-  yard: Yard,
-  blocks: [[TrainCar]],
-  approaches: Approaches,
-  keeps_strings: Bool,
-) -> Coupled fails Refusal {
-  claim if succeeds {
-    result.draft.moves.is_empty() and result.draft.yard.is_open(approaches.entry)
-  }
+// Couples the cars for the `ways` in, and is ready to bring cuts in by the main one. Unless it
+// keeps strings, each car is a cut of its own.
+pub fn Coupled.new(yard: Yard, train: Train, ways: Ways, keeps_strings: Bool) -> Coupled
+    fails Refusal {
+  claim if succeeds { result.is_ready_for(ways.main.entry) }
+
+  // The first block in goes deepest.
+  entry = ways.main.entry
+  var order = train.cars.sorted_by(car => car.block)
+  if entry == train.to { order.reverse() }
+  blocks = order.chunks_by(car => car.block)
 
   var turn_of = Map<Int, Size>()
   for turn, block in blocks {
     for car in block { turn_of[car.id] = turn }
   }
 
-  var coupled = Yard.new(), turns = List<Size?>()
+  var cars = List<List<Car>>(), turns = List<Size?>()
   for number, track in yard.tracks {
     var cuts = List.filled_by(track.cars.size, index => {
       Car { id, length, is_under_repair } = track.cars[index]
       turn = turn_of.get(id)
-      approach = if turn is none { none } else { approaches.of(number, track, index) }
+      approach = if turn is none { none } else { ways.of(number, track, index) }
       Cut { length, is_under_repair, turn, approach }
     })
 
-    if keeps_strings { cuts = strings_among(cuts, blocks, approaches.entry.end) }
-    east = TrackEnd { track: coupled.add_track(track.length, :both), end: :east }
-    for cut in cuts {
-      coupled.add_car(east, Car {
-        id: turns.size,
-        length: cut.length,
-        is_under_repair: cut.is_under_repair,
-      })
+    if keeps_strings { cuts = strings_among(cuts, blocks, entry.end) }
+    cars.push(List.filled_by(cuts.size, index => Car {
+      id: turns.size + index,
+      length: cuts[index].length,
+      is_under_repair: cuts[index].is_under_repair,
+    }))
 
-      turns.push(cut.turn)
-    }
+    turns.extend(cuts.map(cut => cut.turn))
   }
 
-  entry = approaches.entry
-  far_end = TrackEnd { ..entry, end: entry.end.opposite() }
-  for (a, b) in yard.connections {
-    if a != far_end and b != far_end { coupled.connect(a, b) }
+  Coupled { draft: Draft(stand_in(yard, cars, entry)), turns }
+}
+
+pub spec fn Coupled.is_ready_for(self, entry: TrackEnd) -> Bool {
+  @draft.moves.is_empty() and @draft.yard.is_open(entry)
+}
+
+// Gets ready to bring cuts in by another end of the destination.
+pub fn Coupled.switch_to(edit self, entry: TrackEnd, real: Yard) fails Refusal {
+  claim if succeeds { @is_ready_for(entry) }
+
+  @draft = Draft(stand_in(real, @draft.yard.tracks.map(track => track.cars), entry))
+}
+
+// Builds a yard like the `real` one, but with other cars and no connections across from `entry`.
+fn stand_in(real: Yard, cars: [List<Car>], entry: TrackEnd) -> Yard fails Refusal {
+  claim if succeeds { result.is_open(entry) }
+
+  var yard = Yard.new()
+  for track in real.tracks { _ = yard.add_track(track.length, :both) }
+  for track, cuts in cars {
+    for cut in cuts { yard.add_car(TrackEnd { track, end: :east }, cut) }
   }
 
-  coupled.check_open(entry)
-  Coupled { draft: Draft(coupled), turns }
+  for (a, b) in real.connections {
+    if a != entry.far_end() and b != entry.far_end() { yard.connect(a, b) }
+  }
+
+  yard.check_open(entry)
+  yard
 }
 
 // Cars that stand together on a track. If they're of several blocks, no other cut has a turn
@@ -110,13 +130,16 @@ fn couple_or_push(edit cuts: List<Cut>, cut: Cut) {
 
 pub fn Coupled.turn_of(self, cut: Car) -> Size? { try @turns.get(cut.id) }
 
+// Lists each cut's turn, earliest first.
+pub fn Coupled.order(self) -> List<Size> { @turns.filter_map(turn => turn).sorted() }
+
 // Makes moves of cuts here and in the `real` yard, and says whether both allowed them all.
 pub fn Coupled.make(edit self, moves: [Move], edit real: Draft) -> Bool {
-  claim identical(real.start, old real.start) and (old real.moves).is_prefix_of(real.moves)
-  claim @draft.moves.is_empty()
+  claim extends(real, old real)
+  claim @draft.moves.is_empty() and @draft.yard.has_layout_of(old @draft.yard)
 
   for move in moves {
-    invariant identical(real.start, old real.start) and (old real.moves).is_prefix_of(real.moves)
+    invariant extends(real, old real)
 
     is_made = @draft.try_move(move)
     @draft.start_here()

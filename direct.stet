@@ -5,7 +5,7 @@ must not panic
 
 part clearing, detour
 
-import ./draft { Draft, is_merged }
+import ./draft { Draft, extends, is_merged }
 import ./layout { Costs, Layout }
 import ./parking { Reserved, gains_room, park, shortfall_shrinks }
 import ./route { Goal, Route, goal_stays_in, routes }

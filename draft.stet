@@ -111,3 +111,8 @@ pub spec fn is_merged(moves: [Move]) -> Bool {
     (next.from, next.to) != (last.from, last.to) and (next.to, next.from) != (last.from, last.to)
   }
 }
+
+// Says that a draft has only had moves added to it.
+pub spec fn extends(draft: Draft, before: Draft) -> Bool {
+  identical(draft.start, before.start) and before.moves.is_prefix_of(draft.moves)
+}

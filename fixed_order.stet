@@ -18,7 +18,7 @@ pub fn is_out_of_order_for_good(yard: Yard, train: Train) -> Bool {
   to = train.to
   if not yard.connections.any(((from, _)) => from.track == to.track) { return true }
 
-  line = Line { front: feeder_of(yard, to), to, back: feeder_of(yard, far_end(to)) }
+  line = Line { front: feeder_of(yard, to), to, back: feeder_of(yard, to.far_end()) }
   if not line.is_shut(yard) { return false }
 
   // Look for two of the train's cars that stand the wrong way round.
@@ -38,8 +38,6 @@ pub fn is_out_of_order_for_good(yard: Yard, train: Train) -> Bool {
 
 // The destination, and the track whose cars can be shoved in at each of its ends, if any can.
 data Line { front: TrackEnd?, to: TrackEnd, back: TrackEnd? }
-
-fn far_end(at: TrackEnd) -> TrackEnd { TrackEnd { ..at, end: at.end.opposite() } }
 
 fn feeder_of(yard: Yard, at: TrackEnd) -> TrackEnd? {
   proved require yard.has_track(at.track)
@@ -63,7 +61,7 @@ fn Line.is_shut(self, yard: Yard) -> Bool {
     not @has(to.track)
       or yard.tracks[to.track].repairs > 0
       or (from == @front and to == @to)
-      or (from == @back and to == far_end(@to))
+      or (from == @back and to == @to.far_end())
   })
 }
 

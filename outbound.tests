@@ -1,10 +1,12 @@
 // Trains in half-empty ladder yards, with an empty destination and no search.
 
 import random
-import ./helpers { east, in_order, lay, west }
+import ./helpers { block, east, in_order, west }
 import ./ladders { east_lead, first_body_track, ladder_yard, west_lead, yard_with_departures }
+import ./layout { Layout }
 import ./model { Model, check_train_plan, fill_last_track }
 import ./railyard { TrainPlan, plan_dig, plan_train }
+import ./route { Goal, has_route }
 import ./track { Car, End, OpenEnds }
 import ./train { TrainCar }
 import ./yard { TrackEnd, Yard }
@@ -67,12 +69,12 @@ fn strings_of(model: Model, train: [TrainCar], end: End) -> List<List<Car>> {
     for run in (if end is :west { copy cars } else { cars.reversed() }).chunks_by(
       car => block_of.get(car.id)
     ) {
-      block = block_of.get(run[0].id)
-      if block is not none { strings.push(run) }
-      is_whole = run.size == train.count(car => car.block == block)
-      if not is_whole or block != next { strings.push(replace(edit whole, [])) }
+      number = block_of.get(run[0].id)
+      if number is not none { strings.push(run) }
+      is_whole = run.size == train.count(car => car.block == number)
+      if not is_whole or number != next { strings.push(replace(edit whole, [])) }
       if is_whole { whole.extend(run) }
-      next = blocks.first_where(each => block is some(number) and each > number)
+      next = blocks.first_where(each => number is some(last) and each > last)
     }
 
     strings.push(whole)
@@ -133,6 +135,14 @@ fn add_troubles(edit rng: random.Rng, edit model: Model) -> List<Int> {
   left_alone
 }
 
+// Leaves out the cars that have no route, since most trains would otherwise have one of those.
+fn cars_in_reach(model: Model, to: TrackEnd) -> Model {
+  yard = model.to_yard()
+  layout = Layout(yard)
+  cars = model.cars.map(all => all.filter(car => has_route(yard, layout, Goal { car, to })))
+  Model { ..model, cars }
+}
+
 // It's proved that there's no plan after a final answer, so those need no model.
 test "with repairs and tracks left alone, a train gets a good plan or a final answer" (seed: u32) {
   set_time_limit(120s)
@@ -142,9 +152,7 @@ test "with repairs and tracks left alone, a train gets a good plan or a final an
   to = add_destination(edit rng, edit whole)
   (yard, model) = (whole.to_yard(), whole.leaving_alone(left_alone))
 
-  // Most trains would have no route if their cars could be anywhere.
-  var in_reach = copy model
-  for edit cars in in_reach.cars { cars.retain(car => has_route(yard, car.id, to, left_alone)) }
+  in_reach = cars_in_reach(model, to)
 
   for (source, tracks) in [
     (model, all_tracks(model)),
@@ -160,14 +168,6 @@ test "with repairs and tracks left alone, a train gets a good plan or a final an
 
     check_good_plan(model, train, to, plan)
   }
-}
-
-fn has_route(yard: Yard, car: Int, to: TrackEnd, left_alone: [Int]) -> Bool {
-  _ = plan_train(yard, in_order([car]), to, left_alone, 0) catch problem {
-    return problem is :gave_up
-  }
-
-  true
 }
 
 test "cars pass over the destination if it's the only track between the ladders" (seed: u32) {
@@ -193,6 +193,22 @@ test "cars pass over the destination if it's the only track between the ladders"
   train = random_train(edit rng, model, all_tracks(model), 1_200)
   if train.is_empty() { return }
   check_good_plan(model, train, to, plan_train(model.to_yard(), train, to, [], 0))
+}
+
+test "a string isn't split to couple part of it to what the first cut left of a block" {
+  var model = Model {}
+  model.add_track(40, :east)
+  model.add_track(20, :west)
+  for track in 2..=6 {
+    model.add_track(120, :both)
+    model.connect(east(west_lead), west(track))
+    model.connect(east(track), west(east_lead))
+  }
+
+  model.cars[2] = List.filled_by(6, index => Car { id: index + 1, length: 10 })
+  model.cars[3] = List.filled_by(6, index => Car { id: index + 11, length: 10 })
+  train = in_order([5, 4]) + block(3, [3, 11])
+  check_good_plan(model, train, east(6), plan_train(model.to_yard(), train, east(6), [], 0))
 }
 
 test "a train of 80 cars is made up from 40 tracks, at either end" {

@@ -9,6 +9,8 @@ import ./track { Car, End, OpenEnds, Track, copies, has_no_repairs, length_of }
 // One end of a track. Tracks are numbered from 0, in the order that they were added.
 pub data TrackEnd { track: Int, end: End }
 
+pub fn TrackEnd.far_end(self) -> TrackEnd { TrackEnd { ..self, end: @end.opposite() } }
+
 // Takes the `count` cars nearest to `from`, as one coupled string, and shoves them in at `to`. The
 // first car out goes in deepest, so the string's order from west to east is reversed if both ends
 // are west or both are east.

@@ -14,7 +14,7 @@ spec fn Line.is_shut_in(self, yard: Yard) -> Bool {
   (@front is none or @front?.track != @back?.track) and every from: TrackEnd {
     every to: TrackEnd {
       if yard.has_link(from, to) and @has(to.track) {
-        (from == @front and to == @to) or (from == @back and to == far_end(@to))
+        (from == @front and to == @to) or (from == @back and to == @to.far_end())
       }
     }
   }
