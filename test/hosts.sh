@@ -19,6 +19,8 @@ dist/test_size
 compile demo
 dist/demo > dist/demo.txt
 diff hosts/c/demo.txt dist/demo.txt
+dist/demo train > dist/demo_train.txt
+diff hosts/c/demo_train.txt dist/demo_train.txt
 
 status=0
 dist/demo 301 > dist/blocked.txt || status=$?

@@ -24,6 +24,10 @@ static inline void add_car(railyard_Yard *yard, railyard_TrackEnd at, int64_t id
   CHECK(railyard_Yard_add_car(yard, &at, &car).kind == railyard_NothingOrRefusal_ok);
 }
 
+static inline void make_moves(railyard_Yard *yard, railyard_MoveList moves) {
+  CHECK(railyard_Yard_make_moves(yard, (railyard_MoveSlice){moves.data, moves.size}).kind == railyard_NothingOrBadMove_ok);
+}
+
 static inline bool stands_at(const railyard_Yard *yard, int64_t car, int64_t track, int64_t index) {
   railyard_PositionOrRefusal at = railyard_Yard_locate(yard, car);
   return at.kind == railyard_PositionOrRefusal_ok && at.ok.track == track && at.ok.index == index;

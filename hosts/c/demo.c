@@ -1,9 +1,11 @@
 // A small yard office. It keeps the diagram and the radio log, and asks the library for the rest.
 //
 //     demo [CAR]    digs out CAR (102 unless given), and sets it on the departure track
+//     demo train    makes up the outbound train there, in block order
 #include <inttypes.h>
 #include <stdio.h>
 #include <stdlib.h>
+#include <string.h>
 #include "railyard.h"
 
 // The library numbers tracks in the order that they're added. Lengths here are in feet.
@@ -30,6 +32,9 @@ static const struct {
   {ONE, {105, 60, false}}, {ONE, {106, 50, false}}, {TWO, {201, 89, false}},
   {REPAIR, {301, 50, false}}, {REPAIR, {302, 50, true}},
 };
+
+// Each car's id and block. The lowest block stands nearest to the end where the train is wanted.
+static const railyard_TrainCar outbound[] = {{104, 1}, {105, 1}, {201, 2}, {102, 3}};
 
 static void insist(bool is_ok, const char *what) {
   if (is_ok) return;
@@ -91,6 +96,36 @@ static const char *why(railyard_NoPlan problem) {
   }
 }
 
+static const char *why_no_train(railyard_NoPlan problem) {
+  switch (problem.kind) {
+    case railyard_NoPlan_no_route: return "one of its cars has no way to get there";
+    case railyard_NoPlan_no_room: return "there's no room to put its cars in order";
+    case railyard_NoPlan_gave_up: return "no plan was found in time";
+  }
+  switch (problem.refused.kind) {
+    case railyard_Refusal_bad_count: return "it has no cars";
+    case railyard_Refusal_no_such_car: return "one of its cars isn't in the yard";
+    case railyard_Refusal_duplicate_car: return "one of its cars is listed twice";
+    case railyard_Refusal_car_under_repair: return "one of its cars is under repair";
+    case railyard_Refusal_overfills: return "it's longer than the destination";
+    case railyard_Refusal_no_such_track: return "there's no such track";
+    default: return "the destination isn't an open end";
+  }
+}
+
+// Carries out a plan's moves and its put-back moves, if it has any.
+static void follow(railyard_Yard *yard, const char *title, railyard_MoveList moves, railyard_ParkedList parked,
+                   const railyard_MoveList *put_back) {
+  carry_out(yard, title, moves);
+  for (size_t i = 0; i < parked.size; i++) {
+    printf("  Car %" PRId64 " waits on %s.\n", parked.data[i].car, tracks[parked.data[i].track].name);
+  }
+  if (put_back && put_back->size > 0) carry_out(yard, "Putting back", *put_back);
+
+  puts("After:");
+  draw(yard);
+}
+
 static bool dig_out(railyard_Yard *yard, int64_t car) {
   railyard_TrackEnd to = {DEPARTURE, railyard_End_east};
   railyard_PlanOrNoPlan plan = railyard_plan_dig(yard, car, &to, railyard_usual_max_positions);
@@ -99,26 +134,35 @@ static bool dig_out(railyard_Yard *yard, int64_t car) {
     return false;
   }
 
-  carry_out(yard, "Digging out", plan.ok.moves);
-  for (size_t i = 0; i < plan.ok.parked.size; i++) {
-    railyard_Parked parked = plan.ok.parked.data[i];
-    printf("  Car %" PRId64 " waits on %s.\n", parked.car, tracks[parked.track].name);
-  }
-  if (plan.ok.put_back.is_some && plan.ok.put_back.value.size > 0) {
-    carry_out(yard, "Putting back", plan.ok.put_back.value);
-  }
+  follow(yard, "Digging out", plan.ok.moves, plan.ok.parked, plan.ok.put_back.is_some ? &plan.ok.put_back.value : NULL);
   railyard_drop_Plan(&plan.ok);
+  return true;
+}
 
-  puts("After:");
-  draw(yard);
+static bool make_up(railyard_Yard *yard) {
+  railyard_TrackEnd to = {DEPARTURE, railyard_End_east};
+  railyard_TrainCarSlice cars = {outbound, sizeof outbound / sizeof *outbound};
+  railyard_IntSlice left_alone = {(int64_t[]){REPAIR}, 1};
+  railyard_TrainPlanOrNoPlan plan = railyard_plan_train(yard, cars, &to, left_alone, railyard_usual_max_positions);
+  if (plan.kind == railyard_TrainPlanOrNoPlan_failed) {
+    printf("The train can't be made up: %s.\n", why_no_train(plan.failed));
+    return false;
+  }
+
+  follow(yard, "Making up", plan.ok.moves, plan.ok.parked, plan.ok.put_back.is_some ? &plan.ok.put_back.value : NULL);
+  printf("The train, from the east end:");
+  for (size_t i = 0; i < plan.ok.cars.size; i++) printf(" %" PRId64, plan.ok.cars.data[i]);
+  puts("");
+  railyard_drop_TrainPlan(&plan.ok);
   return true;
 }
 
 int main(int argc, char **argv) {
   char *rest = "";
-  int64_t car = argc > 1 ? strtoll(argv[1], &rest, 10) : 102;
+  bool is_train = argc > 1 && strcmp(argv[1], "train") == 0;
+  int64_t car = argc > 1 && !is_train ? strtoll(argv[1], &rest, 10) : 102;
   if (argc > 2 || *rest) {
-    fputs("usage: demo [CAR]\n", stderr);
+    fputs("usage: demo [CAR | train]\n", stderr);
     return 2;
   }
 
@@ -126,7 +170,7 @@ int main(int argc, char **argv) {
   build(&yard);
   puts("Before:");
   draw(&yard);
-  bool is_done = dig_out(&yard, car);
+  bool is_done = is_train ? make_up(&yard) : dig_out(&yard, car);
   railyard_drop_Yard(&yard);
   return is_done ? 0 : 1;
 }

@@ -85,12 +85,37 @@ static void test_plans(railyard_Yard *yard) {
   CHECK(plan.failed.refused.kind == railyard_Refusal_no_such_car && plan.failed.refused.no_such_car == 9);
 }
 
+static void test_trains(railyard_Yard *yard) {
+  railyard_TrackEnd to = east(EMPTY);
+  railyard_TrainCarSlice cars = {(railyard_TrainCar[]){{1, 7}, {2, -7}}, 2};
+  railyard_TrainPlanOrNoPlan plan = railyard_plan_train(yard, cars, &to, (railyard_IntSlice){(int64_t[]){LEAD}, 1}, 0);
+  CHECK(plan.kind == railyard_TrainPlanOrNoPlan_failed && plan.failed.kind == railyard_NoPlan_no_route);
+
+  railyard_IntSlice no_tracks = {NULL, 0};
+  plan = railyard_plan_train(yard, (railyard_TrainCarSlice){NULL, 0}, &to, no_tracks, 0);
+  CHECK(plan.kind == railyard_TrainPlanOrNoPlan_failed && plan.failed.kind == railyard_NoPlan_refused);
+  CHECK(plan.failed.refused.kind == railyard_Refusal_bad_count);
+
+  add_track(yard, 150, railyard_OpenEnds_east);
+  connect_ends(yard, east(EMPTY + 1), west(LEAD));
+  plan = railyard_plan_train(yard, cars, &to, no_tracks, 0);
+  CHECK(plan.kind == railyard_TrainPlanOrNoPlan_ok && plan.ok.put_back.is_some);
+  CHECK(plan.ok.cars.size == 2 && plan.ok.cars.data[0] == 2 && plan.ok.cars.data[1] == 1);
+  CHECK(plan.ok.parked.size == 1 && plan.ok.parked.data[0].car == 3);
+
+  make_moves(yard, plan.ok.moves);
+  make_moves(yard, plan.ok.put_back.value);
+  CHECK(stands_at(yard, 1, EMPTY, 0) && stands_at(yard, 2, EMPTY, 1) && stands_at(yard, 3, FULL, 0));
+  railyard_drop_TrainPlan(&plan.ok);
+}
+
 static void test_bad_enum(railyard_Yard *yard) {
   CHECK(railyard_TRY(NULL, railyard_Yard_add_track(yard, 100, 7)) != railyard_RETURNED);
 }
 
 int main(void) {
-  void (*tests[])(railyard_Yard *) = {test_cars, test_moves, test_repairs, test_drafts, test_plans, test_bad_enum};
+  void (*tests[])(railyard_Yard *) = {test_cars, test_moves, test_repairs, test_drafts,
+                                      test_plans, test_trains, test_bad_enum};
   for (size_t i = 0; i < sizeof tests / sizeof *tests; i++) {
     railyard_Yard yard;
     build(&yard);

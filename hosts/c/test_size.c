@@ -80,6 +80,44 @@ static void give_up(int tracks, int cars) {
   railyard_drop_Yard(&yard);
 }
 
+// Draws a train in exact order from all over the yard. The caller frees it.
+static railyard_TrainCar *scattered_train(int64_t cars_in_yard, int size) {
+  railyard_TrainCar *train = malloc(size * sizeof *train);
+  CHECK(train);
+  for (int i = 0; i < size; i++) train[i] = (railyard_TrainCar){.id = (i + 1) * 104729LL % cars_in_yard, .block = i};
+  return train;
+}
+
+// The destination is one more track, at the end of the ladder.
+static void make_up(int tracks, int cars, int spare, int size, int64_t max_positions, bool has_plan) {
+  clock_t start = clock();
+  railyard_Yard yard;
+  build(&yard, tracks, cars, spare);
+  railyard_TrackEnd to = east(add_track(&yard, size * (CAR_LENGTH + 1), railyard_OpenEnds_east));
+  connect_ends(&yard, to, west(LEAD));
+
+  railyard_TrainCar *train = scattered_train((int64_t)tracks * cars, size);
+  railyard_TrainPlanOrNoPlan plan =
+      railyard_plan_train(&yard, (railyard_TrainCarSlice){train, size}, &to, (railyard_IntSlice){NULL, 0}, max_positions);
+  printf("A train of %d from %d tracks of %d cars: ", size, tracks, cars);
+  if (has_plan) {
+    CHECK(plan.kind == railyard_TrainPlanOrNoPlan_ok && plan.ok.put_back.is_some);
+    make_moves(&yard, plan.ok.moves);
+    make_moves(&yard, plan.ok.put_back.value);
+    railyard_CarSlice made_up = railyard_Yard_cars_on(&yard, to.track).ok;
+    CHECK(made_up.size == (size_t)size);
+    for (int i = 0; i < size; i++) CHECK(made_up.data[size - 1 - i].id == train[i].id);
+    printf("%zu moves in %.2f s\n", plan.ok.moves.size, seconds_since(start));
+    railyard_drop_TrainPlan(&plan.ok);
+  } else {
+    CHECK(plan.kind == railyard_TrainPlanOrNoPlan_failed && plan.failed.kind == railyard_NoPlan_gave_up);
+    printf("gave up in %.2f s\n", seconds_since(start));
+  }
+
+  free(train);
+  railyard_drop_Yard(&yard);
+}
+
 int main(void) {
   dig_out_deepest(100, 60, 4);
   dig_out_deepest(2000, 500, 2);
@@ -87,4 +125,8 @@ int main(void) {
   clear_row(1000, 20);
   clear_row(50, 20000);
   give_up(100, 60);
+  make_up(100, 60, 60, 150, 0, true);
+  make_up(100, 60, 60, 3000, 0, true);
+  make_up(2000, 500, 500, 30, 0, true);
+  make_up(12, 30, 0, 15, railyard_usual_max_positions, false);
 }
