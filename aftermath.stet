@@ -127,7 +127,9 @@ pub fn put_back(
   if last.first_ids(to, fetched.size) != fetched { return none }
   for number, track in last.tracks {
     was = before.tracks[number].cars
-    if track.cars != was and without(track.cars, is_fetched) != without(was, is_fetched) {
+    if track.cars != was
+        and others(track.cars, is_fetched, proof_only(fetched))
+          != others(was, is_fetched, proof_only(fetched)) {
       return none
     }
   }
@@ -137,7 +139,12 @@ pub fn put_back(
   back
 }
 
-fn without(cars: [Car], ids: Set<Int>) -> List<Car> { cars.filter(car => not ids.has(car.id)) }
+fn others(cars: [Car], is_fetched: Set<Int>, fetched: ProofOnly<List<Int>>) -> List<Car> {
+  proved require every id: Int { is_fetched.has(id) == fetched.has(id) }
+  claim result == cars.filter(car => not fetched.has(car.id))
+
+  cars.filter(car => not is_fetched.has(car.id))
+}
 
 // Says that `back` can be carried out from `after`, and then the fetched cars are first at `to`,
 // and the others are on the same tracks and in the same order as `before`.

@@ -116,7 +116,7 @@ fn assemble(edit draft: Draft, train: Train, ways: Ways, opening: Share?, style:
 
   var cuts = Coupled(draft.yard, train, ways, style.keeps_strings)
   if opening is some(share) {
-    cuts.switch_to(ways.other.entry, draft.yard)
+    cuts.switch_to(approaches_for(ways, share).entry, draft.yard)
     if not bring_in(edit draft, edit cuts, train, ways, share, style) { return }
     cuts.switch_to(ways.main.entry, draft.yard)
   }
@@ -211,8 +211,12 @@ fn next_goal(cuts: Coupled, ways: Ways, share: Share) -> Goal? {
   rules.closed.add(entry.track)
   rules.urgency[entry.track] = last_turn + 1
   for number, track in cuts.draft.yard.tracks {
+    invariant if best is some(found) { yard.has_car(found.2.id) and yard.is_only(found.2) }
+
     if number == entry.track { continue }
     for index, cut in track.cars {
+      invariant if best is some(found) { yard.has_car(found.2.id) and yard.is_only(found.2) }
+
       turn = cuts.turn_of(cut) else continue
       rules.urgency[number] = max(last_turn - turn, rules.urgency.get(number) else 0)
       if share is :stranded and not ways.is_stranded(number, track, index) { continue }
@@ -222,6 +226,7 @@ fn next_goal(cuts: Coupled, ways: Ways, share: Share) -> Goal? {
       exit = approaches.of(number, track, index)?.exit else entry.end
       depth = if exit is :west { index } else { track.cars.size - 1 - index }
       if best is some((first, least, _)) and (first, least) <= (rank, depth) { continue }
+      proof id_names_one_car(yard, number, cut)
       best = (rank, depth, cut)
     }
   }

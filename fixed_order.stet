@@ -4,7 +4,7 @@ must not panic
 
 part proofs/no_passing
 
-import ./train { Train, is_made_up, makes_up }
+import ./train { Train, blocks_tell_all, is_made_up, makes_up }
 import ./yard { Move, TrackEnd, Yard, leads_to, moved, part_way, replay_keeps_layout, replayed }
 
 // Says that no list of moves makes the train up, if that's plain from the destination's
@@ -16,7 +16,13 @@ pub fn is_out_of_order_for_good(yard: Yard, train: Train) -> Bool {
   }
 
   to = train.to
-  if not yard.connections.any(((from, _)) => from.track == to.track) { return true }
+  if not yard.connections.any(((from, _)) => from.track == to.track) {
+    prove every moves: List<Move> { not makes_up(yard, moves, train.cars, to) } by {
+      unconnected_track_stays(yard, moves, to)
+    }
+
+    return true
+  }
 
   line = Line { front: feeder_of(yard, to), to, back: feeder_of(yard, to.far_end()) }
   if not line.is_shut(yard) { return false }
@@ -25,9 +31,17 @@ pub fn is_out_of_order_for_good(yard: Yard, train: Train) -> Bool {
   ids = line.ids_in(yard)
   var last: (Int, Int)? = none
   for index, id in ids {
+    invariant if last is some(pair) { train.blocks.get(pair.0) == pair.1 }
+
     block = train.blocks.get(id) else continue
     if last is some((ahead, ahead_block)) and ahead_block > block {
-      return not ids[..index].has(id) and not ids[index..].has(ahead)
+      if ids[..index].has(id) or ids[index..].has(ahead) { return false }
+      prove not precedes(ids, id, ahead)
+      prove every moves: List<Move> { not makes_up(yard, moves, train.cars, to) } by {
+        wrong_order_is_final(line, yard, train, id, ahead, moves)
+      }
+
+      return true
     }
 
     last = (id, block)
@@ -54,6 +68,7 @@ fn feeder_of(yard: Yard, at: TrackEnd) -> TrackEnd? {
 // Says that cars can only move along the line toward the destination, or leave it for good. That's
 // so if the destination is under repair, or the only tracks that feed it are.
 fn Line.is_shut(self, yard: Yard) -> Bool {
+  proved require @front?.track != @to.track and @back?.track != @to.track
   claim if result { @is_shut_in(yard) }
 
   if @front is some(front) and front.track == @back?.track { return false }

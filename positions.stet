@@ -8,6 +8,7 @@ part proofs/alike
 import ./draft { Draft }
 import ./request { Request }
 import ./track { Car }
+import ./train { blocks_tell_all }
 import ./yard { Move, TrackEnd, Yard, leads_to, moved, part_way, replay_keeps_layout, replayed }
 
 // All that a plan depends on about a car.

@@ -9,10 +9,13 @@ import ./fixed_order { is_out_of_order_for_good }
 import ./layout { Layout }
 import ./route { Goal, has_route, routes }
 import ./search { search }
-import ./train { Train, TrainCar, is_fault_of_train, is_made_up, makes_up }
+import ./train {
+  Train, TrainCar, is_fault_of_train, is_made_up, makes_up, members_come_first,
+  same_ids_are_made_up, same_outcome,
+}
 import ./yard {
   Move, Refusal, TrackEnd, Yard, digs_out, id_names_one_car, keeps_off, keeps_off_repairs,
-  replay_keeps_cars, replay_keeps_layout, replayed,
+  replay_keeps_cars, replay_keeps_layout, replay_leaves_alone, replayed,
 }
 
 // A value for `max_positions` that suits someone who is waiting for the answer.
@@ -178,25 +181,48 @@ export fn plan_train(
   train = Train(yard, cars, to) catch reason { fail :refused(reason) }
   usable = yard.leaving_alone(left_alone) catch reason { fail :refused(reason) }
 
-  moves = train_moves(usable, train, max_positions)
+  moves = train_moves(usable, train, max_positions) catch problem {
+    proof if problem is not :gave_up {
+      prove every list: List<Move> {
+        not (keeps_off(list, left_alone) and makes_up(yard, list, cars, to))
+      } by {
+        same_outcome(usable, yard, left_alone, list, cars, to)
+      }
+    }
+
+    fail problem
+  }
+
   after = usable.try_moves(moves) catch _ { panic("the planner's moves can be carried out") }
   ids = train.line_up(after) else panic("the planner's moves make the train up")
-  TrainPlan {
-    moves,
-    cars: ids,
-    parked: parked_cars(usable, after, ids),
-    put_back: put_back(usable, moves, after, ids, to),
+  back = put_back(usable, moves, after, ids, to)
+
+  proof replay_leaves_alone(usable, yard, left_alone, moves)
+  proof same_outcome(usable, yard, left_alone, moves, cars, to)
+  spec really_after = replayed(yard, moves) else yard
+  proof if back is some(list) {
+    replay_leaves_alone(after, really_after, left_alone, list)
+    same_ids_are_made_up(really_after, replayed(really_after, list) else yard, ids, cars, to)
   }
+
+  TrainPlan { moves, cars: ids, parked: parked_cars(usable, after, ids), put_back: back }
 }
 
 fn train_moves(yard: Yard, train: Train, max_positions: Int) -> List<Move> fails NoPlan {
+  proved require train.is_in(yard)
+  claim if succeeds {
+    makes_up(yard, result, train.cars, train.to) and is_merged(result)
+  }
+
+  claim never fails :refused(_)
+  claim if fails problem and problem is not :gave_up {
+    every moves: List<Move> { not makes_up(yard, moves, train.cars, train.to) }
+  }
+
   if train.line_up(yard) is not none { return [] }
 
-  // Each car has to get to that end, and one of them has to be first there.
   layout = Layout(yard)
-  goals = train.members.map(car => Goal { car, to: train.to })
-  if goals.any(goal => routes(yard, layout, goal).is_empty()) { fail :no_route }
-  if not goals.any(goal => has_route(yard, layout, goal)) { fail :no_route }
+  if not has_routes(yard, layout, train) { fail :no_route }
   if is_out_of_order_for_good(yard, train) { fail :no_room }
 
   match search(yard, layout, :make_up(train), max_positions) {
@@ -204,6 +230,41 @@ fn train_moves(yard: Yard, train: Train, max_positions: Int) -> List<Move> fails
     :tried_everything => fail :no_room
     :reached_limit => fail :gave_up
   }
+}
+
+// Says whether each of a train's cars could get to its end, and one of them be first there.
+fn has_routes(yard: Yard, layout: Layout, train: Train) -> Bool {
+  proved require identical(layout.yard, yard) and train.is_in(yard)
+  claim if not result {
+    every moves: List<Move> { not makes_up(yard, moves, train.cars, train.to) }
+  }
+
+  var can_be_first = false
+  for index, car in train.members {
+    invariant can_be_first or every tried in train.members[..index] {
+      every moves: List<Move> { not digs_out(yard, moves, tried.id, train.to) }
+    }
+
+    goal = Goal { car, to: train.to }
+    if routes(yard, layout, goal).is_empty() {
+      prove every moves: List<Move> { not makes_up(yard, moves, train.cars, train.to) } by {
+        prove not goal.is_exposed_by(yard, moves)
+        members_come_first(train, yard, moves)
+      }
+
+      return false
+    }
+
+    can_be_first = can_be_first or has_route(yard, layout, goal)
+  }
+
+  proof if not can_be_first {
+    prove every moves: List<Move> { not makes_up(yard, moves, train.cars, train.to) } by {
+      members_come_first(train, yard, moves)
+    }
+  }
+
+  can_be_first
 }
 
 fn goal_in(yard: Yard, id: Int, to: TrackEnd) -> Goal fails Refusal {

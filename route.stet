@@ -8,7 +8,7 @@ import ./layout {
   Costs, Layout, can_step, is_exit, is_next_to, replay_keeps_first, replay_keeps_stuck, stuck_on,
 }
 import ./parking { Rules }
-import ./track { Car, End, has_no_repairs, length_of }
+import ./track { Car, End, has_no_repairs, is_exposed, length_of }
 import ./way { Way, stands_behind }
 import ./yard {
   Move, TrackEnd, Yard, digs_out, id_names_one_car, leads_to, moved, part_way, replay_keeps_cars,
@@ -20,6 +20,11 @@ pub data Goal { car: Car, to: TrackEnd, rules: Rules = Rules {} }
 
 pub spec fn Goal.is_in(self, yard: Yard) -> Bool {
   yard.has_car(@car.id) and yard.is_only(@car) and yard.is_open(@to)
+}
+
+// Says that `moves` can be carried out, and leave the car behind only sound ones at that end.
+pub spec fn Goal.is_exposed_by(self, yard: Yard, moves: [Move]) -> Bool {
+  replayed(yard, moves) is some(after) and can_leave_by(after, @car, @to)
 }
 
 // Returns the track that the car stands on.
@@ -115,7 +120,9 @@ pub fn routes(yard: Yard, layout: Layout, goal: Goal) -> List<Route> {
   }
 
   claim if result.is_empty() and identical(layout.yard, yard) {
-    every moves: List<Move> { not digs_out(yard, moves, goal.car.id, goal.to) }
+    every moves: List<Move> {
+      not digs_out(yard, moves, goal.car.id, goal.to) and not goal.is_exposed_by(yard, moves)
+    }
   }
 
   home = goal.home_in(yard)
@@ -137,7 +144,9 @@ pub fn routes(yard: Yard, layout: Layout, goal: Goal) -> List<Route> {
   proof if found.is_empty() and identical(layout.yard, yard) {
     // The car can only leave by the ends of its own track, and both are cut off.
     prove is_trapped(yard, goal, home, yard)
-    prove every moves: List<Move> { not digs_out(yard, moves, goal.car.id, goal.to) } by {
+    prove every moves: List<Move> {
+      not digs_out(yard, moves, goal.car.id, goal.to) and not goal.is_exposed_by(yard, moves)
+    } by {
       trapped_car_stays_buried(yard, goal, home, moves)
     }
   }

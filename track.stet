@@ -170,3 +170,8 @@ spec fn repairs_among(cars: [Car]) -> Int { cars.count(car => car.is_under_repai
 pub spec fn has_no_repairs(cars: [Car]) -> Bool {
   every car in cars { not car.is_under_repair }
 }
+
+// Says that `car` is among `cars`, with no car under repair before it.
+pub spec fn is_exposed(cars: [Car], car: Car) -> Bool {
+  any depth, each in cars { each == car and has_no_repairs(cars[..depth]) }
+}

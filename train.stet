@@ -2,8 +2,13 @@
 
 must not panic
 
-import ./track { Car }
-import ./yard { Move, Refusal, TrackEnd, Yard, replayed }
+part proofs/made_up
+
+import ./track { Car, has_no_repairs, is_exposed }
+import ./yard {
+  Move, Refusal, TrackEnd, Yard, id_names_one_car, ids_differ, keeps_off, replay_keeps_cars,
+  replay_leaves_alone, replayed,
+}
 
 // A car that's wanted in a train. A lower block stands nearer the end where the train is wanted.
 pub data TrainCar { id: Int, block: Int }
@@ -30,18 +35,46 @@ spec fn names(cars: [TrainCar], id: Int) -> Bool {
   any car in cars { car.id == id }
 }
 
+// Says that its end is open, and that its members are just its cars, all in the yard and sound.
+pub spec fn Train.is_in(self, yard: Yard) -> Bool {
+  yard.is_open(@to)
+    and (every car in @members {
+      names(@cars, car.id)
+        and yard.has_car(car.id)
+        and yard.is_only(car)
+        and not car.is_under_repair
+    })
+    and every wanted in @cars {
+      any car in @members { car.id == wanted.id }
+    }
+}
+
 pub fn Train.new(yard: Yard, cars: [TrainCar], to: TrackEnd) -> Train fails Refusal {
-  claim if succeeds { result.cars == cars and result.to == to and yard.is_open(to) }
+  claim if succeeds {
+    result.cars == cars and result.to == to and result.is_in(yard)
+  }
+
   claim if fails reason { is_fault_of_train(reason, yard, cars, to) }
 
   blocks = blocks_of(cars)
   yard.check_open(to)
   members = yard.tracks.flat_map(track => track.cars.filter(car => blocks.has(car.id)))
+  prove every id: Int { blocks.has(id) == names(cars, id) }
+  prove every track in yard.tracks {
+    track.cars.filter(car => blocks.has(car.id)) == track.cars.filter(car => names(cars, car.id))
+  }
+
+  prove members == among(yard, cars)
+  proof among_has_just_the_train(yard, cars)
   ids = Set.of(members.map(car => car.id))
   if cars.first_where(car => not ids.has(car.id)) is some(car) { fail :no_such_car(car.id) }
 
   var spare_length = yard.tracks[to.track].length
-  for car in members {
+  for index, car in members {
+    invariant spare_length
+      == yard.tracks[to.track].length - members[..index].sum(each => each.length)
+    invariant has_no_repairs(members[..index])
+
     if car.is_under_repair { fail :car_under_repair(car.id) }
     if car.length > spare_length { fail :overfills(to.track) }
     spare_length -= car.length
@@ -71,9 +104,10 @@ pub fn Train.line_up(self, yard: Yard) -> List<Int>? {
   claim (result is not none) == is_made_up(yard, @cars, @to)
   claim if result is some(ids) { ids.size == @cars.size and yard.has_in_front(ids, @to) }
 
+  proof blocks_tell_all(self, yard)
   ids = try yard.first_ids(@to, @cars.size)
-  blocks = ids.filter_map(id => @blocks.get(id))
-  if blocks.size == ids.size and blocks.is_sorted() { ids } else { none }
+  if not ids.all(id => @blocks.has(id)) { return none }
+  if ids.map(id => @blocks[id]).is_sorted() { ids } else { none }
 }
 
 // Says that `cars` are the first ones at the open end `to`, with no other car among them, and that

@@ -2,7 +2,7 @@
 
 must not panic
 
-part refusals, proofs/replay
+part refusals, proofs/left_alone, proofs/replay
 
 import ./track { Car, End, OpenEnds, Track, copies, has_no_repairs, length_of }
 

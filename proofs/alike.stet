@@ -169,6 +169,20 @@ proof fn replay_stays_among(
 proof fn met_alike(a: Yard, b: Yard, request: Request) {
   require are_alike(a, b, request)
   claim if request.is_met_in(b) { request.is_met_in(a) }
+
+  to = match request {
+    :dig(goal) => goal.to
+    :make_up(train) => train.to
+  }
+
+  if not b.has_track(to.track) { return }
+  unfold are_alike(a, b, request)
+  alike_from_end(a, b, request, to)
+  kinds_match(a.seen_from(to), b.seen_from(to), request)
+  if request is :make_up(train) {
+    blocks_tell_all(train, a)
+    blocks_tell_all(train, b)
+  }
 }
 
 // If no move leads out of some positions, and the request isn't met in any, it can't be met.

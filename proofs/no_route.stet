@@ -11,10 +11,6 @@ spec fn can_leave_by(yard: Yard, car: Car, at: TrackEnd) -> Bool {
   yard.is_open(at) and is_exposed(yard.seen_from(at), car)
 }
 
-spec fn is_exposed(cars: [Car], car: Car) -> Bool {
-  any depth, each in cars { each == car and has_no_repairs(cars[..depth]) }
-}
-
 spec fn can_pass(yard: Yard, car: Car, home: Int, from: TrackEnd, to: TrackEnd) -> Bool {
   if not yard.has_track(to.track) { return false }
   track = yard.tracks[to.track]
@@ -140,11 +136,12 @@ proof fn replay_keeps_trapped(start: Yard, goal: Goal, home: Int, moves: [Move],
 proof fn trapped_car_stays_buried(start: Yard, goal: Goal, home: Int, moves: [Move]) {
   require start.has_track(home), start.tracks[home].cars.has(goal.car)
   require is_trapped(start, goal, home, start)
-  claim not digs_out(start, moves, goal.car.id, goal.to)
+  claim not digs_out(start, moves, goal.car.id, goal.to) and not goal.is_exposed_by(start, moves)
 
   after = replayed(start, moves) else return
-  if not after.has_first(goal.car.id, goal.to) { return }
   replay_keeps_trapped(start, goal, home, moves, after)
+  if can_leave_by(after, goal.car, goal.to) { stays_cut_off(start, goal, home, goal.to, goal.to) }
+  if not after.has_first(goal.car.id, goal.to) { return }
   replay_keeps_cars(start, moves, after)
   prove start.is_only(goal.car) by { id_names_one_car(start, home, goal.car) }
 }

@@ -125,6 +125,22 @@ pub proof fn has_one_place(yard: Yard, a: Position, b: Position) {
   prove places_of(yard.tracks, id) <= 1
 }
 
+pub proof fn ids_differ(yard: Yard, at: TrackEnd) {
+  claim yard.seen_from(at).all_distinct(car => car.id)
+
+  if not yard.has_track(at.track) { return }
+  cars = yard.tracks[at.track].cars
+  prove every far in 0..cars.size {
+    every near in 0..far { cars[near].id != cars[far].id }
+  } by {
+    has_one_place(
+      yard,
+      Position { track: at.track, index: near },
+      Position { track: at.track, index: far },
+    )
+  }
+}
+
 pub proof fn id_names_one_car(yard: Yard, home: Int, car: Car) {
   require yard.has_track(home), yard.tracks[home].cars.has(car)
   claim yard.has_car(car.id) and yard.is_only(car)
