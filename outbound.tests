@@ -1,10 +1,10 @@
-// Trains in half-empty ladder yards, with an empty destination and no search.
+// Trains in half-empty ladder yards, with no search.
 
 import random
 import ./helpers { block, east, in_order, west }
 import ./ladders { east_lead, first_body_track, ladder_yard, west_lead, yard_with_departures }
 import ./layout { Layout }
-import ./model { Model, check_train_plan, fill_last_track }
+import ./model { Model, check_train_plan, fill_last_track, random_open_end }
 import ./railyard { TrainPlan, plan_dig, plan_train }
 import ./route { Goal, has_route }
 import ./track { Car, End, OpenEnds }
@@ -167,6 +167,21 @@ test "with repairs and tracks left alone, a train gets a good plan or a final an
     }
 
     check_good_plan(model, train, to, plan)
+  }
+}
+
+test "a train is made up on any sound body track, whatever stands there" (seed: u32) {
+  set_time_limit(120s)
+  var rng = random.new(seed)
+  model = yard_with_departures(edit rng)
+  to = random_open_end(edit rng, model)
+  if to.track < first_body_track or model.has_repair_on(to.track) { return }
+
+  in_reach = cars_in_reach(model, to)
+  for tracks in [all_tracks(model), all_tracks(model).filter(track => track == to.track)] {
+    train = random_train(edit rng, in_reach, tracks, model.lengths[to.track])
+    if train.is_empty() { continue }
+    check_train_plan(model, train, to, plan_train(model.to_yard(), train, to, [], 0))
   }
 }
 
