@@ -118,8 +118,6 @@ pub fn put_back(
   is_fetched = Set.of(fetched)
   var draft = Draft(after)
   for move in reverse undoing(before, moves, is_fetched) {
-    invariant identical(draft.start, after)
-
     if not draft.try_move(move) { return none }
   }
 

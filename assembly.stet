@@ -63,11 +63,6 @@ fn plan_in(edit draft: Draft, layout: Layout, train: Train, style: Style) -> Lis
     if not is_connected(draft.yard, entry) { continue }
     ways = Ways(draft.yard, layout, entry)
     for opening in openings(draft.yard, train, ways, style) {
-      invariant identical(draft, old draft)
-      invariant every plan in plans {
-        makes_up(draft.start, plan, train.cars, train.to) and is_merged(plan)
-      }
-
       // If the stand-in were ever refused, the train just wouldn't get made up.
       assemble(edit draft, train, ways, opening, style) catch _ {}
       if train.line_up(draft.yard) is not none { plans.push(draft.merged_moves()) }
@@ -215,8 +210,6 @@ fn next_goal(cuts: Coupled, ways: Ways, share: Share) -> Goal? {
 
     if number == entry.track { continue }
     for index, cut in track.cars {
-      invariant if best is some(found) { yard.has_car(found.2.id) and yard.is_only(found.2) }
-
       turn = cuts.turn_of(cut) else continue
       rules.urgency[number] = max(last_turn - turn, rules.urgency.get(number) else 0)
       if share is :stranded and not ways.is_stranded(number, track, index) { continue }

@@ -139,8 +139,6 @@ pub fn Coupled.make(edit self, moves: [Move], edit real: Draft) -> Bool {
   claim @draft.moves.is_empty() and @draft.yard.has_layout_of(old @draft.yard)
 
   for move in moves {
-    invariant extends(real, old real)
-
     is_made = @draft.try_move(move)
     @draft.start_here()
     if not is_made { return false }

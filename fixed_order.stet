@@ -36,7 +36,6 @@ pub fn is_out_of_order_for_good(yard: Yard, train: Train) -> Bool {
     block = train.blocks.get(id) else continue
     if last is some((ahead, ahead_block)) and ahead_block > block {
       if ids[..index].has(id) or ids[index..].has(ahead) { return false }
-      prove not precedes(ids, id, ahead)
       prove every moves: List<Move> { not makes_up(yard, moves, train.cars, to) } by {
         wrong_order_is_final(line, yard, train, id, ahead, moves)
       }

@@ -198,7 +198,6 @@ export fn plan_train(
   back = put_back(usable, moves, after, ids, to)
 
   proof replay_leaves_alone(usable, yard, left_alone, moves)
-  proof same_outcome(usable, yard, left_alone, moves, cars, to)
   spec really_after = replayed(yard, moves) else yard
   proof if back is some(list) {
     replay_leaves_alone(after, really_after, left_alone, list)
@@ -248,7 +247,6 @@ fn has_routes(yard: Yard, layout: Layout, train: Train) -> Bool {
     goal = Goal { car, to: train.to }
     if routes(yard, layout, goal).is_empty() {
       prove every moves: List<Move> { not makes_up(yard, moves, train.cars, train.to) } by {
-        prove not goal.is_exposed_by(yard, moves)
         members_come_first(train, yard, moves)
       }
 
@@ -259,9 +257,7 @@ fn has_routes(yard: Yard, layout: Layout, train: Train) -> Bool {
   }
 
   proof if not can_be_first {
-    prove every moves: List<Move> { not makes_up(yard, moves, train.cars, train.to) } by {
-      members_come_first(train, yard, moves)
-    }
+    prove every moves: List<Move> { not makes_up(yard, moves, train.cars, train.to) }
   }
 
   can_be_first

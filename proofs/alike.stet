@@ -176,7 +176,6 @@ proof fn met_alike(a: Yard, b: Yard, request: Request) {
   }
 
   if not b.has_track(to.track) { return }
-  unfold are_alike(a, b, request)
   alike_from_end(a, b, request, to)
   kinds_match(a.seen_from(to), b.seen_from(to), request)
   if request is :make_up(train) {

@@ -29,6 +29,4 @@ proof fn move_leaves_alone(usable: Yard, whole: Yard, tracks: [Int], move: Move)
   claim if usable.allows(move) { moved(usable, move).leaves_alone(moved(whole, move), tracks) }
 
   if not usable.allows(move) { return }
-  unfold moved(usable, move)
-  unfold moved(whole, move)
 }

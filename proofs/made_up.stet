@@ -21,11 +21,7 @@ pub proof fn blocks_tell_all(train: Train, yard: Yard) {
   first = yard.seen_from(train.to)[..train.cars.size]
   ids_differ(yard, train.to)
   ids = train.cars.map(car => car.id)
-  prove every car in first { ids.has(car.id) }
   pigeonhole(first, car => car.id, ids)
-  prove every index, _ in train.cars {
-    any each in first { each.id == ids[index] }
-  }
 }
 
 // In a train that's made up, each of its cars has only sound ones ahead of it, and one has none.
@@ -41,17 +37,11 @@ pub proof fn members_come_first(train: Train, start: Yard, moves: [Move]) {
   replay_keeps_cars(start, moves, after)
   line = after.seen_from(train.to)
   prove every depth in 0..train.cars.size { train.members.has(line[depth]) } by {
-    prove after.tracks[train.to.track].cars.has(line[depth])
     prove any car in train.members { car.id == line[depth].id }
   }
 
   prove has_no_repairs(line[..train.cars.size])
-  prove every car in train.members { is_exposed(line, car) } by {
-    prove any depth in 0..train.cars.size { line[depth].id == car.id }
-    prove every depth in 0..train.cars.size {
-      if line[depth].id == car.id { line[depth] == car and has_no_repairs(line[..depth]) }
-    }
-  }
+  prove every car in train.members { is_exposed(line, car) }
 }
 
 pub proof fn same_ids_are_made_up(a: Yard, b: Yard, ids: [Int], cars: [TrainCar], to: TrackEnd) {

@@ -27,11 +27,6 @@ spec fn precedes(ids: [Int], a: Int, b: Int) -> Bool {
   any index, id in ids { id == b and ids[..index].has(a) }
 }
 
-proof fn precedes_in_join(near: [Int], far: [Int], a: Int, b: Int) {
-  claim precedes(near + far, a, b)
-    == (precedes(near, a, b) or precedes(far, a, b) or (near.has(a) and far.has(b)))
-}
-
 proof fn precedes_in_line(line: Line, yard: Yard, a: Int, b: Int) {
   spec front = ids_seen(yard, line.front).reversed()
   spec middle = ids_seen(yard, line.to)
@@ -42,9 +37,6 @@ proof fn precedes_in_line(line: Line, yard: Yard, a: Int, b: Int) {
       or precedes(back, a, b)
       or (front.has(a) and (middle.has(b) or back.has(b)))
       or (middle.has(a) and back.has(b)))
-
-  precedes_in_join(front, middle, a, b)
-  precedes_in_join(front + middle, back, a, b)
 }
 
 // Says that as far as `a` and `b` go, `now` has nothing that `was` didn't.
@@ -56,8 +48,6 @@ spec fn is_within(now: [Int], was: [Int], a: Int, b: Int) -> Bool {
 
 proof fn part_is_within(near: [Int], far: [Int], a: Int, b: Int) {
   claim is_within(near, near + far, a, b) and is_within(far, near + far, a, b)
-
-  precedes_in_join(near, far, a, b)
 }
 
 proof fn move_only_takes(before: Yard, move: Move, end: TrackEnd?, a: Int, b: Int) {

@@ -140,7 +140,6 @@ proof fn trapped_car_stays_buried(start: Yard, goal: Goal, home: Int, moves: [Mo
 
   after = replayed(start, moves) else return
   replay_keeps_trapped(start, goal, home, moves, after)
-  if can_leave_by(after, goal.car, goal.to) { stays_cut_off(start, goal, home, goal.to, goal.to) }
   if not after.has_first(goal.car.id, goal.to) { return }
   replay_keeps_cars(start, moves, after)
   prove start.is_only(goal.car) by { id_names_one_car(start, home, goal.car) }
