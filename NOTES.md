@@ -1,10 +1,10 @@
 # Notes
 
 ## Open questions
-1. Which final answer should a train get if its cars stand on the destination already, but it can't be
-   made up there? For now it's `no_route` if a car under repair stands in front of one of them, or if
-   digging out would say `no_route` for each of them. Otherwise it's `no_room`, as for two cars in the
-   wrong order on a track that's left alone.
+1. Which final answer should a train get if its cars can all get onto the destination, or stand
+   there, but can't come first at the wanted end? For now it's `no_route` if a car under repair
+   stands in front of one of them, or if digging out would say `no_route` for each of them.
+   Otherwise it's `no_room`, as for two cars in the wrong order on a track that's left alone.
 2. Which is "the lead" that a string has to fit, if the yard has two of different lengths? For now
    it's the shortest on the string's way to the end where the train is brought in.
 
@@ -48,16 +48,19 @@
   other change.
 - A plan may move the cars of running tracks and leads that aren't on the chosen car's route, to reach
   the room beyond them. It does that only if it's stuck with the room that's already in reach.
-- A `max_positions` of 0 or less allows no search. That leaves the direct way, a detour, which first
-  parks all the cars of the chosen car's track, and clearing the way to more room.
+- A `max_positions` of 0 or less allows no search. For one car, that leaves the direct way, a
+  detour, which first parks all the cars of the chosen car's track, and clearing the way to more
+  room.
 - A train is made up when its cars are the first ones at the open end that the caller names, with no
   other car among them, and a lower block always nearer that end. Other cars may stand behind it.
 - A train's request is refused for no cars, an unknown car or track, a car that's listed twice or is
-  under repair, a closed end, or a train longer than the destination. That's so even if it stands made
-  up already. Otherwise one that does needs no moves, even on a track that's left alone.
-- A train gets `no_route` if connections, track lengths, repairs or tracks left alone keep one of its
-  cars from the destination, and `no_room` if there's no plan for any other reason.
-- A train's plan has put-back moves whenever no car outside the train comes or goes on the destination,
-  or comes off a track under repair.
-- A train may be brought in by the destination's other end, and its cars may be parked on the way, or
-  pass over the destination before they come to stay.
+  under repair, a closed end, or a train longer than the destination. That's so even if it stands
+  made up already. Otherwise one that does needs no moves, even on a track that's left alone.
+- A train gets `no_route` if connections, track lengths, repairs or tracks left alone keep one of
+  its cars from the destination, and `no_room` if there's no plan for any other reason.
+- A train's plan has put-back moves whenever no car outside the train comes or goes on the
+  destination, or comes off a track under repair.
+- A train may be brought in by the destination's other end, and its cars may be parked on the way,
+  or pass over the destination before they come to stay.
+- Cars that stand on a train's destination stay there if they fit behind it, or are its rear cars in
+  the right order, unless it's brought in by the other end.

@@ -1,16 +1,19 @@
 # Rail yard car positions
 
 A library for a yard office's C program. It keeps the order of the cars on each track, checks moves
-and draft move lists, and proposes pulls and parking places to dig out a buried car.
+and draft move lists, and proposes pulls and parking places to dig out a buried car, or to make up a
+train in block order.
 
 ## Build it and run the demo
 
     stet release railyard.stet --lib c -o dist/c
     cc -O2 -iquote dist/c hosts/c/demo.c dist/c/railyard_rt.c dist/c/librailyard.a -pthread -o dist/demo
     dist/demo 102
+    dist/demo train
 
 [The demo](hosts/c/demo.c) builds a yard, digs out a car and prints
-[the diagram and the radio log](hosts/c/demo.txt). Start your own program from it.
+[the diagram and the radio log](hosts/c/demo.txt), or does
+[the same for a train](hosts/c/demo_train.txt). Start your own program from it.
 `sh test/hosts.sh` runs the tests in C.
 
 ## The model
@@ -42,6 +45,7 @@ Each name begins with `railyard_`, and dist/c/railyard.h has the details.
 | Try a list on a copy, or make all of it or none | `Yard_try_moves`, `Yard_make_moves` |
 | See what's in front of a car | `Yard_cars_to_pull` |
 | Get moves that bring a car to an open end | `plan_dig` |
+| Get moves that make up a train at an open end | `plan_train` |
 
 A plan has the moves, where they leave the other cars, and usually moves that put those cars back.
 It's short in a yard with room to spare, but not always the shortest, and in a crowded one it can be
@@ -66,9 +70,42 @@ come off, they can't return, and so the plan has no put-back moves.
 `max_positions` isn't a time limit. With `usual_max_positions`, 100 tracks of 60 cars took a quarter
 of a second to give up when they were full, and 4 seconds when there was nearly enough room.
 
-Test each result's `kind`. Free yards, plans and lists with `drop_Yard`, `drop_Plan` and
-`drop_CarList`. Nothing else may use a yard while a call changes it. An invalid enum value or a lack of
-memory aborts the process, unless the call is inside `railyard_TRY`.
+Test each result's `kind`. Free yards, plans and lists with `drop_Yard`, `drop_Plan`,
+`drop_TrainPlan` and `drop_CarList`. Nothing else may use a yard while a call changes it. An invalid
+enum value or a lack of memory aborts the process, unless the call is inside `railyard_TRY`.
+
+## Making up a train
+
+`plan_train` takes the train's cars, each with a block number, the open end where it's wanted, any
+tracks to leave alone, and `max_positions`. The train is **made up** when its cars are the first at
+that end, with the lower blocks nearer to it. Any order will do within a block, and other cars may
+stand behind. No move is from or to a track that's **left alone,** so name the tracks of trains that
+are made up already.
+
+The plan has the moves, the train's cars as they'll stand from that end, the parked cars, and
+usually put-back moves. `no_route` means that connections, lengths, repairs or tracks left alone
+keep one of the cars from that end, and `no_room` that there's no plan for another reason. Both are
+final.
+
+Take a ladder yard of ten or more sound tracks that are at most half full, not counting those left
+alone, and an empty destination on the same ladders. There a request needs no search, and no other
+car goes on the destination. A string of one block arrives as one cut, and so does a string of whole
+blocks in the right order, unless it's too long for a lead on its way. Elsewhere these are the
+limits:
+
+- Each cut is dug out as a single car would be, so the limits for one car hold for a train too. It
+  also takes a search to park other cars on the destination.
+- A train that's wanted on a lead may need a search, mostly if it all but fills the lead.
+- On a track under repair, a train with another car among its own can't be made up, but it takes a
+  search to say so.
+- If a string has no place to wait whole, or a loop turns it the wrong way round, the whole train is
+  planned car by car. So is one that takes a search.
+- A search seldom finds a plan in a large yard, and is slower than for one car. With
+  `usual_max_positions`, 100 full tracks of 60 cars took 6 seconds to give up.
+
+The time grows with the train's length. With room to spare on one ladder, a train of 150 cars took
+0.05 s from 100 tracks of 60, and 11 s from 2,000 tracks of 500. With a ladder at each end there are
+more ways to try, and those took 0.8 s and two minutes.
 
 ## What's proved and what's tested
 
@@ -101,12 +138,27 @@ memory aborts the process, unless the call is inside `railyard_TRY`.
   reason is true.
 - It never panics, and always comes to an end.
 
+**Proved** of `plan_train`, for every yard and every request:
+
+- A plan's moves can be carried out as written, and leave the train made up, in the order that the
+  plan gives.
+- If it has put-back moves, those can be carried out next. They return every car outside the train
+  to its track and its order there, and the train is still first at that end, in the same order.
+- Neither list has a move from or to a track that's left alone, sets cars on a track that holds a
+  car under repair, or has two moves in a row over the same connection.
+- Its list of parked cars has just the cars outside the train that end up on another track, and says
+  truly where each came from and where it's left.
+- After `no_route` or `no_room`, no list of moves that keeps off the tracks left alone would make up
+  the train. A refusal's reason is true.
+- It never panics, and always comes to an end.
+
 **Where the proofs stop:** they're about the Stet source. They suppose that memory doesn't run out,
 and that C keeps to the rules at the top of railyard.h. They don't say how long a call takes, how
-long a plan is, or when `plan_dig` may say `gave_up`. A planner that always gave up would meet them.
+long a plan is, or when a planner may say `gave_up`. One that always gave up would meet them.
 
 **Checked on every call:** C's enum values, and the put-back moves. Those are tried on a copy of the
-yard and left out if they don't work, which is why their proof holds.
+yard and left out if they don't work, which is why their proof holds. The same goes for a train's
+moves, which are only proposed once they've made it up on a copy.
 
 **Only tested,** against a plain model, on small random yards with odd connections, on full-sized
 ones with a ladder at each end, and on ones that branch:
@@ -124,5 +176,11 @@ ones with a ladder at each end, and on ones that branch:
 - The parked cars are listed once each, by track and from west to east.
 - Put-back moves are offered whenever no other car comes or goes on the destination track, or comes
   off a track under repair.
+- A train with a fault is refused, one that's made up needs no moves, and `no_route` is told from
+  `no_room` as above. Its put-back moves and the order of its parked cars are as for one car.
+- In those half-empty ladder yards, trains get what's promised above, with leads under repair or
+  left alone too. They need no search on a sound body track that isn't empty, either.
+- Over many trains in exact order, of 2 to 30 cars, plans take fewer moves than digging out the cars
+  one at a time with nothing put back. A single plan may take more.
 
 The C side is tested by the scripts in test/, in yards of up to a million cars.
