@@ -1,18 +1,15 @@
 # Notes
 
 ## Open questions
-1. Which final answer should a train get if its cars can all get onto the destination, or stand
-   there, but can't come first at the wanted end? For now it's `no_route` if a car under repair
-   stands in front of one of them, or if digging out would say `no_route` for each of them.
-   Otherwise it's `no_room`, as for two cars in the wrong order on a track that's left alone.
-2. Which is "the lead" that a string has to fit, if the yard has two of different lengths? For now
-   it's the shortest on the string's way to the end where the train is brought in.
+1. Should a correction be recorded when a track's cars would then be longer than the track? The
+   ticket allows any length above 0, but rule 3 doesn't. For now it's refused with `overfills`,
+   naming that track, so the office first moves a car off it or corrects the other wrong length.
 
 ## Rules that must always hold
 1. Every car is on exactly one track. No move loses a car or makes a second one.
 2. Cars never pass through each other. They come and go only at open ends, and change tracks only
    over a connection.
-3. No track holds more than its length.
+3. No track holds more than its length, even after a correction.
 4. A car under repair is never taken off its track, and no move sets cars on a track that holds one.
 5. A request that's refused changes nothing, even if it's the last move of a list.
 6. Every proposed move list, put-back moves included, can be carried out as written, and a plan does
@@ -20,12 +17,18 @@
 7. The library never says that a car can't be dug out, or a train made up, when it can.
 8. The reason for a refusal is true, and the track, car or move that it names is at fault.
 9. No move of a train's plan or of its put-back moves is from or to a track that's left alone.
+10. After a length is corrected, every answer goes by the new length.
+11. A correction changes that one length and nothing else, and no other call changes a length.
 
 ## Other rules
 - A length is a positive whole number, and cars may fill a track exactly. A move takes at least one
   car.
 - The engine takes no room, and can get to any open end. To leave room for it, give a lead a shorter
   length.
+- A correction isn't a move. It works for a car that's buried or under repair, and for a track that
+  has cars on it. The new length may be the same as the old.
+- A copy of the yard from a draft is a yard of its own, so a correction in one leaves the other as
+  it was.
 - A car's id is any number that no car in the yard has. It can be used again once that car has left.
 - Cars arrive and leave at any open end, connected or not. A car may arrive already under repair.
 - A track can't be connected to itself. Connecting two ends again changes nothing. Tracks and
@@ -58,6 +61,12 @@
   made up already. Otherwise one that does needs no moves, even on a track that's left alone.
 - A train gets `no_route` if connections, track lengths, repairs or tracks left alone keep one of
   its cars from the destination, and `no_room` if there's no plan for any other reason.
+- If a train's cars can all get onto the destination, or stand there, but can't come first at the
+  wanted end, it's `no_route` if a car under repair stands in front of one of them, or if digging
+  out would say `no_route` for each of them. Otherwise it's `no_room`, as for two cars in the wrong
+  order on a track that's left alone.
+- Where leads differ in length, the one that a string has to fit is the shortest on its way to the
+  end where the train is brought in.
 - A train's plan has put-back moves whenever no car outside the train comes or goes on the
   destination, or comes off a track under repair.
 - A train may be brought in by the destination's other end, and its cars may be parked on the way,
