@@ -29,6 +29,15 @@ spec fn Yard.is_fault_of_arrival(self, reason: Refusal, at: TrackEnd, car: Car) 
   }
 }
 
+spec fn Yard.is_fault_of_car_length(self, reason: Refusal, car: Int, length: Int) -> Bool {
+  match reason {
+    :bad_length => length <= 0
+    :no_such_car(id) => id == car and not @has_car(id)
+    :overfills(track) => @has_track(track) and not would_fit(@tracks[track], car, length)
+    else => false
+  }
+}
+
 spec fn Yard.is_fault_of_pull(self, reason: Refusal, from: TrackEnd, count: Int) -> Bool {
   cars = @seen_from(from)
   match reason {

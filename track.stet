@@ -152,6 +152,16 @@ pub fn Track.set_under_repair(edit self, index: Int, is_under_repair: Bool) {
   @cars[index].is_under_repair = is_under_repair
 }
 
+pub fn Track.correct_car_length(edit self, index: Int, length: Int) {
+  require 0 <= index < @cars.size
+  proved require 0 < length <= @cars[index].length + @room
+  claim @cars == (old @cars).with_item_at(index, Car { ..(old @cars)[index], length })
+  claim @length == old @length and @open_ends == old @open_ends
+
+  @room += @cars[index].length - length
+  @cars[index].length = length
+}
+
 pub fn length_of(cars: [Car]) -> Int {
   proved require every car in cars { car.length > 0 }
   proved require cars.sum(car => car.length) <= Int.max_value()

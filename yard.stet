@@ -349,6 +349,42 @@ export fn Yard.set_under_repair(edit self, car: Int, is_under_repair: Bool) fail
   @tracks[at.track].set_under_repair(at.index, is_under_repair)
 }
 
+// Replaces a car's length, even if it's buried or under repair. Refuses with `overfills` if the
+// cars on its track would then be longer than the track.
+export fn Yard.correct_car_length(edit self, car: Int, length: Int) fails Refusal {
+  claim succeeds
+    == old (@car_ids.has(car)
+      and length > 0
+      and every track in @tracks { would_fit(track, car, length) })
+  claim if fails reason { (old self).is_fault_of_car_length(reason, car, length) }
+  claim if fails { identical(self, old self) }
+  claim identical(@connections, old @connections)
+
+  // **That one length changes, and nothing else.**
+  claim @has_layout_of(old self)
+  claim if succeeds {
+    every number, track in @tracks {
+      track.cars == (old @tracks)[number].cars.map(each => {
+        if each.id == car { Car { ..each, length } } else { each }
+      })
+    }
+  }
+
+  if length <= 0 { fail :bad_length }
+  at = @locate(car)
+
+  // No other car has this id.
+  prove every number, track in @tracks {
+    every index, each in track.cars { each.id != car or (number == at.track and index == at.index) }
+  } by {
+    has_one_place(self, at, Position { track: number, index })
+  }
+
+  edit home = @tracks[at.track]
+  if length - home.cars[at.index].length > home.room { fail :overfills(at.track) }
+  home.correct_car_length(at.index, length)
+}
+
 // Returns a copy for a planner, in which no move can be from or to any of these tracks.
 pub fn Yard.leaving_alone(self, tracks: [Int]) -> Yard fails Refusal {
   claim succeeds == every track in tracks { @has_track(track) }
@@ -432,6 +468,13 @@ spec fn is_open_end(tracks: [Track], at: TrackEnd) -> Bool {
   if not 0 <= at.track < tracks.size { return false }
   open_ends = tracks[at.track].open_ends
   open_ends == :both or (open_ends == :west) == (at.end == :west)
+}
+
+// Says that a track would still hold its cars, if any that has this id had this length.
+spec fn would_fit(track: Track, id: Int, length: Int) -> Bool {
+  every car in track.cars {
+    car.id != id or track.cars.sum(each => each.length) - car.length + length <= track.length
+  }
 }
 
 pub spec fn Yard.seen_from(self, at: TrackEnd) -> [Car] {
