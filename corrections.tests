@@ -1,6 +1,7 @@
 // Correcting the length of a car or a track.
 
-import ./helpers { east, ladder, move, picture, west }
+import ./helpers { block, east, ladder, move, picture, west }
+import ./railyard { plan_dig, plan_train, usual_max_positions }
 import ./track { Car }
 import ./yard { BadMove, Yard }
 
@@ -53,4 +54,96 @@ test "a draft's copy keeps the lengths that it was made with, and a new draft ha
 
   expect yard.try_moves([pull]).room_on(0) == 230
   expect yard.try_moves(List.filled(6, pull)) fails BadMove { index: 5, reason: :overfills(0) }
+}
+
+test "a track may shrink to the length of its cars, but no further" {
+  var yard = office_yard()
+  expect yard.correct_track_length(1, each(399, 1)) fails :overfills(1)
+  expect yard == office_yard()
+
+  for _ in 0..2 { yard.correct_track_length(1, 400) }
+  expect yard.room_on(1) == 0
+}
+
+test "a track's correction needs a length, and a track that exists" {
+  var yard = office_yard()
+  for length in [0, -5, Int.min_value()] {
+    for track in [1, 3] {
+      expect yard.correct_track_length(track, length) fails :bad_length
+    }
+  }
+
+  expect yard.correct_track_length(4, 600) fails :no_such_track(4)
+  expect yard.correct_track_length(-1, 600) fails :no_such_track(-1)
+  expect yard == office_yard()
+}
+
+test "the longest possible lengths don't overflow a correction" {
+  var yard = office_yard()
+  longest = Int.max_value()
+  yard.correct_track_length(2, longest)
+  expect yard.correct_car_length(11, longest - 99) fails :overfills(2)
+  yard.correct_car_length(11, longest - 100)
+  expect yard.room_on(2) == 0
+  expect yard.correct_track_length(2, longest - 1) fails :overfills(2)
+
+  yard.correct_car_length(11, 50)
+  yard.correct_track_length(2, 600)
+  expect yard == office_yard()
+}
+
+test "moves go by the corrected lengths" {
+  var yard = office_yard()
+  six = move(6, east(1), west(0))
+  yard.check_move(six)
+
+  yard.correct_car_length(3, 80)
+  expect yard.check_move(six) fails :overfills(0)
+  expect yard.make_move(six) fails :overfills(0)
+  yard.check_move(move(5, east(1), west(0)))
+
+  yard.correct_track_length(0, 330)
+  yard.make_move(six)
+  expect yard.room_on(0) == 0
+}
+
+test "corrections work on a track under repair, and the mark stays" {
+  var yard = office_yard()
+  yard.correct_car_length(12, 65)
+  expect yard.room_on(2) == 435
+  yard.correct_car_length(11, 40)
+  expect yard.room_on(2) == 445
+  yard.correct_track_length(2, 700)
+  expect yard.room_on(2) == 545
+  expect yard.make_move(move(2, east(2), west(0))) fails :car_under_repair(12)
+}
+
+test "arrivals go by a track's corrected length" {
+  var yard = office_yard()
+  yard.correct_track_length(1, 450)
+  expect yard.room_on(1) == 50
+  expect yard.add_car(east(1), Car { id: 9, length: 60 }) fails :overfills(1)
+  yard.add_car(east(1), Car { id: 9, length: 50 })
+}
+
+test "both kinds of plan go by the corrected lengths" {
+  var yard = office_yard()
+  yard.correct_track_length(0, 40)
+  expect plan_dig(yard, 8, east(3), usual_max_positions) fails :no_route
+  expect plan_train(yard, block(1, [8]), east(3), [], usual_max_positions) fails :no_route
+
+  yard.correct_car_length(8, 40)
+  expect plan_dig(yard, 8, east(3), usual_max_positions).moves.size == 2
+  expect plan_train(yard, block(1, [8]), east(3), [], usual_max_positions).moves.size == 2
+}
+
+test "a train has to fit its destination by the corrected lengths" {
+  var yard = office_yard()
+  train = block(1, [1, 2, 3, 4, 5, 6, 7, 8])
+  yard.correct_track_length(3, 399)
+  expect plan_train(yard, train, east(3), [], usual_max_positions) fails :refused(:overfills(3))
+
+  yard.correct_car_length(1, 49)
+  yard.make_moves(plan_train(yard, train, east(3), [], usual_max_positions).moves)
+  expect yard.room_on(3) == 0
 }

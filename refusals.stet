@@ -38,6 +38,16 @@ spec fn Yard.is_fault_of_car_length(self, reason: Refusal, car: Int, length: Int
   }
 }
 
+spec fn Yard.is_fault_of_track_length(self, reason: Refusal, track: Int, length: Int) -> Bool {
+  match reason {
+    :bad_length => length <= 0
+    :no_such_track(named) => named == track and not @has_track(track)
+    :overfills(named) =>
+      named == track and @has_track(track) and @tracks[track].cars.sum(car => car.length) > length
+    else => false
+  }
+}
+
 spec fn Yard.is_fault_of_pull(self, reason: Refusal, from: TrackEnd, count: Int) -> Bool {
   cars = @seen_from(from)
   match reason {

@@ -162,6 +162,15 @@ pub fn Track.correct_car_length(edit self, index: Int, length: Int) {
   @cars[index].length = length
 }
 
+pub fn Track.correct_length(edit self, length: Int) {
+  proved require length >= @length - @room
+  claim @length == length
+  claim @cars == old @cars and @open_ends == old @open_ends
+
+  @room += length - @length
+  @length = length
+}
+
 pub fn length_of(cars: [Car]) -> Int {
   proved require every car in cars { car.length > 0 }
   proved require cars.sum(car => car.length) <= Int.max_value()

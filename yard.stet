@@ -385,6 +385,33 @@ export fn Yard.correct_car_length(edit self, car: Int, length: Int) fails Refusa
   home.correct_car_length(at.index, length)
 }
 
+// Replaces a track's length, even if it has cars on it. Refuses with `overfills` if those would
+// then be longer than the track.
+export fn Yard.correct_track_length(edit self, track: Int, length: Int) fails Refusal {
+  claim succeeds
+    == old (@has_track(track)
+      and length > 0
+      and @tracks[track].cars.sum(car => car.length) <= length)
+  claim if fails reason { (old self).is_fault_of_track_length(reason, track, length) }
+  claim if fails { identical(self, old self) }
+  claim identical(@connections, old @connections)
+
+  // **That one length changes, and nothing else.**
+  claim @tracks.size == (old @tracks).size
+  claim if succeeds {
+    every number, before in old @tracks {
+      @tracks[number].length == (if number == track { length } else { before.length })
+        and @tracks[number].open_ends == before.open_ends
+        and @tracks[number].cars == before.cars
+    }
+  }
+
+  if length <= 0 { fail :bad_length }
+  edit target = @tracks.get(track) else fail :no_such_track(track)
+  if length < target.length - target.room { fail :overfills(track) }
+  target.correct_length(length)
+}
+
 // Returns a copy for a planner, in which no move can be from or to any of these tracks.
 pub fn Yard.leaving_alone(self, tracks: [Int]) -> Yard fails Refusal {
   claim succeeds == every track in tracks { @has_track(track) }
