@@ -1,9 +1,11 @@
 // Correcting the length of a car or a track.
 
-import ./helpers { block, east, ladder, move, picture, west }
-import ./railyard { plan_dig, plan_train, usual_max_positions }
+import random
+import ./helpers { block, east, in_order, ladder, move, picture, west }
+import ./model { Model, random_move, random_open_end, random_yard }
+import ./railyard { NoPlan, plan_dig, plan_train, usual_max_positions }
 import ./track { Car }
-import ./yard { BadMove, Yard }
+import ./yard { BadMove, Move, TrackEnd, Yard }
 
 fn office_yard() -> Yard {
   cars: List<List<Int>> = [[1, 2, 3, 4, 5, 6, 7, 8], [11, 12, 13], []]
@@ -146,4 +148,68 @@ test "a train has to fit its destination by the corrected lengths" {
   yard.correct_car_length(1, 49)
   yard.make_moves(plan_train(yard, train, east(3), [], usual_max_positions).moves)
   expect yard.room_on(3) == 0
+}
+
+// Tries one correction in both. It may name a missing car or track, or a length that won't do.
+fn correct_at_random(edit rng: random.Rng, edit yard: Yard, edit model: Model) {
+  is_car = rng.below(2) == 0
+  (number, length) = (rng.below(8) - 1, rng.below(if is_car { 6 } else { 11 }) - 1)
+  (next, faults) = if is_car {
+    model.with_car_length(number, length)
+  } else {
+    model.with_track_length(number, length)
+  }
+
+  {
+    if is_car {
+      yard.correct_car_length(number, length)
+    } else {
+      yard.correct_track_length(number, length)
+    }
+  } catch reason {
+    expect faults.has(reason)
+    return
+  }
+
+  expect faults.is_empty()
+  model = next
+}
+
+test "corrections agree with the model, and so do the moves between them" (seed: u32) {
+  var rng = random.new(seed)
+  (start, first_model) = random_yard(edit rng, 12)
+  var yard = copy start, model = copy first_model
+  for _ in 0..60 {
+    correct_at_random(edit rng, edit yard, edit model)
+    expect yard == model.to_yard()
+
+    step = random_move(edit rng, model)
+    if model.after(step) is some(next) {
+      yard.make_move(step)
+      model = next
+    } else {
+      expect yard.make_move(step) fails _
+    }
+  }
+}
+
+type Answer = moves(List<Move>) | no_plan(NoPlan)
+
+fn answers(yard: Yard, car: Int, to: TrackEnd) -> (Answer, Answer) {
+  train = in_order([car, car + 1])
+  (
+    Answer.moves(plan_dig(yard, car, to, 50).moves) catch problem { :no_plan(problem) },
+    Answer.moves(plan_train(yard, train, to, [], 50).moves) catch problem { :no_plan(problem) },
+  )
+}
+
+test "a corrected yard gets the same plans as one that's entered afresh" (seed: u32) {
+  var rng = random.new(seed)
+  (start, first_model) = random_yard(edit rng, 6)
+  var yard = copy start, model = copy first_model
+  for _ in 0..20 {
+    correct_at_random(edit rng, edit yard, edit model)
+    (car, to) = (rng.below(4), random_open_end(edit rng, model))
+    expect answers(yard, car, to) == answers(model.to_yard(), car, to)
+  }
 }

@@ -113,6 +113,36 @@ fn Model.faults(self, move: Move) -> List<Refusal> {
   faults
 }
 
+// Writes a car's new length down, whatever it is. Also lists all that's wrong with doing so.
+pub fn Model.with_car_length(self, id: Int, length: Int) -> (Model, List<Refusal>) {
+  cars = @cars.map(all => all.map(car => if car.id == id { Car { ..car, length } } else { car }))
+  next = Model { ..self, cars }
+  var faults = next.faults_of_length(length)
+  if not cars.any(all => all.any(car => car.id == id)) { faults.push(:no_such_car(id)) }
+  (next, faults)
+}
+
+// Does the same for a track.
+pub fn Model.with_track_length(self, track: Int, length: Int) -> (Model, List<Refusal>) {
+  if @lengths.get(track) is none {
+    return (self, @faults_of_length(length) + [:no_such_track(track)])
+  }
+
+  var next = copy self
+  next.lengths[track] = length
+  (next, next.faults_of_length(length))
+}
+
+fn Model.faults_of_length(self, length: Int) -> List<Refusal> {
+  var faults = List<Refusal>()
+  if length <= 0 { faults.push(:bad_length) }
+  for track in 0..@lengths.size {
+    if @room_on(track) < 0 { faults.push(:overfills(track)) }
+  }
+
+  faults
+}
+
 pub fn Model.after_all(self, moves: [Move]) -> Model? {
   var model = copy self
   for move in moves { model = try model.after(move) }
@@ -329,7 +359,7 @@ pub fn random_open_end(edit rng: random.Rng, model: Model) -> TrackEnd {
 }
 
 // Most of these moves follow a connection. The rest may name a closed end or a missing track.
-fn random_move(edit rng: random.Rng, model: Model) -> Move {
+pub fn random_move(edit rng: random.Rng, model: Model) -> Move {
   count = rng.below(4)
   if rng.below(5) > 0 and rng.choice(model.connections) is some((from, to)) {
     return Move { from, to, count }
