@@ -69,6 +69,23 @@ static void test_drafts(railyard_Yard *yard) {
   CHECK(stands_at(yard, 2, FULL, 1));
 }
 
+static void test_corrections(railyard_Yard *yard) {
+  railyard_YardOrBadMove draft = railyard_Yard_try_moves(yard, (railyard_MoveSlice){NULL, 0});
+  CHECK(draft.kind == railyard_YardOrBadMove_ok);
+
+  railyard_NothingOrRefusal made = railyard_Yard_correct_car_length(yard, 2, 60);
+  CHECK(made.kind == railyard_NothingOrRefusal_failed);
+  CHECK(made.failed.kind == railyard_Refusal_overfills && made.failed.overfills == FULL);
+
+  CHECK(railyard_Yard_correct_track_length(yard, FULL, 175).kind == railyard_NothingOrRefusal_ok);
+  CHECK(railyard_Yard_correct_car_length(yard, 2, 60).kind == railyard_NothingOrRefusal_ok);
+  CHECK(railyard_Yard_cars_on(yard, FULL).ok.data[1].length == 60 && railyard_Yard_room_on(yard, FULL).ok == 15);
+
+  CHECK(railyard_Yard_cars_on(&draft.ok, FULL).ok.data[1].length == 50);
+  CHECK(railyard_Yard_room_on(&draft.ok, FULL).ok == 0);
+  railyard_drop_Yard(&draft.ok);
+}
+
 static void test_plans(railyard_Yard *yard) {
   railyard_TrackEnd to = west(LEAD);
   railyard_PlanOrNoPlan plan = railyard_plan_dig(yard, 1, &to, railyard_usual_max_positions);
@@ -115,7 +132,7 @@ static void test_bad_enum(railyard_Yard *yard) {
 
 int main(void) {
   void (*tests[])(railyard_Yard *) = {test_cars, test_moves, test_repairs, test_drafts,
-                                      test_plans, test_trains, test_bad_enum};
+                                      test_corrections, test_plans, test_trains, test_bad_enum};
   for (size_t i = 0; i < sizeof tests / sizeof *tests; i++) {
     railyard_Yard yard;
     build(&yard);

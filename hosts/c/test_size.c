@@ -118,6 +118,22 @@ static void make_up(int tracks, int cars, int spare, int size, int64_t max_posit
   railyard_drop_Yard(&yard);
 }
 
+// Makes every full track longer, and then its first car by as much. Only that is timed.
+static void correct(int tracks, int cars) {
+  railyard_Yard yard;
+  build(&yard, tracks, cars, 0);
+
+  clock_t start = clock();
+  for (int64_t track = 1; track <= tracks; track++) {
+    CHECK(railyard_Yard_correct_track_length(&yard, track, cars * CAR_LENGTH + 10).kind == railyard_NothingOrRefusal_ok);
+    CHECK(railyard_Yard_correct_car_length(&yard, track * cars - 1, CAR_LENGTH + 11).kind == railyard_NothingOrRefusal_ok);
+    CHECK(railyard_Yard_room_on(&yard, track).ok == 0);
+  }
+
+  printf("%d tracks of %d cars: %d corrections in %.2f s\n", tracks, cars, 2 * tracks, seconds_since(start));
+  railyard_drop_Yard(&yard);
+}
+
 int main(void) {
   dig_out_deepest(100, 60, 4);
   dig_out_deepest(2000, 500, 2);
@@ -129,4 +145,5 @@ int main(void) {
   make_up(100, 60, 60, 3000, 0, true);
   make_up(2000, 500, 500, 30, 0, true);
   make_up(12, 30, 0, 15, railyard_usual_max_positions, false);
+  correct(2000, 500);
 }
