@@ -65,6 +65,19 @@ test "a string that's too long for the lead is divided between its blocks" {
   expect arrivals(plan_for(block(1, [5, 6, 7, 8]) + block(2, [1, 2, 3, 4]))) == [4, 4]
 }
 
+test "a string only has to fit the leads on its way, and the shortest of those" {
+  var yard = office_yard()
+  lay(edit yard, 100, :both)
+  lay(edit yard, 600, :east)
+  yard.connect(west(0), east(6))
+  yard.connect(west(6), east(7))
+  string = block(1, [5, 6, 7, 8])
+  expect arrivals(plan_for(string, yard: yard)) == [4]
+
+  moves = plan_for(string, east(7), yard: yard).moves
+  expect moves.filter(each => each.to.track == 7).map(each => each.count) == [2, 2]
+}
+
 test "whole blocks go as one cut if their way reverses them into the right order" {
   var yard = office_yard()
   lay(edit yard, 600, :west, [31, 32, 33], car_length: 50)
@@ -135,6 +148,12 @@ test "a train's cars can come off a track under repair, but no car can go onto i
   expect plan_for(in_order([14, 11]), yard: yard) fails :no_route
   expect plan_for(in_order([8]), east(2), yard: yard) fails :no_route
   expect plan_for(in_order([14, 13, 12]), east(2), yard: yard) fails :refused(:car_under_repair(12))
+}
+
+test "a train on its destination has no route if a car under repair is in front of one of its cars" {
+  var yard = office_yard()
+  yard.set_under_repair(12, true)
+  expect plan_for(in_order([14, 13, 11]), east(2), yard: yard) fails :no_route
 }
 
 test "a car that comes off a lead under repair isn't parked where it would be shut in" {
