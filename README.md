@@ -31,6 +31,10 @@ train in block order.
   repair, and clearing the track's last mark lets moves in again.
 - **Arrivals aren't held to that rule,** since `Yard_add_car` is how the office enters the yard as it
   stands.
+- A **correction** replaces the length of a car or a track at once, and isn't a move. It works for a
+  car that's buried or under repair, and for a track with cars on it. It's refused with `overfills`
+  if a track's cars would then be longer than the track, so first move a car off, or correct the
+  other length that's wrong. Ask again for any plan that was made before it.
 
 ## The calls
 
@@ -40,6 +44,7 @@ Each name begins with `railyard_`, and dist/c/railyard.h has the details.
 |-|-|
 | Describe the yard | `Yard_new`, `Yard_add_track`, `Yard_connect` |
 | Record arrivals, departures and repairs | `Yard_add_car`, `Yard_remove_car`, `Yard_set_under_repair` |
+| Correct a length | `Yard_correct_car_length`, `Yard_correct_track_length` |
 | Draw the diagram | `Yard_track_count`, `Yard_cars_on`, `Yard_room_on`, `Yard_locate` |
 | Check or make a move | `Yard_check_move`, `Yard_make_move` |
 | Try a list on a copy, or make all of it or none | `Yard_try_moves`, `Yard_make_moves` |
@@ -120,7 +125,10 @@ more ways to try, and those took 0.8 s and two minutes.
 - A move is accepted exactly when it joins connected open ends, goes to a track with no car under
   repair, and takes one or more cars that are there, aren't under repair and fit. A list does just
   what its moves would do one by one.
-- Only `Yard_connect` changes the connections, and no call changes a track's length or open ends.
+- Only `Yard_connect` changes the connections, and no call changes a track's open ends.
+- A correction is accepted exactly when the car or track exists, the length is above 0, and the
+  track's cars still fit on it. It changes that one length and nothing else, and no other call
+  changes a length. The free room, arrivals and moves go by the lengths as they now stand.
 - A refused call changes nothing. Its reason is true, and the track, car or move that it names is at
   fault. If several things are wrong, it may name any of them.
 - None of these calls panics.
@@ -173,6 +181,7 @@ ones with a ladder at each end, and on ones that branch:
   crew's, and parks nothing on the destination. In small crowded yards, only the total length of many
   plans is tested.
 - A sound car that's wanted on a track under repair, and stands on another, gets `no_route`.
+- A small yard whose lengths were corrected gets the same plans as one that's entered afresh.
 - The parked cars are listed once each, by track and from west to east.
 - Put-back moves are offered whenever no other car comes or goes on the destination track, or comes
   off a track under repair.

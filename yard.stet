@@ -359,9 +359,9 @@ export fn Yard.correct_car_length(edit self, car: Int, length: Int) fails Refusa
   claim if fails reason { (old self).is_fault_of_car_length(reason, car, length) }
   claim if fails { identical(self, old self) }
   claim identical(@connections, old @connections)
+  claim @has_layout_of(old self)
 
   // **That one length changes, and nothing else.**
-  claim @has_layout_of(old self)
   claim if succeeds {
     every number, track in @tracks {
       track.cars == (old @tracks)[number].cars.map(each => {
@@ -395,9 +395,9 @@ export fn Yard.correct_track_length(edit self, track: Int, length: Int) fails Re
   claim if fails reason { (old self).is_fault_of_track_length(reason, track, length) }
   claim if fails { identical(self, old self) }
   claim identical(@connections, old @connections)
+  claim @tracks.size == (old @tracks).size
 
   // **That one length changes, and nothing else.**
-  claim @tracks.size == (old @tracks).size
   claim if succeeds {
     every number, before in old @tracks {
       @tracks[number].length == (if number == track { length } else { before.length })
