@@ -160,13 +160,19 @@ more ways to try, and those took 0.8 s and two minutes.
   the train. A refusal's reason is true.
 - It never panics, and always comes to an end.
 
-**Where the proofs stop:** they're about the Stet source. They suppose that memory doesn't run out,
-and that C keeps to the rules at the top of railyard.h. They don't say how long a call takes, how
-long a plan is, or when a planner may say `gave_up`. One that always gave up would meet them.
+**Where the proofs stop:**
 
-**Checked on every call:** C's enum values, and the put-back moves. Those are tried on a copy of the
-yard and left out if they don't work, which is why their proof holds. The same goes for a train's
-moves, which are only proposed once they've made it up on a copy.
+- They're about the Stet source. They suppose that memory doesn't run out, and that C keeps to the
+  rules at the top of railyard.h.
+- What's proved of a plan holds for the yard as it stood when you asked. Its moves give counts and
+  not ids, so after any other change they may still be accepted, and take the wrong cars. Ask again.
+- They don't say that a plan is found whenever there is one. A planner that always said `gave_up`
+  would meet them.
+- They show that `no_route` and `no_room` are final, but not which of the two you get.
+- They don't say how long a call takes, how long a plan is, or when it has put-back moves.
+
+**Checked on every call:** C's enum values, put-back moves and a train's moves. Those moves are tried
+on a copy of the yard, and are only offered if they work there, which is why their proofs hold.
 
 **Only tested,** against a plain model, on small random yards with odd connections, on full-sized
 ones with a ladder at each end, and on ones that branch:
