@@ -1,0 +1,52 @@
+// The office's cases in ladder yards that are at most half full. Each gets the same answer with a
+// search as without one.
+
+import ./helpers { block, east, in_order, west }
+import ./model { Model, check_train_plan }
+import ./railyard { TrainPlan, plan_train, usual_max_positions }
+import ./track { Car, OpenEnds }
+import ./train { TrainCar }
+import ./yard { TrackEnd }
+
+const limits = [0, usual_max_positions]
+
+// Adds a track whose cars are 50 long, and numbered from 100 times its own number, plus one.
+fn add_track(edit model: Model, length: Int, open_ends: OpenEnds, cars: Int = 0) {
+  track = model.lengths.size
+  model.add_track(length, open_ends)
+  model.cars[track] = List.filled_by(cars, index => Car { id: 100 * track + index + 1, length: 50 })
+}
+
+fn checked_train_plan(model: Model, train: [TrainCar], to: TrackEnd, limit: Int) -> TrainPlan {
+  plan = plan_train(model.to_yard(), train, to, [], limit)
+  check_train_plan(model, train, to, plan)
+  plan
+}
+
+// Track 0 is the lead, and the last track is empty. On each of the others, the deepest car is 50
+// long and the rest are 60.
+fn short_cars_deepest(lead: Int, tracks: Int, length: Int, cars: Int, last_length: Int) -> Model {
+  var model = Model {}
+  add_track(edit model, lead, :west)
+  for track in 1..=tracks {
+    add_track(edit model, length, :east, cars)
+    for edit car in model.cars[track][1..] { car.length = 60 }
+  }
+
+  add_track(edit model, last_length, :east)
+  for track in 1..=tracks + 1 { model.connect(east(track), west(0)) }
+  model
+}
+
+test "a train may fill the lead exactly" {
+  model = short_cars_deepest(lead: 300, tracks: 10, length: 1_200, cars: 10, last_length: 1_200)
+  ids = [101, 201, 301, 401, 501, 601]
+  plan = checked_train_plan(model, each(block(1, ids), in_order(ids)), west(0), each(limits))
+  expect model.to_yard().try_moves(plan.moves).room_on(0) == 0
+}
+
+test "a train of 100 cars from 100 tracks may fill the lead exactly" {
+  model = short_cars_deepest(lead: 5_000, tracks: 100, length: 3_600, cars: 30, last_length: 5_000)
+  train = block(1, List.filled_by(100, index => 100 * index + 101))
+  _ = checked_train_plan(model, train, west(0), each(limits))
+}
