@@ -4,7 +4,7 @@ import random
 import ./helpers { block, east, in_order, west }
 import ./ladders { east_lead, first_body_track, ladder_yard, west_lead, yard_with_departures }
 import ./layout { Layout }
-import ./model { Model, check_train_plan, fill_last_track, random_open_end }
+import ./model { Model, check_train_plan, fill_last_track, longest_car, random_open_end }
 import ./railyard { TrainPlan, plan_dig, plan_train }
 import ./route { Goal, has_route }
 import ./track { Car, End, OpenEnds }
@@ -183,6 +183,29 @@ test "a train is made up on any sound body track, whatever stands there" (seed: 
     if train.is_empty() { continue }
     check_train_plan(model, train, to, plan_train(model.to_yard(), train, to, [], 0))
   }
+}
+
+test "a train is made up on an empty lead, if an empty body track on it would hold the train" (
+  seed: u32,
+) {
+  set_time_limit(120s)
+  var rng = random.new(seed)
+  var model = yard_with_departures(edit rng)
+  spare = add_destination(edit rng, edit model).track
+  leads = model.connections.filter(((from, _)) => from.track == spare).map(((_, at)) => at.track)
+  lead = leads[rng.below(leads.size)]
+  model.cars[lead] = []
+
+  ends = model.open_ends.filter(at => at.track == lead)
+  to = ends[rng.below(ends.size)]
+  train = random_train(edit rng, cars_in_reach(model, to), all_tracks(model), model.lengths[spare])
+  if train.is_empty() { return }
+
+  // The less room the train leaves on the lead, the fewer cars can pass it there.
+  cars = model.cars.flat_map(all => all.filter(car => train.any(each => each.id == car.id)))
+  length = cars.sum(car => car.length) + [0, 0, rng.below(100), rng.below(600)][rng.below(4)]
+  model.lengths[lead] = max(length, longest_car)
+  check_train_plan(model, train, to, plan_train(model.to_yard(), train, to, [], 0))
 }
 
 test "cars pass over the destination if it's the only track between the ladders" (seed: u32) {
