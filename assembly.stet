@@ -12,7 +12,7 @@ import ./layout { Layout }
 import ./parking { Rules }
 import ./route { Goal }
 import ./track { Car }
-import ./train { Train, is_made_up, makes_up }
+import ./train { Train, TrainCar, is_made_up, makes_up }
 import ./yard { Move, Refusal, TrackEnd, Yard, id_names_one_car }
 
 // Returns a list that has the draft's own moves first, and leaves the draft as it was. If it tries
@@ -31,6 +31,20 @@ pub fn assembly_plan(
 
   claim if is_made_up(draft.yard, train.cars, train.to) { result is not none }
 
+  if plan_in_place(edit draft, layout, train, tries_hard) is some(moves) { return moves }
+  if tries_hard { staged_plan(draft, layout, train) } else { none }
+}
+
+// Builds the train up on its destination.
+fn plan_in_place(edit draft: Draft, layout: Layout, train: Train, tries_hard: Bool) -> List<Move>? {
+  proved require identical(layout.yard, draft.start) and draft.start.is_open(train.to)
+  claim identical(draft, old draft)
+  claim if result is some(moves) {
+    makes_up(draft.start, moves, train.cars, train.to) and is_merged(moves)
+  }
+
+  claim if is_made_up(draft.yard, train.cars, train.to) { result is not none }
+
   if train.line_up(draft.yard) is not none { return draft.merged_moves() }
   if tries_hard
       and plan_in(edit draft, layout, train, Style { keeps_strings: true, tries_hard })
@@ -39,6 +53,41 @@ pub fn assembly_plan(
   }
 
   plan_in(edit draft, layout, train, Style { keeps_strings: false, tries_hard })
+}
+
+// A train that's growing on a lead leaves less and less room for the cars that have to pass there.
+// So this makes it up on a track next to the destination, and then brings it over whole.
+fn staged_plan(draft: Draft, layout: Layout, train: Train) -> List<Move>? {
+  proved require identical(layout.yard, draft.start) and draft.start.is_open(train.to)
+  claim if result is some(moves) {
+    makes_up(draft.start, moves, train.cars, train.to) and is_merged(moves)
+  }
+
+  staged = try staged_train(draft.yard, layout, train)
+  var trial = copy draft
+  moves = try plan_in_place(edit trial, layout, staged, tries_hard: true)
+  trial.rewind(0)
+  trial.make(moves)
+  plan_in_place(edit trial, layout, train, tries_hard: true)
+}
+
+// Returns the train as it has to stand on a track next to its destination, to go there in one move.
+// Of the tracks that would hold it, an empty one is best, and then the one with the most room.
+fn staged_train(yard: Yard, layout: Layout, train: Train) -> Train? {
+  proved require yard.has_layout_of(layout.yard) and yard.is_open(train.to)
+  claim if result is some(staged) { yard.is_open(staged.to) }
+
+  length = try yard.tracks[train.to.track].length.checked_sub(train.spare_length)
+  places = (layout.links_of(train.to) + layout.links_of(train.to.far_end())).filter(
+    at => layout.max_room[at.track] >= length
+  )
+  place =
+    try places.max_by(at => (yard.tracks[at.track].cars.is_empty(), yard.tracks[at.track].room))
+
+  // The first car out goes in deepest.
+  is_turned = layout.links_of(train.to).has(place)
+  cars = train.cars.map(car => if is_turned { TrainCar { ..car, block: ~car.block } } else { car })
+  Train(yard, cars, place) catch _ { return none }
 }
 
 data Style { keeps_strings: Bool, tries_hard: Bool }
