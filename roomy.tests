@@ -50,3 +50,39 @@ test "a train of 100 cars from 100 tracks may fill the lead exactly" {
   train = block(1, List.filled_by(100, index => 100 * index + 101))
   _ = checked_train_plan(model, train, west(0), each(limits))
 }
+
+// Lead 0 is open east, and lead 1 is open west.
+fn two_leads(west_length: Int, east_length: Int, cars_on_west_lead: Int = 0) -> Model {
+  var model = Model {}
+  add_track(edit model, west_length, :east, cars_on_west_lead)
+  add_track(edit model, east_length, :west)
+  model
+}
+
+// Adds a track whose open ends are connected to those leads.
+fn add_body_track(edit model: Model, length: Int, open_ends: OpenEnds, cars: Int = 0) {
+  track = model.lengths.size
+  add_track(edit model, length, open_ends, cars)
+  if open_ends is not :east { model.connect(east(0), west(track)) }
+  if open_ends is not :west { model.connect(east(track), west(1)) }
+}
+
+// Track 3 is alone on the west ladder, and track 2 is the only way to the east one.
+fn room_beyond_track_2() -> Model {
+  var model = two_leads(300, 300)
+  add_body_track(edit model, 3_000, :both)
+  add_body_track(edit model, 3_000, :west, cars: 20)
+  for _ in 4..=13 { add_body_track(edit model, 3_000, :east, cars: 10) }
+  model
+}
+
+test "a train's cars are sorted beyond the destination, and brought back" {
+  train = in_order(List.filled_by(20, index => 320 - index))
+  plan = checked_train_plan(room_beyond_track_2(), train, east(2), each(limits))
+  expect plan.moves.size <= 24 and plan.parked.is_empty()
+}
+
+test "the cars in a train's way pass over the destination, if that's the only way to the room" {
+  plan = checked_train_plan(room_beyond_track_2(), in_order([320]), east(2), each(limits))
+  expect plan.moves.size <= 14
+}
