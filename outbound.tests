@@ -118,12 +118,9 @@ test "with no repairs, any train is made up, its strings stay whole and no other
 fn add_troubles(edit rng: random.Rng, edit model: Model) -> List<Int> {
   var left_alone = List<Int>()
   for _ in 0..rng.below(3) {
-    track = model.lengths.size
-    model.add_track(1_200, :both)
-    model.connect(east(west_lead), west(track))
-    model.connect(east(track), west(east_lead))
+    left_alone.push(model.lengths.size)
+    add_through_track(edit model, 1_200)
     fill_last_track(edit rng, edit model, 50)
-    left_alone.push(track)
   }
 
   if rng.below(6) == 0 { left_alone.push(rng.below(first_body_track)) }
@@ -208,12 +205,14 @@ test "a train is made up on an empty lead, if an empty body track on it would ho
   check_train_plan(model, train, to, plan_train(model.to_yard(), train, to, [], 0))
 }
 
-test "cars pass over the destination if it's the only track between the ladders" (seed: u32) {
-  var rng = random.new(seed), model = Model {}
+// Draws two ladders with 12 stubs, of which these are on the west one, and an empty track between
+// the ladders. Returns one of that track's ends too.
+fn bridged_yard(edit rng: random.Rng, west_stubs: [Int]) -> (Model, TrackEnd) {
+  var model = Model {}
   model.add_track(300 + rng.below(600), :east)
   model.add_track(300 + rng.below(600), :west)
   for track in first_body_track..first_body_track + 12 {
-    is_west = track % 2 == 0
+    is_west = west_stubs.has(track)
     model.add_track(1_200 + rng.below(1_400), if is_west { :west } else { :east })
     if is_west {
       model.connect(east(west_lead), west(track))
@@ -225,12 +224,42 @@ test "cars pass over the destination if it's the only track between the ladders"
   }
 
   to = TrackEnd { track: model.lengths.size, end: End.all[rng.below(2)] }
-  model.add_track(1_200, :both)
-  model.connect(east(west_lead), west(to.track))
-  model.connect(east(to.track), west(east_lead))
+  add_through_track(edit model, 1_200)
+  (model, to)
+}
+
+fn add_through_track(edit model: Model, length: Int) {
+  track = model.lengths.size
+  model.add_track(length, :both)
+  model.connect(east(west_lead), west(track))
+  model.connect(east(track), west(east_lead))
+}
+
+test "cars pass over the destination if it's the only track between the ladders" (seed: u32) {
+  var rng = random.new(seed)
+  (model, to) = bridged_yard(edit rng, [2, 4, 6, 8, 10, 12])
   train = random_train(edit rng, model, all_tracks(model), 1_200)
   if train.is_empty() { return }
   check_good_plan(model, train, to, plan_train(model.to_yard(), train, to, [], 0))
+}
+
+test "a train is made up between two ladders, however the room is divided between them" (
+  seed: u32,
+) {
+  set_time_limit(120s)
+  var rng = random.new(seed)
+  stubs = List.filled_by([1, 1, 2, 10, 11, 11, rng.below(13)][rng.below(7)], index => index + 2)
+  var (model, to) = bridged_yard(edit rng, stubs)
+
+  // The destination may have cars on it, and there may be another way across for the short cars.
+  if rng.below(3) == 0 { fill_last_track(edit rng, edit model, 50) }
+  if rng.below(3) == 0 { add_through_track(edit model, 60) }
+
+  for tracks in [all_tracks(model), [2, 13]] {
+    train = random_train(edit rng, model, tracks, 1_200)
+    if train.is_empty() { continue }
+    check_train_plan(model, train, to, plan_train(model.to_yard(), train, to, [], 0))
+  }
 }
 
 test "a string isn't split to couple part of it to what the first cut left of a block" {
