@@ -100,18 +100,28 @@ pub fn Ways.new(yard: Yard, layout: Layout, entry: TrackEnd) -> Ways {
   Ways { main: Approaches(yard, layout, entry), other: Approaches(yard, layout, entry.far_end()) }
 }
 
-// A car is stranded if it can only get to the main entry over the destination.
+// A car is stranded if it can only get to the main entry over the destination, or if every other
+// way is for shorter strings.
 pub fn Ways.is_stranded(self, number: Int, track: Track, index: Int) -> Bool {
   require 0 <= index < track.cars.size
 
-  @main.of(number, track, index) is none and @other.of(number, track, index) is not none
+  over = @over_destination(number, track, index) else return false
+  around = @main.of(number, track, index) else return true
+  around.max_length < over.max_length
 }
 
-// Returns a car's approach. A stranded one may also have to leave by the main entry, and come back.
+// Returns a car's approach.
 pub fn Ways.of(self, number: Int, track: Track, index: Int) -> Approach? {
   require 0 <= index < track.cars.size
 
-  if @main.of(number, track, index) is some(approach) { return approach }
+  if @is_stranded(number, track, index) { return @over_destination(number, track, index) }
+  @main.of(number, track, index)
+}
+
+// A car that comes in by the other end may also have to leave by the main entry, and come back.
+fn Ways.over_destination(self, number: Int, track: Track, index: Int) -> Approach? {
+  require 0 <= index < track.cars.size
+
   way_in = try @other.of(number, track, index)
   way_out = @main.by_exit.get(@main.entry) else return way_in
   Approach { ..way_in, max_length: min(way_in.max_length, way_out.max_length) }

@@ -46,13 +46,15 @@ fn plan_in_place(edit draft: Draft, layout: Layout, train: Train, tries_hard: Bo
   claim if is_made_up(draft.yard, train.cars, train.to) { result is not none }
 
   if train.line_up(draft.yard) is not none { return draft.merged_moves() }
-  if tries_hard
-      and plan_in(edit draft, layout, train, Style { keeps_strings: true, tries_hard })
-        is some(moves) {
-    return moves
+  if not tries_hard {
+    return plan_in(edit draft, layout, train, Style { tries_hard })
   }
 
-  plan_in(edit draft, layout, train, Style { keeps_strings: false, tries_hard })
+  for style in hard_styles {
+    if plan_in(edit draft, layout, train, style) is some(moves) { return moves }
+  }
+
+  none
 }
 
 // A train that's growing on a lead leaves less and less room for the cars that have to pass there.
@@ -90,7 +92,20 @@ fn staged_train(yard: Yard, layout: Layout, train: Train) -> Train? {
   Train(yard, cars, place) catch _ { return none }
 }
 
-data Style { keeps_strings: Bool, tries_hard: Bool }
+data Style { keeps_strings: Bool = false, ferries: Ferried? = none, tries_hard: Bool = true }
+
+// Which cars may be taken over the destination, to the room beyond it.
+type Ferried = train_only | any_cars
+
+// It's better to split a string than to send other cars over the destination.
+const hard_styles = [
+  Style { keeps_strings: true },
+  Style { keeps_strings: true, ferries: :train_only },
+  Style {},
+  Style { ferries: :train_only },
+  Style { keeps_strings: true, ferries: :any_cars },
+  Style { ferries: :any_cars },
+]
 
 // Tries each end of the destination as the way in. The plan that brings in the fewest cuts wins,
 // and then the shortest.
@@ -126,31 +141,42 @@ fn is_connected(yard: Yard, at: TrackEnd) -> Bool {
   yard.connections.any(((from, _)) => from == at)
 }
 
-// Which of the train's cuts to bring in. The last two come by the other end, before the rest.
+// Which of the train's cuts to bring in. All but the first come by the other end, before the rest.
 type Share =
   | all
   // The first cut is alone on the destination, so either end will do for it.
   | first_cut
   // The stranded cuts are taken off again by the main entry, unless they already stand right.
   | stranded
+  // Each stranded cut is parked beyond the destination before the next comes, for want of room to
+  // sort them where they are.
+  | ferried
 
 // Lists the choices of what to bring in by the other end.
 fn openings(yard: Yard, train: Train, ways: Ways, style: Style) -> List<Share?> {
   proved require yard.has_track(ways.other.entry.track)
 
   other = ways.other.entry
-  if not is_connected(yard, other) { return [none] }
-  for number, track in yard.tracks {
-    for index, car in track.cars {
-      if train.blocks.has(car.id) and ways.is_stranded(number, track, index) { return [:stranded] }
-    }
-  }
-
-  if style.tries_hard and yard.tracks[other.track].cars.is_empty() {
+  has_other_end = is_connected(yard, other)
+  if has_other_end and has_stranded_car(yard, train, ways) {
+    if style.ferries is none { [:stranded] } else { [:ferried] }
+  } else if style.ferries is not none {
+    []
+  } else if has_other_end and style.tries_hard and yard.tracks[other.track].cars.is_empty() {
     [none, :first_cut]
   } else {
     [none]
   }
+}
+
+fn has_stranded_car(yard: Yard, train: Train, ways: Ways) -> Bool {
+  for number, track in yard.tracks {
+    for index, car in track.cars {
+      if train.blocks.has(car.id) and ways.is_stranded(number, track, index) { return true }
+    }
+  }
+
+  false
 }
 
 // Makes up as much of the train as it can.
@@ -159,13 +185,56 @@ fn assemble(edit draft: Draft, train: Train, ways: Ways, opening: Share?, style:
   claim extends(draft, old draft)
 
   var cuts = Coupled(draft.yard, train, ways, style.keeps_strings)
-  if opening is some(share) {
+  if style.ferries is some(cars) {
+    if not ferry(edit draft, edit cuts, train, ways, cars) { return }
+  } else if opening is some(share) {
     cuts.switch_to(approaches_for(ways, share).entry, draft.yard)
     if not bring_in(edit draft, edit cuts, train, ways, share, style) { return }
     cuts.switch_to(ways.main.entry, draft.yard)
   }
 
   _ = bring_in(edit draft, edit cuts, train, ways, :all, style)
+}
+
+// Takes the stranded cuts over the destination, least buried first, and parks them beyond it. Says
+// whether it got to the end.
+fn ferry(edit draft: Draft, edit cuts: Coupled, train: Train, ways: Ways, cars: Ferried) -> Bool
+    fails Refusal {
+  proved require cuts.is_ready_for(ways.main.entry)
+  claim extends(draft, old draft)
+  claim if succeeds and result { cuts.is_ready_for(ways.main.entry) }
+
+  (main, other) = (ways.main.entry, ways.other.entry)
+  all_of_it = cuts.draft.yard.tracks[main.track].length
+  if not take_off(edit draft, edit cuts, main, all_of_it, Rules {}, tries_hard: true) {
+    return false
+  }
+
+  // There are no more cuts than cars.
+  for _ in train.cars {
+    invariant extends(draft, old draft) and cuts.is_ready_for(main)
+
+    cuts.switch_to(other, draft.yard)
+    goal = next_goal(cuts, ways, :ferried) else break
+    if not dig_out(edit draft, edit cuts, goal, tries_hard: true) {
+      if cars is :train_only { return false }
+
+      // The cars in its way have no room on their own side, so they go over the destination too.
+      cuts.switch_to(other, draft.yard, is_through: true)
+      var again = next_goal(cuts, ways, :ferried) else return false
+      again.rules.closed = Set.of([main.track])
+      if not dig_out(edit draft, edit cuts, again, tries_hard: true) { return false }
+    }
+
+    cuts.switch_to(main, draft.yard)
+    rules = Rules { urgency: goal.rules.urgency }
+    if not take_off(edit draft, edit cuts, main, all_of_it, rules, tries_hard: true) {
+      return false
+    }
+  }
+
+  cuts.switch_to(main, draft.yard)
+  true
 }
 
 fn approaches_for(ways: Ways, share: Share) -> read Approaches {
@@ -192,21 +261,44 @@ fn bring_in(
     cuts.draft.yard.tracks[entry.track].length
   }
 
-  clearing = room_plan(edit cuts.draft, entry, room, style.tries_hard) else return false
-  if not cuts.make(clearing, edit draft) { return false }
+  if not take_off(edit draft, edit cuts, entry, room, Rules {}, style.tries_hard) { return false }
 
   // There are no more cuts than cars.
   for _ in train.cars {
     invariant extends(draft, old draft) and cuts.is_ready_for(entry)
 
     goal = next_goal(cuts, ways, share) else break
-    layout = Layout(cuts.draft.yard)
-    moves = dig_plan(edit cuts.draft, layout, goal, style.tries_hard) else return false
-    if not cuts.make(moves, edit draft) { return false }
+    if not dig_out(edit draft, edit cuts, goal, style.tries_hard) { return false }
     if share is :first_cut { break }
   }
 
   true
+}
+
+// Parks the destination's cars from `exit` until it has `room`, and says whether it could.
+fn take_off(
+  edit draft: Draft,
+  edit cuts: Coupled,
+  exit: TrackEnd,
+  room: Int,
+  rules: Rules,
+  tries_hard: Bool,
+) -> Bool {
+  proved require cuts.is_ready_for(exit) and room >= 0
+  claim extends(draft, old draft) and cuts.is_ready_for(exit)
+
+  moves = room_plan(edit cuts.draft, exit, room, rules, tries_hard) else return false
+  cuts.make(moves, edit draft)
+}
+
+// Brings one cut in, and says whether it could.
+fn dig_out(edit draft: Draft, edit cuts: Coupled, goal: Goal, tries_hard: Bool) -> Bool {
+  proved require cuts.is_ready_for(goal.to) and goal.is_in(cuts.draft.yard)
+  claim extends(draft, old draft) and cuts.is_ready_for(goal.to)
+
+  layout = Layout(cuts.draft.yard)
+  moves = dig_plan(edit cuts.draft, layout, goal, tries_hard) else return false
+  cuts.make(moves, edit draft)
 }
 
 // Returns the room that the destination has with only the cuts that needn't move. Those are any
@@ -247,7 +339,9 @@ fn next_goal(cuts: Coupled, ways: Ways, share: Share) -> Goal? {
   spec yard = cuts.draft.yard
 
   proved require yard.is_open(approaches_for(ways, share).entry)
-  claim if result is some(goal) { goal.is_in(yard) }
+  claim if result is some(goal) {
+    goal.is_in(yard) and goal.to == approaches_for(ways, share).entry
+  }
 
   approaches = approaches_for(ways, share)
   entry = approaches.entry
@@ -261,10 +355,15 @@ fn next_goal(cuts: Coupled, ways: Ways, share: Share) -> Goal? {
     for index, cut in track.cars {
       turn = cuts.turn_of(cut) else continue
       rules.urgency[number] = max(last_turn - turn, rules.urgency.get(number) else 0)
-      if share is :stranded and not ways.is_stranded(number, track, index) { continue }
+      if share is :stranded | :ferried and not ways.is_stranded(number, track, index) { continue }
 
-      // To stand right, cuts that come by the other end have to come in the opposite order.
-      rank = if share is :stranded { -turn } else { turn }
+      rank = match share {
+        :all | :first_cut => turn
+        // To stand right, cuts that come by the other end have to come in the opposite order.
+        :stranded => -turn
+        :ferried => 0
+      }
+
       exit = approaches.of(number, track, index)?.exit else entry.end
       depth = if exit is :west { index } else { track.cars.size - 1 - index }
       if best is some((first, least, _)) and (first, least) <= (rank, depth) { continue }

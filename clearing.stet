@@ -76,12 +76,24 @@ fn plan_beyond(edit draft: Draft, layout: Layout, goal: Goal, route: Route) -> L
 
 // Returns moves that park cars from `exit` until its track has `room`, and leaves the draft as it
 // was. Unless it tries hard, it clears no way for them.
-pub fn room_plan(edit draft: Draft, exit: TrackEnd, room: Int, tries_hard: Bool) -> List<Move>? {
+pub fn room_plan(
+  edit draft: Draft,
+  exit: TrackEnd,
+  room: Int,
+  rules: Rules,
+  tries_hard: Bool,
+) -> List<Move>? {
   proved require draft.moves.is_empty() and draft.yard.has_track(exit.track) and room >= 0
   claim identical(draft, old draft)
 
   layout = Layout(draft.yard)
-  reserved = Reserved { exit, room: Map.of_pairs([(exit.track, room)]), destination: exit.track }
+  reserved = Reserved {
+    exit,
+    room: Map.of_pairs([(exit.track, room)]),
+    destination: exit.track,
+    rules,
+  }
+
   if tries_hard {
     park_beyond(edit draft, layout, reserved, exit, room)
   } else {

@@ -9,7 +9,8 @@ import ./train { Train, TrainCar }
 import ./yard { Move, Refusal, TrackEnd, Yard }
 
 // Each of this yard's cars stands for a cut of the real one's, so that no plan can split a cut. The
-// destination's other end has no connections here, so no route disturbs what's been brought in.
+// destination's other end usually has no connections here, so that no route disturbs what's been
+// brought in.
 pub type Coupled {
   pub draft: Draft,
   // By a cut's id, its turn to be brought in, or none if it's outside the train. Several may share
@@ -53,22 +54,26 @@ pub fn Coupled.new(yard: Yard, train: Train, ways: Ways, keeps_strings: Bool) ->
     turns.extend(cuts.map(cut => cut.turn))
   }
 
-  Coupled { draft: Draft(stand_in(yard, cars, entry)), turns }
+  Coupled { draft: Draft(stand_in(yard, cars, entry, is_through: false)), turns }
 }
 
 pub spec fn Coupled.is_ready_for(self, entry: TrackEnd) -> Bool {
   @draft.moves.is_empty() and @draft.yard.is_open(entry)
 }
 
-// Gets ready to bring cuts in by another end of the destination.
-pub fn Coupled.switch_to(edit self, entry: TrackEnd, real: Yard) fails Refusal {
+// Gets ready to bring cuts in by another end of the destination. If it `is_through`, its far end
+// keeps its connections, so that other cars can pass over it while it's empty.
+pub fn Coupled.switch_to(edit self, entry: TrackEnd, real: Yard, is_through: Bool = false)
+    fails Refusal {
   claim if succeeds { @is_ready_for(entry) }
 
-  @draft = Draft(stand_in(real, @draft.yard.tracks.map(track => track.cars), entry))
+  @draft = Draft(stand_in(real, @draft.yard.tracks.map(track => track.cars), entry, is_through))
 }
 
-// Builds a yard like the `real` one, but with other cars and no connections across from `entry`.
-fn stand_in(real: Yard, cars: [List<Car>], entry: TrackEnd) -> Yard fails Refusal {
+// Builds a yard like the `real` one, but with other cars. Unless it `is_through`, it has no
+// connections across from `entry`.
+fn stand_in(real: Yard, cars: [List<Car>], entry: TrackEnd, is_through: Bool) -> Yard
+    fails Refusal {
   claim if succeeds { result.is_open(entry) }
 
   var yard = Yard.new()
@@ -78,7 +83,7 @@ fn stand_in(real: Yard, cars: [List<Car>], entry: TrackEnd) -> Yard fails Refusa
   }
 
   for (a, b) in real.connections {
-    if a != entry.far_end() and b != entry.far_end() { yard.connect(a, b) }
+    if is_through or (a != entry.far_end() and b != entry.far_end()) { yard.connect(a, b) }
   }
 
   yard.check_open(entry)

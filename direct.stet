@@ -7,7 +7,7 @@ part clearing, detour
 
 import ./draft { Draft, extends, is_merged }
 import ./layout { Costs, Layout }
-import ./parking { Reserved, gains_room, park, shortfall_shrinks }
+import ./parking { Reserved, Rules, gains_room, park, shortfall_shrinks }
 import ./route { Goal, Route, goal_stays_in, routes }
 import ./track { End }
 import ./way { stays_behind }

@@ -258,7 +258,13 @@ test "a train is made up between two ladders, however the room is divided betwee
   for tracks in [all_tracks(model), [2, 13]] {
     train = random_train(edit rng, model, tracks, 1_200)
     if train.is_empty() { continue }
-    check_train_plan(model, train, to, plan_train(model.to_yard(), train, to, [], 0))
+    plan = plan_train(model.to_yard(), train, to, [], 0)
+    check_train_plan(model, train, to, plan)
+
+    // Other cars have no need to pass if each ladder has four tracks.
+    if 4 <= stubs.size <= 8 and model.cars[to.track].is_empty() {
+      expect not model.moves_outsider_on(to.track, plan.moves, plan.cars)
+    }
   }
 }
 
