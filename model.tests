@@ -225,6 +225,16 @@ pub fn Model.leaving_alone(self, tracks: [Int]) -> Model {
   Model { ..self, connections }
 }
 
+// The same yard, with west and east swapped throughout.
+pub fn Model.mirrored(self) -> Model {
+  Model {
+    ..self,
+    cars: @cars.map(cars => cars.reversed()),
+    open_ends: @open_ends.map(at => at.far_end()),
+    connections: @connections.map(((from, to)) => (from.far_end(), to.far_end())),
+  }
+}
+
 pub fn Model.ids_from(self, at: TrackEnd) -> List<Int> {
   ids = @cars[at.track].map(car => car.id)
   if at.end is :west { ids } else { ids.reversed() }

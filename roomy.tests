@@ -2,8 +2,8 @@
 // search as without one.
 
 import ./helpers { block, east, in_order, west }
-import ./model { Model, check_train_plan }
-import ./railyard { TrainPlan, plan_train, usual_max_positions }
+import ./model { Model, check_plan, check_train_plan }
+import ./railyard { TrainPlan, plan_dig, plan_train, usual_max_positions }
 import ./track { Car, OpenEnds }
 import ./train { TrainCar }
 import ./yard { TrackEnd }
@@ -85,4 +85,19 @@ test "a train's cars are sorted beyond the destination, and brought back" {
 test "the cars in a train's way pass over the destination, if that's the only way to the room" {
   plan = checked_train_plan(room_beyond_track_2(), in_order([320]), east(2), each(limits))
   expect plan.moves.size <= 14
+}
+
+test "a running track is cleared over the lead that takes its cars whole, at either end" {
+  var model = each(two_leads(600, 1_500, cars_on_west_lead: 11), two_leads(100, 1_500))
+  for _ in 2..=11 { add_body_track(edit model, 3_000, :both, cars: 30) }
+  add_body_track(edit model, 3_000, :west, cars: 1)
+  add_body_track(edit model, 3_000, :east)
+
+  limit = each(limits)
+  for (layout, to) in [(model, east(13)), (model.mirrored(), west(13))] {
+    plan = plan_dig(layout.to_yard(), 1201, to, limit)
+    check_plan(layout, 1201, to, plan)
+    expect plan.moves.size <= 6
+    expect checked_train_plan(layout, in_order([1201]), to, limit).moves.size <= 6
+  }
 }
