@@ -3,9 +3,9 @@
 // there is a plan.
 
 import random
-import ./helpers { east, west }
-import ./model { Model, check_plan, fill_last_track, random_open_end }
-import ./railyard { Plan, plan_dig }
+import ./helpers { block, east, west }
+import ./model { Model, check_plan, fill_last_track, longest_car, random_open_end }
+import ./railyard { Plan, plan_dig, plan_train }
 import ./track { Car, End, OpenEnds }
 import ./yard { Move, TrackEnd, Yard }
 
@@ -116,6 +116,42 @@ fn crew_moves(model: Model, exit: TrackEnd, ahead: [Car], to: TrackEnd) -> Int {
   }
 
   moves
+}
+
+// Draws a yard whose west lead is short or busy, and whose east lead takes any track's cars whole.
+// Tracks 2 and 3 are stubs on the west and east ladders, with one car each. The rest are on both.
+fn uneven_leads(edit rng: random.Rng) -> Model {
+  var model = Model {}
+  model.add_track(longest_car + rng.below(600), :east)
+  if rng.below(2) == 0 { fill_last_track(edit rng, edit model, 100) }
+  model.lengths[west_lead] += longest_car
+  model.add_track(1_500, :west)
+  for track in first_body_track..first_body_track + 12 {
+    open_ends = if track == 2 { OpenEnds.west } else if track == 3 { :east } else { :both }
+    model.add_track(3_000, open_ends)
+    if open_ends is not :east { model.connect(east(west_lead), west(track)) }
+    if open_ends is not :west { model.connect(east(track), west(east_lead)) }
+    fill_last_track(edit rng, edit model, 50)
+    if open_ends is not :both { model.cars[track].truncate(1) }
+  }
+
+  model
+}
+
+test "cars are cleared over the lead that takes them whole, whichever end is called west" (
+  seed: u32,
+) {
+  var rng = random.new(seed)
+  var model = uneven_leads(edit rng)
+  var to = TrackEnd { track: 4 + rng.below(10), end: End.all[rng.below(2)] }
+  if rng.below(2) == 0 { to = [west(2), east(3)][rng.below(2)] }
+  car = model.cars[2 + rng.below(2)][0].id
+
+  // A crew takes two moves to clear a running track, and four to run the car through it.
+  for (layout, end) in [(model, to), (model.mirrored(), to.far_end())] {
+    expect plan_dig(layout.to_yard(), car, end, 0).moves.size <= 6
+    expect plan_train(layout.to_yard(), block(1, [car]), end, [], 0).moves.size <= 6
+  }
 }
 
 test "with room to spare, a car gets to any end that no repair shuts off" (seed: u32) {
