@@ -118,8 +118,9 @@ fn make_room_beyond(edit draft: Draft, layout: Layout, reserved: Reserved, track
   proved require identical(layout.yard, draft.start) and layout.yard.has_track(track) and room >= 0
   claim extends(draft, old draft)
 
-  park_beyond(edit draft, layout, reserved, TrackEnd { track, end: :west }, room)
-  park_beyond(edit draft, layout, reserved, TrackEnd { track, end: :east }, room)
+  first = quicker_end(draft.yard, layout, reserved, TrackEnd { track, end: :west }, room)
+  park_beyond(edit draft, layout, reserved, first, room)
+  park_beyond(edit draft, layout, reserved, first.far_end(), room)
 }
 
 // Parks cars from `from` until its track has `room`, and clears ways to more places if need be.

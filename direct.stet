@@ -7,7 +7,7 @@ part clearing, detour
 
 import ./draft { Draft, extends, is_merged }
 import ./layout { Costs, Layout }
-import ./parking { Reserved, Rules, gains_room, park, shortfall_shrinks }
+import ./parking { Reserved, Rules, gains_room, park, quicker_end, shortfall_shrinks }
 import ./route { Goal, Route, goal_stays_in, routes }
 import ./track { End }
 import ./way { stays_behind }
@@ -190,7 +190,8 @@ fn clear_route(edit draft: Draft, layout: Layout, reserved: Reserved) -> Bool {
   }
 }
 
-// Parks cars from either end of a track until it has `room`, and says whether it has.
+// Parks cars from the quicker end of a track, and then from the other, until it has `room`. Says
+// whether it has.
 fn make_room(edit draft: Draft, layout: Layout, reserved: Reserved, track: Int, room: Int) -> Bool {
   proved require identical(layout.yard, draft.start)
   proved require layout.yard.has_track(track) and track != reserved.exit.track and room >= 0
@@ -200,11 +201,10 @@ fn make_room(edit draft: Draft, layout: Layout, reserved: Reserved, track: Int, 
   claim if result { draft.yard.tracks[track].room >= room }
   claim identical(draft, old draft) or gains_room(old draft.yard, draft.yard, track, room)
 
-  for end in End.all {
+  first = quicker_end(draft.yard, layout, reserved, TrackEnd { track, end: :west }, room)
+  for from in [first, first.far_end()] {
     shortfall = room - draft.yard.tracks[track].room
-    if park(edit draft, layout, reserved, TrackEnd { track, end }, shortfall, is_last: false) {
-      return true
-    }
+    if park(edit draft, layout, reserved, from, shortfall, is_last: false) { return true }
   }
 
   false

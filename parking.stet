@@ -132,6 +132,28 @@ pub fn park(
   true
 }
 
+// Returns the end to park a track's cars from, if it's to have `room`. That's the `usual` one
+// unless the other is quicker, to judge by the first cut from each.
+pub fn quicker_end(
+  yard: Yard,
+  layout: Layout,
+  reserved: Reserved,
+  usual: TrackEnd,
+  room: Int,
+) -> TrackEnd {
+  proved require yard.has_links_of(layout.yard) and yard.has_track(usual.track) and room >= 0
+  claim result.track == usual.track
+
+  (left, other) = (room - yard.tracks[usual.track].room, usual.far_end())
+  if left <= 0 or layout.links_of(other).is_empty() { return usual }
+
+  // One pull and one shove leave nothing worth saving.
+  moves = Job { yard, layout, reserved, from: usual, left, is_last: false }.moves_to_expect()
+  if moves <= 2 { return usual }
+  by_other = Job { yard, layout, reserved, from: other, left, is_last: false }
+  if by_other.moves_to_expect() < moves { other } else { usual }
+}
+
 // What's still to be parked from one end.
 type Job {
   yard: read Yard,
@@ -165,6 +187,12 @@ spec fn Cut.is_sound(self, yard: Yard, reserved: Reserved, from: TrackEnd, left:
     }
 }
 
+// Counts the moves that the job would take if each cut were like the next.
+fn Job.moves_to_expect(self) -> i128 {
+  cut = @next_cut() else return i128.max_value()
+  i128(@left.ceil_div(cut.length)) * cut.moves.size
+}
+
 // Takes as many cars as will fit in one place, to the nearest such place.
 fn Job.next_cut(self) -> Cut? {
   claim if result is some(cut) { cut.is_sound(@yard, @reserved, @from, @left) }
@@ -176,12 +204,13 @@ fn Job.next_cut(self) -> Cut? {
   lengths = @cut_lengths()
   passages = @passages(try lengths.first())
   for care in Care.all {
-    // Wherever a string can be parked, so can a shorter one, so this is a binary search.
+    // Wherever a string can be parked, so can a shorter one, so this is a binary search. It
+    // starts with the longest, which is usually the answer.
     var longest: Cut? = none, low = 0, high = lengths.size
     while low < high {
       decreases high - low
 
-      middle = (low + high) / 2
+      middle = if low == 0 and high == lengths.size { high - 1 } else { (low + high) / 2 }
       if @cut_of(middle + 1, lengths[middle], care, passages) is some(cut) {
         longest = cut
         low = middle + 1
