@@ -147,6 +147,13 @@ test "cars are cleared over the lead that takes them whole, whichever end is cal
   if rng.below(2) == 0 { to = [west(2), east(3)][rng.below(2)] }
   car = model.cars[2 + rng.below(2)][0].id
 
+  // The destination may be the only way from one ladder to the other.
+  if to.track >= 4 and rng.below(2) == 0 {
+    model.connections.retain(((a, b)) => [a, b].all(at => {
+      at.track < 4 or at.track == to.track or (at.end is :west) == (at.track % 2 == 0)
+    }))
+  }
+
   // A crew takes two moves to clear a running track, and four to run the car through it.
   for (layout, end) in [(model, to), (model.mirrored(), to.far_end())] {
     expect plan_dig(layout.to_yard(), car, end, 0).moves.size <= 6

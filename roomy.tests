@@ -101,3 +101,17 @@ test "a running track is cleared over the lead that takes its cars whole, at eit
     expect checked_train_plan(layout, in_order([1201]), to, limit).moves.size <= 6
   }
 }
+
+test "room for a train is made over the lead that takes the destination's cars whole" {
+  var model = two_leads(600, 1_500, cars_on_west_lead: 11)
+  add_body_track(edit model, 3_000, :both, cars: 30)
+  add_body_track(edit model, 5_000, :west, cars: 48)
+  for track in 4..=13 {
+    add_body_track(edit model, 3_000, if track < 8 { :west } else { :east })
+  }
+
+  // Two moves take 18 cars off, one or two clear the west lead, and eight bring the train.
+  train = block(1, model.cars[3].map(car => car.id))
+  expect checked_train_plan(model, train, west(2), 0).moves.size <= 12
+  expect checked_train_plan(model.mirrored(), train, east(2), 0).moves.size <= 12
+}
