@@ -6,7 +6,7 @@ must not panic
 
 import ./approaches { Approaches, Ways }
 import ./coupling { Coupled }
-import ./direct { dig_plan, room_plan }
+import ./direct { dig_plan, park_if_quicker, room_plan }
 import ./draft { Draft, extends, is_merged }
 import ./layout { Layout }
 import ./parking { Rules }
@@ -79,9 +79,8 @@ fn staged_train(yard: Yard, layout: Layout, train: Train) -> Train? {
   proved require yard.has_layout_of(layout.yard) and yard.is_open(train.to)
   claim if result is some(staged) { yard.is_open(staged.to) }
 
-  length = try yard.tracks[train.to.track].length.checked_sub(train.spare_length)
   places = (layout.links_of(train.to) + layout.links_of(train.to.far_end())).filter(
-    at => layout.max_room[at.track] >= length
+    at => layout.max_room[at.track] >= train.length
   )
   place =
     try places.max_by(at => (yard.tracks[at.track].cars.is_empty(), yard.tracks[at.track].room))
@@ -127,6 +126,10 @@ fn plan_in(edit draft: Draft, layout: Layout, train: Train, style: Style) -> Lis
     if not is_connected(draft.yard, entry) { continue }
     ways = Ways(draft.yard, layout, entry)
     for opening in openings(draft.yard, train, ways, style) {
+      if style.tries_hard and entry == train.to {
+        clear_from_behind(edit draft, layout, train, ways, opening)
+      }
+
       // If the stand-in were ever refused, the train just wouldn't get made up.
       assemble(edit draft, train, ways, opening, style) catch _ {}
       if train.line_up(draft.yard) is not none { plans.push(draft.merged_moves()) }
@@ -177,6 +180,21 @@ fn has_stranded_car(yard: Yard, train: Train, ways: Ways) -> Bool {
   }
 
   false
+}
+
+// The destination's cars usually leave by the end where the first cut comes in. If none of them is
+// in the train, they can as well leave by the other, so this takes them off there if that's
+// quicker.
+fn clear_from_behind(edit draft: Draft, layout: Layout, train: Train, ways: Ways, opening: Share?) {
+  proved require identical(layout.yard, draft.start)
+    and layout.yard.has_track(ways.main.entry.track)
+  claim extends(draft, old draft)
+
+  entry = approaches_for(ways, opening else :all).entry
+  destination = draft.yard.tracks[entry.track]
+  if opening is some(:ferried) or destination.cars.any(car => train.blocks.has(car.id)) { return }
+  room = if opening is none { train.length } else { destination.length }
+  park_if_quicker(edit draft, layout, entry, room)
 }
 
 // Makes up as much of the train as it can.

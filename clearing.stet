@@ -105,6 +105,22 @@ pub fn room_plan(
   plan
 }
 
+// Parks cars from the other end of a track until it has `room`, if that's quicker than the `usual`.
+pub fn park_if_quicker(edit draft: Draft, layout: Layout, usual: TrackEnd, room: Int) {
+  proved require identical(layout.yard, draft.start) and layout.yard.has_track(usual.track)
+  proved require room >= 0
+  claim extends(draft, old draft)
+
+  reserved = Reserved {
+    exit: usual,
+    room: Map.of_pairs([(usual.track, room)]),
+    destination: usual.track,
+  }
+
+  from = quicker_end(draft.yard, layout, reserved, usual, room)
+  if from != usual { _ = park_until(edit draft, layout, reserved, from, room) }
+}
+
 // Keeps parked cars off these tracks too.
 fn reserve(reserved: Reserved, layout: Layout, tracks: [Int]) -> Reserved {
   proved require every track in tracks { layout.yard.has_track(track) }

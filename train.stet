@@ -19,11 +19,13 @@ pub type Train {
   // Each car's block, by its id.
   pub readonly blocks: Map<Int, Int>,
   pub readonly to: TrackEnd,
-  // The same cars as the yard has them, and how much longer the destination is than they are.
+  // The same cars as the yard has them, their length, and how much longer the destination is.
   pub readonly members: List<Car>,
+  pub readonly length: Int,
   pub readonly spare_length: Int,
 }
   claim @cars.size > 0 and lists_blocks(@blocks, @cars)
+  claim @length == @members.sum(car => car.length) and @length >= 0
 
 spec fn lists_blocks(blocks: Map<Int, Int>, cars: [TrainCar]) -> Bool {
   cars.all_distinct(car => car.id)
@@ -80,7 +82,8 @@ pub fn Train.new(yard: Yard, cars: [TrainCar], to: TrackEnd) -> Train fails Refu
     spare_length -= car.length
   }
 
-  Train { cars, blocks, to, members, spare_length }
+  length = yard.tracks[to.track].length - spare_length
+  Train { cars, blocks, to, members, length, spare_length }
 }
 
 fn blocks_of(cars: [TrainCar]) -> Map<Int, Int> fails Refusal {
