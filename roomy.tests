@@ -115,3 +115,18 @@ test "room for a train is made over the lead that takes the destination's cars w
   expect checked_train_plan(model, train, west(2), 0).moves.size <= 12
   expect checked_train_plan(model.mirrored(), train, east(2), 0).moves.size <= 12
 }
+
+test "a string goes whole around a short track, wherever that was entered" {
+  short = each(2..=11)
+  var model = two_leads(600, 600)
+  for track in 2..=11 {
+    add_body_track(edit model, if track == short { 100 } else { 1_500 }, :both)
+  }
+
+  add_body_track(edit model, 1_500, :west, cars: 10)
+  add_body_track(edit model, 1_500, :east)
+
+  train = block(1, model.cars[12].map(car => car.id))
+  plan = checked_train_plan(model, train, east(13), each(limits))
+  expect plan.moves.map(move => move.count) == [10, 10, 10, 10]
+}
