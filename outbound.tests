@@ -113,6 +113,26 @@ test "with no repairs, any train is made up, its strings stay whole and no other
   check_good_plan(model, train, to, plan_train(model.to_yard(), train, to, [], 0))
 }
 
+test "short body tracks split no string, if one track between the ladders is long enough" (
+  seed: u32,
+) {
+  set_time_limit(120s)
+  var rng = random.new(seed)
+  var model = without_repairs(yard_with_departures(edit rng))
+  var between: List<Int> = [6, 7, 8, 9]
+  rng.shuffle(edit between)
+  for track in between[..1 + rng.below(3)] {
+    model.lengths[track] = longest_car + rng.below(200)
+    model.cars[track].truncate(rng.below(2))
+  }
+
+  to = add_destination(edit rng, edit model)
+  one_ladder = all_tracks(model).filter(track => 2 <= track < 6)
+  train = random_train(edit rng, model, one_ladder, model.lengths[to.track])
+  if train.is_empty() { return }
+  check_good_plan(model, train, to, plan_train(model.to_yard(), train, to, [], 0))
+}
+
 // May put a lead under repair, and add tracks that are to be left alone. Returns those, and perhaps
 // a lead too.
 fn add_troubles(edit rng: random.Rng, edit model: Model) -> List<Int> {
