@@ -2,7 +2,7 @@
 
 must not panic
 
-import ./layout { Costs, Layout }
+import ./layout { Layout, slot }
 import ./track { End, Track }
 import ./yard { TrackEnd, Yard }
 
@@ -13,7 +13,7 @@ pub data Approach {
   max_length: Int,
   // Whether the string arrives with its order from west to east reversed.
   is_reversed: Bool,
-  // This is lower for a way that takes fewer moves.
+  // Of two ways for equally long strings, this is lower for the shorter.
   distance: Size,
 }
 
@@ -39,26 +39,7 @@ fn Approaches.new(yard: Yard, layout: Layout, entry: TrackEnd) -> Approaches {
   proved require layout.yard.has_track(entry.track)
   claim result.entry == entry
 
-  costs = List.filled_by(layout.max_room.size, track => Costs {
-    to_enter: 1,
-    to_cross: if track != entry.track and layout.can_be_crossed[track] { 0 } else { none },
-  })
-
-  // A move between sound tracks can be taken back, so the ways out of the entry are also ways in.
-  paths = layout.explore(entry, costs)
-  var onward = Map<TrackEnd, Approach>()
-  for distance, at in paths.ends {
-    max_length = layout.max_room[at.track]
-    onward[at] = if paths.previous(distance) is some(next) and onward.get(next) is some(rest) {
-      Approach {
-        ..rest.preceded_by(at, next),
-        max_length: min(max_length, rest.max_length),
-        distance,
-      }
-    } else {
-      Approach { exit: at.end, max_length, is_reversed: false, distance }
-    }
-  }
+  onward = ways_in(layout, entry)
 
   // The first move may be off a track under repair, so it's found among the connections.
   var by_exit = Map<TrackEnd, Approach>()
@@ -68,10 +49,52 @@ fn Approaches.new(yard: Yard, layout: Layout, entry: TrackEnd) -> Approaches {
     by_exit[from] = approach
   }
 
-  reached = Set.of(paths.ends.map(at => at.track))
+  reached = Set.of(onward.map((at, _) => at.track))
   dead_ends = Set.of(yard.connections.map(((_, to)) => to.track)).difference(reached)
   Approaches { entry, by_exit, dead_ends: if reached.size > 1 { dead_ends } else { Set() } }
 }
+
+// Returns the best way on to the entry for a string that has just come to each end. This is
+// Dijkstra's search, for the way that takes the longest string. A move between sound tracks can be
+// taken back, so the ways out of the entry are also ways in.
+fn ways_in(layout: Layout, entry: TrackEnd) -> Map<TrackEnd, Approach> {
+  proved require layout.yard.has_track(entry.track)
+
+  var onward = Map<TrackEnd, Approach>(), waiting = Heap<(TrackEnd, Approach)>()
+  var is_reached = List.filled(2 * layout.max_room.size, false)
+  max_length = layout.max_room[entry.track]
+  waiting.push(
+    (entry, Approach { exit: entry.end, max_length, is_reversed: false, distance: 0 }),
+    is_better,
+  )
+  while waiting.pop(is_better) is some((at, rest)) {
+    invariant every each in waiting.items() { layout.yard.has_track(each.0.track) }
+    decreases (is_reached.count(each => not each), waiting.size)
+
+    if is_reached[slot(at)] { continue }
+    is_reached[slot(at)] = true
+    onward[at] = rest
+
+    var steps = copy layout.links_of(at)
+    if at.track != entry.track and layout.can_be_crossed[at.track] { steps.push(at.far_end()) }
+    for from in steps {
+      invariant every each in waiting.items() { layout.yard.has_track(each.0.track) }
+
+      if is_reached[slot(from)] { continue }
+      approach = Approach {
+        ..rest.preceded_by(from, at),
+        max_length: min(layout.max_room[from.track], rest.max_length),
+        distance: onward.size,
+      }
+
+      waiting.push((from, approach), is_better)
+    }
+  }
+
+  onward
+}
+
+fn is_better(a: (TrackEnd, Approach), b: (TrackEnd, Approach)) -> Bool { a.1.beats(b.1) }
 
 // Returns the best approach for the car at `index` on a track, by an end that no repair shuts off.
 pub fn Approaches.of(self, number: Int, track: Track, index: Int) -> Approach? {

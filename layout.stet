@@ -138,7 +138,7 @@ pub fn Layout.is_blocked_for_good(self, at: TrackEnd, yard: Yard) -> Bool {
 }
 
 // A slot is a number for a track's end, from 0 up to twice the number of tracks.
-fn slot(at: TrackEnd) -> Int {
+pub fn slot(at: TrackEnd) -> Int {
   require 0 <= at.track <= 1 << 56
 
   2 * at.track + if at.end is :west { 0 } else { 1 }
