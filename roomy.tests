@@ -130,3 +130,20 @@ test "a string goes whole around a short track, wherever that was entered" {
   plan = checked_train_plan(model, train, east(13), each(limits))
   expect plan.moves.map(move => move.count) == [10, 10, 10, 10]
 }
+
+test "there's no room for a car that's behind one too long ever to leave its track" {
+  var model = Model {}
+  add_track(edit model, 80, :west)
+  for track in 1..=11 {
+    add_track(edit model, 1_500, :east, cars: if track <= 10 { 10 } else { 0 })
+    model.connect(east(track), west(0))
+  }
+
+  model.cars[1][9].length = 89
+  (yard, limit) = (model.to_yard(), each(limits))
+  expect plan_dig(yard, 109, east(11), limit) fails :no_room
+  expect plan_dig(yard, 109, east(1), limit) fails :no_room
+  expect plan_train(yard, in_order([109]), east(11), [], limit) fails :no_room
+  expect plan_dig(yard, 110, east(11), limit) fails :no_route
+  check_plan(model, 209, east(11), plan_dig(yard, 209, east(11), limit))
+}
