@@ -4,7 +4,9 @@ import random
 import ./helpers { block, east, in_order, west }
 import ./ladders { east_lead, first_body_track, ladder_yard, west_lead, yard_with_departures }
 import ./layout { Layout }
-import ./model { Model, check_train_plan, fill_last_track, longest_car, random_open_end }
+import ./model {
+  Model, check_plan, check_train_plan, fill_last_track, longest_car, random_open_end,
+}
 import ./railyard { TrainPlan, plan_dig, plan_train }
 import ./route { Goal, has_route }
 import ./track { Car, End, OpenEnds }
@@ -184,6 +186,50 @@ test "with repairs and tracks left alone, a train gets a good plan or a final an
     }
 
     check_good_plan(model, train, to, plan)
+  }
+}
+
+// It's proved that there's no plan after a final answer, so those need no model.
+test "with leads too short for some cars, a car or a train gets a plan or a final answer" (
+  seed: u32,
+) {
+  set_time_limit(120s)
+  var rng = random.new(seed)
+  var model = yard_with_departures(edit rng)
+  for lead in [west_lead, east_lead] {
+    if rng.below(4) == 0 { continue }
+    model.lengths[lead] = 60 + rng.below(longest_car - 60)
+    model.cars[lead] = []
+  }
+
+  to = if rng.below(2) == 0 {
+    add_destination(edit rng, edit model)
+  } else {
+    random_open_end(edit rng, model)
+  }
+
+  if to.track < first_body_track or model.has_repair_on(to.track) { return }
+  (yard, in_reach) = (model.to_yard(), cars_in_reach(model, to))
+  for track in all_tracks(model) {
+    car = (rng.choice(model.cars[track]) else continue).id
+    plan = plan_dig(yard, car, to, 0) catch problem {
+      expect problem is not :gave_up
+      continue
+    }
+
+    check_plan(model, car, to, plan)
+  }
+
+  others = all_tracks(model).filter(track => track != to.track)
+  for tracks in [others, [others[rng.below(others.size)]]] {
+    train = random_train(edit rng, in_reach, tracks, model.lengths[to.track])
+    if train.is_empty() { continue }
+    plan = plan_train(yard, train, to, [], 0) catch problem {
+      expect problem is :no_route | :no_room
+      continue
+    }
+
+    check_train_plan(model, train, to, plan)
   }
 }
 
