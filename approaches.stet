@@ -30,20 +30,27 @@ fn Approach.beats(self, other: Approach) -> Bool {
 pub type Approaches {
   pub readonly entry: TrackEnd,
   by_exit: Map<TrackEnd, Approach>,
+  // The longest car that can leave by each end of a track that's open at both, but can't be
+  // crossed.
+  longest_out: Map<TrackEnd, Int>,
   // The tracks where a car that came off one under repair would be cut off from the entry. None is
   // listed if that's so of them all, since the cars in the way have to go somewhere.
   pub readonly dead_ends: Set<Int>,
 }
 
 fn Approaches.new(yard: Yard, layout: Layout, entry: TrackEnd) -> Approaches {
-  proved require layout.yard.has_track(entry.track)
+  proved require yard.has_layout_of(layout.yard) and layout.yard.has_track(entry.track)
   claim result.entry == entry
 
   onward = ways_in(layout, entry)
 
   // The first move may be off a track under repair, so it's found among the connections.
-  var by_exit = Map<TrackEnd, Approach>()
+  var by_exit = Map<TrackEnd, Approach>(), longest_out = Map<TrackEnd, Int>()
   for (from, to) in yard.connections {
+    if not layout.can_be_crossed[from.track] and yard.tracks[from.track].open_ends is :both {
+      longest_out[from] = max(yard.tracks[to.track].length, longest_out.get(from) else 0)
+    }
+
     approach = (onward.get(to) else continue).preceded_by(from, to)
     if by_exit.get(from) is some(other) and not approach.beats(other) { continue }
     by_exit[from] = approach
@@ -51,7 +58,12 @@ fn Approaches.new(yard: Yard, layout: Layout, entry: TrackEnd) -> Approaches {
 
   reached = Set.of(onward.map((at, _) => at.track))
   dead_ends = Set.of(yard.connections.map(((_, to)) => to.track)).difference(reached)
-  Approaches { entry, by_exit, dead_ends: if reached.size > 1 { dead_ends } else { Set() } }
+  Approaches {
+    entry,
+    by_exit,
+    longest_out,
+    dead_ends: if reached.size > 1 { dead_ends } else { Set() },
+  }
 }
 
 // Returns the best way on to the entry for a string that has just come to each end. This is
@@ -96,15 +108,17 @@ fn ways_in(layout: Layout, entry: TrackEnd) -> Map<TrackEnd, Approach> {
 
 fn is_better(a: (TrackEnd, Approach), b: (TrackEnd, Approach)) -> Bool { a.1.beats(b.1) }
 
-// Returns the best approach for the car at `index` on a track, by an end that no repair shuts off.
+// Returns the best approach for the car at `index` on a track, by an end that no car shuts off.
 pub fn Approaches.of(self, number: Int, track: Track, index: Int) -> Approach? {
   require 0 <= index < track.cars.size
 
   var best: Approach? = none
   for end in End.all {
-    approach = @by_exit.get(TrackEnd { track: number, end }) else continue
+    exit = TrackEnd { track: number, end }
+    approach = @by_exit.get(exit) else continue
     ahead = if end is :west { track.cars[..index] } else { track.cars[index + 1..] }
     if track.repairs > 0 and ahead.any(car => car.is_under_repair) { continue }
+    if @longest_out.get(exit) is some(limit) and ahead.any(car => car.length > limit) { continue }
     if best is some(other) and not approach.beats(other) { continue }
     best = approach
   }
@@ -117,7 +131,7 @@ pub type Ways { pub readonly main: Approaches, pub readonly other: Approaches }
   claim @other.entry.track == @main.entry.track
 
 pub fn Ways.new(yard: Yard, layout: Layout, entry: TrackEnd) -> Ways {
-  proved require layout.yard.has_track(entry.track)
+  proved require yard.has_layout_of(layout.yard) and layout.yard.has_track(entry.track)
   claim result.main.entry == entry
 
   Ways { main: Approaches(yard, layout, entry), other: Approaches(yard, layout, entry.far_end()) }

@@ -6,8 +6,9 @@ must not panic
 
 import ./approaches { Approaches, Ways }
 import ./coupling { Coupled }
-import ./direct { dig_plan, park_if_quicker, room_plan }
+import ./direct { dig_plan, park_from_far_end, room_plan }
 import ./draft { Draft, extends, is_merged }
+import ./held { blockers_in }
 import ./layout { Layout }
 import ./parking { Rules }
 import ./route { Goal }
@@ -194,7 +195,7 @@ fn clear_from_behind(edit draft: Draft, layout: Layout, train: Train, ways: Ways
   destination = draft.yard.tracks[entry.track]
   if opening is some(:ferried) or destination.cars.any(car => train.blocks.has(car.id)) { return }
   room = if opening is none { train.length } else { destination.length }
-  park_if_quicker(edit draft, layout, entry, room)
+  park_from_far_end(edit draft, layout, entry, room)
 }
 
 // Makes up as much of the train as it can.
@@ -314,7 +315,7 @@ fn dig_out(edit draft: Draft, edit cuts: Coupled, goal: Goal, tries_hard: Bool) 
   proved require cuts.is_ready_for(goal.to) and goal.is_in(cuts.draft.yard)
   claim extends(draft, old draft) and cuts.is_ready_for(goal.to)
 
-  layout = Layout(cuts.draft.yard)
+  layout = Layout(cuts.draft.yard, blockers_in(cuts.draft.yard))
   moves = dig_plan(edit cuts.draft, layout, goal, tries_hard) else return false
   cuts.make(moves, edit draft)
 }

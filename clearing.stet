@@ -105,8 +105,9 @@ pub fn room_plan(
   plan
 }
 
-// Parks cars from the other end of a track until it has `room`, if that's quicker than the `usual`.
-pub fn park_if_quicker(edit draft: Draft, layout: Layout, usual: TrackEnd, room: Int) {
+// Parks cars from the other end of a track until it has `room`, if that's quicker than the `usual`,
+// or if a blocker keeps some of them from that end.
+pub fn park_from_far_end(edit draft: Draft, layout: Layout, usual: TrackEnd, room: Int) {
   proved require identical(layout.yard, draft.start) and layout.yard.has_track(usual.track)
   proved require room >= 0
   claim extends(draft, old draft)
@@ -117,8 +118,10 @@ pub fn park_if_quicker(edit draft: Draft, layout: Layout, usual: TrackEnd, room:
     destination: usual.track,
   }
 
-  from = quicker_end(draft.yard, layout, reserved, usual, room)
-  if from != usual { _ = park_until(edit draft, layout, reserved, from, room) }
+  if not layout.can_be_crossed[usual.track]
+      or quicker_end(draft.yard, layout, reserved, usual, room) != usual {
+    _ = park_until(edit draft, layout, reserved, usual.far_end(), room)
+  }
 }
 
 // Keeps parked cars off these tracks too.

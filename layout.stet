@@ -4,7 +4,8 @@ must not panic
 
 part paths, proofs/stuck
 
-import ./track { Car, End, Track, has_no_repairs, length_of }
+import ./held { is_held }
+import ./track { Car, End, Track, are_free, has_no_repairs, length_of }
 import ./way { Way }
 import ./yard {
   Move, TrackEnd, Yard, leads_to, moved, part_way, replay_keeps_cars, replay_keeps_layout,
@@ -16,15 +17,22 @@ pub type Layout {
   links: List<List<TrackEnd>>,
   // The room that each track would have if every car that can leave it had left.
   pub readonly max_room: List<Int>,
-  // Whether each track is open at both ends, and has no car under repair.
+  // The ids of some cars that can never leave their tracks, though they needn't be under repair.
+  pub readonly blockers: Set<Int>,
+  // Whether each track is open at both ends, and has no car under repair and no blocker.
   pub readonly can_be_crossed: List<Bool>,
 }
   claim lists_connections(@links, @yard)
   claim @max_room.size == @yard.tracks.size and @can_be_crossed.size == @yard.tracks.size
   claim every number, track in @yard.tracks {
     @max_room[number] == track.length - stuck_on(@yard, number)
-      and @can_be_crossed[number] == (track.open_ends == :both and track.repairs == 0)
+      and @can_be_crossed[number] == is_passable(track, @blockers)
   }
+  claim every id in @blockers { is_held(@yard, id) }
+
+spec fn is_passable(track: Track, blockers: Set<Int>) -> Bool {
+  track.open_ends == :both and are_free(track.cars, blockers)
+}
 
 pub spec fn is_exit(yard: Yard, at: TrackEnd) -> Bool {
   any to: TrackEnd { yard.has_link(at, to) }
@@ -62,8 +70,10 @@ spec fn lists_connections(links: [List<TrackEnd>], yard: Yard) -> Bool {
   }
 }
 
-pub fn Layout.new(yard: Yard) -> Layout {
-  claim identical(result.yard, yard)
+// With no `blockers`, it supposes that no car is held by its length.
+pub fn Layout.new(yard: Yard, take blockers: Set<Int> = Set()) -> Layout {
+  proved require every id in blockers { is_held(yard, id) }
+  claim identical(result.yard, yard) and identical(result.blockers, old blockers)
 
   var links = List.filled(2 * yard.tracks.size, List<TrackEnd>())
   for (from, to) in yard.connections {
@@ -84,8 +94,7 @@ pub fn Layout.new(yard: Yard) -> Layout {
     invariant max_room.size == number and can_be_crossed.size == number
     invariant every done in 0..number {
       max_room[done] == yard.tracks[done].length - stuck_on(yard, done)
-        and can_be_crossed[done]
-          == (yard.tracks[done].open_ends == :both and yard.tracks[done].repairs == 0)
+        and can_be_crossed[done] == is_passable(yard.tracks[done], blockers)
     }
 
     (west, east) = (TrackEnd { track: number, end: :west }, TrackEnd { track: number, end: :east })
@@ -97,15 +106,18 @@ pub fn Layout.new(yard: Yard) -> Layout {
     stuck = stuck_length(track, west_links.size > 0, east_links.size > 0)
     prove stuck == stuck_on(yard, number)
     max_room.push(track.length - stuck)
-    can_be_crossed.push(track.open_ends is :both and track.repairs == 0)
+    has_blocker = not blockers.is_empty() and track.cars.any(car => blockers.has(car.id))
+    can_be_crossed.push(track.open_ends is :both and track.repairs == 0 and not has_blocker)
   }
 
-  Layout { yard: proof_only(yard), links, max_room, can_be_crossed }
+  Layout { yard: proof_only(yard), links, max_room, blockers, can_be_crossed }
 }
 
 // Adds up the cars that can't get to an exit without moving a car under repair.
 fn stuck_length(track: Track, has_west_exit: Bool, has_east_exit: Bool) -> Int {
   claim result == stuck_among(track.cars, has_west_exit, has_east_exit).sum(car => car.length)
+
+  if track.repairs == 0 and (has_west_exit or has_east_exit) { return 0 }
 
   var first = 0, end = track.cars.size
   if has_west_exit {

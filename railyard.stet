@@ -6,6 +6,7 @@ must not panic
 import ./aftermath { Parked, leaves_none_out, parked_cars, put_back, puts_back }
 import ./draft { is_merged }
 import ./fixed_order { is_out_of_order_for_good }
+import ./held { blockers_in, gathers, is_too_full_for }
 import ./layout { Layout }
 import ./route { Goal, has_route, routes }
 import ./search { search }
@@ -102,8 +103,11 @@ export fn plan_dig(yard: Yard, car: Int, to: TrackEnd, max_positions: Int) -> Pl
   claim terminates
 
   goal = goal_in(yard, car, to) catch reason { fail :refused(reason) }
-  layout = Layout(yard)
-  if not has_route(yard, layout, goal) { fail :no_route }
+  layout = Layout(yard, blockers_in(yard))
+  if not has_route(yard, layout, goal) {
+    // If only another car's length is in its way, it has a route, but that car has no room.
+    fail if has_route(yard, Layout(yard), goal) { :no_room } else { :no_route }
+  }
 
   moves = match search(yard, layout, :dig(goal), max_positions) {
     :found(found) => found
@@ -220,8 +224,23 @@ fn train_moves(yard: Yard, train: Train, max_positions: Int) -> List<Move> fails
 
   if train.line_up(yard) is not none { return [] }
 
-  layout = Layout(yard)
-  if not has_routes(yard, layout, train) { fail :no_route }
+  // The train's own cars may stand in front of each other.
+  var blockers = blockers_in(yard)
+  blockers.retain(id => not train.blocks.has(id))
+  layout = Layout(yard, blockers)
+  if not has_routes(yard, layout, train) {
+    fail if has_routes(yard, Layout(yard), train) { :no_room } else { :no_route }
+  }
+
+  if is_too_full_for(yard, train.to.track, train.members) {
+    prove every moves: List<Move> { not makes_up(yard, moves, train.cars, train.to) } by {
+      members_come_first(train, yard, moves, layout.blockers)
+      prove not gathers(yard, moves, train.members, train.to.track)
+    }
+
+    fail :no_room
+  }
+
   if is_out_of_order_for_good(yard, train) { fail :no_room }
 
   match search(yard, layout, :make_up(train), max_positions) {
@@ -234,6 +253,7 @@ fn train_moves(yard: Yard, train: Train, max_positions: Int) -> List<Move> fails
 // Says whether each of a train's cars could get to its end, and one of them be first there.
 fn has_routes(yard: Yard, layout: Layout, train: Train) -> Bool {
   proved require identical(layout.yard, yard) and train.is_in(yard)
+  proved require every id in layout.blockers { not train.blocks.has(id) }
   claim if not result {
     every moves: List<Move> { not makes_up(yard, moves, train.cars, train.to) }
   }
@@ -247,7 +267,7 @@ fn has_routes(yard: Yard, layout: Layout, train: Train) -> Bool {
     goal = Goal { car, to: train.to }
     if routes(yard, layout, goal).is_empty() {
       prove every moves: List<Move> { not makes_up(yard, moves, train.cars, train.to) } by {
-        members_come_first(train, yard, moves)
+        members_come_first(train, yard, moves, layout.blockers)
       }
 
       return false
@@ -257,7 +277,9 @@ fn has_routes(yard: Yard, layout: Layout, train: Train) -> Bool {
   }
 
   proof if not can_be_first {
-    prove every moves: List<Move> { not makes_up(yard, moves, train.cars, train.to) }
+    prove every moves: List<Move> { not makes_up(yard, moves, train.cars, train.to) } by {
+      members_come_first(train, yard, moves, layout.blockers)
+    }
   }
 
   can_be_first

@@ -147,3 +147,25 @@ test "there's no room for a car that's behind one too long ever to leave its tra
   expect plan_dig(yard, 110, east(11), limit) fails :no_route
   check_plan(model, 209, east(11), plan_dig(yard, 209, east(11), limit))
 }
+
+// No car that's 89 long fits a lead.
+fn short_leads() -> Model {
+  var model = two_leads(80, 80)
+  for _ in 2..=11 { add_body_track(edit model, 1_000, :both, cars: 9) }
+  add_body_track(edit model, 1_000, :both)
+  model
+}
+
+test "cars go around tracks that a long car blocks, or else over the destination" {
+  var model = short_leads()
+  for track in 2..=each(10, 11) { model.cars[track][4].length = 89 }
+  _ = checked_train_plan(model, in_order([201, 309, 401, 509]), each(west(12), east(12)), 0)
+}
+
+test "a train has the room that a long car leaves on the destination, and no more" {
+  var model = short_leads()
+  model.cars[2][4].length = 89
+  ids = (model.cars[3] + model.cars[4] + model.cars[5]).map(car => car.id)
+  _ = checked_train_plan(model, block(1, ids[..18]), west(2), 0)
+  expect plan_train(model.to_yard(), block(1, ids[..19]), west(2), [], 0) fails :no_room
+}

@@ -4,11 +4,12 @@ must not panic
 
 part proofs/no_route
 
+import ./held { held_car_is_spared, held_car_stays }
 import ./layout {
   Costs, Layout, can_step, is_exit, is_next_to, replay_keeps_first, replay_keeps_stuck, stuck_on,
 }
 import ./parking { Rules }
-import ./track { Car, End, has_no_repairs, is_exposed, length_of }
+import ./track { Car, End, are_free, has_no_repairs, is_exposed, length_of }
 import ./way { Way, stands_behind }
 import ./yard {
   Move, TrackEnd, Yard, digs_out, id_names_one_car, leads_to, moved, part_way, replay_keeps_cars,
@@ -22,9 +23,9 @@ pub spec fn Goal.is_in(self, yard: Yard) -> Bool {
   yard.has_car(@car.id) and yard.is_only(@car) and yard.is_open(@to)
 }
 
-// Says that `moves` can be carried out, and leave the car behind only sound ones at that end.
-pub spec fn Goal.is_exposed_by(self, yard: Yard, moves: [Move]) -> Bool {
-  replayed(yard, moves) is some(after) and can_leave_by(after, @car, @to)
+// Says that `moves` can be carried out, and leave the car behind only free ones at that end.
+pub spec fn Goal.is_exposed_by(self, layout: Layout, moves: [Move]) -> Bool {
+  replayed(layout.yard, moves) is some(after) and can_leave_by(after, layout, @car, @to)
 }
 
 // Returns the track that the car stands on.
@@ -121,7 +122,7 @@ pub fn routes(yard: Yard, layout: Layout, goal: Goal) -> List<Route> {
 
   claim if result.is_empty() and identical(layout.yard, yard) {
     every moves: List<Move> {
-      not digs_out(yard, moves, goal.car.id, goal.to) and not goal.is_exposed_by(yard, moves)
+      not digs_out(yard, moves, goal.car.id, goal.to) and not goal.is_exposed_by(layout, moves)
     }
   }
 
@@ -143,11 +144,11 @@ pub fn routes(yard: Yard, layout: Layout, goal: Goal) -> List<Route> {
 
   proof if found.is_empty() and identical(layout.yard, yard) {
     // The car can only leave by the ends of its own track, and both are cut off.
-    prove is_trapped(yard, goal, home, yard)
+    prove is_trapped(layout, goal, home, yard)
     prove every moves: List<Move> {
-      not digs_out(yard, moves, goal.car.id, goal.to) and not goal.is_exposed_by(yard, moves)
+      not digs_out(yard, moves, goal.car.id, goal.to) and not goal.is_exposed_by(layout, moves)
     } by {
-      trapped_car_stays_buried(yard, goal, home, moves)
+      trapped_car_stays_buried(layout, goal, home, moves)
     }
   }
 
@@ -165,17 +166,19 @@ fn route_from(yard: Yard, layout: Layout, goal: Goal, exit: TrackEnd) -> Route? 
     result is some(route) and route.needs_nothing()
   }
 
-  claim if result is none and identical(layout.yard, yard) and can_leave_by(yard, goal.car, exit) {
-    is_cut_off(yard, goal, exit.track, exit)
+  claim if result is none
+      and identical(layout.yard, yard)
+      and can_leave_by(yard, layout, goal.car, exit) {
+    is_cut_off(layout, goal, exit.track, exit)
   }
 
   car = goal.car
   home = exit.track
-  ahead = length_ahead(yard, car, exit) else return none
+  ahead = length_ahead(yard, layout, car, exit) else return none
   costs = List.filled_by(yard.tracks.size, track => costs_of(yard, layout, car, home, track))
   paths = layout.explore(exit, costs)
   moves = paths.moves_to(goal.to, 1) else {
-    proof if identical(layout.yard, yard) { cut_off_by(yard, goal, home, exit, paths.ends) }
+    proof if identical(layout.yard, yard) { cut_off_by(layout, goal, home, exit, paths.ends) }
 
     return none
   }
@@ -227,10 +230,10 @@ spec fn has_room_for(room: Map<Int, Int>, yard: Yard, car: Car, way: Way, count:
 }
 
 // Adds up the cars between `car` and `exit`. Returns none if that end is closed, or one of them is
-// under repair.
-fn length_ahead(yard: Yard, car: Car, exit: TrackEnd) -> Int? {
+// under repair or a blocker.
+fn length_ahead(yard: Yard, layout: Layout, car: Car, exit: TrackEnd) -> Int? {
   proved require yard.has_track(exit.track) and yard.tracks[exit.track].cars.has(car)
-  claim (result is not none) == can_leave_by(yard, car, exit)
+  claim (result is not none) == can_leave_by(yard, layout, car, exit)
   claim if yard.is_open(exit) and yard.seen_from(exit).first() == car { result == 0 }
   claim if result is some(length) { stands_behind(yard.seen_from(exit), car, length) }
 
@@ -241,12 +244,12 @@ fn length_ahead(yard: Yard, car: Car, exit: TrackEnd) -> Int? {
   for depth in 0..track.cars.size {
     invariant total == track.seen_from(exit.end)[..depth].sum(each => each.length)
     invariant every each in track.seen_from(exit.end)[..depth] {
-      each != car and not each.is_under_repair
+      each != car and not each.is_under_repair and not layout.blockers.has(each.id)
     }
 
     each = track.car_at(exit.end, depth)
     if each == car { return total }
-    if each.is_under_repair { return none }
+    if each.is_under_repair or layout.blockers.has(each.id) { return none }
     total += each.length
   }
 

@@ -4,7 +4,7 @@ must not panic
 
 part proofs/made_up
 
-import ./track { Car, has_no_repairs, is_exposed }
+import ./track { Car, are_free, has_no_repairs, is_exposed }
 import ./yard {
   Move, Refusal, TrackEnd, Yard, id_names_one_car, ids_differ, keeps_off, replay_keeps_cars,
   replay_leaves_alone, replayed,

@@ -24,11 +24,11 @@ pub proof fn blocks_tell_all(train: Train, yard: Yard) {
   pigeonhole(first, car => car.id, ids)
 }
 
-// In a train that's made up, each of its cars has only sound ones ahead of it, and one has none.
-pub proof fn members_come_first(train: Train, start: Yard, moves: [Move]) {
-  require train.is_in(start)
+// In a train that's made up, each of its cars has only its own ahead of it, and one has none.
+pub proof fn members_come_first(train: Train, start: Yard, moves: [Move], blockers: Set<Int>) {
+  require train.is_in(start), every id in blockers { not train.blocks.has(id) }
   claim if makes_up(start, moves, train.cars, train.to) and replayed(start, moves) is some(after) {
-    (every car in train.members { is_exposed(after.seen_from(train.to), car) })
+    (every car in train.members { is_exposed(after.seen_from(train.to), car, blockers) })
       and any car in train.members { after.has_first(car.id, train.to) }
   }
 
@@ -40,8 +40,8 @@ pub proof fn members_come_first(train: Train, start: Yard, moves: [Move]) {
     prove any car in train.members { car.id == line[depth].id }
   }
 
-  prove has_no_repairs(line[..train.cars.size])
-  prove every car in train.members { is_exposed(line, car) }
+  prove are_free(line[..train.cars.size], blockers)
+  prove every car in train.members { is_exposed(line, car, blockers) }
 }
 
 pub proof fn same_ids_are_made_up(a: Yard, b: Yard, ids: [Int], cars: [TrainCar], to: TrackEnd) {

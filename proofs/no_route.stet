@@ -6,140 +6,164 @@
 
 part of route
 
-// Says that no car under repair stands between `car` and the open end `at`.
-spec fn can_leave_by(yard: Yard, car: Car, at: TrackEnd) -> Bool {
-  yard.is_open(at) and is_exposed(yard.seen_from(at), car)
+// Says that no blocker and no car under repair stands between `car` and the open end `at`.
+spec fn can_leave_by(yard: Yard, layout: Layout, car: Car, at: TrackEnd) -> Bool {
+  yard.is_open(at) and is_exposed(yard.seen_from(at), car, layout.blockers)
 }
 
-spec fn can_pass(yard: Yard, car: Car, home: Int, from: TrackEnd, to: TrackEnd) -> Bool {
-  if not yard.has_track(to.track) { return false }
-  track = yard.tracks[to.track]
-  stuck = stuck_on(yard, to.track)
+spec fn can_pass(layout: Layout, car: Car, home: Int, from: TrackEnd, to: TrackEnd) -> Bool {
+  if not layout.yard.has_track(to.track) { return false }
   if from.track == to.track {
-    return from != to and to.track != home and track.open_ends == :both and track.repairs == 0
+    return from != to and to.track != home and layout.can_be_crossed[to.track]
   }
 
-  yard.has_link(from, to) and not car.is_under_repair and car.length <= track.length - stuck
+  layout.yard.has_link(from, to)
+    and not car.is_under_repair
+    and car.length <= layout.max_room[to.track]
 }
 
-spec fn is_closed_off(yard: Yard, goal: Goal, home: Int, ends: [TrackEnd]) -> Bool {
+spec fn is_closed_off(layout: Layout, goal: Goal, home: Int, ends: [TrackEnd]) -> Bool {
   not ends.has(goal.to) and every from in ends {
     every to: TrackEnd {
-      if can_pass(yard, goal.car, home, from, to) { ends.has(to) }
+      if can_pass(layout, goal.car, home, from, to) { ends.has(to) }
     }
   }
 }
 
-spec fn is_cut_off(yard: Yard, goal: Goal, home: Int, at: TrackEnd) -> Bool {
+spec fn is_cut_off(layout: Layout, goal: Goal, home: Int, at: TrackEnd) -> Bool {
   opaque
-  any ends: List<TrackEnd> { ends.has(at) and is_closed_off(yard, goal, home, ends) }
+  any ends: List<TrackEnd> { ends.has(at) and is_closed_off(layout, goal, home, ends) }
 }
 
-// Says that each end by which the car could leave its track in `now` is cut off in `start`.
-spec fn is_trapped(start: Yard, goal: Goal, home: Int, now: Yard) -> Bool {
+// Says that each end by which the car could leave its track in `now` was cut off at the start.
+spec fn is_trapped(layout: Layout, goal: Goal, home: Int, now: Yard) -> Bool {
   every at: TrackEnd {
-    if can_leave_by(now, goal.car, at) { is_cut_off(start, goal, home, at) }
+    if can_leave_by(now, layout, goal.car, at) { is_cut_off(layout, goal, home, at) }
   }
 }
 
-proof fn cut_off_by(yard: Yard, goal: Goal, home: Int, at: TrackEnd, ends: List<TrackEnd>) {
-  require ends.size <= 1 << 48, ends.has(at), is_closed_off(yard, goal, home, ends)
-  claim is_cut_off(yard, goal, home, at)
+proof fn cut_off_by(layout: Layout, goal: Goal, home: Int, at: TrackEnd, ends: List<TrackEnd>) {
+  require ends.size <= 1 << 48, ends.has(at), is_closed_off(layout, goal, home, ends)
+  claim is_cut_off(layout, goal, home, at)
 }
 
-proof fn stays_cut_off(yard: Yard, goal: Goal, home: Int, from: TrackEnd, to: TrackEnd) {
-  require is_cut_off(yard, goal, home, from)
+proof fn stays_cut_off(layout: Layout, goal: Goal, home: Int, from: TrackEnd, to: TrackEnd) {
+  require is_cut_off(layout, goal, home, from)
   claim from != goal.to
-  claim if can_pass(yard, goal.car, home, from, to) { is_cut_off(yard, goal, home, to) }
+  claim if can_pass(layout, goal.car, home, from, to) { is_cut_off(layout, goal, home, to) }
 }
 
-proof fn exposed_in_join(near: [Car], far: [Car], car: Car) {
-  claim is_exposed(near + far, car)
-    == (is_exposed(near, car) or (has_no_repairs(near) and is_exposed(far, car)))
+proof fn exposed_in_join(near: [Car], far: [Car], car: Car, blockers: Set<Int>) {
+  claim is_exposed(near + far, car, blockers)
+    == (is_exposed(near, car, blockers)
+      or (are_free(near, blockers) and is_exposed(far, car, blockers)))
 }
 
 proof fn move_keeps_trapped(
-  start: Yard,
+  layout: Layout,
   goal: Goal,
   home: Int,
   before: Yard,
   move: Move,
   at: TrackEnd,
 ) {
+  spec start = layout.yard
+
   require start.has_track(home), start.tracks[home].cars.has(goal.car)
   require before.has_links_of(start), before.keeps_repairs_of(start), before.allows(move)
+  require are_free(before.seen_from(move.from)[..move.count], layout.blockers)
+  require are_free(start.tracks[move.to.track].cars, layout.blockers)
+    or not are_free(before.tracks[move.to.track].cars, layout.blockers)
   require stuck_on(before, move.to.track) >= stuck_on(start, move.to.track)
-  require is_trapped(start, goal, home, start), is_trapped(start, goal, home, before)
-  require can_leave_by(moved(before, move), goal.car, at)
-  claim is_cut_off(start, goal, home, at)
+  require is_trapped(layout, goal, home, start), is_trapped(layout, goal, home, before)
+  require can_leave_by(moved(before, move), layout, goal.car, at)
+
+  claim is_cut_off(layout, goal, home, at)
 
   car = goal.car
   after = moved(before, move)
   cut = before.seen_from(move.from)[..move.count]
-  prove has_no_repairs(cut)
   prove before.seen_from(move.from) == cut + after.seen_from(move.from)
-  exposed_in_join(cut, after.seen_from(move.from), car)
-  if can_leave_by(before, car, at) { return }
+  exposed_in_join(cut, after.seen_from(move.from), car, layout.blockers)
+  if can_leave_by(before, layout, car, at) { return }
 
   if at.track == move.from.track {
     prove at != move.from
     prove before.seen_from(at) == after.seen_from(at) + cut.reversed()
-    exposed_in_join(after.seen_from(at), cut.reversed(), car)
+    exposed_in_join(after.seen_from(at), cut.reversed(), car, layout.blockers)
     return
   }
 
   // So the car has just come onto this track, in the string that moved.
   prove at.track == move.to.track
   if at == move.to {
-    exposed_in_join(cut.reversed(), before.seen_from(at), car)
+    exposed_in_join(cut.reversed(), before.seen_from(at), car, layout.blockers)
   } else {
     prove after.seen_from(at) == before.seen_from(at) + cut
-    exposed_in_join(before.seen_from(at), cut, car)
+    exposed_in_join(before.seen_from(at), cut, car, layout.blockers)
   }
 
   prove cut.has(car)
-  prove can_leave_by(before, car, move.from)
+  prove can_leave_by(before, layout, car, move.from)
   prove car.length <= cut.sum(each => each.length)
-  prove can_pass(start, car, home, move.from, move.to)
-  stays_cut_off(start, goal, home, move.from, move.to)
+  prove can_pass(layout, car, home, move.from, move.to)
+  stays_cut_off(layout, goal, home, move.from, move.to)
   if at == move.to { return }
 
-  prove has_no_repairs(before.tracks[at.track].cars)
-  prove has_no_repairs(start.tracks[at.track].cars)
+  prove are_free(before.tracks[at.track].cars, layout.blockers)
+  prove are_free(start.tracks[at.track].cars, layout.blockers)
   if at.track == home {
-    prove start.seen_from(at).has(car) and has_no_repairs(start.seen_from(at))
-    prove can_leave_by(start, car, at)
+    prove start.seen_from(at).has(car) and are_free(start.seen_from(at), layout.blockers)
+    prove can_leave_by(start, layout, car, at)
   } else {
-    stays_cut_off(start, goal, home, move.to, at)
+    stays_cut_off(layout, goal, home, move.to, at)
   }
 }
 
-proof fn replay_keeps_trapped(start: Yard, goal: Goal, home: Int, moves: [Move], after: Yard) {
+proof fn replay_keeps_trapped(layout: Layout, goal: Goal, home: Int, moves: [Move], after: Yard) {
+  spec start = layout.yard
+
   require start.has_track(home), start.tracks[home].cars.has(goal.car)
-  require is_trapped(start, goal, home, start), leads_to(start, moves, after)
-  claim is_trapped(start, goal, home, after)
+  require is_trapped(layout, goal, home, start), leads_to(start, moves, after)
+
+  claim is_trapped(layout, goal, home, after)
 
   last = moves.last() else return
   earlier = moves[..moves.size - 1]
   before = part_way(start, moves, moves.size - 1)
-  replay_keeps_trapped(start, goal, home, earlier, before)
+  replay_keeps_trapped(layout, goal, home, earlier, before)
   replay_keeps_layout(start, earlier, before)
   replay_keeps_cars(start, earlier, before)
   replay_keeps_stuck(start, earlier, before, last.to.track)
-  prove every at: TrackEnd {
-    if can_leave_by(after, goal.car, at) { is_cut_off(start, goal, home, at) }
+  prove every car in before.seen_from(last.from)[..last.count] {
+    not layout.blockers.has(car.id)
   } by {
-    move_keeps_trapped(start, goal, home, before, last, at)
+    if layout.blockers.has(car.id) { held_car_is_spared(start, earlier, before, last, car.id) }
+  }
+
+  prove every car in start.tracks[last.to.track].cars {
+    not layout.blockers.has(car.id) or before.tracks[last.to.track].cars.has(car)
+  } by {
+    if layout.blockers.has(car.id) { held_car_stays(start, earlier, before, last.to.track, car) }
+  }
+
+  prove every at: TrackEnd {
+    if can_leave_by(after, layout, goal.car, at) { is_cut_off(layout, goal, home, at) }
+  } by {
+    move_keeps_trapped(layout, goal, home, before, last, at)
   }
 }
 
-proof fn trapped_car_stays_buried(start: Yard, goal: Goal, home: Int, moves: [Move]) {
+proof fn trapped_car_stays_buried(layout: Layout, goal: Goal, home: Int, moves: [Move]) {
+  spec start = layout.yard
+
   require start.has_track(home), start.tracks[home].cars.has(goal.car)
-  require is_trapped(start, goal, home, start)
-  claim not digs_out(start, moves, goal.car.id, goal.to) and not goal.is_exposed_by(start, moves)
+  require is_trapped(layout, goal, home, start)
+
+  claim not digs_out(start, moves, goal.car.id, goal.to) and not goal.is_exposed_by(layout, moves)
 
   after = replayed(start, moves) else return
-  replay_keeps_trapped(start, goal, home, moves, after)
+  replay_keeps_trapped(layout, goal, home, moves, after)
   if not after.has_first(goal.car.id, goal.to) { return }
   replay_keeps_cars(start, moves, after)
   prove start.is_only(goal.car) by { id_names_one_car(start, home, goal.car) }
