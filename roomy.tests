@@ -169,3 +169,19 @@ test "a train has the room that a long car leaves on the destination, and no mor
   _ = checked_train_plan(model, block(1, ids[..18]), west(2), 0)
   expect plan_train(model.to_yard(), block(1, ids[..19]), west(2), [], 0) fails :no_room
 }
+
+test "there's no room for cars in the wrong order, if both leads are under repair" {
+  var model = Model {}
+  add_track(edit model, 600, :west, cars: 6)
+  add_track(edit model, 600, :west)
+  model.cars[0][5].is_under_repair = true
+  model.cars[1] = [Car { id: 9, length: 50, is_under_repair: true }]
+  for track in 2..=12 {
+    add_track(edit model, 1_500, :east, cars: if track <= 11 { 10 } else { 0 })
+    for lead in [0, 1] { model.connect(east(track), west(lead)) }
+  }
+
+  limit = each(limits)
+  expect plan_train(model.to_yard(), in_order([4, 5]), east(12), [], limit) fails :no_room
+  _ = checked_train_plan(model, in_order([5, 4]), east(12), limit)
+}
