@@ -189,6 +189,47 @@ test "with repairs and tracks left alone, a train gets a good plan or a final an
   }
 }
 
+// Adds a lead with a car under repair, which is connected to the same ends as `lead`.
+fn add_repaired_twin(edit rng: random.Rng, edit model: Model, lead: Int) {
+  twin = model.lengths.size
+  model.add_track(300 + rng.below(600), :both)
+  fill_last_track(edit rng, edit model, 100)
+  for (from, to) in model.connections.filter(((from, _)) => from.track == lead) {
+    model.connect(TrackEnd { ..from, track: twin }, to)
+  }
+
+  cars = model.cars[twin].size
+  model.cars[twin][rng.below(cars)].is_under_repair = true
+}
+
+// It's proved that there's no plan after a final answer, so those need no model.
+test "with several leads under repair, a train of their cars gets a plan or a final answer" (
+  seed: u32,
+) {
+  set_time_limit(120s)
+  var rng = random.new(seed)
+  var whole = ladder_yard(edit rng, 20, 50)
+  to = add_destination(edit rng, edit whole)
+  for lead in [west_lead, east_lead] {
+    for _ in 0..1 + rng.below(3) { add_repaired_twin(edit rng, edit whole, lead) }
+  }
+
+  // Usually no sound lead is left.
+  left_alone = [west_lead, east_lead].filter(_ => rng.below(6) > 0)
+  model = whole.leaving_alone(left_alone)
+  twins = all_tracks(model).filter(track => track > to.track)
+  for _ in 0..4 {
+    train = random_train(edit rng, cars_in_reach(model, to), twins, model.lengths[to.track])
+    if train.is_empty() { continue }
+    plan = plan_train(whole.to_yard(), train, to, left_alone, 0) catch problem {
+      expect problem is :no_route | :no_room
+      continue
+    }
+
+    check_train_plan(model, train, to, plan)
+  }
+}
+
 // It's proved that there's no plan after a final answer, so those need no model.
 test "with leads too short for some cars, a car or a train gets a plan or a final answer" (
   seed: u32,
