@@ -5,7 +5,9 @@ must not panic
 part proofs/no_passing
 
 import ./train { Train, blocks_tell_all, is_made_up, makes_up }
-import ./yard { Move, TrackEnd, Yard, leads_to, moved, part_way, replay_keeps_layout, replayed }
+import ./yard {
+  Move, TrackEnd, Yard, leads_to, moved, part_way, replay_keeps_cars, replay_keeps_layout, replayed,
+}
 
 // Says that no list of moves makes the train up, if that's plain from the destination's
 // connections.
@@ -24,10 +26,48 @@ pub fn is_out_of_order_for_good(yard: Yard, train: Train) -> Bool {
     return true
   }
 
-  line = Line { front: feeder_of(yard, to), to, back: feeder_of(yard, to.far_end()) }
-  if not line.is_shut(yard) { return false }
+  // Cars can change places if any can come to the destination and go back.
+  if yard.connections.any(((from, at)) => {
+    at.track == to.track
+      and yard.tracks[from.track].repairs == 0
+      and yard.tracks[at.track].repairs == 0
+  }) {
+    return false
+  }
 
-  // Look for two of the train's cars that stand the wrong way round.
+  backs = feeders_of(yard, train, to.far_end())
+  for front in feeders_of(yard, train, to) {
+    for back in backs {
+      if has_wrong_order(yard, train, Line { front, to, back }) { return true }
+    }
+  }
+
+  false
+}
+
+// The destination, and at each of its ends one track whose cars can be shoved in there, or none.
+data Line { front: TrackEnd?, to: TrackEnd, back: TrackEnd? }
+
+// Lists the ends from which some of the train's cars could be shoved in at `at`, or else just none.
+fn feeders_of(yard: Yard, train: Train, at: TrackEnd) -> List<TrackEnd?> {
+  proved require yard.has_track(at.track)
+
+  var feeders = List<TrackEnd?>()
+  for (from, to) in yard.connections {
+    if to != at or yard.tracks[at.track].repairs > 0 { continue }
+    if yard.tracks[from.track].cars.any(car => train.blocks.has(car.id)) { feeders.push(from) }
+  }
+
+  if feeders.is_empty() { [none] } else { feeders }
+}
+
+// Says whether two of the train's cars stand the wrong way round on a line, and can never pass.
+fn has_wrong_order(yard: Yard, train: Train, line: Line) -> Bool {
+  proved require line.to == train.to
+  claim if result {
+    every moves: List<Move> { not makes_up(yard, moves, train.cars, train.to) }
+  }
+
   ids = line.ids_in(yard)
   var last: (Int, Int)? = none
   for index, id in ids {
@@ -36,7 +76,8 @@ pub fn is_out_of_order_for_good(yard: Yard, train: Train) -> Bool {
     block = train.blocks.get(id) else continue
     if last is some((ahead, ahead_block)) and ahead_block > block {
       if ids[..index].has(id) or ids[index..].has(ahead) { return false }
-      prove every moves: List<Move> { not makes_up(yard, moves, train.cars, to) } by {
+      if not line.is_shut(yard, id, ahead) { return false }
+      prove every moves: List<Move> { not makes_up(yard, moves, train.cars, train.to) } by {
         wrong_order_is_final(line, yard, train, id, ahead, moves)
       }
 
@@ -49,34 +90,27 @@ pub fn is_out_of_order_for_good(yard: Yard, train: Train) -> Bool {
   false
 }
 
-// The destination, and the track whose cars can be shoved in at each of its ends, if any can.
-data Line { front: TrackEnd?, to: TrackEnd, back: TrackEnd? }
+// Says that the cars `a` and `b` can only move along the line toward the destination, or leave it
+// for good. That's so if the destination is under repair, or all the tracks that feed it are.
+fn Line.is_shut(self, yard: Yard, a: Int, b: Int) -> Bool {
+  claim if result { @is_shut_in(yard, a, b) }
 
-fn feeder_of(yard: Yard, at: TrackEnd) -> TrackEnd? {
-  proved require yard.has_track(at.track)
-  claim if result is some(from) { yard.has_link(from, at) }
-
-  if yard.tracks[at.track].repairs > 0 { return none }
-  for (from, to) in yard.connections {
-    if to == at { return from }
-  }
-
-  none
-}
-
-// Says that cars can only move along the line toward the destination, or leave it for good. That's
-// so if the destination is under repair, or the only tracks that feed it are.
-fn Line.is_shut(self, yard: Yard) -> Bool {
-  proved require @front?.track != @to.track and @back?.track != @to.track
-  claim if result { @is_shut_in(yard) }
-
+  if @front?.track == @to.track or @back?.track == @to.track { return false }
   if @front is some(front) and front.track == @back?.track { return false }
   yard.connections.all(((from, to)) => {
+    source = yard.tracks[from.track]
     not @has(to.track)
       or yard.tracks[to.track].repairs > 0
-      or (from == @front and to == @to)
-      or (from == @back and to == @to.far_end())
+      or @joins(from, to)
+      or (to.track == @to.track
+        and not @has(from.track)
+        and source.repairs > 0
+        and source.cars.all(car => car.id != a and car.id != b))
   })
+}
+
+fn Line.joins(self, from: TrackEnd, to: TrackEnd) -> Bool {
+  (from == @front and to == @to) or (from == @back and to == @to.far_end())
 }
 
 fn Line.has(self, track: Int) -> Bool {

@@ -1,4 +1,4 @@
-// Why the cars of a line that's shut keep their order, for as long as they're on it.
+// Why two cars of a line that's shut keep their order, for as long as they're on it.
 
 part of fixed_order
 
@@ -10,17 +10,27 @@ spec fn Line.ids(self, yard: Yard) -> [Int] {
   ids_seen(yard, @front).reversed() + ids_seen(yard, @to) + ids_seen(yard, @back)
 }
 
-spec fn Line.is_shut_in(self, yard: Yard) -> Bool {
+spec fn Line.is_shut_in(self, yard: Yard, a: Int, b: Int) -> Bool {
   (@front is none or @front?.track != @back?.track)
     and @front?.track != @to.track
     and @back?.track != @to.track
     and every from: TrackEnd {
       every to: TrackEnd {
         if yard.has_link(from, to) and @has(to.track) {
-          (from == @front and to == @to) or (from == @back and to == @to.far_end())
+          @joins(from, to)
+            or (to.track == @to.track
+              and not @has(from.track)
+              and never_holds(yard, from.track, a, b))
         }
       }
     }
+}
+
+// Says that a track holds neither car, and takes no more.
+spec fn never_holds(yard: Yard, track: Int, a: Int, b: Int) -> Bool {
+  yard.has_track(track)
+    and yard.tracks[track].repairs > 0
+    and every car in yard.tracks[track].cars { car.id != a and car.id != b }
 }
 
 spec fn precedes(ids: [Int], a: Int, b: Int) -> Bool {
@@ -74,8 +84,8 @@ proof fn move_only_takes(before: Yard, move: Move, end: TrackEnd?, a: Int, b: In
   prove was.reversed() == cut + rest and now.reversed() == rest
 }
 
-proof fn move_along_line(line: Line, before: Yard, move: Move) {
-  require line.is_shut_in(before), before.allows(move), line.has(move.to.track)
+proof fn move_along_line(line: Line, before: Yard, move: Move, a: Int, b: Int) {
+  require line.is_shut_in(before, a, b), before.allows(move), line.joins(move.from, move.to)
   claim line.ids(moved(before, move)) == line.ids(before)
 
   after = moved(before, move)
@@ -91,8 +101,28 @@ proof fn move_along_line(line: Line, before: Yard, move: Move) {
   }
 }
 
+proof fn move_brings_others(before: Yard, move: Move, end: TrackEnd, a: Int, b: Int) {
+  require before.allows(move),
+    end.track == move.to.track,
+    never_holds(before, move.from.track, a, b)
+
+  spec was = ids_seen(before, end)
+  spec now = ids_seen(moved(before, move), end)
+  claim is_within(now, was, a, b)
+
+  cut = ids_seen(before, move.from)[..move.count]
+  prove not cut.has(a) and not cut.has(b)
+  if end == move.to {
+    prove now == cut.reversed() + was
+  } else {
+    prove moved(before, move).seen_from(end)
+      == before.seen_from(end) + before.seen_from(move.from)[..move.count]
+    prove now == was + cut
+  }
+}
+
 proof fn replay_keeps_order(line: Line, start: Yard, moves: [Move], after: Yard, a: Int, b: Int) {
-  require line.is_shut_in(start), leads_to(start, moves, after)
+  require line.is_shut_in(start, a, b), leads_to(start, moves, after)
   claim if precedes(line.ids(after), a, b) { precedes(line.ids(start), a, b) }
 
   last = moves.last() else return
@@ -100,14 +130,21 @@ proof fn replay_keeps_order(line: Line, start: Yard, moves: [Move], after: Yard,
   before = part_way(start, moves, moves.size - 1)
   replay_keeps_order(line, start, earlier, before, a, b)
   replay_keeps_layout(start, earlier, before)
-  if line.has(last.to.track) {
-    move_along_line(line, before, last)
+  replay_keeps_cars(start, earlier, before)
+  prove line.is_shut_in(before, a, b)
+  if line.joins(last.from, last.to) {
+    move_along_line(line, before, last, a, b)
     return
   }
 
   move_only_takes(before, last, line.front, a, b)
-  move_only_takes(before, last, line.to, a, b)
   move_only_takes(before, last, line.back, a, b)
+  if last.to.track == line.to.track {
+    move_brings_others(before, last, line.to, a, b)
+  } else {
+    move_only_takes(before, last, line.to, a, b)
+  }
+
   precedes_in_line(line, before, a, b)
   precedes_in_line(line, after, a, b)
 }
@@ -120,7 +157,7 @@ proof fn wrong_order_is_final(
   b: Int,
   moves: [Move],
 ) {
-  require line.is_shut_in(start), line.to == train.to, not precedes(line.ids(start), a, b)
+  require line.is_shut_in(start, a, b), line.to == train.to, not precedes(line.ids(start), a, b)
   require train.blocks.has(a), train.blocks.has(b), train.blocks[a] < train.blocks[b]
   claim not makes_up(start, moves, train.cars, train.to)
 
