@@ -79,7 +79,6 @@ fn limits_in(yard: Yard) -> List<Limits> {
   limits
 }
 
-// Returns a track's held cars, from west to east.
 fn held_among(yard: Yard, track: Int, limits: Limits) -> [Car] {
   proved require yard.has_track(track) and limits.are_for(yard, track)
   claim every car in result { yard.tracks[track].cars.has(car) and is_held(yard, car.id) }
@@ -114,6 +113,14 @@ pub fn blockers_in(yard: Yard) -> Set<Int> {
   blockers
 }
 
+// Returns a track's held cars, from west to east.
+pub fn held_on(yard: Yard, track: Int) -> [Car] {
+  proved require yard.has_track(track)
+  claim every car in result { yard.tracks[track].cars.has(car) and is_held(yard, car.id) }
+
+  held_among(yard, track, limits_in(yard)[track])
+}
+
 // Says whether a track is too short for both `cars` and the ones that are held there.
 pub fn is_too_full_for(yard: Yard, track: Int, cars: [Car]) -> Bool {
   proved require yard.has_track(track)
@@ -121,7 +128,7 @@ pub fn is_too_full_for(yard: Yard, track: Int, cars: [Car]) -> Bool {
     every moves: List<Move> { not gathers(yard, moves, cars, track) }
   }
 
-  all = Set.of(cars + held_among(yard, track, limits_in(yard)[track])).keys()
+  all = Set.of(cars + held_on(yard, track)).keys()
   if all.sum(car => i128(car.length)) <= yard.tracks[track].length { return false }
   prove every moves: List<Move> { not gathers(yard, moves, cars, track) } by {
     gathered_cars_fit(yard, moves, cars, track, all)

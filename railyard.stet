@@ -6,7 +6,7 @@ must not panic
 import ./aftermath { Parked, leaves_none_out, parked_cars, put_back, puts_back }
 import ./draft { is_merged }
 import ./fixed_order { is_out_of_order_for_good }
-import ./held { blockers_in, gathers, is_too_full_for }
+import ./held { blockers_in, gathers, held_on, is_too_full_for }
 import ./layout { Layout }
 import ./route { Goal, has_route, routes }
 import ./search { search }
@@ -224,8 +224,9 @@ fn train_moves(yard: Yard, train: Train, max_positions: Int) -> List<Move> fails
 
   if train.line_up(yard) is not none { return [] }
 
-  // The train's own cars may stand in front of each other.
+  // No car that's held on the destination can stand among the train's, unless it's one of them.
   var blockers = blockers_in(yard)
+  blockers.extend(held_on(yard, train.to.track).map(car => car.id))
   blockers.retain(id => not train.blocks.has(id))
   layout = Layout(yard, blockers)
   if not has_routes(yard, layout, train) {

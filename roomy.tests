@@ -185,3 +185,17 @@ test "there's no room for cars in the wrong order, if both leads are under repai
   expect plan_train(model.to_yard(), in_order([4, 5]), east(12), [], limit) fails :no_room
   _ = checked_train_plan(model, in_order([5, 4]), east(12), limit)
 }
+
+test "there's no room for cars that come from both sides of one that can never leave" {
+  var model = two_leads(600, 600, cars_on_west_lead: 2)
+  model.cars[0][0].is_under_repair = true
+  model.cars[1] = [Car { id: 8, length: 50 }, Car { id: 9, length: 50, is_under_repair: true }]
+  for _ in 2..=12 { add_body_track(edit model, 1_500, :both, cars: 10) }
+  expect plan_train(
+    model.to_yard(),
+    block(1, [2, 8]),
+    each(west(12), east(12)),
+    [],
+    0,
+  ) fails :no_room
+}
