@@ -33,9 +33,9 @@ pub type Approaches {
   // The longest car that can leave by each end of a track that's open at both, but can't be
   // crossed.
   longest_out: Map<TrackEnd, Int>,
-  // The tracks where a car that came off one under repair would be cut off from the entry. None is
+  // The ends where a car that came off one under repair would be cut off from the entry. None is
   // listed if that's so of them all, since the cars in the way have to go somewhere.
-  pub readonly dead_ends: Set<Int>,
+  pub readonly dead_ends: Set<TrackEnd>,
 }
 
 fn Approaches.new(yard: Yard, layout: Layout, entry: TrackEnd) -> Approaches {
@@ -56,13 +56,18 @@ fn Approaches.new(yard: Yard, layout: Layout, entry: TrackEnd) -> Approaches {
     by_exit[from] = approach
   }
 
-  reached = Set.of(onward.map((at, _) => at.track))
-  dead_ends = Set.of(yard.connections.map(((_, to)) => to.track)).difference(reached)
+  var dead_ends = Set<TrackEnd>()
+  for (_, to) in yard.connections {
+    if onward.has(to) { continue }
+    dead_ends.add(to)
+    if not onward.has(to.far_end()) { dead_ends.add(to.far_end()) }
+  }
+
   Approaches {
     entry,
     by_exit,
     longest_out,
-    dead_ends: if reached.size > 1 { dead_ends } else { Set() },
+    dead_ends: if onward.size > 1 { dead_ends } else { Set() },
   }
 }
 

@@ -241,7 +241,7 @@ fn ferry(edit draft: Draft, edit cuts: Coupled, train: Train, ways: Ways, cars: 
       // The cars in its way have no room on their own side, so they go over the destination too.
       cuts.switch_to(other, draft.yard, is_through: true)
       var again = next_goal(cuts, ways, :ferried) else return false
-      again.rules.closed = Set.of([main.track])
+      again.rules.closed = Set.of([main, other])
       if not dig_out(edit draft, edit cuts, again, tries_hard: true) { return false }
     }
 
@@ -365,7 +365,7 @@ fn next_goal(cuts: Coupled, ways: Ways, share: Share) -> Goal? {
   approaches = approaches_for(ways, share)
   entry = approaches.entry
   var best: (Int, Int, Car)? = none, rules = Rules { closed: approaches.dead_ends }
-  rules.closed.add(entry.track)
+  rules.closed.extend([entry, entry.far_end()])
   rules.urgency[entry.track] = last_turn + 1
   for number, track in cuts.draft.yard.tracks {
     invariant if best is some(found) { yard.has_car(found.2.id) and yard.is_only(found.2) }

@@ -24,8 +24,8 @@ pub data Reserved {
 
 // What the rest of a train asks of parking, while one of its cuts is dug out.
 pub data Rules {
-  // No cars are parked on these tracks. If the destination is one, none are taken off it either.
-  closed: Set<Int> = Set(),
+  // No cars are parked at these ends. If one is the destination's, none are taken off there either.
+  closed: Set<TrackEnd> = Set(),
   // How soon a track's cars will be wanted. Of places that are equally near, the least urgent is
   // used.
   urgency: Map<Int, Urgency> = Map(),
@@ -197,9 +197,7 @@ fn Job.moves_to_expect(self) -> i128 {
 fn Job.next_cut(self) -> Cut? {
   claim if result is some(cut) { cut.is_sound(@yard, @reserved, @from, @left) }
 
-  if @from.track == @reserved.destination and @reserved.rules.closed.has(@from.track) {
-    return none
-  }
+  if @from.track == @reserved.destination and @reserved.rules.closed.has(@from) { return none }
 
   lengths = @cut_lengths()
   passages = @passages(try lengths.first())
@@ -325,7 +323,7 @@ fn Job.nearest_place(
 fn Job.can_park(self, at: TrackEnd, length: Length) -> Bool {
   require 0 <= at.track < @yard.tracks.size
 
-  if at == @reserved.exit or @reserved.rules.closed.has(at.track) { return false }
+  if at == @reserved.exit or @reserved.rules.closed.has(at) { return false }
 
   // Cars that go around to the back of their own track clear its exit, but make no room on it.
   if at.track == @from.track {

@@ -199,3 +199,14 @@ test "there's no room for cars that come from both sides of one that can never l
     0,
   ) fails :no_room
 }
+
+test "a car that comes off a lead under repair isn't parked where a long car shuts it in" {
+  var model = two_leads(80, 600)
+  model.cars[1] =
+    List.filled_by(3, index => Car { id: index + 1, length: 50, is_under_repair: index == 2 })
+  add_body_track(edit model, 1_000, :east)
+  for _ in 3..=11 { add_body_track(edit model, 1_000, :both, cars: 9) }
+  add_body_track(edit model, 1_000, :west)
+  model.cars[3][4].length = 89
+  _ = checked_train_plan(model, in_order(each([1, 2], [2, 1])), west(12), 0)
+}
