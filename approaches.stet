@@ -132,23 +132,33 @@ pub fn Approaches.of(self, number: Int, track: Track, index: Int) -> Approach? {
 }
 
 // The approaches to the end where a train is brought in, and to the destination's other end.
-pub type Ways { pub readonly main: Approaches, pub readonly other: Approaches }
+pub type Ways {
+  pub readonly main: Approaches,
+  pub readonly other: Approaches,
+  // Whether it's better to split a string than to empty the destination for it to pass.
+  spares_destination: Bool,
+}
   claim @other.entry.track == @main.entry.track
 
-pub fn Ways.new(yard: Yard, layout: Layout, entry: TrackEnd) -> Ways {
+pub fn Ways.new(yard: Yard, layout: Layout, entry: TrackEnd, spares_destination: Bool) -> Ways {
   proved require yard.has_layout_of(layout.yard) and layout.yard.has_track(entry.track)
   claim result.main.entry == entry
 
-  Ways { main: Approaches(yard, layout, entry), other: Approaches(yard, layout, entry.far_end()) }
+  Ways {
+    main: Approaches(yard, layout, entry),
+    other: Approaches(yard, layout, entry.far_end()),
+    spares_destination,
+  }
 }
 
-// A car is stranded if it can only get to the main entry over the destination, or if every other
-// way is for shorter strings.
+// A car is stranded if it can only get to the main entry over the destination. Unless that's to be
+// spared, it also is if every other way is for shorter strings.
 pub fn Ways.is_stranded(self, number: Int, track: Track, index: Int) -> Bool {
   require 0 <= index < track.cars.size
 
   over = @over_destination(number, track, index) else return false
   around = @main.of(number, track, index) else return true
+  if @spares_destination and track.cars[index].length <= around.max_length { return false }
   around.max_length < over.max_length
 }
 

@@ -125,7 +125,8 @@ fn plan_in(edit draft: Draft, layout: Layout, train: Train, style: Style) -> Lis
     }
 
     if not is_connected(draft.yard, entry) { continue }
-    ways = Ways(draft.yard, layout, entry)
+    has_cars = not draft.yard.tracks[entry.track].cars.is_empty()
+    ways = Ways(draft.yard, layout, entry, spares_destination: has_cars and style.ferries is none)
     for opening in openings(draft.yard, train, ways, style) {
       if style.tries_hard and entry == train.to {
         clear_from_behind(edit draft, layout, train, ways, opening)

@@ -210,3 +210,14 @@ test "a car that comes off a lead under repair isn't parked where a long car shu
   model.cars[3][4].length = 89
   _ = checked_train_plan(model, in_order(each([1, 2], [2, 1])), west(12), 0)
 }
+
+test "the destination's cars stay if the train fits a shorter track between the ladders" {
+  var model = two_leads(600, 600)
+  add_body_track(edit model, 3_000, :both, cars: 30)
+  add_body_track(edit model, 400, :both)
+  for track in 4..=13 {
+    add_body_track(edit model, 1_500, if track < 9 { :west } else { :east }, cars: 10)
+  }
+
+  expect checked_train_plan(model, in_order([401, 501]), east(2), 0).parked.is_empty()
+}
