@@ -200,8 +200,12 @@ fn Job.next_cut(self) -> Cut? {
   if @from.track == @reserved.destination and @reserved.rules.closed.has(@from) { return none }
 
   lengths = @cut_lengths()
-  passages = @passages(try lengths.first())
+  shortest = try lengths.first()
+  paths = @paths(shortest)
+  passages = @passages(paths, shortest)
   for care in Care.all {
+    if @nearest_place(paths, shortest, care, passages) is none { continue }
+
     // Wherever a string can be parked, so can a shorter one, so this is a binary search. It
     // starts with the longest, which is usually the answer.
     var longest: Cut? = none, low = 0, high = lengths.size
@@ -335,8 +339,9 @@ fn Job.can_park(self, at: TrackEnd, length: Length) -> Bool {
 
 // Returns the tracks, such as a lead, that a string runs over on its way to a parking place.
 // Filling one of those would cut off the room behind it.
-fn Job.passages(self, length: Length) -> Set<Int> {
-  paths = @paths(length)
+fn Job.passages(self, paths: Paths, length: Length) -> Set<Int> {
+  proved require identical(paths.yard, @layout.yard)
+
   var ends_on_the_way = Set<TrackEnd>()
   for index, at in reverse paths.ends {
     previous = paths.previous(index) else continue
