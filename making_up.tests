@@ -4,7 +4,7 @@ import random
 import ./aftermath { Parked }
 import ./helpers { block, east, in_order, ladder, lay, move, picture, west }
 import ./model { check_train_plan, random_open_end, random_yard }
-import ./railyard { TrainPlan, plan_train, usual_max_positions }
+import ./railyard { TrainPlan, plan_dig, plan_train, usual_max_positions }
 import ./track { Car }
 import ./train { TrainCar }
 import ./yard { Move, TrackEnd, Yard }
@@ -220,5 +220,17 @@ test "a train has a plan exactly when the model can make it up" (seed: u32) {
     }
 
     check_train_plan(model, train, to, plan)
+  }
+}
+
+test "a train of one car needs no search, if digging out that car needs none" (seed: u32) {
+  var rng = random.new(seed)
+  (yard, model) = random_yard(edit rng, 8)
+  for car in model.cars.flat_map(cars => cars).filter(car => not car.is_under_repair) {
+    for to in model.open_ends {
+      _ = plan_dig(yard, car.id, to, 0) catch _ { continue }
+      train = in_order([car.id])
+      check_train_plan(model, train, to, plan_train(yard, train, to, [], 0))
+    }
   }
 }
