@@ -24,7 +24,7 @@ pub fn assembly_plan(
   train: Train,
   tries_hard: Bool,
 ) -> List<Move>? {
-  proved require identical(layout.yard, draft.start) and draft.start.is_open(train.to)
+  proved require identical(layout.yard, draft.start) and train.is_in(draft.start)
   claim identical(draft, old draft)
   claim if result is some(moves) {
     makes_up(draft.start, moves, train.cars, train.to) and is_merged(moves)
@@ -33,7 +33,16 @@ pub fn assembly_plan(
   claim if is_made_up(draft.yard, train.cars, train.to) { result is not none }
 
   if plan_in_place(edit draft, layout, train, tries_hard) is some(moves) { return moves }
-  if tries_hard { staged_plan(draft, layout, train) } else { none }
+  if not tries_hard { return none }
+
+  // One car can be dug out like any other, which may park cars on the destination.
+  if train.cars.size == 1
+      and train.members.first() is some(car)
+      and dig_plan(edit draft, layout, Goal { car, to: train.to }, tries_hard) is some(moves) {
+    return moves
+  }
+
+  staged_plan(draft, layout, train)
 }
 
 // Builds the train up on its destination.

@@ -19,7 +19,7 @@ pub fn Request.block_of(self, id: Int) -> Int? {
 pub spec fn Request.is_in(self, yard: Yard) -> Bool {
   match self {
     :dig(goal) => goal.is_in(yard)
-    :make_up(train) => yard.is_open(train.to)
+    :make_up(train) => train.is_in(yard)
   }
 }
 
