@@ -118,6 +118,35 @@ static void make_up(int tracks, int cars, int spare, int size, int64_t max_posit
   railyard_drop_Yard(&yard);
 }
 
+// The train is the deepest car of each track, and exactly fills the lead. Only the last track, which
+// is empty, would hold it too. Every other car is too long to pass the train's last gap.
+static void fill_lead(int tracks, int cars) {
+  clock_t start = clock();
+  railyard_Yard yard;
+  railyard_Yard_new(&yard);
+  add_track(&yard, tracks * CAR_LENGTH, railyard_OpenEnds_west);
+  railyard_TrainCar *train = malloc(tracks * sizeof *train);
+  CHECK(train);
+  for (int64_t id = 0, track = 1; track <= tracks; track++) {
+    connect_ends(&yard, east(add_track(&yard, 2 * cars * (CAR_LENGTH + 10), railyard_OpenEnds_east)), west(LEAD));
+    train[track - 1] = (railyard_TrainCar){.id = id, .block = 1};
+    for (int i = 0; i < cars; i++, id++) add_car(&yard, east(track), id, CAR_LENGTH + (i ? 10 : 0));
+  }
+  connect_ends(&yard, east(add_track(&yard, tracks * CAR_LENGTH, railyard_OpenEnds_east)), west(LEAD));
+
+  railyard_TrackEnd to = west(LEAD);
+  railyard_TrainPlanOrNoPlan plan =
+      railyard_plan_train(&yard, (railyard_TrainCarSlice){train, tracks}, &to, (railyard_IntSlice){NULL, 0}, 0);
+  CHECK(plan.kind == railyard_TrainPlanOrNoPlan_ok);
+  make_moves(&yard, plan.ok.moves);
+  CHECK(railyard_Yard_room_on(&yard, LEAD).ok == 0);
+  printf("A train that fills the lead, from %d tracks of %d cars: %zu moves in %.2f s\n", tracks, cars,
+         plan.ok.moves.size, seconds_since(start));
+  railyard_drop_TrainPlan(&plan.ok);
+  free(train);
+  railyard_drop_Yard(&yard);
+}
+
 // Makes every full track longer, and then its first car by as much. Only that is timed.
 static void correct(int tracks, int cars) {
   railyard_Yard yard;
@@ -145,5 +174,7 @@ int main(void) {
   make_up(100, 60, 60, 3000, 0, true);
   make_up(2000, 500, 500, 30, 0, true);
   make_up(12, 30, 0, 15, railyard_usual_max_positions, false);
+  fill_lead(100, 30);
+  fill_lead(500, 200);
   correct(2000, 500);
 }
