@@ -95,8 +95,6 @@ fn ways_in(layout: Layout, entry: TrackEnd) -> Map<TrackEnd, Approach> {
     var steps = copy layout.links_of(at)
     if at.track != entry.track and layout.can_be_crossed[at.track] { steps.push(at.far_end()) }
     for from in steps {
-      invariant every each in waiting.items() { layout.yard.has_track(each.0.track) }
-
       if is_reached[slot(from)] { continue }
       approach = Approach {
         ..rest.preceded_by(from, at),

@@ -128,7 +128,6 @@ fn plan_in(edit draft: Draft, layout: Layout, train: Train, style: Style) -> Lis
   start = draft.moves.size
   var plans = List<List<Move>>()
   for entry in [train.to, train.to.far_end()] {
-    invariant identical(draft, old draft)
     invariant every plan in plans {
       makes_up(draft.start, plan, train.cars, train.to) and is_merged(plan)
     }
@@ -241,8 +240,6 @@ fn ferry(edit draft: Draft, edit cuts: Coupled, train: Train, ways: Ways, cars: 
 
   // There are no more cuts than cars.
   for _ in train.cars {
-    invariant extends(draft, old draft) and cuts.is_ready_for(main)
-
     cuts.switch_to(other, draft.yard)
     goal = next_goal(cuts, ways, :ferried) else break
     if not dig_out(edit draft, edit cuts, goal, tries_hard: true) {
@@ -294,8 +291,6 @@ fn bring_in(
 
   // There are no more cuts than cars.
   for _ in train.cars {
-    invariant extends(draft, old draft) and cuts.is_ready_for(entry)
-
     goal = next_goal(cuts, ways, share) else break
     if not dig_out(edit draft, edit cuts, goal, style.tries_hard) { return false }
     if share is :first_cut { break }

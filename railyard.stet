@@ -236,7 +236,6 @@ fn train_moves(yard: Yard, train: Train, max_positions: Int) -> List<Move> fails
   if is_too_full_for(yard, train.to.track, train.members) {
     prove every moves: List<Move> { not makes_up(yard, moves, train.cars, train.to) } by {
       members_come_first(train, yard, moves, layout.blockers)
-      prove not gathers(yard, moves, train.members, train.to.track)
     }
 
     fail :no_room

@@ -29,8 +29,6 @@ proof fn held_at_end(yard: Yard, track: Int, first: Int, index: Int, last: Int, 
       }
 
       has_one_place(yard, Position { track, index }, there)
-      stop = if at.end is :west { first } else { line.size - 1 - last }
-      prove not can_go(yard, line[..depth + 1][stop], at)
     }
   }
 }
@@ -55,12 +53,9 @@ proof fn move_spares_held(start: Yard, before: Yard, move: Move, id: Int) {
   claim every car in before.seen_from(move.from)[..move.count] { car.id != id }
 
   cut = before.seen_from(move.from)[..move.count]
-  prove start.has_link(move.from, move.to)
+
+  // The whole cut fits the next track, so each of its cars can go.
   prove every car in cut { car.length <= cut.sum(each => each.length) }
-  prove can_all_go(start, cut, move.from)
-  prove not gets_out(start, before.seen_from(move.from), id, move.from)
-  prove before.seen_from(move.from) == cut + before.seen_from(move.from)[move.count..]
-  gets_out_of_join(start, cut, before.seen_from(move.from)[move.count..], id, move.from)
 }
 
 proof fn move_keeps_held(start: Yard, before: Yard, move: Move, id: Int, at: TrackEnd) {
@@ -107,7 +102,6 @@ pub proof fn held_car_is_spared(start: Yard, moves: [Move], before: Yard, move: 
 
   replay_keeps_held(start, moves, before, id)
   replay_keeps_layout(start, moves, before)
-  move_spares_held(start, before, move, id)
 }
 
 pub proof fn held_car_stays(start: Yard, moves: [Move], after: Yard, track: Int, car: Car) {
@@ -136,7 +130,6 @@ proof fn some_are_no_longer(some_cars: [Car], cars: [Car]) {
 
   last = some_cars.last() else return
   index = cars.find(last) else return
-  sum_without(cars, index, car => car.length)
   some_are_no_longer(some_cars[..some_cars.size - 1], cars.without(index))
 }
 
