@@ -368,8 +368,11 @@ test "a train is made up between two ladders, however the room is divided betwee
     plan = plan_train(model.to_yard(), train, to, [], 0)
     check_train_plan(model, train, to, plan)
 
+    if not model.cars[to.track].is_empty() { continue }
+    expect plan.parked.all(parked => parked.track != to.track)
+
     // Other cars have no need to pass if each ladder has four tracks.
-    if 4 <= stubs.size <= 8 and model.cars[to.track].is_empty() {
+    if 4 <= stubs.size <= 8 {
       expect not model.moves_outsider_on(to.track, plan.moves, plan.cars)
     }
   }
