@@ -1,9 +1,7 @@
 # Notes
 
 ## Open questions
-1. Should a correction be recorded when a track's cars would then be longer than the track? The
-   ticket allows any length above 0, but rule 3 doesn't. For now it's refused with `overfills`,
-   naming that track, so the office first moves a car off it or corrects the other wrong length.
+None.
 
 ## Rules that must always hold
 1. Every car is on exactly one track. No move loses a car or makes a second one.
@@ -19,6 +17,8 @@
 9. No move of a train's plan or of its put-back moves is from or to a track that's left alone.
 10. After a length is corrected, every answer goes by the new length.
 11. A correction changes that one length and nothing else, and no other call changes a length.
+12. In a half-empty ladder yard, every request that README.md says needs no search gets a plan or a
+    final answer without one.
 
 ## Other rules
 - A length is a positive whole number, and cars may fill a track exactly. A move takes at least one
@@ -27,6 +27,7 @@
   length.
 - A correction isn't a move. It works for a car that's buried or under repair, and for a track that
   has cars on it. The new length may be the same as the old.
+- A correction that would overfill a track is refused with `overfills` and that track.
 - A copy of the yard from a draft is a yard of its own, so a correction in one leaves the other as
   it was.
 - A car's id is any number that no car in the yard has. It can be used again once that car has left.
@@ -40,8 +41,8 @@
 - `max_positions` is the only limit on a search, so that an answer never depends on the machine.
 - A lead under repair shuts in the cars that have no other way out, so a request to uncover or fetch
   one gets `no_route`. The lead's own cars can still be set in front of them.
-- A plan parks cars on the destination track only if it finds no better place, and may leave them on
-  a lead. It never takes a car out of the yard.
+- A plan parks cars on the destination track only if it finds no better place from the end that
+  they leave by, and may leave them on a lead. It never takes a car out of the yard.
 - A plan that takes other cars off a track under repair has no put-back moves. Any other has them
   whenever no other car comes or goes on the destination track.
 - A plan may move the cars behind the chosen one too, and take it off its track and back, as it must
@@ -54,6 +55,10 @@
 - A `max_positions` of 0 or less allows no search. For one car, that leaves the direct way, a
   detour, which first parks all the cars of the chosen car's track, and clearing the way to more
   room.
+- For a train, it also leaves sorting its cars beyond the destination, and making it up on a track
+  next to the destination first. Those are only tried if it can't be built up in the usual way.
+- A car that's too long for every way off its track gets `no_route`. One that it shuts in, or keeps
+  from crossing that track, gets `no_room`.
 - A train is made up when its cars are the first ones at the open end that the caller names, with no
   other car among them, and a lower block always nearer that end. Other cars may stand behind it.
 - A train's request is refused for no cars, an unknown car or track, a car that's listed twice or is
@@ -66,10 +71,13 @@
   out would say `no_route` for each of them. Otherwise it's `no_room`, as for two cars in the wrong
   order on a track that's left alone.
 - Where leads differ in length, the one that a string has to fit is the shortest on its way to the
-  end where the train is brought in.
+  end where the train is brought in. Of several ways, it's coupled for the one that takes the most.
 - A train's plan has put-back moves whenever no car outside the train comes or goes on the
   destination, or comes off a track under repair.
 - A train may be brought in by the destination's other end, and its cars may be parked on the way,
   or pass over the destination before they come to stay.
+- A string is split if that saves sending other cars over the destination, or emptying it just for
+  the string to pass.
 - Cars that stand on a train's destination stay there if they fit behind it, or are its rear cars in
-  the right order, unless it's brought in by the other end.
+  the right order, unless any of it is brought in by the other end. If some have to go and none is
+  in the train, they may leave by either end.

@@ -30,11 +30,11 @@ train in block order.
   `car_under_repair`, naming such a car. Cars may still be pulled off, as far as the car under
   repair, and clearing the track's last mark lets moves in again.
 - **Arrivals aren't held to that rule,** since `Yard_add_car` is how the office enters the yard as it
-  stands.
+  stands. So an arrival may be set right against a car under repair.
 - A **correction** replaces the length of a car or a track at once, and isn't a move. It works for a
-  car that's buried or under repair, and for a track with cars on it. It's refused with `overfills`
-  if a track's cars would then be longer than the track, so first move a car off, or correct the
-  other length that's wrong. Ask again for any plan that was made before it.
+  car that's buried or under repair, and for a track with cars on it. If a track's cars would then
+  be longer than the track, it's refused with `overfills` and that track. So first move a car off,
+  or correct the other length that's wrong. Ask again for any plan that was made before it.
 
 ## The calls
 
@@ -58,6 +58,16 @@ far longer than it need be. `no_route` and `no_room` mean that there's no plan. 
 that the search reached the `max_positions` you passed. That happens mostly in a large yard that's all
 but full.
 
+- **An old plan isn't refused just because the yard has changed.** Its moves give counts and not
+  ids, so they may be accepted and take the wrong cars. Ask again after any change.
+- **A plan may take every car off the destination,** to come in by its other end, and may then have
+  no put-back moves. That's so for one car and for a train.
+- A track that has to be cleared is cleared from the end that looks quicker, so over the lead that
+  takes its cars whole if only one does. The cars ahead of the chosen one leave by the end that it
+  does, which takes many moves if that has to be over a short lead.
+- A car that's too long for every track that it could leave by never moves, and no other passes it.
+  Plans go around it, and a car that it shuts in gets `no_room`.
+
 If the free room lies beyond running tracks or leads that have cars on them, the plan moves those
 cars on first, however many such tracks there are in a row. That takes no search. A roomy yard can
 still need a search, and so get `gave_up`, where its room is hard to use:
@@ -72,8 +82,19 @@ Plans keep off a track under repair too. A sound car that's wanted there, and st
 track, gets `no_route`. One that stands there can be uncovered or fetched, but if other cars have to
 come off, they can't return, and so the plan has no put-back moves.
 
-`max_positions` isn't a time limit. With `usual_max_positions`, 100 tracks of 60 cars took a quarter
-of a second to give up when they were full, and 4 seconds when there was nearly enough room.
+`max_positions` isn't a limit on time or on memory. **A search's time grows with the yard and with
+the train's length, and can be minutes at `usual_max_positions`. Its memory grows with the limit.**
+These searches gave up, in yards of 100 tracks:
+
+| Request | Yard | Limit | Took |
+|-|-|-|-|
+| One car | Full, 60 cars a track | Usual | 0.3 s |
+| One car | Nearly enough room, 60 cars a track | Usual | 4 s |
+| One car | Full, 60 cars a track | 1,000,000 | 49 s, and about 500 MB |
+| A train of 15 or 150, stuck at its first car | Full, 60 cars a track | Usual | 6 to 10 s |
+| A train of 40 that fills the lead | Nearly full, 30 cars a track | Usual | 63 s |
+| A train of 100 that fills the lead | Nearly full, 30 cars a track | Usual | 91 s |
+| A train of 100 that fills the lead, and fits no body track | Half full, 30 cars a track | Usual | 148 s |
 
 Test each result's `kind`. Free yards, plans and lists with `drop_Yard`, `drop_Plan`,
 `drop_TrainPlan` and `drop_CarList`. Nothing else may use a yard while a call changes it. An invalid
@@ -92,25 +113,49 @@ usually put-back moves. `no_route` means that connections, lengths, repairs or t
 keep one of the cars from that end, and `no_room` that there's no plan for another reason. Both are
 final.
 
-Take a ladder yard of ten or more sound tracks that are at most half full, not counting those left
-alone, and an empty destination on the same ladders. There a request needs no search, and no other
-car goes on the destination. A string of one block arrives as one cut, and so does a string of whole
-blocks in the right order, unless it's too long for a lead on its way. Elsewhere these are the
-limits:
+The limits for one car hold for a train too, since each cut is dug out as a single car would be. If
+a string has no place to wait whole, or a loop turns it the wrong way round, the whole train is
+planned car by car. So is one that takes a search, which seldom finds a plan in a large yard.
 
-- Each cut is dug out as a single car would be, so the limits for one car hold for a train too. It
-  also takes a search to park other cars on the destination.
-- A train that's wanted on a lead may need a search, mostly if it all but fills the lead.
-- On a track under repair, a train with another car among its own can't be made up, but it takes a
-  search to say so.
-- If a string has no place to wait whole, or a loop turns it the wrong way round, the whole train is
-  planned car by car. So is one that takes a search.
-- A search seldom finds a plan in a large yard, and is slower than for one car. With
-  `usual_max_positions`, 100 full tracks of 60 cars took 6 seconds to give up.
+With no search too, the time grows with the train's length. With room to spare on one ladder, a
+train of 150 cars took 0.05 s from 100 tracks of 60, and 11 s from 2,000 tracks of 500. With a
+ladder at each end there are more ways to try, and those took 0.8 s and two minutes. A train of 30
+that had to be sorted beyond the destination took 0.1 s and 23 s.
 
-The time grows with the train's length. With room to spare on one ladder, a train of 150 cars took
-0.05 s from 100 tracks of 60, and 11 s from 2,000 tracks of 500. With a ladder at each end there are
-more ways to try, and those took 0.8 s and two minutes.
+## What needs no search
+
+A **half-empty ladder yard** has a ladder at one end or at both. Each ladder has one or more leads,
+which are connected by one end to one end of each of its body tracks. Ten or more of the body tracks
+are sound, at most half full and not left alone, and they're all connected to the rest. There these
+requests get a plan or a final answer with no search:
+
+- Any car, at any open end.
+- Any train on a sound body track, even if its cars have to be sorted beyond that track.
+- Any train on an empty lead, if an empty body track on that lead would hold it too. It may fill the
+  lead exactly.
+
+These rarer shapes may still need a search, and so get `gave_up`:
+
+- The room that the cars in the way can get to is too small for them. That can be so if one track
+  is far longer than the others, if their ladder has few tracks and no way to the other, or if the
+  way there is too short for some of them.
+- Other cars have to be parked on a train's destination, as when that's the only sound track on a
+  lead under repair.
+- A car of the train stands on the destination, and so does a car that can never leave it.
+- Cars have to come off a lead under repair, and the sound leads are too short for some of the
+  yard's cars.
+- A train is wanted on a lead that has cars on it, or that no empty body track would stand in for,
+  mostly if it all but fills the lead.
+
+It also takes a search to rule out a train with another car among its own on a track under repair.
+
+Outside those shapes, two more things hold if a train's destination is an empty body track:
+
+- No other car is left on it. One passes over it only if no other way to the room is found, and then
+  the plan may have no put-back moves.
+- A string of one block arrives as one cut, and so does a string of whole blocks in the right order.
+  It's only split if it's too long for a lead on its way or for every track between the ladders, or
+  if its own ladder has too little room to uncover it whole.
 
 ## What's proved and what's tested
 
@@ -177,15 +222,19 @@ on a copy of the yard, and are only offered if they work there, which is why the
 **Only tested,** against a plain model, on small random yards with odd connections, on full-sized
 ones with a ladder at each end, and on ones that branch:
 
-- In a ladder yard of ten or more tracks that are at most half full, any request gets a plan or a
-  final answer with no search. Tracks under repair don't count among those, since their room isn't
-  room to spare. A small yard with no limit never gets `gave_up`.
+- All that's said under "What needs no search", with leads that are short, doubled, under repair or
+  left alone, with short body tracks, and with the room on either ladder. That no other car passes
+  over the destination is only tested where each ladder has room of its own.
+- A small yard with no limit never gets `gave_up`. A train of one car needs no search there if
+  digging out that car needs none.
 - In a branching yard, any car gets to any open end with no search, however full the tracks between
   are. Those yards have empty tracks, in fans of three, that would hold all the cars twice, and a way
   to each that's long enough for any car and has none under repair.
 - With room to spare, a plan from one track to another on the same ladder is no longer than a
   crew's, and parks nothing on the destination. In small crowded yards, only the total length of many
   plans is tested.
+- With one short or busy lead, a car's plan across the yard is no longer than a crew's, whichever
+  end is called west.
 - A sound car that's wanted on a track under repair, and stands on another, gets `no_route`.
 - A small yard whose lengths were corrected gets the same plans as one that's entered afresh.
 - The parked cars are listed once each, by track and from west to east.
@@ -193,8 +242,6 @@ ones with a ladder at each end, and on ones that branch:
   off a track under repair.
 - A train with a fault is refused, one that's made up needs no moves, and `no_route` is told from
   `no_room` as above. Its put-back moves and the order of its parked cars are as for one car.
-- In those half-empty ladder yards, trains get what's promised above, with leads under repair or
-  left alone too. They need no search on a sound body track that isn't empty, either.
 - Over many trains in exact order, of 2 to 30 cars, plans take fewer moves than digging out the cars
   one at a time with nothing put back. A single plan may take more.
 

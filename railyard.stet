@@ -19,7 +19,8 @@ import ./yard {
   replay_keeps_cars, replay_keeps_layout, replay_leaves_alone, replayed,
 }
 
-// A value for `max_positions` that suits someone who is waiting for the answer.
+// A middling value for `max_positions`, which isn't a limit on time. In a large yard, a search that
+// reaches it can take seconds for one car, and minutes for a long train. README.md has figures.
 export const usual_max_positions = 10_000
 
 pub data Plan {
@@ -54,7 +55,8 @@ pub type NoPlan =
   // The connections, the tracks' lengths, cars under repair or tracks that are left alone keep a
   // car from that end.
   | no_route
-  // No position that the cars can get into has the car, or the train, at that end.
+  // No position that the cars can get into has the car, or the train, at that end. That's also the
+  // answer if a car in the way is too long ever to leave its track.
   | no_room
   // The search reached `max_positions`. There may still be a plan.
   | gave_up
@@ -63,7 +65,8 @@ pub type NoPlan =
 // track, if it only has to be uncovered. The yard isn't changed.
 //
 // A yard with room to spare seldom needs a search. In a tight one, this searches up to
-// `max_positions` other arrangements of the cars. Each takes longer in a larger yard.
+// `max_positions` other arrangements of the cars. Each takes longer in a larger yard, and is kept
+// in memory until the call returns.
 export fn plan_dig(yard: Yard, car: Int, to: TrackEnd, max_positions: Int) -> Plan fails NoPlan {
   // **A proposed list can be carried out as written,** and it digs out the car.
   claim if succeeds { digs_out(yard, result.moves, car, to) }
@@ -125,7 +128,8 @@ export fn plan_dig(yard: Yard, car: Int, to: TrackEnd, max_positions: Int) -> Pl
 
 // Proposes moves after which `cars` are the first ones at the open end `to`, with the lower blocks
 // nearer to it. They may be listed in any order. No move is from or to a track that's `left_alone`.
-// The yard isn't changed, and `max_positions` limits the search as it does for `plan_dig`.
+// The yard isn't changed, and `max_positions` limits the search as it does for `plan_dig`. A search
+// takes longer for a longer train, and can take minutes at `usual_max_positions`.
 export fn plan_train(
   yard: Yard,
   cars: [TrainCar],
