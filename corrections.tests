@@ -1,7 +1,8 @@
 // Correcting the length of a car or a track.
 
 import random
-import ./helpers { block, east, in_order, ladder, move, picture, west }
+import ./aftermath { Parked }
+import ./helpers { block, east, in_order, ladder, lay, move, picture, west }
 import ./model { Model, random_move, random_open_end, random_yard }
 import ./railyard { NoPlan, plan_dig, plan_train, usual_max_positions }
 import ./track { Car }
@@ -148,6 +149,28 @@ test "a train has to fit its destination by the corrected lengths" {
   yard.correct_car_length(1, 49)
   yard.make_moves(plan_train(yard, train, east(3), [], usual_max_positions).moves)
   expect yard.room_on(3) == 0
+}
+
+test "a long car keeps others from crossing its track, until a lead is corrected to take it" {
+  var yard = Yard.new()
+  lay(edit yard, 80, :east)
+  lay(edit yard, 80, :west)
+  lay(edit yard, 300, :both, [2], car_length: 89)
+  lay(edit yard, 300, :west, [1], car_length: 50)
+  for _ in 4..=5 { lay(edit yard, 300, :east) }
+  for track in [2, 3] { yard.connect(east(0), west(track)) }
+  for track in [2, 4, 5] { yard.connect(east(track), west(1)) }
+
+  for length in [80, 88] {
+    yard.correct_track_length(1, length)
+    expect plan_dig(yard, 1, east(4), 0) fails :no_room
+    expect plan_train(yard, in_order([1]), east(4), [], 0) fails :no_room
+  }
+
+  yard.correct_track_length(1, 89)
+  (dug, train) = (plan_dig(yard, 1, east(4), 0), plan_train(yard, in_order([1]), east(4), [], 0))
+  expect dug.moves.size == 6 and dug.parked == [Parked { car: 2, home: 2, track: 5 }]
+  expect train.moves.size == 6 and train.parked == dug.parked
 }
 
 // Tries one correction in both. It may name a missing car or track, or a length that won't do.

@@ -37,6 +37,10 @@ pub fn ladder(lead_length: Int, tracks: [(Int, List<Int>)], car_length: Int = 10
   yard
 }
 
+pub fn yard_of_four_cars() -> Yard {
+  ladder(100, [(300, [1, 2, 3, 4]), (300, []), (300, [])], car_length: 50)
+}
+
 // Shows each track's cars from west to east, as in "1 2 | | 3".
 pub fn picture(yard: Yard) -> Text {
   var words = List<Text>()

@@ -2,7 +2,7 @@
 
 import random
 import ./aftermath { Parked }
-import ./helpers { block, east, in_order, ladder, lay, move, picture, west }
+import ./helpers { block, east, in_order, ladder, lay, move, picture, west, yard_of_four_cars }
 import ./model { check_train_plan, random_open_end, random_yard }
 import ./railyard { TrainPlan, plan_dig, plan_train, usual_max_positions }
 import ./track { Car }
@@ -117,6 +117,12 @@ test "a train that's made up needs no moves, even on a track that's left alone" 
     == TrainPlan { moves: [], cars: [8, 7], parked: [], put_back: some([]) }
 }
 
+test "a train that's made up is still refused if a track to leave alone doesn't exist" {
+  (yard, train) = (yard_of_four_cars(), in_order([4, 3]))
+  expect plan_train(yard, train, east(1), [1], 0).moves.is_empty()
+  expect plan_train(yard, train, east(1), [4], 0) fails :refused(:no_such_track(4))
+}
+
 test "a track that's left alone keeps a car from the destination" {
   (car, track) = each((21, 3), (8, 0), (8, 5))
   expect plan_for(in_order([car]), left_alone: [track]) fails :no_route
@@ -154,6 +160,13 @@ test "a train on its destination has no route if a car under repair is in front 
   var yard = office_yard()
   yard.set_under_repair(12, true)
   expect plan_for(in_order([14, 13, 11]), east(2), yard: yard) fails :no_route
+}
+
+test "it takes a search to rule out a train with another car among its own, under repair" {
+  var yard = yard_of_four_cars()
+  yard.set_under_repair(1, true)
+  expect plan_train(yard, in_order([4, 2]), east(1), [], 0) fails :gave_up
+  expect plan_train(yard, in_order([4, 2]), east(1), [], usual_max_positions) fails :no_room
 }
 
 test "a car that comes off a lead under repair isn't parked where it would be shut in" {

@@ -1,5 +1,5 @@
 import random
-import ./helpers { east, ladder, lay, move, picture, west }
+import ./helpers { east, ladder, lay, move, picture, west, yard_of_four_cars }
 import ./model { check_plan, random_yard }
 import ./track { Car }
 
@@ -90,6 +90,27 @@ test "nothing is put back if that would bury the car again" {
 
   // Car 2 has to be parked on the destination, under car 1.
   expect plan_dig(ladder(10, [(20, [1, 2]), (20, [])]), 1, east(2), 0).put_back is none
+}
+
+test "connecting two ends again changes no plan" {
+  var yard = yard_of_four_cars()
+  plan = plan_dig(yard, 2, east(2), 0)
+  expect plan.moves.size == 4 and plan.put_back?.size == 2
+  expect plan.parked == [Parked { car: 3, home: 1, track: 3 }, Parked { car: 4, home: 1, track: 3 }]
+
+  (a, b) = each((east(1), west(0)), (west(0), east(1)))
+  yard.connect(a, b)
+  expect plan_dig(yard, 2, east(2), 0) == plan
+}
+
+test "an old plan is still accepted after an arrival, and takes the wrong car" {
+  var yard = yard_of_four_cars()
+  moves = moves_for(yard, 4, east(2))
+  expect moves.map(each => each.count) == [1, 1]
+
+  yard.add_car(east(1), Car { id: 5, length: 50 })
+  yard.make_moves(moves)
+  expect picture(yard) == "| 1 2 3 4 | 5 |"
 }
 
 test "the longest possible cars and tracks don't overflow a plan" {

@@ -45,6 +45,16 @@ test "a train may fill the lead exactly" {
   expect model.to_yard().try_moves(plan.moves).room_on(0) == 0
 }
 
+test "a train that fills the lead may have the smallest and largest blocks, at either end" {
+  var model = short_cars_deepest(lead: 300, tracks: 10, length: 1_200, cars: 10, last_length: 1_200)
+  model.open_ends.push(east(0))
+  ids = [101, 201, 301, 401, 501, 601]
+  blocks = [Int.min_value(), -1, 0, 1, Int.max_value() - 1, Int.max_value()]
+  train = List.filled_by(6, index => TrainCar { id: ids[index], block: blocks[index] })
+  plan = checked_train_plan(model, train, each(west(0), east(0)), 0)
+  expect plan.cars == ids and model.to_yard().try_moves(plan.moves).room_on(0) == 0
+}
+
 test "a train of 100 cars from 100 tracks may fill the lead exactly" {
   model = short_cars_deepest(lead: 5_000, tracks: 100, length: 3_600, cars: 30, last_length: 5_000)
   train = block(1, List.filled_by(100, index => 100 * index + 101))
@@ -100,6 +110,18 @@ test "a running track is cleared over the lead that takes its cars whole, at eit
     expect plan.moves.size <= 6
     expect checked_train_plan(layout, in_order([1201]), to, limit).moves.size <= 6
   }
+}
+
+test "a plan may empty the destination to come in by its other end, and then puts nothing back" {
+  var model = two_leads(600, 600)
+  for _ in 2..=11 { add_body_track(edit model, 3_000, :both, cars: 30) }
+  add_body_track(edit model, 3_000, :both, cars: 10)
+
+  plan = plan_dig(model.to_yard(), 228, west(12), 0)
+  check_plan(model, 228, west(12), plan)
+  expect plan.moves.size == 4 and plan.put_back is none
+  expect plan.parked.map(parked => (parked.car, parked.track))
+    == [(229, 1), (230, 1)] + model.cars[12].map(car => (car.id, 2))
 }
 
 test "room for a train is made over the lead that takes the destination's cars whole" {
