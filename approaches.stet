@@ -13,8 +13,9 @@ pub data Approach {
   max_length: Int,
   // Whether the string arrives with its order from west to east reversed.
   is_reversed: Bool,
-  // Of two ways for equally long strings, this is lower for the shorter.
-  distance: Size,
+  // How many ends the search from the entry had reached when it found this way. It only breaks ties
+  // between ways for equally long strings, since it finds the shorter first.
+  order_reached: Size,
 }
 
 // The way of a string that first goes from `from` to `to`, and then goes this way from there.
@@ -23,7 +24,7 @@ fn Approach.preceded_by(self, from: TrackEnd, to: TrackEnd) -> Approach {
 }
 
 fn Approach.beats(self, other: Approach) -> Bool {
-  (@max_length, other.distance) > (other.max_length, @distance)
+  (@max_length, other.order_reached) > (other.max_length, @order_reached)
 }
 
 // The best approach from each end that has one. None crosses the destination.
@@ -42,7 +43,7 @@ fn Approaches.new(yard: Yard, layout: Layout, entry: TrackEnd) -> Approaches {
   proved require yard.has_layout_of(layout.yard) and layout.yard.has_track(entry.track)
   claim result.entry == entry
 
-  onward = ways_in(layout, entry)
+  onward = onward_approaches(layout, entry)
 
   // The first move may be off a track under repair, so it's found among the connections.
   var by_exit = Map<TrackEnd, Approach>(), longest_out = Map<TrackEnd, Int>()
@@ -74,14 +75,14 @@ fn Approaches.new(yard: Yard, layout: Layout, entry: TrackEnd) -> Approaches {
 // Returns the best way on to the entry for a string that has just come to each end. This is
 // Dijkstra's search, for the way that takes the longest string. A move between sound tracks can be
 // taken back, so the ways out of the entry are also ways in.
-fn ways_in(layout: Layout, entry: TrackEnd) -> Map<TrackEnd, Approach> {
+fn onward_approaches(layout: Layout, entry: TrackEnd) -> Map<TrackEnd, Approach> {
   proved require layout.yard.has_track(entry.track)
 
   var onward = Map<TrackEnd, Approach>(), waiting = Heap<(TrackEnd, Approach)>()
   var is_reached = List.filled(2 * layout.max_room.size, false)
   max_length = layout.max_room[entry.track]
   waiting.push(
-    (entry, Approach { exit: entry.end, max_length, is_reversed: false, distance: 0 }),
+    (entry, Approach { exit: entry.end, max_length, is_reversed: false, order_reached: 0 }),
     is_better,
   )
   while waiting.pop(is_better) is some((at, rest)) {
@@ -99,7 +100,7 @@ fn ways_in(layout: Layout, entry: TrackEnd) -> Map<TrackEnd, Approach> {
       approach = Approach {
         ..rest.preceded_by(from, at),
         max_length: min(layout.max_room[from.track], rest.max_length),
-        distance: onward.size,
+        order_reached: onward.size,
       }
 
       waiting.push((from, approach), is_better)
@@ -129,8 +130,9 @@ pub fn Approaches.of(self, number: Int, track: Track, index: Int) -> Approach? {
   best
 }
 
-// The approaches to the end where a train is brought in, and to the destination's other end.
-pub type Ways {
+// How cars get onto a train's destination: the approaches to the main entry, where the train is
+// brought in, and to the other end.
+pub type Access {
   pub readonly main: Approaches,
   pub readonly other: Approaches,
   // Whether it's better to split a string than to empty the destination for it to pass.
@@ -138,11 +140,11 @@ pub type Ways {
 }
   claim @other.entry.track == @main.entry.track
 
-pub fn Ways.new(yard: Yard, layout: Layout, entry: TrackEnd, spares_destination: Bool) -> Ways {
+pub fn Access.new(yard: Yard, layout: Layout, entry: TrackEnd, spares_destination: Bool) -> Access {
   proved require yard.has_layout_of(layout.yard) and layout.yard.has_track(entry.track)
   claim result.main.entry == entry
 
-  Ways {
+  Access {
     main: Approaches(yard, layout, entry),
     other: Approaches(yard, layout, entry.far_end()),
     spares_destination,
@@ -151,7 +153,7 @@ pub fn Ways.new(yard: Yard, layout: Layout, entry: TrackEnd, spares_destination:
 
 // A car is stranded if it can only get to the main entry over the destination. Unless that's to be
 // spared, it also is if every other way is for shorter strings.
-pub fn Ways.is_stranded(self, number: Int, track: Track, index: Int) -> Bool {
+pub fn Access.is_stranded(self, number: Int, track: Track, index: Int) -> Bool {
   require 0 <= index < track.cars.size
 
   over = @over_destination(number, track, index) else return false
@@ -161,7 +163,7 @@ pub fn Ways.is_stranded(self, number: Int, track: Track, index: Int) -> Bool {
 }
 
 // Returns a car's approach.
-pub fn Ways.of(self, number: Int, track: Track, index: Int) -> Approach? {
+pub fn Access.of(self, number: Int, track: Track, index: Int) -> Approach? {
   require 0 <= index < track.cars.size
 
   if @is_stranded(number, track, index) { return @over_destination(number, track, index) }
@@ -169,7 +171,7 @@ pub fn Ways.of(self, number: Int, track: Track, index: Int) -> Approach? {
 }
 
 // A car that comes in by the other end may also have to leave by the main entry, and come back.
-fn Ways.over_destination(self, number: Int, track: Track, index: Int) -> Approach? {
+fn Access.over_destination(self, number: Int, track: Track, index: Int) -> Approach? {
   require 0 <= index < track.cars.size
 
   way_in = try @other.of(number, track, index)

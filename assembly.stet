@@ -4,7 +4,7 @@
 
 must not panic
 
-import ./approaches { Approaches, Ways }
+import ./approaches { Approaches, Access }
 import ./coupling { Coupled }
 import ./direct { dig_plan, park_from_far_end, room_plan }
 import ./draft { Draft, extends, is_merged }
@@ -134,14 +134,15 @@ fn plan_in(edit draft: Draft, layout: Layout, train: Train, style: Style) -> Lis
 
     if not is_connected(draft.yard, entry) { continue }
     has_cars = not draft.yard.tracks[entry.track].cars.is_empty()
-    ways = Ways(draft.yard, layout, entry, spares_destination: has_cars and style.ferries is none)
-    for opening in openings(draft.yard, train, ways, style) {
+    access =
+      Access(draft.yard, layout, entry, spares_destination: has_cars and style.ferries is none)
+    for opening in openings(draft.yard, train, access, style) {
       if style.tries_hard and entry == train.to {
-        clear_from_behind(edit draft, layout, train, ways, opening)
+        clear_from_behind(edit draft, layout, train, access, opening)
       }
 
       // If the stand-in were ever refused, the train just wouldn't get made up.
-      assemble(edit draft, train, ways, opening, style) catch _ {}
+      assemble(edit draft, train, access, opening, style) catch _ {}
       if train.line_up(draft.yard) is not none { plans.push(draft.merged_moves()) }
       draft.rewind(start)
     }
@@ -166,12 +167,12 @@ type Share =
   | ferried
 
 // Lists the choices of what to bring in by the other end.
-fn openings(yard: Yard, train: Train, ways: Ways, style: Style) -> List<Share?> {
-  proved require yard.has_track(ways.other.entry.track)
+fn openings(yard: Yard, train: Train, access: Access, style: Style) -> List<Share?> {
+  proved require yard.has_track(access.other.entry.track)
 
-  other = ways.other.entry
+  other = access.other.entry
   has_other_end = is_connected(yard, other)
-  if has_other_end and has_stranded_car(yard, train, ways) {
+  if has_other_end and has_stranded_car(yard, train, access) {
     if style.ferries is none { [:stranded] } else { [:ferried] }
   } else if style.ferries is not none {
     []
@@ -182,10 +183,10 @@ fn openings(yard: Yard, train: Train, ways: Ways, style: Style) -> List<Share?> 
   }
 }
 
-fn has_stranded_car(yard: Yard, train: Train, ways: Ways) -> Bool {
+fn has_stranded_car(yard: Yard, train: Train, access: Access) -> Bool {
   for number, track in yard.tracks {
     for index, car in track.cars {
-      if train.blocks.has(car.id) and ways.is_stranded(number, track, index) { return true }
+      if train.blocks.has(car.id) and access.is_stranded(number, track, index) { return true }
     }
   }
 
@@ -195,12 +196,18 @@ fn has_stranded_car(yard: Yard, train: Train, ways: Ways) -> Bool {
 // The destination's cars usually leave by the end where the first cut comes in. If none of them is
 // in the train, they can as well leave by the other, so this takes them off there if that's
 // quicker.
-fn clear_from_behind(edit draft: Draft, layout: Layout, train: Train, ways: Ways, opening: Share?) {
+fn clear_from_behind(
+  edit draft: Draft,
+  layout: Layout,
+  train: Train,
+  access: Access,
+  opening: Share?,
+) {
   proved require identical(layout.yard, draft.start)
-    and layout.yard.has_track(ways.main.entry.track)
+    and layout.yard.has_track(access.main.entry.track)
   claim extends(draft, old draft)
 
-  entry = approaches_for(ways, opening else :all).entry
+  entry = approaches_for(access, opening else :all).entry
   destination = draft.yard.tracks[entry.track]
   if opening is some(:ferried) or destination.cars.any(car => train.blocks.has(car.id)) { return }
   room = if opening is none { train.length } else { destination.length }
@@ -208,31 +215,31 @@ fn clear_from_behind(edit draft: Draft, layout: Layout, train: Train, ways: Ways
 }
 
 // Makes up as much of the train as it can.
-fn assemble(edit draft: Draft, train: Train, ways: Ways, opening: Share?, style: Style)
+fn assemble(edit draft: Draft, train: Train, access: Access, opening: Share?, style: Style)
     fails Refusal {
   claim extends(draft, old draft)
 
-  var cuts = Coupled(draft.yard, train, ways, style.keeps_strings)
+  var cuts = Coupled(draft.yard, train, access, style.keeps_strings)
   if style.ferries is some(cars) {
-    if not ferry(edit draft, edit cuts, train, ways, cars) { return }
+    if not ferry(edit draft, edit cuts, train, access, cars) { return }
   } else if opening is some(share) {
-    cuts.switch_to(approaches_for(ways, share).entry, draft.yard)
-    if not bring_in(edit draft, edit cuts, train, ways, share, style) { return }
-    cuts.switch_to(ways.main.entry, draft.yard)
+    cuts.switch_to(approaches_for(access, share).entry, draft.yard)
+    if not bring_in(edit draft, edit cuts, train, access, share, style) { return }
+    cuts.switch_to(access.main.entry, draft.yard)
   }
 
-  _ = bring_in(edit draft, edit cuts, train, ways, :all, style)
+  _ = bring_in(edit draft, edit cuts, train, access, :all, style)
 }
 
 // Takes the stranded cuts over the destination, least buried first, and parks them beyond it. Says
 // whether it got to the end.
-fn ferry(edit draft: Draft, edit cuts: Coupled, train: Train, ways: Ways, cars: Ferried) -> Bool
+fn ferry(edit draft: Draft, edit cuts: Coupled, train: Train, access: Access, cars: Ferried) -> Bool
     fails Refusal {
-  proved require cuts.is_ready_for(ways.main.entry)
+  proved require cuts.is_ready_for(access.main.entry)
   claim extends(draft, old draft)
-  claim if succeeds and result { cuts.is_ready_for(ways.main.entry) }
+  claim if succeeds and result { cuts.is_ready_for(access.main.entry) }
 
-  (main, other) = (ways.main.entry, ways.other.entry)
+  (main, other) = (access.main.entry, access.other.entry)
   all_of_it = cuts.draft.yard.tracks[main.track].length
   if not take_off(edit draft, edit cuts, main, all_of_it, Rules {}, tries_hard: true) {
     return false
@@ -241,13 +248,13 @@ fn ferry(edit draft: Draft, edit cuts: Coupled, train: Train, ways: Ways, cars: 
   // There are no more cuts than cars.
   for _ in train.cars {
     cuts.switch_to(other, draft.yard)
-    goal = next_goal(cuts, ways, :ferried) else break
+    goal = next_goal(cuts, access, :ferried) else break
     if not dig_out(edit draft, edit cuts, goal, tries_hard: true) {
       if cars is :train_only { return false }
 
       // The cars in its way have no room on their own side, so they go over the destination too.
       cuts.switch_to(other, draft.yard, is_through: true)
-      var again = next_goal(cuts, ways, :ferried) else return false
+      var again = next_goal(cuts, access, :ferried) else return false
       again.rules.closed = Set.of([main, other])
       if not dig_out(edit draft, edit cuts, again, tries_hard: true) { return false }
     }
@@ -263,8 +270,8 @@ fn ferry(edit draft: Draft, edit cuts: Coupled, train: Train, ways: Ways, cars: 
   true
 }
 
-fn approaches_for(ways: Ways, share: Share) -> read Approaches {
-  if share is :all { ways.main } else { ways.other }
+fn approaches_for(access: Access, share: Share) -> read Approaches {
+  if share is :all { access.main } else { access.other }
 }
 
 // Takes off the destination's cars that can't stay, and brings in a share of the train. Says
@@ -273,14 +280,14 @@ fn bring_in(
   edit draft: Draft,
   edit cuts: Coupled,
   train: Train,
-  ways: Ways,
+  access: Access,
   share: Share,
   style: Style,
 ) -> Bool {
-  proved require cuts.is_ready_for(approaches_for(ways, share).entry)
+  proved require cuts.is_ready_for(approaches_for(access, share).entry)
   claim extends(draft, old draft)
 
-  entry = approaches_for(ways, share).entry
+  entry = approaches_for(access, share).entry
   room = if share is :all {
     room_to_make(cuts, train, entry)
   } else {
@@ -291,7 +298,7 @@ fn bring_in(
 
   // There are no more cuts than cars.
   for _ in train.cars {
-    goal = next_goal(cuts, ways, share) else break
+    goal = next_goal(cuts, access, share) else break
     if not dig_out(edit draft, edit cuts, goal, style.tries_hard) { return false }
     if share is :first_cut { break }
   }
@@ -359,15 +366,15 @@ const last_turn = 1 << 48
 
 // Chooses the least buried of the cuts whose turn it is, and has the cars in its way parked where
 // they won't bury the next ones. Returns none if the whole share has come in.
-fn next_goal(cuts: Coupled, ways: Ways, share: Share) -> Goal? {
+fn next_goal(cuts: Coupled, access: Access, share: Share) -> Goal? {
   spec yard = cuts.draft.yard
 
-  proved require yard.is_open(approaches_for(ways, share).entry)
+  proved require yard.is_open(approaches_for(access, share).entry)
   claim if result is some(goal) {
-    goal.is_in(yard) and goal.to == approaches_for(ways, share).entry
+    goal.is_in(yard) and goal.to == approaches_for(access, share).entry
   }
 
-  approaches = approaches_for(ways, share)
+  approaches = approaches_for(access, share)
   entry = approaches.entry
   var best: (Int, Int, Car)? = none, rules = Rules { closed: approaches.dead_ends }
   rules.closed.extend([entry, entry.far_end()])
@@ -379,7 +386,7 @@ fn next_goal(cuts: Coupled, ways: Ways, share: Share) -> Goal? {
     for index, cut in track.cars {
       turn = cuts.turn_of(cut) else continue
       rules.urgency[number] = max(last_turn - turn, rules.urgency.get(number) else 0)
-      if share is :stranded | :ferried and not ways.is_stranded(number, track, index) { continue }
+      if share is :stranded | :ferried and not access.is_stranded(number, track, index) { continue }
 
       rank = match share {
         :all | :first_cut => turn

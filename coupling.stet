@@ -2,7 +2,7 @@
 
 must not panic
 
-import ./approaches { Approach, Ways }
+import ./approaches { Approach, Access }
 import ./draft { Draft, extends }
 import ./track { Car, End }
 import ./train { Train, TrainCar }
@@ -18,14 +18,14 @@ pub type Coupled {
   turns: List<Size?>,
 }
 
-// Couples the cars for the `ways` in, and is ready to bring cuts in by the main one. Unless it
+// Couples the cars for their approaches, and is ready to bring cuts in by the main entry. Unless it
 // keeps strings, each car is a cut of its own.
-pub fn Coupled.new(yard: Yard, train: Train, ways: Ways, keeps_strings: Bool) -> Coupled
+pub fn Coupled.new(yard: Yard, train: Train, access: Access, keeps_strings: Bool) -> Coupled
     fails Refusal {
-  claim if succeeds { result.is_ready_for(ways.main.entry) }
+  claim if succeeds { result.is_ready_for(access.main.entry) }
 
   // The first block in goes deepest.
-  entry = ways.main.entry
+  entry = access.main.entry
   var order = train.cars.sorted_by(car => car.block)
   if entry == train.to { order.reverse() }
   blocks = order.chunks_by(car => car.block)
@@ -40,7 +40,7 @@ pub fn Coupled.new(yard: Yard, train: Train, ways: Ways, keeps_strings: Bool) ->
     var cuts = List.filled_by(track.cars.size, index => {
       Car { id, length, is_under_repair } = track.cars[index]
       turn = turn_of.get(id)
-      approach = if turn is none { none } else { ways.of(number, track, index) }
+      approach = if turn is none { none } else { access.of(number, track, index) }
       Cut { length, is_under_repair, turn, approach }
     })
 

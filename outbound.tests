@@ -8,7 +8,7 @@ import ./model {
   Model, check_plan, check_train_plan, fill_last_track, longest_car, random_open_end,
 }
 import ./railyard { TrainPlan, plan_dig, plan_train }
-import ./route { Goal, has_route }
+import ./route { Goal, car_can_come_first }
 import ./track { Car, End, OpenEnds }
 import ./train { TrainCar }
 import ./yard { TrackEnd, Yard }
@@ -158,7 +158,8 @@ fn add_troubles(edit rng: random.Rng, edit model: Model) -> List<Int> {
 fn cars_in_reach(model: Model, to: TrackEnd) -> Model {
   yard = model.to_yard()
   layout = Layout(yard)
-  cars = model.cars.map(all => all.filter(car => has_route(yard, layout, Goal { car, to })))
+  cars =
+    model.cars.map(all => all.filter(car => car_can_come_first(yard, layout, Goal { car, to })))
   Model { ..model, cars }
 }
 

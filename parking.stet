@@ -2,7 +2,7 @@
 
 must not panic
 
-part proofs/cuts
+part proofs/trips
 
 import ./draft { Draft }
 import ./layout { Costs, Layout, Paths, can_cross, can_enter }
@@ -122,18 +122,18 @@ pub fn park(
     decreases left
 
     job = Job { yard: draft.yard, layout, reserved, from, left, is_last }
-    cut = job.next_cut() else return false
+    trip = job.next_trip() else return false
     spec now = draft.yard
-    proof cut_does_its_job(now, reserved, from, left, cut)
-    draft.make(cut.moves)
-    left -= cut.length
+    proof trip_does_its_job(now, reserved, from, left, trip)
+    draft.make(trip.moves)
+    left -= trip.length
   }
 
   true
 }
 
 // Returns the end to park a track's cars from, if it's to have `room`. That's the `usual` one
-// unless the other is quicker, to judge by the first cut from each.
+// unless the other is quicker, to judge by the first trip from each.
 pub fn quicker_end(
   yard: Yard,
   layout: Layout,
@@ -167,13 +167,13 @@ type Job {
 
 type Length = Int where it > 0
 
-// A string of cars, and the moves that take it to its parking place.
-type Cut { count: Int, length: Length, place: TrackEnd, moves: List<Move> }
+// The moves that take one string of cars to its parking place.
+type Trip { count: Int, length: Length, place: TrackEnd, moves: List<Move> }
 
-spec fn Cut.way(self, from: TrackEnd) -> Way { Way { start: from, moves: @moves, goal: @place } }
+spec fn Trip.way(self, from: TrackEnd) -> Way { Way { start: from, moves: @moves, goal: @place } }
 
-// Says that the cut can be made, has no more cars than `left` needs, and leaves what's reserved.
-spec fn Cut.is_sound(self, yard: Yard, reserved: Reserved, from: TrackEnd, left: Int) -> Bool {
+// Says that the trip can be made, has no more cars than `left` needs, and leaves what's reserved.
+spec fn Trip.is_sound(self, yard: Yard, reserved: Reserved, from: TrackEnd, left: Int) -> Bool {
   cars = yard.seen_from(from)
   @way(from).is_clear(yard, @count)
     and @length == cars[..@count].sum(car => car.length)
@@ -187,19 +187,19 @@ spec fn Cut.is_sound(self, yard: Yard, reserved: Reserved, from: TrackEnd, left:
     }
 }
 
-// Counts the moves that the job would take if each cut were like the next.
+// Counts the moves that the job would take if each trip were like the next.
 fn Job.moves_to_expect(self) -> i128 {
-  cut = @next_cut() else return i128.max_value()
-  i128(@left.ceil_div(cut.length)) * cut.moves.size
+  trip = @next_trip() else return i128.max_value()
+  i128(@left.ceil_div(trip.length)) * trip.moves.size
 }
 
 // Takes as many cars as will fit in one place, to the nearest such place.
-fn Job.next_cut(self) -> Cut? {
-  claim if result is some(cut) { cut.is_sound(@yard, @reserved, @from, @left) }
+fn Job.next_trip(self) -> Trip? {
+  claim if result is some(trip) { trip.is_sound(@yard, @reserved, @from, @left) }
 
   if @from.track == @reserved.destination and @reserved.rules.closed.has(@from) { return none }
 
-  lengths = @cut_lengths()
+  lengths = @string_lengths()
   shortest = try lengths.first()
   paths = @paths(shortest)
   passages = @passages(paths, shortest)
@@ -208,13 +208,13 @@ fn Job.next_cut(self) -> Cut? {
 
     // Wherever a string can be parked, so can a shorter one, so this is a binary search. It
     // starts with the longest, which is usually the answer.
-    var longest: Cut? = none, low = 0, high = lengths.size
+    var longest: Trip? = none, low = 0, high = lengths.size
     while low < high {
       decreases high - low
 
       middle = if low == 0 and high == lengths.size { high - 1 } else { (low + high) / 2 }
-      if @cut_of(middle + 1, lengths[middle], care, passages) is some(cut) {
-        longest = cut
+      if @trip_for(middle + 1, lengths[middle], care, passages) is some(trip) {
+        longest = trip
         low = middle + 1
       } else {
         high = middle
@@ -228,24 +228,24 @@ fn Job.next_cut(self) -> Cut? {
 }
 
 // Takes the first `count` cars, which add up to `length`, to the nearest place that has room.
-fn Job.cut_of(self, count: Int, length: Length, care: Care, passages: Set<Int>) -> Cut? {
+fn Job.trip_for(self, count: Int, length: Length, care: Care, passages: Set<Int>) -> Trip? {
   spec cars = @yard.seen_from(@from)
 
   proved require count > 0 and @yard.can_pull(@from, count)
   proved require length == cars[..count].sum(car => car.length)
   proved require cars[..count - 1].sum(car => car.length) < @left
-  claim if result is some(cut) { cut.is_sound(@yard, @reserved, @from, @left) }
+  claim if result is some(trip) { trip.is_sound(@yard, @reserved, @from, @left) }
 
   paths = @paths(length)
   place = try @nearest_place(paths, length, care, passages)
   moves = paths.moves_to(place, count) else panic("a place is on the paths")
   prove Way { start: @from, moves, goal: place }.is_clear(@yard, count)
-  Cut { count, length, place, moves }
+  Trip { count, length, place, moves }
 }
 
 // Returns the length of the first car, of the first two, and so on, for each string that could
 // leave and has no more cars than are needed.
-fn Job.cut_lengths(self) -> List<Length> {
+fn Job.string_lengths(self) -> List<Length> {
   spec cars = @yard.seen_from(@from)
 
   claim result.is_empty() or @yard.can_pull(@from, result.size)

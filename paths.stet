@@ -37,10 +37,10 @@ spec fn is_tree(yard: Yard, costs: [Costs], ends: [TrackEnd], sources: [Int]) ->
     }
 }
 
-// A way to get to `to`, by one more step from the end whose index is `source`.
-type Approach { cost: i128, to: TrackEnd, source: Int }
+// One more step, to `to` from the end whose index is `source`. Its cost is that of the whole way.
+type Step { cost: i128, to: TrackEnd, source: Int }
 
-fn is_cheaper(a: Approach, b: Approach) -> Bool {
+fn is_cheaper(a: Step, b: Step) -> Bool {
   if a.cost != b.cost { return a.cost < b.cost }
   if a.to.track != b.to.track { return a.to.track < b.to.track }
   if a.to.end != b.to.end { return a.to.end is :west }
@@ -62,9 +62,9 @@ pub fn Layout.explore(self, start: TrackEnd, costs: [Costs]) -> Paths {
   }
 
   var ends = List<TrackEnd>(), sources = List<Int>(), is_reached = List.filled(@links.size, false)
-  var waiting = Heap<Approach>()
-  offer(edit waiting, Approach { cost: 0, to: start, source: 0 })
-  while take_cheapest(edit waiting) is some(approach) {
+  var waiting = Heap<Step>()
+  offer(edit waiting, Step { cost: 0, to: start, source: 0 })
+  while take_cheapest(edit waiting) is some(step) {
     invariant is_reached.size == @links.size and is_tree(@yard, costs, ends, sources)
     invariant every at: TrackEnd {
       if @yard.has_track(at.track) { is_reached[slot(at)] == ends.has(at) }
@@ -80,12 +80,12 @@ pub fn Layout.explore(self, start: TrackEnd, costs: [Costs]) -> Paths {
 
     decreases (is_reached.count(each => not each), waiting.size)
 
-    at = approach.to
+    at = step.to
     if is_reached[slot(at)] { continue }
     is_reached[slot(at)] = true
     source = ends.size
     ends.push(at)
-    sources.push(approach.source)
+    sources.push(step.source)
 
     links = @links_of(at)
     for index, to in links {
@@ -103,36 +103,36 @@ pub fn Layout.explore(self, start: TrackEnd, costs: [Costs]) -> Paths {
       }
 
       if not is_reached[slot(to)] and costs[to.track].to_enter is some(cost) {
-        offer(edit waiting, Approach { cost: approach.cost + cost, to, source })
+        offer(edit waiting, Step { cost: step.cost + cost, to, source })
       }
     }
 
     far_end = TrackEnd { ..at, end: at.end.opposite() }
     if not is_reached[slot(far_end)] and costs[at.track].to_cross is some(cost) {
-      offer(edit waiting, Approach { cost: approach.cost + cost, to: far_end, source })
+      offer(edit waiting, Step { cost: step.cost + cost, to: far_end, source })
     }
   }
 
   Paths { yard: @yard, costs: proof_only(costs), ends, sources }
 }
 
-fn offer(edit waiting: Heap<Approach>, approach: Approach) {
-  claim every each in waiting.items() { each == approach or (old waiting).items().has(each) }
+fn offer(edit waiting: Heap<Step>, step: Step) {
+  claim every each in waiting.items() { each == step or (old waiting).items().has(each) }
   claim every to: TrackEnd {
-    is_awaited(waiting.items(), to) == (to == approach.to or is_awaited((old waiting).items(), to))
+    is_awaited(waiting.items(), to) == (to == step.to or is_awaited((old waiting).items(), to))
   }
 
-  waiting.push(approach, is_cheaper)
+  waiting.push(step, is_cheaper)
 }
 
-fn take_cheapest(edit waiting: Heap<Approach>) -> Approach? {
+fn take_cheapest(edit waiting: Heap<Step>) -> Step? {
   spec before = (old waiting).items()
 
   claim result is none or waiting.size < before.size
   claim every each in waiting.items() { before.has(each) }
-  claim if result is some(approach) {
-    before.has(approach) and every to: TrackEnd {
-      is_awaited(before, to) == (to == approach.to or is_awaited(waiting.items(), to))
+  claim if result is some(step) {
+    before.has(step) and every to: TrackEnd {
+      is_awaited(before, to) == (to == step.to or is_awaited(waiting.items(), to))
     }
   } else {
     before.is_empty()
@@ -141,17 +141,11 @@ fn take_cheapest(edit waiting: Heap<Approach>) -> Approach? {
   waiting.pop(is_cheaper)
 }
 
-spec fn is_awaited(waiting: [Approach], to: TrackEnd) -> Bool {
+spec fn is_awaited(waiting: [Step], to: TrackEnd) -> Bool {
   any each in waiting { each.to == to }
 }
 
-spec fn Approach.extends(
-  self,
-  yard: Yard,
-  costs: [Costs],
-  start: TrackEnd,
-  ends: [TrackEnd],
-) -> Bool {
+spec fn Step.extends(self, yard: Yard, costs: [Costs], start: TrackEnd, ends: [TrackEnd]) -> Bool {
   yard.has_track(@to.track)
     and 0 <= @cost <= ends.size * (1 << 56)
     and (@to == start or (0 <= @source < ends.size and can_step(yard, costs, ends[@source], @to)))

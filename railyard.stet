@@ -8,7 +8,7 @@ import ./draft { is_merged }
 import ./fixed_order { is_out_of_order_for_good }
 import ./held { blockers_in, gathers, held_on, is_too_full_for }
 import ./layout { Layout }
-import ./route { Goal, has_route, routes }
+import ./route { Goal, car_can_come_first, routes }
 import ./search { search }
 import ./train {
   Train, TrainCar, is_fault_of_train, is_made_up, makes_up, members_come_first,
@@ -107,9 +107,9 @@ export fn plan_dig(yard: Yard, car: Int, to: TrackEnd, max_positions: Int) -> Pl
 
   goal = goal_in(yard, car, to) catch reason { fail :refused(reason) }
   layout = Layout(yard, blockers_in(yard))
-  if not has_route(yard, layout, goal) {
+  if not car_can_come_first(yard, layout, goal) {
     // If only another car's length is in its way, it has a route, but that car has no room.
-    fail if has_route(yard, Layout(yard), goal) { :no_room } else { :no_route }
+    fail if car_can_come_first(yard, Layout(yard), goal) { :no_room } else { :no_route }
   }
 
   moves = match search(yard, layout, :dig(goal), max_positions) {
@@ -233,8 +233,8 @@ fn train_moves(yard: Yard, train: Train, max_positions: Int) -> List<Move> fails
   blockers.extend(held_on(yard, train.to.track).map(car => car.id))
   blockers.retain(id => not train.blocks.has(id))
   layout = Layout(yard, blockers)
-  if not has_routes(yard, layout, train) {
-    fail if has_routes(yard, Layout(yard), train) { :no_room } else { :no_route }
+  if not train_can_come_first(yard, layout, train) {
+    fail if train_can_come_first(yard, Layout(yard), train) { :no_room } else { :no_route }
   }
 
   if is_too_full_for(yard, train.to.track, train.members) {
@@ -255,7 +255,7 @@ fn train_moves(yard: Yard, train: Train, max_positions: Int) -> List<Move> fails
 }
 
 // Says whether each of a train's cars could get to its end, and one of them be first there.
-fn has_routes(yard: Yard, layout: Layout, train: Train) -> Bool {
+fn train_can_come_first(yard: Yard, layout: Layout, train: Train) -> Bool {
   proved require identical(layout.yard, yard) and train.is_in(yard)
   proved require every id in layout.blockers { not train.blocks.has(id) }
   claim if not result {
@@ -277,7 +277,7 @@ fn has_routes(yard: Yard, layout: Layout, train: Train) -> Bool {
       return false
     }
 
-    can_be_first = can_be_first or has_route(yard, layout, goal)
+    can_be_first = can_be_first or car_can_come_first(yard, layout, goal)
   }
 
   proof if not can_be_first {

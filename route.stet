@@ -85,8 +85,8 @@ pub spec fn Route.starts_in(self, yard: Yard, goal: Goal) -> Bool {
 
 pub spec fn Route.needs_nothing(self) -> Bool { @length_ahead == 0 and @room.is_empty() }
 
-// Says whether the car could get to its goal, if there were room for the cars in its way.
-pub fn has_route(yard: Yard, layout: Layout, goal: Goal) -> Bool {
+// Says whether the car could come first at its end, if there were room for the cars in its way.
+pub fn car_can_come_first(yard: Yard, layout: Layout, goal: Goal) -> Bool {
   proved require identical(layout.yard, yard) and goal.is_in(yard)
   claim if not result {
     every moves: List<Move> { not digs_out(yard, moves, goal.car.id, goal.to) }

@@ -2,23 +2,23 @@
 
 part of parking
 
-proof fn cut_does_its_job(yard: Yard, reserved: Reserved, from: TrackEnd, left: Int, cut: Cut) {
-  require cut.is_sound(yard, reserved, from, left)
+proof fn trip_does_its_job(yard: Yard, reserved: Reserved, from: TrackEnd, left: Int, trip: Trip) {
+  require trip.is_sound(yard, reserved, from, left)
 
-  spec after = cut.way(from).outcome(yard, cut.count)
+  spec after = trip.way(from).outcome(yard, trip.count)
   claim reserved.keeps_room(yard, after)
   claim if from.track != reserved.exit.track {
     reserved.keeps_exit(yard, after)
-      and after.tracks[from.track].room == yard.tracks[from.track].room + cut.length
+      and after.tracks[from.track].room == yard.tracks[from.track].room + trip.length
   }
 
   claim every car: Car {
     if from == reserved.exit and stands_behind(yard.seen_from(from), car, left) {
-      stands_behind(after.seen_from(from), car, left - cut.length)
+      stands_behind(after.seen_from(from), car, left - trip.length)
     }
   } by {
-    comes_forward(yard.seen_from(from), car, left, cut.count)
-    stays_behind(yard.seen_from(from)[cut.count..], car, left - cut.length, after.seen_from(from))
+    comes_forward(yard.seen_from(from), car, left, trip.count)
+    stays_behind(yard.seen_from(from)[trip.count..], car, left - trip.length, after.seen_from(from))
   }
 }
 
