@@ -8,7 +8,7 @@ import ./approaches { Approaches, Access }
 import ./coupling { Coupled }
 import ./direct { dig_plan, park_from_far_end, room_plan }
 import ./draft { Draft, extends, is_merged }
-import ./held { blockers_in }
+import ./held { ids_held_by_length }
 import ./layout { Layout }
 import ./parking { Rules }
 import ./route { Goal }
@@ -327,7 +327,9 @@ fn dig_out(edit draft: Draft, edit cuts: Coupled, goal: Goal, tries_hard: Bool) 
   proved require cuts.is_ready_for(goal.to) and goal.is_in(cuts.draft.yard)
   claim extends(draft, old draft) and cuts.is_ready_for(goal.to)
 
-  layout = Layout(cuts.draft.yard, blockers_in(cuts.draft.yard))
+  // The cut's route has to go around the held cars. They're found afresh, since the stand-in has
+  // its own ids and connections.
+  layout = Layout(cuts.draft.yard, ids_held_by_length(cuts.draft.yard))
   moves = dig_plan(edit cuts.draft, layout, goal, tries_hard) else return false
   cuts.make(moves, edit draft)
 }

@@ -86,6 +86,8 @@ pub fn room_plan(
   proved require draft.moves.is_empty() and draft.yard.has_track(exit.track) and room >= 0
   claim identical(draft, old draft)
 
+  // This plans no route, so it needn't know which cars are held by length. Parking stops at a car
+  // that doesn't fit, and clearing crosses the track of one only as a last resort.
   layout = Layout(draft.yard)
   reserved = Reserved {
     exit,
@@ -106,7 +108,7 @@ pub fn room_plan(
 }
 
 // Parks cars from the other end of a track until it has `room`, if that's quicker than the `usual`,
-// or if a blocker keeps some of them from that end.
+// or if a held car keeps some of them from that end.
 pub fn park_from_far_end(edit draft: Draft, layout: Layout, usual: TrackEnd, room: Int) {
   proved require identical(layout.yard, draft.start) and layout.yard.has_track(usual.track)
   proved require room >= 0

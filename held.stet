@@ -1,5 +1,11 @@
-// The cars that no move can ever take, because each way off their track is shut by a car that's
-// under repair or too long for every track that's connected there.
+// A car is *held* if no move can ever take it, because each way off its track is shut. No other car
+// can pass it. There are two causes, which the planner uses differently:
+//
+// - It's held *by the layout* if an end with no way out, or a car under repair, shuts each way.
+//   `Layout` finds those cars itself, and takes their length off the room that a track can have.
+// - It's held *by length* if some way is shut only by a car that's too long for every track that's
+//   connected there. This file finds those, and a `Layout` that's given their ids keeps routes from
+//   passing them. A car that only they keep from its end gets `no_room`, and not `no_route`.
 
 must not panic
 
@@ -94,23 +100,23 @@ fn held_among(yard: Yard, track: Int, limits: Limits) -> [Car] {
   cars[first..=last]
 }
 
-// Returns the ids of the outermost held cars, on each track where a car's length holds them. No
-// other car can ever pass one of those.
-pub fn blockers_in(yard: Yard) -> Set<Int> {
+// Returns the ids of the outermost held cars, on each track where a car's length holds them. Those
+// are enough to keep a route from the rest.
+pub fn ids_held_by_length(yard: Yard) -> Set<Int> {
   claim every id in result { is_held(yard, id) }
 
-  var blockers = Set<Int>()
+  var held_ids = Set<Int>()
   for track, limits in limits_in(yard) {
     held = held_among(yard, track, limits)
     (west, east) = (held.first() else continue, held.last() else continue)
     if (limits.west > 0 and not west.is_under_repair)
         or (limits.east > 0 and not east.is_under_repair) {
-      blockers.add(west.id)
-      blockers.add(east.id)
+      held_ids.add(west.id)
+      held_ids.add(east.id)
     }
   }
 
-  blockers
+  held_ids
 }
 
 // Returns a track's held cars, from west to east.

@@ -2,7 +2,7 @@
 
 must not panic
 
-part paths, proofs/stuck
+part paths, proofs/held_by_layout
 
 import ./held { is_held }
 import ./track { Car, End, Track, are_free, has_no_repairs, length_of }
@@ -15,35 +15,35 @@ pub type Layout {
   pub readonly yard: ProofOnly<Yard>,
   // The ends that cars can move to from each end, by its slot. None is on a track under repair.
   links: List<List<TrackEnd>>,
-  // The room that each track would have if every car that can leave it had left.
+  // The room that each track would have with only the cars that the layout holds there.
   pub readonly max_room: List<Int>,
-  // The ids of some cars that can never leave their tracks, though they needn't be under repair.
-  pub readonly blockers: Set<Int>,
-  // Whether each track is open at both ends, and has no car under repair and no blocker.
+  // The held cars that it was told of. held.stet says how those differ from the ones that it finds.
+  pub readonly held_ids: Set<Int>,
+  // Whether each track is open at both ends, and has no car under repair and none of those.
   pub readonly can_be_crossed: List<Bool>,
 }
   claim lists_connections(@links, @yard)
   claim @max_room.size == @yard.tracks.size and @can_be_crossed.size == @yard.tracks.size
   claim every number, track in @yard.tracks {
-    @max_room[number] == track.length - stuck_on(@yard, number)
-      and @can_be_crossed[number] == is_passable(track, @blockers)
+    @max_room[number] == track.length - length_held_by_layout(@yard, number)
+      and @can_be_crossed[number] == is_passable(track, @held_ids)
   }
-  claim every id in @blockers { is_held(@yard, id) }
+  claim every id in @held_ids { is_held(@yard, id) }
 
-spec fn is_passable(track: Track, blockers: Set<Int>) -> Bool {
-  track.open_ends == :both and are_free(track.cars, blockers)
+spec fn is_passable(track: Track, held_ids: Set<Int>) -> Bool {
+  track.open_ends == :both and are_free(track.cars, held_ids)
 }
 
 pub spec fn is_exit(yard: Yard, at: TrackEnd) -> Bool {
   any to: TrackEnd { yard.has_link(at, to) }
 }
 
-// The length of the cars that can never leave a track.
-pub spec fn stuck_on(yard: Yard, track: Int) -> Int {
+// The length of a track's cars that could never leave it, however long the other tracks were.
+pub spec fn length_held_by_layout(yard: Yard, track: Int) -> Int {
   require yard.has_track(track)
   claim 0 <= result <= yard.tracks[track].length - yard.tracks[track].room
 
-  stuck_among(
+  cars_held_by_layout(
     yard.tracks[track].cars,
     is_exit(yard, TrackEnd { track, end: :west }),
     is_exit(yard, TrackEnd { track, end: :east }),
@@ -51,7 +51,7 @@ pub spec fn stuck_on(yard: Yard, track: Int) -> Int {
 }
 
 // From each exit, the cars can leave up to the first one that's under repair.
-spec fn stuck_among(cars: [Car], has_west_exit: Bool, has_east_exit: Bool) -> [Car] {
+spec fn cars_held_by_layout(cars: [Car], has_west_exit: Bool, has_east_exit: Bool) -> [Car] {
   first = if has_west_exit { cars.find_where(car => car.is_under_repair) else cars.size } else { 0 }
   last = if has_east_exit {
     cars.find_last_where(car => car.is_under_repair) else -1
@@ -70,10 +70,10 @@ spec fn lists_connections(links: [List<TrackEnd>], yard: Yard) -> Bool {
   }
 }
 
-// With no `blockers`, it supposes that no car is held by its length.
-pub fn Layout.new(yard: Yard, take blockers: Set<Int> = Set()) -> Layout {
-  proved require every id in blockers { is_held(yard, id) }
-  claim identical(result.yard, yard) and identical(result.blockers, old blockers)
+// With no `held_ids`, it supposes that no car is held by its length.
+pub fn Layout.new(yard: Yard, take held_ids: Set<Int> = Set()) -> Layout {
+  proved require every id in held_ids { is_held(yard, id) }
+  claim identical(result.yard, yard) and identical(result.held_ids, old held_ids)
 
   var links = List.filled(2 * yard.tracks.size, List<TrackEnd>())
   for (from, to) in yard.connections {
@@ -93,8 +93,8 @@ pub fn Layout.new(yard: Yard, take blockers: Set<Int> = Set()) -> Layout {
   for number, track in yard.tracks {
     invariant max_room.size == number and can_be_crossed.size == number
     invariant every done in 0..number {
-      max_room[done] == yard.tracks[done].length - stuck_on(yard, done)
-        and can_be_crossed[done] == is_passable(yard.tracks[done], blockers)
+      max_room[done] == yard.tracks[done].length - length_held_by_layout(yard, done)
+        and can_be_crossed[done] == is_passable(yard.tracks[done], held_ids)
     }
 
     (west, east) = (TrackEnd { track: number, end: :west }, TrackEnd { track: number, end: :east })
@@ -103,19 +103,20 @@ pub fn Layout.new(yard: Yard, take blockers: Set<Int> = Set()) -> Layout {
     prove if east_links.size > 0 { east_links.has(east_links[0]) }
     prove is_exit(yard, west) == (west_links.size > 0)
       and is_exit(yard, east) == (east_links.size > 0)
-    stuck = stuck_length(track, west_links.size > 0, east_links.size > 0)
-    prove stuck == stuck_on(yard, number)
-    max_room.push(track.length - stuck)
-    has_blocker = not blockers.is_empty() and track.cars.any(car => blockers.has(car.id))
-    can_be_crossed.push(track.open_ends is :both and track.repairs == 0 and not has_blocker)
+    held = held_length(track, west_links.size > 0, east_links.size > 0)
+    prove held == length_held_by_layout(yard, number)
+    max_room.push(track.length - held)
+    has_held_car = not held_ids.is_empty() and track.cars.any(car => held_ids.has(car.id))
+    can_be_crossed.push(track.open_ends is :both and track.repairs == 0 and not has_held_car)
   }
 
-  Layout { yard: proof_only(yard), links, max_room, blockers, can_be_crossed }
+  Layout { yard: proof_only(yard), links, max_room, held_ids, can_be_crossed }
 }
 
 // Adds up the cars that can't get to an exit without moving a car under repair.
-fn stuck_length(track: Track, has_west_exit: Bool, has_east_exit: Bool) -> Int {
-  claim result == stuck_among(track.cars, has_west_exit, has_east_exit).sum(car => car.length)
+fn held_length(track: Track, has_west_exit: Bool, has_east_exit: Bool) -> Int {
+  claim result
+    == cars_held_by_layout(track.cars, has_west_exit, has_east_exit).sum(car => car.length)
 
   if track.repairs == 0 and (has_west_exit or has_east_exit) { return 0 }
 
@@ -142,7 +143,7 @@ pub fn Layout.links_of(self, at: TrackEnd) -> [TrackEnd] {
 // end and the track can never be emptied by the other.
 pub fn Layout.is_blocked_for_good(self, at: TrackEnd, yard: Yard) -> Bool {
   proved require identical(@yard, yard) and yard.has_track(at.track)
-  claim result == (not is_exit(yard, at) and stuck_on(yard, at.track) > 0)
+  claim result == (not is_exit(yard, at) and length_held_by_layout(yard, at.track) > 0)
 
   links = @links_of(at)
   prove if links.size > 0 { links.has(links[0]) }

@@ -6,7 +6,7 @@ must not panic
 import ./aftermath { Parked, leaves_none_out, parked_cars, put_back, puts_back }
 import ./draft { is_merged }
 import ./fixed_order { is_out_of_order_for_good }
-import ./held { blockers_in, gathers, held_on, is_too_full_for }
+import ./held { ids_held_by_length, gathers, held_on, is_too_full_for }
 import ./layout { Layout }
 import ./route { Goal, car_can_come_first, routes }
 import ./search { search }
@@ -106,7 +106,7 @@ export fn plan_dig(yard: Yard, car: Int, to: TrackEnd, max_positions: Int) -> Pl
   claim terminates
 
   goal = goal_in(yard, car, to) catch reason { fail :refused(reason) }
-  layout = Layout(yard, blockers_in(yard))
+  layout = Layout(yard, ids_held_by_length(yard))
   if not car_can_come_first(yard, layout, goal) {
     // If only another car's length is in its way, it has a route, but that car has no room.
     fail if car_can_come_first(yard, Layout(yard), goal) { :no_room } else { :no_route }
@@ -229,17 +229,17 @@ fn train_moves(yard: Yard, train: Train, max_positions: Int) -> List<Move> fails
   if train.line_up(yard) is not none { return [] }
 
   // No car that's held on the destination can stand among the train's, unless it's one of them.
-  var blockers = blockers_in(yard)
-  blockers.extend(held_on(yard, train.to.track).map(car => car.id))
-  blockers.retain(id => not train.blocks.has(id))
-  layout = Layout(yard, blockers)
+  var held_ids = ids_held_by_length(yard)
+  held_ids.extend(held_on(yard, train.to.track).map(car => car.id))
+  held_ids.retain(id => not train.blocks.has(id))
+  layout = Layout(yard, held_ids)
   if not train_can_come_first(yard, layout, train) {
     fail if train_can_come_first(yard, Layout(yard), train) { :no_room } else { :no_route }
   }
 
   if is_too_full_for(yard, train.to.track, train.members) {
     prove every moves: List<Move> { not makes_up(yard, moves, train.cars, train.to) } by {
-      members_come_first(train, yard, moves, layout.blockers)
+      members_come_first(train, yard, moves, layout.held_ids)
     }
 
     fail :no_room
@@ -257,7 +257,7 @@ fn train_moves(yard: Yard, train: Train, max_positions: Int) -> List<Move> fails
 // Says whether each of a train's cars could get to its end, and one of them be first there.
 fn train_can_come_first(yard: Yard, layout: Layout, train: Train) -> Bool {
   proved require identical(layout.yard, yard) and train.is_in(yard)
-  proved require every id in layout.blockers { not train.blocks.has(id) }
+  proved require every id in layout.held_ids { not train.blocks.has(id) }
   claim if not result {
     every moves: List<Move> { not makes_up(yard, moves, train.cars, train.to) }
   }
@@ -271,7 +271,7 @@ fn train_can_come_first(yard: Yard, layout: Layout, train: Train) -> Bool {
     goal = Goal { car, to: train.to }
     if routes(yard, layout, goal).is_empty() {
       prove every moves: List<Move> { not makes_up(yard, moves, train.cars, train.to) } by {
-        members_come_first(train, yard, moves, layout.blockers)
+        members_come_first(train, yard, moves, layout.held_ids)
       }
 
       return false
@@ -282,7 +282,7 @@ fn train_can_come_first(yard: Yard, layout: Layout, train: Train) -> Bool {
 
   proof if not can_be_first {
     prove every moves: List<Move> { not makes_up(yard, moves, train.cars, train.to) } by {
-      members_come_first(train, yard, moves, layout.blockers)
+      members_come_first(train, yard, moves, layout.held_ids)
     }
   }
 
@@ -311,13 +311,13 @@ fn goal_in(yard: Yard, id: Int, to: TrackEnd) -> Goal fails Refusal {
 spec fn is_fault_of_request(reason: Refusal, yard: Yard, id: Int, to: TrackEnd) -> Bool {
   match reason {
     :no_such_car(named) => named == id and not yard.has_car(id)
-    :car_under_repair(named) => named == id and is_held_elsewhere(yard, id, to.track)
+    :car_under_repair(named) => named == id and is_under_repair_elsewhere(yard, id, to.track)
     else => yard.is_fault_of_end(reason, to)
   }
 }
 
 // Says that a car is under repair on another track than this one.
-spec fn is_held_elsewhere(yard: Yard, id: Int, track: Int) -> Bool {
+spec fn is_under_repair_elsewhere(yard: Yard, id: Int, track: Int) -> Bool {
   any number, other in yard.tracks {
     number != track and any car in other.cars { car.id == id and car.is_under_repair }
   }
@@ -325,7 +325,7 @@ spec fn is_held_elsewhere(yard: Yard, id: Int, track: Int) -> Bool {
 
 proof fn refusal_is_final(yard: Yard, id: Int, to: TrackEnd, moves: [Move]) {
   claim if digs_out(yard, moves, id, to) {
-    yard.has_car(id) and yard.is_open(to) and not is_held_elsewhere(yard, id, to.track)
+    yard.has_car(id) and yard.is_open(to) and not is_under_repair_elsewhere(yard, id, to.track)
   }
 
   after = replayed(yard, moves) else return

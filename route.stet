@@ -6,7 +6,8 @@ part proofs/no_route
 
 import ./held { held_car_is_spared, held_car_stays }
 import ./layout {
-  Costs, Layout, can_step, is_exit, is_next_to, replay_keeps_first, replay_keeps_stuck, stuck_on,
+  Costs, Layout, can_step, is_exit, is_next_to, replay_keeps_first, replay_keeps_held_length,
+  length_held_by_layout,
 }
 import ./parking { Rules }
 import ./track { Car, End, are_free, has_no_repairs, is_exposed, length_of }
@@ -230,7 +231,7 @@ spec fn has_room_for(room: Map<Int, Int>, yard: Yard, car: Car, way: Way, count:
 }
 
 // Adds up the cars between `car` and `exit`. Returns none if that end is closed, or one of them is
-// under repair or a blocker.
+// under repair or held.
 fn length_ahead(yard: Yard, layout: Layout, car: Car, exit: TrackEnd) -> Int? {
   proved require yard.has_track(exit.track) and yard.tracks[exit.track].cars.has(car)
   claim (result is not none) == can_leave_by(yard, layout, car, exit)
@@ -244,12 +245,12 @@ fn length_ahead(yard: Yard, layout: Layout, car: Car, exit: TrackEnd) -> Int? {
   for depth in 0..track.cars.size {
     invariant total == track.seen_from(exit.end)[..depth].sum(each => each.length)
     invariant every each in track.seen_from(exit.end)[..depth] {
-      each != car and not each.is_under_repair and not layout.blockers.has(each.id)
+      each != car and not each.is_under_repair and not layout.held_ids.has(each.id)
     }
 
     each = track.car_at(exit.end, depth)
     if each == car { return total }
-    if each.is_under_repair or layout.blockers.has(each.id) { return none }
+    if each.is_under_repair or layout.held_ids.has(each.id) { return none }
     total += each.length
   }
 

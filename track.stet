@@ -190,12 +190,12 @@ pub spec fn has_no_repairs(cars: [Car]) -> Bool {
   every car in cars { not car.is_under_repair }
 }
 
-// Says that none of the cars is under repair, or is one of the `blockers`.
-pub spec fn are_free(cars: [Car], blockers: Set<Int>) -> Bool {
-  every car in cars { not car.is_under_repair and not blockers.has(car.id) }
+// Says that none of the cars is under repair, or has one of the `held_ids`.
+pub spec fn are_free(cars: [Car], held_ids: Set<Int>) -> Bool {
+  every car in cars { not car.is_under_repair and not held_ids.has(car.id) }
 }
 
 // Says that `car` is among `cars`, with only free ones before it.
-pub spec fn is_exposed(cars: [Car], car: Car, blockers: Set<Int>) -> Bool {
-  any depth, each in cars { each == car and are_free(cars[..depth], blockers) }
+pub spec fn is_exposed(cars: [Car], car: Car, held_ids: Set<Int>) -> Bool {
+  any depth, each in cars { each == car and are_free(cars[..depth], held_ids) }
 }

@@ -25,10 +25,10 @@ pub proof fn blocks_tell_all(train: Train, yard: Yard) {
 }
 
 // In a train that's made up, each of its cars has only its own ahead of it, and one has none.
-pub proof fn members_come_first(train: Train, start: Yard, moves: [Move], blockers: Set<Int>) {
-  require train.is_in(start), every id in blockers { not train.blocks.has(id) }
+pub proof fn members_come_first(train: Train, start: Yard, moves: [Move], held_ids: Set<Int>) {
+  require train.is_in(start), every id in held_ids { not train.blocks.has(id) }
   claim if makes_up(start, moves, train.cars, train.to) and replayed(start, moves) is some(after) {
-    (every car in train.members { is_exposed(after.seen_from(train.to), car, blockers) })
+    (every car in train.members { is_exposed(after.seen_from(train.to), car, held_ids) })
       and any car in train.members { after.has_first(car.id, train.to) }
   }
 
@@ -40,8 +40,8 @@ pub proof fn members_come_first(train: Train, start: Yard, moves: [Move], blocke
     prove any car in train.members { car.id == line[depth].id }
   }
 
-  prove are_free(line[..train.cars.size], blockers)
-  prove every car in train.members { is_exposed(line, car, blockers) }
+  prove are_free(line[..train.cars.size], held_ids)
+  prove every car in train.members { is_exposed(line, car, held_ids) }
 }
 
 pub proof fn same_ids_are_made_up(a: Yard, b: Yard, ids: [Int], cars: [TrainCar], to: TrackEnd) {

@@ -6,9 +6,9 @@
 
 part of route
 
-// Says that no blocker and no car under repair stands between `car` and the open end `at`.
+// Says that no held car and no car under repair stands between `car` and the open end `at`.
 spec fn can_leave_by(yard: Yard, layout: Layout, car: Car, at: TrackEnd) -> Bool {
-  yard.is_open(at) and is_exposed(yard.seen_from(at), car, layout.blockers)
+  yard.is_open(at) and is_exposed(yard.seen_from(at), car, layout.held_ids)
 }
 
 spec fn can_pass(layout: Layout, car: Car, home: Int, from: TrackEnd, to: TrackEnd) -> Bool {
@@ -53,10 +53,10 @@ proof fn stays_cut_off(layout: Layout, goal: Goal, home: Int, from: TrackEnd, to
   claim if can_pass(layout, goal.car, home, from, to) { is_cut_off(layout, goal, home, to) }
 }
 
-proof fn exposed_in_join(near: [Car], far: [Car], car: Car, blockers: Set<Int>) {
-  claim is_exposed(near + far, car, blockers)
-    == (is_exposed(near, car, blockers)
-      or (are_free(near, blockers) and is_exposed(far, car, blockers)))
+proof fn exposed_in_join(near: [Car], far: [Car], car: Car, held_ids: Set<Int>) {
+  claim is_exposed(near + far, car, held_ids)
+    == (is_exposed(near, car, held_ids)
+      or (are_free(near, held_ids) and is_exposed(far, car, held_ids)))
 }
 
 proof fn move_keeps_trapped(
@@ -71,10 +71,11 @@ proof fn move_keeps_trapped(
 
   require start.has_track(home), start.tracks[home].cars.has(goal.car)
   require before.has_links_of(start), before.keeps_repairs_of(start), before.allows(move)
-  require are_free(before.seen_from(move.from)[..move.count], layout.blockers)
-  require are_free(start.tracks[move.to.track].cars, layout.blockers)
-    or not are_free(before.tracks[move.to.track].cars, layout.blockers)
-  require stuck_on(before, move.to.track) >= stuck_on(start, move.to.track)
+  require are_free(before.seen_from(move.from)[..move.count], layout.held_ids)
+  require are_free(start.tracks[move.to.track].cars, layout.held_ids)
+    or not are_free(before.tracks[move.to.track].cars, layout.held_ids)
+  require length_held_by_layout(before, move.to.track)
+    >= length_held_by_layout(start, move.to.track)
   require is_trapped(layout, goal, home, start), is_trapped(layout, goal, home, before)
   require can_leave_by(moved(before, move), layout, goal.car, at)
 
@@ -84,23 +85,23 @@ proof fn move_keeps_trapped(
   after = moved(before, move)
   cut = before.seen_from(move.from)[..move.count]
   prove before.seen_from(move.from) == cut + after.seen_from(move.from)
-  exposed_in_join(cut, after.seen_from(move.from), car, layout.blockers)
+  exposed_in_join(cut, after.seen_from(move.from), car, layout.held_ids)
   if can_leave_by(before, layout, car, at) { return }
 
   if at.track == move.from.track {
     prove at != move.from
     prove before.seen_from(at) == after.seen_from(at) + cut.reversed()
-    exposed_in_join(after.seen_from(at), cut.reversed(), car, layout.blockers)
+    exposed_in_join(after.seen_from(at), cut.reversed(), car, layout.held_ids)
     return
   }
 
   // So the car has just come onto this track, in the string that moved.
   prove at.track == move.to.track
   if at == move.to {
-    exposed_in_join(cut.reversed(), before.seen_from(at), car, layout.blockers)
+    exposed_in_join(cut.reversed(), before.seen_from(at), car, layout.held_ids)
   } else {
     prove after.seen_from(at) == before.seen_from(at) + cut
-    exposed_in_join(before.seen_from(at), cut, car, layout.blockers)
+    exposed_in_join(before.seen_from(at), cut, car, layout.held_ids)
   }
 
   prove cut.has(car)
@@ -110,10 +111,10 @@ proof fn move_keeps_trapped(
   stays_cut_off(layout, goal, home, move.from, move.to)
   if at == move.to { return }
 
-  prove are_free(before.tracks[at.track].cars, layout.blockers)
-  prove are_free(start.tracks[at.track].cars, layout.blockers)
+  prove are_free(before.tracks[at.track].cars, layout.held_ids)
+  prove are_free(start.tracks[at.track].cars, layout.held_ids)
   if at.track == home {
-    prove start.seen_from(at).has(car) and are_free(start.seen_from(at), layout.blockers)
+    prove start.seen_from(at).has(car) and are_free(start.seen_from(at), layout.held_ids)
     prove can_leave_by(start, layout, car, at)
   } else {
     stays_cut_off(layout, goal, home, move.to, at)
@@ -134,17 +135,17 @@ proof fn replay_keeps_trapped(layout: Layout, goal: Goal, home: Int, moves: [Mov
   replay_keeps_trapped(layout, goal, home, earlier, before)
   replay_keeps_layout(start, earlier, before)
   replay_keeps_cars(start, earlier, before)
-  replay_keeps_stuck(start, earlier, before, last.to.track)
+  replay_keeps_held_length(start, earlier, before, last.to.track)
   prove every car in before.seen_from(last.from)[..last.count] {
-    not layout.blockers.has(car.id)
+    not layout.held_ids.has(car.id)
   } by {
-    if layout.blockers.has(car.id) { held_car_is_spared(start, earlier, before, last, car.id) }
+    if layout.held_ids.has(car.id) { held_car_is_spared(start, earlier, before, last, car.id) }
   }
 
   prove every car in start.tracks[last.to.track].cars {
-    not layout.blockers.has(car.id) or before.tracks[last.to.track].cars.has(car)
+    not layout.held_ids.has(car.id) or before.tracks[last.to.track].cars.has(car)
   } by {
-    if layout.blockers.has(car.id) { held_car_stays(start, earlier, before, last.to.track, car) }
+    if layout.held_ids.has(car.id) { held_car_stays(start, earlier, before, last.to.track, car) }
   }
 
   prove every at: TrackEnd {
@@ -171,7 +172,7 @@ proof fn trapped_car_stays_buried(layout: Layout, goal: Goal, home: Int, moves: 
 
 proof fn blocked_end_is_final(start: Yard, goal: Goal, home: Int, moves: [Move]) {
   require goal.is_in(start), start.has_track(home), start.tracks[home].cars.has(goal.car)
-  require not is_exit(start, goal.to), stuck_on(start, goal.to.track) > 0
+  require not is_exit(start, goal.to), length_held_by_layout(start, goal.to.track) > 0
   require not start.has_first(goal.car.id, goal.to)
   require every end: End {
     not start.connections.has((TrackEnd { track: home, end }, goal.to))
