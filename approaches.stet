@@ -2,6 +2,7 @@
 
 must not panic
 
+import ./held { Limits, limits_in }
 import ./layout { Layout, slot }
 import ./track { End, Track }
 import ./yard { TrackEnd, Yard }
@@ -31,9 +32,9 @@ fn Approach.beats(self, other: Approach) -> Bool {
 pub type Approaches {
   pub readonly entry: TrackEnd,
   by_exit: Map<TrackEnd, Approach>,
-  // The longest car that can leave by each end of a track that's open at both, but can't be
-  // crossed.
-  longest_out: Map<TrackEnd, Int>,
+  // The limits of each track that's open at both ends, but can't be crossed. Any other has only one
+  // way out, or can be cleared from whichever end its cars fit.
+  limits: Map<Int, Limits>,
   // The ends where a car that came off one under repair would be cut off from the entry. None is
   // listed if that's so of them all, since the cars in the way have to go somewhere.
   pub readonly dead_ends: Set<TrackEnd>,
@@ -46,12 +47,8 @@ fn Approaches.new(yard: Yard, layout: Layout, entry: TrackEnd) -> Approaches {
   onward = onward_approaches(layout, entry)
 
   // The first move may be off a track under repair, so it's found among the connections.
-  var by_exit = Map<TrackEnd, Approach>(), longest_out = Map<TrackEnd, Int>()
+  var by_exit = Map<TrackEnd, Approach>()
   for (from, to) in yard.connections {
-    if not layout.can_be_crossed[from.track] and yard.tracks[from.track].open_ends is :both {
-      longest_out[from] = max(yard.tracks[to.track].length, longest_out.get(from) else 0)
-    }
-
     approach = (onward.get(to) else continue).preceded_by(from, to)
     if by_exit.get(from) is some(other) and not approach.beats(other) { continue }
     by_exit[from] = approach
@@ -67,9 +64,24 @@ fn Approaches.new(yard: Yard, layout: Layout, entry: TrackEnd) -> Approaches {
   Approaches {
     entry,
     by_exit,
-    longest_out,
+    limits: limits_of_divided_tracks(yard, layout),
     dead_ends: if onward.size > 1 { dead_ends } else { Set() },
   }
+}
+
+// These count the tracks under repair too. That only sways which end a cut is coupled for, since
+// its route is found afresh when it's dug out.
+fn limits_of_divided_tracks(yard: Yard, layout: Layout) -> Map<Int, Limits> {
+  proved require yard.has_layout_of(layout.yard)
+
+  var divided = Map<Int, Limits>()
+  for track, limits in limits_in(yard, counts_repair_tracks: true) {
+    if not layout.can_be_crossed[track] and yard.tracks[track].open_ends is :both {
+      divided[track] = limits
+    }
+  }
+
+  divided
 }
 
 // Returns the best way on to the entry for a string that has just come to each end. This is
@@ -122,7 +134,10 @@ pub fn Approaches.of(self, number: Int, track: Track, index: Int) -> Approach? {
     approach = @by_exit.get(exit) else continue
     ahead = if end is :west { track.cars[..index] } else { track.cars[index + 1..] }
     if track.repairs > 0 and ahead.any(car => car.is_under_repair) { continue }
-    if @longest_out.get(exit) is some(limit) and ahead.any(car => car.length > limit) { continue }
+    if @limits.get(number) is some(limits) and ahead.any(car => car.length > limits.at(end)) {
+      continue
+    }
+
     if best is some(other) and not approach.beats(other) { continue }
     best = approach
   }

@@ -11,7 +11,7 @@ must not panic
 
 part proofs/held_cars
 
-import ./track { Car }
+import ./track { Car, End }
 import ./yard {
   Move, Position, TrackEnd, Yard, has_one_place, leads_to, moved, part_way, replay_keeps_layout,
   replayed,
@@ -43,20 +43,26 @@ pub spec fn is_held(yard: Yard, id: Int) -> Bool {
   stays_held(yard, yard, id)
 }
 
-// The length of the longest track that cars can move to from each end of a track, or 0 if none.
-data Limits { west: Int = 0, east: Int = 0 }
+// For each end of a track, a length that no car can exceed and still leave there.
+pub data Limits { west: Int = 0, east: Int = 0 }
+
+pub fn Limits.at(self, end: End) -> Int {
+  if end is :west { @west } else { @east }
+}
 
 spec fn Limits.are_for(self, yard: Yard, track: Int) -> Bool {
   every from: TrackEnd {
     every to: TrackEnd {
       if from.track == track and yard.has_link(from, to) {
-        yard.tracks[to.track].length <= if from.end is :west { @west } else { @east }
+        yard.tracks[to.track].length <= @at(from.end)
       }
     }
   }
 }
 
-fn limits_in(yard: Yard) -> List<Limits> {
+// Each limit is the length of the longest track that's connected at that end, or 0 if there's none.
+// A track under repair takes no cars, so it's usually left out, which gives tighter limits.
+pub fn limits_in(yard: Yard, counts_repair_tracks: Bool = false) -> List<Limits> {
   claim result.size == yard.tracks.size
   claim every track, limits in result { limits.are_for(yard, track) }
 
@@ -66,14 +72,13 @@ fn limits_in(yard: Yard) -> List<Limits> {
     invariant every a: TrackEnd {
       every b: TrackEnd {
         if yard.has_link(a, b) and not _rest.has((a, b)) {
-          yard.tracks[b.track].length
-            <= if a.end is :west { limits[a.track].west } else { limits[a.track].east }
+          yard.tracks[b.track].length <= limits[a.track].at(a.end)
         }
       }
     }
 
     target = yard.tracks[to.track]
-    if target.repairs > 0 { continue }
+    if target.repairs > 0 and not counts_repair_tracks { continue }
     edit own = limits[from.track]
     if from.end is :west {
       own.west = max(own.west, target.length)
