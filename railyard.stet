@@ -6,9 +6,10 @@ must not panic
 import ./aftermath { Parked, leaves_none_out, parked_cars, put_back, puts_back }
 import ./draft { is_merged }
 import ./fixed_order { is_out_of_order_for_good }
-import ./held { ids_held_by_length, gathers, held_on, is_too_full_for }
+import ./held { is_too_full_for }
 import ./layout { Layout }
-import ./route { Goal, car_can_come_first, routes }
+import ./request { Request }
+import ./route { Goal }
 import ./search { search }
 import ./train {
   Train, TrainCar, is_fault_of_train, is_made_up, makes_up, members_come_first,
@@ -106,18 +107,7 @@ export fn plan_dig(yard: Yard, car: Int, to: TrackEnd, max_positions: Int) -> Pl
   claim terminates
 
   goal = goal_in(yard, car, to) catch reason { fail :refused(reason) }
-  layout = Layout(yard, ids_held_by_length(yard))
-  if not car_can_come_first(yard, layout, goal) {
-    // If only another car's length is in its way, it has a route, but that car has no room.
-    fail if car_can_come_first(yard, Layout(yard), goal) { :no_room } else { :no_route }
-  }
-
-  moves = match search(yard, layout, :dig(goal), max_positions) {
-    :found(found) => found
-    :tried_everything => fail :no_room
-    :reached_limit => fail :gave_up
-  }
-
+  moves = moves_to_meet(yard, :dig(goal), max_positions)
   after = yard.try_moves(moves) catch _ { panic("the planner's moves can be carried out") }
   Plan {
     moves,
@@ -189,7 +179,7 @@ export fn plan_train(
   train = Train(yard, cars, to) catch reason { fail :refused(reason) }
   usable = yard.leaving_alone(left_alone) catch reason { fail :refused(reason) }
 
-  moves = train_moves(usable, train, max_positions) catch problem {
+  moves = moves_to_meet(usable, :make_up(train), max_positions) catch problem {
     proof if problem is not :gave_up {
       prove every list: List<Move> {
         not (keeps_off(list, left_alone) and makes_up(yard, list, cars, to))
@@ -215,78 +205,40 @@ export fn plan_train(
   TrainPlan { moves, cars: ids, parked: parked_cars(usable, after, ids), put_back: back }
 }
 
-fn train_moves(yard: Yard, train: Train, max_positions: Int) -> List<Move> fails NoPlan {
-  proved require train.is_in(yard)
-  claim if succeeds {
-    makes_up(yard, result, train.cars, train.to) and is_merged(result)
-  }
-
+// Looks for a reason why there can be no plan, and searches only if it finds none.
+fn moves_to_meet(yard: Yard, request: Request, max_positions: Int) -> List<Move> fails NoPlan {
+  proved require request.is_in(yard)
+  claim if succeeds { request.is_met_by(yard, result) and is_merged(result) }
   claim never fails :refused(_)
   claim if fails problem and problem is not :gave_up {
-    every moves: List<Move> { not makes_up(yard, moves, train.cars, train.to) }
+    every moves: List<Move> { not request.is_met_by(yard, moves) }
   }
 
-  if train.line_up(yard) is not none { return [] }
+  if request is :make_up(train) and train.line_up(yard) is not none { return [] }
 
-  // No car that's held on the destination can stand among the train's, unless it's one of them.
-  var held_ids = ids_held_by_length(yard)
-  held_ids.extend(held_on(yard, train.to.track).map(car => car.id))
-  held_ids.retain(id => not train.blocks.has(id))
-  layout = Layout(yard, held_ids)
-  if not train_can_come_first(yard, layout, train) {
-    fail if train_can_come_first(yard, Layout(yard), train) { :no_room } else { :no_route }
+  layout = Layout(yard, request.held_ids_in(yard))
+  if not request.is_in_reach(yard, layout) {
+    // If only held cars are in the way, there's a route, but those cars have no room to leave it.
+    fail if request.is_in_reach(yard, Layout(yard)) { :no_room } else { :no_route }
   }
 
-  if is_too_full_for(yard, train.to.track, train.members) {
-    prove every moves: List<Move> { not makes_up(yard, moves, train.cars, train.to) } by {
-      members_come_first(train, yard, moves, layout.held_ids)
-    }
-
-    fail :no_room
-  }
-
-  if is_out_of_order_for_good(yard, train) { fail :no_room }
-
-  match search(yard, layout, :make_up(train), max_positions) {
-    :found(moves) => moves
-    :tried_everything => fail :no_room
-    :reached_limit => fail :gave_up
-  }
-}
-
-// Says whether each of a train's cars could get to its end, and one of them be first there.
-fn train_can_come_first(yard: Yard, layout: Layout, train: Train) -> Bool {
-  proved require identical(layout.yard, yard) and train.is_in(yard)
-  proved require every id in layout.held_ids { not train.blocks.has(id) }
-  claim if not result {
-    every moves: List<Move> { not makes_up(yard, moves, train.cars, train.to) }
-  }
-
-  var can_be_first = false
-  for index, car in train.members {
-    invariant can_be_first or every tried in train.members[..index] {
-      every moves: List<Move> { not digs_out(yard, moves, tried.id, train.to) }
-    }
-
-    goal = Goal { car, to: train.to }
-    if routes(yard, layout, goal).is_empty() {
+  if request is :make_up(train) {
+    if is_too_full_for(yard, train.to.track, train.members) {
       prove every moves: List<Move> { not makes_up(yard, moves, train.cars, train.to) } by {
         members_come_first(train, yard, moves, layout.held_ids)
       }
 
-      return false
+      fail :no_room
     }
 
-    can_be_first = can_be_first or car_can_come_first(yard, layout, goal)
+    if is_out_of_order_for_good(yard, train) { fail :no_room }
   }
 
-  proof if not can_be_first {
-    prove every moves: List<Move> { not makes_up(yard, moves, train.cars, train.to) } by {
-      members_come_first(train, yard, moves, layout.held_ids)
-    }
+  match search(yard, layout, request, max_positions) {
+    :found(moves) => moves
+    :tried_everything => fail :no_room
+    :reached_limit => fail :gave_up
   }
-
-  can_be_first
 }
 
 fn goal_in(yard: Yard, id: Int, to: TrackEnd) -> Goal fails Refusal {
