@@ -246,8 +246,7 @@ fn clear_way(edit draft: Draft, layout: Layout, reserved: Reserved, way: [Move],
 
     // A car that's too long for the rest of the way may be able to leave by the other end.
     if draft.yard.tracks[track].cars.any(car => car.length > limit) {
-      back = TrackEnd { track, end: onward.end.opposite() }
-      _ = park_until(edit draft, layout, nearer, back, all_of_it)
+      _ = park_until(edit draft, layout, nearer, onward.far_end(), all_of_it)
     }
   }
 }

@@ -44,7 +44,7 @@ const detours: List<Detour> = End.all.flat_map(exit => [
 // Parks as many of a track's cars as there are places for.
 fn empty_track(edit draft: Draft, layout: Layout, goal: Goal, track: Int, detour: Detour) {
   proved require identical(layout.yard, draft.start) and layout.yard.has_track(track)
-  claim identical(draft.start, old draft.start) and (old draft.moves).is_prefix_of(draft.moves)
+  claim extends(draft, old draft)
 
   exit = TrackEnd { track, end: detour.exit }
   reserved = Reserved { exit, room: Map(), destination: goal.to.track, rules: goal.rules }

@@ -124,7 +124,7 @@ fn fetch(edit draft: Draft, goal: Goal, route: Route) {
   proved require route.suits(draft.start, goal) and draft.start.is_open(goal.to)
   proved require draft.yard.seen_from(route.exit).first() == goal.car
   proved require has_room(draft.yard, route.room)
-  claim identical(draft.start, old draft.start) and (old draft.moves).is_prefix_of(draft.moves)
+  claim extends(draft, old draft)
   claim draft.yard.has_first(goal.car.id, goal.to)
 
   spec way = route.way(goal)
@@ -154,14 +154,13 @@ fn clear_route(edit draft: Draft, layout: Layout, reserved: Reserved) -> Bool {
     layout.yard.has_track(track) and track != reserved.exit.track and room >= 0
   }
 
-  claim identical(draft.start, old draft.start) and (old draft.moves).is_prefix_of(draft.moves)
+  claim extends(draft, old draft)
   claim reserved.keeps_exit(old draft.yard, draft.yard)
   claim if result { has_room(draft.yard, reserved.room) } else { not reserved.room.is_empty() }
 
   // Clearing one track may open the way to clear another, so this goes on while any car moves.
   loop {
-    invariant identical(draft.start, old draft.start)
-      and (old draft.moves).is_prefix_of(draft.moves)
+    invariant extends(draft, old draft)
     invariant reserved.keeps_exit(old draft.yard, draft.yard)
 
     decreases reserved.shortfall_in(draft.yard)
@@ -170,8 +169,7 @@ fn clear_route(edit draft: Draft, layout: Layout, reserved: Reserved) -> Bool {
     moves_before = draft.moves.size
     var is_clear = true
     for track, room in reserved.room {
-      invariant identical(draft.start, old draft.start)
-        and (old draft.moves).is_prefix_of(draft.moves)
+      invariant extends(draft, old draft)
       invariant reserved.keeps_exit(old draft.yard, draft.yard)
       invariant every done, length in reserved.room {
         not is_clear or _rest.has(done) or draft.yard.tracks[done].room >= length
@@ -195,7 +193,7 @@ fn clear_route(edit draft: Draft, layout: Layout, reserved: Reserved) -> Bool {
 fn make_room(edit draft: Draft, layout: Layout, reserved: Reserved, track: Int, room: Int) -> Bool {
   proved require identical(layout.yard, draft.start)
   proved require layout.yard.has_track(track) and track != reserved.exit.track and room >= 0
-  claim identical(draft.start, old draft.start) and (old draft.moves).is_prefix_of(draft.moves)
+  claim extends(draft, old draft)
   claim reserved.keeps_room(old draft.yard, draft.yard)
   claim reserved.keeps_exit(old draft.yard, draft.yard)
   claim if result { draft.yard.tracks[track].room >= room }

@@ -42,8 +42,7 @@ test "each path is as cheap as any that a plain search finds" (seed: u32) {
   (yard, model) = random_yard(edit rng, 0)
   costs = model.lengths.map(_ => Costs { to_enter: rng.below(5), to_cross: rng.below(5) })
   start = random_open_end(edit rng, model)
-  steps =
-    model.connections + model.open_ends.map(at => (at, TrackEnd { ..at, end: at.end.opposite() }))
+  steps = model.connections + model.open_ends.map(at => (at, at.far_end()))
 
   var cheapest = Map.of_pairs([(start, 0)])
   for _ in 0..2 * costs.size {

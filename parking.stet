@@ -4,7 +4,7 @@ must not panic
 
 part proofs/trips
 
-import ./draft { Draft }
+import ./draft { Draft, extends }
 import ./layout { Costs, Layout, Paths, can_cross, can_enter }
 import ./track { Car }
 import ./way { Way, comes_forward, left_behind, stands_behind, stays_behind }
@@ -82,7 +82,7 @@ pub fn park(
   spec before = old draft.yard
 
   proved require identical(layout.yard, draft.start) and draft.yard.has_track(from.track)
-  claim identical(draft.start, old draft.start) and (old draft.moves).is_prefix_of(draft.moves)
+  claim extends(draft, old draft)
   claim reserved.keeps_room(before, draft.yard)
   claim if length <= 0 { result and identical(draft, old draft) }
 
@@ -103,8 +103,7 @@ pub fn park(
 
   var left = length
   while left > 0 {
-    invariant identical(draft.start, old draft.start)
-      and (old draft.moves).is_prefix_of(draft.moves)
+    invariant extends(draft, old draft)
     invariant left <= length
       and (left < length or identical(draft, old draft))
       and (length > 0 or left == length)

@@ -107,7 +107,7 @@ pub fn Layout.explore(self, start: TrackEnd, costs: [Costs]) -> Paths {
       }
     }
 
-    far_end = TrackEnd { ..at, end: at.end.opposite() }
+    far_end = at.far_end()
     if not is_reached[slot(far_end)] and costs[at.track].to_cross is some(cost) {
       offer(edit waiting, Step { cost: step.cost + cost, to: far_end, source })
     }

@@ -89,7 +89,7 @@ pub spec fn Way.outcome(self, yard: Yard, count: Int) -> Yard {
     string_leaves_room(yard, @start, count, @goal, after, TrackEnd { track: number, end: :west })
   }
 
-  spec far_end = TrackEnd { ..@goal, end: @goal.end.opposite() }
+  spec far_end = @goal.far_end()
   prove after.seen_from(far_end) == after.seen_from(@goal).reversed()
   prove left_behind(yard, @start, count, far_end)
     == left_behind(yard, @start, count, @goal).reversed()

@@ -74,7 +74,7 @@ proof fn string_can_move(yard: Yard, start: TrackEnd, move: Move, now: Yard) {
   prove now.allows(move)
 
   after = moved(now, move)
-  far_end = TrackEnd { ..move.from, end: move.from.end.opposite() }
+  far_end = move.from.far_end()
   prove after.seen_from(move.from) == left_behind(yard, start, move.count, move.from)
   prove after.seen_from(far_end) == after.seen_from(move.from).reversed()
   prove left_behind(yard, start, move.count, far_end)
