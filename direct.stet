@@ -6,8 +6,9 @@ must not panic
 part clearing, detour
 
 import ./draft { Draft, extends, is_merged }
-import ./layout { Costs, Layout }
-import ./parking { Reserved, Rules, gains_room, park, quicker_end, shortfall_shrinks }
+import ./layout { Layout }
+import ./parking { Reserved, Rules, park, quicker_end, shortfall_shrinks }
+import ./room { make_room, make_room_from, reserve }
 import ./route { Goal, Route, goal_stays_in, routes }
 import ./track { End }
 import ./way { stays_behind }
@@ -186,24 +187,4 @@ fn clear_route(edit draft: Draft, layout: Layout, reserved: Reserved) -> Bool {
     if is_clear { return true }
     if draft.moves.size == moves_before { return false }
   }
-}
-
-// Parks cars from the quicker end of a track, and then from the other, until it has `room`. Says
-// whether it has.
-fn make_room(edit draft: Draft, layout: Layout, reserved: Reserved, track: Int, room: Int) -> Bool {
-  proved require identical(layout.yard, draft.start)
-  proved require layout.yard.has_track(track) and track != reserved.exit.track and room >= 0
-  claim extends(draft, old draft)
-  claim reserved.keeps_room(old draft.yard, draft.yard)
-  claim reserved.keeps_exit(old draft.yard, draft.yard)
-  claim if result { draft.yard.tracks[track].room >= room }
-  claim identical(draft, old draft) or gains_room(old draft.yard, draft.yard, track, room)
-
-  first = quicker_end(draft.yard, layout, reserved, TrackEnd { track, end: :west }, room)
-  for from in [first, first.far_end()] {
-    shortfall = room - draft.yard.tracks[track].room
-    if park(edit draft, layout, reserved, from, shortfall, is_last: false) { return true }
-  }
-
-  false
 }
