@@ -6,7 +6,8 @@ must not panic
 
 import ./approaches { Approaches, Access }
 import ./coupling { Coupled }
-import ./direct { dig_plan, park_from_far_end, room_plan }
+import ./destination { park_from_far_end, room_plan }
+import ./direct { dig_plan }
 import ./draft { Draft, extends, is_merged }
 import ./held { ids_held_by_length }
 import ./layout { Layout }
@@ -255,7 +256,7 @@ fn ferry(edit draft: Draft, edit cuts: Coupled, train: Train, access: Access, ca
       // The cars in its way have no room on their own side, so they go over the destination too.
       cuts.switch_to(other, draft.yard, is_through: true)
       var again = next_goal(cuts, access, :ferried) else return false
-      again.rules.closed = Set.of([main, other])
+      again.rules.closed = Set()
       if not dig_out(edit draft, edit cuts, again, tries_hard: true) { return false }
     }
 
@@ -378,8 +379,8 @@ fn next_goal(cuts: Coupled, access: Access, share: Share) -> Goal? {
 
   approaches = approaches_for(access, share)
   entry = approaches.entry
-  var best: (Int, Int, Car)? = none, rules = Rules { closed: approaches.dead_ends }
-  rules.closed.extend([entry, entry.far_end()])
+  var best: (Int, Int, Car)? = none
+  var rules = Rules { seals_destination: true, closed: approaches.dead_ends }
   rules.urgency[entry.track] = last_turn + 1
   for number, track in cuts.draft.yard.tracks {
     invariant if best is some(found) { yard.has_car(found.2.id) and yard.is_only(found.2) }

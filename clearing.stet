@@ -72,50 +72,3 @@ fn plan_beyond(edit draft: Draft, layout: Layout, goal: Goal, route: Route) -> L
   draft.rewind(start)
   plan
 }
-
-// Returns moves that park cars from `exit` until its track has `room`, and leaves the draft as it
-// was. Unless it tries hard, it clears no way for them.
-pub fn room_plan(
-  edit draft: Draft,
-  exit: TrackEnd,
-  room: Int,
-  rules: Rules,
-  tries_hard: Bool,
-) -> List<Move>? {
-  proved require draft.moves.is_empty() and draft.yard.has_track(exit.track) and room >= 0
-  claim identical(draft, old draft)
-
-  // This plans no route, so it needn't know which cars are held by length. Parking stops at a car
-  // that doesn't fit, and clearing crosses the track of one only as a last resort.
-  layout = Layout(draft.yard)
-  reserved = Reserved {
-    exit,
-    room: Map.of_pairs([(exit.track, room)]),
-    destination: exit.track,
-    rules,
-  }
-
-  _ = make_room_from(edit draft, layout, reserved, exit, room, clears_ways: tries_hard)
-  plan = if draft.yard.tracks[exit.track].room >= room { some(draft.merged_moves()) } else { none }
-  draft.rewind(0)
-  plan
-}
-
-// Parks cars from the other end of a track until it has `room`, if that's quicker than the `usual`,
-// or if a held car keeps some of them from that end.
-pub fn park_from_far_end(edit draft: Draft, layout: Layout, usual: TrackEnd, room: Int) {
-  proved require identical(layout.yard, draft.start) and layout.yard.has_track(usual.track)
-  proved require room >= 0
-  claim extends(draft, old draft)
-
-  reserved = Reserved {
-    exit: usual,
-    room: Map.of_pairs([(usual.track, room)]),
-    destination: usual.track,
-  }
-
-  if not layout.can_be_crossed[usual.track]
-      or quicker_end(draft.yard, layout, reserved, usual, room) != usual {
-    _ = make_room_from(edit draft, layout, reserved, usual.far_end(), room)
-  }
-}

@@ -7,7 +7,7 @@ part clearing, detour
 
 import ./draft { Draft, extends, is_merged }
 import ./layout { Layout }
-import ./parking { Reserved, Rules, park, quicker_end, shortfall_shrinks }
+import ./parking { Reserved, park, shortfall_shrinks }
 import ./room { make_room, make_room_from, reserve }
 import ./route { Goal, Route, goal_stays_in, routes }
 import ./track { End }

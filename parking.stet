@@ -10,21 +10,24 @@ import ./track { Car }
 import ./way { Way, comes_forward, left_behind, stands_behind, stays_behind }
 import ./yard { Move, TrackEnd, Yard }
 
-// What parked cars have to leave free for the car that's being dug out.
+// What parked cars have to leave free, for a car that's being dug out or a train that's to come in.
 pub data Reserved {
-  // The end by which it will leave its track.
+  // The end that's being uncovered. The car will leave its track there, or the train come in.
   exit: TrackEnd,
-  // The room that it needs on each track of its route. To cross a track, it needs all of it. If its
-  // own track is listed, no cars go around to the back of that.
+  // The room that's needed on each track. To cross a track, a car needs all of it. If the exit's
+  // track is listed, no cars go around to the back of that.
   room: Map<Int, Int>,
-  // The track that it's going to, which takes other cars only if need be.
+  // The track where the car or the train is wanted, which takes other cars only if need be.
   destination: Int,
   rules: Rules = Rules {},
 }
 
-// What the rest of a train asks of parking, while one of its cuts is dug out.
+// What the rest of a train asks of parking, while it's being made up.
 pub data Rules {
-  // No cars are parked at these ends. If one is the destination's, none are taken off there either.
+  // No cars are parked on the destination or taken off it, so what's been brought in stays as it
+  // is.
+  seals_destination: Bool = false,
+  // No cars are parked at these ends.
   closed: Set<TrackEnd> = Set(),
   // How soon a track's cars will be wanted. Of places that are equally near, the least urgent is
   // used.
@@ -35,6 +38,10 @@ pub data Rules {
 const move_cost = 1 << 50
 
 pub type Urgency = Int where 0 <= it < move_cost
+
+fn Reserved.is_sealed(self, track: Int) -> Bool {
+  @rules.seals_destination and track == @destination
+}
 
 // Says that no track has given up room that's reserved on it.
 pub spec fn Reserved.keeps_room(self, before: Yard, after: Yard) -> Bool {
@@ -196,7 +203,7 @@ fn Job.moves_to_expect(self) -> i128 {
 fn Job.next_trip(self) -> Trip? {
   claim if result is some(trip) { trip.is_sound(@yard, @reserved, @from, @left) }
 
-  if @from.track == @reserved.destination and @reserved.rules.closed.has(@from) { return none }
+  if @reserved.is_sealed(@from.track) { return none }
 
   lengths = @string_lengths()
   shortest = try lengths.first()
@@ -326,7 +333,9 @@ fn Job.nearest_place(
 fn Job.can_park(self, at: TrackEnd, length: Length) -> Bool {
   require 0 <= at.track < @yard.tracks.size
 
-  if at == @reserved.exit or @reserved.rules.closed.has(at) { return false }
+  if at == @reserved.exit or @reserved.is_sealed(at.track) or @reserved.rules.closed.has(at) {
+    return false
+  }
 
   // Cars that go around to the back of their own track clear its exit, but make no room on it.
   if at.track == @from.track {
