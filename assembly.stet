@@ -11,11 +11,11 @@ import ./direct { dig_plan }
 import ./draft { Draft, extends, is_merged }
 import ./held { ids_held_by_length }
 import ./layout { Layout }
+import ./next_cut { Pick, next_goal }
 import ./parking { Rules }
 import ./route { Goal }
-import ./track { Car }
 import ./train { Train, TrainCar, is_made_up, makes_up }
-import ./yard { Move, Refusal, TrackEnd, Yard, id_names_one_car }
+import ./yard { Move, Refusal, TrackEnd, Yard }
 
 // Returns a list that has the draft's own moves first, and leaves the draft as it was. If it tries
 // hard, it keeps strings together where it can, and digs as hard as for a single car.
@@ -249,13 +249,13 @@ fn ferry(edit draft: Draft, edit cuts: Coupled, train: Train, access: Access, ca
   // There are no more cuts than cars.
   for _ in train.cars {
     cuts.switch_to(other, draft.yard)
-    goal = next_goal(cuts, access, :ferried) else break
+    goal = next_goal(cuts, access, access.other, :any_stranded) else break
     if not dig_out(edit draft, edit cuts, goal, tries_hard: true) {
       if cars is :train_only { return false }
 
       // The cars in its way have no room on their own side, so they go over the destination too.
       cuts.switch_to(other, draft.yard, is_through: true)
-      var again = next_goal(cuts, access, :ferried) else return false
+      var again = next_goal(cuts, access, access.other, :any_stranded) else return false
       again.rules.closed = Set()
       if not dig_out(edit draft, edit cuts, again, tries_hard: true) { return false }
     }
@@ -299,7 +299,8 @@ fn bring_in(
 
   // There are no more cuts than cars.
   for _ in train.cars {
-    goal = next_goal(cuts, access, share) else break
+    pick = if share is :stranded { Pick.latest_stranded } else { :earliest_turn }
+    goal = next_goal(cuts, access, approaches_for(access, share), pick) else break
     if not dig_out(edit draft, edit cuts, goal, style.tries_hard) { return false }
     if share is :first_cut { break }
   }
@@ -362,50 +363,4 @@ fn room_to_make(cuts: Coupled, train: Train, entry: TrackEnd) -> Int {
   }
 
   room
-}
-
-// No turn is as late as this, since no list is as long.
-const last_turn = 1 << 48
-
-// Chooses the least buried of the cuts whose turn it is, and has the cars in its way parked where
-// they won't bury the next ones. Returns none if the whole share has come in.
-fn next_goal(cuts: Coupled, access: Access, share: Share) -> Goal? {
-  spec yard = cuts.draft.yard
-
-  proved require yard.is_open(approaches_for(access, share).entry)
-  claim if result is some(goal) {
-    goal.is_in(yard) and goal.to == approaches_for(access, share).entry
-  }
-
-  approaches = approaches_for(access, share)
-  entry = approaches.entry
-  var best: (Int, Int, Car)? = none
-  var rules = Rules { seals_destination: true, closed: approaches.dead_ends }
-  rules.urgency[entry.track] = last_turn + 1
-  for number, track in cuts.draft.yard.tracks {
-    invariant if best is some(found) { yard.has_car(found.2.id) and yard.is_only(found.2) }
-
-    if number == entry.track { continue }
-    for index, cut in track.cars {
-      turn = cuts.turn_of(cut) else continue
-      rules.urgency[number] = max(last_turn - turn, rules.urgency.get(number) else 0)
-      if share is :stranded | :ferried and not access.is_stranded(number, track, index) { continue }
-
-      rank = match share {
-        :all | :first_cut => turn
-        // To stand right, cuts that come by the other end have to come in the opposite order.
-        :stranded => -turn
-        :ferried => 0
-      }
-
-      exit = approaches.of(number, track, index)?.exit else entry.end
-      depth = if exit is :west { index } else { track.cars.size - 1 - index }
-      if best is some((first, least, _)) and (first, least) <= (rank, depth) { continue }
-      proof id_names_one_car(yard, number, cut)
-      best = (rank, depth, cut)
-    }
-  }
-
-  (_, _, car) = try best
-  Goal { car, to: entry, rules }
 }
