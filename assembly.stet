@@ -1,12 +1,22 @@
-// Makes up a train as a crew would: dig out its cuts one after another, and set each in front of
-// the last. That's quick in a yard of any size, but can get stuck in a tight one. It only proposes
-// moves, and those are kept if the yard allows them and they leave the train made up.
+// Makes up a train as a crew would, one cut after another. That's quick in a yard of any size, but
+// can get stuck in a tight one. It only proposes moves, and those are kept if the yard allows them
+// and they leave the train made up.
+//
+// This file says what's tried, and bringing_in.stet makes each attempt. The first of these that
+// gives a plan wins, and a search only tries `quick_style`:
+//
+// 1. Each of `hard_styles` in turn, on the destination. A style tries both of that track's ends as
+//    the main entry, with each of its openings that suits, and keeps the best plan.
+// 2. For a train of one car, digging it out like any other.
+// 3. Each of `hard_styles` on a track next to the destination, and then again to bring it over.
 
 must not panic
 
-import ./approaches { Approaches, Access }
+part bringing_in
+
+import ./approaches { Access, Approaches }
 import ./coupling { Coupled }
-import ./destination { park_from_far_end, room_plan }
+import ./destination { park_from_far_end, room_to_make, take_all_off, take_off }
 import ./direct { dig_plan }
 import ./draft { Draft, extends, is_merged }
 import ./held { ids_held_by_length }
@@ -17,8 +27,41 @@ import ./route { Goal }
 import ./train { Train, TrainCar, is_made_up, makes_up }
 import ./yard { Move, Refusal, TrackEnd, Yard }
 
-// Returns a list that has the draft's own moves first, and leaves the draft as it was. If it tries
-// hard, it keeps strings together where it can, and digs as hard as for a single car.
+// What comes in by the destination's other end, before the rest comes by the main entry. A cut is
+// stranded if it has to pass over the destination to get to the main entry.
+type Opening =
+  | nothing
+  // The first cut is alone on the destination, so either end will do for it.
+  | first_cut
+  // The stranded cuts, which are taken off again by the main entry unless they already stand right.
+  | stranded
+  // The stranded cuts, for want of room to sort them where they are. Each is parked beyond the
+  // destination before the next comes.
+  | ferry_train
+  // The same, and the cars in their way may go over the destination too.
+  | ferry_any_cars
+
+// Unless a style keeps strings, each car is a cut of its own. If it tries hard, it digs as hard as
+// for a single car.
+data Style { keeps_strings: Bool, openings: List<Opening>, tries_hard: Bool = true }
+
+// It's better to split a string than to send other cars over the destination.
+const hard_styles = [
+  Style { keeps_strings: true, openings: [:nothing, :first_cut, :stranded] },
+  Style { keeps_strings: true, openings: [:ferry_train] },
+  Style { keeps_strings: false, openings: [:nothing, :first_cut, :stranded] },
+  Style { keeps_strings: false, openings: [:ferry_train] },
+  Style { keeps_strings: true, openings: [:ferry_any_cars] },
+  Style { keeps_strings: false, openings: [:ferry_any_cars] },
+]
+
+const quick_style = Style {
+  keeps_strings: false,
+  openings: [:nothing, :stranded],
+  tries_hard: false,
+}
+
+// Returns a list that has the draft's own moves first, and leaves the draft as it was.
 pub fn assembly_plan(
   edit draft: Draft,
   layout: Layout,
@@ -57,10 +100,7 @@ fn plan_in_place(edit draft: Draft, layout: Layout, train: Train, tries_hard: Bo
   claim if is_made_up(draft.yard, train.cars, train.to) { result is not none }
 
   if train.line_up(draft.yard) is not none { return draft.merged_moves() }
-  if not tries_hard {
-    return plan_in(edit draft, layout, train, Style { tries_hard })
-  }
-
+  if not tries_hard { return plan_in(edit draft, layout, train, quick_style) }
   for style in hard_styles {
     if plan_in(edit draft, layout, train, style) is some(moves) { return moves }
   }
@@ -96,35 +136,25 @@ fn staged_train(yard: Yard, layout: Layout, train: Train) -> Train? {
   place =
     try places.max_by(at => (yard.tracks[at.track].cars.is_empty(), yard.tracks[at.track].room))
 
-  // The first car out goes in deepest.
+  // The first car out goes in deepest, so a train that comes in at its wanted end has to stand the
+  // other way round. `~` reverses the blocks' order as `-` would, but can't overflow at the lowest.
   is_turned = layout.links_of(train.to).has(place)
   cars = train.cars.map(car => if is_turned { TrainCar { ..car, block: ~car.block } } else { car })
   Train(yard, cars, place) catch _ { return none }
 }
 
-data Style { keeps_strings: Bool = false, ferries: Ferried? = none, tries_hard: Bool = true }
-
-// Which cars may be taken over the destination, to the room beyond it.
-type Ferried = train_only | any_cars
-
-// It's better to split a string than to send other cars over the destination.
-const hard_styles = [
-  Style { keeps_strings: true },
-  Style { keeps_strings: true, ferries: :train_only },
-  Style {},
-  Style { ferries: :train_only },
-  Style { keeps_strings: true, ferries: :any_cars },
-  Style { ferries: :any_cars },
-]
-
-// Tries each end of the destination as the way in. The plan that brings in the fewest cuts wins,
-// and then the shortest.
+// Tries each end of the destination as the main entry. The plan that brings in the fewest cuts
+// wins, and then the shortest.
 fn plan_in(edit draft: Draft, layout: Layout, train: Train, style: Style) -> List<Move>? {
   proved require identical(layout.yard, draft.start) and draft.start.is_open(train.to)
   claim identical(draft, old draft)
   claim if result is some(moves) {
     makes_up(draft.start, moves, train.cars, train.to) and is_merged(moves)
   }
+
+  // A ferry empties the destination in any case.
+  ferries = style.openings.any(opening => opening is :ferry_train | :ferry_any_cars)
+  spares_destination = not ferries and not draft.yard.tracks[train.to.track].cars.is_empty()
 
   start = draft.moves.size
   var plans = List<List<Move>>()
@@ -134,16 +164,10 @@ fn plan_in(edit draft: Draft, layout: Layout, train: Train, style: Style) -> Lis
     }
 
     if not is_connected(draft.yard, entry) { continue }
-    has_cars = not draft.yard.tracks[entry.track].cars.is_empty()
-    access =
-      Access(draft.yard, layout, entry, spares_destination: has_cars and style.ferries is none)
-    for opening in openings(draft.yard, train, access, style) {
-      if style.tries_hard and entry == train.to {
-        clear_from_behind(edit draft, layout, train, access, opening)
-      }
-
+    access = Access(draft.yard, layout, entry, spares_destination)
+    for opening in openings_that_suit(draft.yard, train, access, style) {
       // If the stand-in were ever refused, the train just wouldn't get made up.
-      assemble(edit draft, train, access, opening, style) catch _ {}
+      assemble(edit draft, layout, train, access, opening, style) catch _ {}
       if train.line_up(draft.yard) is not none { plans.push(draft.merged_moves()) }
       draft.rewind(start)
     }
@@ -156,32 +180,17 @@ fn is_connected(yard: Yard, at: TrackEnd) -> Bool {
   yard.connections.any(((from, _)) => from == at)
 }
 
-// Which of the train's cuts to bring in. All but the first come by the other end, before the rest.
-type Share =
-  | all
-  // The first cut is alone on the destination, so either end will do for it.
-  | first_cut
-  // The stranded cuts are taken off again by the main entry, unless they already stand right.
-  | stranded
-  // Each stranded cut is parked beyond the destination before the next comes, for want of room to
-  // sort them where they are.
-  | ferried
-
-// Lists the choices of what to bring in by the other end.
-fn openings(yard: Yard, train: Train, access: Access, style: Style) -> List<Share?> {
+fn openings_that_suit(yard: Yard, train: Train, access: Access, style: Style) -> List<Opening> {
   proved require yard.has_track(access.other.entry.track)
 
   other = access.other.entry
   has_other_end = is_connected(yard, other)
-  if has_other_end and has_stranded_car(yard, train, access) {
-    if style.ferries is none { [:stranded] } else { [:ferried] }
-  } else if style.ferries is not none {
-    []
-  } else if has_other_end and style.tries_hard and yard.tracks[other.track].cars.is_empty() {
-    [none, :first_cut]
-  } else {
-    [none]
-  }
+  has_stranded = has_other_end and has_stranded_car(yard, train, access)
+  style.openings.filter(opening => match opening {
+    :nothing => not has_stranded
+    :first_cut => not has_stranded and has_other_end and yard.tracks[other.track].cars.is_empty()
+    :stranded | :ferry_train | :ferry_any_cars => has_stranded
+  })
 }
 
 fn has_stranded_car(yard: Yard, train: Train, access: Access) -> Bool {
@@ -192,175 +201,4 @@ fn has_stranded_car(yard: Yard, train: Train, access: Access) -> Bool {
   }
 
   false
-}
-
-// The destination's cars usually leave by the end where the first cut comes in. If none of them is
-// in the train, they can as well leave by the other, so this takes them off there if that's
-// quicker.
-fn clear_from_behind(
-  edit draft: Draft,
-  layout: Layout,
-  train: Train,
-  access: Access,
-  opening: Share?,
-) {
-  proved require identical(layout.yard, draft.start)
-    and layout.yard.has_track(access.main.entry.track)
-  claim extends(draft, old draft)
-
-  entry = approaches_for(access, opening else :all).entry
-  destination = draft.yard.tracks[entry.track]
-  if opening is some(:ferried) or destination.cars.any(car => train.blocks.has(car.id)) { return }
-  room = if opening is none { train.length } else { destination.length }
-  park_from_far_end(edit draft, layout, entry, room)
-}
-
-// Makes up as much of the train as it can.
-fn assemble(edit draft: Draft, train: Train, access: Access, opening: Share?, style: Style)
-    fails Refusal {
-  claim extends(draft, old draft)
-
-  var cuts = Coupled(draft.yard, train, access, style.keeps_strings)
-  if style.ferries is some(cars) {
-    if not ferry(edit draft, edit cuts, train, access, cars) { return }
-  } else if opening is some(share) {
-    cuts.switch_to(approaches_for(access, share).entry, draft.yard)
-    if not bring_in(edit draft, edit cuts, train, access, share, style) { return }
-    cuts.switch_to(access.main.entry, draft.yard)
-  }
-
-  _ = bring_in(edit draft, edit cuts, train, access, :all, style)
-}
-
-// Takes the stranded cuts over the destination, least buried first, and parks them beyond it. Says
-// whether it got to the end.
-fn ferry(edit draft: Draft, edit cuts: Coupled, train: Train, access: Access, cars: Ferried) -> Bool
-    fails Refusal {
-  proved require cuts.is_ready_for(access.main.entry)
-  claim extends(draft, old draft)
-  claim if succeeds and result { cuts.is_ready_for(access.main.entry) }
-
-  (main, other) = (access.main.entry, access.other.entry)
-  all_of_it = cuts.draft.yard.tracks[main.track].length
-  if not take_off(edit draft, edit cuts, main, all_of_it, Rules {}, tries_hard: true) {
-    return false
-  }
-
-  // There are no more cuts than cars.
-  for _ in train.cars {
-    cuts.switch_to(other, draft.yard)
-    goal = next_goal(cuts, access, access.other, :any_stranded) else break
-    if not dig_out(edit draft, edit cuts, goal, tries_hard: true) {
-      if cars is :train_only { return false }
-
-      // The cars in its way have no room on their own side, so they go over the destination too.
-      cuts.switch_to(other, draft.yard, is_through: true)
-      var again = next_goal(cuts, access, access.other, :any_stranded) else return false
-      again.rules.closed = Set()
-      if not dig_out(edit draft, edit cuts, again, tries_hard: true) { return false }
-    }
-
-    cuts.switch_to(main, draft.yard)
-    rules = Rules { urgency: goal.rules.urgency }
-    if not take_off(edit draft, edit cuts, main, all_of_it, rules, tries_hard: true) {
-      return false
-    }
-  }
-
-  cuts.switch_to(main, draft.yard)
-  true
-}
-
-fn approaches_for(access: Access, share: Share) -> read Approaches {
-  if share is :all { access.main } else { access.other }
-}
-
-// Takes off the destination's cars that can't stay, and brings in a share of the train. Says
-// whether it got to the end.
-fn bring_in(
-  edit draft: Draft,
-  edit cuts: Coupled,
-  train: Train,
-  access: Access,
-  share: Share,
-  style: Style,
-) -> Bool {
-  proved require cuts.is_ready_for(approaches_for(access, share).entry)
-  claim extends(draft, old draft)
-
-  entry = approaches_for(access, share).entry
-  room = if share is :all {
-    room_to_make(cuts, train, entry)
-  } else {
-    cuts.draft.yard.tracks[entry.track].length
-  }
-
-  if not take_off(edit draft, edit cuts, entry, room, Rules {}, style.tries_hard) { return false }
-
-  // There are no more cuts than cars.
-  for _ in train.cars {
-    pick = if share is :stranded { Pick.latest_stranded } else { :earliest_turn }
-    goal = next_goal(cuts, access, approaches_for(access, share), pick) else break
-    if not dig_out(edit draft, edit cuts, goal, style.tries_hard) { return false }
-    if share is :first_cut { break }
-  }
-
-  true
-}
-
-// Parks the destination's cars from `exit` until it has `room`, and says whether it could.
-fn take_off(
-  edit draft: Draft,
-  edit cuts: Coupled,
-  exit: TrackEnd,
-  room: Int,
-  rules: Rules,
-  tries_hard: Bool,
-) -> Bool {
-  proved require cuts.is_ready_for(exit) and room >= 0
-  claim extends(draft, old draft) and cuts.is_ready_for(exit)
-
-  moves = room_plan(edit cuts.draft, exit, room, rules, tries_hard) else return false
-  cuts.make(moves, edit draft)
-}
-
-// Brings one cut in, and says whether it could.
-fn dig_out(edit draft: Draft, edit cuts: Coupled, goal: Goal, tries_hard: Bool) -> Bool {
-  proved require cuts.is_ready_for(goal.to) and goal.is_in(cuts.draft.yard)
-  claim extends(draft, old draft) and cuts.is_ready_for(goal.to)
-
-  // The cut's route has to go around the held cars. They're found afresh, since the stand-in has
-  // its own ids and connections.
-  layout = Layout(cuts.draft.yard, ids_held_by_length(cuts.draft.yard))
-  moves = dig_plan(edit cuts.draft, layout, goal, tries_hard) else return false
-  cuts.make(moves, edit draft)
-}
-
-// Returns the room that the destination has with only the cuts that needn't move. Those are any
-// cars that fit behind the train, and then the train's own cuts for as long as they're in turn.
-fn room_to_make(cuts: Coupled, train: Train, entry: TrackEnd) -> Int {
-  proved require cuts.draft.yard.has_track(entry.track)
-  claim result >= 0
-
-  destination = cuts.draft.yard.tracks[entry.track]
-  deep_end = entry.end.opposite()
-  order = cuts.order()
-  var room = destination.length, spare = train.spare_length, placed = 0
-  for depth in 0..destination.cars.size {
-    invariant room
-      == destination.length - destination.seen_from(deep_end)[..depth].sum(cut => cut.length)
-
-    cut = destination.car_at(deep_end, depth)
-    if cuts.turn_of(cut) is some(turn) {
-      if order.get(placed) != turn { break }
-      placed += 1
-    } else {
-      if entry != train.to or placed > 0 or cut.length > spare { break }
-      spare -= cut.length
-    }
-
-    room -= cut.length
-  }
-
-  room
 }

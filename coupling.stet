@@ -2,7 +2,7 @@
 
 must not panic
 
-import ./approaches { Approach, Access }
+import ./approaches { Access, Approach }
 import ./draft { Draft, extends }
 import ./track { Car, End }
 import ./train { Train, TrainCar }
