@@ -1,8 +1,10 @@
 // Plans in yards that branch, where the free room lies beyond running tracks with cars on them.
 
 import random
+import ./drawn_yards { fill_last_track, longest_car, random_open_end }
 import ./helpers { east, ladder, lay, west }
-import ./model { Model, check_plan, fill_last_track, longest_car, random_open_end }
+import ./model { Model }
+import ./plan_checks { check_plan }
 import ./railyard { plan_dig, usual_max_positions }
 import ./track { Car, End, OpenEnds }
 import ./yard { TrackEnd, Yard }

@@ -2,8 +2,9 @@
 
 import random
 import ./aftermath { Parked }
+import ./drawn_yards { random_move, random_open_end, random_yard }
 import ./helpers { block, east, in_order, ladder, lay, move, picture, west }
-import ./model { Model, random_move, random_open_end, random_yard }
+import ./model { Model }
 import ./railyard { NoPlan, plan_dig, plan_train, usual_max_positions }
 import ./track { Car }
 import ./yard { BadMove, Move, TrackEnd, Yard }

@@ -3,8 +3,10 @@
 // there is a plan.
 
 import random
+import ./drawn_yards { fill_last_track, longest_car, random_open_end }
 import ./helpers { block, east, west }
-import ./model { Model, check_plan, fill_last_track, longest_car, random_open_end }
+import ./model { Model }
+import ./plan_checks { check_plan }
 import ./railyard { Plan, plan_dig, plan_train }
 import ./track { Car, End, OpenEnds }
 import ./yard { Move, TrackEnd, Yard }

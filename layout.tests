@@ -1,6 +1,6 @@
 import random
+import ./drawn_yards { random_open_end, random_yard }
 import ./helpers { east, ladder, lay, move, west }
-import ./model { random_open_end, random_yard }
 
 test "cars that are shut in by repairs or unconnected ends never give up their room" {
   (ends, repairs, expected) = each<(List<TrackEnd>, List<Int>, Int)>(

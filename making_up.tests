@@ -2,8 +2,9 @@
 
 import random
 import ./aftermath { Parked }
+import ./drawn_yards { random_open_end, random_yard }
 import ./helpers { block, east, in_order, ladder, lay, move, picture, west, yard_of_four_cars }
-import ./model { check_train_plan, random_open_end, random_yard }
+import ./plan_checks { check_train_plan }
 import ./railyard { TrainPlan, plan_dig, plan_train, usual_max_positions }
 import ./track { Car }
 import ./train { TrainCar }
@@ -222,7 +223,7 @@ test "a train has a plan exactly when the model can make it up" (seed: u32) {
     train = wanted.map(car => TrainCar { id: car.id, block: rng.below(3) - 1 })
     to = random_open_end(edit rng, model)
     plan = plan_train(yard, train, to, left_alone, Int.max_value()) catch problem {
-      expect not positions.any(position => position.has_made_up(train, to))
+      expect not positions.any(((position, _)) => position.has_made_up(train, to))
       if wanted.sum(car => car.length) > model.lengths[to.track] {
         expect problem == :refused(:overfills(to.track))
       } else {

@@ -1,12 +1,12 @@
 // Trains in half-empty ladder yards, with no search.
 
 import random
+import ./drawn_yards { fill_last_track, longest_car, random_open_end }
 import ./helpers { block, east, in_order, west }
 import ./ladders { east_lead, first_body_track, ladder_yard, west_lead, yard_with_departures }
 import ./layout { Layout }
-import ./model {
-  Model, check_plan, check_train_plan, fill_last_track, longest_car, random_open_end,
-}
+import ./model { Model }
+import ./plan_checks { check_plan, check_train_plan }
 import ./railyard { TrainPlan, plan_dig, plan_train }
 import ./route { Goal, car_can_come_first }
 import ./track { Car, End, OpenEnds }
@@ -87,7 +87,7 @@ fn strings_of(model: Model, train: [TrainCar], end: End) -> List<List<Car>> {
 
 fn check_good_plan(model: Model, train: [TrainCar], to: TrackEnd, plan: TrainPlan) {
   check_train_plan(model, train, to, plan)
-  expect not model.moves_outsider_on(to.track, plan.moves, plan.cars)
+  expect not model.moves_others_on(to.track, plan.moves, plan.cars)
 
   var arrivals = List<List<Int>>()
   for index, cut in model.cuts(plan.moves) {
@@ -374,7 +374,7 @@ test "a train is made up between two ladders, however the room is divided betwee
 
     // Other cars have no need to pass if each ladder has four tracks.
     if 4 <= stubs.size <= 8 {
-      expect not model.moves_outsider_on(to.track, plan.moves, plan.cars)
+      expect not model.moves_others_on(to.track, plan.moves, plan.cars)
     }
   }
 }
@@ -418,7 +418,7 @@ test "a train of 80 cars is made up from 40 tracks, at either end" {
   to = each(east(41), west(41))
   plan = plan_train(model.to_yard(), train, to, [], 0)
   check_train_plan(model, train, to, plan)
-  expect plan.put_back is not none and not model.moves_outsider_on(41, plan.moves, plan.cars)
+  expect plan.put_back is not none and not model.moves_others_on(41, plan.moves, plan.cars)
 }
 
 // Counts the moves that dig out a train's cars one at a time, from its rear, with none put back.

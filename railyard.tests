@@ -1,6 +1,7 @@
 import random
+import ./drawn_yards { random_yard }
 import ./helpers { east, ladder, lay, move, picture, west, yard_of_four_cars }
-import ./model { check_plan, random_yard }
+import ./plan_checks { check_plan }
 import ./track { Car }
 
 // These allow no search, so they show what the direct way and a detour can do.

@@ -2,7 +2,8 @@
 // search as without one.
 
 import ./helpers { block, east, in_order, west }
-import ./model { Model, check_plan, check_train_plan }
+import ./model { Model }
+import ./plan_checks { check_plan, check_train_plan }
 import ./railyard { TrainPlan, plan_dig, plan_train, usual_max_positions }
 import ./track { Car, OpenEnds }
 import ./train { TrainCar }

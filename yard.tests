@@ -1,3 +1,5 @@
+import random
+import ./drawn_yards { random_move, random_yard }
 import ./helpers { east, ladder, lay, move, picture, west }
 
 test "cars arrive and leave at either open end" {
@@ -139,4 +141,30 @@ test "a car can't be reached past a bumper or a car under repair" {
   expect yard.cars_to_pull(1, :west) fails :closed_end(west(1))
   expect yard.cars_to_pull(1, :east) fails :car_under_repair(2)
   expect yard.cars_to_pull(2, :east).map(car => car.id) == [3]
+}
+
+test "moves agree with the model, singly and as a list" (seed: u32) {
+  var rng = random.new(seed)
+  (start, first_model) = random_yard(edit rng, 12)
+  var yard = copy start, model = copy first_model, made = List<Move>()
+  for _ in 0..60 {
+    move = random_move(edit rng, model)
+    if model.after(move) is some(next) {
+      expect model.faults(move).is_empty()
+      yard.make_move(move)
+      made.push(move)
+      model = next
+    } else {
+      faults = model.faults(move)
+      expect yard.check_move(move) fails reason and faults.has(reason)
+      expect yard.make_move(move) fails reason and faults.has(reason)
+      expect start.try_moves(made + [move, move]) fails bad
+        and bad.index == made.size
+        and faults.has(bad.reason)
+    }
+
+    expect yard.tracks.map(track => track.cars) == model.cars
+  }
+
+  expect start.try_moves(made).tracks.map(track => track.cars) == model.cars
 }
