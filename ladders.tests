@@ -3,52 +3,16 @@
 // there is a plan.
 
 import random
-import ./drawn_yards { fill_last_track, longest_car, random_open_end }
+import ./drawn_yards { random_open_end }
 import ./helpers { block, east, west }
+import ./ladder_yards {
+  east_lead, first_body_track, ladder_yard, uneven_leads, west_lead, yard_with_departures,
+}
 import ./model { Model }
 import ./plan_checks { check_plan }
-import ./railyard { Plan, plan_dig, plan_train }
-import ./track { Car, End, OpenEnds }
-import ./yard { Move, TrackEnd, Yard }
-
-pub const west_lead = 0
-pub const east_lead = 1
-pub const first_body_track = 2
-
-// Draws a yard whose body tracks are each filled to between `low` and `high` percent. A few of them
-// are stubs that only one lead serves, and a few cars wait on the leads. A track that holds a car
-// under repair has no room to spare, so it comes on top of the 10 to 14 others.
-pub fn ladder_yard(edit rng: random.Rng, low: Int, high: Int) -> Model {
-  var model = Model {}
-  for ladder_end in [OpenEnds.east, :west] {
-    model.add_track(300 + rng.below(600), random_lead_ends(edit rng, ladder_end))
-    percent = rng.below(40)
-    fill_last_track(edit rng, edit model, percent)
-  }
-
-  count = 10 + rng.below(5)
-  var sound_tracks = 0
-  while sound_tracks < count {
-    track = model.lengths.size
-    is_stub = sound_tracks >= 8 and rng.below(2) == 0
-    open_ends = if is_stub { [OpenEnds.west, :east][rng.below(2)] } else { :both }
-    model.add_track(1_200 + rng.below(1_400), open_ends)
-    if open_ends is not :east { model.connect(east(west_lead), west(track)) }
-    if open_ends is not :west { model.connect(east(track), west(east_lead)) }
-
-    percent = low + rng.below(high - low + 1)
-    fill_last_track(edit rng, edit model, percent)
-    for edit car in model.cars[track] { car.is_under_repair = rng.below(80) == 0 }
-    if not model.has_repair_on(track) { sound_tracks += 1 }
-  }
-
-  model
-}
-
-// A lead is open toward the ladder, and may go on to the main line.
-fn random_lead_ends(edit rng: random.Rng, ladder_end: OpenEnds) -> OpenEnds {
-  if rng.below(2) == 0 { ladder_end } else { :both }
-}
+import ./railyard { plan_dig, plan_train }
+import ./track { Car, End }
+import ./yard { Move, TrackEnd }
 
 // A car on a body track, the end by which it can leave, and the cars that are ahead of it there.
 data Buried { car: Car, exit: TrackEnd, ahead: List<Car> }
@@ -120,26 +84,6 @@ fn crew_moves(model: Model, exit: TrackEnd, ahead: [Car], to: TrackEnd) -> Int {
   moves
 }
 
-// Draws a yard whose west lead is short or busy, and whose east lead takes any track's cars whole.
-// Tracks 2 and 3 are stubs on the west and east ladders, with one car each. The rest are on both.
-fn uneven_leads(edit rng: random.Rng) -> Model {
-  var model = Model {}
-  model.add_track(longest_car + rng.below(600), :east)
-  if rng.below(2) == 0 { fill_last_track(edit rng, edit model, 100) }
-  model.lengths[west_lead] += longest_car
-  model.add_track(1_500, :west)
-  for track in first_body_track..first_body_track + 12 {
-    open_ends = if track == 2 { OpenEnds.west } else if track == 3 { :east } else { :both }
-    model.add_track(3_000, open_ends)
-    if open_ends is not :east { model.connect(east(west_lead), west(track)) }
-    if open_ends is not :west { model.connect(east(track), west(east_lead)) }
-    fill_last_track(edit rng, edit model, 50)
-    if open_ends is not :both { model.cars[track].truncate(1) }
-  }
-
-  model
-}
-
 test "cars are cleared over the lead that takes them whole, whichever end is called west" (
   seed: u32,
 ) {
@@ -178,18 +122,6 @@ test "with room to spare, a car gets to any end that no repair shuts off" (seed:
   }
 }
 
-// Draws a yard that's at most half full. Some of its through tracks go on to the main line at one
-// end, which is open but has no connection.
-pub fn yard_with_departures(edit rng: random.Rng) -> Model {
-  var model = ladder_yard(edit rng, 20, 50)
-  for track in first_body_track..first_body_track + 4 {
-    way_out = TrackEnd { track, end: End.all[rng.below(2)] }
-    model.connections.retain(((from, to)) => from != way_out and to != way_out)
-  }
-
-  model
-}
-
 // Draws a car from each track that has any, and asks for it at each open end of that track and at
 // one more.
 fn random_requests(edit rng: random.Rng, model: Model) -> List<(Int, TrackEnd)> {
@@ -205,11 +137,7 @@ fn random_requests(edit rng: random.Rng, model: Model) -> List<(Int, TrackEnd)> 
 
 test "with room to spare and no repairs, any car gets to any open end at once" (seed: u32) {
   var rng = random.new(seed)
-  var model = yard_with_departures(edit rng)
-  for edit cars in model.cars {
-    for edit car in cars { car.is_under_repair = false }
-  }
-
+  model = yard_with_departures(edit rng).without_repairs()
   yard = model.to_yard()
   for (car, to) in random_requests(edit rng, model) {
     check_plan(model, car, to, plan_dig(yard, car, to, 0))

@@ -157,6 +157,11 @@ pub fn Model.leaving_alone(self, tracks: [Int]) -> Model {
   Model { ..self, connections }
 }
 
+// The same yard, with every mark cleared.
+pub fn Model.without_repairs(self) -> Model {
+  Model { ..self, cars: @cars.map(cars => cars.map(car => Car { ..car, is_under_repair: false })) }
+}
+
 // The same yard, with west and east swapped throughout.
 pub fn Model.mirrored(self) -> Model {
   Model {

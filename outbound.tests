@@ -3,27 +3,18 @@
 import random
 import ./drawn_yards { fill_last_track, longest_car, random_open_end }
 import ./helpers { block, east, in_order, west }
-import ./ladders { east_lead, first_body_track, ladder_yard, west_lead, yard_with_departures }
+import ./ladder_yards {
+  add_body_track, add_destination, bridged_yard, east_lead, first_body_track, ladder_yard,
+  two_leads, west_lead, yard_with_departures,
+}
 import ./layout { Layout }
 import ./model { Model }
 import ./plan_checks { check_plan, check_train_plan }
 import ./railyard { TrainPlan, plan_dig, plan_train }
 import ./route { Goal, car_can_come_first }
-import ./track { Car, End, OpenEnds }
+import ./track { Car, End }
 import ./train { TrainCar }
 import ./yard { TrackEnd, Yard }
-
-// Adds an empty track on one ladder or on both, and returns one of its open ends.
-fn add_destination(edit rng: random.Rng, edit model: Model) -> TrackEnd {
-  track = model.lengths.size
-  ladders = OpenEnds.all[rng.below(3)]
-  model.add_track(1_200 + rng.below(1_400), if rng.below(2) == 0 { ladders } else { :both })
-  if ladders is not :east { model.connect(east(west_lead), west(track)) }
-  if ladders is not :west { model.connect(east(track), west(east_lead)) }
-
-  ends = model.open_ends.filter(at => at.track == track)
-  ends[rng.below(ends.size)]
-}
 
 // Draws strings of sound cars from these tracks, as far as they fit in `length`. Some are of one
 // block, some of blocks that rise or fall, and some of any blocks.
@@ -47,13 +38,6 @@ fn random_train(edit rng: random.Rng, model: Model, tracks: [Int], length: Int) 
 
   rng.shuffle(edit train)
   train
-}
-
-fn without_repairs(model: Model) -> Model {
-  Model {
-    ..model,
-    cars: model.cars.map(cars => cars.map(car => Car { ..car, is_under_repair: false })),
-  }
 }
 
 fn all_tracks(model: Model) -> List<Int> { List.filled_by(model.lengths.size, track => track) }
@@ -108,7 +92,7 @@ test "with no repairs, any train is made up, its strings stay whole and no other
 ) {
   set_time_limit(120s)
   var rng = random.new(seed)
-  var model = without_repairs(yard_with_departures(edit rng))
+  var model = yard_with_departures(edit rng).without_repairs()
   to = add_destination(edit rng, edit model)
   train = random_train(edit rng, model, all_tracks(model), model.lengths[to.track])
   if train.is_empty() { return }
@@ -120,7 +104,7 @@ test "short body tracks split no string, if one track between the ladders is lon
 ) {
   set_time_limit(120s)
   var rng = random.new(seed)
-  var model = without_repairs(yard_with_departures(edit rng))
+  var model = yard_with_departures(edit rng).without_repairs()
   var between: List<Int> = [6, 7, 8, 9]
   rng.shuffle(edit between)
   for track in between[..1 + rng.below(3)] {
@@ -141,7 +125,7 @@ fn add_troubles(edit rng: random.Rng, edit model: Model) -> List<Int> {
   var left_alone = List<Int>()
   for _ in 0..rng.below(3) {
     left_alone.push(model.lengths.size)
-    add_through_track(edit model, 1_200)
+    add_body_track(edit model, 1_200, :both)
     fill_last_track(edit rng, edit model, 50)
   }
 
@@ -163,7 +147,15 @@ fn cars_in_reach(model: Model, to: TrackEnd) -> Model {
   Model { ..model, cars }
 }
 
-// It's proved that there's no plan after a final answer, so those need no model.
+// Expects a plan or a final answer with no search, and returns none for the latter. It's proved
+// that there's no plan after one of those, so they need no model.
+fn plan_unless_final(yard: Yard, train: [TrainCar], to: TrackEnd, left_alone: [Int]) -> TrainPlan? {
+  plan_train(yard, train, to, left_alone, 0) catch problem {
+    expect problem is :no_route | :no_room
+    return none
+  }
+}
+
 test "with repairs and tracks left alone, a train gets a good plan or a final answer" (seed: u32) {
   set_time_limit(120s)
   var rng = random.new(seed)
@@ -181,11 +173,7 @@ test "with repairs and tracks left alone, a train gets a good plan or a final an
   ] {
     train = random_train(edit rng, source, tracks, model.lengths[to.track])
     if train.is_empty() { continue }
-    plan = plan_train(yard, train, to, left_alone, 0) catch problem {
-      expect problem is :no_route | :no_room
-      continue
-    }
-
+    plan = plan_unless_final(yard, train, to, left_alone) else continue
     check_good_plan(model, train, to, plan)
   }
 }
@@ -203,7 +191,6 @@ fn add_repaired_twin(edit rng: random.Rng, edit model: Model, lead: Int) {
   model.cars[twin][rng.below(cars)].is_under_repair = true
 }
 
-// It's proved that there's no plan after a final answer, so those need no model.
 test "with several leads under repair, a train of their cars gets a plan or a final answer" (
   seed: u32,
 ) {
@@ -222,16 +209,11 @@ test "with several leads under repair, a train of their cars gets a plan or a fi
   for _ in 0..4 {
     train = random_train(edit rng, cars_in_reach(model, to), twins, model.lengths[to.track])
     if train.is_empty() { continue }
-    plan = plan_train(whole.to_yard(), train, to, left_alone, 0) catch problem {
-      expect problem is :no_route | :no_room
-      continue
-    }
-
+    plan = plan_unless_final(whole.to_yard(), train, to, left_alone) else continue
     check_train_plan(model, train, to, plan)
   }
 }
 
-// It's proved that there's no plan after a final answer, so those need no model.
 test "with leads too short for some cars, a car or a train gets a plan or a final answer" (
   seed: u32,
 ) {
@@ -266,11 +248,7 @@ test "with leads too short for some cars, a car or a train gets a plan or a fina
   for tracks in [others, [others[rng.below(others.size)]]] {
     train = random_train(edit rng, in_reach, tracks, model.lengths[to.track])
     if train.is_empty() { continue }
-    plan = plan_train(yard, train, to, [], 0) catch problem {
-      expect problem is :no_route | :no_room
-      continue
-    }
-
+    plan = plan_unless_final(yard, train, to, []) else continue
     check_train_plan(model, train, to, plan)
   }
 }
@@ -313,36 +291,6 @@ test "a train is made up on an empty lead, if an empty body track on it would ho
   check_train_plan(model, train, to, plan_train(model.to_yard(), train, to, [], 0))
 }
 
-// Draws two ladders with 12 stubs, of which these are on the west one, and an empty track between
-// the ladders. Returns one of that track's ends too.
-fn bridged_yard(edit rng: random.Rng, west_stubs: [Int]) -> (Model, TrackEnd) {
-  var model = Model {}
-  model.add_track(300 + rng.below(600), :east)
-  model.add_track(300 + rng.below(600), :west)
-  for track in first_body_track..first_body_track + 12 {
-    is_west = west_stubs.has(track)
-    model.add_track(1_200 + rng.below(1_400), if is_west { :west } else { :east })
-    if is_west {
-      model.connect(east(west_lead), west(track))
-    } else {
-      model.connect(east(track), west(east_lead))
-    }
-
-    fill_last_track(edit rng, edit model, 40)
-  }
-
-  to = TrackEnd { track: model.lengths.size, end: End.all[rng.below(2)] }
-  add_through_track(edit model, 1_200)
-  (model, to)
-}
-
-fn add_through_track(edit model: Model, length: Int) {
-  track = model.lengths.size
-  model.add_track(length, :both)
-  model.connect(east(west_lead), west(track))
-  model.connect(east(track), west(east_lead))
-}
-
 test "cars pass over the destination if it's the only track between the ladders" (seed: u32) {
   var rng = random.new(seed)
   (model, to) = bridged_yard(edit rng, [2, 4, 6, 8, 10, 12])
@@ -361,7 +309,7 @@ test "a train is made up between two ladders, however the room is divided betwee
 
   // The destination may have cars on it, and there may be another way across for the short cars.
   if rng.below(3) == 0 { fill_last_track(edit rng, edit model, 50) }
-  if rng.below(3) == 0 { add_through_track(edit model, 60) }
+  if rng.below(3) == 0 { add_body_track(edit model, 60, :both) }
 
   for tracks in [all_tracks(model), [2, 13]] {
     train = random_train(edit rng, model, tracks, 1_200)
@@ -380,15 +328,8 @@ test "a train is made up between two ladders, however the room is divided betwee
 }
 
 test "a string isn't split to couple part of it to what the first cut left of a block" {
-  var model = Model {}
-  model.add_track(40, :east)
-  model.add_track(20, :west)
-  for track in 2..=6 {
-    model.add_track(120, :both)
-    model.connect(east(west_lead), west(track))
-    model.connect(east(track), west(east_lead))
-  }
-
+  var model = two_leads(40, 20)
+  for _ in 2..=6 { add_body_track(edit model, 120, :both) }
   model.cars[2] = List.filled_by(6, index => Car { id: index + 1, length: 10 })
   model.cars[3] = List.filled_by(6, index => Car { id: index + 11, length: 10 })
   train = in_order([5, 4]) + block(3, [3, 11])
@@ -440,11 +381,9 @@ test "plans take fewer moves in all than digging out the cars one at a time" {
   var planned = 0, dug = 0
   for seed in 0..100 {
     var rng = random.new(seed)
-    var model = without_repairs(ladder_yard(edit rng, 20, 50))
+    var model = ladder_yard(edit rng, 20, 50).without_repairs()
     to = east(model.lengths.size)
-    model.add_track(2_600, :both)
-    model.connect(to, west(east_lead))
-    model.connect(west(to.track), east(west_lead))
+    add_body_track(edit model, 2_600, :both)
     if not has_two_ladders { model = model.leaving_alone([west_lead]) }
 
     served = model.connections.filter(((from, _)) => from == west(east_lead))

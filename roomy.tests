@@ -2,21 +2,15 @@
 // search as without one.
 
 import ./helpers { block, east, in_order, west }
+import ./ladder_yards { add_body_track, add_track, two_leads }
 import ./model { Model }
 import ./plan_checks { check_plan, check_train_plan }
 import ./railyard { TrainPlan, plan_dig, plan_train, usual_max_positions }
-import ./track { Car, OpenEnds }
+import ./track { Car }
 import ./train { TrainCar }
 import ./yard { TrackEnd }
 
 const limits = [0, usual_max_positions]
-
-// Adds a track whose cars are 50 long, and numbered from 100 times its own number, plus one.
-fn add_track(edit model: Model, length: Int, open_ends: OpenEnds, cars: Int = 0) {
-  track = model.lengths.size
-  model.add_track(length, open_ends)
-  model.cars[track] = List.filled_by(cars, index => Car { id: 100 * track + index + 1, length: 50 })
-}
 
 fn checked_train_plan(model: Model, train: [TrainCar], to: TrackEnd, limit: Int) -> TrainPlan {
   plan = plan_train(model.to_yard(), train, to, [], limit)
@@ -60,22 +54,6 @@ test "a train of 100 cars from 100 tracks may fill the lead exactly" {
   model = short_cars_deepest(lead: 5_000, tracks: 100, length: 3_600, cars: 30, last_length: 5_000)
   train = block(1, List.filled_by(100, index => 100 * index + 101))
   _ = checked_train_plan(model, train, west(0), each(limits))
-}
-
-// Lead 0 is open east, and lead 1 is open west.
-fn two_leads(west_length: Int, east_length: Int, cars_on_west_lead: Int = 0) -> Model {
-  var model = Model {}
-  add_track(edit model, west_length, :east, cars_on_west_lead)
-  add_track(edit model, east_length, :west)
-  model
-}
-
-// Adds a track whose open ends are connected to those leads.
-fn add_body_track(edit model: Model, length: Int, open_ends: OpenEnds, cars: Int = 0) {
-  track = model.lengths.size
-  add_track(edit model, length, open_ends, cars)
-  if open_ends is not :east { model.connect(east(0), west(track)) }
-  if open_ends is not :west { model.connect(east(track), west(1)) }
 }
 
 // Track 3 is alone on the west ladder, and track 2 is the only way to the east one.
