@@ -1,6 +1,6 @@
-// Plans in yards like real ones: a ladder at each end, a dozen tracks, and hundreds of cars of
-// mixed lengths. They're far too large for a full search, so each test knows in some other way that
-// there is a plan.
+// Digging out one car in drawn yards like real ones: a ladder at each end, a dozen tracks, and
+// hundreds of cars of mixed lengths. They're far too large for a full search, so each test knows in
+// some other way that there is a plan.
 
 import random
 import ./drawn_yards { random_open_end }

@@ -1,4 +1,4 @@
-// Trains in half-empty ladder yards, with no search.
+// Making up trains in drawn ladder yards that are half empty, with no search.
 
 import random
 import ./drawn_yards { fill_last_track, longest_car, random_open_end }

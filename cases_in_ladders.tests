@@ -1,5 +1,5 @@
-// The office's cases in ladder yards that are at most half full. Each gets the same answer with a
-// search as without one.
+// The office's cases, for a car or a train, in fixed ladder yards that are at most half full. One
+// that's tried with both `limits` has to be answered with a search allowed, and without.
 
 import ./helpers { block, east, in_order, west }
 import ./ladder_yards { add_body_track, add_track, two_leads }

@@ -1,4 +1,5 @@
-// Plans in yards that branch, where the free room lies beyond running tracks with cars on them.
+// Digging out one car in yards that branch, where the free room lies beyond running tracks with
+// cars on them.
 
 import random
 import ./drawn_yards { fill_last_track, longest_car, random_open_end }
