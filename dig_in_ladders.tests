@@ -167,7 +167,13 @@ test "with room to spare, a request gets a final answer at once, whatever is und
 
 test "a packed yard is never said to have no plan for what random moves achieve" (seed: u32) {
   var rng = random.new(seed)
-  start = ladder_yard(edit rng, 97, 100)
+  var start = ladder_yard(edit rng, 97, 100)
+
+  // Random moves only get far enough to need a search if they're spent on a few tracks.
+  if each(false, true) {
+    start.connections.retain(((a, b)) => max(a.track, b.track) < first_body_track + 3)
+  }
+
   yard = start.to_yard()
   var model = copy start
   for _ in 0..600 {
