@@ -92,8 +92,7 @@ static void test_plans(railyard_Yard *yard) {
   CHECK(plan.kind == railyard_PlanOrNoPlan_ok && plan.ok.parked.size == 2);
   CHECK(plan.ok.parked.data[0].home == FULL && plan.ok.parked.data[0].track == EMPTY);
 
-  railyard_MoveSlice moves = {plan.ok.moves.data, plan.ok.moves.size};
-  CHECK(railyard_Yard_make_moves(yard, moves).kind == railyard_NothingOrBadMove_ok);
+  make_moves(yard, plan.ok.moves);
   CHECK(stands_at(yard, 1, LEAD, 0));
   railyard_drop_Plan(&plan.ok);
 

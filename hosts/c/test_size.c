@@ -27,14 +27,11 @@ static void dig_out_deepest(int tracks, int cars, int spare) {
   railyard_TrackEnd to = east(2);
   railyard_PlanOrNoPlan plan = railyard_plan_dig(&yard, 0, &to, 0);
   CHECK(plan.kind == railyard_PlanOrNoPlan_ok && plan.ok.put_back.is_some);
-  railyard_MoveList lists[] = {plan.ok.moves, plan.ok.put_back.value};
-  for (int i = 0; i < 2; i++) {
-    railyard_MoveSlice moves = {lists[i].data, lists[i].size};
-    CHECK(railyard_Yard_make_moves(&yard, moves).kind == railyard_NothingOrBadMove_ok);
-  }
+  make_moves(&yard, plan.ok.moves);
+  make_moves(&yard, plan.ok.put_back.value);
 
   CHECK(stands_at(&yard, 0, 2, cars) && stands_at(&yard, cars - 1, 1, cars - 2));
-  printf("%d tracks of %d cars: %zu moves in %.2f s\n", tracks, cars, lists[0].size, seconds_since(start));
+  printf("%d tracks of %d cars: %zu moves in %.2f s\n", tracks, cars, plan.ok.moves.size, seconds_since(start));
   railyard_drop_Plan(&plan.ok);
   railyard_drop_Yard(&yard);
 }
@@ -57,11 +54,10 @@ static void clear_row(int running_tracks, int cars) {
   railyard_TrackEnd to = east(1);
   railyard_PlanOrNoPlan plan = railyard_plan_dig(&yard, 0, &to, 0);
   CHECK(plan.kind == railyard_PlanOrNoPlan_ok);
-  railyard_MoveSlice moves = {plan.ok.moves.data, plan.ok.moves.size};
-  CHECK(railyard_Yard_make_moves(&yard, moves).kind == railyard_NothingOrBadMove_ok);
+  make_moves(&yard, plan.ok.moves);
 
   CHECK(railyard_Yard_cars_on(&yard, 1).ok.size == 1 && stands_at(&yard, 0, 1, 0));
-  printf("%d running tracks of %d cars: %zu moves in %.2f s\n", running_tracks, cars, moves.size,
+  printf("%d running tracks of %d cars: %zu moves in %.2f s\n", running_tracks, cars, plan.ok.moves.size,
          seconds_since(start));
   railyard_drop_Plan(&plan.ok);
   railyard_drop_Yard(&yard);
