@@ -1,5 +1,5 @@
 #!/bin/sh
-# Builds the library for C, and runs the programs in hosts/c. It runs in the package's folder.
+# Builds the library for C, and runs the programs in hosts/c and README.md. It runs in the package's folder.
 set -eu
 
 stet build --lib c railyard.stet -o dist/c
@@ -26,3 +26,11 @@ status=0
 dist/demo 301 > dist/blocked.txt || status=$?
 test "$status" = 1
 grep -qx "Car 301 can't be dug out: it has no way to get there." dist/blocked.txt
+
+# README.md's example has to print just what's shown there.
+shown() { sed -n "/^\`\`\`$1\$/,/^\`\`\`\$/p" README.md | sed '1d;$d'; }
+shown c > dist/example.c
+cc -O2 -Wall -Wextra -Werror -iquote dist/c dist/example.c dist/railyard_rt.o dist/c/librailyard.a \
+  -pthread -o dist/example
+dist/example > dist/example.txt
+shown text | diff - dist/example.txt
