@@ -158,20 +158,18 @@ These hold for a train too, since each of its cuts is dug out as a single car wo
 
 ### What needs no search
 
-The planner first works as a crew would, and only searches other arrangements of the cars if that
-gets stuck. A request that needs no search never gets `gave_up`. If the free room lies beyond running
-tracks or leads that have cars on them, it moves those cars on first, however many such tracks there
-are in a row. That takes no search.
+The planner works as a crew would, and only searches if that gets stuck. It needs no search to move
+on the cars of running tracks or leads that cut off the free room, however many there are in a row.
 
 A **half-empty ladder yard** has a ladder at one end or at both, each with one or more leads. Ten or
 more of its body tracks are sound, at most half full and not left alone, and they're all connected to
-the rest. There these requests get a plan or a final answer with no search, apart from the shapes in
-the next section:
+the rest. There, apart from the shapes in the next section, you get a plan or a final answer with no
+search for:
 
-- Any car can be asked for at any open end.
-- Any train can be asked for on a sound body track, even if its cars have to be sorted beyond it.
-- Any train can be asked for on an empty lead, if an empty body track on that lead would hold it too.
-  It may fill the lead exactly.
+- any car, at any open end;
+- any train on a sound body track, even if its cars have to be sorted beyond that track;
+- any train on an empty lead, even one that it fills exactly, if an empty body track on that lead
+  would hold it too.
 
 Two more things hold there, outside those shapes, if a train's destination is an empty body track:
 

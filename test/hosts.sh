@@ -1,5 +1,6 @@
 #!/bin/sh
-# Builds the library for C, and runs the programs in hosts/c and README.md. It runs in the package's folder.
+# Builds the library for C, and runs the programs in hosts/c and README.md. It runs in the
+# package's folder.
 set -eu
 
 stet build --lib c railyard.stet -o dist/c
