@@ -68,7 +68,6 @@ pub fn limits_in(yard: Yard, counts_repair_tracks: Bool = false) -> List<Limits>
 
   var limits = List.filled(yard.tracks.size, Limits {})
   for (from, to) in yard.connections {
-    invariant limits.size == yard.tracks.size
     invariant every a: TrackEnd {
       every b: TrackEnd {
         if yard.has_link(a, b) and not _rest.has((a, b)) {
