@@ -68,7 +68,7 @@ car such as `102`, or the word `train`, it prints a diagram and a radio log for
 `sh test/hosts.sh` runs the example, the demo and the tests in C.
 
 To ship the library, use `stet release railyard.stet --lib c -o dist/c`. That also runs the proofs
-and the tests, and **takes about three minutes.**
+and the tests, and **takes about three minutes the first time.**
 
 ## The yard
 
